@@ -1,0 +1,91 @@
+import ./pricing { Cost, Margin, Price, Rate }
+
+const usual = Policy { min_margin: 20, max_move: 10, endings: [49, 99] }
+
+fn outcome(cost: Cost, price: Price, target_margin: Margin, policy: Policy = usual) -> Text {
+  decision = decide(Item { cost, rate: 1, price, target_margin }, policy)
+  "{decision.price} {decision.reason.name}"
+}
+
+test "each limit is named when it decides" {
+  expect outcome(6, 10.49, 40) == "9.99 target"
+  expect outcome(8, 10.49, 20) == "10.49 min_margin"
+  expect outcome(3, 10.49, 40) == "9.49 max_drop"
+  expect outcome(8, 10.49, 40) == "11.49 max_rise"
+}
+
+test "an item with no acceptable price keeps its own" {
+  expect outcome(10, 10.49, 40) == "10.49 margin_out_of_reach"
+  expect outcome(1, 2.25, 40) == "2.25 no_ending_in_range"
+  expect outcome(0, 0, 40) == "0.00 margin_out_of_reach"
+}
+
+test "a price exactly on a limit is allowed, and a hair beyond it isn't" {
+  expect outcome(7.992, 10.49, 0) == "9.99 min_margin"
+  expect outcome(7.9921, 10.49, 0) == "10.49 min_margin"
+  expect outcome(1, 11.10, 0) == "9.99 max_drop"
+  expect outcome(1, 11.11, 0) == "10.49 max_drop"
+  expect outcome(8, 10, 90, Policy { ..usual, max_move: 9.9 }) == "10.99 max_rise"
+  expect outcome(8, 10, 90, Policy { ..usual, max_move: 9.89 }) == "10.49 max_rise"
+}
+
+test "a tie goes to the lower price" {
+  expect outcome(5.12, 10.49, 50) == "9.99 target"
+  expect outcome(5.1201, 10.49, 50) == "10.49 target"
+}
+
+test "nothing is given away" {
+  expect outcome(0, 5, 0, Policy { min_margin: 0, max_move: 100, endings: [0] }) == "1.00 target"
+}
+
+test "a cost is converted without rounding" {
+  item = Item { cost: 250_000, rate: 0.000039345, price: 16, target_margin: 40 }
+  expect decide(item, usual)
+    == Decision { price: 16.49, reason: :target, target: 16.39, lowest: 14.40, highest: 17.60 }
+}
+
+// The model is written from the spec's words. It tries every price up to 16.00, which is beyond
+// all that these small items can reach.
+type SmallCost = Cost where it <= 2
+type SmallRate = Rate where it <= 2
+type SmallPrice = Price where it <= 6
+type SmallMargin = Margin where it <= 70
+type SmallMove = pricing.Move where it <= 150
+
+fn model(item: Item, policy: Policy) -> (Int, Reason) {
+  cost = item.cost.units * item.rate.units
+  current = item.price.units
+  prices = List.filled_by(1600, i => i + 1)
+  by_distance =
+    prices.sorted_by(p => (p * (10_000 - item.target_margin.units) * 10_000_000 - cost).abs())
+  approved = by_distance.filter(p => policy.endings.any(ending => p % 100 == ending))
+  earning = prices.filter(
+    p => (p * 100_000_000_000 - cost) * 10_000 >= p * 100_000_000_000 * policy.min_margin.units
+  )
+  near = prices.filter(p => (p - current).abs() * 10_000 <= current * policy.max_move.units)
+  allowed = Set.of(earning).intersection(Set.of(near))
+
+  price = approved.first_where(p => allowed.has(p))
+    else return (
+      current,
+      if allowed.is_empty() { :margin_out_of_reach } else { :no_ending_in_range },
+    )
+
+  if price == approved[0] { return (price, :target) }
+  if price < approved[0] { return (price, :max_rise) }
+  (price, if earning[0] >= near[0] { :min_margin } else { :max_drop })
+}
+
+test "agrees with trying every price" (
+  cost: SmallCost,
+  rate: SmallRate,
+  price: SmallPrice,
+  margins: (SmallMargin, SmallMargin),
+  max_move: SmallMove,
+  endings: pricing.Endings,
+) {
+  item = Item { cost, rate, price, target_margin: margins.0 }
+  policy = Policy { min_margin: margins.1, max_move, endings }
+  decision = decide(item, policy)
+  expect (decision.price.units, decision.reason) == model(item, policy)
+}
