@@ -1,22 +1,67 @@
 // The plain version: it prices one item at a time, in whole numbers.
 import ./pricing { Decision, Ending, Item, Money, Policy, Reason, parts_per_cent, whole }
+import ./rules
 
 // Above every target and every allowed price, in cents.
 const beyond_any_price = 2_000_000_000_000_000
 
 // cost / (1 - margin), in 1/`steps` of a cent, rounded up.
 fn price_for_margin(item: Item, margin: pricing.Margin, steps: Int) -> Int {
+  require 1 <= steps <= 2
+  claim 0 <= result <= beyond_any_price
+  claim (result - 1) * (10_000 - margin.units) * 10_000_000 < rules.converted_cost(item) * steps
+  claim result * (10_000 - margin.units) * 10_000_000 >= rules.converted_cost(item) * steps
+
   cost = i128(item.cost.units) * i128(item.rate.units) * steps
   divisor = i128((whole - margin.units) * (parts_per_cent / whole))
   Int((cost + divisor - 1) / divisor)
 }
 
+spec fn is_no_worse(target_halves: Int, price: Int, other: Int) -> Bool {
+  price == other or (price < other) == (target_halves <= price + other)
+}
+
+// Two prices are equally near only at a multiple of half a cent, and there the lower wins. So a
+// target that's rounded up to half cents ranks prices just as the exact one does.
+proof fn half_cents_suffice(item: Item, target_halves: Int, price: Int, other: Int) {
+  spec per_cent = (10_000 - item.target_margin.units) * 10_000_000
+
+  require (target_halves - 1) * per_cent
+    < 2 * rules.converted_cost(item)
+    <= target_halves * per_cent
+
+  claim rules.is_better(item, price, other)
+    == (price != other and is_no_worse(target_halves, price, other))
+
+  prove (target_halves <= price + other)
+    == (2 * rules.converted_cost(item) <= (price + other) * per_cent)
+  prove (price < other) == (price * per_cent < other * per_cent)
+}
+
+spec fn is_nearest(best: Int?, endings: [Ending], target_halves: Int, low: Int, high: Int) -> Bool {
+  (if best is some(price) {
+    low <= price <= high and any ending in endings { price % 100 == ending }
+  })
+    and every other in low..=high {
+      if any ending in endings { other % 100 == ending } {
+        best is some(price) and is_no_worse(target_halves, price, other)
+      }
+    }
+}
+
 // Returns the price from `low` to `high`, with one of these endings, that's nearest the target.
-// Two prices are equally near at a multiple of half a cent, and there the lower wins. So a target
-// that's rounded up to half cents picks the same price as the exact one does.
 fn nearest(endings: [Ending], target_halves: Int, low: Int, high: Int) -> Int? {
+  require 0 <= target_halves <= beyond_any_price,
+    1 <= low <= beyond_any_price,
+    0 <= high <= beyond_any_price
+  claim is_nearest(result, endings, target_halves, low, high)
+  claim if endings.size > 0 and high - low >= 99 { result is not none }
+
   var best: Int? = none
-  for ending in endings {
+  for at, ending in endings {
+    invariant is_nearest(best, endings[..at], target_halves, low, high)
+    invariant if at > 0 and high - low >= 99 { best is not none }
+
     first = low + (ending - low).floor_mod(100)
     last = high - (high - ending).floor_mod(100)
     if first > last { continue }
@@ -31,6 +76,30 @@ fn nearest(endings: [Ending], target_halves: Int, low: Int, high: Int) -> Int? {
 }
 
 pub fn decide(item: Item, policy: Policy) -> Decision {
+  claim never panics
+  claim if result.reason.needs_review {
+    result.price == item.price
+  } else {
+    rules.is_acceptable(item, policy, result.price.units)
+  }
+
+  claim every other: Int {
+    if rules.is_acceptable(item, policy, other) {
+      not result.reason.needs_review and not rules.is_better(item, other, result.price.units)
+    }
+  }
+
+  claim rules.is_explained(item, policy, result)
+  claim every other: Int {
+    rules.is_within_limits(item, policy, other)
+      == (result.lowest.units <= other <= result.highest.units)
+  }
+
+  // The harm: no new price is a loss or a gift.
+  claim if not result.reason.needs_review {
+    result.price > 0 and result.price.units * 100_000_000_000 >= item.cost.units * item.rate.units
+  }
+
   current = item.price.units
   move = current * policy.max_move.units / whole
   margin_floor = max(price_for_margin(item, policy.min_margin, 1), 1)
@@ -41,6 +110,20 @@ pub fn decide(item: Item, policy: Policy) -> Decision {
   chosen = nearest(policy.endings, target_halves, lowest, highest)
   ideal =
     nearest(policy.endings, target_halves, 1, beyond_any_price) else panic("there's an ending")
+  prove every a: Int {
+    every b: Int {
+      rules.is_better(item, a, b) == (a != b and is_no_worse(target_halves, a, b))
+    }
+  } by {
+    half_cents_suffice(item, target_halves, a, b)
+  }
+
+  prove if chosen is some(price) and price != ideal {
+    rules.is_preferred(item, policy, ideal, price)
+  }
+
+  prove if lowest <= highest { rules.is_within_limits(item, policy, lowest) }
+
   reason: Reason = match chosen {
     none => if lowest > highest { :margin_out_of_reach } else { :no_ending_in_range }
     some(price) if price == ideal => :target

@@ -1,0 +1,72 @@
+// The spec's rules, in exact arithmetic, for claims to refer to. Every price here is in cents.
+import ./pricing { Decision, Item, Policy }
+
+pub spec fn has_approved_ending(policy: Policy, price: Int) -> Bool {
+  price > 0 and any ending in policy.endings { price % 100 == ending }
+}
+
+// The item's cost in the store's currency, in units of 10^-11 of a cent.
+pub spec fn converted_cost(item: Item) -> Int { item.cost.units * item.rate.units }
+
+// (price - cost) / price >= the minimum margin. A price of nothing has no margin.
+pub spec fn keeps_margin(item: Item, policy: Policy, price: Int) -> Bool {
+  revenue = price * 100_000_000_000
+  price > 0 and (revenue - converted_cost(item)) * 10_000 >= policy.min_margin.units * revenue
+}
+
+pub spec fn rises_too_far(item: Item, policy: Policy, price: Int) -> Bool {
+  (price - item.price.units) * 10_000 > item.price.units * policy.max_move.units
+}
+
+pub spec fn drops_too_far(item: Item, policy: Policy, price: Int) -> Bool {
+  (item.price.units - price) * 10_000 > item.price.units * policy.max_move.units
+}
+
+pub spec fn is_within_limits(item: Item, policy: Policy, price: Int) -> Bool {
+  keeps_margin(item, policy, price)
+    and not rises_too_far(item, policy, price)
+    and not drops_too_far(item, policy, price)
+}
+
+pub spec fn is_acceptable(item: Item, policy: Policy, price: Int) -> Bool {
+  has_approved_ending(policy, price) and is_within_limits(item, policy, price)
+}
+
+// The distance from the target, cost / (1 - target margin), times a factor that's the same for
+// every price of this item.
+pub spec fn distance(item: Item, price: Int) -> Int {
+  gap = price * (10_000 - item.target_margin.units) * 10_000_000 - converted_cost(item)
+  max(gap, -gap)
+}
+
+// Whether `price` is nearer the target than `other`, or as near and lower.
+pub spec fn is_better(item: Item, price: Int, other: Int) -> Bool {
+  distance(item, price) < distance(item, other)
+    or (distance(item, price) == distance(item, other) and price < other)
+}
+
+// Whether this approved price would have been chosen over `price`, had there been no limits.
+pub spec fn is_preferred(item: Item, policy: Policy, other: Int, price: Int) -> Bool {
+  has_approved_ending(policy, other) and is_better(item, other, price)
+}
+
+// A limit is named only if there's a better approved price, and that limit forbids every one.
+pub spec fn is_explained(item: Item, policy: Policy, decision: Decision) -> Bool {
+  price = decision.price.units
+  has_better = any other: Int { is_preferred(item, policy, other, price) }
+  has_range = any other: Int { is_within_limits(item, policy, other) }
+  match decision.reason {
+    :target => not has_better
+    :min_margin => has_better and every other: Int {
+      if is_preferred(item, policy, other, price) { not keeps_margin(item, policy, other) }
+    }
+    :max_drop => has_better and every other: Int {
+      if is_preferred(item, policy, other, price) { drops_too_far(item, policy, other) }
+    }
+    :max_rise => has_better and every other: Int {
+      if is_preferred(item, policy, other, price) { rises_too_far(item, policy, other) }
+    }
+    :margin_out_of_reach => not has_range
+    :no_ending_in_range => has_range
+  }
+}
