@@ -1,0 +1,77 @@
+// What the rates and the catalog share: CSV with a header, and mistakes that name their line.
+import csv
+
+pub data Mistake { line: Int, message: Text }
+
+pub fn not_csv(e: csv.ParseError) -> Mistake {
+  Mistake { line: e.line, message: "{e.kind.message()}" }
+}
+
+pub fn as_text(bytes: [u8]) -> Str {
+  bytes.utf8() else {
+    at = bytes.find_invalid_utf8() else panic("what isn't UTF-8 has an invalid byte")
+    fail Mistake { line: line_at(bytes, at), message: "the text isn't UTF-8" }
+  }
+}
+
+pub fn line_at(bytes: [u8], at: Size) -> Int { 1 + bytes[..at].count(byte => byte == '\n') }
+
+pub data Header {
+  names: List<Text>,
+  line: Int,
+  end: Size,  // where its line feed is, or else the end of the file
+}
+
+// Reads the first row that isn't blank.
+pub fn Header.read(file: [u8]) -> Header {
+  end = header_end(file)
+  var reader = csv.reader(as_text(file[..min(end + 1, file.size)]), ',')
+  has_row = reader.next() catch e { fail not_csv(e) }
+  if not has_row { fail Mistake { line: 1, message: "there's no header" } }
+  Header { names: reader.row, line: reader.line, end }
+}
+
+const line_ends = ascii_set("\r\n")
+
+fn header_end(file: [u8]) -> Size {
+  after_mark = if file.starts_with("\u{feff}") { 3 } else { 0 }
+  var is_quoted = false
+  for at in file.skip(after_mark, line_ends)..file.size {
+    if file[at] == '"' { is_quoted = not is_quoted }
+    if file[at] == '\n' and not is_quoted { return at }
+  }
+
+  file.size
+}
+
+pub fn Header.column(self, name: Str) -> Size {
+  at = @names.find_where(each => each == name)
+    else fail Mistake { line: @line, message: "there's no column named {name}" }
+
+  if @names.count(each => each == name) > 1 {
+    fail Mistake { line: @line, message: "more than one column is named {name}" }
+  }
+
+  at
+}
+
+// Passes each row, and its line, to `visit`. Lines are counted from the start of `rows`, which
+// begins with the line feed before its first row.
+pub fn each_row(rows: [u8], width: Size, visit: fn([Text], Int) fails Mistake) {
+  var reader = csv.reader(as_text(rows), ',')
+  while reader.next() catch e { fail not_csv(e) } {
+    // A spreadsheet saves a blank row as commas.
+    if reader.row.all(cell => cell.is_empty()) { continue }
+    if reader.row.size != width {
+      found = reader.row.size.with_noun("cell", "cells")
+      fail Mistake { line: reader.line, message: "the row has {found}, but the header has {width}" }
+    }
+
+    visit(reader.row, reader.line)
+  }
+}
+
+// Gives a mistake in the rows that begin at `start` its line in the whole file.
+pub fn Mistake.in_file(self, file: [u8], start: Size) -> Mistake {
+  Mistake { ..self, line: line_at(file, start) + @line - 1 }
+}
