@@ -1,0 +1,93 @@
+// The catalog: a CSV file with the columns sku, cost, currency, price and target_margin.
+import ./pricing { Cost, Item, Margin, Money, Percent, Price, SupplierMoney }
+import ./rates { Rates }
+import ./sheet { Header, Mistake }
+
+// Where each column is, and how many there are in all.
+pub data Columns {
+  sku: Size,
+  cost: Size,
+  currency: Size,
+  price: Size,
+  target_margin: Size,
+  width: Size,
+}
+
+pub fn Columns.find(header: Header) -> Columns {
+  Columns {
+    sku: header.column("sku"),
+    cost: header.column("cost"),
+    currency: header.column("currency"),
+    price: header.column("price"),
+    target_margin: header.column("target_margin"),
+    width: header.names.size,
+  }
+}
+
+// Some of the catalog's rows. Their SKUs lie end to end, to save an allocation for each.
+pub type Rows {
+  pub readonly items: List<Item> = [],
+  sku_bytes: List<u8> = [],
+  sku_bounds: List<Size> = [0],
+}
+
+pub fn Rows.new() -> Rows { Rows {} }
+
+pub fn Rows.add(edit self, sku: [u8], item: Item) {
+  @items.push(item)
+  @sku_bytes.extend(sku)
+  @sku_bounds.push(@sku_bytes.size)
+}
+
+pub fn Rows.sku(self, row: Size) -> [u8] { @sku_bytes[@sku_bounds[row]..@sku_bounds[row + 1]] }
+
+// Reads rows that begin with a line feed, and counts the lines of a mistake from there.
+pub fn read_rows(text: [u8], columns: Columns, rates: Rates) -> Rows {
+  var rows = Rows {}
+  sheet.each_row(text, columns.width, (cells, line) => {
+    item = read_item(cells, columns, rates) catch problem {
+      fail Mistake { line, message: problem.message }
+    }
+
+    rows.add(cells[columns.sku], item)
+  })
+
+  rows
+}
+
+table Problem | message: Str {
+  no_sku      | "the sku is empty"
+  bad_cost    | "cost must be from 0 to 100000000000, with at most 4 decimal places"
+  bad_price   | "price must be from 0 to 1000000000, with at most 2 decimal places"
+  bad_margin  | "target_margin must be from 0 to 99.99, with at most 2 decimal places"
+  no_rate     | "the currency has no exchange rate"
+  too_costly  | "the cost is over 1000000000 in the store's currency"
+}
+
+fn read_item(cells: [Text], columns: Columns, rates: Rates) -> Item {
+  if cells[columns.sku].is_empty() { fail Problem.no_sku }
+  cost = read_cost(cells[columns.cost]) else fail Problem.bad_cost
+  rate = rates.get(cells[columns.currency]) else fail Problem.no_rate
+  price = read_price(cells[columns.price]) else fail Problem.bad_price
+  target_margin = read_margin(cells[columns.target_margin]) else fail Problem.bad_margin
+  if not pricing.is_priceable(cost, rate) { fail Problem.too_costly }
+  Item { cost, rate, price, target_margin }
+}
+
+fn read_cost(cell: Str) -> Cost? { Cost.of(try SupplierMoney.read(cell.trim())) }
+fn read_price(cell: Str) -> Price? { Price.of(try Money.read(cell.trim())) }
+fn read_margin(cell: Str) -> Margin? { Margin.of(try Percent.read(cell.trim())) }
+
+// Fails at the first row that repeats a SKU. One product with two prices could break the limits of
+// either row, or be changed while it's listed for review.
+pub fn refuse_repeats(text: [u8], columns: Columns) {
+  var seen = Set<Text>()
+  sheet.each_row(text, columns.width, (cells, line) => {
+    sku = cells[columns.sku]
+    if seen.has(sku) {
+      fail Mistake { line, message: "the sku {sku} is on an earlier line too" }
+    }
+
+    seen.add(sku)
+  })
+}

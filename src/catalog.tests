@@ -1,0 +1,49 @@
+const usual = Columns { sku: 0, cost: 1, currency: 2, price: 3, target_margin: 4, width: 5 }
+
+fn some_rates() -> Rates { Rates.read("currency,rate\nUSD,1\nEUR,1.08\n") }
+
+test "columns come in any order, among others" {
+  header = Header.read("name,price,target_margin,sku,currency,cost\n")
+  rows = read_rows(
+    "\n\"Pen, red\",1.99,42.5,\"P,1\",EUR, .8125\n,3,0,P2,USD,2\n",
+    Columns.find(header),
+    some_rates(),
+  )
+  expect rows.items == [
+    Item { cost: 0.8125, rate: 1.08, price: 1.99, target_margin: 42.5 },
+    Item { cost: 2, rate: 1, price: 3, target_margin: 0 },
+  ]
+  expect rows.sku(0) == "P,1".bytes and rows.sku(1) == "P2".bytes
+}
+
+test "the largest numbers are read" {
+  expect read_rows("\nA,1000000000,USD,1000000000,99.99", usual, some_rates()).items.size == 1
+}
+
+test "a cell that doesn't fit is a mistake on its line" {
+  (row, problem) = each(
+    (",1,USD,2,40", Problem.no_sku),
+    ("A,,USD,2,40", Problem.bad_cost),
+    ("A,-1,USD,2,40", Problem.bad_cost),
+    ("A,1.00001,USD,2,40", Problem.bad_cost),
+    ("A,1,GBP,2,40", Problem.no_rate),
+    ("A,1,USD,2.999,40", Problem.bad_price),
+    ("A,1,USD,\"1,200\",40", Problem.bad_price),
+    ("A,1,USD,1000000000.01,40", Problem.bad_price),
+    ("A,1,USD,2,100", Problem.bad_margin),
+    ("A,1,USD,2,-5", Problem.bad_margin),
+    ("A,1000000000.0001,USD,2,40", Problem.too_costly),
+  )
+  expect read_rows("\nB,1,USD,2,40\n{row}\n", usual, some_rates()) fails Mistake {
+    line: 3,
+    message: problem.message,
+  }
+}
+
+test "a SKU may not come twice, however it's quoted" {
+  refuse_repeats("\nA,1,USD,2,40\na,1,USD,2,40\n", usual)
+  expect refuse_repeats("\nA,1,USD,2,40\nB,1,USD,2,40\n\"A\",1,EUR,3,40\n", usual) fails Mistake {
+    line: 4,
+    message: "the sku A is on an earlier line too",
+  }
+}
