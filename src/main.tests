@@ -1,0 +1,135 @@
+// These tests run the real main on a simulated machine.
+import system { FakeDisk }
+import server/scenarios { CommandResult, check_concurrent, read_file, run_command, write_file }
+
+const example_catalog: [u8] = embed "../example/catalog.csv"
+const example_rates: [u8] = embed "../example/rates.csv"
+const inputs = "catalog.csv --rates rates.csv"
+const usual = "{inputs} --min-margin 20 --max-move 10 --endings 49,99 --out reports"
+
+fn with_tool(scene: fn()) {
+  files = [("catalog.csv", example_catalog), ("rates.csv", example_rates)]
+  scenarios.run(main, autostart: false, files: files, scene)
+}
+
+test "the README's example" with scenarios {
+  with_tool(() => {
+    expect run_command(usual)
+      == CommandResult { stdout: "7 items: 4 changed, 1 already at the best price, 2 for review\n" }
+    expect read_file("reports/changes.csv") == """
+      sku,old_price,new_price,target_price,lowest_allowed,highest_allowed,reason
+      MUG-1,10.49,9.99,10.03,9.45,11.53,target
+      TEA-2,10.99,10.49,9.58,10.18,12.08,min_margin
+      POT-3,44.99,48.99,55.48,40.50,49.48,max_rise
+      TIN-4,7.99,7.49,4.20,7.20,8.78,max_drop
+
+      """
+    expect read_file("reports/review.csv") == """
+      sku,price,target_price,lowest_allowed,highest_allowed,reason
+      KET-6,64.99,96.74,78.61,71.48,margin_out_of_reach
+      BAG-7,2.25,2.25,2.03,2.47,no_ending_in_range
+
+      """
+  })
+}
+
+test "an empty catalog gets empty reports" with scenarios {
+  with_tool(() => {
+    write_file("catalog.csv", "sku,cost,currency,price,target_margin")
+    expect run_command(usual)
+      == CommandResult { stdout: "0 items: 0 changed, 0 already at the best price, 0 for review\n" }
+    expect read_file("reports/changes.csv") == report.changes_header
+    expect read_file("reports/review.csv") == report.review_header
+  })
+}
+
+test "a mistake in either file stops the run before anything is written" with scenarios {
+  (file, added, message) = each(
+    ("catalog.csv", "X,x,1,CHF,2,40", "line 9: the currency has no exchange rate"),
+    ("catalog.csv", "TIN-4,x,1,USD,2,40", "line 9: the sku TIN-4 is on an earlier line too"),
+    ("rates.csv", "EUR,1.1", "line 6: EUR has a rate already"),
+  )
+  with_tool(() => {
+    write_file(file, "{read_file(file) else panic("it's there")}{added}\n")
+    expect run_command(usual)
+      == CommandResult { exit_code: 1, stderr: "reprice: {file}, {message}\n" }
+    expect read_file("reports/changes.csv") is none and read_file("reports/review.csv") is none
+  })
+}
+
+test "endings have two digits each" {
+  expect EndingList.read(".99, 00,05,99") == EndingList { cents: [99, 0, 5] }
+  expect EndingList.read(each("", "9", ".5", "100", "49,", "-1", "9.99")) is none
+}
+
+test "an option that's out of range is refused" with scenarios {
+  (options, message) = each(
+    ("--min-margin 100 --max-move 10 --endings 99", "--min-margin: must be from 0 to 99.99"),
+    ("--min-margin 20 --max-move -1 --endings 99", "--max-move: must be from 0 to 10000"),
+    ("--min-margin 20 --max-move 10 --endings 9", "--endings must be two-digit endings"),
+  )
+  with_tool(() => {
+    result = run_command("{inputs} {options} --out reports")
+    expect result.exit_code == 2 and result.stderr.contains(message)
+  })
+}
+
+test "a missing input is reported, and no input is overwritten" with scenarios {
+  with_tool(() => {
+    expect run_command(usual.replace("catalog.csv", "reports/review.csv")) == CommandResult {
+      exit_code: 2,
+      stderr: "reprice: \"reports/review.csv\": no such file or folder\n",
+    }
+
+    write_file("reports/review.csv", example_catalog)
+    expect run_command(usual.replace("catalog.csv", "reports/review.csv")) == CommandResult {
+      exit_code: 2,
+      stderr: "reprice: a report would overwrite an input, so choose another folder for --out\n",
+    }
+  })
+}
+
+test "a folder that can't be made is reported" with scenarios {
+  with_tool(() => {
+    write_file("reports", "a file")
+    result = run_command(usual)
+    expect result.exit_code == 3 and result.stdout == ""
+  })
+}
+
+test "two runs at once leave the reports of one of them" with scenarios {
+  with_tool(() => check_concurrent(usual, usual.replace("--max-move 10", "--max-move 30")))
+}
+
+fn save_marked(mark: Str) {
+  save("out", Report { changes: copy mark.bytes, review: copy mark.bytes })
+}
+
+// Returns what follows the header, or none if the file is missing.
+fn mark_in(path: Path, header: Str) -> Text? {
+  text = io.read_text(path) catch io.Error { reason: :missing, .. } { return none }
+  text.strip_prefix(header) else "damaged"
+}
+
+test "after a power cut, changes.csv is missing, or whole and from review.csv's run"
+    with Fs, Disk, FileInfo, FileControl = FakeDisk.new() {
+  save_marked("old")
+  Disk.power_loss_after = each(0..16)
+  is_saved = {
+    save_marked("new")
+    true
+  } catch _ {
+    false
+  }
+
+  Disk.restart(each(0..10))
+
+  marks = (
+    mark_in("out/changes.csv", report.changes_header),
+    mark_in("out/review.csv", report.review_header),
+  )
+  expect marks is (none, some("old" | "new"))
+    | (some("old"), some("old"))
+    | (some("new"), some("new"))
+  expect not is_saved or marks.0 == "new"
+}
