@@ -11,7 +11,8 @@ pub data Counts { changed: Int = 0, unchanged: Int = 0, for_review: Int = 0 }
 
 pub fn Counts.summary(self) -> Text {
   items = (@changed + @unchanged + @for_review).with_noun("item", "items")
-  "{items}: {@changed} changed, {@unchanged} already at the best price, {@for_review} for review"
+  unchanged = "{@unchanged.with_commas()} already at the best price"
+  "{items}: {@changed.with_commas()} changed, {unchanged}, {@for_review.with_commas()} for review"
 }
 
 // The lines of each file for some of the catalog's rows.
