@@ -139,3 +139,7 @@ pub fn decide(item: Item, policy: Policy) -> Decision {
     highest: Money.units(highest),
   }
 }
+
+pub fn decide_all(items: [Item], policy: Policy) -> List<Decision> {
+  items.map(item => decide(item, policy))
+}

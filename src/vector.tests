@@ -1,0 +1,76 @@
+import random
+import ./pricing { Percent, Ratio, SupplierMoney }
+
+// A number up to `limit`, with any number of digits, and often at either end or round.
+fn any_up_to(edit rng: random.Rng, limit: Int) -> Int {
+  scaled = rng.below(limit / 10.pow(rng.below("{limit}".size)) + 1)
+  match rng.below(8) {
+    0 => min(rng.below(3), limit)
+    1 => max(limit - rng.below(3), 0)
+    2 => scaled - scaled % 10.pow(rng.below("{scaled}".size))
+    3 => limit - scaled
+    else => scaled
+  }
+}
+
+// An item whose cost puts its target, or the least price for its minimum margin, on a whole or a
+// half cent near the current price, or as little to either side of that as its rate allows.
+fn item_on_an_edge(edit rng: random.Rng, policy: Policy) -> Item {
+  price = any_up_to(edit rng, 100_000_000_000)
+  target_margin = Percent.units(any_up_to(edit rng, 9999))
+  margin = if rng.below(2) == 0 { target_margin } else { policy.min_margin }
+  halves = max(
+    if rng.below(4) == 0 {
+      any_up_to(edit rng, 2_000_000_000_000_000)
+    } else {
+      2 * price + rng.below(400) - 200
+    },
+    0,
+  )
+  rate = if rng.below(2) == 0 {
+    10.pow(rng.below(16))
+  } else {
+    1 + any_up_to(edit rng, 999_999_999_999_999)
+  }
+
+  wanted = i128(halves) * (whole - margin.units) * 5_000_000 / rate + rng.below(3) - 1
+  largest = min(i128(100_000_000_000) * parts_per_cent / rate, 1_000_000_000_000_000)
+  cost = SupplierMoney.units(Int(wanted.clamp(0, largest)))
+  Item { cost, rate: Ratio.units(rate), price: Money.units(price), target_margin }
+}
+
+fn expect_agreement(seed: u64, count: Size) {
+  var rng = random.new(seed)
+  policy = Policy {
+    min_margin: Percent.units(any_up_to(edit rng, 9999)),
+    max_move: Percent.units(any_up_to(edit rng, 1_000_000)),
+    endings: List.filled_by(1 + rng.below(4), _ => any_up_to(edit rng, 99)),
+  }
+
+  items = List.filled_by(count, _ => item_on_an_edge(edit rng, policy))
+  for at, decision in decide_all(items, policy) {
+    expect (items[at], policy, decision) == (items[at], policy, plain.decide(items[at], policy))
+  }
+}
+
+test "agrees with the plain version at the edges of rounding" (seed: u64, count: u8) {
+  expect_agreement(seed, count)
+}
+
+test "agrees with the plain version on 50,000 such items" {
+  for seed in 0..500 { expect_agreement(u64(seed), 100) }
+}
+
+test "each item gets one decision, however the last block is filled" {
+  count = each(0..=2 * lanes + 1)
+  policy = Policy { min_margin: 20, max_move: 10, endings: List.filled_by(100, cents => cents) }
+  items = List.filled_by(count, n => Item { cost: 6, rate: 1, price: Money(n), target_margin: 40 })
+  expect decide_all(items, policy) == plain.decide_all(items, policy)
+}
+
+test "a sliver of a cent that's too small for a float still counts" {
+  // The cost is 1,929,005.99 and 10^-13.
+  item = Item { cost: 1_779_196.9437, rate: 1.084200373, price: 1_929_005, target_margin: 0 }
+  policy = Policy { min_margin: 0, max_move: 10, endings: [99] }
+  expect decide_all([item], policy)[0].price == 1_929_006.99
+}
