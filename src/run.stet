@@ -1,10 +1,10 @@
 // A whole repricing, from the catalog's bytes to the reports' bytes.
 import ./catalog { Columns }
+import ./checked
 import ./pricing { Policy }
 import ./rates { Rates }
 import ./report { Report }
 import ./sheet { Header }
-import ./vector
 
 pub fn reprice(file: [u8], rates: Rates, policy: Policy) -> Report {
   header = Header.read(file)
@@ -12,5 +12,5 @@ pub fn reprice(file: [u8], rates: Rates, policy: Policy) -> Report {
   body = file[header.end..]
   rows = catalog.read_rows(body, columns, rates) catch e { fail e.in_file(file, header.end) }
   catalog.refuse_repeats(body, columns) catch e { fail e.in_file(file, header.end) }
-  Report.of(rows, vector.decide_all(rows.items, policy))
+  Report.of(rows, checked.decide_all(rows.items, policy))
 }
