@@ -68,12 +68,19 @@ fn read_input(path: Path, folder: Path) -> List<u8> {
 
 // The old changes go first and the new ones come last. So whenever changes.csv is there, even after
 // a crash, review.csv is from the same run.
-fn save(folder: Path, found: Report) {
+fn save(folder: Path, pieces: [Report]) {
   io.make_folders(folder)
   _lock = io.lock("{folder}/")
   io.remove("{folder}/changes.csv")
-  io.save("{folder}/review.csv", concat([report.review_header, found.review]))
-  io.save("{folder}/changes.csv", concat([report.changes_header, found.changes]))
+  io.save_with("{folder}/review.csv", add => {
+    add(report.review_header)
+    for piece in pieces { add(piece.review) }
+  })
+
+  io.save_with("{folder}/changes.csv", add => {
+    add(report.changes_header)
+    for piece in pieces { add(piece.changes) }
+  })
 }
 
 fn reprice(options: Options) {
@@ -98,7 +105,7 @@ fn reprice(options: Options) {
     fail Failure { exit_code: 3, message: "the reports weren't saved: {e}" }
   }
 
-  Console.print(found.counts.summary())
+  Console.print(report.summary(found))
 }
 
 fn main() -> u8 {

@@ -102,7 +102,7 @@ test "two runs at once leave the reports of one of them" with scenarios {
 }
 
 fn save_marked(mark: Str) {
-  save("out", Report { changes: copy mark.bytes, review: copy mark.bytes })
+  save("out", [Report { changes: copy mark.bytes, review: copy mark.bytes }])
 }
 
 // Returns what follows the header, or none if the file is missing.

@@ -9,12 +9,6 @@ pub const review_header = "sku,price,target_price,lowest_allowed,highest_allowed
 
 pub data Counts { changed: Int = 0, unchanged: Int = 0, for_review: Int = 0 }
 
-pub fn Counts.summary(self) -> Text {
-  items = (@changed + @unchanged + @for_review).with_noun("item", "items")
-  unchanged = "{@unchanged.with_commas()} already at the best price"
-  "{items}: {@changed.with_commas()} changed, {unchanged}, {@for_review.with_commas()} for review"
-}
-
 // The lines of each file for some of the catalog's rows.
 pub data Report { changes: List<u8> = [], review: List<u8> = [], counts: Counts = Counts {} }
 
@@ -38,6 +32,15 @@ pub fn Report.of(rows: Rows, decisions: [Decision]) -> Report {
   }
 
   report
+}
+
+pub fn summary(reports: [Report]) -> Text {
+  changed = reports.sum(report => report.counts.changed)
+  unchanged = reports.sum(report => report.counts.unchanged)
+  for_review = reports.sum(report => report.counts.for_review)
+  items = (changed + unchanged + for_review).with_noun("item", "items")
+  "{items}: {changed.with_commas()} changed, {unchanged.with_commas()} already at the best price, "
+    + "{for_review.with_commas()} for review"
 }
 
 fn explanation(decision: Decision) -> Text {

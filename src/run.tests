@@ -1,0 +1,60 @@
+import ./sheet { Mistake }
+
+table Line    | text: Str {
+  changed     | "#,1,USD,1.80,40\n"
+  unchanged   | "#,3,USD,4.99,40\r\n"
+  for_review  | "#,9,USD,1.99,40\n"
+  two_lines   | "\"#,\n\"\"\",1,USD,1.80,40\n"
+  after_mark  | "\u{feff}#,1,USD,1.80,40\n"
+  blank       | "\n"
+  same_sku    | "same,1,USD,1.80,40\n"
+  no_rate     | "#,1,EUR,1.80,40\n"
+  stray_quote | "#\",1,USD,1.80,40\n"
+}
+
+fn outcome(file: Str, piece_size: Size) -> Text {
+  policy = Policy { min_margin: 20, max_move: 20, endings: [99] }
+  reports = reprice(file, Rates.read("currency,rate\nUSD,1"), policy, piece_size) catch e {
+    return "line {e.line}: {e.message}"
+  }
+
+  changes = reports.flat_map(each => each.changes).utf8_lossy()
+  "{changes}{reports.flat_map(each => each.review).utf8_lossy()}{report.summary(reports)}"
+}
+
+const header_line = "sku,cost,currency,price,target_margin\n"
+
+test "where the catalog is cut makes no difference" (
+  lines: List<Line>,
+  size: u8,
+  is_cut_short: Bool,
+) {
+  var file = "{header_line}"
+  for at, line in lines { file.add(line.text.replace("#", "{at}")) }
+  if is_cut_short { file.truncate(file.size - 1) }
+  expect outcome(file, Int(size) + 1) == outcome(file, file.size)
+}
+
+test "a mistake in a later piece has its line in the whole file" {
+  rows = "\"A\nB\",1,USD,2,40\n\nC,1,USD,2,40\n"
+  piece_size = each(1, 20, 1000)
+  expect outcome("{header_line}{rows}D,1,EUR,2,40\n", piece_size)
+    == "line 6: the currency has no exchange rate"
+  expect outcome("{header_line}{rows}C,1,USD,2,40\n", piece_size)
+    == "line 6: the sku C is on an earlier line too"
+}
+
+test "a damaged catalog is repriced or refused, and never causes a panic" (
+  position: u16,
+  new_byte: u8?,
+) {
+  var file =
+    concat([header_line, Line.all[..6].map(line => line.text.replace("#", line.name)).join("")])
+  at = Int(position) % file.size
+  if new_byte is some(byte) { file[at] = byte } else { file.truncate(at) }
+  policy = Policy { min_margin: 20, max_move: 20, endings: [99] }
+  _ = reprice(file, Rates.read("currency,rate\nUSD,1"), policy, 40) catch Mistake(e) {
+    expect 1 <= e.line <= 9
+    return
+  }
+}
