@@ -31,7 +31,12 @@ pub type Rows {
   sku_bounds: List<Size> = [0],
 }
 
-pub fn Rows.new() -> Rows { Rows {} }
+pub fn Rows.new(expected_rows: Size = 0) -> Rows {
+  var rows = Rows {}
+  rows.items.reserve(expected_rows)
+  rows.sku_bounds.reserve(expected_rows)
+  rows
+}
 
 pub fn Rows.add(edit self, sku: [u8], item: Item) {
   @items.push(item)
@@ -74,9 +79,9 @@ fn read_item(cells: [Text], columns: Columns, rates: Rates) -> Item {
   Item { cost, rate, price, target_margin }
 }
 
-fn read_cost(cell: Str) -> Cost? { Cost.of(try SupplierMoney.read(cell.trim())) }
-fn read_price(cell: Str) -> Price? { Price.of(try Money.read(cell.trim())) }
-fn read_margin(cell: Str) -> Margin? { Margin.of(try Percent.read(cell.trim())) }
+pub fn read_cost(cell: Str) -> Cost? { Cost.of(try SupplierMoney.read(cell.trim())) }
+pub fn read_price(cell: Str) -> Price? { Price.of(try Money.read(cell.trim())) }
+pub fn read_margin(cell: Str) -> Margin? { Margin.of(try Percent.read(cell.trim())) }
 
 // Fails at the first row that repeats a SKU. One product with two prices could break the limits of
 // either row, or be changed while it's listed for review.

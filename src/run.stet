@@ -5,6 +5,7 @@ import csv/split
 import ./catalog { Columns }
 import ./checked
 import ./pricing { Policy }
+import ./quick_rows
 import ./rates { Rates }
 import ./repeats { Hashes }
 import ./report { Report }
@@ -22,9 +23,7 @@ pub fn reprice(
   header = Header.read(file)
   columns = Columns.find(header)
   done = parallel.map(pieces(file, header.end, piece_size), ((start, end)) => {
-    rows = catalog.read_rows(file[start..end], columns, rates) catch e {
-      fail e.in_file(file, start)
-    }
+    rows = quick_rows.read(file[start..end], columns, rates) catch e { fail e.in_file(file, start) }
 
     (Report.of(rows, checked.decide_all(rows.items, policy)), Hashes.of(rows))
   })

@@ -1,0 +1,71 @@
+import random
+import ./sheet { Header, Mistake }
+
+fn some_rates() -> Rates {
+  Rates.read("currency,rate\nUSD,1\nEUR,1.08\n\"a \"\"long\"\" name\",0.5\n")
+}
+
+const spellings: List<(Text, List<Text>)> = [
+  ("sku", ["A", "SKU-0000001", "größe 12", "\"B\"", "\"1,\"\"\r\n2\"", "\"\"\"\"\"\""]),
+  ("cost", ["0", "5.55", "1234.5678", "\"7.5\"", " 3 ", "123456789.01", "1e2", "7.", ".5"]),
+  ("currency", ["USD", "EUR", "\"EUR\"", "\"a \"\"long\"\" name\""]),
+  ("price", ["0.00", "10.49", "99999999.99", "1000000000", "\"2\"", "4.990"]),
+  ("target_margin", ["0", "40", "42.5", "99.99", "\"07\""]),
+  ("name", ["", "\"\"", "Mug", "\"Sencha, 100 g\"", "\"two\nlines\""]),
+]
+
+// Valid rows, with their columns in any order.
+fn any_rows(seed: u64, count: Int) -> (List<u8>, Columns) {
+  var rng = random.new(seed), order = copy spellings
+  rng.shuffle(edit order)
+  var text = "\n"
+  for row in 0..count {
+    for at, (_, cells) in order {
+      if at > 0 { text.push(',') }
+      text.add(cells[rng.below(cells.size)])
+    }
+
+    if row < count - 1 or rng.below(2) == 0 {
+      text.add(if rng.below(2) == 0 { "\n" } else { "\r\n" })
+    }
+  }
+
+  (text.into_bytes(), Columns.find(Header.read(order.map(column => column.0).join(","))))
+}
+
+test "regular rows are read without the plain reader, to the same result" (seed: u64, count: u8) {
+  (text, columns) = any_rows(seed, count % 20)
+  expect read_regular(text, columns, some_rates()) == catalog.read_rows(text, columns, some_rates())
+}
+
+test "nothing is accepted that the plain reader refuses or reads otherwise" {
+  known_rates = some_rates()
+  for seed in 0..12 {
+    (text, columns) = any_rows(u64(seed), 3)
+    for at in 0..text.size {
+      for replacement in [
+        [],
+        copy ",".bytes,
+        copy "\n".bytes,
+        copy "\r".bytes,
+        copy "\"".bytes,
+        copy "9".bytes,
+        copy ".".bytes,
+        [0xff],
+      ] {
+        damaged = concat([text[..at], replacement, text[at + 1..]])
+        if read_regular(damaged, columns, known_rates) is some(rows) {
+          expect rows == catalog.read_rows(damaged, columns, known_rates)
+        }
+      }
+    }
+  }
+}
+
+test "a short row isn't made up for by a long one" {
+  columns = Columns.find(Header.read("sku,cost,currency,price,target_margin,name"))
+  expect read("\nA,1,USD,2,40\nx,B,1,USD,2,40,y\n", columns, some_rates()) fails Mistake {
+    line: 2,
+    message: "the row has 5 cells, but the header has 6",
+  }
+}
