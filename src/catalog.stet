@@ -27,7 +27,7 @@ pub fn Columns.find(header: Header) -> Columns {
 // Some of the catalog's rows. Their SKUs lie end to end, to save an allocation for each.
 pub type Rows {
   pub readonly items: List<Item> = [],
-  sku_bytes: List<u8> = [],
+  pub readonly sku_bytes: List<u8> = [],
   sku_bounds: List<Size> = [0],
 }
 

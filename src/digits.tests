@@ -1,4 +1,4 @@
-import ./pricing { Money, SupplierMoney }
+import ./pricing { SupplierMoney }
 
 const before = "9.9.9.9.9.9.9.9.9"
 
@@ -39,5 +39,24 @@ test "whatever is read is what the library reads" (picks: List<u8>) {
   if units_in(cell, 2) is some(units) { expect Money.read(cell) == Money.units(units) }
   if units_in(cell, 4) is some(units) {
     expect SupplierMoney.read(cell) == SupplierMoney.units(units)
+  }
+}
+
+fn expect_printed(cents: Int) {
+  var out = [u8('x'); 1 + room_for_cents]
+  end = write_cents(edit out, 1, Money.units(cents))
+  expect out[..end].utf8_lossy() == "x,{Money.units(cents)}"
+}
+
+test "an amount is written as the library prints it" (small: EightDigits, any_size: Int) {
+  expect_printed(small)
+  expect_printed(any_size)
+}
+
+test "every group of four digits is written correctly, in either half" {
+  for n in 0..=10_000 {
+    expect_printed(n)
+    expect_printed(n * 10_000)
+    expect_printed(n * 10_000 - 1)
   }
 }

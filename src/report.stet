@@ -1,6 +1,7 @@
 // The two CSV files that a run writes.
 import ./catalog { Rows }
-import ./pricing { Decision }
+import ./digits
+import ./pricing { Decision, Money, Reason }
 
 pub const changes_header =
   "sku,old_price,new_price,target_price,lowest_allowed,highest_allowed,reason\n"
@@ -15,23 +16,25 @@ pub data Report { changes: List<u8> = [], review: List<u8> = [], counts: Counts 
 pub fn Report.of(rows: Rows, decisions: [Decision]) -> Report {
   require decisions.size == rows.items.size
 
-  var report = Report {}
+  var changes = Lines {}, review = Lines {}
+  changes.bytes.grow_to(decisions.size * usual_line_size, 0)
+  may_need_quotes = rows.sku_bytes.find_in(needs_quotes) is not none
   for row, decision in decisions {
     old_price = rows.items[row].price
-    if decision.reason.needs_review {
-      report.counts.for_review += 1
-      add_sku(edit report.review, rows.sku(row))
-      report.review.extend(",{old_price},{explanation(decision)}\n")
-    } else if decision.price != old_price {
-      report.counts.changed += 1
-      add_sku(edit report.changes, rows.sku(row))
-      report.changes.extend(",{old_price},{decision.price},{explanation(decision)}\n")
+    if not decision.reason.needs_review and decision.price == old_price { continue }
+
+    edit lines = if decision.reason.needs_review { review } else { changes }
+    sku = rows.sku(row)
+    if may_need_quotes and sku.find_in(needs_quotes) is not none {
+      lines.add(concat(["\"", sku.replace("\"", "\"\""), "\""]), old_price, decision)
     } else {
-      report.counts.unchanged += 1
+      lines.add(sku, old_price, decision)
     }
   }
 
-  report
+  unchanged = decisions.size - changes.count - review.count
+  counts = Counts { changed: changes.count, unchanged, for_review: review.count }
+  Report { changes: changes.finish(), review: review.finish(), counts }
 }
 
 pub fn summary(reports: [Report]) -> Text {
@@ -43,16 +46,44 @@ pub fn summary(reports: [Report]) -> Text {
     + "{for_review.with_commas()} for review"
 }
 
-fn explanation(decision: Decision) -> Text {
-  "{decision.target},{decision.lowest},{decision.highest},{decision.reason.name}"
+const needs_quotes = ascii_set(",\"\r\n")
+const usual_line_size = 48
+
+// How a line ends for each reason, padded so that copying any of them is the same few instructions.
+data LineEnd { padded: [u8; 24], size: Size }
+
+const line_ends = Reason.all.map(reason => LineEnd.of(",{reason.name}\n"))
+
+fn LineEnd.of(text: Str) -> LineEnd {
+  var padded = [u8(0); 24]
+  padded[..text.size].copy_from(text)
+  LineEnd { padded, size: text.size }
 }
 
-const needs_quotes = ascii_set(",\"\r\n")
+// The bytes past `end` are spare room, so that a line can be written in whole words.
+type Lines { bytes: List<u8> = [], end: Size = 0, count: Int = 0 }
 
-fn add_sku(edit out: List<u8>, sku: [u8]) {
-  if sku.find_in(needs_quotes) is none {
-    out.extend(sku)
-  } else {
-    out.extend(concat(["\"", sku.replace("\"", "\"\""), "\""]))
-  }
+fn Lines.add(edit self, sku: [u8], old_price: Money, decision: Decision) {
+  room = @end + sku.size + 5 * digits.room_for_cents + 24
+  if room > @bytes.size { @bytes.grow_to(room + room / 4, 0) }
+
+  edit out = @bytes[..]
+  var at: Size = @end + sku.size
+  out[@end..at].copy_from(sku)
+  at = digits.write_cents(edit out, at, old_price)
+  if not decision.reason.needs_review { at = digits.write_cents(edit out, at, decision.price) }
+  at = digits.write_cents(edit out, at, decision.target)
+  at = digits.write_cents(edit out, at, decision.lowest)
+  at = digits.write_cents(edit out, at, decision.highest)
+
+  line_end = line_ends[Int(decision.reason)]
+  out[at..at + 24].copy_from(line_end.padded)
+  @end = at + line_end.size
+  @count += 1
+}
+
+fn Lines.finish(take self) -> List<u8> {
+  var bytes = take @bytes
+  bytes.truncate(@end)
+  bytes
 }
