@@ -1,5 +1,6 @@
 // The command: it reads the two input files, and saves the two reports.
 import cli
+import cores
 import io
 import system
 import ./pricing { Ending, Endings, Margin, Move, Policy }
@@ -109,6 +110,7 @@ fn reprice(options: Options) {
 }
 
 fn main() -> u8 {
+  cores.use_huge_pages()  // This spares a page fault for every 4 KB of the reports.
   options = cli.read<Options>("reprice") catch e { return cli.report(e) }
   reprice(options) catch failure {
     return io.report(failure.exit_code, "reprice: {system.unquoted_line(failure.message)}")
