@@ -69,3 +69,34 @@ test "a short row isn't made up for by a long one" {
     message: "the row has 5 cells, but the header has 6",
   }
 }
+
+// Each call of `read` is compared with the plain reader by its claim.
+test "a row that the plain reader skips or refuses is treated the same" {
+  columns = Columns.find(Header.read("sku,cost,currency,price,target_margin"))
+  row = each(
+    "",
+    ",,,,",
+    "\"\",1,USD,2,40",
+    "B,-1,USD,2,40",
+    "B,x,USD,2,40",
+    "B,1,GBP,2,40",
+    "B,1,\"GBP\",2,40",
+    "B,1,USD,2.999,40",
+    "B,1,USD,1000000000.01,40",
+    "B,1,USD,2,100",
+    "B,1,USD,2,1e2",
+    "B,1000000000.0001,USD,2,40",
+    "B,1,USD,2,40\r\r",
+    "B,1,USD,2",
+  )
+  text = "\nFIRST-ROW,1,USD,2,40\n{row}\n"
+  expect (read(text, columns, some_rates()).items.size catch e { -e.line })
+    == if row is "" | ",,,," { 1 } else { -3 }
+}
+
+test "the claim is tried on rows of every spelling" {
+  for seed in 0..50 {
+    (text, columns) = any_rows(u64(seed), 10)
+    expect read(text, columns, some_rates()).items.size == 10
+  }
+}
