@@ -21,23 +21,6 @@ spec fn is_no_worse(target_halves: Int, price: Int, other: Int) -> Bool {
   price == other or (price < other) == (target_halves <= price + other)
 }
 
-// Two prices are equally near only at a multiple of half a cent, and there the lower wins. So a
-// target that's rounded up to half cents ranks prices just as the exact one does.
-proof fn half_cents_suffice(item: Item, target_halves: Int, price: Int, other: Int) {
-  spec per_cent = (10_000 - item.target_margin.units) * 10_000_000
-
-  require (target_halves - 1) * per_cent
-    < 2 * rules.converted_cost(item)
-    <= target_halves * per_cent
-
-  claim rules.is_better(item, price, other)
-    == (price != other and is_no_worse(target_halves, price, other))
-
-  prove (target_halves <= price + other)
-    == (2 * rules.converted_cost(item) <= (price + other) * per_cent)
-  prove (price < other) == (price * per_cent < other * per_cent)
-}
-
 spec fn is_nearest(best: Int?, endings: [Ending], target_halves: Int, low: Int, high: Int) -> Bool {
   (if best is some(price) {
     low <= price <= high and any ending in endings { price % 100 == ending }
@@ -60,12 +43,12 @@ fn nearest(endings: [Ending], target_halves: Int, low: Int, high: Int) -> Int? {
   var best: Int? = none
   for at, ending in endings {
     invariant is_nearest(best, endings[..at], target_halves, low, high)
-    invariant if at > 0 and high - low >= 99 { best is not none }
 
     first = low + (ending - low).floor_mod(100)
     last = high - (high - ending).floor_mod(100)
     if first > last { continue }
 
+    // The nearest price with this ending, were there no limits.
     unlimited = ending + 100 * (target_halves - 2 * ending + 99).floor_div(200)
     price = unlimited.clamp(first, last)
     if best is some(other) and (price < other) != (target_halves <= price + other) { continue }
@@ -110,12 +93,13 @@ pub fn decide(item: Item, policy: Policy) -> Decision {
   chosen = nearest(policy.endings, target_halves, lowest, highest)
   ideal =
     nearest(policy.endings, target_halves, 1, beyond_any_price) else panic("there's an ending")
+
+  // Two prices are equally near only at a multiple of half a cent, and there the lower wins. So a
+  // target that's rounded up to half cents ranks prices just as the exact one does.
   prove every a: Int {
     every b: Int {
       rules.is_better(item, a, b) == (a != b and is_no_worse(target_halves, a, b))
     }
-  } by {
-    half_cents_suffice(item, target_halves, a, b)
   }
 
   prove if chosen is some(price) and price != ideal {
