@@ -1,5 +1,4 @@
 // Reads and writes decimal numbers eight digits at a time, as the bytes of one word.
-import hint
 import ./pricing { Money }
 
 const each_byte: u64 = 0x0101_0101_0101_0101
@@ -70,7 +69,6 @@ pub inline fn write_cents(edit out: [u8], at: Size, amount: Money) -> Size {
 }
 
 fn write_slowly(edit out: [u8], at: Size, amount: Money) -> Size {
-  hint.cold_path()
   text = ",{amount}"
   out[at..at + text.size].copy_from(text)
   at + text.size
