@@ -20,3 +20,22 @@
 5. The reason beside a price names the limit that really decided it.
 6. The prices are exactly those of the plain version.
 7. I never get reports from a catalog that was only partly understood, or half a report.
+
+## Other rules
+- An item that's already at its best price is only counted, and is in neither report.
+- An item with no acceptable price goes to review even if its current price earns enough.
+- A target margin below the minimum is allowed, and the minimum wins.
+- If both the minimum margin and the movement limit hold a price up, the reason names the one that
+  allows less. If they allow the same, it's `min_margin`.
+- `target_price` is shown to the nearest cent, with halves rounded down.
+- A price of 0.00 can't move by a percentage, so its item goes to review.
+- `--max-move` is from 0 to 10,000 percent, with at most two decimal places.
+- One mistake in either input stops the whole run, and leaves any earlier reports as they were. A
+  currency with no rate is a mistake, and so is a number with too many places, which is never rounded.
+- A number may have spaces around it or an exponent, but no % sign or thousands separator. SKUs,
+  currencies and column names are compared exactly, including their case and spaces.
+- Blank rows, and rows of nothing but commas, are skipped.
+- The reports keep the catalog's order. SKUs are copied exactly, for an importer to match, so a
+  spreadsheet may treat one that starts with = as a formula.
+- A run replaces the reports in `--out`, but is refused if one of them is its input. If saving is cut
+  short, `changes.csv` may be missing.
