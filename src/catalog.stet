@@ -11,7 +11,7 @@ pub data Columns {
   price: Size,
   target_margin: Size,
   width: Size,
-}
+} where sku < width, cost < width, currency < width, price < width, target_margin < width
 
 pub fn Columns.find(header: Header) -> Columns {
   Columns {

@@ -18,7 +18,7 @@ fn read_regular(text: [u8], columns: Columns, rates: Rates) -> Rows? {
 
   // If every row ends in a line feed, and there are no others, every row has the right width.
   row_count = found.line_feeds - 1
-  if found.positions.size - 1 != row_count * columns.width { return none }
+  if row_count.checked_mul(columns.width) != found.positions.size - 1 { return none }
 
   var rows = Rows.new(row_count)
   for row in 0..row_count {

@@ -100,3 +100,16 @@ test "the claim is tried on rows of every spelling" {
     expect read(text, columns, some_rates()).items.size == 10
   }
 }
+
+test "blank rows under a very wide header don't overflow the count of cells" {
+  columns = Columns {
+    sku: 0,
+    cost: 0,
+    currency: 0,
+    price: 0,
+    target_margin: 0,
+    width: 71_499_008_037_633_921,
+  }
+
+  expect read("\n".repeat(130), columns, some_rates()).items.is_empty()
+}
