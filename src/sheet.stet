@@ -14,7 +14,11 @@ pub fn as_text(bytes: [u8]) -> Str {
   }
 }
 
-pub fn line_at(bytes: [u8], at: Size) -> Int { 1 + bytes[..at].count(byte => byte == '\n') }
+pub fn line_at(bytes: [u8], at: Size) -> Int {
+  require at <= bytes.size
+
+  1 + bytes[..at].count(byte => byte == '\n')
+}
 
 pub data Header {
   names: List<Text>,
