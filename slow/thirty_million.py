@@ -1,0 +1,72 @@
+#!/usr/bin/env python3
+"""Times the built program on a store's export of 30 million items. It needs 4 GB of disk, in the
+current folder.
+
+    PROGRAM=path/to/reprice path/to/thirty_million.py
+
+The catalog is sixty copies of half a million items, whose SKUs differ in two characters. So its
+reports have to be sixty copies of theirs."""
+import os
+import random
+import string
+import subprocess
+import time
+
+ITEMS, COPIES = 500_000, 60
+RATES = {
+    "USD": "1", "EUR": "1.0842", "GBP": "1.2715", "JPY": "0.006513", "CNY": "0.13812", "INR": "0.011987",
+    "VND": "0.000039345", "MXN": "0.05843", "CAD": "0.7341", "KRW": "0.000731", "CHF": "1.1287", "TRY": "0.030912",
+}
+KINDS = "Red Large Oak Steel Café Mini Soft Blue Crème Wool Glass Pro".split()
+THINGS = "mug kettle lamp towel chair notebook teapot basket scarf candle".split()
+CATEGORIES = "Kitchen Home Garden Toys Office Outdoor Bath Décor".split()
+
+
+def make_rows():
+    """Each SKU has ## where the number of its copy will go."""
+    rng = random.Random(1)
+    currencies = list(RATES)
+    for n in rng.sample(range(10**6), ITEMS):
+        sku = "".join(rng.choices(string.ascii_uppercase, k=rng.randint(2, 8))) + f"-##{n:06}"
+        name = f"{rng.choice(KINDS)} {rng.choice(THINGS)}"
+        name = f"{name} {n % 1000}" if n % 10 else f'"{name}, {n % 29 + 2}"" wide"'
+        skew = rng.random() * rng.random()
+        price = int(0.7 + 99 * skew if rng.random() < 0.88 else 100 * 30**skew) + rng.choice([0.49, 0.99, 0.99])
+        margin = rng.choice([rng.randint(25, 60), rng.randint(250, 600) / 10])
+        currency = rng.choice(currencies)
+        drift = rng.uniform(0.75, 1.2) if n % 25 else 1
+        cost = price * (1 - margin / 100) * drift / float(RATES[currency])
+        cost = f"{cost:.{rng.randint(0, 4)}f}"
+        yield f"{sku},{name},{rng.choice(CATEGORIES)},{cost},{currency},{price:.2f},{margin:g}\n"
+
+
+def enlarged(text):
+    header, rows = text.split(b"\n", 1)
+    yield header + b"\n"
+    for copy in range(COPIES):
+        yield rows.replace(b"##", b"%02d" % (copy * 37 % 100))
+
+
+def reprice(catalog, out):
+    options = "--rates rates.csv --min-margin 20 --max-move 10 --endings 49,99 --out".split()
+    start = time.monotonic()
+    subprocess.run([os.environ["PROGRAM"], catalog, *options, out], check=True)
+    print(f"{catalog} took {time.monotonic() - start:.3f} s")
+
+
+export = ("sku,name,category,cost,currency,price,target_margin\n" + "".join(make_rows())).encode()
+with open("rates.csv", "w") as file:
+    file.write("currency,rate\n" + "".join(f"{name},{rate}\n" for name, rate in RATES.items()))
+with open("half.csv", "wb") as file:
+    file.write(export)
+with open("big.csv", "wb") as file:
+    file.writelines(enlarged(export))
+os.sync()
+
+reprice("half.csv", "half")
+reprice("big.csv", "big")
+for name in ["changes.csv", "review.csv"]:
+    with open(f"half/{name}", "rb") as small, open(f"big/{name}", "rb") as large:
+        for part in enlarged(small.read()):
+            assert large.read(len(part)) == part, f"{name} isn't sixty copies of the small one"
+        assert not large.read(1)
