@@ -8,6 +8,7 @@ import ./rates { Rates }
 import ./report { Report }
 import ./run
 import ./sheet { Mistake }
+import ./source { Source, Unreadable }
 
 // Reprices a catalog, a CSV file with the columns sku, cost, currency, price and target_margin.
 data Options {
@@ -58,13 +59,10 @@ fn bad_input(file: cli.File, mistake: Mistake) -> Failure {
 
 fn cant_start(message: Str) -> Failure { Failure { exit_code: 2, message } }
 
-fn read_input(path: Path, folder: Path) -> List<u8> {
-  contents = io.read(path)
+fn refuse_overwriting(path: Path, folder: Path) {
   if io.is_same_file(path, "{folder}/changes.csv") or io.is_same_file(path, "{folder}/review.csv") {
     fail cant_start("a report would overwrite an input, so choose another folder for --out")
   }
-
-  contents
 }
 
 // The old changes go first and the new ones come last. So whenever changes.csv is there, even after
@@ -86,23 +84,33 @@ fn save(folder: Path, pieces: [Report]) {
 
 fn reprice(options: Options) {
   folder = options.out.path()
-  rates_file = read_input(options.rates.path(), folder) catch io.Error(e) { fail cant_start("{e}") }
-  catalog_file = read_input(options.catalog.path(), folder) catch io.Error(e) {
-    fail cant_start("{e}")
-  }
+  rates_file = io.read(options.rates.path())
+  refuse_overwriting(options.rates.path(), folder)
+  catalog = Source.open(options.catalog.path())
+  refuse_overwriting(options.catalog.path(), folder)
 
+  known_rates = Rates.read(rates_file) catch e { fail bad_input(options.rates, e) }
+  reprice_from(catalog, known_rates, options) catch io.Error { reason: :changed, .. } {
+    // A catalog that's being rewritten is read again, all at once.
+    reprice_from(Source.of(io.read(options.catalog.path())), known_rates, options)
+  }
+}
+
+fn reprice_from(catalog: Source, known_rates: Rates, options: Options) {
   policy = Policy {
     min_margin: options.min_margin,
     max_move: options.max_move,
     endings: options.endings.cents,
   }
 
-  known_rates = Rates.read(rates_file) catch e { fail bad_input(options.rates, e) }
-  found = run.reprice(catalog_file, known_rates, policy) catch e {
-    fail bad_input(options.catalog, e)
+  found = run.reprice(catalog, known_rates, policy) catch e {
+    match e {
+      Mistake(mistake) => fail bad_input(options.catalog, mistake)
+      Unreadable(unreadable) => fail unreadable.cause
+    }
   }
 
-  save(folder, found) catch e {
+  save(options.out.path(), found) catch e {
     fail Failure { exit_code: 3, message: "the reports weren't saved: {e}" }
   }
 
@@ -112,7 +120,12 @@ fn reprice(options: Options) {
 fn main() -> u8 {
   cores.use_huge_pages()  // This spares a page fault for every 4 KB of the reports.
   options = cli.read<Options>("reprice") catch e { return cli.report(e) }
-  reprice(options) catch failure {
+  reprice(options) catch e {
+    failure = match e {
+      Failure(known) => known
+      io.Error(unreadable) => cant_start("{unreadable}")
+    }
+
     return io.report(failure.exit_code, "reprice: {system.unquoted_line(failure.message)}")
   }
 

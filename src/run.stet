@@ -1,55 +1,88 @@
-// A whole repricing, from the catalog's bytes to the reports' bytes. The catalog is cut into pieces
-// of whole rows, and each piece is read, priced and reported on one core, while it's in the cache.
-import parallel
-import csv/split
+// A whole repricing, from the catalog's bytes to the reports' bytes. Each piece of the catalog is
+// read, priced and reported on one core, while it's in the cache.
+import cores
 import ./catalog { Columns }
 import ./checked
+import ./pieces { Piece, Span }
 import ./pricing { Policy }
 import ./quick_rows
 import ./rates { Rates }
 import ./repeats { Hashes }
 import ./report { Report }
-import ./sheet { Header }
+import ./sheet { Mistake }
+import ./source { Source }
 
 // Returns a report for each piece, in the catalog's order.
 pub fn reprice(
-  file: [u8],
+  source: Source,
   rates: Rates,
   policy: Policy,
-  piece_size: Size = 128 * 1024,
+  piece_size: Size = 512 * 1024,
 ) -> List<Report> {
   require piece_size > 0
 
-  header = Header.read(file)
-  columns = Columns.find(header)
-  done = parallel.map(pieces(file, header.end, piece_size), ((start, end)) => {
-    rows = quick_rows.read(file[start..end], columns, rates) catch e { fail e.in_file(file, start) }
-
-    (Report.of(rows, checked.decide_all(rows.items, policy)), Hashes.of(rows))
-  })
-
-  var reports = List<Report>(), hashes = List<Hashes>()
-  for (piece_report, piece_hashes) in take done {
-    reports.push(piece_report)
-    hashes.push(piece_hashes)
+  reports = reprice_pieces(source, rates, policy, piece_size) catch Mistake(mistake) {
+    source.refuse_if_changed()
+    fail mistake
   }
 
-  if repeats.are_possible(hashes) {
-    catalog.refuse_repeats(file[header.end..], columns) catch e { fail e.in_file(file, header.end) }
-  }
-
+  source.refuse_if_changed()
   reports
 }
 
-// Returns where each piece starts and ends. A piece starts at the line feed that ends the one
-// before, so that the start of its first SKU is never dropped as a byte-order mark.
-fn pieces(file: [u8], header_end: Size, piece_size: Size) -> List<(Size, Size)> {
-  var found = List<(Size, Size)>(), start = header_end
-  for offset in split.split_offsets(file[header_end..], piece_size) {
-    found.push((start, header_end + offset))
-    start = header_end + offset - 1
+data Priced { span: Span, report: Report, hashes: Hashes }
+
+// What the pieces so far have come to. `cut` is where the last of them ends.
+type Progress { cut: Size, reports: List<Report> = [], hashes: List<Hashes> = [] }
+
+fn reprice_pieces(source: Source, rates: Rates, policy: Policy, piece_size: Size) -> List<Report> {
+  header = source.header()
+  columns = Columns.find(header)
+  starts = List.filled_by(
+    (source.size - header.end).ceil_div(piece_size),
+    n => header.end + n * piece_size,
+  )
+  done = cores.fold(
+    starts,
+    :in_order,
+    Progress { cut: header.end },
+    from => {
+      to = min(from + piece_size, source.size)
+      piece = pieces.guess(source, from, to)
+      (to, piece.map(guessed => price(guessed, columns, rates, policy)) catch Mistake(_) { none })
+    },
+    (edit progress, take outcome) => {
+      // A mistake in a piece that was guessed may only mean that the guess was wrong.
+      (to, guessed) = take outcome
+      priced = match take guessed {
+        some(right) if right.span.start == progress.cut => right
+        else => price(
+          pieces.find(source, progress.cut, to),
+          columns,
+          rates,
+          policy,
+        ) catch Mistake(e) {
+          fail source.locate(e, progress.cut)
+        }
+      }
+
+      progress.cut = priced.span.end
+      progress.reports.push(take priced.report)
+      progress.hashes.push(take priced.hashes)
+    },
+  )
+
+  if repeats.are_possible(done.hashes) {
+    catalog.refuse_repeats(source.read(header.end, source.size), columns) catch Mistake(e) {
+      fail source.locate(e, header.end)
+    }
   }
 
-  found.push((start, file.size))
-  found
+  take done.reports
+}
+
+fn price(piece: Piece, columns: Columns, rates: Rates, policy: Policy) -> Priced {
+  rows = quick_rows.read(piece.text(), columns, rates)
+  report = Report.of(rows, checked.decide_all(rows.items, policy))
+  Priced { span: piece.span, report, hashes: Hashes.of(rows) }
 }

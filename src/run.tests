@@ -1,10 +1,9 @@
-import ./sheet { Mistake }
-
 table Line    | text: Str {
   changed     | "#,1,USD,1.80,40\n"
   unchanged   | "#,3,USD,4.99,40\r\n"
   for_review  | "#,9,USD,1.99,40\n"
   two_lines   | "\"#,\n\"\"\",1,USD,1.80,40\n"
+  misleading  | "\"#,\n,\n\",1,USD,1.80,40\n"
   after_mark  | "\u{feff}#,1,USD,1.80,40\n"
   blank       | "\n"
   same_sku    | "same,1,USD,1.80,40\n"
@@ -14,7 +13,12 @@ table Line    | text: Str {
 
 fn outcome(file: Str, piece_size: Size) -> Text {
   policy = Policy { min_margin: 20, max_move: 20, endings: [99] }
-  reports = reprice(file, Rates.read("currency,rate\nUSD,1"), policy, piece_size) catch e {
+  reports = reprice(
+    Source.of(copy file.bytes),
+    Rates.read("currency,rate\nUSD,1"),
+    policy,
+    piece_size,
+  ) catch Mistake(e) {
     return "line {e.line}: {e.message}"
   }
 
@@ -49,12 +53,20 @@ test "a damaged catalog is repriced or refused, and never causes a panic" (
   new_byte: u8?,
 ) {
   var file =
-    concat([header_line, Line.all[..6].map(line => line.text.replace("#", line.name)).join("")])
+    concat([header_line, Line.all[..7].map(line => line.text.replace("#", line.name)).join("")])
   at = Int(position) % file.size
   if new_byte is some(byte) { file[at] = byte } else { file.truncate(at) }
   policy = Policy { min_margin: 20, max_move: 20, endings: [99] }
-  _ = reprice(file, Rates.read("currency,rate\nUSD,1"), policy, 40) catch Mistake(e) {
-    expect 1 <= e.line <= 9
+  _ = reprice(Source.of(file), Rates.read("currency,rate\nUSD,1"), policy, 40) catch Mistake(e) {
+    expect 1 <= e.line <= 12
     return
   }
+}
+
+test "lines inside a very long cell aren't taken for rows" {
+  line = each("A,1,USD,1.80,40\n", "no line feed")
+  file = "{header_line}\"{line.repeat(1500)}\",1,USD,1.80,40\nB,9,USD,1.99,40\n"
+  expect outcome(file, 3000) == outcome(file, file.size)
+  expect outcome(file, 3000)
+    .ends_with("2 items: 1 changed, 0 already at the best price, 1 for review")
 }

@@ -37,7 +37,7 @@ pub fn Header.read(file: [u8]) -> Header {
 
 const line_ends = ascii_set("\r\n")
 
-fn header_end(file: [u8]) -> Size {
+pub fn header_end(file: [u8]) -> Size {
   after_mark = if file.starts_with("\u{feff}") { 3 } else { 0 }
   var is_quoted = false
   for at in file.skip(after_mark, line_ends)..file.size {

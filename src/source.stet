@@ -1,0 +1,67 @@
+// The catalog's bytes, which are read a piece at a time and never held whole, unless they have to
+// be.
+import io
+import ./sheet { Header }
+
+pub type Source { contents: Contents, pub readonly size: Size }
+
+type Contents = on_disk(io.File, io.Stat) | in_memory(List<u8>)
+
+// This isn't an io.Error, so that it can't be taken for a failure to save.
+pub data Unreadable { cause: io.Error }
+
+// A pipe can only be read once, and a file in /proc doesn't know its size, so they're read whole.
+pub fn Source.open(path: Path) -> Source {
+  if io.stat(path) is some(stat) and stat.kind is :file and stat.size > 0 {
+    file = io.open(path)
+    at_start = file.stat()
+    return Source { contents: :on_disk(file, at_start), size: at_start.size }
+  }
+
+  Source.of(io.read(path))
+}
+
+pub fn Source.of(take bytes: List<u8>) -> Source {
+  size = bytes.size
+  Source { contents: :in_memory(bytes), size }
+}
+
+// Returns the bytes from `start` to `end`, or to the end of the catalog if that comes first.
+pub fn Source.read(self, start: Size, end: Size) -> List<u8> {
+  require start <= end, start <= @size
+
+  size = min(end, @size) - start
+  match @contents {
+    :in_memory(bytes) => copy bytes[start..start + size]
+    :on_disk(file, _) => {
+      found = file.read_exact(start, size) catch cause { fail Unreadable { cause } }
+      found else fail Unreadable { cause: file.error(:changed) }
+    }
+  }
+}
+
+// Fails if the pieces that were read may not all be from one version of the file.
+pub fn Source.refuse_if_changed(self) {
+  :on_disk(file, at_start) = @contents else return
+  now = file.stat() catch cause { fail Unreadable { cause } }
+  if now != at_start { fail Unreadable { cause: file.error(:changed) } }
+}
+
+pub fn Source.header(self) -> Header {
+  var size: Size = 4096
+  loop {
+    start = @read(0, size)
+    if size >= @size or sheet.header_end(start) < start.size { return Header.read(start) }
+    size *= 2
+  }
+}
+
+// Gives a mistake in the rows that begin at `start` its line in the whole catalog.
+pub fn Source.locate(self, mistake: sheet.Mistake, start: Size) -> sheet.Mistake {
+  var line = mistake.line
+  for at in 0..start by 1 << 18 {
+    line += @read(at, min(at + (1 << 18), start)).count(byte => byte == '\n')
+  }
+
+  sheet.Mistake { ..mistake, line }
+}
