@@ -5,8 +5,9 @@ import io
 import system
 import ./pricing { Ending, Endings, Margin, Move, Policy }
 import ./rates { Rates }
-import ./report { Report }
+import ./report { Counts }
 import ./run
+import ./saving { Drafts }
 import ./sheet { Mistake }
 import ./source { Source, Unreadable }
 
@@ -65,23 +66,6 @@ fn refuse_overwriting(path: Path, folder: Path) {
   }
 }
 
-// The old changes go first and the new ones come last. So whenever changes.csv is there, even after
-// a crash, review.csv is from the same run.
-fn save(folder: Path, pieces: [Report]) {
-  io.make_folders(folder)
-  _lock = io.lock("{folder}/")
-  io.remove("{folder}/changes.csv")
-  io.save_with("{folder}/review.csv", add => {
-    add(report.review_header)
-    for piece in pieces { add(piece.review) }
-  })
-
-  io.save_with("{folder}/changes.csv", add => {
-    add(report.changes_header)
-    for piece in pieces { add(piece.changes) }
-  })
-}
-
 fn reprice(options: Options) {
   folder = options.out.path()
   rates_file = io.read(options.rates.path())
@@ -103,18 +87,29 @@ fn reprice_from(catalog: Source, known_rates: Rates, options: Options) {
     endings: options.endings.cents,
   }
 
-  found = run.reprice(catalog, known_rates, policy) catch e {
+  var counts = Counts {}
+  saving.save(
+    options.out.path(),
+    () => {
+      _ = run.reprice(catalog, known_rates, policy, 0, (_, _) => {})
+    },
+    (take drafts) => {
+      (filled, found) = run.reprice(catalog, known_rates, policy, drafts, Drafts.add)
+      counts = found
+      filled
+    },
+  ) catch e {
     match e {
       Mistake(mistake) => fail bad_input(options.catalog, mistake)
       Unreadable(unreadable) => fail unreadable.cause
+      io.Error(cause) => fail Failure {
+        exit_code: 3,
+        message: "the reports weren't saved: {cause}",
+      }
     }
   }
 
-  save(options.out.path(), found) catch e {
-    fail Failure { exit_code: 3, message: "the reports weren't saved: {e}" }
-  }
-
-  Console.print(report.summary(found))
+  Console.print(counts.summary())
 }
 
 fn main() -> u8 {

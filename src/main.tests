@@ -1,5 +1,4 @@
 // These tests run the real main on a simulated machine.
-import system { FakeDisk }
 import server/scenarios { CommandResult, check_concurrent, read_file, run_command, write_file }
 
 const example_catalog: [u8] = embed "../example/catalog.csv"
@@ -99,37 +98,4 @@ test "a folder that can't be made is reported" with scenarios {
 
 test "two runs at once leave the reports of one of them" with scenarios {
   with_tool(() => check_concurrent(usual, usual.replace("--max-move 10", "--max-move 30")))
-}
-
-fn save_marked(mark: Str) {
-  save("out", [Report { changes: copy mark.bytes, review: copy mark.bytes }])
-}
-
-// Returns what follows the header, or none if the file is missing.
-fn mark_in(path: Path, header: Str) -> Text? {
-  text = io.read_text(path) catch io.Error { reason: :missing, .. } { return none }
-  text.strip_prefix(header) else "damaged"
-}
-
-test "after a power cut, changes.csv is missing, or whole and from review.csv's run"
-    with Fs, Disk, FileInfo, FileControl = FakeDisk.new() {
-  save_marked("old")
-  Disk.power_loss_after = each(0..16)
-  is_saved = {
-    save_marked("new")
-    true
-  } catch _ {
-    false
-  }
-
-  Disk.restart(each(0..10))
-
-  marks = (
-    mark_in("out/changes.csv", report.changes_header),
-    mark_in("out/review.csv", report.review_header),
-  )
-  expect marks is (none, some("old" | "new"))
-    | (some("old"), some("old"))
-    | (some("new"), some("new"))
-  expect not is_saved or marks.0 == "new"
 }

@@ -37,10 +37,14 @@ pub fn Report.of(rows: Rows, decisions: [Decision]) -> Report {
   Report { changes: changes.finish(), review: review.finish(), counts }
 }
 
-pub fn summary(reports: [Report]) -> Text {
-  changed = reports.sum(report => report.counts.changed)
-  unchanged = reports.sum(report => report.counts.unchanged)
-  for_review = reports.sum(report => report.counts.for_review)
+pub fn Counts.add(edit self, more: Counts) {
+  @changed += more.changed
+  @unchanged += more.unchanged
+  @for_review += more.for_review
+}
+
+pub fn Counts.summary(self) -> Text {
+  Counts { changed, unchanged, for_review } = self
   items = (changed + unchanged + for_review).with_noun("item", "items")
   "{items}: {changed.with_commas()} changed, {unchanged.with_commas()} already at the best price, "
     + "{for_review.with_commas()} for review"

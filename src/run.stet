@@ -8,34 +8,49 @@ import ./pricing { Policy }
 import ./quick_rows
 import ./rates { Rates }
 import ./repeats { Hashes }
-import ./report { Report }
+import ./report { Counts, Report }
 import ./sheet { Mistake }
 import ./source { Source }
 
-// Returns a report for each piece, in the catalog's order.
-pub fn reprice(
+// Passes each piece's report to `write`, with `output`, in the catalog's order. They only count
+// once this has returned, since a mistake may still be found.
+pub fn reprice<Output: Owned, E: Copy>(
   source: Source,
   rates: Rates,
   policy: Policy,
+  take output: Output,
+  write: concurrent fn(edit Output, Report) fails E,
   piece_size: Size = 512 * 1024,
-) -> List<Report> {
+) -> (Output, Counts) {
   require piece_size > 0
 
-  reports = reprice_pieces(source, rates, policy, piece_size) catch Mistake(mistake) {
+  done = reprice_pieces(source, rates, policy, output, write, piece_size) catch Mistake(mistake) {
     source.refuse_if_changed()
     fail mistake
   }
 
   source.refuse_if_changed()
-  reports
+  done
 }
 
 data Priced { span: Span, report: Report, hashes: Hashes }
 
 // What the pieces so far have come to. `cut` is where the last of them ends.
-type Progress { cut: Size, reports: List<Report> = [], hashes: List<Hashes> = [] }
+type Progress<Output> {
+  cut: Size,
+  output: Output,
+  counts: Counts = Counts {},
+  hashes: List<Hashes> = [],
+}
 
-fn reprice_pieces(source: Source, rates: Rates, policy: Policy, piece_size: Size) -> List<Report> {
+fn reprice_pieces<Output: Owned, E: Copy>(
+  source: Source,
+  rates: Rates,
+  policy: Policy,
+  take output: Output,
+  write: concurrent fn(edit Output, Report) fails E,
+  piece_size: Size,
+) -> (Output, Counts) {
   header = source.header()
   columns = Columns.find(header)
   starts = List.filled_by(
@@ -45,7 +60,7 @@ fn reprice_pieces(source: Source, rates: Rates, policy: Policy, piece_size: Size
   done = cores.fold(
     starts,
     :in_order,
-    Progress { cut: header.end },
+    Progress { cut: header.end, output },
     from => {
       to = min(from + piece_size, source.size)
       piece = pieces.guess(source, from, to)
@@ -67,7 +82,8 @@ fn reprice_pieces(source: Source, rates: Rates, policy: Policy, piece_size: Size
       }
 
       progress.cut = priced.span.end
-      progress.reports.push(take priced.report)
+      write(edit progress.output, priced.report)
+      progress.counts.add(priced.report.counts)
       progress.hashes.push(take priced.hashes)
     },
   )
@@ -78,7 +94,7 @@ fn reprice_pieces(source: Source, rates: Rates, policy: Policy, piece_size: Size
     }
   }
 
-  take done.reports
+  (take done.output, done.counts)
 }
 
 fn price(piece: Piece, columns: Columns, rates: Rates, policy: Policy) -> Priced {

@@ -11,19 +11,23 @@ table Line    | text: Str {
   stray_quote | "#\",1,USD,1.80,40\n"
 }
 
-fn outcome(file: Str, piece_size: Size) -> Text {
+fn reprice_in_memory(file: [u8], piece_size: Size) -> Text {
   policy = Policy { min_margin: 20, max_move: 20, endings: [99] }
-  reports = reprice(
-    Source.of(copy file.bytes),
-    Rates.read("currency,rate\nUSD,1"),
+  known_rates = Rates.read("currency,rate\nUSD,1")
+  (reports, counts) = reprice(
+    Source.of(copy file),
+    known_rates,
     policy,
+    List<Report>(),
+    (edit all, piece) => all.push(piece),
     piece_size,
-  ) catch Mistake(e) {
-    return "line {e.line}: {e.message}"
-  }
-
+  )
   changes = reports.flat_map(each => each.changes).utf8_lossy()
-  "{changes}{reports.flat_map(each => each.review).utf8_lossy()}{report.summary(reports)}"
+  "{changes}{reports.flat_map(each => each.review).utf8_lossy()}{counts.summary()}"
+}
+
+fn outcome(file: Str, piece_size: Size) -> Text {
+  reprice_in_memory(file, piece_size) catch Mistake(e) { "line {e.line}: {e.message}" }
 }
 
 const header_line = "sku,cost,currency,price,target_margin\n"
@@ -56,8 +60,7 @@ test "a damaged catalog is repriced or refused, and never causes a panic" (
     concat([header_line, Line.all[..7].map(line => line.text.replace("#", line.name)).join("")])
   at = Int(position) % file.size
   if new_byte is some(byte) { file[at] = byte } else { file.truncate(at) }
-  policy = Policy { min_margin: 20, max_move: 20, endings: [99] }
-  _ = reprice(Source.of(file), Rates.read("currency,rate\nUSD,1"), policy, 40) catch Mistake(e) {
+  _ = reprice_in_memory(file, 40) catch Mistake(e) {
     expect 1 <= e.line <= 12
     return
   }

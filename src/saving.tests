@@ -1,0 +1,89 @@
+import system { FakeDisk }
+
+with Fs, Disk, FileInfo, FileControl = FakeDisk.new()
+
+data Refused {}
+
+// It takes long enough for the drafts to be synced on the way.
+fn save_marked(mark: Str, folder: Path = "out", is_refused: Bool = false) {
+  save(
+    folder,
+    () => if is_refused { fail Refused {} },
+    (take drafts) => {
+      var filled = take drafts
+      for part in mark.bytes.chunks(mark.size / 2 + 1) {
+        filled.add(Report { changes: copy part, review: copy part })
+        _ = tasks.sleep(5ms)
+      }
+
+      if is_refused { fail Refused {} }
+      filled
+    },
+  )
+}
+
+// Returns what follows the header, or none if the file is missing.
+fn mark_in(path: Path, header: Str) -> Text? {
+  text = io.read_text(path) catch io.Error { reason: :missing, .. } { return none }
+  text.strip_prefix(header) else "damaged"
+}
+
+test "after a power cut, changes.csv is missing, or whole and from review.csv's run" {
+  save_marked("old")
+  Disk.power_loss_after = each(0..24)
+  is_saved = {
+    save_marked("new")
+    true
+  } catch _ {
+    false
+  }
+
+  Disk.restart(each(0..10))
+
+  marks = (
+    mark_in("out/changes.csv", report.changes_header),
+    mark_in("out/review.csv", report.review_header),
+  )
+  expect marks is (none, some("old" | "new"))
+    | (some("old"), some("old"))
+    | (some("new"), some("new"))
+  expect not is_saved or marks.0 == "new"
+}
+
+fn has_marks(mark: Str) -> Bool {
+  io.list_names("out") == ["changes.csv", "review.csv"]
+    and mark_in("out/changes.csv", report.changes_header) == mark
+    and mark_in("out/review.csv", report.review_header) == mark
+}
+
+test "a run that's refused halfway leaves no draft and no new folder, and keeps the old reports" {
+  save_marked("old")
+  before = io.list_names(".")
+  expect save_marked("new", each("out", "fresh", "above/fresh"), true) fails Refused {}
+  expect io.list_names(".") == before and has_marks("old")
+}
+
+test "the folders above are made for a run that's right" {
+  save_marked("new", "above/fresh")
+  expect mark_in("above/fresh/changes.csv", report.changes_header) == "new"
+}
+
+test "the old changes make room on a full disk, but only for a run that's right" {
+  (before, after) = ("a".repeat(10_000), "b".repeat(10_000))
+  save_marked(before)
+  Fs.free_bytes = 15_000
+  expect save_marked(after, "out", true) fails Refused {}
+  expect has_marks(before)
+  save_marked(after)
+  expect has_marks(after)
+}
+
+test "a save that succeeds is durable, even if one of its syncs failed" {
+  save_marked("old")
+  Disk.failing_changes = [Disk.changes_tried + each(0..24)]
+  mark = "n".repeat(10_000)
+  save_marked(mark)
+  Disk.restart(each(0..4))
+  expect mark_in("out/changes.csv", report.changes_header) == mark
+  expect mark_in("out/review.csv", report.review_header) == mark
+}
