@@ -2,7 +2,9 @@
 import ./pricing { Rate, Ratio }
 import ./sheet { Header, Mistake }
 
-pub type Rates { by_currency: Map<List<u8>, Rate> }
+// `slots` has most of the currencies again, where they're quicker to find.
+pub type Rates { by_currency: Map<List<u8>, Rate>, slots: List<Slot>, multiplier: u64 }
+  where slots.size == slot_count
 
 pub fn Rates.read(file: [u8]) -> Rates {
   header = Header.read(file)
@@ -24,9 +26,57 @@ pub fn Rates.read(file: [u8]) -> Rates {
     fail e.in_file(file, header.end)
   }
 
-  Rates { by_currency }
+  multiplier = multipliers.min_by(each => clashes(by_currency, each)) else panic("there are some")
+  slots = fill_slots(by_currency, multiplier)
+  Rates { by_currency, slots, multiplier }
 }
 
 fn read_rate(cell: Str) -> Rate? { Rate.of(try Ratio.read(cell.trim())) }
 
 pub fn Rates.get(self, currency: [u8]) -> Rate? { @by_currency.get(currency) }
+
+// Returns the units of the rate for `text[start..end]`, or 0 if only `get` can tell. A name that
+// CSV would quote is never found, so the cell needn't be unquoted first.
+pub inline fn Rates.quick_units(self, text: [u8], start: Size, end: Size) -> Int {
+  size = end - start
+  word = text.le64(end - 8) else return 0
+  if not (1 <= size <= 7) { return 0 }
+
+  key = key_of(word >> (64 - 8 * size), size)
+  slot = @slots[slot_of(key, @multiplier)]
+  if slot.key == key { slot.units } else { 0 }
+}
+
+data Slot { key: u64 = 0, units: Int = 0 }
+
+const slot_bits = 10
+const slot_count = 1 << slot_bits
+const multipliers = List.filled_by(16, n => u64(0x9e37_79b9_7f4a_7c15) *% u64(2 * n + 1))
+const needs_quotes = ascii_set(",\"\r\n")
+
+inline fn key_of(name: u64, size: Int) -> u64 { (name <<% 8) | u64(size) }
+
+inline fn slot_of(key: u64, multiplier: u64) -> Int { Int((key *% multiplier) >> (64 - slot_bits)) }
+
+fn each_slot(by_currency: Map<List<u8>, Rate>, visit: fn(Slot)) {
+  for name, rate in by_currency {
+    if name.size <= 7 and name.find_in(needs_quotes) is none {
+      visit(Slot { key: key_of(name.load_le64_padded(), name.size), units: rate.units })
+    }
+  }
+}
+
+fn clashes(by_currency: Map<List<u8>, Rate>, multiplier: u64) -> Int {
+  var is_taken = [false; slot_count], count = 0
+  each_slot(
+    by_currency,
+    slot => count += Int(replace(edit is_taken[slot_of(slot.key, multiplier)], true)),
+  )
+  count
+}
+
+fn fill_slots(by_currency: Map<List<u8>, Rate>, multiplier: u64) -> List<Slot> {
+  var slots = List.filled(slot_count, Slot {})
+  each_slot(by_currency, slot => slots[slot_of(slot.key, multiplier)] = slot)
+  slots
+}

@@ -25,3 +25,23 @@ test "each currency is named, and has one rate" {
     message: "the currency is empty",
   }
 }
+
+fn quick_units_of(rates: Rates, name: Str) -> Int {
+  rates.quick_units("12345678{name}", 8, 8 + name.size)
+}
+
+test "the quick way finds a short name, and no other that ends like it" {
+  rates = Rates.read("currency,rate\nUSD,1\nSEVEN-7,2\nEIGHT--8,3\n\"\"\"A\"\"\",4\n")
+  expect quick_units_of(rates, "USD") == 1_000_000_000
+  expect quick_units_of(rates, "SEVEN-7") == 2_000_000_000
+  expect quick_units_of(rates, each("", "SD", "\0USD", "USD\0", "xSEVEN-7", "EIGHT--8", "\"A\""))
+    == 0
+}
+
+test "currencies that share a slot don't get each other's rates" {
+  numbers = List.filled_by(2 * slot_count, n => n + 1)
+  rates = Rates.read("currency,rate\n" + numbers.map(n => "C{n},{n}\n").join(""))
+  for n in numbers {
+    expect [0, n * 1_000_000_000].has(quick_units_of(rates, "C{n}"))
+  }
+}

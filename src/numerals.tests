@@ -1,0 +1,42 @@
+import ./pricing { Money, SupplierMoney }
+
+// The cell is read in the last of two groups, with digits and points on either side of it.
+fn units_in(cell: Str, places: Int, is_wide: Bool) -> Int {
+  around = "9.9.9.9.9.9.9.9.9"
+  var column = Column {}
+  column.set(lanes, around + cell + around, around.size, around.size + cell.size, is_wide)
+  column.read(lanes + 1, places, is_wide)
+  column.units[lanes]
+}
+
+type FourDigits = Int where 0 <= it <= 9999
+type FiveDigits = Int where 0 <= it <= 99_999
+type NineDigits = Int where 0 <= it <= 999_999_999
+
+test "the usual spellings are all read" (
+  small: FiveDigits,
+  large: NineDigits,
+  fraction: FourDigits,
+) {
+  expect units_in("{small}", 2, false) == small * 100
+  expect units_in("{small}.{fraction % 10}", 2, false) == small * 100 + fraction % 10 * 10
+  expect units_in("{small}.{(fraction % 100).zero_pad(2)}", 2, false)
+    == small * 100 + fraction % 100
+  expect units_in("{large}", 4, true) == large * 10_000
+  expect units_in("{large}.{fraction.zero_pad(4)}", 4, true) == large * 10_000 + fraction
+}
+
+test "anything else is left to the library" {
+  cell = each("", ".", "7.", "1.234", "1.2.3", "-1", " 1", "1e2", "1/", "1:", "1é", "1.00000000")
+  expect units_in(cell, 2, each(false, true)) == unusual
+  expect units_in("123456789", 2, false) == unusual
+  expect units_in("123456789012345", 2, true) == unusual
+}
+
+test "whatever is read is what the library reads" (picks: List<u8>, is_wide: Bool) {
+  cell = picks.first_items(17).map(pick => "01234567890099../:-e"[Int(pick) % 20]).utf8_lossy()
+  cents = units_in(cell, 2, is_wide)
+  expect cents == unusual or Money.read(cell) == Money.units(cents)
+  units = units_in(cell, 4, is_wide)
+  expect units == unusual or SupplierMoney.read(cell) == SupplierMoney.units(units)
+}
