@@ -1,21 +1,68 @@
 // The fast code works on a few rows at a time, so that each step finds the last one's results in
 // the nearest cache, and a set of rows is one mask.
-import ./pricing { Item }
+import masks
+import ./pricing { Cost, Item, Margin, Price, Rate }
 
 pub const batch_size = 64
+pub const lanes = 8
 
+pub type Row = Int where 0 <= it < batch_size
 pub type RowCount = Int where 0 <= it <= batch_size
 
-// Where a cell's contents are, without its outer quotes or its row's carriage return.
-pub data Cell { start: u32, end: u32, is_quoted: Bool }
+// A place in a text, or just past its end.
+pub type Offset = Int where 0 <= it <= (1 << 56) + 1
 
-pub inline fn Cell.bytes(self, text: [u8]) -> [u8] { text[@start..@end] }
-
-pub fn Cell.unescaped(self, text: [u8]) -> List<u8> { @bytes(text).replace("\"\"", "\"") }
-
-// The places from `count` on hold earlier rows, which are priced along with the rest and ignored.
+// The places from `count` on hold leftovers, which are worked on along with the rest and ignored.
 pub data Batch {
   count: RowCount = 0,
-  items: [Item; batch_size] = [Item { cost: 0, rate: 1, price: 0, target_margin: 0 }; batch_size],
-  skus: [Cell; batch_size] = [Cell { start: 0, end: 0, is_quoted: false }; batch_size],
+  costs: [Cost; batch_size] = [0; batch_size],
+  rates: [Rate; batch_size] = [1; batch_size],
+  prices: [Price; batch_size] = [0; batch_size],
+  target_margins: [Margin; batch_size] = [0; batch_size],
+  sku_starts: [Offset; batch_size] = [0; batch_size],
+  sku_ends: [Offset; batch_size] = [0; batch_size],
+}
+
+// It's none if the cost is too large once it's converted, which the reader never lets through.
+pub inline fn Batch.item(self, row: Row) -> Item? {
+  (cost, rate) = (@costs[row], @rates[row])
+  if not pricing.is_priceable(cost, rate) { return none }
+  Item { cost, rate, price: @prices[row], target_margin: @target_margins[row] }
+}
+
+pub fn Batch.set_item(edit self, row: Row, item: Item) {
+  (@costs[row], @rates[row]) = (item.cost, item.rate)
+  (@prices[row], @target_margins[row]) = (item.price, item.target_margin)
+}
+
+// The SKU as a report spells it, which is in quotes only if it needs them.
+pub inline fn Batch.sku(self, text: [u8], row: Row) -> [u8] {
+  text[@sku_starts[row]..@sku_ends[row]]
+}
+
+pub fn Batch.keep(edit self, rows: u64) {
+  @count = 0
+  each_row(rows, row => {
+    (@costs[@count], @rates[@count]) = (@costs[row], @rates[row])
+    (@prices[@count], @target_margins[@count]) = (@prices[row], @target_margins[row])
+    (@sku_starts[@count], @sku_ends[@count]) = (@sku_starts[row], @sku_ends[row])
+    @count += 1
+  })
+}
+
+// The mask of the first `count` rows.
+pub inline fn first_rows(count: RowCount) -> u64 {
+  if count == batch_size { u64.max_value() } else { (u64(1) << count) - 1 }
+}
+
+pub inline fn rows_where(count: RowCount, is_wanted: fn(Row) -> Bool) -> u64 {
+  masks.bitmask_x64(is_wanted) & first_rows(count)
+}
+
+pub inline fn each_row<E>(rows: u64, visit: fn(Row) fails E) {
+  var left = rows
+  while left != 0 {
+    visit(masks.first_set_bit(left))
+    left = masks.clear_first_set_bit(left)
+  }
 }

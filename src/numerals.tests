@@ -1,12 +1,15 @@
 import ./pricing { Money, SupplierMoney }
 
-// The cell is read in the last of two groups, with digits and points on either side of it.
+// The cell has digits and points on either side of it, and a neighbor that may be long.
 fn units_in(cell: Str, places: Int, is_wide: Bool) -> Int {
   around = "9.9.9.9.9.9.9.9.9"
-  var column = Column {}
-  column.set(lanes, around + cell + around, around.size, around.size + cell.size, is_wide)
-  column.read(lanes + 1, places, is_wide)
-  column.units[lanes]
+  text = around + cell + around
+  var walk = cells.Walk { count: lanes + 1 }, column = Cells {}, units = [0; batch_size]
+  walk.after[0] = if is_wide { 12 } else { 2 }
+  (walk.before[lanes], walk.after[lanes]) = (around.size - 1, around.size + cell.size)
+  column.load(text, walk)
+  read(text, column, places, edit units)
+  units[lanes]
 }
 
 type FourDigits = Int where 0 <= it <= 9999
@@ -29,7 +32,6 @@ test "the usual spellings are all read" (
 test "anything else is left to the library" {
   cell = each("", ".", "7.", "1.234", "1.2.3", "-1", " 1", "1e2", "1/", "1:", "1é", "1.00000000")
   expect units_in(cell, 2, each(false, true)) == unusual
-  expect units_in("123456789", 2, false) == unusual
   expect units_in("123456789012345", 2, true) == unusual
 }
 

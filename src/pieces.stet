@@ -38,7 +38,7 @@ pub fn find(source: Source, start: Size, to: Size) -> Piece {
   skipped = max(to - start, 0)
   var size = skipped + window
   loop {
-    bytes = source.read(start, start + size)
+    bytes = source.read_rows(start, start + size)
     end = skipped + row_end(bytes[skipped..], has_odd_quotes(bytes[..skipped]))
     if end < size {
       return Piece { span: Span { start, end: start + end }, bytes, offset: start }

@@ -1,182 +1,188 @@
-// The fast way to read the catalog's rows. It leaves text that has a mistake or a blank row to the
-// plain reader, which also words every message.
-import ./batch { Batch, Cell, RowCount, batch_size }
+// The fast way to read the catalog's rows. It leaves blank rows and mistakes to the plain reader,
+// which also words every message.
+import ./batch { Batch, Offset, Row, batch_size, each_row, first_rows, lanes, rows_where }
 import ./catalog { Columns, Rows }
-import ./digits
-import ./numerals { Column }
+import ./cells { Cells, Walk }
+import ./numerals { Units }
 import ./pricing { Cost, Item, Margin, Money, Percent, Price, Rate, Ratio, SupplierMoney }
 import ./rates { Rates }
 import ./separators
+import ./sheet
 
 pub fn read(text: [u8], columns: Columns, rates: Rates) -> Rows {
   tested claim same as catalog.read_rows
 
-  read_regular(text, columns, rates) else catalog.read_rows(text, columns, rates)
-}
-
-fn read_regular(text: [u8], columns: Columns, rates: Rates) -> Rows? {
   var rows = Rows.new()
-  is_regular = each_batch(
+  each_batch(
     text,
     columns,
     rates,
     batch => for row in 0..batch.count {
-      sku = batch.skus[row]
-      if sku.is_quoted {
-        rows.add(sku.unescaped(text), batch.items[row])
+      sku = batch.sku(text, row)
+      item = batch.item(row) else panic("it was checked")
+      if sku.starts_with("\"") {
+        rows.add(sku[1..sku.size - 1].replace("\"\"", "\""), item)
       } else {
-        rows.add(sku.bytes(text), batch.items[row])
+        rows.add(sku, item)
       }
     },
   )
 
-  if is_regular { rows } else { none }
+  rows
 }
 
-// Returns false, perhaps after some visits, if the text needs the plain reader.
-pub fn each_batch(text: [u8], columns: Columns, rates: Rates, visit: fn(Batch)) -> Bool {
-  if not text.starts_with("\n") or text.utf8() is none { return false }
+// Visits the rows that `catalog.read_rows` returns, or fails as it does, perhaps after some visits.
+pub fn each_batch(text: [u8], columns: Columns, rates: Rates, visit: fn(Batch)) {
+  require text.is_empty() or text[0] == '\n'
+
+  if not visit_rows(text, columns, rates, visit) {
+    rows = catalog.read_rows(text, columns, rates)
+    if not rows.items.is_empty() {
+      panic("the fast reader should accept what the plain one does")
+    }
+  }
+}
+
+// Returns false if the text has a mistake, or is too short to have a row.
+fn visit_rows(text: [u8], columns: Columns, rates: Rates, visit: fn(Batch)) -> Bool {
+  if text.size < 8 or text.size < columns.width { return false }
   found = separators.find(text) else return false
 
-  // If every row ends in a line feed, and there are no others, every row has the right width.
-  row_count = found.line_feeds - 1
-  if row_count.checked_mul(columns.width) != found.positions.size - 1 { return false }
-
-  var batch = Batch {}, cells = Cells {}
+  var reader = Reader {}, batch = Batch {}
+  row_count = found.line_feeds.size - 1
   for first in 0..row_count by batch_size {
     batch.count = min(row_count - first, batch_size)
-    bounds = found.positions[first * columns.width..]
-    if not read_batch(text, bounds, columns, rates, edit cells, edit batch) { return false }
+    line_feeds = found.line_feeds[first..first + batch.count + 1]
+    misshapen = reader.find_cells(text, found.bits, line_feeds, columns)
+    unusual = reader.read_items(text, rates, edit batch) & ~misshapen
+    {
+      each_row(misshapen, row => refuse_unless_blank(text, line_feeds[row..], columns, rates))
+      each_row(
+        unusual,
+        row => batch.set_item(row, reader.read_item(text, row, rates) else fail Refused {}),
+      )
+    } catch Refused {} {
+      return false
+    }
+
+    reader.read_skus(text, misshapen, edit batch)
+    if misshapen != 0 { batch.keep(first_rows(batch.count) & ~misshapen) }
     visit(batch)
   }
 
   true
 }
 
-// A rate of 0 means that the currency has to be looked up the slow way.
-data Cells {
-  costs: Column = Column {},
-  prices: Column = Column {},
-  margins: Column = Column {},
-  rates: [Int; batch_size] = [0; batch_size],
+data Refused {}
+
+fn refuse_unless_blank(text: [u8], line_feeds: [Offset], columns: Columns, rates: Rates) {
+  line = text[line_feeds[0]..min(line_feeds[1] + 1, text.size)]
+  rows = catalog.read_rows(line, columns, rates) catch _ { fail Refused {} }
+  if not rows.items.is_empty() { fail Refused {} }
 }
 
-simd fn read_batch(
+// Scratch space for one batch.
+data Reader {
+  walk: Walk = Walk {},
+  skus: Cells = Cells {},
+  costs: Cells = Cells {},
+  currencies: Cells = Cells {},
+  prices: Cells = Cells {},
+  margins: Cells = Cells {},
+  cost_units: Units = [0; batch_size],
+  rate_units: Units = [0; batch_size],
+  price_units: Units = [0; batch_size],
+  margin_units: Units = [0; batch_size],
+}
+
+// Returns the rows that have no SKU, or the wrong number of cells.
+simd fn Reader.find_cells(
+  edit self,
   text: [u8],
-  bounds: [u32],
+  bits: [u8],
+  line_feeds: [Offset],
   columns: Columns,
-  rates: Rates,
-  edit cells: Cells,
-  edit batch: Batch,
-) -> Bool {
-  // The first row shows whether trimming is worth its time. Any row that needs it and doesn't get
-  // it is read by itself below.
-  needs_trimming = [columns.cost, columns.currency, columns.price, columns.target_margin].any(
-    column => cell_at(text, bounds, column, true).end != bounds[column + 1]
-  )
-  is_regular = if needs_trimming {
-    cells.gather(text, bounds, columns, rates, edit batch, true)
-  } else {
-    cells.gather(text, bounds, columns, rates, edit batch, false)
+) -> u64 {
+  require text.size >= 8, 1 <= line_feeds.size <= batch_size + 1
+
+  count = line_feeds.size - 1
+  var row_ends: [Offset; batch_size] = [0; batch_size]
+  row_ends[..count].copy_from(line_feeds[1..])
+  @walk.count = count
+  @walk.after[..count].copy_from(line_feeds[..count])
+  if line_feeds[count] - line_feeds[0] < columns.width { return first_rows(count) }
+
+  for column in 0..columns.width {
+    @walk.advance(bits, text.size)
+    if column == columns.sku { @skus.load(text, @walk) }
+    if column == columns.cost { @costs.load(text, @walk) }
+    if column == columns.currency { @currencies.load(text, @walk) }
+    if column == columns.price { @prices.load(text, @walk) }
+    if column == columns.target_margin { @margins.load(text, @walk) }
   }
 
-  if not is_regular { return false }
+  rows_where(count, row => (@walk.after[row] != row_ends[row]) | (@skus.size(row) == 0))
+}
 
-  cells.costs.read(batch.count, 4, true)
-  cells.prices.read(batch.count, 2, false)
-  cells.margins.read(batch.count, 2, false)
-  for row in 0..batch.count {
-    if cells.item(row) is some(item) {
-      batch.items[row] = item
-    } else {
-      batch.items[row] =
-        read_item(text, bounds[row * columns.width..], columns, rates) else return false
+// A cost times a rate that's below this, as floats, is surely within `pricing.is_priceable`.
+const surely_priceable = 0.99e22
+
+// Returns the rows that are left for `read_item`.
+simd fn Reader.read_items(edit self, text: [u8], rates: Rates, edit batch: Batch) -> u64 {
+  require text.size >= 8
+
+  numerals.read(text, @costs, 4, edit @cost_units)
+  rates.look_up(@currencies, edit @rate_units)
+  numerals.read(text, @prices, 2, edit @price_units)
+  numerals.read(text, @margins, 2, edit @margin_units)
+
+  var faults = [0; batch_size]
+  for group in 0..batch.count.ceil_div(lanes) {
+    for k in 0..lanes {
+      row = group * lanes + k
+      cost: Cost = Cost.of(SupplierMoney.units(@cost_units[row])) else 0
+      rate: Rate = Rate.of(Ratio.units(@rate_units[row])) else 1
+      price: Price = Price.of(Money.units(@price_units[row])) else 0
+      margin: Margin = Margin.of(Percent.units(@margin_units[row])) else 0
+      (batch.costs[row], batch.rates[row]) = (cost, rate)
+      (batch.prices[row], batch.target_margins[row]) = (price, margin)
+
+      // A number that was out of range has been replaced.
+      faults[row] = (cost.units ^ @cost_units[row])
+        | (rate.units ^ @rate_units[row])
+        | (price.units ^ @price_units[row])
+        | (margin.units ^ @margin_units[row])
+        | (if F64(cost.units) * F64(rate.units) < surely_priceable { 0 } else { 1 })
     }
   }
 
-  true
+  rows_where(batch.count, row => faults[row] != 0)
 }
 
-inline fn Cells.gather(
-  edit self,
-  text: [u8],
-  bounds: [u32],
-  columns: Columns,
-  rates: Rates,
-  edit batch: Batch,
-  trims: Bool,
-) -> Bool {
-  for row in 0..batch.count {
-    row_bounds = bounds[row * columns.width..][..columns.width + 1]
-    sku = cell_at(text, row_bounds, columns.sku, true)
-    if sku.start == sku.end or text.get(row_bounds[columns.width]) == ',' { return false }
-    batch.skus[row] = sku
-
-    cost = cell_at(text, row_bounds, columns.cost, trims)
-    @costs.set(row, text, cost.start, cost.end, true)
-    price = cell_at(text, row_bounds, columns.price, trims)
-    @prices.set(row, text, price.start, price.end, false)
-    margin = cell_at(text, row_bounds, columns.target_margin, trims)
-    @margins.set(row, text, margin.start, margin.end, false)
-    currency = cell_at(text, row_bounds, columns.currency, trims)
-    @rates[row] = rates.quick_units(text, currency.start, currency.end)
-  }
-
-  true
-}
-
-inline fn Cells.item(self, row: Size) -> Item? {
-  require row < batch_size
-
-  cost = try Cost.of(SupplierMoney.units(@costs.units[row]))
-  rate = try Rate.of(Ratio.units(@rates[row]))
-  price = try Price.of(Money.units(@prices.units[row]))
-  target_margin = try Margin.of(Percent.units(@margins.units[row]))
-  if pricing.is_priceable(cost, rate) { Item { cost, rate, price, target_margin } } else { none }
-}
-
-inline fn cell_at(text: [u8], bounds: [u32], column: Size, trims: Bool) -> Cell {
-  start = bounds[column] + 1
-  separator = bounds[column + 1]
-  if not trims { return Cell { start, end: separator, is_quoted: false } }
-
-  end = separator - u32(text[separator - 1] == '\r')
-  if start < end and text[start] == '"' {
-    return Cell { start: start + 1, end: end - 1, is_quoted: true }
-  }
-
-  Cell { start, end, is_quoted: false }
-}
-
-// Reads a row whose numbers or currency the batch's code doesn't know.
-fn read_item(text: [u8], bounds: [u32], columns: Columns, rates: Rates) -> Item? {
-  cost = try read_cost(text, cell_at(text, bounds, columns.cost, true))
-  price = try read_price(text, cell_at(text, bounds, columns.price, true))
-  target_margin = try read_margin(text, cell_at(text, bounds, columns.target_margin, true))
-  currency = cell_at(text, bounds, columns.currency, true)
-  rate = try (if currency.is_quoted {
-    rates.get(currency.unescaped(text))
+// Reads a row whose numbers or currency the vector code doesn't know.
+fn Reader.read_item(self, text: [u8], row: Row, rates: Rates) -> Item? {
+  cost = try (Cost.of(SupplierMoney.units(@cost_units[row]))
+    else catalog.read_cost(try @costs.bytes(text, row).utf8()))
+  price = try (Price.of(Money.units(@price_units[row]))
+    else catalog.read_price(try @prices.bytes(text, row).utf8()))
+  target_margin = try (Margin.of(Percent.units(@margin_units[row]))
+    else catalog.read_margin(try @margins.bytes(text, row).utf8()))
+  currency = @currencies.bytes(text, row)
+  rate = try (if currency.has('"') {
+    rates.get(currency.replace("\"\"", "\""))
   } else {
-    rates.get(currency.bytes(text))
+    rates.get(currency)
   })
 
   if pricing.is_priceable(cost, rate) { Item { cost, rate, price, target_margin } } else { none }
 }
 
-inline fn read_cost(text: [u8], cell: Cell) -> Cost? {
-  units = digits.read_units(text, cell.start, cell.end, 4)
-    else return catalog.read_cost(try cell.bytes(text).utf8())
-  Cost.of(SupplierMoney.units(units))
-}
-
-inline fn read_price(text: [u8], cell: Cell) -> Price? {
-  units = digits.read_units(text, cell.start, cell.end, 2)
-    else return catalog.read_price(try cell.bytes(text).utf8())
-  Price.of(Money.units(units))
-}
-
-inline fn read_margin(text: [u8], cell: Cell) -> Margin? {
-  units = digits.read_units(text, cell.start, cell.end, 2)
-    else return catalog.read_margin(try cell.bytes(text).utf8())
-  Margin.of(Percent.units(units))
+simd fn Reader.read_skus(self, text: [u8], skipped: u64, edit batch: Batch) {
+  (batch.sku_starts, batch.sku_ends) = (@skus.starts, @skus.ends)
+  each_row(@skus.quoted & first_rows(batch.count) & ~skipped, row => {
+    if @skus.bytes(text, row).find_in(sheet.needs_quotes) is not none {
+      batch.sku_starts[row] -= 1
+      batch.sku_ends[row] += 1
+    }
+  })
 }

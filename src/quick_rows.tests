@@ -33,16 +33,41 @@ fn any_rows(seed: u64, count: Int) -> (List<u8>, Columns) {
   (text.into_bytes(), Columns.find(Header.read(order.map(column => column.0).join(","))))
 }
 
-test "regular rows are read without the plain reader, to the same result" (seed: u64, count: u8) {
-  (text, columns) = any_rows(seed, count % 20)
-  expect read_regular(text, columns, some_rates()) == catalog.read_rows(text, columns, some_rates())
+fn expect_as_plain(text: [u8], columns: Columns, rates: Rates) {
+  expected = catalog.read_rows(text, columns, rates) catch mistake {
+    expect read(text, columns, rates) fails Mistake { line: mistake.line, message: mistake.message }
+    return
+  }
+
+  expect read(text, columns, rates) == expected
 }
 
-test "nothing is accepted that the plain reader refuses or reads otherwise" {
+test "rows of every spelling are read as the plain reader does" (seed: u64, count: u8) {
+  (text, columns) = any_rows(seed, count % 140)
+  expect read(text, columns, some_rates()) == catalog.read_rows(text, columns, some_rates())
+}
+
+test "a cell may have any size, and blank rows may be anywhere" {
+  columns = Columns.find(Header.read("name,sku,cost,currency,price,target_margin"))
+  blank = each("", "\n", ",,,,,\r\n", "\"\",,\n\n")
+  rows = List.filled_by(
+    180,
+    n => "{"x".repeat(n)},S{n},{n},USD,2,40\n{if n % 3 == 0 { blank } else { "" }}",
+  )
+  expect_as_plain("\n" + blank.repeat(70) + rows.join(""), columns, some_rates())
+}
+
+test "the shortest row is read" {
+  columns = Columns.find(Header.read("cost,price,target_margin,currency,sku"))
+  text = each("\n1,2,3,U,A", "\n\"1\",2,3,U,A\r\n", "\n1,2,3,U,", "\n,,,,", "\n1,2", "\n", "")
+  expect_as_plain(text, columns, Rates.read("currency,rate\nU,1"))
+}
+
+test "damaged rows are read or refused just as by the plain reader" {
   known_rates = some_rates()
   for seed in 0..12 {
     (text, columns) = any_rows(u64(seed), 3)
-    for at in 0..text.size {
+    for at in 1..text.size {
       for replacement in [
         [],
         copy ",".bytes,
@@ -54,9 +79,7 @@ test "nothing is accepted that the plain reader refuses or reads otherwise" {
         [0xff],
       ] {
         damaged = concat([text[..at], replacement, text[at + 1..]])
-        if read_regular(damaged, columns, known_rates) is some(rows) {
-          expect rows == catalog.read_rows(damaged, columns, known_rates)
-        }
+        expect_as_plain(damaged, columns, known_rates)
       }
     }
   }

@@ -1,6 +1,10 @@
 // The exchange rates: a CSV file with the columns currency and rate.
+import cpu/simd
+import cpu/simd512
+import ./batch { batch_size, lanes }
+import ./cells { Cells }
 import ./pricing { Rate, Ratio }
-import ./sheet { Header, Mistake }
+import ./sheet { Header, Mistake, needs_quotes }
 
 // `slots` has most of the currencies again, where they're quicker to find.
 pub type Rates { by_currency: Map<List<u8>, Rate>, slots: List<Slot>, multiplier: u64 }
@@ -35,16 +39,20 @@ fn read_rate(cell: Str) -> Rate? { Rate.of(try Ratio.read(cell.trim())) }
 
 pub fn Rates.get(self, currency: [u8]) -> Rate? { @by_currency.get(currency) }
 
-// Returns the units of the rate for `text[start..end]`, or 0 if only `get` can tell. A name that
-// CSV would quote is never found, so the cell needn't be unquoted first.
-pub inline fn Rates.quick_units(self, text: [u8], start: Size, end: Size) -> Int {
-  size = end - start
-  word = text.le64(end - 8) else return 0
-  if not (1 <= size <= 7) { return 0 }
-
-  key = key_of(word >> (64 - 8 * size), size)
-  slot = @slots[slot_of(key, @multiplier)]
-  if slot.key == key { slot.units } else { 0 }
+// Sets `units` to those of each cell's rate, or to 0 if only `get` can tell. A name that CSV would
+// quote is never found, so a cell needn't be unescaped first.
+pub simd fn Rates.look_up(self, column: Cells, edit units: [Int; batch_size]) {
+  simd512.enable()
+  simd.enable_gathers()
+  for group in 0..column.count.ceil_div(lanes) {
+    for k in 0..lanes {
+      row = group * lanes + k
+      size = column.size(row).clamp(1, 7)
+      key = key_of(column.last_words[row] >> (64 - 8 * size), size)
+      slot = @slots[slot_of(key, @multiplier)]
+      units[row] = if (slot.key == key) & (size == column.size(row)) { slot.units } else { 0 }
+    }
+  }
 }
 
 data Slot { key: u64 = 0, units: Int = 0 }
@@ -52,7 +60,6 @@ data Slot { key: u64 = 0, units: Int = 0 }
 const slot_bits = 10
 const slot_count = 1 << slot_bits
 const multipliers = List.filled_by(16, n => u64(0x9e37_79b9_7f4a_7c15) *% u64(2 * n + 1))
-const needs_quotes = ascii_set(",\"\r\n")
 
 inline fn key_of(name: u64, size: Int) -> u64 { (name <<% 8) | u64(size) }
 

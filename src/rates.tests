@@ -27,7 +27,11 @@ test "each currency is named, and has one rate" {
 }
 
 fn quick_units_of(rates: Rates, name: Str) -> Int {
-  rates.quick_units("12345678{name}", 8, 8 + name.size)
+  var column = Cells { count: 1 }, units = [0; batch_size]
+  column.ends[0] = name.size
+  column.last_words[0] = cells.word_before("12345678{name}", 8 + name.size)
+  rates.look_up(column, edit units)
+  units[0]
 }
 
 test "the quick way finds a short name, and no other that ends like it" {

@@ -20,14 +20,20 @@ fn expect_as_csv_does(text: Str) {
   }
 
   ended = if text.ends_with("\n") { "{text}" } else { "{text}\n" }
-  var expected = Separators {}, is_quoted = false
+  var positions = List<Int>(), line_feeds = List<Offset>(), is_quoted = false
   for at, byte in ended.bytes {
     if byte == '"' { is_quoted = not is_quoted }
-    if not is_quoted and byte is ',' | '\n' { expected.positions.push(u32(at)) }
-    if not is_quoted and byte == '\n' { expected.line_feeds += 1 }
+    if not is_quoted and byte is ',' | '\n' { positions.push(at) }
+    if not is_quoted and byte == '\n' { line_feeds.push(at) }
   }
 
-  expect (text, find(text)) == (text, if is_valid { some(expected) } else { none })
+  expect (text, find(text) is not none) == (text, is_valid)
+  found = find(text) else return
+  expect found.line_feeds == line_feeds
+  expect found.bits.size * 8 > text.size + 64
+  for at in 0..found.bits.size * 8 {
+    expect ((found.bits[at / 8] >> (at % 8)) & 1 == 1) == (at >= ended.size or positions.has(at))
+  }
 }
 
 test "accepts just what the CSV library does, and finds each separator" (
@@ -46,5 +52,14 @@ test "any four bytes that matter, on either side of a block's edge" {
         + [n % 5, n / 5 % 5, n / 25 % 5, n / 125].map(k => symbols[k]).join("")
       expect_as_csv_does(text)
     }
+  }
+}
+
+test "only UTF-8 is accepted, on either side of a block's edge" {
+  symbols: [u8; 10] = ['a', 0x80, 0xbf, 0xc0, 0xc1, 0xc2, 0xdf, 0xe0, 0xe2, 0xff]
+  indent = "x".repeat(each(61..=63))
+  for n in 0..1000 {
+    text = concat([indent, [symbols[n % 10], symbols[n / 10 % 10], symbols[n / 100]]])
+    expect (find(text) is none) == (text.utf8() is none)
   }
 }

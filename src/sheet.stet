@@ -3,6 +3,9 @@ import csv
 
 pub data Mistake { line: Int, message: Text }
 
+// A cell that has one of these is written in quotes.
+pub const needs_quotes = ascii_set(",\"\r\n")
+
 pub fn not_csv(e: csv.ParseError) -> Mistake {
   Mistake { line: e.line, message: "{e.kind.message()}" }
 }

@@ -40,6 +40,18 @@ pub fn Source.read(self, start: Size, end: Size) -> List<u8> {
   }
 }
 
+// Like `read`, from where a line feed was found before, or from the end of the catalog.
+pub fn Source.read_rows(self, start: Size, end: Size) -> List<u8> {
+  require start <= end, start <= @size
+
+  bytes = @read(start, end)
+  if @contents is :on_disk(file, _) and not bytes.is_empty() and bytes[0] != '\n' {
+    fail Unreadable { cause: file.error(:changed) }
+  }
+
+  bytes
+}
+
 // Fails if the pieces that were read may not all be from one version of the file.
 pub fn Source.refuse_if_changed(self) {
   :on_disk(file, at_start) = @contents else return

@@ -22,3 +22,11 @@ test "a file that changes while it's open is refused" {
   expect source.read(2, 4) fails Unreadable { cause: io.Error { reason: :changed, .. } }
   expect source.refuse_if_changed() fails Unreadable { cause: io.Error { reason: :changed, .. } }
 }
+
+test "rows that no longer begin with a line feed show that the file has changed" {
+  io.save("catalog", "a\nb\n")
+  source = Source.open("catalog")
+  expect source.read_rows(1, 4) == "\nb\n".bytes
+  io.open_to_write("catalog").write_at(1, "x")
+  expect source.read_rows(1, 4) fails Unreadable { cause: io.Error { reason: :changed, .. } }
+}
