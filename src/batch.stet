@@ -1,7 +1,7 @@
 // The fast code works on a few rows at a time, so that each step finds the last one's results in
 // the nearest cache, and a set of rows is one mask.
 import masks
-import ./pricing { Cost, Item, Margin, Price, Rate }
+import ./pricing { Cost, Decision, Item, Margin, Money, Price, Rate, Reason }
 
 pub const batch_size = 64
 pub const lanes = 8
@@ -48,6 +48,35 @@ pub fn Batch.keep(edit self, rows: u64) {
     (@sku_starts[@count], @sku_ends[@count]) = (@sku_starts[row], @sku_ends[row])
     @count += 1
   })
+}
+
+// A lane holds a reason as its position here.
+const reasons = Reason.all
+pub type ReasonCode = Int where 0 <= it <= Int(Reason.no_ending_in_range)
+
+// A Decision for each row of a batch.
+pub data Decisions {
+  prices: [Money; batch_size] = [0; batch_size],
+  reasons: [ReasonCode; batch_size] = [0; batch_size],
+  targets: [Money; batch_size] = [0; batch_size],
+  lowest: [Money; batch_size] = [0; batch_size],
+  highest: [Money; batch_size] = [0; batch_size],
+}
+
+pub inline fn Decisions.needs_review(self, row: Row) -> Bool {
+  claim result == @get(row).reason.needs_review
+
+  @reasons[row] >= Int(Reason.margin_out_of_reach)
+}
+
+pub fn Decisions.get(self, row: Row) -> Decision {
+  Decision {
+    price: @prices[row],
+    reason: reasons[@reasons[row]],
+    target: @targets[row],
+    lowest: @lowest[row],
+    highest: @highest[row],
+  }
 }
 
 // The mask of the first `count` rows.

@@ -24,27 +24,8 @@ pub fn Columns.find(header: Header) -> Columns {
   }
 }
 
-// Some of the catalog's rows. Their SKUs lie end to end, to save an allocation for each.
-pub type Rows {
-  pub readonly items: List<Item> = [],
-  pub readonly sku_bytes: List<u8> = [],
-  sku_bounds: List<Size> = [0],
-}
-
-pub fn Rows.new(expected_rows: Size = 0) -> Rows {
-  var rows = Rows {}
-  rows.items.reserve(expected_rows)
-  rows.sku_bounds.reserve(expected_rows)
-  rows
-}
-
-pub fn Rows.add(edit self, sku: [u8], item: Item) {
-  @items.push(item)
-  @sku_bytes.extend(sku)
-  @sku_bounds.push(@sku_bytes.size)
-}
-
-pub fn Rows.sku(self, row: Size) -> [u8] { @sku_bytes[@sku_bounds[row]..@sku_bounds[row + 1]] }
+// Some of the catalog's rows.
+pub data Rows { skus: List<Text> = [], items: List<Item> = [] }
 
 // Reads rows that begin with a line feed, and counts the lines of a mistake from there.
 pub fn read_rows(text: [u8], columns: Columns, rates: Rates) -> Rows {
@@ -54,7 +35,8 @@ pub fn read_rows(text: [u8], columns: Columns, rates: Rates) -> Rows {
       fail Mistake { line, message: problem.message }
     }
 
-    rows.add(cells[columns.sku], item)
+    rows.skus.push(cells[columns.sku])
+    rows.items.push(item)
   })
 
   rows

@@ -13,7 +13,7 @@ test "columns come in any order, among others" {
     Item { cost: 0.8125, rate: 1.08, price: 1.99, target_margin: 42.5 },
     Item { cost: 2, rate: 1, price: 3, target_margin: 0 },
   ]
-  expect rows.sku(0) == "P,1".bytes and rows.sku(1) == "P2".bytes
+  expect rows.skus == ["P,1", "P2"]
 }
 
 test "the largest numbers are read" {

@@ -1,24 +1,24 @@
 // The vector code proposes prices, and a proved check stands between it and the reports.
-import ./pricing { Decision, Item, Money, Policy, parts_per_cent, whole }
+import ./batch { Batch, Decisions }
+import ./pricing { Item, Money, Policy, parts_per_cent, whole }
 import ./rules
 import ./vector
 
-// Panics rather than return a new price that breaks a rule, which only a bug could cause.
-pub fn decide_all(items: [Item], policy: Policy) -> List<Decision> {
-  claim result.size == items.size
-  claim every at in 0..items.size {
-    result[at].reason.needs_review or rules.is_acceptable(items[at], policy, result[at].price.units)
+// Panics rather than leave a new price that breaks a rule, which only a bug could cause.
+pub fn decide(items: Batch, policy: Policy, edit decisions: Decisions) {
+  claim every row in 0..items.count {
+    decisions.needs_review(row)
+      or (items.item(row) is some(item)
+        and rules.is_acceptable(item, policy, decisions.prices[row].units))
   }
 
-  decisions = vector.decide_all(items, policy)
-  if decisions.size != items.size { panic("each item should have one decision") }
-  for at, decision in decisions {
-    if not decision.reason.needs_review and not is_safe(items[at], policy, decision.price) {
+  vector.decide(items, policy, edit decisions)
+  for row in 0..items.count {
+    if decisions.needs_review(row) { continue }
+    if not (items.item(row) is some(item) and is_safe(item, policy, decisions.prices[row])) {
       panic("a new price should keep to the endings, the minimum margin and the movement limit")
     }
   }
-
-  decisions
 }
 
 // The largest price, once it has risen as far as any policy allows.

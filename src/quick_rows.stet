@@ -1,35 +1,13 @@
 // The fast way to read the catalog's rows. It leaves blank rows and mistakes to the plain reader,
 // which also words every message.
 import ./batch { Batch, Offset, Row, batch_size, each_row, first_rows, lanes, rows_where }
-import ./catalog { Columns, Rows }
+import ./catalog { Columns }
 import ./cells { Cells, Walk }
 import ./numerals { Units }
 import ./pricing { Cost, Item, Margin, Money, Percent, Price, Rate, Ratio, SupplierMoney }
 import ./rates { Rates }
 import ./separators
 import ./sheet
-
-pub fn read(text: [u8], columns: Columns, rates: Rates) -> Rows {
-  tested claim same as catalog.read_rows
-
-  var rows = Rows.new()
-  each_batch(
-    text,
-    columns,
-    rates,
-    batch => for row in 0..batch.count {
-      sku = batch.sku(text, row)
-      item = batch.item(row) else panic("it was checked")
-      if sku.starts_with("\"") {
-        rows.add(sku[1..sku.size - 1].replace("\"\"", "\""), item)
-      } else {
-        rows.add(sku, item)
-      }
-    },
-  )
-
-  rows
-}
 
 // Visits the rows that `catalog.read_rows` returns, or fails as it does, perhaps after some visits.
 pub fn each_batch(text: [u8], columns: Columns, rates: Rates, visit: fn(Batch)) {

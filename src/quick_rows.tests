@@ -1,5 +1,25 @@
+import csv
 import random
+import ./catalog { Rows }
 import ./sheet { Header, Mistake }
+
+fn read(text: [u8], columns: Columns, rates: Rates) -> Rows {
+  var rows = Rows {}
+  each_batch(
+    text,
+    columns,
+    rates,
+    batch => for row in 0..batch.count {
+      spelled = batch.sku(text, row).utf8_lossy()
+      sku = csv.rows("x,{spelled}", ',')[0][1]
+      expect spelled.starts_with("\"") == (sku.find_in(sheet.needs_quotes) is not none)
+      rows.skus.push(sku)
+      rows.items.push(batch.item(row) else panic("it was checked"))
+    },
+  )
+
+  rows
+}
 
 fn some_rates() -> Rates {
   Rates.read("currency,rate\nUSD,1\nEUR,1.08\n\"a \"\"long\"\" name\",0.5\n")
@@ -93,7 +113,6 @@ test "a short row isn't made up for by a long one" {
   }
 }
 
-// Each call of `read` is compared with the plain reader by its claim.
 test "a row that the plain reader skips or refuses is treated the same" {
   columns = Columns.find(Header.read("sku,cost,currency,price,target_margin"))
   row = each(
@@ -113,14 +132,16 @@ test "a row that the plain reader skips or refuses is treated the same" {
     "B,1,USD,2",
   )
   text = "\nFIRST-ROW,1,USD,2,40\n{row}\n"
+  expect_as_plain(text, columns, some_rates())
   expect (read(text, columns, some_rates()).items.size catch e { -e.line })
     == if row is "" | ",,,," { 1 } else { -3 }
 }
 
-test "the claim is tried on rows of every spelling" {
+test "every spelling is tried in each run of the tests" {
   for seed in 0..50 {
     (text, columns) = any_rows(u64(seed), 10)
     expect read(text, columns, some_rates()).items.size == 10
+    expect_as_plain(text, columns, some_rates())
   }
 }
 

@@ -2,7 +2,7 @@
 // when it says yes, the SKUs themselves have to be compared.
 import parallel
 import xxh
-import ./catalog { Rows }
+import ./batch { Batch }
 
 // With this many groups, each one's table stays in the processor's cache.
 const group_bits = 5
@@ -11,15 +11,17 @@ const group_count = 1 << group_bits
 // The hashes of some SKUs, grouped by their top bits. None of them is 0, which marks a free slot.
 pub type Hashes { groups: List<List<u64>> }
 
-pub fn Hashes.of(rows: Rows) -> Hashes {
+pub fn Hashes.new(expected_count: Size) -> Hashes {
   var groups = List.filled(group_count, List<u64>())
-  for edit group in groups { group.reserve(2 * rows.items.size / group_count) }
-  for row in 0..rows.items.size {
-    hash = xxh.xxh64(rows.sku(row)) | 1
-    groups[Int(hash >> (64 - group_bits))].push(hash)
-  }
-
+  for edit group in groups { group.reserve(expected_count / group_count) }
   Hashes { groups }
+}
+
+pub fn Hashes.add(edit self, text: [u8], items: Batch) {
+  for row in 0..items.count {
+    hash = xxh.xxh64(items.sku(text, row)) | 1
+    @groups[Int(hash >> (64 - group_bits))].push(hash)
+  }
 }
 
 pub fn are_possible(pieces: [Hashes]) -> Bool {

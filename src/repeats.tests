@@ -1,12 +1,17 @@
-import ./pricing { Item }
-
 fn hashes_of(numbers: [Int]) -> Hashes {
-  var rows = Rows.new()
-  for n in numbers {
-    rows.add("SKU-{n}", Item { cost: 1, rate: 1, price: 1, target_margin: 0 })
+  var hashes = Hashes.new(0)
+  for some_numbers in numbers.chunks(batch.batch_size) {
+    var items = Batch { count: some_numbers.size }, text = ""
+    for row, n in some_numbers {
+      items.sku_starts[row] = text.size
+      text.add("SKU-{n}")
+      items.sku_ends[row] = text.size
+    }
+
+    hashes.add(text, items)
   }
 
-  Hashes.of(rows)
+  hashes
 }
 
 test "a repeat is noticed, within a piece or across two" (pieces: List<List<u8>>) {

@@ -1,5 +1,5 @@
 // The two CSV files that a run writes.
-import ./catalog { Rows }
+import ./batch { Batch, Decisions }
 import ./digits
 import ./pricing { Decision, Money, Reason }
 
@@ -13,28 +13,30 @@ pub data Counts { changed: Int = 0, unchanged: Int = 0, for_review: Int = 0 }
 // The lines of each file for some of the catalog's rows.
 pub data Report { changes: List<u8> = [], review: List<u8> = [], counts: Counts = Counts {} }
 
-pub fn Report.of(rows: Rows, decisions: [Decision]) -> Report {
-  require decisions.size == rows.items.size
+// Builds a Report a batch at a time.
+pub type Writer { changes: Lines = Lines {}, review: Lines = Lines {}, unchanged: Int = 0 }
 
-  var changes = Lines {}, review = Lines {}
-  changes.bytes.grow_to(decisions.size * usual_line_size, 0)
-  may_need_quotes = rows.sku_bytes.find_in(needs_quotes) is not none
-  for row, decision in decisions {
-    old_price = rows.items[row].price
-    if not decision.reason.needs_review and decision.price == old_price { continue }
+pub fn Writer.new(expected_size: Size) -> Writer {
+  Writer { changes: Lines { bytes: List.filled(expected_size, 0) } }
+}
 
-    edit lines = if decision.reason.needs_review { review } else { changes }
-    sku = rows.sku(row)
-    if may_need_quotes and sku.find_in(needs_quotes) is not none {
-      lines.add(concat(["\"", sku.replace("\"", "\"\""), "\""]), old_price, decision)
+// `text` has the batch's SKUs.
+pub fn Writer.add(edit self, text: [u8], items: Batch, decisions: Decisions) {
+  for row in 0..items.count {
+    decision = decisions.get(row)
+    if decision.reason.needs_review {
+      @review.add(items.sku(text, row), items.prices[row], decision)
+    } else if decision.price != items.prices[row] {
+      @changes.add(items.sku(text, row), items.prices[row], decision)
     } else {
-      lines.add(sku, old_price, decision)
+      @unchanged += 1
     }
   }
+}
 
-  unchanged = decisions.size - changes.count - review.count
-  counts = Counts { changed: changes.count, unchanged, for_review: review.count }
-  Report { changes: changes.finish(), review: review.finish(), counts }
+pub fn Writer.finish(take self) -> Report {
+  counts = Counts { changed: @changes.count, unchanged: @unchanged, for_review: @review.count }
+  Report { changes: (take @changes).finish(), review: (take @review).finish(), counts }
 }
 
 pub fn Counts.add(edit self, more: Counts) {
@@ -49,9 +51,6 @@ pub fn Counts.summary(self) -> Text {
   "{items}: {changed.with_commas()} changed, {unchanged.with_commas()} already at the best price, "
     + "{for_review.with_commas()} for review"
 }
-
-const needs_quotes = ascii_set(",\"\r\n")
-const usual_line_size = 48
 
 // How a line ends for each reason, padded so that copying any of them is the same few instructions.
 data LineEnd { padded: [u8; 24], size: Size }

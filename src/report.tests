@@ -1,20 +1,32 @@
-import csv
 import ./pricing { Item }
 
-test "any SKU reads back as it was" (sku: Text) {
-  var rows = Rows.new()
-  rows.add(sku, Item { cost: 1, rate: 1, price: 2, target_margin: 0 })
-  decision = Decision { price: 1.99, reason: :max_drop, target: 1, lowest: 1.8, highest: 2.2 }
-  text = changes_header + Report.of(rows, [decision]).changes.utf8_lossy()
-  expect csv.rows(text, ',')[1] == [sku, "2.00", "1.99", "1.00", "1.80", "2.20", "max_drop"]
+fn report_of(skus: [Text], found: [(Item, Decision)]) -> Report {
+  text = skus.join("")
+  var writer = Writer.new(0), items = Batch {}, decisions = Decisions {}, at = 0
+  for first in 0..found.size by batch.batch_size {
+    items.count = min(found.size - first, batch.batch_size)
+    for row in 0..items.count {
+      (item, decision) = found[first + row]
+      items.set_item(row, item)
+      items.sku_starts[row] = at
+      at += skus[first + row].size
+      items.sku_ends[row] = at
+      (decisions.prices[row], decisions.reasons[row]) = (decision.price, Int(decision.reason))
+      (decisions.lowest[row], decisions.highest[row]) = (decision.lowest, decision.highest)
+      decisions.targets[row] = decision.target
+    }
+
+    writer.add(text, items, decisions)
+  }
+
+  writer.finish()
 }
 
 test "each row goes to the right file, as a plain format would write it" (
   found: List<(Item, Decision)>,
 ) {
-  var rows = Rows.new(), expected = Report {}
+  var expected = Report {}
   for row, (item, decision) in found {
-    rows.add("S{row}", item)
     why = "{decision.target},{decision.lowest},{decision.highest},{decision.reason.name}\n"
     if decision.reason is :margin_out_of_reach | :no_ending_in_range {
       expected.review.extend("S{row},{item.price},{why}")
@@ -27,5 +39,5 @@ test "each row goes to the right file, as a plain format would write it" (
     }
   }
 
-  expect Report.of(rows, found.map(pair => pair.1)) == expected
+  expect report_of(List.filled_by(found.size, row => "S{row}"), found) == expected
 }

@@ -1,6 +1,7 @@
 // A whole repricing, from the catalog's bytes to the reports' bytes. Each piece of the catalog is
 // read, priced and reported on one core, while it's in the cache.
 import cores
+import ./batch { Decisions }
 import ./catalog { Columns }
 import ./checked
 import ./pieces { Piece, Span }
@@ -98,7 +99,14 @@ fn reprice_pieces<Output: Owned, E: Copy>(
 }
 
 fn price(piece: Piece, columns: Columns, rates: Rates, policy: Policy) -> Priced {
-  rows = quick_rows.read(piece.text(), columns, rates)
-  report = Report.of(rows, checked.decide_all(rows.items, policy))
-  Priced { span: piece.span, report, hashes: Hashes.of(rows) }
+  text = piece.text()
+  var writer = report.Writer.new(text.size), hashes = Hashes.new(text.size / 48)
+  var decisions = Decisions {}
+  quick_rows.each_batch(text, columns, rates, items => {
+    checked.decide(items, policy, edit decisions)
+    writer.add(text, items, decisions)
+    hashes.add(text, items)
+  })
+
+  Priced { span: piece.span, report: writer.finish(), hashes }
 }

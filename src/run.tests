@@ -1,3 +1,5 @@
+import csv
+
 table Line    | text: Str {
   changed     | "#,1,USD,1.80,40\n"
   unchanged   | "#,3,USD,4.99,40\r\n"
@@ -72,4 +74,13 @@ test "lines inside a very long cell aren't taken for rows" {
   expect outcome(file, 3000) == outcome(file, file.size)
   expect outcome(file, 3000)
     .ends_with("2 items: 1 changed, 0 already at the best price, 1 for review")
+}
+
+test "any SKU reads back as it was, and has quotes only if it needs them" (sku: Text) {
+  if sku.is_empty() { return }
+  quoted = "\"{sku.replace("\"", "\"\"")}\""
+  reports = outcome("{header_line}{quoted},1,USD,1.80,40\n", 100)
+  spelled = if sku.find_in(sheet.needs_quotes) is none { sku } else { quoted }
+  expect reports.starts_with("{spelled},1.80,1.99,1.67,1.44,2.16,target\n1 item")
+  expect csv.rows("x,{reports}", ',')[0][1] == sku
 }

@@ -2,43 +2,31 @@
 //
 // Lanes are 64-bit floats, since vectors can't divide integers. But each price is a whole number of
 // cents below 2^52, which a float holds exactly, and each division is corrected by its remainder.
+import ./batch { Batch, Decisions, batch_size, lanes }
 import ./plain
-import ./pricing { Decision, Ending, Item, Money, Policy, Reason, parts_per_cent, whole }
+import ./pricing { Ending, Money, Policy, Reason, parts_per_cent, whole }
 
-const lanes = 8
 const zeros = [0.0; lanes]
 
 type Row = [F64; lanes]
 
-pub fn decide_all(items: [Item], policy: Policy) -> List<Decision> {
-  tested claim same as plain.decide_all
+// Where a block starts in its batch.
+type Start = Int where 0 <= it <= batch_size - lanes
 
-  var decisions = List<Decision>()
-  decisions.reserve(items.size + lanes)
-  in_full_blocks = items.size - items.size % lanes
-  decide_blocks(items[..in_full_blocks], policy, edit decisions)
-
-  if in_full_blocks < items.size {
-    var padded = copy items[in_full_blocks..]
-    padded.grow_to(lanes, items[0])
-    decide_blocks(padded, policy, edit decisions)
-    decisions.truncate(items.size)
+pub simd fn decide(items: Batch, policy: Policy, edit decisions: Decisions) {
+  tested claim every row in 0..items.count {
+    if items.item(row) is some(item) { decisions.get(row) == plain.decide(item, policy) }
   }
 
-  decisions
-}
-
-simd fn decide_blocks(items: [Item], policy: Policy, edit decisions: List<Decision>) {
   var smallest_price = F64.max_value()
   for ending in policy.endings {
     smallest_price = smaller(smallest_price, if ending == 0 { 100.0 } else { F64(ending) })
   }
 
-  var at: Size = 0
-  while at + lanes <= items.size {
-    limits = Limits.of(items[at..at + lanes], policy)
-    choose(limits, Candidates.of(limits, policy.endings), smallest_price, edit decisions)
-    at += lanes
+  for block in 0..items.count.ceil_div(lanes) {
+    limits = Limits.of(items, block * lanes, policy)
+    candidates = Candidates.of(limits, policy.endings)
+    choose(limits, candidates, smallest_price, block * lanes, edit decisions)
   }
 }
 
@@ -52,15 +40,13 @@ data Limits {
   target: Row = zeros,
 }
 
-inline fn Limits.of(items: [Item], policy: Policy) -> Limits {
-  require items.size == lanes
-
+inline fn Limits.of(items: Batch, at: Start, policy: Policy) -> Limits {
   var limits = Limits {}, cost = zeros, rate = zeros, margin = zeros
   for k in 0..lanes {
-    cost[k] = to_float(items[k].cost.units)
-    rate[k] = to_float(items[k].rate.units)
-    margin[k] = to_float(items[k].target_margin.units)
-    limits.current[k] = to_float(items[k].price.units)
+    cost[k] = to_float(items.costs[at + k].units)
+    rate[k] = to_float(items.rates[at + k].units)
+    margin[k] = to_float(items.target_margins[at + k].units)
+    limits.current[k] = to_float(items.prices[at + k].units)
   }
 
   scale = F64(parts_per_cent / whole)
@@ -138,20 +124,13 @@ inline fn at_most(bound: F64, price: F64) -> F64 {
   if price > bound { price - 100.0 } else { price }
 }
 
-// A lane holds a reason as its position here.
-const reasons = Reason.all
-
 inline fn choose(
   limits: Limits,
   candidates: Candidates,
   smallest_price: F64,
-  edit decisions: List<Decision>,
+  at: Start,
+  edit decisions: Decisions,
 ) {
-  var price = [0; lanes]
-  var reason = [0; lanes]
-  var target = [0; lanes]
-  var lowest = [0; lanes]
-  var highest = [0; lanes]
   for k in 0..lanes {
     (first, last) = (candidates.first[k], candidates.last[k])
     (below, above) = (candidates.below[k], candidates.above[k])
@@ -168,7 +147,7 @@ inline fn choose(
       Int(Reason.margin_out_of_reach)
     }
 
-    reason[k] = if first > last {
+    decisions.reasons[at + k] = if first > last {
       conflict
     } else if ideal < first {
       if_too_low
@@ -176,21 +155,11 @@ inline fn choose(
       if_not_low
     }
 
-    price[k] =
-      to_whole(if first > last { limits.current[k] } else { smaller(larger(ideal, first), last) })
-    target[k] = to_whole(limits.target[k])
-    lowest[k] = to_whole(limits.lowest[k])
-    highest[k] = to_whole(limits.highest[k])
-  }
-
-  for k in 0..lanes {
-    decisions.push(Decision {
-      price: Money.units(price[k]),
-      reason: reasons[reason[k]],
-      target: Money.units(target[k]),
-      lowest: Money.units(lowest[k]),
-      highest: Money.units(highest[k]),
-    })
+    price = if first > last { limits.current[k] } else { smaller(larger(ideal, first), last) }
+    decisions.prices[at + k] = to_money(price)
+    decisions.targets[at + k] = to_money(limits.target[k])
+    decisions.lowest[at + k] = to_money(limits.lowest[k])
+    decisions.highest[at + k] = to_money(limits.highest[k])
   }
 }
 
@@ -206,4 +175,7 @@ inline fn smaller(a: F64, b: F64) -> F64 {
 const two_to_52 = 4_503_599_627_370_496.0
 
 inline fn to_float(n: Int) -> F64 { F64.from_bits(u64.wrap(n) | two_to_52.bits()) - two_to_52 }
-inline fn to_whole(x: F64) -> Int { Int.wrap((x + two_to_52).bits() ^ two_to_52.bits()) }
+
+inline fn to_money(cents: F64) -> Money {
+  Money.units(Int.wrap((cents + two_to_52).bits() ^ two_to_52.bits()))
+}

@@ -1,5 +1,21 @@
 import random
-import ./pricing { Percent, Ratio, SupplierMoney }
+import ./pricing { Decision, Item, Percent, Ratio, SupplierMoney }
+
+fn decide_all(items: [Item], policy: Policy) -> List<Decision> {
+  var found = List<Decision>(), rows = Batch {}, decisions = Decisions {}
+  for some_items in items.chunks(batch_size) {
+    rows.count = some_items.size
+    for row, item in some_items { rows.set_item(row, item) }
+    decide(rows, policy, edit decisions)
+    for row in 0..rows.count { found.push(decisions.get(row)) }
+  }
+
+  found
+}
+
+test "agrees with the plain version on any items" (items: List<Item>, policy: Policy) {
+  expect decide_all(items, policy) == plain.decide_all(items, policy)
+}
 
 // A number up to `limit`, with any number of digits, and often at either end or round.
 fn any_up_to(edit rng: random.Rng, limit: Int) -> Int {
