@@ -1,7 +1,8 @@
 // The two CSV files that a run writes.
-import ./batch { Batch, Decisions }
-import ./digits
-import ./pricing { Decision, Money, Reason }
+import masks
+import ./amounts { Amounts }
+import ./batch { Batch, Decisions, Row, each_row, rows_where }
+import ./pricing { Decision, Reason }
 
 pub const changes_header =
   "sku,old_price,new_price,target_price,lowest_allowed,highest_allowed,reason\n"
@@ -14,24 +15,41 @@ pub data Counts { changed: Int = 0, unchanged: Int = 0, for_review: Int = 0 }
 pub data Report { changes: List<u8> = [], review: List<u8> = [], counts: Counts = Counts {} }
 
 // Builds a Report a batch at a time.
-pub type Writer { changes: Lines = Lines {}, review: Lines = Lines {}, unchanged: Int = 0 }
+pub type Writer {
+  changes: Lines = Lines {},
+  review: Lines = Lines {},
+  unchanged: Int = 0,
+  spelled: Spelled = Spelled {},
+}
+
+data Spelled {
+  old_prices: Amounts = Amounts {},
+  new_prices: Amounts = Amounts {},
+  targets: Amounts = Amounts {},
+  lowest: Amounts = Amounts {},
+  highest: Amounts = Amounts {},
+}
 
 pub fn Writer.new(expected_size: Size) -> Writer {
-  Writer { changes: Lines { bytes: List.filled(expected_size, 0) } }
+  var writer = Writer {}
+  writer.changes.bytes.reserve(expected_size)
+  writer
 }
 
 // `text` has the batch's SKUs.
-pub fn Writer.add(edit self, text: [u8], items: Batch, decisions: Decisions) {
-  for row in 0..items.count {
-    decision = decisions.get(row)
-    if decision.reason.needs_review {
-      @review.add(items.sku(text, row), items.prices[row], decision)
-    } else if decision.price != items.prices[row] {
-      @changes.add(items.sku(text, row), items.prices[row], decision)
-    } else {
-      @unchanged += 1
-    }
-  }
+pub simd fn Writer.add(edit self, text: [u8], items: Batch, decisions: Decisions) {
+  count = items.count
+  unusual = @spelled.old_prices.spell(count, row => items.prices[row])
+    | @spelled.new_prices.spell(count, row => decisions.prices[row])
+    | @spelled.targets.spell(count, row => decisions.targets[row])
+    | @spelled.lowest.spell(count, row => decisions.lowest[row])
+    | @spelled.highest.spell(count, row => decisions.highest[row])
+
+  for_review = rows_where(count, row => decisions.needs_review(row))
+  changed = rows_where(count, row => decisions.prices[row] != items.prices[row]) & ~for_review
+  @unchanged += count - (for_review | changed).count_ones()
+  @changes.add(text, items, decisions, @spelled, changed, unusual, true)
+  @review.add(text, items, decisions, @spelled, for_review, unusual, false)
 }
 
 pub fn Writer.finish(take self) -> Report {
@@ -53,36 +71,101 @@ pub fn Counts.summary(self) -> Text {
 }
 
 // How a line ends for each reason, padded so that copying any of them is the same few instructions.
-data LineEnd { padded: [u8; 24], size: Size }
+data LineEnd { padded: [u8; line_end_room], size: LineEndSize }
+
+const line_end_room = 24
+type LineEndSize = Int where 0 <= it <= line_end_room
 
 const line_ends = Reason.all.map(reason => LineEnd.of(",{reason.name}\n"))
 
 fn LineEnd.of(text: Str) -> LineEnd {
-  var padded = [u8(0); 24]
+  var padded = [u8(0); line_end_room]
   padded[..text.size].copy_from(text)
   LineEnd { padded, size: text.size }
 }
 
+// A SKU up to this size is copied with one instruction.
+const short_sku = 32
+
+// The most that a line touches after its SKU.
+const tail_room = 5 * amounts.longest + line_end_room
+
 // The bytes past `end` are spare room, so that a line can be written in whole words.
 type Lines { bytes: List<u8> = [], end: Size = 0, count: Int = 0 }
 
-fn Lines.add(edit self, sku: [u8], old_price: Money, decision: Decision) {
-  room = @end + sku.size + 5 * digits.room_for_cents + 24
-  if room > @bytes.size { @bytes.grow_to(room + room / 4, 0) }
+inline fn Lines.add(
+  edit self,
+  text: [u8],
+  items: Batch,
+  decisions: Decisions,
+  spelled: Spelled,
+  rows: u64,
+  unusual: u64,
+  has_new_price: Bool,
+) {
+  @count += rows.count_ones()
+  var left = rows
+  while left != 0 {
+    // The usual rows go in runs, each of which ends at one that isn't.
+    run = left & ~(left & unusual) & ((left & unusual) -% 1)
+    if run != 0 {
+      @add_run(text, items, decisions, spelled, run, has_new_price)
+    }
+
+    left &= ~run
+    if left != 0 {
+      @add_slowly(text, items, decisions, masks.first_set_bit(left))
+      left = masks.clear_first_set_bit(left)
+    }
+  }
+}
+
+inline fn Lines.add_run(
+  edit self,
+  text: [u8],
+  items: Batch,
+  decisions: Decisions,
+  spelled: Spelled,
+  rows: u64,
+  has_new_price: Bool,
+) {
+  sku_room = items.sku_ends[items.count - 1] - items.sku_starts[0]
+  @bytes.grow_to(@end + sku_room + short_sku + rows.count_ones() * tail_room, 0)
 
   edit out = @bytes[..]
-  var at: Size = @end + sku.size
-  out[@end..at].copy_from(sku)
-  at = digits.write_cents(edit out, at, old_price)
-  if not decision.reason.needs_review { at = digits.write_cents(edit out, at, decision.price) }
-  at = digits.write_cents(edit out, at, decision.target)
-  at = digits.write_cents(edit out, at, decision.lowest)
-  at = digits.write_cents(edit out, at, decision.highest)
+  var end: Size = @end
+  each_row(rows, row => {
+    (from, to) = (items.sku_starts[row], items.sku_ends[row])
+    if to - from <= short_sku and from + short_sku <= text.size {
+      out[end..end + short_sku].copy_from(text[from..from + short_sku])
+    } else {
+      out[end..end + (to - from)].copy_from(text[from..to])
+    }
 
-  line_end = line_ends[Int(decision.reason)]
-  out[at..at + 24].copy_from(line_end.padded)
-  @end = at + line_end.size
-  @count += 1
+    end += to - from
+    edit tail = out[end..end + tail_room]
+    var at = spelled.old_prices.write(row, edit tail, 0)
+    if has_new_price { at = spelled.new_prices.write(row, edit tail, at) }
+    at = spelled.targets.write(row, edit tail, at)
+    at = spelled.lowest.write(row, edit tail, at)
+    at = spelled.highest.write(row, edit tail, at)
+
+    line_end = line_ends[decisions.reasons[row]]
+    tail[at..at + line_end_room].copy_from(line_end.padded)
+    end += at + line_end.size
+  })
+
+  @end = end
+}
+
+fn Lines.add_slowly(edit self, text: [u8], items: Batch, decisions: Decisions, row: Row) {
+  Decision { price, reason, target, lowest, highest } = decisions.get(row)
+  @bytes.truncate(@end)
+  @bytes.extend(items.sku(text, row))
+  @bytes.extend(",{items.prices[row]}")
+  if not reason.needs_review { @bytes.extend(",{price}") }
+  @bytes.extend(",{target},{lowest},{highest},{reason.name}\n")
+  @end = @bytes.size
 }
 
 fn Lines.finish(take self) -> List<u8> {

@@ -1,4 +1,5 @@
-import ./pricing { Item }
+import random
+import ./pricing { Item, Money }
 
 fn report_of(skus: [Text], found: [(Item, Decision)]) -> Report {
   text = skus.join("")
@@ -22,22 +23,44 @@ fn report_of(skus: [Text], found: [(Item, Decision)]) -> Report {
   writer.finish()
 }
 
-test "each row goes to the right file, as a plain format would write it" (
-  found: List<(Item, Decision)>,
-) {
+fn expect_as_formatted(skus: [Text], found: [(Item, Decision)]) {
   var expected = Report {}
   for row, (item, decision) in found {
     why = "{decision.target},{decision.lowest},{decision.highest},{decision.reason.name}\n"
     if decision.reason is :margin_out_of_reach | :no_ending_in_range {
-      expected.review.extend("S{row},{item.price},{why}")
+      expected.review.extend("{skus[row]},{item.price},{why}")
       expected.counts.for_review += 1
     } else if decision.price != item.price {
-      expected.changes.extend("S{row},{item.price},{decision.price},{why}")
+      expected.changes.extend("{skus[row]},{item.price},{decision.price},{why}")
       expected.counts.changed += 1
     } else {
       expected.counts.unchanged += 1
     }
   }
 
-  expect report_of(List.filled_by(found.size, row => "S{row}"), found) == expected
+  expect report_of(skus, found) == expected
+}
+
+test "each row goes to the right file, as a plain format would write it" (
+  found: List<(Item, Decision)>,
+) {
+  expect_as_formatted(List.filled_by(found.size, row => "S{row}"), found)
+}
+
+test "SKUs and amounts of every size are written, in any mixture" (seed: u64, count: u8) {
+  var rng = random.new(seed), skus = List<Text>(), found = List<(Item, Decision)>()
+  most_digits = 1 + rng.below(9)
+  for _ in 0..count {
+    cents = List.filled_by(5, _ => Money.units(rng.below(10.pow(1 + rng.below(most_digits)))))
+    reason = Reason.all[rng.below(Reason.all.size)]
+    skus.push("0123456789".repeat(5).first_bytes(1 + rng.below(40)))
+    found.push(
+      (
+        Item { cost: 1, rate: 1, price: cents[0], target_margin: 0 },
+        Decision { price: cents[1], reason, target: cents[2], lowest: cents[3], highest: cents[4] },
+      )
+    )
+  }
+
+  expect_as_formatted(skus, found)
 }
