@@ -65,16 +65,20 @@ pub fn read_cost(cell: Str) -> Cost? { Cost.of(try SupplierMoney.read(cell.trim(
 pub fn read_price(cell: Str) -> Price? { Price.of(try Money.read(cell.trim())) }
 pub fn read_margin(cell: Str) -> Margin? { Margin.of(try Percent.read(cell.trim())) }
 
-// Fails at the first row that repeats a SKU. One product with two prices could break the limits of
-// either row, or be changed while it's listed for review.
-pub fn refuse_repeats(text: [u8], columns: Columns) {
-  var seen = Set<Text>()
-  sheet.each_row(text, columns.width, (cells, line) => {
-    sku = cells[columns.sku]
+// Returns each row's SKU and line.
+pub fn read_skus(text: [u8], columns: Columns) -> List<(Text, Int)> {
+  var skus = List<(Text, Int)>()
+  sheet.each_row(text, columns.width, (cells, line) => skus.push((cells[columns.sku], line)))
+  skus
+}
+
+// Adds each SKU to `seen`, and fails at the first that's there already.
+pub fn refuse_repeats(take skus: List<(Text, Int)>, edit seen: Set<Text>) {
+  for (sku, line) in take skus {
     if seen.has(sku) {
       fail Mistake { line, message: "the sku {sku} is on an earlier line too" }
     }
 
     seen.add(sku)
-  })
+  }
 }

@@ -41,8 +41,10 @@ test "a cell that doesn't fit is a mistake on its line" {
 }
 
 test "a SKU may not come twice, however it's quoted" {
-  refuse_repeats("\nA,1,USD,2,40\na,1,USD,2,40\n", usual)
-  expect refuse_repeats("\nA,1,USD,2,40\nB,1,USD,2,40\n\"A\",1,EUR,3,40\n", usual) fails Mistake {
+  var seen = Set<Text>()
+  refuse_repeats(read_skus("\nC,1,USD,2,40\nc,1,USD,2,40\n", usual), edit seen)
+  skus = read_skus("\nA,1,USD,2,40\nB,1,USD,2,40\n\"A\",1,EUR,3,40\n", usual)
+  expect refuse_repeats(skus, edit seen) fails Mistake {
     line: 4,
     message: "the sku A is on an earlier line too",
   }

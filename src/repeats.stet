@@ -1,48 +1,73 @@
-// A quick test, on all cores, of whether any SKU may come twice. It compares only their hashes, so
-// when it says yes, the SKUs themselves have to be compared.
-import parallel
-import xxh
-import ./batch { Batch }
+// Finds the pieces of the catalog in which a SKU may repeat. It compares only fingerprints, so the
+// SKUs of those pieces still have to be compared.
+import cores
+import ./fingerprints { GroupSizes, Grouped, group_count, stored_size }
 
-// With this many groups, each one's table stays in the processor's cache.
-const group_bits = 5
-const group_count = 1 << group_bits
-
-// The hashes of some SKUs, grouped by their top bits. None of them is 0, which marks a free slot.
-pub type Hashes { groups: List<List<u64>> }
-
-pub fn Hashes.new(expected_count: Size) -> Hashes {
-  var groups = List.filled(group_count, List<u64>())
-  for edit group in groups { group.reserve(expected_count / group_count) }
-  Hashes { groups }
+// The fingerprints of all the pieces so far. A group is small enough to be searched in the cache.
+pub type Seen {
+  segment_size: Size,
+  piece_sizes: List<GroupSizes> = [],
+  recent: List<Grouped> = [],
+  recent_size: Size = 0,
+  segments: List<Segment> = [],
 }
 
-pub fn Hashes.add(edit self, text: [u8], items: Batch) {
-  for row in 0..items.count {
-    hash = xxh.xxh64(items.sku(text, row)) | 1
-    @groups[Int(hash >> (64 - group_bits))].push(hash)
-  }
+// The fingerprints of many pieces, a group after another.
+data Segment { bounds: [Size; group_count + 1], bytes: List<u8> }
+
+pub fn Seen.new(segment_size: Size = 2 << 20) -> Seen { Seen { segment_size } }
+
+pub fn Seen.add(edit self, take piece: Grouped) {
+  @piece_sizes.push(piece.sizes)
+  @recent_size += piece.bytes.size
+  @recent.push(piece)
+  if @recent_size >= @segment_size { @end_segment() }
 }
 
-pub fn are_possible(pieces: [Hashes]) -> Bool {
-  parallel.filled_by(group_count, group => has_repeat(pieces, group)).has(true)
-}
-
-fn has_repeat(pieces: [Hashes], group: Size) -> Bool {
-  count = pieces.sum(piece => piece.groups[group].size)
-  var slots = List.filled(2 << u64(count).bit_width(), u64(0))
-  mask = slots.size - 1
-  for piece in pieces {
-    for hash in piece.groups[group] {
-      var at = Int(hash >> 1) & mask
-      while slots[at] != 0 {
-        if slots[at] == hash { return true }
-        at = (at + 1) & mask
-      }
-
-      slots[at] = hash
+fn Seen.end_segment(edit self) {
+  var segment = Segment { bounds: [0; group_count + 1], bytes: [] }
+  var places = List.filled(@recent.size, 0)
+  segment.bytes.reserve_exact(@recent_size)
+  for group in 0..group_count {
+    for at, piece in @recent {
+      end = places[at] + stored_size * Int(piece.sizes[group])
+      segment.bytes.extend(piece.bytes[places[at]..end])
+      places[at] = end
     }
+
+    segment.bounds[group + 1] = segment.bytes.size
   }
 
-  false
+  @segments.push(segment)
+  (@recent, @recent_size) = ([], 0)
+}
+
+// Returns the numbers, in order, of the pieces that have a fingerprint that comes more than once.
+pub fn Seen.suspects(take self) -> List<Int> {
+  var seen = take self
+  seen.end_segment()
+  found = cores.map(List.filled_by(group_count, group => group), group => seen.suspects_in(group))
+  var pieces = found.flatten().sorted()
+  pieces.dedup()
+  pieces
+}
+
+fn Seen.suspects_in(self, group: Int) -> List<Int> {
+  var stored = List<u8>()
+  stored.reserve_exact(@segments.sum(segment => segment.bounds[group + 1] - segment.bounds[group]))
+  for segment in @segments {
+    stored.extend(segment.bytes[segment.bounds[group]..segment.bounds[group + 1]])
+  }
+
+  var pieces = List<Int>(), passed = 0, end = 0
+  for position in fingerprints.repeated(stored) {
+    if position < end { continue }
+    while end <= position {
+      (passed, end) = (passed + 1, end + @piece_sizes[passed][group])
+    }
+
+    pieces.push(passed - 1)
+  }
+
+  pieces
 }

@@ -1,6 +1,9 @@
-fn hashes_of(numbers: [Int]) -> Hashes {
+import ./batch { Batch, batch_size }
+import ./fingerprints { Hashes }
+
+fn fingerprints_of(numbers: [Int]) -> Grouped {
   var hashes = Hashes.new(0)
-  for some_numbers in numbers.chunks(batch.batch_size) {
+  for some_numbers in numbers.chunks(batch_size) {
     var items = Batch { count: some_numbers.size }, text = ""
     for row, n in some_numbers {
       items.sku_starts[row] = text.size
@@ -8,20 +11,31 @@ fn hashes_of(numbers: [Int]) -> Hashes {
       items.sku_ends[row] = text.size
     }
 
-    hashes.add(text, items)
+    hashes.add(text + "padding", items)
   }
 
-  hashes
+  hashes.grouped()
 }
 
-test "a repeat is noticed, within a piece or across two" (pieces: List<List<u8>>) {
+fn suspects_among(pieces: [List<Int>], segment_size: Size) -> List<Int> {
+  var seen = Seen.new(segment_size)
+  for piece in pieces { seen.add(fingerprints_of(piece)) }
+  seen.suspects()
+}
+
+test "the suspects are just the pieces with a repeat, within one or across two" (
+  pieces: List<List<u8>>,
+  segment_size: u8,
+) {
   all = pieces.flatten()
-  expect are_possible(pieces.map(piece => hashes_of(piece.map(n => Int(n)))))
-    == (Set.of(all).size < all.size)
+  expected = List
+    .filled_by(pieces.size, at => at)
+    .filter(at => pieces[at].any(n => all.count(other => other == n) > 1))
+  expect suspects_among(pieces.map(piece => piece.map(n => Int(n))), segment_size) == expected
 }
 
 test "one repeat is noticed among thousands" {
-  many = hashes_of(List.filled_by(5000, n => n))
-  expect not are_possible([many, hashes_of([5000])])
-  expect are_possible([many, hashes_of([each(0, 2500, 4999)])])
+  many = List.filled_by(5000, n => n)
+  expect suspects_among([many, [5000]], 1000).is_empty()
+  expect suspects_among([many, [5000], [each(0, 2500, 4999)]], 1000) == [0, 2]
 }

@@ -4,11 +4,12 @@ import cores
 import ./batch { Decisions }
 import ./catalog { Columns }
 import ./checked
+import ./fingerprints { Grouped, Hashes }
 import ./pieces { Piece, Span }
 import ./pricing { Policy }
 import ./quick_rows
 import ./rates { Rates }
-import ./repeats { Hashes }
+import ./repeats { Seen }
 import ./report { Counts, Report }
 import ./sheet { Mistake }
 import ./source { Source }
@@ -34,14 +35,15 @@ pub fn reprice<Output: Owned, E: Copy>(
   done
 }
 
-data Priced { span: Span, report: Report, hashes: Hashes }
+data Priced { span: Span, report: Report, skus: Grouped }
 
 // What the pieces so far have come to. `cut` is where the last of them ends.
 type Progress<Output> {
   cut: Size,
   output: Output,
   counts: Counts = Counts {},
-  hashes: List<Hashes> = [],
+  spans: List<Span> = [],
+  seen: Seen = Seen.new(),
 }
 
 fn reprice_pieces<Output: Owned, E: Copy>(
@@ -85,17 +87,29 @@ fn reprice_pieces<Output: Owned, E: Copy>(
       progress.cut = priced.span.end
       write(edit progress.output, priced.report)
       progress.counts.add(priced.report.counts)
-      progress.hashes.push(take priced.hashes)
+      progress.spans.push(priced.span)
+      progress.seen.add(take priced.skus)
     },
   )
 
-  if repeats.are_possible(done.hashes) {
-    catalog.refuse_repeats(source.read(header.end, source.size), columns) catch Mistake(e) {
-      fail source.locate(e, header.end)
-    }
-  }
-
+  suspects = (take done.seen).suspects().map(piece => done.spans[piece])
+  refuse_repeats(source, suspects, columns)
   (take done.output, done.counts)
+}
+
+// Fails at the first row of these pieces that repeats a SKU. One product with two prices could
+// break the limits of either row, or be changed while it's listed for review.
+fn refuse_repeats(source: Source, spans: [Span], columns: Columns) {
+  _ = cores.fold(
+    spans,
+    :in_order,
+    Set<Text>(),
+    span => (span.start, catalog.read_skus(source.read_rows(span.start, span.end + 1), columns)),
+    (edit seen, take found) => {
+      (start, skus) = take found
+      catalog.refuse_repeats(skus, edit seen) catch e { fail source.locate(e, start) }
+    },
+  )
 }
 
 fn price(piece: Piece, columns: Columns, rates: Rates, policy: Policy) -> Priced {
@@ -108,5 +122,5 @@ fn price(piece: Piece, columns: Columns, rates: Rates, policy: Policy) -> Priced
     hashes.add(text, items)
   })
 
-  Priced { span: piece.span, report: writer.finish(), hashes }
+  Priced { span: piece.span, report: writer.finish(), skus: hashes.grouped() }
 }
