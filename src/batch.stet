@@ -84,8 +84,18 @@ pub inline fn first_rows(count: RowCount) -> u64 {
   if count == batch_size { u64.max_value() } else { (u64(1) << count) - 1 }
 }
 
+// Each lane collects its own rows' bits, which is cheaper than making a mask from each group.
 pub inline fn rows_where(count: RowCount, is_wanted: fn(Row) -> Bool) -> u64 {
-  masks.bitmask_x64(is_wanted) & first_rows(count)
+  var found = [u64(0); lanes], rows: u64 = 0
+  for group in 0..batch_size / lanes {
+    for k in 0..lanes {
+      row = group * lanes + k
+      found[k] |= if is_wanted(row) { u64(1) << row } else { 0 }
+    }
+  }
+
+  for k in 0..lanes { rows |= found[k] }
+  rows & first_rows(count)
 }
 
 pub inline fn each_row<E>(rows: u64, visit: fn(Row) fails E) {

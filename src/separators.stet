@@ -1,7 +1,7 @@
 // Finds where the cells of CSV text end, 64 bytes at a time.
 import masks
 import cpu/simd512
-import ./batch { Offset }
+import ./batch { Offset, Row, RowCount, batch_size, lanes, rows_where }
 
 // The commas and line feeds that are outside quotes. Text that doesn't end in a line feed is taken
 // to have one just past its end.
@@ -10,92 +10,179 @@ pub data Separators {
   line_feeds: List<Offset>,
 }
 
-// Each mask has a bit for each byte of a block. Only their top bits matter to the next block.
+// A mask has a bit for each byte of a block, and a vector holds the masks of a group of blocks.
+const block_size = 64
+const group_size = lanes * block_size
+const chunk_size = batch_size * block_size
+
+type Masks = [u64; batch_size]
+
+// These begin with the mask of the block before the chunk, whose top bit matters to the next.
+type CarriedMasks = [u64; 1 + batch_size]
+
 type Scan {
-  quoted: u64 = 0,
-  may_open: u64 = 1 << 63,
-  closing: u64 = 0,
-  returns: u64 = 0,
-  leads: u64 = 0,
+  quotes: Masks = [0; batch_size],
+  commas: Masks = [0; batch_size],
+  line_feeds: Masks = [0; batch_size],
+  high: Masks = [0; batch_size],
+  continuations: Masks = [0; batch_size],
+  quoted: Masks = [0; batch_size],
+  returns: CarriedMasks = [0; 1 + batch_size],
+  leads: CarriedMasks = [0; 1 + batch_size],
+  closing: CarriedMasks = [0; 1 + batch_size],
+  may_open: CarriedMasks = [1 << 63; 1 + batch_size],
+  is_in_quotes: Bool = false,
   misplaced: u64 = 0,
   unusual_bytes: u64 = 0,
+  found: Separators,
+  line_feed_count: Size = 0,
 }
 
 // Returns none if a quote or a carriage return is out of place, or the text isn't UTF-8.
-pub simd fn find(text: [u8]) -> Separators? {
-  simd512.enable()
+pub fn find(text: [u8]) -> Separators? {
   if text.ends_with("\r") { return none }
 
-  var scan = Scan {}, at: Size = 0
-  var bits = List.filled(text.size / 64 * 8 + 16, u8(0xff)), line_feeds = List<Offset>()
-  line_feeds.reserve(text.size / 32)
-  while at + 64 <= text.size {
-    scan.add(text[at..at + 64], at, edit bits, edit line_feeds)
-    at += 64
+  whole_groups = text.size - text.size % group_size
+  bits = List.filled((whole_groups + group_size) / 8 + 8, u8(0xff))
+  var scan = Scan { found: Separators { bits, line_feeds: [] } }
+  scan.found.line_feeds.reserve(text.size / 32)
+  for at in 0..whole_groups by chunk_size {
+    scan.add(text[at..min(at + chunk_size, whole_groups)], at)
   }
 
-  var last_block = [u8(','); 64]
-  rest = text[at..]
-  last_block[..rest.size].copy_from(rest)
-  if not text.ends_with("\n") { last_block[rest.size] = '\n' }
-  scan.add(last_block, at, edit bits, edit line_feeds)
+  var last_group = [u8(','); group_size]
+  rest = text[whole_groups..]
+  last_group[..rest.size].copy_from(rest)
+  if not text.ends_with("\n") { last_group[rest.size] = '\n' }
+  scan.add(last_group, whole_groups)
 
-  if scan.misplaced != 0 or scan.quoted >> 63 != 0 { return none }
+  if scan.misplaced != 0 or scan.is_in_quotes { return none }
   if scan.unusual_bytes != 0 and text.utf8() is none { return none }
-  Separators { bits, line_feeds }
+  scan.found.line_feeds.truncate(scan.line_feed_count)
+  take scan.found
 }
 
-inline fn Scan.add(edit self, block: [u8], at: Size, edit bits: [u8], edit found: List<Offset>) {
-  require block.size == 64
+simd fn Scan.add(edit self, chunk: [u8], at: Size) {
+  require chunk.size <= chunk_size, chunk.size % group_size == 0
 
-  @check_encoding(block)
+  simd512.enable()
+  groups = chunk.size / group_size
+  @classify(chunk)
+  @find_quoted(groups)
+  @check(groups)
+  @list_line_feeds(groups * lanes, at)
 
-  quotes = masks.bitmask_x64(k => block[k] == '"')
-  quoted = odd_so_far(quotes) ^ (0 -% (@quoted >> 63))
-  opening = quotes & quoted
-  closing = quotes & ~quoted
-  line_feeds = masks.bitmask_x64(k => block[k] == '\n') & ~quoted
-  returns = masks.bitmask_x64(k => block[k] == '\r') & ~quoted
-  ends = (masks.bitmask_x64(k => block[k] == ',') & ~quoted) | line_feeds
-
-  // A doubled quote closes the cell and opens it again.
-  @misplaced |= opening & ~following(ends | closing, @may_open)
-  @misplaced |= following(closing, @closing) & ~(ends | returns | opening)
-  @misplaced |= following(returns, @returns) & ~line_feeds
-  (@quoted, @may_open, @closing, @returns) = (quoted, ends | closing, closing, returns)
-
-  bits.store_le64(at / 8, ends)
-
-  // Adding two at a time, and dropping the surplus, spares a hard-to-predict branch for each.
-  size = found.size + line_feeds.count_ones()
-  var left = line_feeds
-  loop {
-    var two: [Offset; 2] = [0; 2]
-    for k in 0..2 {
-      two[k] = at + masks.first_set_bit(left)
-      left = masks.clear_first_set_bit(left)
+  edit bits = @found.bits[at / 8..][..groups * lanes * 8]
+  for group in 0..groups {
+    for k in 0..lanes {
+      block = group * lanes + k
+      bits.store_le64(8 * block, @commas[block] | @line_feeds[block])
     }
-
-    found.extend(two)
-    if left == 0 { break }
   }
 
-  found.truncate(size)
+  last = groups * lanes
+  (@returns[0], @leads[0]) = (@returns[last], @leads[last])
+  (@closing[0], @may_open[0]) = (@closing[last], @may_open[last])
 }
 
-// ASCII and characters of two bytes pass. Anything else is left to the library.
-inline fn Scan.check_encoding(edit self, block: [u8]) {
-  require block.size == 64
+inline fn Scan.classify(edit self, chunk: [u8]) {
+  require chunk.size <= chunk_size
 
-  high = masks.bitmask_x64(k => block[k] >= 0x80)
-  leads = masks.bitmask_x64(k => block[k] -% 0xc2 < 0xe0 - 0xc2)
-  continuations = masks.bitmask_x64(k => i8.wrap(block[k]) < -0x40)
-  @unusual_bytes |= (high ^ leads ^ continuations) | (continuations ^ following(leads, @leads))
-  @leads = leads
+  for block in 0..chunk.size / block_size {
+    bytes = chunk[block * block_size..][..block_size]
+    @quotes[block] = masks.bitmask_x64(k => bytes[k] == '"')
+    @commas[block] = masks.bitmask_x64(k => bytes[k] == ',')
+    @line_feeds[block] = masks.bitmask_x64(k => bytes[k] == '\n')
+    @returns[1 + block] = masks.bitmask_x64(k => bytes[k] == '\r')
+    @high[block] = masks.bitmask_x64(k => bytes[k] >= 0x80)
+    @leads[1 + block] = masks.bitmask_x64(k => bytes[k] -% 0xc2 < 0xe0 - 0xc2)
+    @continuations[block] = masks.bitmask_x64(k => i8.wrap(bytes[k]) < -0x40)
+  }
 }
 
-// The bytes that come just after those in `mask`.
-inline fn following(mask: u64, previous_block: u64) -> u64 { (mask <<% 1) | (previous_block >> 63) }
+type GroupCount = Int where 0 <= it <= batch_size / lanes
+
+// Also drops the commas, line feeds and carriage returns that are in quotes.
+inline fn Scan.find_quoted(edit self, groups: GroupCount) {
+  for group in 0..groups {
+    for k in 0..lanes {
+      @quoted[group * lanes + k] = odd_so_far(@quotes[group * lanes + k])
+    }
+  }
+
+  flips = rows_where(groups * lanes, block => @quoted[block] >> 63 == 1)
+  ends_quoted = odd_so_far(flips) ^ (0 -% u64(@is_in_quotes))
+  starts_quoted = ends_quoted ^ flips
+  @is_in_quotes = ends_quoted >> 63 == 1
+
+  for group in 0..groups {
+    for k in 0..lanes {
+      block = group * lanes + k
+      quoted = @quoted[block] ^ (0 -% ((starts_quoted >> block) & 1))
+      @commas[block] &= ~quoted
+      @line_feeds[block] &= ~quoted
+      @returns[1 + block] &= ~quoted
+      @closing[1 + block] = @quotes[block] & ~quoted
+
+      // A doubled quote closes the cell and opens it again.
+      @may_open[1 + block] = @commas[block] | @line_feeds[block] | @closing[1 + block]
+    }
+  }
+}
+
+inline fn Scan.check(edit self, groups: GroupCount) {
+  var misplaced = [u64(0); lanes], unusual = [u64(0); lanes]
+  for group in 0..groups {
+    for k in 0..lanes {
+      block = group * lanes + k
+      opening = @quotes[block] & ~@closing[1 + block]
+      may_follow_closing = @commas[block] | @line_feeds[block] | @returns[1 + block] | opening
+      misplaced[k] |= opening & ~following(@may_open, block)
+      misplaced[k] |= following(@closing, block) & ~may_follow_closing
+      misplaced[k] |= following(@returns, block) & ~@line_feeds[block]
+
+      // ASCII and characters of two bytes pass. Anything else is left to the library.
+      unusual[k] |= @high[block] ^ @leads[1 + block] ^ @continuations[block]
+      unusual[k] |= @continuations[block] ^ following(@leads, block)
+    }
+  }
+
+  var any_misplaced: u64 = 0, any_unusual: u64 = 0
+  for k in 0..lanes { any_misplaced |= misplaced[k] }
+  for k in 0..lanes { any_unusual |= unusual[k] }
+  @misplaced |= any_misplaced
+  @unusual_bytes |= any_unusual
+}
+
+inline fn Scan.list_line_feeds(edit self, blocks: RowCount, at: Size) {
+  var count = @line_feed_count, added = 0
+  for block in 0..blocks { added += @line_feeds[block].count_ones() }
+  @found.line_feeds.grow_to(count + added + 2, 0)
+
+  // Adding two at a time, and overwriting the surplus, spares a hard-to-predict branch for each.
+  edit places = @found.line_feeds[..]
+  for block in 0..blocks {
+    var left = @line_feeds[block], next = count
+    count += left.count_ones()
+    loop {
+      edit two = places[next..next + 2]
+      for k in 0..2 {
+        two[k] = at + block * block_size + masks.first_set_bit(left)
+        left = masks.clear_first_set_bit(left)
+      }
+
+      if left == 0 { break }
+      next += 2
+    }
+  }
+
+  @line_feed_count = count
+}
+
+// The bytes of a block that come just after those in `all`.
+inline fn following(all: CarriedMasks, block: Row) -> u64 {
+  (all[1 + block] <<% 1) | (all[block] >> 63)
+}
 
 // Sets each bit that has an odd number of `mask`'s bits at or below it.
 inline fn odd_so_far(mask: u64) -> u64 {

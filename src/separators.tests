@@ -63,3 +63,13 @@ test "only UTF-8 is accepted, on either side of a block's edge" {
     expect (find(text) is none) == (text.utf8() is none)
   }
 }
+
+test "what's begun in one group or chunk is carried into the next" {
+  edge = each(group_size, chunk_size, chunk_size + group_size)
+  text = each("\"a,\n\"\"b\"\r\n", "é,a", "\"a\"b", "a\"b\"", "\ra", "\"a")
+  for before in 0..=text.size {
+    expect_as_csv_does("x".repeat(edge - before - 1) + "," + text)
+  }
+
+  expect find(concat(["x".repeat(edge - 1), [0xc3], each("", "a")])) is none
+}
