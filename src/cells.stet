@@ -1,17 +1,26 @@
 // Walks along a batch of rows side by side, a column at a time, with a row in each vector lane.
 import cpu/simd
 import cpu/simd512
-import ./batch { Offset, Row, RowCount, batch_size, each_row, lanes, rows_where }
+import ./batch { Offset, Row, RowCount, batch_size, lanes, rows_where }
 
-// For each row, the separators before and after its current cell.
+// For each row, where its current cell starts and the separator that ends it. A window has a bit
+// for each of the next few separators, counted from its base.
 pub data Walk {
   count: RowCount = 0,
-  before: [Offset; batch_size] = [0; batch_size],
-  after: [Offset; batch_size] = [0; batch_size],
+  starts: [Offset; batch_size] = [0; batch_size],
+  ends: [Offset; batch_size] = [0; batch_size],
+  bases: [Offset; batch_size] = [0; batch_size],
+  windows: [u64; batch_size] = [0; batch_size],
+  has_empty_window: Bool = true,
 }
 
-// How many bits one load is sure to reach, from anywhere in its first byte.
-const reach = 56
+// Puts each row at the line feed before it.
+pub inline fn Walk.begin(edit self, line_feeds: [Offset]) {
+  require line_feeds.size <= batch_size
+
+  (@count, @has_empty_window) = (line_feeds.size, true)
+  @ends[..@count].copy_from(line_feeds)
+}
 
 // Moves each row on to its next cell. A row that has run out goes on into the next one, and stops
 // once it's past the text. `bits` marks the separators.
@@ -20,25 +29,53 @@ pub simd fn Walk.advance(edit self, bits: [u8], text_size: Size) {
 
   simd512.enable()
   simd.enable_gathers()
-  @before = @after
-  var skip = 1
-  loop {
-    var steps = [0; lanes]
-    for group in 0..@count.ceil_div(lanes) {
-      for k in 0..lanes {
-        from = min(@after[group * lanes + k] + skip, text_size + 1)
-        step = ((bits.load_le64(from >> 3) >> (from & 7)) | (1 << reach)).trailing_zeros()
-        @after[group * lanes + k] = min(from + step, text_size + 1)
-        steps[k] = max(steps[k], step)
-      }
+  if @has_empty_window {
+    @load_windows(bits, text_size, (walk, row) => walk.ends[row] + 1)
+    while @has_empty_window {
+      @load_windows(bits, text_size, (walk, row) => {
+        walk.bases[row] + (if walk.windows[row] == 0 { reach } else { 0 })
+      })
     }
-
-    // A long cell takes more passes, in which the others stay where they are.
-    var longest = 0
-    for k in 0..lanes { longest = max(longest, steps[k]) }
-    if longest < reach { return }
-    skip = 0
   }
+
+  var least = [u64.max_value(); lanes]
+  for group in 0..@count.ceil_div(lanes) {
+    for k in 0..lanes {
+      row = group * lanes + k
+      @starts[row] = min(@ends[row], text_size) + 1
+      @ends[row] = min(@bases[row] + @windows[row].trailing_zeros(), text_size + 1)
+      @windows[row] &= @windows[row] -% 1
+      least[k] = min(least[k], @windows[row])
+    }
+  }
+
+  @has_empty_window = has_zero(least)
+}
+
+// How many bits one load is sure to reach, from anywhere in its first byte.
+const reach = 57
+
+inline fn Walk.load_windows(edit self, bits: [u8], text_size: Size, base_of: fn(Walk, Row) -> Int) {
+  require (text_size + 1) / 8 + 8 <= bits.size
+
+  var least = [u64.max_value(); lanes]
+  for group in 0..@count.ceil_div(lanes) {
+    for k in 0..lanes {
+      row = group * lanes + k
+      base = min(base_of(self, row), text_size + 1)
+      @bases[row] = base
+      @windows[row] = bits.load_le64(base >> 3) >> (base & 7)
+      least[k] = min(least[k], @windows[row])
+    }
+  }
+
+  @has_empty_window = has_zero(least)
+}
+
+inline fn has_zero(words: [u64; lanes]) -> Bool {
+  var least = u64.max_value()
+  for k in 0..lanes { least = min(least, words[k]) }
+  least == 0
 }
 
 // Where the contents of one column's cells are, without their outer quotes or their row's carriage
@@ -64,13 +101,12 @@ pub simd fn Cells.load(edit self, text: [u8], walk: Walk) {
   for group in 0..@count.ceil_div(lanes) {
     for k in 0..lanes {
       row = group * lanes + k
-      @starts[row] = min(walk.before[row], text.size) + 1
-      @ends[row] = walk.after[row]
-      @last_words[row] = word_before(text, walk.after[row])
+      (@starts[row], @ends[row]) = (walk.starts[row], walk.ends[row])
+      @last_words[row] = word_before(text, walk.ends[row])
     }
   }
 
-  if rows_where(@count, row => @last_words[row] >> 56 <= '"') == 0 { return }
+  if rows_where(@count, row => @last_words[row] < u64('"' + 1) << 56) == 0 { return }
 
   // In valid CSV, a cell that ends in a quote starts with one.
   if rows_where(@count, row => @ends_in(row, '\r')) != 0 { @trim(text, '\r', 0) }

@@ -5,3 +5,25 @@ test "a price that breaks any one rule isn't safe" {
   expect not is_safe(cheap, policy, each(10, 8.99, 11.99, -0.01))
   expect not is_safe(Item { ..cheap, cost: 8 }, policy, 9.99)
 }
+
+fn passes_in_lanes(item: Item, policy: Policy, price: Money) -> Bool {
+  var items = Batch { count: 1 }, decisions = Decisions {}
+  items.set_item(0, item)
+  decisions.prices[0] = price
+  are_plainly_safe(items, policy, decisions)
+}
+
+test "the vector test agrees on small prices, and passes no large one" {
+  policy = Policy { min_margin: 20, max_move: 10, endings: [49, 99] }
+  (cost, rate): (pricing.Cost, pricing.Rate) = each(
+    (7.992, 1.0),
+    (7.9921, 1.0),
+    (7_992_000.0, 0.000001),
+    (0.0008, 9990.0),
+    (1_000_000_000, 1.0),
+  )
+  item = Item { cost, rate, price: 10.49, target_margin: 40 }
+  price: Money = each(-0.01, 0, 8.99, 9.49, 9.99, 10, 11.49, 11.99)
+  expect passes_in_lanes(item, policy, price) == is_safe(item, policy, price)
+  expect not passes_in_lanes(item, policy, price + Money.units(each(1 << 26, 1 << 32)))
+}

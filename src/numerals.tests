@@ -5,8 +5,8 @@ fn units_in(cell: Str, places: Int, is_wide: Bool) -> Int {
   around = "9.9.9.9.9.9.9.9.9"
   text = around + cell + around
   var walk = cells.Walk { count: lanes + 1 }, column = Cells {}, units = [0; batch_size]
-  walk.after[0] = if is_wide { 12 } else { 2 }
-  (walk.before[lanes], walk.after[lanes]) = (around.size - 1, around.size + cell.size)
+  walk.ends[0] = if is_wide { 12 } else { 2 }
+  (walk.starts[lanes], walk.ends[lanes]) = (around.size, around.size + cell.size)
   column.load(text, walk)
   read(text, column, places, edit units)
   units[lanes]

@@ -84,12 +84,11 @@ simd fn Reader.find_cells(
   require text.size >= 8, 1 <= line_feeds.size <= batch_size + 1
 
   count = line_feeds.size - 1
-  var row_ends: [Offset; batch_size] = [0; batch_size]
-  row_ends[..count].copy_from(line_feeds[1..])
-  @walk.count = count
-  @walk.after[..count].copy_from(line_feeds[..count])
   if line_feeds[count] - line_feeds[0] < columns.width { return first_rows(count) }
 
+  var row_ends: [Offset; batch_size] = [0; batch_size]
+  row_ends[..count].copy_from(line_feeds[1..])
+  @walk.begin(line_feeds[..count])
   for column in 0..columns.width {
     @walk.advance(bits, text.size)
     if column == columns.sku { @skus.load(text, @walk) }
@@ -99,7 +98,7 @@ simd fn Reader.find_cells(
     if column == columns.target_margin { @margins.load(text, @walk) }
   }
 
-  rows_where(count, row => (@walk.after[row] != row_ends[row]) | (@skus.size(row) == 0))
+  rows_where(count, row => (@walk.ends[row] != row_ends[row]) | (@skus.size(row) == 0))
 }
 
 // A cost times a rate that's below this, as floats, is surely within `pricing.is_priceable`.
