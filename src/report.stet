@@ -1,6 +1,6 @@
 // The two CSV files that a run writes.
 import masks
-import ./amounts { Amounts }
+import ./amounts { Amounts, Length, magnitude }
 import ./batch { Batch, Decisions, Row, each_row, rows_where }
 import ./pricing { Decision, Reason }
 
@@ -38,18 +38,41 @@ pub fn Writer.new(expected_size: Size) -> Writer {
 
 // `text` has the batch's SKUs.
 pub simd fn Writer.add(edit self, text: [u8], items: Batch, decisions: Decisions) {
+  if too_large(items, decisions, :short) == 0 {
+    @add_spelled(text, items, decisions, :short, 0)
+  } else {
+    @add_spelled(text, items, decisions, :long, too_large(items, decisions, :long))
+  }
+}
+
+inline fn too_large(items: Batch, decisions: Decisions, length: Length) -> u64 {
+  rows_where(items.count, row => {
+    prices = max(magnitude(items.prices[row]), magnitude(decisions.prices[row]))
+    range = max(magnitude(decisions.lowest[row]), magnitude(decisions.highest[row]))
+    max(max(prices, range), magnitude(decisions.targets[row])) >= length.limit
+  })
+}
+
+inline fn Writer.add_spelled(
+  edit self,
+  text: [u8],
+  items: Batch,
+  decisions: Decisions,
+  length: Length,
+  unusual: u64,
+) {
   count = items.count
-  unusual = @spelled.old_prices.spell(count, row => items.prices[row])
-    | @spelled.new_prices.spell(count, row => decisions.prices[row])
-    | @spelled.targets.spell(count, row => decisions.targets[row])
-    | @spelled.lowest.spell(count, row => decisions.lowest[row])
-    | @spelled.highest.spell(count, row => decisions.highest[row])
+  @spelled.old_prices.spell(count, length, row => items.prices[row])
+  @spelled.new_prices.spell(count, length, row => decisions.prices[row])
+  @spelled.targets.spell(count, length, row => decisions.targets[row])
+  @spelled.lowest.spell(count, length, row => decisions.lowest[row])
+  @spelled.highest.spell(count, length, row => decisions.highest[row])
 
   for_review = rows_where(count, row => decisions.needs_review(row))
   changed = rows_where(count, row => decisions.prices[row] != items.prices[row]) & ~for_review
   @unchanged += count - (for_review | changed).count_ones()
-  @changes.add(text, items, decisions, @spelled, changed, unusual, true)
-  @review.add(text, items, decisions, @spelled, for_review, unusual, false)
+  @changes.add(text, items, decisions, @spelled, length, changed, unusual, true)
+  @review.add(text, items, decisions, @spelled, length, for_review, unusual, false)
 }
 
 pub fn Writer.finish(take self) -> Report {
@@ -99,6 +122,7 @@ inline fn Lines.add(
   items: Batch,
   decisions: Decisions,
   spelled: Spelled,
+  length: Length,
   rows: u64,
   unusual: u64,
   has_new_price: Bool,
@@ -109,7 +133,7 @@ inline fn Lines.add(
     // The usual rows go in runs, each of which ends at one that isn't.
     run = left & ~(left & unusual) & ((left & unusual) -% 1)
     if run != 0 {
-      @add_run(text, items, decisions, spelled, run, has_new_price)
+      @add_run(text, items, decisions, spelled, length, run, has_new_price)
     }
 
     left &= ~run
@@ -126,6 +150,7 @@ inline fn Lines.add_run(
   items: Batch,
   decisions: Decisions,
   spelled: Spelled,
+  length: Length,
   rows: u64,
   has_new_price: Bool,
 ) {
@@ -144,14 +169,15 @@ inline fn Lines.add_run(
 
     end += to - from
     edit tail = out[end..end + tail_room]
-    var at = spelled.old_prices.write(row, edit tail, 0)
-    if has_new_price { at = spelled.new_prices.write(row, edit tail, at) }
-    at = spelled.targets.write(row, edit tail, at)
-    at = spelled.lowest.write(row, edit tail, at)
-    at = spelled.highest.write(row, edit tail, at)
+    var at = spelled.old_prices.write(row, length, edit tail, 0)
+    if has_new_price { at = spelled.new_prices.write(row, length, edit tail, at) }
+    at = spelled.targets.write(row, length, edit tail, at)
+    at = spelled.lowest.write(row, length, edit tail, at)
+    at = spelled.highest.write(row, length, edit tail, at)
 
     line_end = line_ends[decisions.reasons[row]]
-    tail[at..at + line_end_room].copy_from(line_end.padded)
+    copied = if has_new_price { 16 } else { line_end_room }  // Only a review's reason is long.
+    tail[at..at + copied].copy_from(line_end.padded[..copied])
     end += at + line_end.size
   })
 
