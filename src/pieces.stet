@@ -17,14 +17,16 @@ pub fn Piece.text(self) -> [u8] {
   @bytes[@span.start - @offset..min(@span.end + 1 - @offset, @bytes.size)]
 }
 
+pub fn Piece.into_spare(take self) -> List<u8> { take @bytes }
+
 // How far a guess looks.
 const window = 8192
 
 // Guesses the piece between the cuts at two offsets. It returns none if a row there is very long.
-pub fn guess(source: Source, from: Size, to: Size) -> Piece? {
+pub fn guess(source: Source, from: Size, to: Size, take spare: List<u8> = []) -> Piece? {
   require from <= to <= source.size
 
-  bytes = source.read(from, to + window)
+  bytes = source.read(from, to + window, spare)
   start = try guess_cut(bytes.first_items(window))
   end = try guess_cut(bytes[to - from..])
   if from + start > to + end { return none }

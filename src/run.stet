@@ -26,7 +26,9 @@ pub fn reprice<Output: Owned, E: Copy>(
 ) -> (Output, Counts) {
   require piece_size > 0
 
-  done = reprice_pieces(source, rates, policy, output, write, piece_size) catch Mistake(mistake) {
+  done = with Spares = SpareLists {} {
+    reprice_pieces(source, rates, policy, output, write, piece_size)
+  } catch Mistake(mistake) {
     source.refuse_if_changed()
     fail mistake
   }
@@ -34,6 +36,14 @@ pub fn reprice<Output: Owned, E: Copy>(
   source.refuse_if_changed()
   done
 }
+
+// Lists that pieces were read into. The last one that was given back is likely to be in the cache.
+type SpareLists { lists: List<List<u8>> = [] }
+
+fn SpareLists.borrow(edit self) -> List<u8> { @lists.pop() else [] }
+fn SpareLists.give_back(edit self, take list: List<u8>) { @lists.push(list) }
+
+locked port Spares = SpareLists { borrow, give_back }
 
 data Priced { span: Span, report: Report, skus: Grouped }
 
@@ -66,8 +76,7 @@ fn reprice_pieces<Output: Owned, E: Copy>(
     Progress { cut: header.end, output },
     from => {
       to = min(from + piece_size, source.size)
-      piece = pieces.guess(source, from, to)
-      (to, piece.map(guessed => price(guessed, columns, rates, policy)) catch Mistake(_) { none })
+      (to, price_guess(source, from, to, columns, rates, policy))
     },
     (edit progress, take outcome) => {
       // A mistake in a piece that was guessed may only mean that the guess was wrong.
@@ -110,6 +119,20 @@ fn refuse_repeats(source: Source, spans: [Span], columns: Columns) {
       catalog.refuse_repeats(skus, edit seen) catch e { fail source.locate(e, start) }
     },
   )
+}
+
+fn price_guess(
+  source: Source,
+  from: Size,
+  to: Size,
+  columns: Columns,
+  rates: Rates,
+  policy: Policy,
+) -> Priced? {
+  piece = try pieces.guess(source, from, to, Spares.borrow())
+  priced = price(piece, columns, rates, policy) catch Mistake(_) { return none }
+  Spares.give_back(piece.into_spare())
+  priced
 }
 
 fn price(piece: Piece, columns: Columns, rates: Rates, policy: Policy) -> Priced {

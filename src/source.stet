@@ -26,18 +26,24 @@ pub fn Source.of(take bytes: List<u8>) -> Source {
   Source { contents: :in_memory(bytes), size }
 }
 
-// Returns the bytes from `start` to `end`, or to the end of the catalog if that comes first.
-pub fn Source.read(self, start: Size, end: Size) -> List<u8> {
+// Returns the bytes from `start` to `end`, or to the end of the catalog if that comes first. They
+// go in `spare`, which saves clearing a new list.
+pub fn Source.read(self, start: Size, end: Size, take spare: List<u8> = []) -> List<u8> {
   require start <= end, start <= @size
 
   size = min(end, @size) - start
+  var bytes = take spare
+  bytes.grow_to(size, 0)
+  bytes.truncate(size)
   match @contents {
-    :in_memory(bytes) => copy bytes[start..start + size]
+    :in_memory(all) => bytes.copy_from(all[start..start + size])
     :on_disk(file, _) => {
-      found = file.read_exact(start, size) catch cause { fail Unreadable { cause } }
-      found else fail Unreadable { cause: file.error(:changed) }
+      found = file.read_at(start, edit bytes) catch cause { fail Unreadable { cause } }
+      if found < size { fail Unreadable { cause: file.error(:changed) } }
     }
   }
+
+  bytes
 }
 
 // Like `read`, from where a line feed was found before, or from the end of the catalog.

@@ -6,6 +6,7 @@ test "a file is read in parts, and a mistake gets its line" {
   io.save("catalog", "a\nb\nc\n")
   source = Source.open("catalog")
   expect source.read(2, 100) == "b\nc\n".bytes
+  expect source.read(2, 4, List.filled(each(1, 9), 0)) == "b\n".bytes
   expect source.locate(sheet.Mistake { line: 2, message: "" }, 3).line == 3
   expect source.refuse_if_changed() succeeds
 }
