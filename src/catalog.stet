@@ -65,20 +65,18 @@ pub fn read_cost(cell: Str) -> Cost? { Cost.of(try SupplierMoney.read(cell.trim(
 pub fn read_price(cell: Str) -> Price? { Price.of(try Money.read(cell.trim())) }
 pub fn read_margin(cell: Str) -> Margin? { Margin.of(try Percent.read(cell.trim())) }
 
-// Returns each row's SKU and line.
-pub fn read_skus(text: [u8], columns: Columns) -> List<(Text, Int)> {
-  var skus = List<(Text, Int)>()
-  sheet.each_row(text, columns.width, (cells, line) => skus.push((cells[columns.sku], line)))
-  skus
-}
-
-// Adds each SKU to `seen`, and fails at the first that's there already.
-pub fn refuse_repeats(take skus: List<(Text, Int)>, edit seen: Set<Text>) {
-  for (sku, line) in take skus {
-    if seen.has(sku) {
-      fail Mistake { line, message: "the sku {sku} is on an earlier line too" }
+// Words the mistake of a row, counted from 0, whose SKU has come before.
+pub fn repeated_sku(text: [u8], columns: Columns, row: Size) -> Mistake {
+  var passed = 0
+  sheet.each_row(text, columns.width, (cells, line) => {
+    if passed == row {
+      fail Mistake { line, message: "the sku {cells[columns.sku]} is on an earlier line too" }
     }
 
-    seen.add(sku)
+    passed += 1
+  }) catch mistake {
+    return mistake
   }
+
+  Mistake { line: 1, message: "the catalog changed while it was read" }
 }

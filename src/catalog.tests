@@ -40,12 +40,7 @@ test "a cell that doesn't fit is a mistake on its line" {
   }
 }
 
-test "a SKU may not come twice, however it's quoted" {
-  var seen = Set<Text>()
-  refuse_repeats(read_skus("\nC,1,USD,2,40\nc,1,USD,2,40\n", usual), edit seen)
-  skus = read_skus("\nA,1,USD,2,40\nB,1,USD,2,40\n\"A\",1,EUR,3,40\n", usual)
-  expect refuse_repeats(skus, edit seen) fails Mistake {
-    line: 4,
-    message: "the sku A is on an earlier line too",
-  }
+test "a repeated SKU is named without its quotes, with its line" {
+  expect repeated_sku("\nA,1,USD,2,40\n\n\"A\",1,EUR,3,40\n", usual, 1)
+    == Mistake { line: 4, message: "the sku A is on an earlier line too" }
 }

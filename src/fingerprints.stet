@@ -1,4 +1,5 @@
 // A fingerprint is 48 bits of a SKU's hash. The first 8 choose its group, so only 40 are stored.
+import hint
 import cpu/simd
 import cpu/simd512
 import ./batch { Batch, batch_size, lanes }
@@ -6,6 +7,9 @@ import ./cells { word_before }
 
 pub const group_count = 256
 pub const stored_size = 5
+
+// The group is in the top byte, and the bytes that aren't stored are zeros.
+pub type Fingerprint = u64
 
 pub type GroupSizes = [u32; group_count]
 
@@ -53,6 +57,12 @@ inline fn mix(word: u64) -> u64 {
   twice ^ (twice >> 32)
 }
 
+pub fn Hashes.fingerprint(self, row: Size) -> Fingerprint { @all[row] & 0xff00_00ff_ffff_ffff }
+
+pub fn fingerprint_at(stored: [u8], position: Size, group: Int) -> Fingerprint {
+  (u64(group) << 56) | stored[position * stored_size..][..stored_size].load_le64_padded()
+}
+
 pub fn Hashes.grouped(self) -> Grouped {
   var sizes = [u32(0); group_count]
   for hash in @all { sizes[Int(hash >> 56)] += 1 }
@@ -84,7 +94,11 @@ pub simd fn repeated(stored: [u8]) -> List<Int> {
     low = stored.load_le32(at * stored_size)
     bits = (u64(1) << Int(low >> 26)) | (u64(1) << Int((low >> 20) & 63))
     edit word = seen[Int(low) & (seen.size - 1)]
-    if word & bits == bits { candidates.push(low) }
+    if word & bits == bits {
+      hint.cold_path()
+      candidates.push(low)
+    }
+
     word |= bits
   }
 
@@ -95,6 +109,7 @@ pub simd fn repeated(stored: [u8]) -> List<Int> {
   for at in 0..count {
     low = stored.load_le32(at * stored_size)
     if (seen[Int(low) & (seen.size - 1)] >> Int(low >> 26)) & 1 == 1 {
+      hint.cold_path()
       alike.push(((Int(stored[at * stored_size + 4]) << 32) | Int(low), at))
     }
   }

@@ -1,7 +1,7 @@
-// Finds the pieces of the catalog in which a SKU may repeat. It compares only fingerprints, so the
-// SKUs of those pieces still have to be compared.
+// Finds which SKUs may repeat, and where. It compares only fingerprints, so those SKUs themselves
+// still have to be compared.
 import cores
-import ./fingerprints { GroupSizes, Grouped, group_count, stored_size }
+import ./fingerprints { Fingerprint, GroupSizes, Grouped, group_count, stored_size }
 
 // The fingerprints of all the pieces so far. A group is small enough to be searched in the cache.
 pub type Seen {
@@ -42,32 +42,40 @@ fn Seen.end_segment(edit self) {
   (@recent, @recent_size) = ([], 0)
 }
 
-// Returns the numbers, in order, of the pieces that have a fingerprint that comes more than once.
-pub fn Seen.suspects(take self) -> List<Int> {
-  var seen = take self
+// The fingerprints that come more than once, and the numbers of the pieces they're in, in order.
+pub data Suspects { fingerprints: Set<Fingerprint> = Set(), pieces: List<Int> = [] }
+
+pub fn Seen.suspects(take self) -> Suspects {
+  var seen = take self, all = Suspects {}
   seen.end_segment()
   found = cores.map(List.filled_by(group_count, group => group), group => seen.suspects_in(group))
-  var pieces = found.flatten().sorted()
-  pieces.dedup()
-  pieces
+  for in_group in found {
+    all.fingerprints.add_all(in_group.fingerprints)
+    all.pieces.extend(in_group.pieces)
+  }
+
+  all.pieces.sort()
+  all.pieces.dedup()
+  all
 }
 
-fn Seen.suspects_in(self, group: Int) -> List<Int> {
+fn Seen.suspects_in(self, group: Int) -> Suspects {
   var stored = List<u8>()
   stored.reserve_exact(@segments.sum(segment => segment.bounds[group + 1] - segment.bounds[group]))
   for segment in @segments {
     stored.extend(segment.bytes[segment.bounds[group]..segment.bounds[group + 1]])
   }
 
-  var pieces = List<Int>(), passed = 0, end = 0
+  var found = Suspects {}, passed = 0, end = 0
   for position in fingerprints.repeated(stored) {
+    found.fingerprints.add(fingerprints.fingerprint_at(stored, position, group))
     if position < end { continue }
     while end <= position {
       (passed, end) = (passed + 1, end + @piece_sizes[passed][group])
     }
 
-    pieces.push(passed - 1)
+    found.pieces.push(passed - 1)
   }
 
-  pieces
+  found
 }

@@ -20,7 +20,11 @@ fn fingerprints_of(numbers: [Int]) -> Grouped {
 fn suspects_among(pieces: [List<Int>], segment_size: Size) -> List<Int> {
   var seen = Seen.new(segment_size)
   for piece in pieces { seen.add(fingerprints_of(piece)) }
-  seen.suspects()
+  found = seen.suspects()
+  all = pieces.flatten()
+  expect found.fingerprints.size
+    == Set.of(all.sorted().chunks_by(n => n).filter_map(run => run.get(1))).size
+  found.pieces
 }
 
 test "the suspects are just the pieces with a repeat, within one or across two" (

@@ -9,7 +9,7 @@ import ./pieces { Piece, Span }
 import ./pricing { Policy }
 import ./quick_rows
 import ./rates { Rates }
-import ./repeats { Seen }
+import ./repeats { Seen, Suspects }
 import ./report { Counts, Report }
 import ./sheet { Mistake }
 import ./source { Source }
@@ -22,7 +22,7 @@ pub fn reprice<Output: Owned, E: Copy>(
   policy: Policy,
   take output: Output,
   write: concurrent fn(edit Output, Report) fails E,
-  piece_size: Size = 512 * 1024,
+  piece_size: Size = 1024 * 1024,
 ) -> (Output, Counts) {
   require piece_size > 0
 
@@ -101,24 +101,61 @@ fn reprice_pieces<Output: Owned, E: Copy>(
     },
   )
 
-  suspects = (take done.seen).suspects().map(piece => done.spans[piece])
-  refuse_repeats(source, suspects, columns)
+  refuse_repeats(source, done.spans, (take done.seen).suspects(), columns, rates)
   (take done.output, done.counts)
 }
 
-// Fails at the first row of these pieces that repeats a SKU. One product with two prices could
-// break the limits of either row, or be changed while it's listed for review.
-fn refuse_repeats(source: Source, spans: [Span], columns: Columns) {
+// Fails at the first row that repeats a SKU. One product with two prices could break the limits of
+// either row, or be changed while it's listed for review.
+fn refuse_repeats(
+  source: Source,
+  spans: [Span],
+  suspects: Suspects,
+  columns: Columns,
+  rates: Rates,
+) {
   _ = cores.fold(
-    spans,
+    suspects.pieces.map(piece => spans[piece]),
     :in_order,
-    Set<Text>(),
-    span => (span.start, catalog.read_skus(source.read_rows(span.start, span.end + 1), columns)),
+    Set<List<u8>>(),
+    span => (
+      span,
+      suspect_rows(source.read_rows(span.start, span.end + 1), suspects, columns, rates),
+    ),
     (edit seen, take found) => {
-      (start, skus) = take found
-      catalog.refuse_repeats(skus, edit seen) catch e { fail source.locate(e, start) }
+      (span, rows) = take found
+      for (row, sku) in take rows {
+        if seen.has(sku) {
+          text = source.read_rows(span.start, span.end + 1)
+          fail source.locate(catalog.repeated_sku(text, columns, row), span.start)
+        }
+
+        seen.add(sku)
+      }
     },
   )
+}
+
+// Returns the number and SKU of each row whose fingerprint comes more than once.
+fn suspect_rows(
+  text: [u8],
+  suspects: Suspects,
+  columns: Columns,
+  rates: Rates,
+) -> List<(Size, List<u8>)> {
+  var rows = List<(Size, List<u8>)>(), hashes = Hashes.new(0), passed: Size = 0
+  quick_rows.each_batch(text, columns, rates, items => {
+    hashes.add(text, items)
+    for row in 0..items.count {
+      if suspects.fingerprints.has(hashes.fingerprint(passed + row)) {
+        rows.push((passed + row, items.sku(text, row)))
+      }
+    }
+
+    passed += items.count
+  })
+
+  rows
 }
 
 fn price_guess(
