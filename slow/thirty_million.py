@@ -1,5 +1,5 @@
 #!/usr/bin/env python3
-"""Times the built program on a store's export of 30 million items. It needs 4 GB of disk, in the
+"""Times the built program on a store's export of 30 million items. It needs 5 GB of disk, in the
 current folder.
 
     PROGRAM=path/to/reprice path/to/thirty_million.py
@@ -50,8 +50,9 @@ def enlarged(text):
 def reprice(catalog, out):
     options = "--rates rates.csv --min-margin 20 --max-move 10 --endings 49,99 --out".split()
     start = time.monotonic()
-    subprocess.run([os.environ["PROGRAM"], catalog, *options, out], check=True)
+    result = subprocess.run([os.environ["PROGRAM"], catalog, *options, out], stderr=subprocess.PIPE, text=True)
     print(f"{catalog} took {time.monotonic() - start:.3f} s")
+    return result.returncode, result.stderr
 
 
 export = ("sku,name,category,cost,currency,price,target_margin\n" + "".join(make_rows())).encode()
@@ -63,8 +64,16 @@ with open("big.csv", "wb") as file:
     file.writelines(enlarged(export))
 os.sync()
 
-reprice("half.csv", "half")
-reprice("big.csv", "big")
+assert reprice("half.csv", "half") == (0, "")
+assert reprice("big.csv", "big") == (0, "")
+
+# A last row that repeats the first is refused, and the reports stay as they are.
+first_row = export.split(b"\n")[1].replace(b"##", b"00")
+with open("big.csv", "ab") as file:
+    file.write(first_row)
+repeat = f"line {ITEMS * COPIES + 2}: the sku {first_row.split(b',')[0].decode()} is on an earlier line too"
+assert reprice("big.csv", "big") == (1, f"reprice: big.csv, {repeat}\n")
+
 for name in ["changes.csv", "review.csv"]:
     with open(f"half/{name}", "rb") as small, open(f"big/{name}", "rb") as large:
         for part in enlarged(small.read()):

@@ -1,6 +1,5 @@
 // The command: it reads the two input files, and saves the two reports.
 import cli
-import cores
 import io
 import system
 import ./pricing { Ending, Endings, Margin, Move, Policy }
@@ -91,10 +90,11 @@ fn reprice_from(catalog: Source, known_rates: Rates, options: Options) {
   saving.save(
     options.out.path(),
     () => {
-      _ = run.reprice(catalog, known_rates, policy, 0, (_, _) => {})
+      _ = run.reprice(catalog, known_rates, policy, none, 0, (_, _) => {})
     },
-    (take drafts) => {
-      (filled, found) = run.reprice(catalog, known_rates, policy, drafts, Drafts.add)
+    (take drafts, scratch_folder) => {
+      (filled, found) =
+        run.reprice(catalog, known_rates, policy, scratch_folder, drafts, Drafts.add)
       counts = found
       filled
     },
@@ -113,7 +113,6 @@ fn reprice_from(catalog: Source, known_rates: Rates, options: Options) {
 }
 
 fn main() -> u8 {
-  cores.use_huge_pages()  // This spares a page fault for every 4 KB of the reports.
   options = cli.read<Options>("reprice") catch e { return cli.report(e) }
   reprice(options) catch e {
     failure = match e {

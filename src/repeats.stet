@@ -1,11 +1,16 @@
 // Finds which SKUs may repeat, and where. It compares only fingerprints, so those SKUs themselves
 // still have to be compared.
 import cores
+import file_changes
+import io
 import ./fingerprints { Fingerprint, GroupSizes, Grouped, group_count, stored_size }
 
 // The fingerprints of all the pieces so far. A group is small enough to be searched in the cache.
 pub type Seen {
   segment_size: Size,
+  scratch_folder: Path?,
+  scratch: io.File? = none,
+  scratch_size: Size = 0,
   piece_sizes: List<GroupSizes> = [],
   recent: List<Grouped> = [],
   recent_size: Size = 0,
@@ -13,33 +18,51 @@ pub type Seen {
 }
 
 // The fingerprints of many pieces, a group after another.
-data Segment { bounds: [Size; group_count + 1], bytes: List<u8> }
+data Segment { bounds: [Size; group_count + 1], place: Place }
 
-pub fn Seen.new(segment_size: Size = 2 << 20) -> Seen { Seen { segment_size } }
+type Place = in_memory(List<u8>) | in_scratch(at: Size)
+
+// Given a folder, it keeps all but the last segment in a file there, which has no name.
+pub fn Seen.new(scratch_folder: Path?, segment_size: Size = 2 << 20) -> Seen {
+  Seen { segment_size, scratch_folder }
+}
 
 pub fn Seen.add(edit self, take piece: Grouped) {
   @piece_sizes.push(piece.sizes)
   @recent_size += piece.bytes.size
   @recent.push(piece)
-  if @recent_size >= @segment_size { @end_segment() }
-}
+  if @recent_size < @segment_size { return }
 
-fn Seen.end_segment(edit self) {
-  var segment = Segment { bounds: [0; group_count + 1], bytes: [] }
-  var places = List.filled(@recent.size, 0)
-  segment.bytes.reserve_exact(@recent_size)
-  for group in 0..group_count {
-    for at, piece in @recent {
-      end = places[at] + stored_size * Int(piece.sizes[group])
-      segment.bytes.extend(piece.bytes[places[at]..end])
-      places[at] = end
-    }
+  var segment = @take_recent()
+  if @scratch is none and @scratch_folder is some(folder) {
+    @scratch = file_changes.create_unnamed(folder)
+  }
 
-    segment.bounds[group + 1] = segment.bytes.size
+  if @scratch is some(file) and segment.place is :in_memory(bytes) {
+    file.write_at(@scratch_size, bytes)
+    segment.place = :in_scratch(@scratch_size)
+    @scratch_size += segment.bounds[group_count]
   }
 
   @segments.push(segment)
+}
+
+fn Seen.take_recent(edit self) -> Segment {
+  var bounds: [Size; group_count + 1] = [0; group_count + 1], bytes = List<u8>()
+  var places = List.filled(@recent.size, 0)
+  bytes.reserve_exact(@recent_size)
+  for group in 0..group_count {
+    for at, piece in @recent {
+      end = places[at] + stored_size * Int(piece.sizes[group])
+      bytes.extend(piece.bytes[places[at]..end])
+      places[at] = end
+    }
+
+    bounds[group + 1] = bytes.size
+  }
+
   (@recent, @recent_size) = ([], 0)
+  Segment { bounds, place: :in_memory(bytes) }
 }
 
 // The fingerprints that come more than once, and the numbers of the pieces they're in, in order.
@@ -47,7 +70,8 @@ pub data Suspects { fingerprints: Set<Fingerprint> = Set(), pieces: List<Int> = 
 
 pub fn Seen.suspects(take self) -> Suspects {
   var seen = take self, all = Suspects {}
-  seen.end_segment()
+  last = seen.take_recent()
+  seen.segments.push(last)
   found = cores.map(List.filled_by(group_count, group => group), group => seen.suspects_in(group))
   for in_group in found {
     all.fingerprints.add_all(in_group.fingerprints)
@@ -60,12 +84,7 @@ pub fn Seen.suspects(take self) -> Suspects {
 }
 
 fn Seen.suspects_in(self, group: Int) -> Suspects {
-  var stored = List<u8>()
-  stored.reserve_exact(@segments.sum(segment => segment.bounds[group + 1] - segment.bounds[group]))
-  for segment in @segments {
-    stored.extend(segment.bytes[segment.bounds[group]..segment.bounds[group + 1]])
-  }
-
+  stored = @read_group(group)
   var found = Suspects {}, passed = 0, end = 0
   for position in fingerprints.repeated(stored) {
     found.fingerprints.add(fingerprints.fingerprint_at(stored, position, group))
@@ -78,4 +97,23 @@ fn Seen.suspects_in(self, group: Int) -> Suspects {
   }
 
   found
+}
+
+fn Seen.read_group(self, group: Int) -> List<u8> {
+  size = @segments.sum(segment => segment.bounds[group + 1] - segment.bounds[group])
+  var stored = List.filled(size, u8(0)), filled = 0
+  for segment in @segments {
+    (start, end) = (segment.bounds[group], segment.bounds[group + 1])
+    edit part = stored[filled..filled + (end - start)]
+    filled += part.size
+    match segment.place {
+      :in_memory(bytes) => part.copy_from(bytes[start..end])
+      :in_scratch(at) => {
+        file = @scratch else panic("the segment was written to it")
+        if file.read_at(at + start, edit part) < part.size { fail file.error(:changed) }
+      }
+    }
+  }
+
+  stored
 }

@@ -1,5 +1,8 @@
+import system { FakeDisk }
 import ./batch { Batch, batch_size }
 import ./fingerprints { Hashes }
+
+with Fs, Disk, FileInfo, FileControl = FakeDisk.new()
 
 fn fingerprints_of(numbers: [Int]) -> Grouped {
   var hashes = Hashes.new(0)
@@ -17,8 +20,8 @@ fn fingerprints_of(numbers: [Int]) -> Grouped {
   hashes.grouped()
 }
 
-fn suspects_among(pieces: [List<Int>], segment_size: Size) -> List<Int> {
-  var seen = Seen.new(segment_size)
+fn suspects_among(pieces: [List<Int>], segment_size: Size, folder: Path? = ".") -> List<Int> {
+  var seen = Seen.new(folder, segment_size)
   for piece in pieces { seen.add(fingerprints_of(piece)) }
   found = seen.suspects()
   all = pieces.flatten()
@@ -30,16 +33,30 @@ fn suspects_among(pieces: [List<Int>], segment_size: Size) -> List<Int> {
 test "the suspects are just the pieces with a repeat, within one or across two" (
   pieces: List<List<u8>>,
   segment_size: u8,
+  has_folder: Bool,
 ) {
   all = pieces.flatten()
   expected = List
     .filled_by(pieces.size, at => at)
     .filter(at => pieces[at].any(n => all.count(other => other == n) > 1))
-  expect suspects_among(pieces.map(piece => piece.map(n => Int(n))), segment_size) == expected
+  folder: Path? = if has_folder { "." } else { none }
+  expect suspects_among(pieces.map(piece => piece.map(n => Int(n))), segment_size, folder)
+    == expected
 }
 
 test "one repeat is noticed among thousands" {
   many = List.filled_by(5000, n => n)
   expect suspects_among([many, [5000]], 1000).is_empty()
   expect suspects_among([many, [5000], [each(0, 2500, 4999)]], 1000) == [0, 2]
+}
+
+test "the scratch file has no name, and a failure to write it isn't passed over" {
+  var seen = Seen.new(".", 10)
+  seen.add(fingerprints_of([1, 2, 3]))
+  expect seen.scratch_size == 3 * stored_size and io.list_names(".").is_empty()
+  Fs.free_bytes = 0
+  expect seen.add(fingerprints_of(List.filled_by(2000, n => n))) fails io.Error {
+    reason: :full,
+    ..,
+  }
 }

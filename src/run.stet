@@ -15,11 +15,13 @@ import ./sheet { Mistake }
 import ./source { Source }
 
 // Passes each piece's report to `write`, with `output`, in the catalog's order. They only count
-// once this has returned, since a mistake may still be found.
+// once this has returned, since a mistake may still be found. Without a folder for a scratch file,
+// it needs five bytes of memory for each item.
 pub fn reprice<Output: Owned, E: Copy>(
   source: Source,
   rates: Rates,
   policy: Policy,
+  scratch_folder: Path?,
   take output: Output,
   write: concurrent fn(edit Output, Report) fails E,
   piece_size: Size = 1024 * 1024,
@@ -27,7 +29,7 @@ pub fn reprice<Output: Owned, E: Copy>(
   require piece_size > 0
 
   done = with Spares = SpareLists {} {
-    reprice_pieces(source, rates, policy, output, write, piece_size)
+    reprice_pieces(source, rates, policy, scratch_folder, output, write, piece_size)
   } catch Mistake(mistake) {
     source.refuse_if_changed()
     fail mistake
@@ -53,13 +55,14 @@ type Progress<Output> {
   output: Output,
   counts: Counts = Counts {},
   spans: List<Span> = [],
-  seen: Seen = Seen.new(),
+  seen: Seen,
 }
 
 fn reprice_pieces<Output: Owned, E: Copy>(
   source: Source,
   rates: Rates,
   policy: Policy,
+  scratch_folder: Path?,
   take output: Output,
   write: concurrent fn(edit Output, Report) fails E,
   piece_size: Size,
@@ -73,7 +76,7 @@ fn reprice_pieces<Output: Owned, E: Copy>(
   done = cores.fold(
     starts,
     :in_order,
-    Progress { cut: header.end, output },
+    Progress { cut: header.end, output, seen: Seen.new(scratch_folder) },
     from => {
       to = min(from + piece_size, source.size)
       (to, price_guess(source, from, to, columns, rates, policy))

@@ -20,6 +20,7 @@ fn reprice_in_memory(file: [u8], piece_size: Size) -> Text {
     Source.of(copy file),
     known_rates,
     policy,
+    none,
     List<Report>(),
     (edit all, piece) => all.push(piece),
     piece_size,

@@ -25,18 +25,22 @@ fn Drafts.add_changes(edit self, lines: [u8]) {
 // `fill` adds the reports' lines. `check` fails as `fill` would for the input, but writes nothing.
 //
 // A failure of theirs has to leave all as it was. So what can't be undone, such as making the
-// folders above this one or making room on the disk, is only tried after a `check`.
+// folders above this one or making room on the disk, is only tried after a `check`. The first
+// try also gives `fill` a folder for scratch files, and the second spares the disk those.
 pub fn save<E>(
   folder: Path,
-  check: fn() fails E,
-  fill: fn(take Drafts) -> Drafts fails E | io.Error,
+  check: fn() fails E | io.Error,
+  fill: fn(take Drafts, Path?) -> Drafts fails E | io.Error,
 ) {
-  with_folder(folder, () => write_reports(folder, fill)) catch io.Error(_) {
+  with_folder(
+    folder,
+    () => write_reports(folder, (take drafts) => fill(drafts, folder)),
+  ) catch io.Error(_) {
     check()
     io.make_folders(folder)
     lock = lock_and_remove_changes(folder)
     _ = take lock
-    write_reports(folder, fill)
+    write_reports(folder, (take drafts) => fill(drafts, none))
   }
 }
 

@@ -9,7 +9,7 @@ fn save_marked(mark: Str, folder: Path = "out", is_refused: Bool = false) {
   save(
     folder,
     () => if is_refused { fail Refused {} },
-    (take drafts) => {
+    (take drafts, _) => {
       var filled = take drafts
       for part in mark.bytes.chunks(mark.size / 2 + 1) {
         filled.add(Report { changes: copy part, review: copy part })
@@ -86,4 +86,19 @@ test "a save that succeeds is durable, even if one of its syncs failed" {
   Disk.restart(each(0..4))
   expect mark_in("out/changes.csv", report.changes_header) == mark
   expect mark_in("out/review.csv", report.review_header) == mark
+}
+
+test "a run whose scratch file fails is tried again without one" {
+  save_marked("old")
+  save(
+    "out",
+    () => {},
+    (take drafts, scratch_folder) => {
+      if scratch_folder is some(folder) { fail io.error(folder, :full) }
+      var filled = take drafts
+      filled.add(Report { changes: copy "new".bytes, review: copy "new".bytes })
+      filled
+    },
+  )
+  expect has_marks("new")
 }
