@@ -1,8 +1,9 @@
 // A fingerprint is 48 bits of a SKU's hash. The first 8 choose its group, so only 40 are stored.
 import hint
+import xxh
 import cpu/simd
 import cpu/simd512
-import ./batch { Batch, batch_size, lanes }
+import ./batch { Batch, batch_size, each_row, lanes, rows_where }
 import ./cells { word_before }
 
 pub const group_count = 256
@@ -24,6 +25,9 @@ pub fn Hashes.new(expected_count: Size) -> Hashes {
   hashes
 }
 
+// A longer SKU is hashed by itself, so that the other lanes don't wait for it.
+const long_sku = 64
+
 // Each SKU is mixed in a word at a time, from its end. `text` has the batch's SKUs.
 pub simd fn Hashes.add(edit self, text: [u8], items: Batch) {
   require text.size >= 8
@@ -35,7 +39,7 @@ pub simd fn Hashes.add(edit self, text: [u8], items: Batch) {
     longest = max(longest, items.sku_ends[row] - items.sku_starts[row])
   }
 
-  for done in 0..longest by 8 {
+  for done in 0..min(longest, long_sku) by 8 {
     for group in 0..items.count.ceil_div(lanes) {
       for k in 0..lanes {
         row = group * lanes + k
@@ -46,6 +50,12 @@ pub simd fn Hashes.add(edit self, text: [u8], items: Batch) {
         hashes[row] = if left > 0 { mixed } else { hashes[row] }
       }
     }
+  }
+
+  if longest > long_sku {
+    long_rows =
+      rows_where(items.count, row => items.sku_ends[row] - items.sku_starts[row] > long_sku)
+    each_row(long_rows, row => hashes[row] = xxh.xxh64(items.sku(text, row)))
   }
 
   @all.extend(hashes[..items.count])

@@ -31,6 +31,8 @@ fn visit_rows(text: [u8], columns: Columns, rates: Rates, visit: fn(Batch)) -> B
   for first in 0..row_count by batch_size {
     batch.count = min(row_count - first, batch_size)
     line_feeds = found.line_feeds[first..first + batch.count + 1]
+    if is_plainly_blank(text[line_feeds[0]..line_feeds[batch.count]]) { continue }
+
     misshapen = reader.find_cells(text, found.bits, line_feeds, columns)
     unusual = reader.read_items(text, rates, edit batch) & ~misshapen
     {
@@ -53,8 +55,14 @@ fn visit_rows(text: [u8], columns: Columns, rates: Rates, visit: fn(Batch)) -> B
 
 data Refused {}
 
+const separators_and_returns = ascii_set(",\r\n")
+
+fn is_plainly_blank(lines: [u8]) -> Bool { lines.skip(0, separators_and_returns) == lines.size }
+
 fn refuse_unless_blank(text: [u8], line_feeds: [Offset], columns: Columns, rates: Rates) {
   line = text[line_feeds[0]..min(line_feeds[1] + 1, text.size)]
+  if is_plainly_blank(line) { return }
+
   rows = catalog.read_rows(line, columns, rates) catch _ { fail Refused {} }
   if not rows.items.is_empty() { fail Refused {} }
 }

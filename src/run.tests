@@ -87,7 +87,7 @@ test "any SKU reads back as it was, and has quotes only if it needs them" (sku: 
 }
 
 test "a SKU of any size is known again, wherever it is and however it's quoted" {
-  sku = "0123456789".repeat(30).first_bytes(each(1, 7, 8, 9, 16, 17, 33, 300))
+  sku = "0123456789".repeat(30).first_bytes(each(1, 7, 8, 9, 16, 17, 33, 64, 65, 300))
   rows = "{sku},1,USD,2,40\n{sku}x,1,USD,2,40\nx{sku},1,USD,2,40\n\"{sku}\",1,USD,2,40"
   expect outcome(header_line + rows, each(1, 2000))
     == "line 5: the sku {sku} is on an earlier line too"
