@@ -1,15 +1,18 @@
 // The vector code proposes prices, and a proved check stands between it and the reports.
-import ./batch { Batch, Decisions, Row, batch_size, rows_where }
-import ./pricing { Item, Money, Policy, parts_per_cent, whole }
+import cpu/simd512
+import ./batch { Batch, Decisions, Row, batch_size }
+import ./pricing { Ending, Item, Money, Policy, parts_per_cent, whole }
 import ./rules
 import ./vector
+
+spec fn keeps_rules(items: Batch, row: Row, policy: Policy, price: Money) -> Bool {
+  items.item(row) is some(item) and rules.is_acceptable(item, policy, price.units)
+}
 
 // Panics rather than leave a new price that breaks a rule, which only a bug could cause.
 pub fn decide(items: Batch, policy: Policy, edit decisions: Decisions) {
   claim every row in 0..items.count {
-    decisions.needs_review(row)
-      or (items.item(row) is some(item)
-        and rules.is_acceptable(item, policy, decisions.prices[row].units))
+    decisions.needs_review(row) or keeps_rules(items, row, policy, decisions.prices[row])
   }
 
   vector.decide(items, policy, edit decisions)
@@ -28,22 +31,72 @@ const small = 1 << 26
 
 // The same test in vector lanes, which only passes a batch whose new prices are all small.
 simd fn are_plainly_safe(items: Batch, policy: Policy, decisions: Decisions) -> Bool {
-  var cents = [u32(0); batch_size], has_ending = [u32(0); batch_size]
-  for row in 0..batch_size { cents[row] = u32.wrap(decisions.prices[row].units) % 100 }
-  for ending in policy.endings {
-    for row in 0..batch_size {
-      has_ending[row] = if cents[row] == u32(ending) { 1 } else { has_ending[row] }
+  claim if result {
+    every row in 0..items.count {
+      decisions.needs_review(row) or keeps_rules(items, row, policy, decisions.prices[row])
     }
   }
 
-  rows_where(items.count, row => {
-    is_acceptable =
-      (has_ending[row] == 1) & is_plainly_within_limits(items, row, policy, decisions.prices[row])
-    not (is_acceptable | decisions.needs_review(row))
-  }) == 0
+  simd512.enable()
+  has_ending = find_endings(decisions.prices, policy.endings)
+  var failures = 0
+  for row in 0..items.count {
+    invariant 0 <= failures <= row
+    invariant if failures == 0 {
+      every done in 0..row {
+        decisions.needs_review(done) or keeps_rules(items, done, policy, decisions.prices[done])
+      }
+    }
+
+    is_within_limits = is_plainly_within_limits(items, row, policy, decisions.prices[row])
+    passes = decisions.needs_review(row) | ((has_ending[row] == 1) & is_within_limits)
+    failures += if passes { 0 } else { 1 }
+  }
+
+  failures == 0
+}
+
+spec fn ends_in_one_of(price: Money, endings: [Ending]) -> Bool {
+  any ending in endings { Int(u32.wrap(price.units) % 100) == ending }
+}
+
+// Returns 1 for each price whose low 32 bits have one of the endings.
+inline fn find_endings(prices: [Money; batch_size], endings: [Ending]) -> [u32; batch_size] {
+  claim every row in 0..batch_size {
+    if result[row] == 1 { ends_in_one_of(prices[row], endings) }
+  }
+
+  var cents = [u32(0); batch_size], found = [u32(0); batch_size]
+  for row in 0..batch_size {
+    invariant every done in 0..row { cents[done] == u32.wrap(prices[done].units) % 100 }
+
+    cents[row] = u32.wrap(prices[row].units) % 100
+  }
+
+  for ending in endings {
+    invariant every k in 0..batch_size {
+      if found[k] == 1 { ends_in_one_of(prices[k], endings) }
+    }
+
+    for row in 0..batch_size {
+      invariant every k in 0..batch_size {
+        if found[k] == 1 { ends_in_one_of(prices[k], endings) }
+      }
+
+      found[row] = if cents[row] == u32(ending) { 1 } else { found[row] }
+    }
+  }
+
+  found
 }
 
 inline fn is_plainly_within_limits(items: Batch, row: Row, policy: Policy, price: Money) -> Bool {
+  claim if result {
+    0 < price.units < small
+      and items.item(row) is some(item)
+      and rules.is_within_limits(item, policy, price.units)
+  }
+
   cents = price.units & (small - 1)
   (cost, rate) = (items.costs[row].units, items.rates[row].units)
 
