@@ -39,3 +39,8 @@
   spreadsheet may treat one that starts with = as a formula.
 - A run replaces the reports in `--out`, but is refused if one of them is its input. If saving is cut
   short, `changes.csv` may be missing.
+- The reports are written to hidden drafts in `--out` while the catalog is read. A run that's killed
+  may leave a draft there.
+- If the drafts or the scratch file can't be written, as on a full disk, the catalog is checked, the
+  old `changes.csv` is removed, and the run is tried once more without a scratch file.
+- A catalog that changes while it's being read is read again, all at once.
