@@ -1,5 +1,4 @@
 // A fingerprint is 48 bits of a SKU's hash. The first 8 choose its group, so only 40 are stored.
-import hint
 import xxh
 import cpu/simd
 import cpu/simd512
@@ -104,10 +103,7 @@ pub simd fn repeated(stored: [u8]) -> List<Int> {
     low = stored.load_le32(at * stored_size)
     bits = (u64(1) << Int(low >> 26)) | (u64(1) << Int((low >> 20) & 63))
     edit word = seen[Int(low) & (seen.size - 1)]
-    if word & bits == bits {
-      hint.cold_path()
-      candidates.push(low)
-    }
+    if word & bits == bits { candidates.extend([low]) }  // A push would be done without a branch.
 
     word |= bits
   }
@@ -119,7 +115,6 @@ pub simd fn repeated(stored: [u8]) -> List<Int> {
   for at in 0..count {
     low = stored.load_le32(at * stored_size)
     if (seen[Int(low) & (seen.size - 1)] >> Int(low >> 26)) & 1 == 1 {
-      hint.cold_path()
       alike.push(((Int(stored[at * stored_size + 4]) << 32) | Int(low), at))
     }
   }

@@ -97,5 +97,6 @@ test "a folder that can't be made is reported" with scenarios {
 }
 
 test "two runs at once leave the reports of one of them" with scenarios {
+  set_time_limit(120s)
   with_tool(() => check_concurrent(usual, usual.replace("--max-move 10", "--max-move 30")))
 }
