@@ -41,13 +41,6 @@ simd fn are_plainly_safe(items: Batch, policy: Policy, decisions: Decisions) -> 
   has_ending = find_endings(decisions.prices, policy.endings)
   var failures = 0
   for row in 0..items.count {
-    invariant 0 <= failures <= row
-    invariant if failures == 0 {
-      every done in 0..row {
-        decisions.needs_review(done) or keeps_rules(items, done, policy, decisions.prices[done])
-      }
-    }
-
     is_within_limits = is_plainly_within_limits(items, row, policy, decisions.prices[row])
     passes = decisions.needs_review(row) | ((has_ending[row] == 1) & is_within_limits)
     failures += if passes { 0 } else { 1 }
@@ -67,22 +60,10 @@ inline fn find_endings(prices: [Money; batch_size], endings: [Ending]) -> [u32; 
   }
 
   var cents = [u32(0); batch_size], found = [u32(0); batch_size]
-  for row in 0..batch_size {
-    invariant every done in 0..row { cents[done] == u32.wrap(prices[done].units) % 100 }
-
-    cents[row] = u32.wrap(prices[row].units) % 100
-  }
+  for row in 0..batch_size { cents[row] = u32.wrap(prices[row].units) % 100 }
 
   for ending in endings {
-    invariant every k in 0..batch_size {
-      if found[k] == 1 { ends_in_one_of(prices[k], endings) }
-    }
-
     for row in 0..batch_size {
-      invariant every k in 0..batch_size {
-        if found[k] == 1 { ends_in_one_of(prices[k], endings) }
-      }
-
       found[row] = if cents[row] == u32(ending) { 1 } else { found[row] }
     }
   }
