@@ -6,7 +6,7 @@ import ./pricing { Ending, Endings, Margin, Move, Policy }
 import ./rates { Rates }
 import ./report { Counts }
 import ./run
-import ./saving { Drafts }
+import ./saving { Drafts, changes_path, review_path }
 import ./sheet { Mistake }
 import ./source { Source, Unreadable }
 
@@ -60,12 +60,23 @@ fn bad_input(file: cli.File, mistake: Mistake) -> Failure {
 fn cant_start(message: Str) -> Failure { Failure { exit_code: 2, message } }
 
 fn refuse_overwriting(path: Path, folder: Path) {
-  if io.is_same_file(path, "{folder}/changes.csv") or io.is_same_file(path, "{folder}/review.csv") {
+  claim if succeeds {
+    io.is_same_file(path, changes_path(folder)) returned false
+      and io.is_same_file(path, review_path(folder)) returned false
+  }
+
+  if io.is_same_file(path, changes_path(folder)) or io.is_same_file(path, review_path(folder)) {
     fail cant_start("a report would overwrite an input, so choose another folder for --out")
   }
 }
 
 fn reprice(options: Options) {
+  // Nothing is saved until neither input has been found to be one of the reports.
+  claim before saving.save(folder, _, _) {
+    refuse_overwriting(options.catalog.path(), folder) returned _
+      and refuse_overwriting(options.rates.path(), folder) returned _
+  }
+
   folder = options.out.path()
   rates_file = io.read(options.rates.path())
   refuse_overwriting(options.rates.path(), folder)

@@ -73,18 +73,27 @@ test "an option that's out of range is refused" with scenarios {
   })
 }
 
-test "a missing input is reported, and no input is overwritten" with scenarios {
+test "a missing input is reported" with scenarios {
   with_tool(() => {
     expect run_command(usual.replace("catalog.csv", "reports/review.csv")) == CommandResult {
       exit_code: 2,
       stderr: "reprice: \"reports/review.csv\": no such file or folder\n",
     }
+  })
+}
 
-    write_file("reports/review.csv", example_catalog)
-    expect run_command(usual.replace("catalog.csv", "reports/review.csv")) == CommandResult {
+test "neither report replaces either input, however its path is spelled" with scenarios {
+  (input, contents) = each(("catalog.csv", example_catalog), ("rates.csv", example_rates))
+  report_path = each("reports/changes.csv", "reports/review.csv")
+  spelled = each("", "./reports/../") + report_path
+  with_tool(() => {
+    write_file(report_path, contents)
+    expect run_command(usual.replace(input, spelled)) == CommandResult {
       exit_code: 2,
       stderr: "reprice: a report would overwrite an input, so choose another folder for --out\n",
     }
+
+    expect read_file(report_path) == contents.utf8()
   })
 }
 

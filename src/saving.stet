@@ -7,6 +7,9 @@ import system { FileId }
 import tasks
 import ./report { Report }
 
+pub fn changes_path(folder: Path) -> Path { "{folder}/changes.csv" }
+pub fn review_path(folder: Path) -> Path { "{folder}/review.csv" }
+
 pub unique type Drafts { changes: FileId, changes_name: Text, changes_size: Size, review: Writer }
 
 pub fn Drafts.add(edit self, piece: Report) {
@@ -67,7 +70,7 @@ fn write_reports<E>(folder: Path, fill: fn(take Drafts) -> Drafts fails E | io.E
   options = SaveOptions { mode: 0o666, overwrite: :anything }
   file_changes.with_uncommitted_file_in(opened, "changes.csv", options, changes => {
     var lock: io.Lock? = none
-    while_syncing(changes.file, () => file_changes.save_by_writer("{folder}/review.csv", review => {
+    while_syncing(changes.file, () => file_changes.save_by_writer(review_path(folder), review => {
       var drafts = Drafts {
         changes: changes.file,
         changes_name: opened.name_of("changes.csv"),
@@ -89,7 +92,7 @@ fn write_reports<E>(folder: Path, fill: fn(take Drafts) -> Drafts fails E | io.E
 
 fn lock_and_remove_changes(folder: Path) -> io.Lock {
   lock = io.lock("{folder}/")
-  io.remove("{folder}/changes.csv")
+  io.remove(changes_path(folder))
   lock
 }
 
