@@ -1,4 +1,5 @@
 // These tests run the real main on a simulated machine.
+import sim
 import server/scenarios { CommandResult, check_concurrent, read_file, run_command, write_file }
 
 const example_catalog: [u8] = embed "../example/catalog.csv"
@@ -108,4 +109,43 @@ test "a folder that can't be made is reported" with scenarios {
 test "two runs at once leave the reports of one of them" with scenarios {
   set_time_limit(120s)
   with_tool(() => check_concurrent(usual, usual.replace("--max-move 10", "--max-move 30")))
+}
+
+fn saved_reports() -> (Text?, Text?) {
+  (read_file("reports/changes.csv"), read_file("reports/review.csv"))
+}
+
+fn reports_for(catalog: Str) -> (Text?, Text?) {
+  write_file("catalog.csv", catalog)
+  expect run_command(usual).exit_code == 0
+  saved_reports()
+}
+
+// The two are the same size. The first one's header would give the second one's row a wrong price,
+// or a currency with no rate.
+test "a catalog that's rewritten during a run is repriced as one version or the other"
+    with scenarios {
+  first = "sku,cost,currency,price,target_margin\nA,6.00,USD,10.49,40\n"
+  second = each(
+    "sku,price,currency,cost,target_margin\nB,12.49,USD,7.00,40\n",
+    "sku,currency,cost,price,target_margin\nB,USD,7.00,12.49,40\n",
+  )
+  with_tool(() => {
+    expected = [reports_for(second), reports_for(first)]
+    for operation in 1..1000 {
+      write_file("catalog.csv", first)
+      (result, rewritten) = sim.pause_at_file_operation(
+        operation,
+        1m,
+        () => run_command(usual),
+        _ => write_file("catalog.csv", second),
+      )
+
+      expect (operation, result.stderr, result.exit_code) == (operation, "", 0)
+      expect expected.has(saved_reports())
+      if rewritten is none { return }
+    }
+
+    panic("a run has fewer file operations than that")
+  })
 }

@@ -28,6 +28,14 @@ pub fn reprice<Output: Owned, E: Copy>(
 ) -> (Output, Counts) {
   require piece_size > 0
 
+  // Once the catalog has been read, it's found unchanged, before any counts or mistake are given.
+  claim if succeeds or fails Mistake {
+    (after reprice_pieces returned _ { Source.refuse_if_changed(source) returned _ })
+      and (after reprice_pieces failed _ { Source.refuse_if_changed(source) returned _ })
+  }
+
+  claim if succeeds { refuse_repeats returned _ }
+
   done = with Spares = SpareLists {} {
     reprice_pieces(source, rates, policy, scratch_folder, output, write, piece_size)
   } catch Mistake(mistake) {
