@@ -9,6 +9,10 @@ import ./run
 import ./saving { Drafts, changes_path, review_path }
 import ./sheet { Mistake }
 import ./source { Source, Unreadable }
+import ./repeats
+
+// Only these write: the reports, their drafts and the scratch file.
+claim never uses files except [files.read, saving.save, Drafts.add, repeats.Seen.add]
 
 // Reprices a catalog, a CSV file with the columns sku, cost, currency, price and target_margin.
 data Options {
@@ -91,6 +95,9 @@ fn reprice(options: Options) {
 }
 
 fn reprice_from(catalog: Source, known_rates: Rates, options: Options) {
+  // The earlier changes.csv stays until all of this catalog has been read with no mistake.
+  claim before io.remove(_, _) { run.reprice(source: catalog) returned _ }
+
   policy = Policy {
     min_margin: options.min_margin,
     max_move: options.max_move,

@@ -149,3 +149,43 @@ test "a catalog that's rewritten during a run is repriced as one version or the 
     panic("a run has fewer file operations than that")
   })
 }
+
+test "on a full disk, a catalog with a mistake leaves the earlier reports" with scenarios {
+  (added, message) = each(
+    ("X,x,1,CHF,2,40", "the currency has no exchange rate"),
+    ("TIN-4,x,1,USD,2,40", "the sku TIN-4 is on an earlier line too"),
+  )
+  with_tool(() => {
+    expect run_command(usual).exit_code == 0
+    earlier = saved_reports()
+    write_file("catalog.csv", concat([example_catalog, "{added}\n"]))
+    scenarios.main_host().edit_disk(disk => disk.free_bytes = 0)
+    expect run_command(usual)
+      == CommandResult { exit_code: 1, stderr: "reprice: catalog.csv, line 9: {message}\n" }
+    expect saved_reports() == earlier
+  })
+}
+
+test "however little room there is, a run saves both reports or says that it didn't"
+    with scenarios {
+  with_tool(() => {
+    expect run_command(usual).exit_code == 0
+    wanted = saved_reports()
+    var exit_codes = Set<Int>()
+    for room in 0..600 by 25 {
+      scenarios.main_host().edit_disk(disk => disk.free_bytes = 1_000_000)
+      expect run_command(usual.replace("--max-move 10", "--max-move 30")).exit_code == 0
+      earlier = saved_reports()
+      scenarios.main_host().edit_disk(disk => disk.free_bytes = room)
+      result = run_command(usual)
+      exit_codes.add(result.exit_code)
+      if result.exit_code == 0 {
+        expect saved_reports() == wanted
+      } else {
+        expect result.stdout == "" and saved_reports() == (none, earlier.1)
+      }
+    }
+
+    expect exit_codes == Set.of([0, 3])
+  })
+}

@@ -66,6 +66,8 @@ fn with_folder<E>(folder: Path, work: fn() fails E | io.Error) {
 // The old changes go first and the new ones come last. So whenever changes.csv is there, even after
 // a crash, review.csv is from the same run.
 fn write_reports<E>(folder: Path, fill: fn(take Drafts) -> Drafts fails E | io.Error) {
+  claim before PendingFile.commit(_) { lock_and_remove_changes(folder) returned _ }
+
   opened = io.Folder.open_to_edit(folder)
   options = SaveOptions { mode: 0o666, overwrite: :anything }
   file_changes.with_uncommitted_file_in(opened, "changes.csv", options, changes => {
