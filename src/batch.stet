@@ -79,6 +79,12 @@ pub fn Decisions.get(self, row: Row) -> Decision {
   }
 }
 
+pub fn Decisions.set(edit self, row: Row, decision: Decision) {
+  (@prices[row], @reasons[row]) = (decision.price, Int(decision.reason))
+  (@lowest[row], @highest[row]) = (decision.lowest, decision.highest)
+  @targets[row] = decision.target
+}
+
 // The mask of the first `count` rows.
 pub inline fn first_rows(count: RowCount) -> u64 {
   if count == batch_size { u64.max_value() } else { (u64(1) << count) - 1 }

@@ -3,10 +3,10 @@ import ./pricing { Decision, Ending, Item, Money, Policy, Reason, parts_per_cent
 import ./rules
 
 // Above every target and every allowed price, in cents.
-const beyond_any_price = 2_000_000_000_000_000
+pub const beyond_any_price = 2_000_000_000_000_000
 
 // cost / (1 - margin), in 1/`steps` of a cent, rounded up.
-fn price_for_margin(item: Item, margin: pricing.Margin, steps: Int) -> Int {
+pub fn price_for_margin(item: Item, margin: pricing.Margin, steps: Int) -> Int {
   require 1 <= steps <= 2
   claim 0 <= result <= beyond_any_price
   claim (result - 1) * (10_000 - margin.units) * 10_000_000 < rules.converted_cost(item) * steps
@@ -33,7 +33,7 @@ spec fn is_nearest(best: Int?, endings: [Ending], target_halves: Int, low: Int, 
 }
 
 // Returns the price from `low` to `high`, with one of these endings, that's nearest the target.
-fn nearest(endings: [Ending], target_halves: Int, low: Int, high: Int) -> Int? {
+pub fn nearest(endings: [Ending], target_halves: Int, low: Int, high: Int) -> Int? {
   require 0 <= target_halves <= beyond_any_price,
     1 <= low <= beyond_any_price,
     0 <= high <= beyond_any_price

@@ -6,7 +6,8 @@ pub type Percent = Decimal(2)
 pub type SupplierMoney = Decimal(4)
 pub type Ratio = Decimal(9)
 
-// The upper limits keep every number, counted in its smallest unit, exact in a 64-bit float.
+// The upper limits keep every number, counted in its smallest unit, exact in a 64-bit float, which
+// the vector code estimates with.
 pub type Price = Money where 0 <= it <= 1_000_000_000
 pub type Cost = SupplierMoney where 0 <= it <= 100_000_000_000
 

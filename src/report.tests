@@ -12,9 +12,7 @@ fn report_of(skus: [Text], found: [(Item, Decision)]) -> Report {
       items.sku_starts[row] = at
       at += skus[first + row].size
       items.sku_ends[row] = at
-      (decisions.prices[row], decisions.reasons[row]) = (decision.price, Int(decision.reason))
-      (decisions.lowest[row], decisions.highest[row]) = (decision.lowest, decision.highest)
-      decisions.targets[row] = decision.target
+      decisions.set(row, decision)
     }
 
     writer.add(text, items, decisions)

@@ -1,174 +1,158 @@
-// The fast version: it prices a block of items side by side, one in each lane of a vector.
+// The fast version: it prices a batch of items side by side, one in each lane of a vector.
 //
-// Lanes are 64-bit floats, since vectors can't divide integers. But each price is a whole number of
-// cents below 2^52, which a float holds exactly, and each division is corrected by its remainder.
-import ./batch { Batch, Decisions, batch_size, lanes }
+// Vectors can't divide integers, so floats estimate each quotient. Its remainder, in whole numbers,
+// then corrects it and shows that it's exact. So no answer rests on how a float was rounded.
+part proofs/vector
+
+import cpu/simd512
+import ./batch { Batch, Decisions, Row, batch_size }
 import ./plain
-import ./pricing { Ending, Money, Policy, Reason, parts_per_cent, whole }
-
-const zeros = [0.0; lanes]
-
-type Row = [F64; lanes]
-
-// Where a block starts in its batch.
-type Start = Int where 0 <= it <= batch_size - lanes
+import ./pricing {
+  Cost, Decision, Ending, Endings, Item, Margin, Money, Policy, Rate, Reason, parts_per_cent, whole,
+}
 
 pub simd fn decide(items: Batch, policy: Policy, edit decisions: Decisions) {
-  tested claim every row in 0..items.count {
-    if items.item(row) is some(item) { decisions.get(row) == plain.decide(item, policy) }
-  }
+  claim never panics
+  claim every row in 0..items.count { is_as_plain(items, row, policy, decisions.get(row)) }
 
-  var smallest_price = F64.max_value()
-  for ending in policy.endings {
-    smallest_price = smaller(smallest_price, if ending == 0 { 100.0 } else { F64(ending) })
-  }
+  simd512.enable()
+  limits = Limits.of(items, policy)
+  if limits.doubts != 0 { return decide_plainly(items, policy, edit decisions) }
 
-  for block in 0..items.count.ceil_div(lanes) {
-    limits = Limits.of(items, block * lanes, policy)
-    candidates = Candidates.of(limits, policy.endings)
-    choose(limits, candidates, smallest_price, block * lanes, edit decisions)
+  gaps = Gaps.of(limits, policy.endings)
+  smallest = smallest_price(policy.endings)
+  for row in 0..items.count {
+    invariant every done in 0..row { is_as_plain(items, done, policy, decisions.get(done)) }
+
+    choice = choose(items, row, limits, gaps, smallest, proof_only(policy))
+    (decisions.prices[row], decisions.reasons[row]) = (choice.price, choice.reason)
+    decisions.targets[row] = Money.units(limits.target_halves[row] >> 1)
+    decisions.lowest[row] = Money.units(limits.lowest[row])
+    decisions.highest[row] = Money.units(limits.highest[row])
   }
 }
 
-// Each item's allowed range and target, in cents.
+pub spec fn is_as_plain(items: Batch, row: Row, policy: Policy, decision: Decision) -> Bool {
+  if items.item(row) is some(item) { decision == plain.decide(item, policy) }
+}
+
+// Only a batch with a target or a margin floor of over 10^12 comes to this.
+fn decide_plainly(items: Batch, policy: Policy, edit decisions: Decisions) {
+  claim every row in 0..items.count { is_as_plain(items, row, policy, decisions.get(row)) }
+
+  for row in 0..items.count {
+    invariant every done in 0..row { is_as_plain(items, done, policy, decisions.get(done)) }
+
+    if items.item(row) is some(item) { decisions.set(row, plain.decide(item, policy)) }
+  }
+}
+
+type Bound = Int where 0 <= it <= 1 << 49
+type Bounds = [Bound; batch_size]
+
+// Each item's allowed range and target, in cents. They only count if there are no doubts.
 data Limits {
-  current: Row = zeros,
-  margin_floor: Row = zeros,
-  lowest: Row = zeros,
-  highest: Row = zeros,
-  target_halves: Row = zeros,  // in half cents, rounded up
-  target: Row = zeros,
+  margin_floor: Bounds = [0; batch_size],
+  lowest: Bounds = [0; batch_size],
+  highest: Bounds = [0; batch_size],
+  target_halves: Bounds = [0; batch_size],  // in half cents, rounded up
+  doubts: Int = 0,
 }
 
-inline fn Limits.of(items: Batch, at: Start, policy: Policy) -> Limits {
-  var limits = Limits {}, cost = zeros, rate = zeros, margin = zeros
-  for k in 0..lanes {
-    cost[k] = to_float(items.costs[at + k].units)
-    rate[k] = to_float(items.rates[at + k].units)
-    margin[k] = to_float(items.target_margins[at + k].units)
-    limits.current[k] = to_float(items.prices[at + k].units)
+spec fn Limits.are_right(self, items: Batch, row: Row, policy: Policy) -> Bool {
+  if items.item(row) is some(item) {
+    move = item.price.units * policy.max_move.units / whole
+    @margin_floor[row] == max(plain.price_for_margin(item, policy.min_margin, 1), 1)
+      and @lowest[row] == max(@margin_floor[row], item.price.units - move)
+      and @highest[row] == item.price.units + move
+      and @target_halves[row] == plain.price_for_margin(item, item.target_margin, 2)
+  }
+}
+
+// The target and the margin floor both divide the converted cost by a multiple of this.
+const step = parts_per_cent / (2 * whole)
+
+inline fn Limits.of(items: Batch, policy: Policy) -> Limits {
+  claim if result.doubts == 0 {
+    every row in 0..items.count { result.are_right(items, row, policy) }
   }
 
-  scale = F64(parts_per_cent / whole)
-  floor_divisor = F64(whole - policy.min_margin.units) * scale
-  max_move = F64(policy.max_move.units)
-  for k in 0..lanes {
-    // A division is off by two roundings, and a reciprocal by three, each of a part in 2^53. A
-    // target is at most 2 * 10^15 half cents and the others 10^15 cents, so that's under a half.
-    converted = cost[k] * rate[k]
-    half_divisor = (F64(whole) - margin[k]) * (scale / 2.0)
-    halves = round_up(cost[k], rate[k], half_divisor, converted / half_divisor)
-    floor = round_up(cost[k], rate[k], floor_divisor, converted * (1.0 / floor_divisor))
+  var limits = Limits {}, doubts = 0
+  floor_divisor = 2 * (whole - policy.min_margin.units)
+  max_move = policy.max_move.units
+  for row in 0..items.count {
+    invariant if doubts == 0 {
+      every done in 0..row { limits.are_right(items, done, policy) }
+    }
 
-    // Rounding a drop up rounds the move down.
-    current = limits.current[k]
-    drop = round_up(current, -max_move, F64(whole), current * -max_move * (1.0 / F64(whole)))
+    (cost, rate) = (items.costs[row], items.rates[row])
+    current = items.prices[row].units
+    divisor = whole - items.target_margins[row].units
 
-    limits.margin_floor[k] = larger(floor, 1.0)
-    limits.lowest[k] = larger(limits.margin_floor[k], current + drop)
-    limits.highest[k] = current - drop
-    limits.target_halves[k] = halves
-    limits.target[k] = (halves * 0.5).floor()
+    product = to_float(cost.units) * to_float(rate.units)
+    steps = convert(cost, rate, product * (1.0 / F64(step)))
+    halves = round_up(steps.value, divisor, product / (to_float(divisor) * F64(step)))
+    floor = round_up(steps.value, floor_divisor, product * (1.0 / F64(floor_divisor * step)))
+
+    // This is the least move that goes too far.
+    barred =
+      round_up(current * max_move + 1, whole, to_float(current) * (F64(max_move) / F64(whole)))
+    move = max(barred.value - 1, 0)
+    is_exact = steps.is_exact & halves.is_exact & floor.is_exact & barred.is_exact
+    proof if is_exact and items.item(row) is some(item) {
+      rounds_up_twice(item, item.target_margin, 2, steps.value, halves.value)
+      rounds_up_twice(item, policy.min_margin, 1, steps.value, floor.value)
+    }
+
+    limits.margin_floor[row] = max(floor.value, 1)
+    limits.lowest[row] = max(limits.margin_floor[row], current - move)
+    limits.highest[row] = current + move
+    limits.target_halves[row] = halves.value
+    doubts |= if is_exact { 0 } else { 1 }
   }
 
+  limits.doubts = doubts
   limits
 }
 
-// Returns exactly a * b / divisor, rounded up, given an estimate that's off by less than a half.
-// A fused multiply-add recovers what rounding the product lost, so the remainder's sign is right.
-inline fn round_up(a: F64, b: F64, divisor: F64, estimate: F64) -> F64 {
-  quotient = estimate.round_half_even()
-  product = a * b
-  remainder = (-quotient).mul_add(divisor, product) + a.mul_add(b, -product)
-  if remainder > 0.0 { quotient + 1.0 } else { quotient }
+spec fn is_rounded_up(quotient: Int, n: Int, divisor: Int) -> Bool {
+  (quotient - 1) * divisor < n <= quotient * divisor
 }
 
-// The approved prices that are next to each end of the range, and to the target.
-data Candidates {
-  first: Row = [F64.max_value(); lanes],  // at or above the lowest
-  last: Row = [-100.0; lanes],            // at or below the highest
-  above: Row = [F64.max_value(); lanes],  // at or above the target
-  below: Row = [-100.0; lanes],           // at or below the target
-}
+data Quotient { value: Int, is_exact: Bool }
 
-inline fn Candidates.of(limits: Limits, endings: [Ending]) -> Candidates {
-  var found = Candidates {}, low_base = zeros, high_base = zeros, target_base = zeros
-  for k in 0..lanes {
-    low_base[k] = without_cents(limits.lowest[k])
-    high_base[k] = without_cents(limits.highest[k])
-    target_base[k] = without_cents(limits.target[k])
+// The converted cost in steps, rounded up.
+inline fn convert(cost: Cost, rate: Rate, estimate: F64) -> Quotient {
+  claim if result.is_exact { is_rounded_up(result.value, cost.units * rate.units, step) }
+
+  guess = to_whole(estimate) & ((1 << 51) - 1)
+  remainder = cost.units *% rate.units -% guess *% step
+
+  // The product may need 74 bits. If its high ones nearly agree, the remainder hasn't wrapped.
+  (less, more) = (min(cost.units, rate.units), max(cost.units, rate.units))
+  rough = (more >> 24) * (less & ((1 << 37) - 1)) - (guess >> 24) * step
+  is_near = (less < 1 << 37) & (rough.abs() < 1 << 38)
+  prove if is_near {
+    -(1 << 63) < cost.units * rate.units - guess * step < 1 << 63
   }
 
-  for ending in endings {
-    cents = F64(ending)
-    for k in 0..lanes {
-      near_target = target_base[k] + cents
-      found.first[k] = smaller(found.first[k], at_least(limits.lowest[k], low_base[k] + cents))
-      found.last[k] = larger(found.last[k], at_most(limits.highest[k], high_base[k] + cents))
-      found.above[k] = smaller(found.above[k], at_least(limits.target[k], near_target))
-      found.below[k] = larger(found.below[k], at_most(limits.target[k], near_target))
-    }
-  }
-
-  found
-}
-
-// The float 0.01 is just above a hundredth, so a multiple of 100 never falls short.
-inline fn without_cents(price: F64) -> F64 { (price * 0.01).floor() * 100.0 }
-
-inline fn at_least(bound: F64, price: F64) -> F64 {
-  if price < bound { price + 100.0 } else { price }
-}
-
-inline fn at_most(bound: F64, price: F64) -> F64 {
-  if price > bound { price - 100.0 } else { price }
-}
-
-inline fn choose(
-  limits: Limits,
-  candidates: Candidates,
-  smallest_price: F64,
-  at: Start,
-  edit decisions: Decisions,
-) {
-  for k in 0..lanes {
-    (first, last) = (candidates.first[k], candidates.last[k])
-    (below, above) = (candidates.below[k], candidates.above[k])
-    ideal =
-      larger(if limits.target_halves[k] <= below + above { below } else { above }, smallest_price)
-
-    is_margin_tighter = limits.lowest[k] == limits.margin_floor[k]
-    if_too_low = if is_margin_tighter { Int(Reason.min_margin) } else { Int(Reason.max_drop) }
-    if_not_low = if ideal > last { Int(Reason.max_rise) } else { Int(Reason.target) }
-    has_range = limits.lowest[k] <= limits.highest[k]
-    conflict = if has_range {
-      Int(Reason.no_ending_in_range)
-    } else {
-      Int(Reason.margin_out_of_reach)
-    }
-
-    decisions.reasons[at + k] = if first > last {
-      conflict
-    } else if ideal < first {
-      if_too_low
-    } else {
-      if_not_low
-    }
-
-    price = if first > last { limits.current[k] } else { smaller(larger(ideal, first), last) }
-    decisions.prices[at + k] = to_money(price)
-    decisions.targets[at + k] = to_money(limits.target[k])
-    decisions.lowest[at + k] = to_money(limits.lowest[k])
-    decisions.highest[at + k] = to_money(limits.highest[k])
+  Quotient {
+    value: if remainder > 0 { guess + 1 } else { guess },
+    is_exact: is_near & (-step < remainder) & (remainder <= step),
   }
 }
 
-inline fn larger(a: F64, b: F64) -> F64 {
-  if a > b { a } else { b }
-}
+// It's exact if the estimate is off by less than a half, and is below 2^48.
+inline fn round_up(n: Int, divisor: Int, estimate: F64) -> Quotient {
+  require 0 <= n <= 1 << 60, 1 <= divisor <= 2 * whole
+  claim if result.is_exact { is_rounded_up(result.value, n, divisor) }
 
-inline fn smaller(a: F64, b: F64) -> F64 {
-  if a < b { a } else { b }
+  guess = to_whole(estimate) & ((1 << 48) - 1)
+  remainder = n - guess * divisor
+  Quotient {
+    value: if remainder > 0 { guess + 1 } else { guess },
+    is_exact: (-divisor < remainder) & (remainder <= divisor),
+  }
 }
 
 // AVX2 can't convert between floats and 64-bit integers, but the float 2^52 + n ends in n's bits.
@@ -176,6 +160,163 @@ const two_to_52 = 4_503_599_627_370_496.0
 
 inline fn to_float(n: Int) -> F64 { F64.from_bits(u64.wrap(n) | two_to_52.bits()) - two_to_52 }
 
-inline fn to_money(cents: F64) -> Money {
-  Money.units(Int.wrap((cents + two_to_52).bits() ^ two_to_52.bits()))
+// The low 52 bits are the nearest whole number.
+inline fn to_whole(x: F64) -> Int { Int.wrap((x + two_to_52).bits()) }
+
+type Cents = i8 where 0 <= it <= 99
+type AllCents = [Cents; batch_size]
+
+// How far it is to the next approved price, from each end of the range and from the target.
+data Gaps {
+  above_lowest: AllCents,
+  below_highest: AllCents,
+  above_target: AllCents,
+  below_target: AllCents,
+}
+
+spec fn is_approved(price: Int, endings: [Ending]) -> Bool {
+  any ending in endings { price.floor_mod(100) == ending }
+}
+
+spec fn is_gap_above(gap: Int, price: Int, endings: [Ending]) -> Bool {
+  is_approved(price + gap, endings)
+    and every ending in endings { gap <= (ending - price).floor_mod(100) }
+}
+
+spec fn is_gap_below(gap: Int, price: Int, endings: [Ending]) -> Bool {
+  is_approved(price - gap, endings)
+    and every ending in endings { gap <= (price - ending).floor_mod(100) }
+}
+
+spec fn Gaps.are_right(self, limits: Limits, row: Row, endings: [Ending]) -> Bool {
+  is_gap_above(@above_lowest[row], limits.lowest[row], endings)
+    and is_gap_below(@below_highest[row], limits.highest[row], endings)
+    and is_gap_above(@above_target[row], limits.target_halves[row] / 2, endings)
+    and is_gap_below(@below_target[row], limits.target_halves[row] / 2, endings)
+}
+
+inline fn Gaps.of(limits: Limits, endings: Endings) -> Gaps {
+  claim every row in 0..batch_size { result.are_right(limits, row, endings) }
+
+  var lowest: AllCents = [0; batch_size], highest = copy lowest, target = copy lowest
+  for row in 0..batch_size {
+    lowest[row] = cents_of(limits.lowest[row])
+    highest[row] = cents_of(limits.highest[row])
+    target[row] = cents_of(limits.target_halves[row] >> 1)
+  }
+
+  Gaps {
+    above_lowest: gaps_above(lowest, endings),
+    below_highest: gaps_below(highest, endings),
+    above_target: gaps_above(target, endings),
+    below_target: gaps_below(target, endings),
+  }
+}
+
+inline fn gaps_above(cents: AllCents, endings: Endings) -> AllCents {
+  claim every row in 0..batch_size { is_gap_above(result[row], cents[row], endings) }
+
+  var gaps: AllCents = [99; batch_size]
+  for at, ending in endings {
+    invariant every row in 0..batch_size {
+      if at == 0 { gaps[row] == 99 } else { is_gap_above(gaps[row], cents[row], endings[..at]) }
+    }
+
+    for row in 0..batch_size { gaps[row] = min(gaps[row], gap(cents[row], Cents(ending))) }
+  }
+
+  gaps
+}
+
+inline fn gaps_below(cents: AllCents, endings: Endings) -> AllCents {
+  claim every row in 0..batch_size { is_gap_below(result[row], cents[row], endings) }
+
+  var gaps: AllCents = [99; batch_size]
+  for at, ending in endings {
+    invariant every row in 0..batch_size {
+      if at == 0 { gaps[row] == 99 } else { is_gap_below(gaps[row], cents[row], endings[..at]) }
+    }
+
+    for row in 0..batch_size { gaps[row] = min(gaps[row], gap(Cents(ending), cents[row])) }
+  }
+
+  gaps
+}
+
+inline fn gap(from: Cents, to: Cents) -> Cents {
+  if to < from { to - from + 100 } else { to - from }
+}
+
+// Vectors can only take the remainder of 32 bits, so the high ones are folded in. 2^26 ends in 64.
+inline fn cents_of(price: Bound) -> Cents {
+  claim result == price % 100
+
+  Cents(u32(((price >> 26) << 6) + (price & ((1 << 26) - 1))) % 100)
+}
+
+inline fn smallest_price(endings: Endings) -> Bound {
+  claim 1 <= result <= 100 and is_gap_above(result - 1, 1, endings)
+
+  var smallest: Bound = 100
+  for at, ending in endings {
+    invariant 1 <= smallest <= 100
+    invariant if at == 0 { smallest == 100 } else { is_gap_above(smallest - 1, 1, endings[..at]) }
+
+    if ending > 0 { smallest = min(smallest, ending) }
+  }
+
+  smallest
+}
+
+data Choice { price: Money, reason: batch.ReasonCode }
+
+inline fn choose(
+  items: Batch,
+  row: Row,
+  limits: Limits,
+  gaps: Gaps,
+  smallest: Bound,
+  policy: ProofOnly<Policy>,
+) -> Choice {
+  proved require limits.are_right(items, row, policy), gaps.are_right(limits, row, policy.endings)
+  proved require 1 <= smallest <= 100 and is_gap_above(smallest - 1, 1, policy.endings)
+  claim if items.item(row) is some(item) {
+    decision = plain.decide(item, policy)
+    result.price == decision.price and result.reason == Int(decision.reason)
+  }
+
+  (lowest, highest, halves) = (limits.lowest[row], limits.highest[row], limits.target_halves[row])
+  (first, last) = (lowest + gaps.above_lowest[row], highest - gaps.below_highest[row])
+  (below, above) = ((halves >> 1) - gaps.below_target[row], (halves >> 1) + gaps.above_target[row])
+  ideal = max(if halves <= below + above { below } else { above }, smallest)
+  nearest = min(max(ideal, first), last)
+
+  proof if items.item(row) is not none {
+    nearest_is_clamped(
+      policy.endings,
+      halves,
+      below,
+      above,
+      1,
+      smallest,
+      plain.beyond_any_price,
+      plain.beyond_any_price,
+    )
+    nearest_is_clamped(policy.endings, halves, below, above, lowest, first, highest, last)
+  }
+
+  is_margin_tighter = lowest == limits.margin_floor[row]
+  if_too_low = if is_margin_tighter { Int(Reason.min_margin) } else { Int(Reason.max_drop) }
+  if_not_low = if ideal > last { Int(Reason.max_rise) } else { Int(Reason.target) }
+  if_priced = if ideal < first { if_too_low } else { if_not_low }
+  conflict = if lowest <= highest {
+    Int(Reason.no_ending_in_range)
+  } else {
+    Int(Reason.margin_out_of_reach)
+  }
+
+  Choice {
+    price: Money.units(if first > last { items.prices[row].units } else { nearest }),
+    reason: if first > last { conflict } else { if_priced },
+  }
 }

@@ -1,5 +1,6 @@
 import random
-import ./pricing { Decision, Item, Percent, Ratio, SupplierMoney }
+import ./batch { lanes }
+import ./pricing { Percent, Ratio, SupplierMoney }
 
 fn decide_all(items: [Item], policy: Policy) -> List<Decision> {
   var found = List<Decision>(), rows = Batch {}, decisions = Decisions {}
@@ -64,9 +65,32 @@ fn expect_agreement(seed: u64, count: Size) {
   }
 
   items = List.filled_by(count, _ => item_on_an_edge(edit rng, policy))
-  for at, decision in decide_all(items, policy) {
-    expect (items[at], policy, decision) == (items[at], policy, plain.decide(items[at], policy))
+  in_lanes = items.filter(item => is_priced_in_lanes(item, policy))
+  for some_items in [items, in_lanes] {
+    for at, decision in decide_all(some_items, policy) {
+      item = some_items[at]
+      expect (item, policy, decision) == (item, policy, plain.decide(item, policy))
+    }
   }
+
+  // Code that left everything to the plain version would agree with it too, but slowly.
+  for item in items {
+    decision = plain.decide(item, policy)
+    if max(decision.target, decision.lowest) <= 1_000_000_000_000 { expect in_lanes.has(item) }
+  }
+}
+
+fn is_priced_in_lanes(item: Item, policy: Policy) -> Bool {
+  var rows = Batch { count: 1 }
+  rows.set_item(0, item)
+  Limits.of(rows, policy).doubts == 0
+}
+
+test "a target of trillions is left to the plain version" {
+  item = Item { cost: 1_000_000_000, rate: 1, price: 5, target_margin: 99.99 }
+  policy = Policy { min_margin: 0, max_move: 10, endings: [99] }
+  expect not is_priced_in_lanes(item, policy)
+  expect decide_all([item], policy)[0].target == 10_000_000_000_000
 }
 
 test "agrees with the plain version at the edges of rounding" (seed: u64, count: u8) {
