@@ -1,4 +1,5 @@
-// The vector code proposes prices, and a proved check stands between it and the reports.
+// A second look at each new price on its way to the reports. The vector code is proved, so this is
+// for what a proof of the source can't see, such as a fault in the compiler's vector instructions.
 import cpu/simd512
 import ./batch { Batch, Decisions, Row, batch_size }
 import ./pricing { Ending, Item, Money, Policy, parts_per_cent, whole }
@@ -14,6 +15,8 @@ pub fn decide(items: Batch, policy: Policy, edit decisions: Decisions) {
   claim every row in 0..items.count {
     decisions.needs_review(row) or keeps_rules(items, row, policy, decisions.prices[row])
   }
+
+  claim every row in 0..items.count { vector.is_as_plain(items, row, policy, decisions.get(row)) }
 
   vector.decide(items, policy, edit decisions)
   if are_plainly_safe(items, policy, decisions) { return }

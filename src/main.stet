@@ -10,9 +10,15 @@ import ./saving { Drafts, changes_path, review_path }
 import ./sheet { Mistake }
 import ./source { Source, Unreadable }
 import ./repeats
+import ./vector
+import ./checked
 
 // Only these write: the reports, their drafts and the scratch file.
 claim never uses files except [files.read, saving.save, Drafts.add, repeats.Seen.add]
+
+// Every report's lines are made by a run, from prices that have been checked.
+claim never uses report.Writer.add except [run.reprice]
+claim never uses vector.decide except [checked.decide]
 
 // Reprices a catalog, a CSV file with the columns sku, cost, currency, price and target_margin.
 data Options {
@@ -97,6 +103,12 @@ fn reprice(options: Options) {
 fn reprice_from(catalog: Source, known_rates: Rates, options: Options) {
   // The earlier changes.csv stays until all of this catalog has been read with no mistake.
   claim before io.remove(_, _) { run.reprice(source: catalog) returned _ }
+
+  claim before run.reprice(_, _, policy, _, _, _, _) {
+    policy.min_margin == options.min_margin
+      and policy.max_move == options.max_move
+      and policy.endings == options.endings.cents
+  }
 
   policy = Policy {
     min_margin: options.min_margin,

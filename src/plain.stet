@@ -78,6 +78,13 @@ pub fn decide(item: Item, policy: Policy) -> Decision {
       == (result.lowest.units <= other <= result.highest.units)
   }
 
+  // If both limits hold a price up, the one that allows less is named, or else the margin.
+  claim if result.reason is :min_margin | :max_drop {
+    (result.reason is :max_drop) == rules.keeps_margin(item, policy, result.lowest.units - 1)
+  }
+
+  claim every other: Int { not rules.is_better(item, other, result.target.units) }
+
   // The harm: no new price is a loss or a gift.
   claim if not result.reason.needs_review {
     result.price > 0 and result.price.units * 100_000_000_000 >= item.cost.units * item.rate.units

@@ -13,6 +13,7 @@ import ./repeats { Seen, Suspects }
 import ./report { Counts, Report }
 import ./sheet { Mistake }
 import ./source { Source }
+import ./vector
 
 // Passes each piece's report to `write`, with `output`, in the catalog's order. They only count
 // once this has returned, since a mistake may still be found. Without a folder for a scratch file,
@@ -35,6 +36,11 @@ pub fn reprice<Output: Owned, E: Copy>(
   }
 
   claim if succeeds { refuse_repeats returned _ }
+
+  // Whatever is reported is what the plain version decides, for that item and this policy.
+  claim before report.Writer.add(_, _, items, decisions) {
+    every row in 0..items.count { vector.is_as_plain(items, row, policy, decisions.get(row)) }
+  }
 
   done = with Spares = SpareLists {} {
     reprice_pieces(source, rates, policy, scratch_folder, output, write, piece_size)
