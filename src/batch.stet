@@ -87,20 +87,46 @@ pub fn Decisions.set(edit self, row: Row, decision: Decision) {
 
 // The mask of the first `count` rows.
 pub inline fn first_rows(count: RowCount) -> u64 {
+  claim every row in 0..64 { has_bit(result, row) == (row < count) }
+
   if count == batch_size { u64.max_value() } else { (u64(1) << count) - 1 }
 }
 
 // Each lane collects its own rows' bits, which is cheaper than making a mask from each group.
 pub inline fn rows_where(count: RowCount, is_wanted: fn(Row) -> Bool) -> u64 {
+  claim every row in 0..batch_size { has_bit(result, row) == (row < count and is_wanted(row)) }
+
   var found = [u64(0); lanes], rows: u64 = 0
   for group in 0..batch_size / lanes {
+    invariant every lane in 0..lanes {
+      every done in 0..batch_size {
+        has_bit(found[lane], done)
+          == (done < group * lanes and done % lanes == lane and is_wanted(done))
+      }
+    }
+
     for k in 0..lanes {
+      invariant every lane in 0..lanes {
+        every done in 0..batch_size {
+          has_bit(found[lane], done)
+            == (done < group * lanes + k and done % lanes == lane and is_wanted(done))
+        }
+      }
+
       row = group * lanes + k
+      proof set_bit_if(found[k], row, is_wanted(row))
       found[k] |= if is_wanted(row) { u64(1) << row } else { 0 }
     }
   }
 
-  for k in 0..lanes { rows |= found[k] }
+  for k in 0..lanes {
+    invariant every row in 0..batch_size {
+      has_bit(rows, row) == (row % lanes < k and is_wanted(row))
+    }
+
+    rows |= found[k]
+  }
+
   rows & first_rows(count)
 }
 

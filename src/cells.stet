@@ -92,8 +92,15 @@ pub inline fn Cells.size(self, row: Row) -> Int { @ends[row] - @starts[row] }
 
 pub fn Cells.bytes(self, text: [u8], row: Row) -> [u8] { text[@starts[row]..@ends[row]] }
 
+pub spec fn Cells.is_loaded(self, text: [u8], count: Int) -> Bool {
+  text.size >= 8
+    and @count == count
+    and every row in 0..@count { @last_words[row] == word_before(text, @ends[row]) }
+}
+
 pub simd fn Cells.load(edit self, text: [u8], walk: Walk) {
   require text.size >= 8
+  claim @is_loaded(text, walk.count)
 
   simd512.enable()
   simd.enable_gathers()
@@ -120,6 +127,7 @@ inline fn Cells.ends_in(self, row: Row, byte: u8) -> Bool {
 
 inline fn Cells.trim(edit self, text: [u8], last_byte: u8, at_start: Int) {
   require text.size >= 8, 0 <= at_start <= 1
+  claim @is_loaded(text, old @count)
 
   for group in 0..@count.ceil_div(lanes) {
     for k in 0..lanes {
@@ -137,6 +145,10 @@ inline fn Cells.trim(edit self, text: [u8], last_byte: u8, at_start: Int) {
 // isn't from 1 to the text's size, the word means nothing.
 pub inline fn word_before(text: [u8], end: Int) -> u64 {
   require text.size >= 8, -8 <= end
+  claim if 1 <= end <= text.size {
+    every k in 0..8 { byte_of(result, k) == (text.get(end - 8 + k) else 0) }
+  }
 
+  proof loaded_word_has_bytes(text, min(max(end, 8), text.size) - 8)
   text.load_le64(min(max(end, 8), text.size) - 8) <<% (8 * (8 - min(max(end, 1), 8)))
 }

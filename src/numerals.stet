@@ -1,8 +1,10 @@
 // Reads a column of decimal numbers, eight at a time in vector lanes. Each lane has the last bytes
 // of a cell, as one or two words.
+part proofs/numerals
+
 import cpu/simd
 import cpu/simd512
-import ./batch { batch_size, lanes, rows_where }
+import ./batch { Row, batch_size, lanes, rows_where }
 import ./cells { Cells, word_before }
 
 const each_byte: u64 = 0x0101_0101_0101_0101
@@ -13,14 +15,37 @@ pub type Units = [Int; batch_size]
 // What a cell reads as if it isn't spelled in the usual way. It's outside every column's range.
 pub const unusual = -1
 
+// Whether the cell spells this many units of the last of `places` decimal places.
+pub spec fn spells(cell: [u8], places: Int, units: Int) -> Bool {
+  any fraction in 0..=places { spells_with(cell, fraction, places, units) }
+}
+
+// The cell is all digits, but for a point before the last `fraction` of them.
+spec fn spells_with(cell: [u8], fraction: Int, places: Int, units: Int) -> Bool {
+  point = cell.size - fraction - 1
+  if not (0 <= fraction <= places and point >= 0) { return false }
+  digits = if fraction == 0 { cell } else { cell[..point] + cell[point + 1..] }
+  (fraction == 0 or cell[point] == '.')
+    and (every digit in digits { '0' <= digit <= '9' })
+    and units == value_of_digits(digits, 10) * 10.power(places - fraction)
+}
+
+pub spec fn is_read(text: [u8], column: Cells, row: Row, places: Int, units: Int) -> Bool {
+  (start, end) = (column.starts[row], column.ends[row])
+  units == unusual
+    or (start <= end and (end > text.size or spells(text[start..end], places, units)))
+}
+
 // Sets `units` to each number in units of its last decimal place. The usual spelling is digits, and
 // then perhaps a point and one to `places` more, in at most 14 bytes.
 pub simd fn read(text: [u8], column: Cells, places: Int, edit units: Units) {
   require text.size >= 8, places is 2 | 4
+  proved require column.is_loaded(text, column.count)
+  claim every row in 0..column.count { is_read(text, column, row, places, units[row]) }
 
   simd512.enable()
   simd.enable_gathers()
-  scales: Scales = if places == 4 { [10_000, 1000, 100, 10, 1] } else { [100, 10, 1, 0, 0] }
+  scales = scales_of(places)
   if rows_where(column.count, row => column.size(row) > 8) == 0 {
     read_groups(text, column, scales, false, edit units)
   } else {
@@ -31,46 +56,105 @@ pub simd fn read(text: [u8], column: Cells, places: Int, edit units: Units) {
 inline fn read_groups(text: [u8], column: Cells, scales: Scales, is_wide: Bool, edit units: Units) {
   require text.size >= 8
 
+  spec places = if scales[4] == 0 { 2 } else { 4 }
+  proved require column.is_loaded(text, column.count), scales == scales_of(places)
+  proved require is_wide or every row in 0..column.count { column.size(row) <= 8 }
+  claim every row in 0..column.count { is_read(text, column, row, places, units[row]) }
+
   for group in 0..column.count.ceil_div(lanes) {
+    invariant every row in 0..min(group * lanes, column.count) {
+      is_read(text, column, row, places, units[row])
+    }
+
     at = group * lanes
     var last = [u64(0); lanes], earlier = [u64(0); lanes], scale = [u64(0); lanes]
-    var earlier_scale = [u64(0); lanes], faults = [u64(0); lanes]
+    var earlier_scale = [u64(0); lanes]
     for k in 0..lanes {
-      size = column.size(at + k)
-      word = last_digits(column.last_words[at + k], size)
-      points = zero_bytes(word ^ (each_byte * (u8('.') ^ '0')))
-
-      // The digits before the point move up to take its place.
-      up_to_point = if points == 0 { 0 } else { (points <<% 1) -% 1 }
-      last[k] = (word & ~up_to_point) | ((word <<% 8) & up_to_point)
-      if is_wide {
-        earlier[k] = last_digits(word_before(text, column.ends[at + k] - 8), size - 8)
+      invariant every j in 0..k {
+        Numeral {
+          last: last[j],
+          earlier: earlier[j],
+          earlier_scale: earlier_scale[j],
+          scale: scale[j],
+        } == Numeral.of(text, column, at + j, scales, is_wide)
       }
 
-      earlier_scale[k] = if points == 0 { 100_000_000 } else { 10_000_000 }
-      scale[k] = if 1 <= size <= 14 { scale_for(points, scales) } else { 0 }
-      faults[k] = non_digits(last[k]) | non_digits(earlier[k])
+      numeral = Numeral.of(text, column, at + k, scales, is_wide)
+      (last[k], earlier[k]) = (numeral.last, numeral.earlier)
+      (earlier_scale[k], scale[k]) = (numeral.earlier_scale, numeral.scale)
     }
 
     low = values_of(last)
     high = if is_wide { values_of(earlier) } else { earlier }
     for k in 0..lanes {
+      invariant every row in 0..min(at + k, column.count) {
+        is_read(text, column, row, places, units[row])
+      }
+
       // Only the lanes that are dropped can wrap.
       digits = if is_wide { high[k] *% earlier_scale[k] +% low[k] } else { low[k] }
-      is_usual = (faults[k] == 0) & (scale[k] != 0)
+      is_usual = ((non_digits(last[k]) | non_digits(earlier[k])) == 0) & (scale[k] != 0)
+      proof if is_usual and at + k < column.count {
+        numeral_is_read(text, column, at + k, places, is_wide)
+        prove digits == word_value(earlier[k]) * earlier_scale[k] + word_value(last[k])
+      }
+
       units[at + k] = if is_usual { Int.wrap(digits *% scale[k]) } else { unusual }
     }
   }
 }
 
+// A cell's digits, without its point. The scale is 0 if its size or its point isn't usual.
+data Numeral { last: u64, earlier: u64, earlier_scale: u64, scale: u64 }
+
+inline fn Numeral.of(
+  text: [u8],
+  column: Cells,
+  row: Row,
+  scales: Scales,
+  is_wide: Bool,
+) -> Numeral {
+  require text.size >= 8
+
+  size = column.size(row)
+  word = last_digits(column.last_words[row], size)
+  points = points_in(word)
+  Numeral {
+    last: without_point(word, points),
+    earlier: if is_wide {
+      last_digits(word_before(text, column.ends[row] - 8), size - 8)
+    } else {
+      0
+    },
+    earlier_scale: if points == 0 { 100_000_000 } else { 10_000_000 },
+    scale: if 1 <= size <= 14 { scale_for(points, scales) } else { 0 },
+  }
+}
+
+inline fn points_in(word: u64) -> u64 { zero_bytes(word ^ (each_byte * (u8('.') ^ '0'))) }
+
+// The digits before the point move up to take its place.
+inline fn without_point(word: u64, points: u64) -> u64 {
+  up_to_point = if points == 0 { 0 } else { (points <<% 1) -% 1 }
+  (word & ~up_to_point) | ((word <<% 8) & up_to_point)
+}
+
 // Turns the word's last `count` characters into digits' values, and clears the rest.
 inline fn last_digits(word: u64, count: Int) -> u64 {
+  claim every k in 0..8 {
+    byte_of(result, k) == if 7 - k < count { byte_of(word, k) ^ '0' } else { 0 }
+  }
+
   before = if count < 8 { u64.max_value() >> (8 * max(count, 0)) } else { 0 }
   (word ^ (each_byte * '0')) & ~before
 }
 
 // What the digits are multiplied by, for each size of fraction, or 0 if it has too many places.
 type Scales = [u64; 5]
+
+inline fn scales_of(places: Int) -> Scales {
+  if places == 4 { [10_000, 1000, 100, 10, 1] } else { [100, 10, 1, 0, 0] }
+}
 
 // Returns 0 if there are two points.
 inline fn scale_for(points: u64, scales: Scales) -> u64 {
@@ -89,23 +173,58 @@ inline fn zero_bytes(word: u64) -> u64 {
 }
 
 // Returns 0 if every byte is below 10.
-inline fn non_digits(word: u64) -> u64 { ((word +% each_byte * 0x76) | word) & (each_byte * 0x80) }
+inline fn non_digits(word: u64) -> u64 {
+  claim (result == 0) == has_digits(word)
+
+  ((word +% each_byte * 0x76) | word) & (each_byte * 0x80)
+}
 
 // Joins digits into pairs, pairs into fours, and fours into one number. A word's first byte is its
 // highest digit.
 inline fn values_of(digits: Words) -> Words {
+  claim every k in 0..lanes {
+    if has_digits(digits[k]) { result[k] == word_value(digits[k]) }
+  }
+
   var bytes = [u8(0); 8 * lanes], pairs = [i16(0); 4 * lanes], values = [u64(0); lanes]
-  for k in 0..lanes { bytes.store_le64(8 * k, digits[k]) }
+  for k in 0..lanes {
+    invariant every j in 0..k { bytes.load_le64(8 * j) == digits[j] }
+
+    bytes.store_le64(8 * k, digits[k])
+  }
+
+  spec singles = bytes
   for k in 0..4 * lanes {
+    invariant every j in 0..k { is_pair(pairs[j], singles[2 * j], singles[2 * j + 1]) }
+
     pairs[k] = i16((bytes.load_le16(2 * k) *% (1 + (10 << 8))) >> 8)
   }
 
   for k in 0..2 * lanes {
+    invariant every j in 0..k {
+      bytes.load_le32(4 * j) == u32.wrap(i32(pairs[2 * j]) * 100 + i32(pairs[2 * j + 1]))
+    }
+
     bytes.store_le32(4 * k, u32.wrap(i32(pairs[2 * k]) * 100 + i32(pairs[2 * k + 1])))
   }
 
   for k in 0..lanes {
+    invariant every j in 0..k {
+      if has_digits(digits[j]) { values[j] == word_value(digits[j]) }
+    }
+
     fours = bytes.load_le64(8 * k)
+    proof if has_digits(digits[k]) {
+      loaded_word_has_bytes(singles, 8 * k)
+      prove every j in 4 * k..4 * k + 4 {
+        pairs[j] == 10 * Int(singles[2 * j]) + singles[2 * j + 1]
+      }
+
+      prove bytes.load_le32(4 * (2 * k)) == four_digits(digits[k], 0)
+      prove bytes.load_le32(4 * (2 * k + 1)) == four_digits(digits[k], 4)
+      prove fours == bytes.load_le32(8 * k) + (Int(bytes.load_le32(8 * k + 4)) << 32)
+    }
+
     values[k] = (fours & 0xffff_ffff) * 10_000 + (fours >> 32)
   }
 

@@ -42,3 +42,24 @@ test "whatever is read is what the library reads" (picks: List<u8>, is_wide: Boo
   units = units_in(cell, 4, is_wide)
   expect units == unusual or SupplierMoney.read(cell) == SupplierMoney.units(units)
 }
+
+// `read` is proved against `spells`, so this ties that to the library, which the plain reader uses.
+test "a number of each size, with its point anywhere, is read as the library reads it" {
+  digits = each("12345678901234", "99999999999999", "00000000000000", "90807060504030")
+  for size in 1..=13 {
+    for fraction in 0..=min(size, 4) {
+      point = size - fraction
+      cell = if fraction == 0 {
+        "{digits[..size]}"
+      } else {
+        "{digits[..point]}.{digits[point..size]}"
+      }
+
+      expect (cell, SupplierMoney.read(cell)?.units)
+        == (cell, some(units_in(cell, 4, cell.size > 8)))
+      if fraction <= 2 {
+        expect (cell, Money.read(cell)?.units) == (cell, some(units_in(cell, 2, true)))
+      }
+    }
+  }
+}

@@ -34,7 +34,8 @@ fn visit_rows(text: [u8], columns: Columns, rates: Rates, visit: fn(Batch)) -> B
     if is_plainly_blank(text[line_feeds[0]..line_feeds[batch.count]]) { continue }
 
     misshapen = reader.find_cells(text, found.bits, line_feeds, columns)
-    unusual = reader.read_items(text, rates, edit batch) & ~misshapen
+    has_items = misshapen != first_rows(batch.count)
+    unusual = if has_items { reader.read_items(text, rates, edit batch) & ~misshapen } else { 0 }
     {
       each_row(misshapen, row => refuse_unless_blank(text, line_feeds[row..], columns, rates))
       each_row(
@@ -81,6 +82,13 @@ data Reader {
   margin_units: Units = [0; batch_size],
 }
 
+spec fn Reader.is_loaded(self, text: [u8], count: Int) -> Bool {
+  @costs.is_loaded(text, count)
+    and @currencies.is_loaded(text, count)
+    and @prices.is_loaded(text, count)
+    and @margins.is_loaded(text, count)
+}
+
 // Returns the rows that have no SKU, or the wrong number of cells.
 simd fn Reader.find_cells(
   edit self,
@@ -90,6 +98,7 @@ simd fn Reader.find_cells(
   columns: Columns,
 ) -> u64 {
   require text.size >= 8, 1 <= line_feeds.size <= batch_size + 1
+  claim result == first_rows(line_feeds.size - 1) or @is_loaded(text, line_feeds.size - 1)
 
   count = line_feeds.size - 1
   if line_feeds[count] - line_feeds[0] < columns.width { return first_rows(count) }
@@ -98,6 +107,12 @@ simd fn Reader.find_cells(
   row_ends[..count].copy_from(line_feeds[1..])
   @walk.begin(line_feeds[..count])
   for column in 0..columns.width {
+    invariant @walk.count == count
+    invariant if column > columns.cost { @costs.is_loaded(text, count) }
+    invariant if column > columns.currency { @currencies.is_loaded(text, count) }
+    invariant if column > columns.price { @prices.is_loaded(text, count) }
+    invariant if column > columns.target_margin { @margins.is_loaded(text, count) }
+
     @walk.advance(bits, text.size)
     if column == columns.sku { @skus.load(text, @walk) }
     if column == columns.cost { @costs.load(text, @walk) }
@@ -115,6 +130,7 @@ const surely_priceable = 0.99e22
 // Returns the rows that are left for `read_item`.
 simd fn Reader.read_items(edit self, text: [u8], rates: Rates, edit batch: Batch) -> u64 {
   require text.size >= 8
+  proved require @is_loaded(text, batch.count)
 
   numerals.read(text, @costs, 4, edit @cost_units)
   rates.look_up(@currencies, edit @rate_units)
