@@ -133,7 +133,7 @@ simd fn Reader.read_items(edit self, text: [u8], rates: Rates, edit batch: Batch
   proved require @is_loaded(text, batch.count)
 
   numerals.read(text, @costs, 4, edit @cost_units)
-  rates.look_up(@currencies, edit @rate_units)
+  rates.look_up(text, @currencies, edit @rate_units)
   numerals.read(text, @prices, 2, edit @price_units)
   numerals.read(text, @margins, 2, edit @margin_units)
 

@@ -28,9 +28,10 @@ test "each currency is named, and has one rate" {
 
 fn quick_units_of(rates: Rates, name: Str) -> Int {
   var column = Cells { count: 1 }, units = [0; batch_size]
-  column.ends[0] = name.size
-  column.last_words[0] = cells.word_before("12345678{name}", 8 + name.size)
-  rates.look_up(column, edit units)
+  text = "12345678{name}"
+  (column.starts[0], column.ends[0]) = (8, text.size)
+  column.last_words[0] = cells.word_before(text, text.size)
+  rates.look_up(text, column, edit units)
   units[0]
 }
 
