@@ -6,6 +6,7 @@ import cpu/simd
 import cpu/simd512
 import ./batch { Row, batch_size, lanes, rows_where }
 import ./cells { Cells, word_before }
+import ./layout { spells, spells_with }
 
 const each_byte: u64 = 0x0101_0101_0101_0101
 
@@ -14,21 +15,6 @@ pub type Units = [Int; batch_size]
 
 // What a cell reads as if it isn't spelled in the usual way. It's outside every column's range.
 pub const unusual = -1
-
-// Whether the cell spells this many units of the last of `places` decimal places.
-pub spec fn spells(cell: [u8], places: Int, units: Int) -> Bool {
-  any fraction in 0..=places { spells_with(cell, fraction, places, units) }
-}
-
-// The cell is all digits, but for a point before the last `fraction` of them.
-spec fn spells_with(cell: [u8], fraction: Int, places: Int, units: Int) -> Bool {
-  point = cell.size - fraction - 1
-  if not (0 <= fraction <= places and point >= 0) { return false }
-  digits = if fraction == 0 { cell } else { cell[..point] + cell[point + 1..] }
-  (fraction == 0 or cell[point] == '.')
-    and (every digit in digits { '0' <= digit <= '9' })
-    and units == value_of_digits(digits, 10) * 10.power(places - fraction)
-}
 
 pub spec fn is_read(text: [u8], column: Cells, row: Row, places: Int, units: Int) -> Bool {
   (start, end) = (column.starts[row], column.ends[row])

@@ -1,8 +1,11 @@
 // The fast way to read the catalog's rows. It leaves blank rows and mistakes to the plain reader,
 // which also words every message.
+import masks
+import cpu/simd512
 import ./batch { Batch, Offset, Row, batch_size, each_row, first_rows, lanes, rows_where }
 import ./catalog { Columns }
 import ./cells { Cells, Walk }
+import ./layout
 import ./numerals { Units }
 import ./pricing { Cost, Item, Margin, Money, Percent, Price, Rate, Ratio, SupplierMoney }
 import ./rates { Rates }
@@ -34,18 +37,15 @@ fn visit_rows(text: [u8], columns: Columns, rates: Rates, visit: fn(Batch)) -> B
     if is_plainly_blank(text[line_feeds[0]..line_feeds[batch.count]]) { continue }
 
     misshapen = reader.find_cells(text, found.bits, line_feeds, columns)
-    has_items = misshapen != first_rows(batch.count)
-    unusual = if has_items { reader.read_items(text, rates, edit batch) & ~misshapen } else { 0 }
-    {
-      each_row(misshapen, row => refuse_unless_blank(text, line_feeds[row..], columns, rates))
-      each_row(
-        unusual,
-        row => batch.set_item(row, reader.read_item(text, row, rates) else fail Refused {}),
-      )
-    } catch Refused {} {
+    each_row(
+      misshapen,
+      row => refuse_unless_blank(text, line_feeds[row..], columns, rates),
+    ) catch Refused {} {
       return false
     }
 
+    if misshapen == first_rows(batch.count) { continue }
+    if not reader.read_items(text, rates, misshapen, edit batch) { return false }
     reader.read_skus(text, misshapen, edit batch)
     if misshapen != 0 { batch.keep(first_rows(batch.count) & ~misshapen) }
     visit(batch)
@@ -124,14 +124,70 @@ simd fn Reader.find_cells(
   rows_where(count, row => (@walk.ends[row] != row_ends[row]) | (@skus.size(row) == 0))
 }
 
-// A cost times a rate that's below this, as floats, is surely within `pricing.is_priceable`.
-const surely_priceable = 0.99e22
+// The batch has the item that this row's cells spell.
+spec fn Reader.is_read(self, text: [u8], row: Row, rates: Rates, batch: Batch) -> Bool {
+  batch.item(row) is some(item) and @spells(text, row, rates, item)
+}
 
-// Returns the rows that are left for `read_item`.
-simd fn Reader.read_items(edit self, text: [u8], rates: Rates, edit batch: Batch) -> u64 {
+spec fn Reader.spells(self, text: [u8], row: Row, rates: Rates, item: Item) -> Bool {
+  last_end =
+    max(max(@costs.ends[row], @currencies.ends[row]), max(@prices.ends[row], @margins.ends[row]))
+  if last_end <= text.size {
+    @costs.size(row) >= 0
+      and @currencies.size(row) >= 0
+      and @prices.size(row) >= 0
+      and @margins.size(row) >= 0
+      and layout.is_cost(text[@costs.starts[row]..@costs.ends[row]], item.cost)
+      and layout.is_rate(text[@currencies.starts[row]..@currencies.ends[row]], rates, item.rate)
+      and layout.is_price(text[@prices.starts[row]..@prices.ends[row]], item.price)
+      and layout.is_margin(text[@margins.starts[row]..@margins.ends[row]], item.target_margin)
+  }
+}
+
+spec fn Reader.has_units(self, text: [u8], row: Row, rates: Rates) -> Bool {
+  numerals.is_read(text, @costs, row, 4, @cost_units[row])
+    and rates.is_found(text, @currencies, row, @rate_units[row])
+    and numerals.is_read(text, @prices, row, 2, @price_units[row])
+    and numerals.is_read(text, @margins, row, 2, @margin_units[row])
+}
+
+// Returns false if a row that isn't skipped has a mistake.
+fn Reader.read_items(edit self, text: [u8], rates: Rates, skipped: u64, edit batch: Batch) -> Bool {
   require text.size >= 8
   proved require @is_loaded(text, batch.count)
+  claim if result {
+    every row in 0..batch.count { has_bit(skipped, row) or @is_read(text, row, rates, batch) }
+  }
 
+  var left = @read_usual_items(text, rates, edit batch) & ~skipped
+  while left != 0 {
+    invariant every row in 0..batch_size {
+      if has_bit(left, row) {
+        row < batch.count
+      } else if row < batch.count {
+        has_bit(skipped, row) or @is_read(text, row, rates, batch)
+      } else {
+        true
+      }
+    }
+
+    row = masks.first_set_bit(left)
+    batch.set_item(row, @read_item(text, row, rates) else return false)
+    left = masks.clear_first_set_bit(left)
+  }
+
+  true
+}
+
+// Returns the rows that are left for `read_item`.
+simd fn Reader.read_usual_items(edit self, text: [u8], rates: Rates, edit batch: Batch) -> u64 {
+  require text.size >= 8
+  proved require @is_loaded(text, batch.count)
+  claim every row in 0..batch.count { @has_units(text, row, rates) }
+  claim every row in 0..batch.count { has_bit(result, row) or @is_read(text, row, rates, batch) }
+  claim every row in batch.count..batch_size { not has_bit(result, row) }
+
+  simd512.enable()
   numerals.read(text, @costs, 4, edit @cost_units)
   rates.look_up(text, @currencies, edit @rate_units)
   numerals.read(text, @prices, 2, edit @price_units)
@@ -139,7 +195,11 @@ simd fn Reader.read_items(edit self, text: [u8], rates: Rates, edit batch: Batch
 
   var faults = [0; batch_size]
   for group in 0..batch.count.ceil_div(lanes) {
+    invariant every row in 0..group * lanes { faults[row] != 0 or @is_copied(row, batch) }
+
     for k in 0..lanes {
+      invariant every row in 0..group * lanes + k { faults[row] != 0 or @is_copied(row, batch) }
+
       row = group * lanes + k
       cost: Cost = Cost.of(SupplierMoney.units(@cost_units[row])) else 0
       rate: Rate = Rate.of(Ratio.units(@rate_units[row])) else 1
@@ -149,19 +209,37 @@ simd fn Reader.read_items(edit self, text: [u8], rates: Rates, edit batch: Batch
       (batch.prices[row], batch.target_margins[row]) = (price, margin)
 
       // A number that was out of range has been replaced.
-      faults[row] = (cost.units ^ @cost_units[row])
-        | (rate.units ^ @rate_units[row])
-        | (price.units ^ @price_units[row])
-        | (margin.units ^ @margin_units[row])
-        | (if F64(cost.units) * F64(rate.units) < surely_priceable { 0 } else { 1 })
+      is_in_range = (cost.units == @cost_units[row])
+        & (rate.units == @rate_units[row])
+        & (price.units == @price_units[row])
+        & (margin.units == @margin_units[row])
+      faults[row] = if is_in_range & is_surely_priceable(cost, rate) { 0 } else { 1 }
     }
   }
 
   rows_where(batch.count, row => faults[row] != 0)
 }
 
+spec fn Reader.is_copied(self, row: Row, batch: Batch) -> Bool {
+  batch.costs[row].units == @cost_units[row]
+    and batch.rates[row].units == @rate_units[row]
+    and batch.prices[row].units == @price_units[row]
+    and batch.target_margins[row].units == @margin_units[row]
+    and pricing.is_priceable(batch.costs[row], batch.rates[row])
+}
+
+// Each number is rounded up to 30 bits, so that their product fits in a lane.
+inline fn is_surely_priceable(cost: Cost, rate: Rate) -> Bool {
+  claim if result { pricing.is_priceable(cost, rate) }
+
+  ((cost.units >> 20) + 1) * ((rate.units >> 20) + 1) <= 9_000_000_000
+}
+
 // Reads a row whose numbers or currency the vector code doesn't know.
 fn Reader.read_item(self, text: [u8], row: Row, rates: Rates) -> Item? {
+  proved require @has_units(text, row, rates)
+  claim if result is some(item) { @spells(text, row, rates, item) }
+
   cost = try (Cost.of(SupplierMoney.units(@cost_units[row]))
     else catalog.read_cost(try @costs.bytes(text, row).utf8()))
   price = try (Price.of(Money.units(@price_units[row]))
