@@ -1,7 +1,10 @@
 // Walks along a batch of rows side by side, a column at a time, with a row in each vector lane.
+part proofs/cells
+
 import cpu/simd
 import cpu/simd512
 import ./batch { Offset, Row, RowCount, batch_size, lanes, rows_where }
+import ./separators { is_marked }
 
 // For each row, where its current cell starts and the separator that ends it. A window has a bit
 // for each of the next few separators, counted from its base.
@@ -22,26 +25,54 @@ pub inline fn Walk.begin(edit self, line_feeds: [Offset]) {
   @ends[..@count].copy_from(line_feeds)
 }
 
+// Unless it has left the text, the row's cell is from just after `from` to the next separator.
+pub spec fn Walk.has_moved(self, bits: [u8], text_size: Int, row: Row, from: Int) -> Bool {
+  if @ends[row] <= text_size { @starts[row] == from + 1 and is_next(bits, from, @ends[row]) }
+}
+
+pub spec fn is_next(bits: [u8], from: Int, to: Int) -> Bool {
+  from < to and is_marked(bits, to) and every at in from + 1..to { not is_marked(bits, at) }
+}
+
+pub spec fn Walk.is_ready(self, bits: [u8], text_size: Int) -> Bool {
+  @has_empty_window
+    or every row in 0..@count { @windows[row] != 0 and @has_window(bits, text_size, row) }
+}
+
 // Moves each row on to its next cell. A row that has run out goes on into the next one, and stops
 // once it's past the text. `bits` marks the separators.
 pub simd fn Walk.advance(edit self, bits: [u8], text_size: Size) {
   require (text_size + 1) / 8 + 8 <= bits.size
+  proved require @is_ready(bits, text_size)
+  claim @is_ready(bits, text_size)
+  claim every row in 0..@count { @has_moved(bits, text_size, row, old @ends[row]) }
 
   simd512.enable()
   simd.enable_gathers()
   if @has_empty_window {
-    @load_windows(bits, text_size, (walk, row) => walk.ends[row] + 1)
+    @load_windows(bits, text_size, true)
     while @has_empty_window {
-      @load_windows(bits, text_size, (walk, row) => {
-        walk.bases[row] + (if walk.windows[row] == 0 { reach } else { 0 })
-      })
+      invariant @has_new_windows(bits, text_size)
+
+      @load_windows(bits, text_size, false)
     }
   }
 
+  spec before = self
   var least = [u64.max_value(); lanes]
   for group in 0..@count.ceil_div(lanes) {
+    invariant @is_advanced_to(group * lanes, before, bits, text_size)
+    invariant are_covered(least, @windows, group * lanes)
+
     for k in 0..lanes {
+      invariant @is_advanced_to(group * lanes + k, before, bits, text_size)
+      invariant are_covered(least, @windows, group * lanes + k)
+
       row = group * lanes + k
+      proof if row < @count {
+        first_bit_is_next(bits, text_size, @ends[row], @bases[row], @windows[row])
+      }
+
       @starts[row] = min(@ends[row], text_size) + 1
       @ends[row] = min(@bases[row] + @windows[row].trailing_zeros(), text_size + 1)
       @windows[row] &= @windows[row] -% 1
@@ -55,14 +86,31 @@ pub simd fn Walk.advance(edit self, bits: [u8], text_size: Size) {
 // How many bits one load is sure to reach, from anywhere in its first byte.
 const reach = 57
 
-inline fn Walk.load_windows(edit self, bits: [u8], text_size: Size, base_of: fn(Walk, Row) -> Int) {
+// At first each window starts after its row's cell. Later, those that were empty move on.
+inline fn Walk.load_windows(edit self, bits: [u8], text_size: Size, is_first: Bool) {
   require (text_size + 1) / 8 + 8 <= bits.size
+  proved require is_first or @has_new_windows(bits, text_size)
+  claim @has_new_windows(bits, text_size)
 
+  spec before = self
   var least = [u64.max_value(); lanes]
   for group in 0..@count.ceil_div(lanes) {
+    invariant @is_loaded_to(group * lanes, before, bits, text_size)
+    invariant are_covered(least, @windows, group * lanes)
+
     for k in 0..lanes {
+      invariant @is_loaded_to(group * lanes + k, before, bits, text_size)
+      invariant are_covered(least, @windows, group * lanes + k)
+
       row = group * lanes + k
-      base = min(base_of(self, row), text_size + 1)
+      moved = @bases[row] + (if @windows[row] == 0 { reach } else { 0 })
+      base = min(if is_first { @ends[row] + 1 } else { moved }, text_size + 1)
+      proof if row < @count {
+        if not is_first and @windows[row] == 0 { zero_has_no_bits() }
+        prove every at in @ends[row] + 1..base { not is_marked(bits, at) }
+        window_is_loaded(bits, text_size, @ends[row], base)
+      }
+
       @bases[row] = base
       @windows[row] = bits.load_le64(base >> 3) >> (base & 7)
       least[k] = min(least[k], @windows[row])
@@ -73,6 +121,8 @@ inline fn Walk.load_windows(edit self, bits: [u8], text_size: Size, base_of: fn(
 }
 
 inline fn has_zero(words: [u64; lanes]) -> Bool {
+  claim result or every word in words { word != 0 }
+
   var least = u64.max_value()
   for k in 0..lanes { least = min(least, words[k]) }
   least == 0

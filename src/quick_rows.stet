@@ -107,7 +107,7 @@ simd fn Reader.find_cells(
   row_ends[..count].copy_from(line_feeds[1..])
   @walk.begin(line_feeds[..count])
   for column in 0..columns.width {
-    invariant @walk.count == count
+    invariant @walk.count == count and @walk.is_ready(bits, text.size)
     invariant if column > columns.cost { @costs.is_loaded(text, count) }
     invariant if column > columns.currency { @currencies.is_loaded(text, count) }
     invariant if column > columns.price { @prices.is_loaded(text, count) }

@@ -10,6 +10,21 @@ pub data Separators {
   line_feeds: List<Offset>,
 }
 
+pub spec fn is_marked(bits: [u8], at: Int) -> Bool {
+  0 <= at < 8 * bits.size and has_bit(bits[at / 8], at % 8)
+}
+
+pub proof fn word_has_marks(bits: [u8], at: Int) {
+  require 0 <= at, at + 8 <= bits.size
+  claim every k in 0..64 {
+    has_bit(bits.load_le64(at), k) == is_marked(bits, 8 * at + k)
+  }
+
+  loaded_word_has_bytes(bits, at)
+  word = bits.load_le64(at)
+  prove every k in 0..64 { has_bit(word, k) == has_bit(byte_of(word, k / 8), k % 8) }
+}
+
 // A mask has a bit for each byte of a block, and a vector holds the masks of a group of blocks.
 const block_size = 64
 const group_size = lanes * block_size
