@@ -3,6 +3,26 @@ import ./catalog
 import ./pricing { Cost, Margin, Price, Rate }
 import ./rates { Rates }
 
+// Whether an odd number of quotes come before this place.
+pub spec fn is_quoted(text: [u8], at: Int) -> Bool {
+  at > 0 and is_quoted(text, at - 1) != (text.get(at - 1) == '"')
+}
+
+// The last line needn't have a line feed.
+pub spec fn ends_line(text: [u8], at: Int) -> Bool {
+  not is_quoted(text, at) and (text.get(at) == '\n' or (at == text.size and text.last() != '\n'))
+}
+
+pub spec fn ends_cell(text: [u8], at: Int) -> Bool {
+  not is_quoted(text, at) and (at >= text.size or text.get(at) is some(',' | '\n'))
+}
+
+pub spec fn line_ends_before(text: [u8], at: Int) -> [Int] {
+  if at <= 0 { return [] }
+  earlier = line_ends_before(text, at - 1)
+  if ends_line(text, at - 1) { earlier + [at - 1] } else { earlier }
+}
+
 // Whether the cell spells this many units of the last of `places` decimal places.
 pub spec fn spells(cell: [u8], places: Int, units: Int) -> Bool {
   any fraction in 0..=places { spells_with(cell, fraction, places, units) }
