@@ -4,6 +4,7 @@ part proofs/cells
 import cpu/simd
 import cpu/simd512
 import ./batch { Offset, Row, RowCount, batch_size, lanes, rows_where }
+import ./layout { Contents }
 import ./separators { is_marked }
 
 // For each row, where its current cell starts and the separator that ends it. A window has a bit
@@ -148,9 +149,18 @@ pub spec fn Cells.is_loaded(self, text: [u8], count: Int) -> Bool {
     and every row in 0..@count { @last_words[row] == word_before(text, @ends[row]) }
 }
 
+pub spec fn Cells.contents(self, row: Row) -> Contents {
+  Contents { start: @starts[row], end: @ends[row], is_quoted: has_bit(@quoted, row) }
+}
+
 pub simd fn Cells.load(edit self, text: [u8], walk: Walk) {
   require text.size >= 8
   claim @is_loaded(text, walk.count)
+  claim every row in 0..walk.count {
+    if walk.ends[row] <= text.size {
+      @contents(row) == Contents.of(text, walk.starts[row], walk.ends[row])
+    }
+  }
 
   simd512.enable()
   simd.enable_gathers()
@@ -163,10 +173,16 @@ pub simd fn Cells.load(edit self, text: [u8], walk: Walk) {
     }
   }
 
+  prove every row in 0..@count {
+    @starts[row] == walk.starts[row] and @ends[row] == walk.ends[row]
+  }
+
+  proof last_bytes_are_known(self, text)
   if rows_where(@count, row => @last_words[row] < u64('"' + 1) << 56) == 0 { return }
 
   // In valid CSV, a cell that ends in a quote starts with one.
   if rows_where(@count, row => @ends_in(row, '\r')) != 0 { @trim(text, '\r', 0) }
+  proof last_bytes_are_known(self, text)
   @quoted = rows_where(@count, row => @ends_in(row, '"'))
   if @quoted != 0 { @trim(text, '"', 1) }
 }
@@ -178,9 +194,14 @@ inline fn Cells.ends_in(self, row: Row, byte: u8) -> Bool {
 inline fn Cells.trim(edit self, text: [u8], last_byte: u8, at_start: Int) {
   require text.size >= 8, 0 <= at_start <= 1
   claim @is_loaded(text, old @count)
+  claim every row in 0..@count { @is_trimmed(old self, row, last_byte, at_start) }
 
   for group in 0..@count.ceil_div(lanes) {
+    invariant @is_trimmed_to(group * lanes, old self, last_byte, at_start)
+
     for k in 0..lanes {
+      invariant @is_trimmed_to(group * lanes + k, old self, last_byte, at_start)
+
       row = group * lanes + k
       (start, end) = (@starts[row], @ends[row])
       is_trimmed = @ends_in(row, last_byte)

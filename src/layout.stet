@@ -1,6 +1,6 @@
 // What a catalog's text means, for the fast reader's claims to refer to.
-import ./catalog
-import ./pricing { Cost, Margin, Price, Rate }
+import ./catalog { Columns }
+import ./pricing { Cost, Item, Margin, Price, Rate }
 import ./rates { Rates }
 
 // Whether an odd number of quotes come before this place.
@@ -18,9 +18,38 @@ pub spec fn ends_cell(text: [u8], at: Int) -> Bool {
 }
 
 pub spec fn line_ends_before(text: [u8], at: Int) -> [Int] {
+  claim every end in result { 0 <= end < at }
+
   if at <= 0 { return [] }
   earlier = line_ends_before(text, at - 1)
   if ends_line(text, at - 1) { earlier + [at - 1] } else { earlier }
+}
+
+pub spec fn cell_end_from(text: [u8], at: Int) -> Int {
+  decreases text.size - at
+
+  if at >= text.size or ends_cell(text, at) { at } else { cell_end_from(text, at + 1) }
+}
+
+// Where the first `count` cells end, of the line that follows the line end at `from`.
+pub spec fn end_of_cells(text: [u8], from: Int, count: Int) -> Int {
+  if count <= 0 { from } else { cell_end_from(text, end_of_cells(text, from, count - 1) + 1) }
+}
+
+// Where a cell's contents are, without its outer quotes or its line's carriage return.
+pub spec data Contents { start: Int, end: Int, is_quoted: Bool }
+
+pub spec fn Contents.of(text: [u8], start: Int, cell_end: Int) -> Contents {
+  end = if start < cell_end and text.get(cell_end - 1) == '\r' { cell_end - 1 } else { cell_end }
+  if start < end and text.get(end - 1) == '"' {
+    Contents { start: start + 1, end: end - 1, is_quoted: true }
+  } else {
+    Contents { start, end, is_quoted: false }
+  }
+}
+
+pub spec fn Contents.in_column(text: [u8], from: Int, column: Int) -> Contents {
+  Contents.of(text, end_of_cells(text, from, column) + 1, end_of_cells(text, from, column + 1))
 }
 
 // Whether the cell spells this many units of the last of `places` decimal places.

@@ -5,7 +5,7 @@ import cpu/simd512
 import ./batch { Batch, Offset, Row, batch_size, each_row, first_rows, lanes, rows_where }
 import ./catalog { Columns }
 import ./cells { Cells, Walk }
-import ./layout
+import ./layout { Contents, end_of_cells }
 import ./numerals { Units }
 import ./pricing { Cost, Item, Margin, Money, Percent, Price, Rate, Ratio, SupplierMoney }
 import ./rates { Rates }
@@ -89,6 +89,35 @@ spec fn Reader.is_loaded(self, text: [u8], count: Int) -> Bool {
     and @margins.is_loaded(text, count)
 }
 
+// Each row that's still within the text has this column's cell.
+spec fn has_column(
+  found: Cells,
+  walk: Walk,
+  text: [u8],
+  line_feeds: [Offset],
+  column: Int,
+) -> Bool {
+  walk.count < line_feeds.size
+    and found.is_loaded(text, walk.count)
+    and every row in 0..walk.count {
+      if walk.ends[row] <= text.size { has_cell(found, text, row, line_feeds[row], column) }
+    }
+}
+
+spec fn has_cell(found: Cells, text: [u8], row: Row, from: Int, column: Int) -> Bool {
+  found.ends[row] <= text.size and found.contents(row) == Contents.in_column(text, from, column)
+}
+
+// The line between two line ends has the header's number of cells, and they're in this row.
+spec fn Reader.has_line(self, text: [u8], row: Row, from: Int, to: Int, columns: Columns) -> Bool {
+  end_of_cells(text, from, columns.width) == to
+    and has_cell(@skus, text, row, from, columns.sku)
+    and has_cell(@costs, text, row, from, columns.cost)
+    and has_cell(@currencies, text, row, from, columns.currency)
+    and has_cell(@prices, text, row, from, columns.price)
+    and has_cell(@margins, text, row, from, columns.target_margin)
+}
+
 // Returns the rows that have no SKU, or the wrong number of cells.
 simd fn Reader.find_cells(
   edit self,
@@ -98,7 +127,12 @@ simd fn Reader.find_cells(
   columns: Columns,
 ) -> u64 {
   require text.size >= 8, 1 <= line_feeds.size <= batch_size + 1
+  proved require separators.marks_cells(bits, text, text.size + 1),
+    every at in line_feeds { at <= text.size }
   claim result == first_rows(line_feeds.size - 1) or @is_loaded(text, line_feeds.size - 1)
+  claim every row in 0..line_feeds.size - 1 {
+    has_bit(result, row) or @has_line(text, row, line_feeds[row], line_feeds[row + 1], columns)
+  }
 
   count = line_feeds.size - 1
   if line_feeds[count] - line_feeds[0] < columns.width { return first_rows(count) }
@@ -108,12 +142,38 @@ simd fn Reader.find_cells(
   @walk.begin(line_feeds[..count])
   for column in 0..columns.width {
     invariant @walk.count == count and @walk.is_ready(bits, text.size)
-    invariant if column > columns.cost { @costs.is_loaded(text, count) }
-    invariant if column > columns.currency { @currencies.is_loaded(text, count) }
-    invariant if column > columns.price { @prices.is_loaded(text, count) }
-    invariant if column > columns.target_margin { @margins.is_loaded(text, count) }
+    invariant every row in 0..count {
+      if @walk.ends[row] <= text.size {
+        @walk.ends[row] == end_of_cells(text, line_feeds[row], column)
+      }
+    }
 
+    invariant if column > columns.sku { has_column(@skus, @walk, text, line_feeds, columns.sku) }
+    invariant if column > columns.cost { has_column(@costs, @walk, text, line_feeds, columns.cost) }
+    invariant if column > columns.currency {
+      has_column(@currencies, @walk, text, line_feeds, columns.currency)
+    }
+
+    invariant if column > columns.price {
+      has_column(@prices, @walk, text, line_feeds, columns.price)
+    }
+
+    invariant if column > columns.target_margin {
+      has_column(@margins, @walk, text, line_feeds, columns.target_margin)
+    }
+
+    spec before = @walk
     @walk.advance(bits, text.size)
+    prove every row in 0..count {
+      if @walk.ends[row] <= text.size {
+        before.ends[row] <= text.size
+          and @walk.starts[row] == end_of_cells(text, line_feeds[row], column) + 1
+          and @walk.ends[row] == end_of_cells(text, line_feeds[row], column + 1)
+      }
+    } by {
+      cells.next_is_cell_end(bits, text, before.ends[row], @walk.ends[row])
+    }
+
     if column == columns.sku { @skus.load(text, @walk) }
     if column == columns.cost { @costs.load(text, @walk) }
     if column == columns.currency { @currencies.load(text, @walk) }

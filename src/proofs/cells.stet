@@ -88,3 +88,52 @@ proof fn first_bit_is_next(bits: [u8], text_size: Size, end: Offset, base: Offse
     has_bit(window & (window -% 1), k) == (has_bit(window, k) and k != first)
   }
 }
+
+spec fn Cells.is_trimmed(self, before: Cells, row: Row, last_byte: u8, at_start: Int) -> Bool {
+  is_cut = before.ends_in(row, last_byte)
+  @starts[row] == before.starts[row] + (if is_cut { at_start } else { 0 })
+    and @ends[row] == before.ends[row] - Int(is_cut)
+}
+
+spec fn Cells.is_trimmed_to(self, done: Int, before: Cells, last_byte: u8, at_start: Int) -> Bool {
+  every row in 0..batch_size {
+    if row < done {
+      @is_trimmed(before, row, last_byte, at_start)
+    } else {
+      @starts[row] == before.starts[row]
+        and @ends[row] == before.ends[row]
+        and @last_words[row] == before.last_words[row]
+    }
+  }
+}
+
+proof fn last_bytes_are_known(column: Cells, text: [u8]) {
+  require column.is_loaded(text, column.count)
+  claim every row in 0..column.count {
+    if 1 <= column.ends[row] <= text.size {
+      column.last_words[row] >> 56 == text[column.ends[row] - 1]
+    }
+  } by {
+    prove byte_of(column.last_words[row], 7) == column.last_words[row] >> 56
+  }
+}
+
+pub proof fn next_is_cell_end(bits: [u8], text: [u8], from: Int, to: Int) {
+  require separators.marks_cells(bits, text, text.size + 1),
+    0 <= from,
+    to <= text.size,
+    is_next(bits, from, to)
+  claim layout.cell_end_from(text, from + 1) == to
+
+  prove every at in from + 1..to { not is_marked(bits, at) and not layout.ends_cell(text, at) }
+
+  no_cell_ends_between(text, from + 1, to)
+}
+
+proof fn no_cell_ends_between(text: [u8], from: Int, to: Int) {
+  require from <= to <= text.size, every at in from..to { not layout.ends_cell(text, at) }
+  decreases to - from
+  claim layout.cell_end_from(text, from) == layout.cell_end_from(text, to)
+
+  if from < to { no_cell_ends_between(text, from + 1, to) }
+}
