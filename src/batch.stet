@@ -40,14 +40,40 @@ pub inline fn Batch.sku(self, text: [u8], row: Row) -> [u8] {
   text[@sku_starts[row]..@sku_ends[row]]
 }
 
+pub spec fn Batch.has_row(self, row: Row, other: Batch, from: Row) -> Bool {
+  @costs[row] == other.costs[from]
+    and @rates[row] == other.rates[from]
+    and @prices[row] == other.prices[from]
+    and @target_margins[row] == other.target_margins[from]
+    and @sku_starts[row] == other.sku_starts[from]
+    and @sku_ends[row] == other.sku_ends[from]
+}
+
 pub fn Batch.keep(edit self, rows: u64) {
+  claim every row in 0..@count {
+    any from in 0..batch_size { has_bit(rows, from) and @has_row(row, old self, from) }
+  }
+
   @count = 0
-  each_row(rows, row => {
+  var left = rows
+  while left != 0 {
+    invariant every later in 0..batch_size {
+      if has_bit(left, later) { later >= @count and has_bit(rows, later) }
+    }
+
+    invariant every later in @count..batch_size { @has_row(later, old self, later) }
+    invariant every row in 0..@count {
+      any from in 0..batch_size { has_bit(rows, from) and @has_row(row, old self, from) }
+    }
+
+    row = masks.first_set_bit(left)
     (@costs[@count], @rates[@count]) = (@costs[row], @rates[row])
     (@prices[@count], @target_margins[@count]) = (@prices[row], @target_margins[row])
     (@sku_starts[@count], @sku_ends[@count]) = (@sku_starts[row], @sku_ends[row])
+    prove @has_row(@count, old self, row)
     @count += 1
-  })
+    left = masks.clear_first_set_bit(left)
+  }
 }
 
 // A lane holds a reason as its position here.

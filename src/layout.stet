@@ -1,7 +1,54 @@
 // What a catalog's text means, for the fast reader's claims to refer to.
+import ./batch { Batch }
 import ./catalog { Columns }
 import ./pricing { Cost, Item, Margin, Price, Rate }
 import ./rates { Rates }
+import ./sheet
+
+// Each row of the batch has the SKU and the item of one line of the text.
+pub spec fn are_lines(batch: Batch, text: [u8], columns: Columns, rates: Rates) -> Bool {
+  every row in 0..batch.count {
+    is_some_line(batch.sku_starts[row], batch.sku_ends[row], batch.item(row), text, columns, rates)
+  }
+}
+
+pub spec fn is_some_line(
+  sku_start: Int,
+  sku_end: Int,
+  item: Item?,
+  text: [u8],
+  columns: Columns,
+  rates: Rates,
+) -> Bool {
+  opaque
+  ends = line_ends_before(text, text.size + 1)
+  any line in 1..ends.size {
+    from = ends[line - 1]
+    end_of_cells(text, from, columns.width) == ends[line]
+      and (sku_start, sku_end) == sku_span(text, Contents.in_column(text, from, columns.sku))
+      and item is some(found)
+      and is_item(found, text, from, columns, rates)
+  }
+}
+
+pub spec fn is_item(item: Item, text: [u8], from: Int, columns: Columns, rates: Rates) -> Bool {
+  is_cost(Contents.in_column(text, from, columns.cost).bytes(text), item.cost)
+    and is_rate(Contents.in_column(text, from, columns.currency).bytes(text), rates, item.rate)
+    and is_price(Contents.in_column(text, from, columns.price).bytes(text), item.price)
+    and is_margin(
+      Contents.in_column(text, from, columns.target_margin).bytes(text),
+      item.target_margin,
+    )
+}
+
+// A SKU keeps its quotes only if it needs them.
+pub spec fn sku_span(text: [u8], sku: Contents) -> (Int, Int) {
+  if sku.is_quoted and sku.bytes(text).find_in(sheet.needs_quotes) is not none {
+    (sku.start - 1, sku.end + 1)
+  } else {
+    (sku.start, sku.end)
+  }
+}
 
 // Whether an odd number of quotes come before this place.
 pub spec fn is_quoted(text: [u8], at: Int) -> Bool {
@@ -46,6 +93,10 @@ pub spec fn Contents.of(text: [u8], start: Int, cell_end: Int) -> Contents {
   } else {
     Contents { start, end, is_quoted: false }
   }
+}
+
+pub spec fn Contents.bytes(self, text: [u8]) -> [u8] {
+  if 0 <= @start <= @end <= text.size { text[@start..@end] } else { [] }
 }
 
 pub spec fn Contents.in_column(text: [u8], from: Int, column: Int) -> Contents {

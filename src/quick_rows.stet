@@ -1,5 +1,7 @@
 // The fast way to read the catalog's rows. It leaves blank rows and mistakes to the plain reader,
 // which also words every message.
+part proofs/quick_rows
+
 import masks
 import cpu/simd512
 import ./batch { Batch, Offset, Row, batch_size, each_row, first_rows, lanes, rows_where }
@@ -47,11 +49,25 @@ fn visit_rows(text: [u8], columns: Columns, rates: Rates, visit: fn(Batch)) -> B
     if misshapen == first_rows(batch.count) { continue }
     if not reader.read_items(text, rates, misshapen, edit batch) { return false }
     reader.read_skus(text, misshapen, edit batch)
-    if misshapen != 0 { batch.keep(first_rows(batch.count) & ~misshapen) }
-    visit(batch)
+    kept = first_rows(batch.count) & ~misshapen
+    proof kept_rows_are_lines(reader, batch, kept, text, first, columns, rates)
+    if misshapen != 0 { batch.keep(kept) }
+    visit_lines(batch, text, columns, rates, visit)
   }
 
   true
+}
+
+inline fn visit_lines(
+  batch: Batch,
+  _text: [u8],
+  _columns: Columns,
+  _rates: Rates,
+  visit: fn(Batch),
+) {
+  proved require layout.are_lines(batch, _text, _columns, _rates)
+
+  visit(batch)
 }
 
 data Refused {}
@@ -82,42 +98,6 @@ data Reader {
   margin_units: Units = [0; batch_size],
 }
 
-spec fn Reader.is_loaded(self, text: [u8], count: Int) -> Bool {
-  @costs.is_loaded(text, count)
-    and @currencies.is_loaded(text, count)
-    and @prices.is_loaded(text, count)
-    and @margins.is_loaded(text, count)
-}
-
-// Each row that's still within the text has this column's cell.
-spec fn has_column(
-  found: Cells,
-  walk: Walk,
-  text: [u8],
-  line_feeds: [Offset],
-  column: Int,
-) -> Bool {
-  walk.count < line_feeds.size
-    and found.is_loaded(text, walk.count)
-    and every row in 0..walk.count {
-      if walk.ends[row] <= text.size { has_cell(found, text, row, line_feeds[row], column) }
-    }
-}
-
-spec fn has_cell(found: Cells, text: [u8], row: Row, from: Int, column: Int) -> Bool {
-  found.ends[row] <= text.size and found.contents(row) == Contents.in_column(text, from, column)
-}
-
-// The line between two line ends has the header's number of cells, and they're in this row.
-spec fn Reader.has_line(self, text: [u8], row: Row, from: Int, to: Int, columns: Columns) -> Bool {
-  end_of_cells(text, from, columns.width) == to
-    and has_cell(@skus, text, row, from, columns.sku)
-    and has_cell(@costs, text, row, from, columns.cost)
-    and has_cell(@currencies, text, row, from, columns.currency)
-    and has_cell(@prices, text, row, from, columns.price)
-    and has_cell(@margins, text, row, from, columns.target_margin)
-}
-
 // Returns the rows that have no SKU, or the wrong number of cells.
 simd fn Reader.find_cells(
   edit self,
@@ -142,38 +122,12 @@ simd fn Reader.find_cells(
   @walk.begin(line_feeds[..count])
   for column in 0..columns.width {
     invariant @walk.count == count and @walk.is_ready(bits, text.size)
-    invariant every row in 0..count {
-      if @walk.ends[row] <= text.size {
-        @walk.ends[row] == end_of_cells(text, line_feeds[row], column)
-      }
-    }
-
-    invariant if column > columns.sku { has_column(@skus, @walk, text, line_feeds, columns.sku) }
-    invariant if column > columns.cost { has_column(@costs, @walk, text, line_feeds, columns.cost) }
-    invariant if column > columns.currency {
-      has_column(@currencies, @walk, text, line_feeds, columns.currency)
-    }
-
-    invariant if column > columns.price {
-      has_column(@prices, @walk, text, line_feeds, columns.price)
-    }
-
-    invariant if column > columns.target_margin {
-      has_column(@margins, @walk, text, line_feeds, columns.target_margin)
-    }
+    invariant has_passed(@walk, text, line_feeds, column)
+    invariant @has_columns_before(column, text, line_feeds, columns)
 
     spec before = @walk
     @walk.advance(bits, text.size)
-    prove every row in 0..count {
-      if @walk.ends[row] <= text.size {
-        before.ends[row] <= text.size
-          and @walk.starts[row] == end_of_cells(text, line_feeds[row], column) + 1
-          and @walk.ends[row] == end_of_cells(text, line_feeds[row], column + 1)
-      }
-    } by {
-      cells.next_is_cell_end(bits, text, before.ends[row], @walk.ends[row])
-    }
-
+    proof one_cell_is_passed(before, @walk, bits, text, line_feeds, column)
     if column == columns.sku { @skus.load(text, @walk) }
     if column == columns.cost { @costs.load(text, @walk) }
     if column == columns.currency { @currencies.load(text, @walk) }
@@ -182,33 +136,6 @@ simd fn Reader.find_cells(
   }
 
   rows_where(count, row => (@walk.ends[row] != row_ends[row]) | (@skus.size(row) == 0))
-}
-
-// The batch has the item that this row's cells spell.
-spec fn Reader.is_read(self, text: [u8], row: Row, rates: Rates, batch: Batch) -> Bool {
-  batch.item(row) is some(item) and @spells(text, row, rates, item)
-}
-
-spec fn Reader.spells(self, text: [u8], row: Row, rates: Rates, item: Item) -> Bool {
-  last_end =
-    max(max(@costs.ends[row], @currencies.ends[row]), max(@prices.ends[row], @margins.ends[row]))
-  if last_end <= text.size {
-    @costs.size(row) >= 0
-      and @currencies.size(row) >= 0
-      and @prices.size(row) >= 0
-      and @margins.size(row) >= 0
-      and layout.is_cost(text[@costs.starts[row]..@costs.ends[row]], item.cost)
-      and layout.is_rate(text[@currencies.starts[row]..@currencies.ends[row]], rates, item.rate)
-      and layout.is_price(text[@prices.starts[row]..@prices.ends[row]], item.price)
-      and layout.is_margin(text[@margins.starts[row]..@margins.ends[row]], item.target_margin)
-  }
-}
-
-spec fn Reader.has_units(self, text: [u8], row: Row, rates: Rates) -> Bool {
-  numerals.is_read(text, @costs, row, 4, @cost_units[row])
-    and rates.is_found(text, @currencies, row, @rate_units[row])
-    and numerals.is_read(text, @prices, row, 2, @price_units[row])
-    and numerals.is_read(text, @margins, row, 2, @margin_units[row])
 }
 
 // Returns false if a row that isn't skipped has a mistake.
@@ -221,14 +148,9 @@ fn Reader.read_items(edit self, text: [u8], rates: Rates, skipped: u64, edit bat
 
   var left = @read_usual_items(text, rates, edit batch) & ~skipped
   while left != 0 {
-    invariant every row in 0..batch_size {
-      if has_bit(left, row) {
-        row < batch.count
-      } else if row < batch.count {
-        has_bit(skipped, row) or @is_read(text, row, rates, batch)
-      } else {
-        true
-      }
+    invariant every row in batch.count..batch_size { not has_bit(left, row) }
+    invariant every row in 0..batch.count {
+      has_bit(left, row) or has_bit(skipped, row) or @is_read(text, row, rates, batch)
     }
 
     row = masks.first_set_bit(left)
@@ -280,14 +202,6 @@ simd fn Reader.read_usual_items(edit self, text: [u8], rates: Rates, edit batch:
   rows_where(batch.count, row => faults[row] != 0)
 }
 
-spec fn Reader.is_copied(self, row: Row, batch: Batch) -> Bool {
-  batch.costs[row].units == @cost_units[row]
-    and batch.rates[row].units == @rate_units[row]
-    and batch.prices[row].units == @price_units[row]
-    and batch.target_margins[row].units == @margin_units[row]
-    and pricing.is_priceable(batch.costs[row], batch.rates[row])
-}
-
 // Each number is rounded up to 30 bits, so that their product fits in a lane.
 inline fn is_surely_priceable(cost: Cost, rate: Rate) -> Bool {
   claim if result { pricing.is_priceable(cost, rate) }
@@ -317,11 +231,27 @@ fn Reader.read_item(self, text: [u8], row: Row, rates: Rates) -> Item? {
 }
 
 simd fn Reader.read_skus(self, text: [u8], skipped: u64, edit batch: Batch) {
+  claim every row in 0..batch.count { has_bit(skipped, row) or @has_sku(text, row, batch) }
+
   (batch.sku_starts, batch.sku_ends) = (@skus.starts, @skus.ends)
-  each_row(@skus.quoted & first_rows(batch.count) & ~skipped, row => {
+  var left = @skus.quoted & first_rows(batch.count) & ~skipped
+  while left != 0 {
+    invariant every row in 0..batch.count {
+      if has_bit(left, row) {
+        has_bit(@skus.quoted, row)
+          and batch.sku_starts[row] == @skus.starts[row]
+          and batch.sku_ends[row] == @skus.ends[row]
+      } else {
+        has_bit(skipped, row) or @has_sku(text, row, batch)
+      }
+    }
+
+    row = masks.first_set_bit(left)
     if @skus.bytes(text, row).find_in(sheet.needs_quotes) is not none {
       batch.sku_starts[row] -= 1
       batch.sku_ends[row] += 1
     }
-  })
+
+    left = masks.clear_first_set_bit(left)
+  }
 }

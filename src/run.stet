@@ -14,6 +14,7 @@ import ./report { Counts, Report }
 import ./sheet { Mistake }
 import ./source { Source }
 import ./vector
+import ./layout
 
 // Passes each piece's report to `write`, with `output`, in the catalog's order. They only count
 // once this has returned, since a mistake may still be found. Without a folder for a scratch file,
@@ -190,6 +191,15 @@ fn price_guess(
 }
 
 fn price(piece: Piece, columns: Columns, rates: Rates, policy: Policy) -> Priced {
+  // Each item that's reported is what one line of the text says.
+  claim before report.Writer.add(_, text, items, _) {
+    layout.are_lines(items, text, columns, rates)
+  }
+
+  claim before report.Writer.add(_, _, items, decisions) {
+    every row in 0..items.count { vector.is_as_plain(items, row, policy, decisions.get(row)) }
+  }
+
   text = piece.text()
   var writer = report.Writer.new(text.size), hashes = Hashes.new(text.size / 48)
   var decisions = Decisions {}
