@@ -1,6 +1,5 @@
 import csv
 import random
-import ./catalog { Rows }
 import ./sheet { Header, Mistake }
 
 fn read(text: [u8], columns: Columns, rates: Rates) -> Rows {
@@ -55,11 +54,81 @@ fn any_rows(seed: u64, count: Int) -> (List<u8>, Columns) {
 
 fn expect_as_plain(text: [u8], columns: Columns, rates: Rates) {
   expected = catalog.read_rows(text, columns, rates) catch mistake {
+    expect read_rows(text, columns, rates) fails Mistake { .. }
     expect read(text, columns, rates) fails Mistake { line: mistake.line, message: mistake.message }
     return
   }
 
   expect read(text, columns, rates) == expected
+  expect read_rows(text, columns, rates) == expected
+}
+
+fn any_number(edit rng: random.Rng, most_digits: Int, most_places: Int) -> Text {
+  var number = ""
+  for _ in 0..=rng.below(most_digits) { number.add("{rng.below(10)}") }
+  for place in 0..rng.below(most_places + 1) {
+    number.add("{if place == 0 { "." } else { "" }}{rng.below(10)}")
+  }
+
+  if rng.below(10) == 0 { "\"{number}\"" } else { number }
+}
+
+// Valid rows with numbers of every size, among runs of blank ones.
+fn rows_of_any_numbers(edit rng: random.Rng, count: Int) -> List<u8> {
+  var text = "\n"
+  most_digits = 1 + rng.below(8)
+  for row in 0..count {
+    (cost, price) = (any_number(edit rng, most_digits, 4), any_number(edit rng, most_digits, 2))
+    (currency, margin) = (["USD", "EUR"][rng.below(2)], any_number(edit rng, 2, 2))
+    text.add("{cost},S{row},{"x".repeat(rng.below(70))},{currency},{margin},{price}\n")
+    if rng.below(20) == 0 {
+      text.add(["\n", ",,,,,\r\n", "\"\",\n"][rng.below(3)].repeat(rng.below(80)))
+    }
+  }
+
+  text.into_bytes()
+}
+
+test "many batches of any numbers, whole or damaged, are read as the plain reader does" (
+  seed: u64,
+  count: u8,
+  damage: List<u8>,
+) {
+  var rng = random.new(seed)
+  var text = rows_of_any_numbers(edit rng, count)
+  columns = Columns.find(Header.read("cost,sku,name,currency,target_margin,price"))
+  expect read_rows(text, columns, some_rates()).items.size == count
+  expect_as_plain(text, columns, some_rates())
+  if text.size == 1 { return }
+
+  for byte in damage.first_items(3) {
+    text[1 + rng.below(text.size - 1)] = if byte % 2 == 0 {
+      ",\n\r\".9 "[rng.below(7)]
+    } else {
+      byte
+    }
+
+    expect_as_plain(text, columns, some_rates())
+  }
+}
+
+test "a mistake in any row of a batch is found, and so is one that's alone among blank rows" {
+  columns = Columns.find(Header.read("sku,cost,currency,price,target_margin"))
+  (other, wrong) =
+    (each("A,1,USD,2,40\n", "\n"), each("B,1,USD,2\n", "B,1,USD,2,100\n", ",1,USD,2,40\n"))
+  for place in 0..130 {
+    text = "\n{other.repeat(place)}{wrong}{other.repeat(130 - place)}"
+    expect read_rows(text, columns, some_rates()) fails Mistake { line: place + 2, .. }
+  }
+}
+
+test "a cost is refused just past the largest, however the rate makes it up" {
+  columns = Columns.find(Header.read("sku,cost,currency,price,target_margin"))
+  (rate, largest) =
+    each(("1", "1000000000"), ("1000000", "1000"), ("0.01", "100000000000"), ("8", "125000000"))
+  known_rates = Rates.read("currency,rate\nX,{rate}")
+  expect read_rows("\nA,{largest},X,2,40", columns, known_rates).items.size == 1
+  expect read_rows("\nA,{largest}.0001,X,2,40", columns, known_rates) fails Mistake { line: 2, .. }
 }
 
 test "rows of every spelling are read as the plain reader does" (seed: u64, count: u8) {
