@@ -1,8 +1,10 @@
 // The two CSV files that a run writes.
+part proofs/report
+
 import masks
-import ./amounts { Amounts, Length, magnitude }
-import ./batch { Batch, Decisions, Row, each_row, rows_where }
-import ./pricing { Decision, Reason }
+import ./amounts { Amounts, Length, cell_of, magnitude }
+import ./batch { Batch, Decisions, Row, batch_size, rows_where }
+import ./pricing { Decision, Money, Reason }
 
 pub const changes_header =
   "sku,old_price,new_price,target_price,lowest_allowed,highest_allowed,reason\n"
@@ -36,8 +38,59 @@ pub fn Writer.new(expected_size: Size) -> Writer {
   writer
 }
 
+// A row's line, in whichever report it's in. Only a change has a new price.
+spec fn line_of(text: [u8], items: Batch, decisions: Decisions, row: Row) -> [u8] {
+  opaque
+  (from, to) = (items.sku_starts[row], items.sku_ends[row])
+  (if from <= to <= text.size { text[from..to] } else { [] })
+    + tail_of(items.prices[row], decisions.get(row))
+}
+
+spec fn tail_of(old_price: Money, decision: Decision) -> [u8] {
+  cell_of(old_price)
+    + (if decision.reason.needs_review { [] } else { cell_of(decision.price) })
+    + cell_of(decision.target)
+    + cell_of(decision.lowest)
+    + cell_of(decision.highest)
+    + ",{decision.reason.name}\n".bytes
+}
+
+// The lines of these rows, in order.
+spec fn lines_of(text: [u8], items: Batch, decisions: Decisions, rows: u64) -> [u8] {
+  decreases rows
+
+  if rows == 0 { return [] }
+  line_of(text, items, decisions, masks.first_set_bit(rows))
+    + lines_of(text, items, decisions, masks.clear_first_set_bit(rows))
+}
+
+inline fn rows_for_review(items: Batch, decisions: Decisions) -> u64 {
+  claim every row in 0..batch_size {
+    has_bit(result, row) == (row < items.count and decisions.get(row).reason.needs_review)
+  }
+
+  rows_where(items.count, row => decisions.needs_review(row))
+}
+
+inline fn changed_rows(items: Batch, decisions: Decisions) -> u64 {
+  claim every row in 0..batch_size {
+    has_bit(result, row)
+      == (row < items.count
+        and not decisions.get(row).reason.needs_review
+        and decisions.prices[row] != items.prices[row])
+  }
+
+  rows_where(items.count, row => decisions.prices[row] != items.prices[row])
+    & ~rows_for_review(items, decisions)
+}
+
 // `text` has the batch's SKUs.
 pub simd fn Writer.add(edit self, text: [u8], items: Batch, decisions: Decisions) {
+  claim @changes.written()
+    == (old @changes).written() + lines_of(text, items, decisions, changed_rows(items, decisions))
+  claim @review.written()
+    == (old @review).written() + lines_of(text, items, decisions, rows_for_review(items, decisions))
+
   if too_large(items, decisions, :short) == 0 {
     @add_spelled(text, items, decisions, :short, 0)
   } else {
@@ -46,6 +99,8 @@ pub simd fn Writer.add(edit self, text: [u8], items: Batch, decisions: Decisions
 }
 
 inline fn too_large(items: Batch, decisions: Decisions, length: Length) -> u64 {
+  claim every row in 0..items.count { has_bit(result, row) or fits(items, decisions, row, length) }
+
   rows_where(items.count, row => {
     prices = max(magnitude(items.prices[row]), magnitude(decisions.prices[row]))
     range = max(magnitude(decisions.lowest[row]), magnitude(decisions.highest[row]))
@@ -61,6 +116,15 @@ inline fn Writer.add_spelled(
   length: Length,
   unusual: u64,
 ) {
+  proved require every row in 0..items.count {
+    has_bit(unusual, row) or fits(items, decisions, row, length)
+  }
+
+  claim @changes.written()
+    == (old @changes).written() + lines_of(text, items, decisions, changed_rows(items, decisions))
+  claim @review.written()
+    == (old @review).written() + lines_of(text, items, decisions, rows_for_review(items, decisions))
+
   count = items.count
   @spelled.old_prices.spell(count, length, row => items.prices[row])
   @spelled.new_prices.spell(count, length, row => decisions.prices[row])
@@ -68,14 +132,15 @@ inline fn Writer.add_spelled(
   @spelled.lowest.spell(count, length, row => decisions.lowest[row])
   @spelled.highest.spell(count, length, row => decisions.highest[row])
 
-  for_review = rows_where(count, row => decisions.needs_review(row))
-  changed = rows_where(count, row => decisions.prices[row] != items.prices[row]) & ~for_review
+  (changed, for_review) = (changed_rows(items, decisions), rows_for_review(items, decisions))
   @unchanged += count - (for_review | changed).count_ones()
   @changes.add(text, items, decisions, @spelled, length, changed, unusual, true)
   @review.add(text, items, decisions, @spelled, length, for_review, unusual, false)
 }
 
 pub fn Writer.finish(take self) -> Report {
+  claim result.changes == @changes.written() and result.review == @review.written()
+
   counts = Counts { changed: @changes.count, unchanged: @unchanged, for_review: @review.count }
   Report { changes: (take @changes).finish(), review: (take @review).finish(), counts }
 }
@@ -115,6 +180,9 @@ const tail_room = 5 * amounts.longest + line_end_room
 
 // The bytes past `end` are spare room, so that a line can be written in whole words.
 type Lines { bytes: List<u8> = [], end: Size = 0, count: Int = 0 }
+  claim @end <= @bytes.size
+
+spec fn Lines.written(self) -> [u8] { @bytes[..@end] }
 
 inline fn Lines.add(
   edit self,
@@ -127,11 +195,23 @@ inline fn Lines.add(
   unusual: u64,
   has_new_price: Bool,
 ) {
+  proved require are_ready(items, decisions, spelled, length, rows & ~unusual, has_new_price)
+  claim @written() == (old self).written() + lines_of(text, items, decisions, rows)
+
   @count += rows.count_ones()
   var left = rows
   while left != 0 {
+    invariant left & ~rows == 0
+    invariant @written() + lines_of(text, items, decisions, left)
+      == (old self).written() + lines_of(text, items, decisions, rows)
+
     // The usual rows go in runs, each of which ends at one that isn't.
     run = left & ~(left & unusual) & ((left & unusual) -% 1)
+    proof lines_are_split(text, items, decisions, left, run)
+    prove every row in 0..batch_size {
+      if has_bit(run, row) { has_bit(rows & ~unusual, row) }
+    }
+
     if run != 0 {
       @add_run(text, items, decisions, spelled, length, run, has_new_price)
     }
@@ -154,37 +234,119 @@ inline fn Lines.add_run(
   rows: u64,
   has_new_price: Bool,
 ) {
+  proved require are_ready(items, decisions, spelled, length, rows, has_new_price)
+  claim @written() == (old self).written() + lines_of(text, items, decisions, rows)
+
   sku_room = items.sku_ends[items.count - 1] - items.sku_starts[0]
   @bytes.grow_to(@end + sku_room + short_sku + rows.count_ones() * tail_room, 0)
 
   edit out = @bytes[..]
-  var end: Size = @end
-  each_row(rows, row => {
-    (from, to) = (items.sku_starts[row], items.sku_ends[row])
-    if to - from <= short_sku and from + short_sku <= text.size {
-      out[end..end + short_sku].copy_from(text[from..from + short_sku])
-    } else {
-      out[end..end + (to - from)].copy_from(text[from..to])
+  var end: Size = @end, left = rows
+  while left != 0 {
+    invariant every row in 0..batch_size {
+      if has_bit(left, row) { has_bit(rows, row) }
     }
 
-    end += to - from
-    edit tail = out[end..end + tail_room]
-    var at = spelled.old_prices.write(row, length, edit tail, 0)
-    if has_new_price { at = spelled.new_prices.write(row, length, edit tail, at) }
-    at = spelled.targets.write(row, length, edit tail, at)
-    at = spelled.lowest.write(row, length, edit tail, at)
-    at = spelled.highest.write(row, length, edit tail, at)
+    invariant end <= out.size
+      and out[..end] + lines_of(text, items, decisions, left)
+        == (old self).written() + lines_of(text, items, decisions, rows)
 
-    line_end = line_ends[decisions.reasons[row]]
-    copied = if has_new_price { 16 } else { line_end_room }  // Only a review's reason is long.
-    tail[at..at + copied].copy_from(line_end.padded[..copied])
-    end += at + line_end.size
-  })
+    end = write_line(
+      text,
+      items,
+      decisions,
+      spelled,
+      length,
+      masks.first_set_bit(left),
+      has_new_price,
+      edit out,
+      end,
+    )
+    left = masks.clear_first_set_bit(left)
+  }
 
   @end = end
 }
 
+// Returns where the line ends. It may leave rubbish beyond that.
+inline fn write_line(
+  text: [u8],
+  items: Batch,
+  decisions: Decisions,
+  spelled: Spelled,
+  length: Length,
+  row: Row,
+  has_new_price: Bool,
+  edit out: [u8],
+  start: Size,
+) -> Size {
+  proved require is_ready(items, decisions, spelled, length, row, has_new_price)
+  claim start <= result <= out.size
+    and out[..result] == (old out)[..start] + line_of(text, items, decisions, row)
+
+  (from, to) = (items.sku_starts[row], items.sku_ends[row])
+  if 0 <= to - from <= short_sku and from + short_sku <= text.size {
+    out[start..start + short_sku].copy_from(text[from..from + short_sku])
+  } else {
+    out[start..start + (to - from)].copy_from(text[from..to])
+  }
+
+  end = start + (to - from)
+  spec before = out
+  prove before[..end] == (old out)[..start] + text[from..to]
+  size = write_tail(
+    proof_only(items),
+    decisions,
+    spelled,
+    length,
+    row,
+    has_new_price,
+    edit out[end..end + tail_room],
+  )
+  prove out[..end + size] == before[..end] + out[end..end + tail_room][..size]
+  end + size
+}
+
+inline fn write_tail(
+  items: ProofOnly<Batch>,
+  decisions: Decisions,
+  spelled: Spelled,
+  length: Length,
+  row: Row,
+  has_new_price: Bool,
+  edit tail: [u8],
+) -> Size {
+  require tail.size == tail_room
+  proved require is_ready(items, decisions, spelled, length, row, has_new_price)
+  claim result <= tail_room and tail[..result] == tail_of(items.prices[row], decisions.get(row))
+
+  var at = spelled.old_prices.write(row, length, edit tail, 0)
+  spec var done = cell_of(items.prices[row])
+  prove tail[..at] == done
+  if has_new_price { at = spelled.new_prices.write(row, length, edit tail, at) }
+  spec done = done + (if has_new_price { cell_of(decisions.prices[row]) } else { [] })
+  prove tail[..at] == done
+  at = spelled.targets.write(row, length, edit tail, at)
+  spec done = done + cell_of(decisions.targets[row])
+  prove tail[..at] == done
+  at = spelled.lowest.write(row, length, edit tail, at)
+  spec done = done + cell_of(decisions.lowest[row])
+  prove tail[..at] == done
+  at = spelled.highest.write(row, length, edit tail, at)
+  spec done = done + cell_of(decisions.highest[row])
+  prove tail[..at] == done
+
+  line_end = line_ends[decisions.reasons[row]]
+  copied = if has_new_price { 16 } else { line_end_room }  // Only a review's reason is long.
+  proof line_end_names_reason(decisions, row)
+  tail[at..at + copied].copy_from(line_end.padded[..copied])
+  prove tail[..at + line_end.size] == done + line_end.padded[..line_end.size]
+  at + line_end.size
+}
+
 fn Lines.add_slowly(edit self, text: [u8], items: Batch, decisions: Decisions, row: Row) {
+  claim @written() == (old self).written() + line_of(text, items, decisions, row)
+
   Decision { price, reason, target, lowest, highest } = decisions.get(row)
   @bytes.truncate(@end)
   @bytes.extend(items.sku(text, row))
