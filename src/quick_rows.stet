@@ -12,7 +12,7 @@ import ./numerals { Units }
 import ./pricing { Cost, Item, Margin, Money, Percent, Price, Rate, Ratio, SupplierMoney }
 import ./rates { Rates }
 import ./separators
-import ./sheet
+import ./sheet { separators_and_returns }
 
 // Visits the rows that `catalog.read_rows` returns, or fails as it does, perhaps after some visits.
 pub fn each_batch(text: [u8], columns: Columns, rates: Rates, visit: fn(Batch)) {
@@ -96,8 +96,6 @@ inline fn visit_lines(
 }
 
 data Refused {}
-
-const separators_and_returns = ascii_set(",\r\n")
 
 fn is_plainly_blank(lines: [u8]) -> Bool { lines.skip(0, separators_and_returns) == lines.size }
 

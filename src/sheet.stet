@@ -33,17 +33,23 @@ pub data Header {
 pub fn Header.read(file: [u8]) -> Header {
   end = header_end(file)
   var reader = csv.reader(as_text(file[..min(end + 1, file.size)]), ',')
-  has_row = reader.next() catch e { fail not_csv(e) }
-  if not has_row { fail Mistake { line: 1, message: "there's no header" } }
-  Header { names: reader.row, line: reader.line, end }
+  while reader.next() catch e { fail not_csv(e) } {
+    if not is_blank(reader.row) { return Header { names: reader.row, line: reader.line, end } }
+  }
+
+  fail Mistake { line: 1, message: "there's no header" }
 }
 
-const line_ends = ascii_set("\r\n")
+// A spreadsheet saves a blank row as commas.
+fn is_blank(row: [Text]) -> Bool { row.all(cell => cell.is_empty()) }
+
+// Rows of nothing but these are blank.
+pub const separators_and_returns = ascii_set(",\r\n")
 
 pub fn header_end(file: [u8]) -> Size {
   after_mark = if file.starts_with("\u{feff}") { 3 } else { 0 }
   var is_quoted = false
-  for at in file.skip(after_mark, line_ends)..file.size {
+  for at in file.skip(after_mark, separators_and_returns)..file.size {
     if file[at] == '"' { is_quoted = not is_quoted }
     if file[at] == '\n' and not is_quoted { return at }
   }
@@ -67,8 +73,7 @@ pub fn Header.column(self, name: Str) -> Size {
 pub fn each_row(rows: [u8], width: Size, visit: fn([Text], Int) fails Mistake) {
   var reader = csv.reader(as_text(rows), ',')
   while reader.next() catch e { fail not_csv(e) } {
-    // A spreadsheet saves a blank row as commas.
-    if reader.row.all(cell => cell.is_empty()) { continue }
+    if is_blank(reader.row) { continue }
     if reader.row.size != width {
       found = reader.row.size.with_noun("cell", "cells")
       fail Mistake { line: reader.line, message: "the row has {found}, but the header has {width}" }

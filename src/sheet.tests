@@ -17,6 +17,11 @@ test "the header may follow a byte-order mark and blank lines, and span lines" {
   expect Header.read(each("", "\n\r\n")) fails Mistake { line: 1, message: "there's no header" }
 }
 
+test "rows of nothing but commas may come before the header" {
+  expect Header.read(",,\r\n\n,\n,a\n1,2\n") == Header { names: ["", "a"], line: 4, end: 9 }
+  expect Header.read(each(",", ",,\n,,\n")) fails Mistake { line: 1, message: "there's no header" }
+}
+
 test "a column has to be there just once" {
   header = Header.read("a,b,a\n")
   expect header.column("b") == 1
