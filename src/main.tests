@@ -189,3 +189,27 @@ test "however little room there is, a run saves both reports or says that it did
     expect exit_codes == Set.of([0, 3])
   })
 }
+
+test "a failed write is tried again, and a failed read leaves the earlier reports" with scenarios {
+  set_time_limit(120s)
+  with_tool(() => {
+    expect run_command(usual).exit_code == 0
+    wanted = saved_reports()
+    for operation in 1..1000 {
+      expect run_command(usual.replace("--max-move 10", "--max-move 30")).exit_code == 0
+      earlier = saved_reports()
+      (result, failed) = sim.pause_at_file_operation(
+        operation,
+        1m,
+        () => run_command(usual),
+        _ => scenarios.main_host().edit_disk(disk => disk.failing_calls = [0]),
+      )
+
+      scenarios.main_host().edit_disk(disk => disk.failing_calls = [])
+      expect [(0, wanted), (2, earlier)].has((result.exit_code, saved_reports()))
+      if failed is none { return }
+    }
+
+    panic("a run has fewer file operations than that")
+  })
+}

@@ -1,4 +1,5 @@
 import csv
+import ./plain
 
 table Line    | text: Str {
   changed     | "#,1,USD,1.80,40\n"
@@ -44,6 +45,55 @@ test "where the catalog is cut makes no difference" (
   for at, line in lines { file.add(line.text.replace("#", "{at}")) }
   if is_cut_short { file.truncate(file.size - 1) }
   expect outcome(file, Int(size) + 1) == outcome(file, file.size)
+}
+
+// The plain reader and the plain version, with no pieces, batches or fingerprints.
+fn plain_outcome(rows: Str) -> Text {
+  policy = Policy { min_margin: 20, max_move: 20, endings: [99] }
+  columns = Columns.find(sheet.Header.read(header_line))
+  found = catalog.read_rows("\n{rows}", columns, Rates.read("currency,rate\nUSD,1"))
+  var changes = "", review = "", counts = Counts {}
+  for at, item in found.items {
+    sku = found.skus[at]
+    if found.skus[..at].has(sku) { fail Mistake { line: 0, message: "a repeat" } }
+    spelled = if sku.find_in(sheet.needs_quotes) is none {
+      sku
+    } else {
+      "\"{sku.replace("\"", "\"\"")}\""
+    }
+
+    decision = plain.decide(item, policy)
+    why = "{decision.target},{decision.lowest},{decision.highest},{decision.reason.name}\n"
+    if decision.reason.needs_review {
+      review.add("{spelled},{item.price},{why}")
+      counts.for_review += 1
+    } else if decision.price != item.price {
+      changes.add("{spelled},{item.price},{decision.price},{why}")
+      counts.changed += 1
+    } else {
+      counts.unchanged += 1
+    }
+  }
+
+  "{changes}{review}{counts.summary()}"
+}
+
+test "a run reports each row once, or refuses the catalog, as a plain one does" (
+  picks: List<u8>,
+  extra: List<Line>,
+  size: u8,
+) {
+  // Most of the lines are valid, so that long catalogs aren't all refused.
+  lines = picks.map(pick => Line.all[Int(pick) % 7]) + extra.first_items(2)
+  var rows = ""
+  for at, line in lines { rows.add(line.text.replace("#", "{at}")) }
+  file = "{header_line}{rows}"
+  expected = plain_outcome(rows) catch Mistake(_) {
+    expect reprice_in_memory(file, Int(size) + 1) fails Mistake { .. }
+    return
+  }
+
+  expect reprice_in_memory(file, Int(size) + 1) == expected
 }
 
 test "a mistake in a later piece has its line in the whole file" {
