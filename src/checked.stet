@@ -10,15 +10,24 @@ spec fn keeps_rules(items: Batch, row: Row, policy: Policy, price: Money) -> Boo
   items.item(row) is some(item) and rules.is_acceptable(item, policy, price.units)
 }
 
-// Panics rather than leave a new price that breaks a rule, which only a bug could cause.
 pub fn decide(items: Batch, policy: Policy, edit decisions: Decisions) {
   claim every row in 0..items.count {
     decisions.needs_review(row) or keeps_rules(items, row, policy, decisions.prices[row])
   }
 
   claim every row in 0..items.count { vector.is_as_plain(items, row, policy, decisions.get(row)) }
+  claim panic_if_unsafe(items, policy, decisions) returned _
 
   vector.decide(items, policy, edit decisions)
+  panic_if_unsafe(items, policy, decisions)
+}
+
+// This is proved for any decisions, so it doesn't lean on the vector code's proof.
+fn panic_if_unsafe(items: Batch, policy: Policy, decisions: Decisions) {
+  claim every row in 0..items.count {
+    decisions.needs_review(row) or keeps_rules(items, row, policy, decisions.prices[row])
+  }
+
   if are_plainly_safe(items, policy, decisions) { return }
 
   for row in 0..items.count {

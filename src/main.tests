@@ -43,6 +43,17 @@ test "an empty catalog gets empty reports" with scenarios {
   })
 }
 
+test "either report may be the only one with lines" with scenarios {
+  (row, change, for_review) = each(
+    ("A,6,USD,10.49,40", "A,10.49,9.99,10.00,9.45,11.53,target\n", ""),
+    ("A,1,USD,2.25,40", "", "A,2.25,1.67,2.03,2.47,no_ending_in_range\n"),
+  )
+  with_tool(() => {
+    (changes, review) = reports_for("sku,cost,currency,price,target_margin\n{row}")
+    expect changes == report.changes_header + change and review == report.review_header + for_review
+  })
+}
+
 test "a mistake in either file stops the run before anything is written" with scenarios {
   (file, added, message) = each(
     ("catalog.csv", "X,x,1,CHF,2,40", "line 9: the currency has no exchange rate"),

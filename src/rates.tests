@@ -6,6 +6,11 @@ test "rates are found by their exact currency" {
   expect rates.get(each("eur", "GBP", "")) is none
 }
 
+test "a currency's spaces and case are part of its name" {
+  rates = Rates.read("currency,rate\n EUR ,2\neur,3\n")
+  expect (rates.get(" EUR "), rates.get("eur"), rates.get("EUR")) is (some(2), some(3), none)
+}
+
 test "a rate is never rounded or guessed" {
   rate = each("", "0", "-1", "1000000.000000001", "0.0000000011", "1.2.3", "n/a")
   expect Rates.read("currency,rate\nUSD,1\nEUR,{rate}\n") fails Mistake {
