@@ -7,6 +7,7 @@ import ./sheet
 
 // Each row of the batch has the SKU and the item of one line of the text.
 pub spec fn are_lines(batch: Batch, text: [u8], columns: Columns, rates: Rates) -> Bool {
+  opaque
   every row in 0..batch.count {
     is_some_line(batch.sku_starts[row], batch.sku_ends[row], batch.item(row), text, columns, rates)
   }

@@ -11,7 +11,7 @@ import ./layout { Contents, end_of_cells }
 import ./numerals { Units }
 import ./pricing { Cost, Item, Margin, Money, Percent, Price, Rate, Ratio, SupplierMoney }
 import ./rates { Rates }
-import ./separators
+import ./separators { Separators }
 import ./sheet { separators_and_returns }
 
 // Visits the rows that `catalog.read_rows` returns, or fails as it does, perhaps after some visits.
@@ -57,29 +57,52 @@ fn visit_rows(text: [u8], columns: Columns, rates: Rates, visit: fn(Batch)) -> B
   found = separators.find(text) else return false
 
   var reader = Reader {}, batch = Batch {}
-  row_count = found.line_feeds.size - 1
-  for first in 0..row_count by batch_size {
-    batch.count = min(row_count - first, batch_size)
-    line_feeds = found.line_feeds[first..first + batch.count + 1]
-    if is_plainly_blank(text[line_feeds[0]..line_feeds[batch.count]]) { continue }
-
-    misshapen = reader.find_cells(text, found.bits, line_feeds, columns)
-    each_row(
-      misshapen,
-      row => refuse_unless_blank(text, line_feeds[row..], columns, rates),
-    ) catch Refused {} {
-      return false
-    }
-
-    if misshapen == first_rows(batch.count) { continue }
-    if not reader.read_items(text, rates, misshapen, edit batch) { return false }
-    reader.read_skus(text, misshapen, edit batch)
-    kept = first_rows(batch.count) & ~misshapen
-    proof kept_rows_are_lines(reader, batch, kept, text, first, columns, rates)
-    if misshapen != 0 { batch.keep(kept) }
-    visit_lines(batch, text, columns, rates, visit)
+  for first in 0..found.line_feeds.size - 1 by batch_size {
+    if not reader.read_batch(text, found, first, columns, rates, edit batch) { return false }
+    if batch.count > 0 { visit_lines(batch, text, columns, rates, visit) }
   }
 
+  true
+}
+
+// Reads the lines after line feed number `first`, but for blank ones. Returns false for a mistake.
+inline fn Reader.read_batch(
+  edit self,
+  text: [u8],
+  found: Separators,
+  first: Size,
+  columns: Columns,
+  rates: Rates,
+  edit batch: Batch,
+) -> Bool {
+  require text.size >= 8, first < found.line_feeds.size
+  proved require separators.marks_cells(found.bits, text, text.size + 1),
+    found.line_feeds == layout.line_ends_before(text, text.size + 1)
+  claim if result and batch.count > 0 { layout.are_lines(batch, text, columns, rates) }
+
+  count = min(found.line_feeds.size - 1 - first, batch_size)
+  line_feeds = found.line_feeds[first..first + count + 1]
+  batch.count = 0
+  if is_plainly_blank(text[line_feeds[0]..line_feeds[count]]) { return true }
+
+  misshapen = @find_cells(text, found.bits, line_feeds, columns)
+  each_row(
+    misshapen,
+    row => refuse_unless_blank(text, line_feeds[row..], columns, rates),
+  ) catch Refused {} {
+    return false
+  }
+
+  if misshapen == first_rows(count) { return true }
+  batch.count = count
+  if not @read_items(text, rates, misshapen, edit batch) { return false }
+  @read_skus(text, misshapen, edit batch)
+
+  kept = first_rows(count) & ~misshapen
+  proof kept_rows_are_lines(self, batch, kept, text, first, columns, rates)
+  spec before = batch
+  if misshapen != 0 { batch.keep(kept) }
+  proof only_lines_are_left(before, batch, kept, text, columns, rates)
   true
 }
 

@@ -145,20 +145,51 @@ proof fn kept_rows_are_lines(
   }
 
   claim every row in 0..batch_size {
-    if has_bit(kept, row) {
-      row < batch.count
-        and layout.is_some_line(
-          batch.sku_starts[row],
-          batch.sku_ends[row],
-          batch.item(row),
-          text,
-          columns,
-          rates,
-        )
-    }
+    if has_bit(kept, row) { is_line(batch, row, text, columns, rates) }
   } by {
     row_is_line(reader, batch, row, text, first + row + 1, columns, rates)
   }
+}
+
+spec fn is_line(batch: Batch, row: Row, text: [u8], columns: Columns, rates: Rates) -> Bool {
+  layout.is_some_line(
+    batch.sku_starts[row],
+    batch.sku_ends[row],
+    batch.item(row),
+    text,
+    columns,
+    rates,
+  )
+}
+
+proof fn only_lines_are_left(
+  before: Batch,
+  batch: Batch,
+  kept: u64,
+  text: [u8],
+  columns: Columns,
+  rates: Rates,
+) {
+  require every row in 0..batch_size {
+    if has_bit(kept, row) { is_line(before, row, text, columns, rates) }
+  }
+
+  require every row in 0..batch.count {
+    (has_bit(kept, row) and batch.has_row(row, before, row))
+      or any from in 0..batch_size { has_bit(kept, from) and batch.has_row(row, before, from) }
+  }
+
+  claim layout.are_lines(batch, text, columns, rates)
+
+  prove every row in 0..batch.count { is_line(batch, row, text, columns, rates) } by {
+    from = range_list(0, batch_size)
+        .first_where(each => has_bit(kept, each) and batch.has_row(row, before, each))
+      else row
+    prove has_bit(kept, from) and batch.has_row(row, before, from)
+    prove batch.item(row) == before.item(from)
+  }
+
+  unfold layout.are_lines(batch, text, columns, rates)
 }
 
 proof fn row_is_line(
@@ -175,14 +206,7 @@ proof fn row_is_line(
   require 1 <= line < ends.size, reader.has_line(text, row, ends[line - 1], ends[line], columns)
   require reader.is_read(text, row, rates, batch), reader.has_sku(text, row, batch)
 
-  claim layout.is_some_line(
-    batch.sku_starts[row],
-    batch.sku_ends[row],
-    batch.item(row),
-    text,
-    columns,
-    rates,
-  )
+  claim is_line(batch, row, text, columns, rates)
 
   prove batch.item(row) is some(item) and layout.is_item(item, text, ends[line - 1], columns, rates)
 }
