@@ -138,10 +138,6 @@ inline fn digits_of(numbers: [u64; lanes], length: Length) -> [u64; lanes] {
   }
 
   for k in 0..lanes {
-    invariant every j in 0..k {
-      if numbers[j] < length.limit { has_digits_of(digits[j], numbers[j]) }
-    }
-
     proof if numbers[k] < length.limit {
       pairs_are_digits(numbers[k], length, quotients, higher, bytes, k)
     }

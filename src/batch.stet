@@ -62,9 +62,6 @@ pub fn Batch.keep(edit self, rows: u64) {
     }
 
     invariant every later in @count..batch_size { @has_row(later, old self, later) }
-    invariant every row in 0..@count {
-      any from in 0..batch_size { has_bit(rows, from) and @has_row(row, old self, from) }
-    }
 
     row = masks.first_set_bit(left)
     (@costs[@count], @rates[@count]) = (@costs[row], @rates[row])

@@ -52,19 +52,12 @@ pub simd fn Walk.advance(edit self, bits: [u8], text_size: Size) {
   simd.enable_gathers()
   if @has_empty_window {
     @load_windows(bits, text_size, true)
-    while @has_empty_window {
-      invariant @has_new_windows(bits, text_size)
-
-      @load_windows(bits, text_size, false)
-    }
+    while @has_empty_window { @load_windows(bits, text_size, false) }
   }
 
   spec before = self
   var least = [u64.max_value(); lanes]
   for group in 0..@count.ceil_div(lanes) {
-    invariant @is_advanced_to(group * lanes, before, bits, text_size)
-    invariant are_covered(least, @windows, group * lanes)
-
     for k in 0..lanes {
       invariant @is_advanced_to(group * lanes + k, before, bits, text_size)
       invariant are_covered(least, @windows, group * lanes + k)
@@ -97,7 +90,6 @@ inline fn Walk.load_windows(edit self, bits: [u8], text_size: Size, is_first: Bo
   var least = [u64.max_value(); lanes]
   for group in 0..@count.ceil_div(lanes) {
     invariant @is_loaded_to(group * lanes, before, bits, text_size)
-    invariant are_covered(least, @windows, group * lanes)
 
     for k in 0..lanes {
       invariant @is_loaded_to(group * lanes + k, before, bits, text_size)
@@ -106,11 +98,7 @@ inline fn Walk.load_windows(edit self, bits: [u8], text_size: Size, is_first: Bo
       row = group * lanes + k
       moved = @bases[row] + (if @windows[row] == 0 { reach } else { 0 })
       base = min(if is_first { @ends[row] + 1 } else { moved }, text_size + 1)
-      proof if row < @count {
-        if not is_first and @windows[row] == 0 { zero_has_no_bits() }
-        prove every at in @ends[row] + 1..base { not is_marked(bits, at) }
-        window_is_loaded(bits, text_size, @ends[row], base)
-      }
+      proof if row < @count { window_is_loaded(bits, text_size, @ends[row], base) }
 
       @bases[row] = base
       @windows[row] = bits.load_le64(base >> 3) >> (base & 7)
@@ -197,8 +185,6 @@ inline fn Cells.trim(edit self, text: [u8], last_byte: u8, at_start: Int) {
   claim every row in 0..@count { @is_trimmed(old self, row, last_byte, at_start) }
 
   for group in 0..@count.ceil_div(lanes) {
-    invariant @is_trimmed_to(group * lanes, old self, last_byte, at_start)
-
     for k in 0..lanes {
       invariant @is_trimmed_to(group * lanes + k, old self, last_byte, at_start)
 
@@ -220,6 +206,5 @@ pub inline fn word_before(text: [u8], end: Int) -> u64 {
     every k in 0..8 { byte_of(result, k) == (text.get(end - 8 + k) else 0) }
   }
 
-  proof loaded_word_has_bytes(text, min(max(end, 8), text.size) - 8)
   text.load_le64(min(max(end, 8), text.size) - 8) <<% (8 * (8 - min(max(end, 1), 8)))
 }

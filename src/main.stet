@@ -2,16 +2,16 @@
 import cli
 import io
 import system
+import ./checked
 import ./pricing { Ending, Endings, Margin, Move, Policy }
 import ./rates { Rates }
+import ./repeats
 import ./report { Counts }
 import ./run
 import ./saving { Drafts, changes_path, review_path }
 import ./sheet { Mistake }
 import ./source { Source, Unreadable }
-import ./repeats
 import ./vector
-import ./checked
 
 // Only these write: the reports, their drafts and the scratch file.
 claim never uses files except [files.read, saving.save, Drafts.add, repeats.Seen.add]

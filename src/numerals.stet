@@ -48,10 +48,6 @@ inline fn read_groups(text: [u8], column: Cells, scales: Scales, is_wide: Bool, 
   claim every row in 0..column.count { is_read(text, column, row, places, units[row]) }
 
   for group in 0..column.count.ceil_div(lanes) {
-    invariant every row in 0..min(group * lanes, column.count) {
-      is_read(text, column, row, places, units[row])
-    }
-
     at = group * lanes
     var last = [u64(0); lanes], earlier = [u64(0); lanes], scale = [u64(0); lanes]
     var earlier_scale = [u64(0); lanes]
@@ -181,8 +177,6 @@ inline fn values_of(digits: Words) -> Words {
 
   spec singles = bytes
   for k in 0..4 * lanes {
-    invariant every j in 0..k { is_pair(pairs[j], singles[2 * j], singles[2 * j + 1]) }
-
     pairs[k] = i16((bytes.load_le16(2 * k) *% (1 + (10 << 8))) >> 8)
   }
 
@@ -195,10 +189,6 @@ inline fn values_of(digits: Words) -> Words {
   }
 
   for k in 0..lanes {
-    invariant every j in 0..k {
-      if has_digits(digits[j]) { values[j] == word_value(digits[j]) }
-    }
-
     fours = bytes.load_le64(8 * k)
     proof if has_digits(digits[k]) {
       loaded_word_has_bytes(singles, 8 * k)
@@ -208,7 +198,6 @@ inline fn values_of(digits: Words) -> Words {
 
       prove bytes.load_le32(4 * (2 * k)) == four_digits(digits[k], 0)
       prove bytes.load_le32(4 * (2 * k + 1)) == four_digits(digits[k], 4)
-      prove fours == bytes.load_le32(8 * k) + (Int(bytes.load_le32(8 * k + 4)) << 32)
     }
 
     values[k] = (fours & 0xffff_ffff) * 10_000 + (fours >> 32)

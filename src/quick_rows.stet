@@ -167,7 +167,7 @@ simd fn Reader.find_cells(
   row_ends[..count].copy_from(line_feeds[1..])
   @walk.begin(line_feeds[..count])
   for column in 0..columns.width {
-    invariant @walk.count == count and @walk.is_ready(bits, text.size)
+    // Each row is at the end of the same column of its own line.
     invariant has_passed(@walk, text, line_feeds, column)
     invariant @has_columns_before(column, text, line_feeds, columns)
 
@@ -223,8 +223,6 @@ simd fn Reader.read_usual_items(edit self, text: [u8], rates: Rates, edit batch:
 
   var faults = [0; batch_size]
   for group in 0..batch.count.ceil_div(lanes) {
-    invariant every row in 0..group * lanes { faults[row] != 0 or @is_copied(row, batch) }
-
     for k in 0..lanes {
       invariant every row in 0..group * lanes + k { faults[row] != 0 or @is_copied(row, batch) }
 

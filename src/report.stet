@@ -292,8 +292,6 @@ inline fn write_line(
   }
 
   end = start + (to - from)
-  spec before = out
-  prove before[..end] == (old out)[..start] + text[from..to]
   size = write_tail(
     proof_only(items),
     decisions,
@@ -303,7 +301,6 @@ inline fn write_line(
     has_new_price,
     edit out[end..end + tail_room],
   )
-  prove out[..end + size] == before[..end] + out[end..end + tail_room][..size]
   end + size
 }
 
@@ -321,26 +318,15 @@ inline fn write_tail(
   claim result <= tail_room and tail[..result] == tail_of(items.prices[row], decisions.get(row))
 
   var at = spelled.old_prices.write(row, length, edit tail, 0)
-  spec var done = cell_of(items.prices[row])
-  prove tail[..at] == done
   if has_new_price { at = spelled.new_prices.write(row, length, edit tail, at) }
-  spec done = done + (if has_new_price { cell_of(decisions.prices[row]) } else { [] })
-  prove tail[..at] == done
   at = spelled.targets.write(row, length, edit tail, at)
-  spec done = done + cell_of(decisions.targets[row])
-  prove tail[..at] == done
   at = spelled.lowest.write(row, length, edit tail, at)
-  spec done = done + cell_of(decisions.lowest[row])
-  prove tail[..at] == done
   at = spelled.highest.write(row, length, edit tail, at)
-  spec done = done + cell_of(decisions.highest[row])
-  prove tail[..at] == done
 
   line_end = line_ends[decisions.reasons[row]]
   copied = if has_new_price { 16 } else { line_end_room }  // Only a review's reason is long.
   proof line_end_names_reason(decisions, row)
   tail[at..at + copied].copy_from(line_end.padded[..copied])
-  prove tail[..at + line_end.size] == done + line_end.padded[..line_end.size]
   at + line_end.size
 }
 

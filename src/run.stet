@@ -5,6 +5,7 @@ import ./batch { Decisions }
 import ./catalog { Columns }
 import ./checked
 import ./fingerprints { Grouped, Hashes }
+import ./layout
 import ./pieces { Piece, Span }
 import ./pricing { Policy }
 import ./quick_rows
@@ -14,7 +15,6 @@ import ./report { Counts, Report }
 import ./sheet { Mistake }
 import ./source { Source }
 import ./vector
-import ./layout
 
 // Passes each piece's report to `write`, with `output`, in the catalog's order. They only count
 // once this has returned, since a mistake may still be found. Without a folder for a scratch file,

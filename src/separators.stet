@@ -61,8 +61,6 @@ pub fn find(text: [u8]) -> Separators? {
   var scan = Scan { found: Separators { bits, line_feeds: [] } }
   scan.found.line_feeds.reserve(text.size / 32)
   for at in 0..whole_groups by chunk_size {
-    invariant scan.has_reached(text, min(at, whole_groups))
-
     scan.add(text, text[at..min(at + chunk_size, whole_groups)], at)
   }
 
@@ -120,15 +118,11 @@ inline fn Scan.mark(edit self, _text: [u8], at: Size, groups: GroupCount) {
   }
 
   prove every i in 0..at / 8 { @found.bits[i] == before[i] }
-  prove every place in 0..at { is_marked(@found.bits, place) == is_marked(before, place) }
   prove every place in at..at + groups * group_size {
     is_marked(@found.bits, place) == ends_cell(_text, place)
   } by {
     block = (place - at) / 64
-    prove @found.bits.load_le64(at / 8 + 8 * block) == @commas[block] | @line_feeds[block]
     word_has_marks(@found.bits, at / 8 + 8 * block)
-    prove @has_separators(_text, at, block)
-    prove has_bit(@commas[block] | @line_feeds[block], (place - at) % 64) == ends_cell(_text, place)
   }
 }
 
@@ -138,8 +132,6 @@ inline fn Scan.classify(edit self, _text: [u8], _at: Size, chunk: [u8]) {
   claim every block in 0..chunk.size / block_size { @is_classified(_text, _at, block) }
 
   for block in 0..chunk.size / block_size {
-    invariant every done in 0..block { @is_classified(_text, _at, done) }
-
     bytes = chunk[block * block_size..][..block_size]
     @quotes[block] = masks.bitmask_x64(k => bytes[k] == '"')
     @commas[block] = masks.bitmask_x64(k => bytes[k] == ',')
@@ -164,8 +156,6 @@ inline fn Scan.find_quoted(edit self, _text: [u8], _at: Size, groups: GroupCount
     invariant every done in 0..group * lanes { @quoted[done] == odd_so_far(@quotes[done]) }
 
     for k in 0..lanes {
-      invariant every done in 0..group * lanes + k { @quoted[done] == odd_so_far(@quotes[done]) }
-
       @quoted[group * lanes + k] = odd_so_far(@quotes[group * lanes + k])
     }
   }
@@ -183,10 +173,7 @@ inline fn Scan.find_quoted(edit self, _text: [u8], _at: Size, groups: GroupCount
   proof flips_are_counted(_text, _at, groups * lanes, flips, @is_in_quotes)
   @is_in_quotes = ends_quoted >> 63 == 1
 
-  spec before = self
   for group in 0..groups {
-    invariant @is_unquoted_to(group * lanes, groups * lanes, _text, _at)
-
     for k in 0..lanes {
       invariant @is_unquoted_to(group * lanes + k, groups * lanes, _text, _at)
 

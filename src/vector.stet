@@ -22,8 +22,6 @@ pub simd fn decide(items: Batch, policy: Policy, edit decisions: Decisions) {
   gaps = Gaps.of(limits, policy.endings)
   smallest = smallest_price(policy.endings)
   for row in 0..items.count {
-    invariant every done in 0..row { is_as_plain(items, done, policy, decisions.get(done)) }
-
     choice = choose(items, row, limits, gaps, smallest, proof_only(policy))
     (decisions.prices[row], decisions.reasons[row]) = (choice.price, choice.reason)
     decisions.targets[row] = Money.units(limits.target_halves[row] >> 1)
@@ -41,8 +39,6 @@ fn decide_plainly(items: Batch, policy: Policy, edit decisions: Decisions) {
   claim every row in 0..items.count { is_as_plain(items, row, policy, decisions.get(row)) }
 
   for row in 0..items.count {
-    invariant every done in 0..row { is_as_plain(items, done, policy, decisions.get(done)) }
-
     if items.item(row) is some(item) { decisions.set(row, plain.decide(item, policy)) }
   }
 }
@@ -81,10 +77,6 @@ inline fn Limits.of(items: Batch, policy: Policy) -> Limits {
   floor_divisor = 2 * (whole - policy.min_margin.units)
   max_move = policy.max_move.units
   for row in 0..items.count {
-    invariant if doubts == 0 {
-      every done in 0..row { limits.are_right(items, done, policy) }
-    }
-
     (cost, rate) = (items.costs[row], items.rates[row])
     current = items.prices[row].units
     divisor = whole - items.target_margins[row].units
@@ -259,7 +251,6 @@ inline fn smallest_price(endings: Endings) -> Bound {
 
   var smallest: Bound = 100
   for at, ending in endings {
-    invariant 1 <= smallest <= 100
     invariant if at == 0 { smallest == 100 } else { is_gap_above(smallest - 1, 1, endings[..at]) }
 
     if ending > 0 { smallest = min(smallest, ending) }

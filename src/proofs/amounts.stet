@@ -25,12 +25,6 @@ proof fn word_has_quarters(bytes: [u8], at: Int) {
   claim every j in 0..4 {
     bytes.load_le16(at + 2 * j) == quarter(bytes.load_le64(at), j)
   }
-
-  loaded_word_has_bytes(bytes, at)
-  word = bytes.load_le64(at)
-  prove every j in 0..4 {
-    quarter(word, j) == Int(byte_of(word, 2 * j)) + 256 * Int(byte_of(word, 2 * j + 1))
-  }
 }
 
 proof fn quarters_are_quotients(n: u64, length: Length) {
@@ -40,8 +34,8 @@ proof fn quarters_are_quotients(n: u64, length: Length) {
   claim quarter(word, 0) == n / 1_000_000 and quarter(word, 1) == n / 10_000
   claim quarter(word, 2) == n / 100 % 65_536 and quarter(word, 3) == n % 65_536
 
-  prove (n * 140_737_489) >> 47 == n / 1_000_000
-  prove (n * 109_951_163) >> 40 == n / 10_000
+  // Each multiplication and shift is exactly a division, for every number of eight digits.
+  prove (n * 140_737_489) >> 47 == n / 1_000_000 and (n * 109_951_163) >> 40 == n / 10_000
   prove (n * 42_949_673) >> 32 == n / 100
   millions = if length is :long { (n * 140_737_489) >> 47 } else { 0 }
   prove n & 0xffff_ffff == n
@@ -63,8 +57,6 @@ proof fn pair_is_split(n: Int, digits: u64, at: Int, quotient: u16, higher: u16)
 
   pair = quotient -% higher *% 100
   prove pair == n % 100
-  prove pair_of(quotient, higher) == Int(pair) / 10 + 256 * (Int(pair) % 10)
-  prove quarter(digits, at) == Int(byte_of(digits, 2 * at)) + 256 * Int(byte_of(digits, 2 * at + 1))
 }
 
 proof fn pairs_are_digits(
@@ -92,9 +84,6 @@ proof fn pairs_are_digits(
   word_has_quarters(bytes, 8 * k)
   prove every j in 0..4 {
     quarter(digits, j) == pair_of(quarter(word, j), quarter(word <<% 16, j))
-  } by {
-    prove bytes.load_le16(2 * (4 * k + j))
-      == pair_of(quotients.load_le16(2 * (4 * k + j)), higher.load_le16(2 * (4 * k + j)))
   }
 
   prove quarter(word <<% 16, 0) == 0
@@ -191,6 +180,5 @@ proof fn digits_are_spelled(amount: Money, digits: u64, length: Length) {
   claim Spelling.of(digits, length).is_of(amount, length)
 
   digits_are_printed(amount, digits)
-  prove length is :long or (byte_of(digits, 0) == 0 and byte_of(digits, 1) == 0)
   spelling_is_printed(digits, length)
 }

@@ -64,15 +64,6 @@ proof fn window_is_loaded(bits: [u8], text_size: Size, end: Offset, base: Offset
   claim is_window(bits, text_size, end, base, word >> (base & 7))
 
   separators.word_has_marks(bits, base >> 3)
-  shift_moves_bits(word, base & 7)
-  prove every at in base..base + 64 - base % 8 {
-    is_marked(bits, at) == has_bit(word, at - 8 * (base >> 3))
-  }
-}
-
-proof fn shift_moves_bits(word: u64, shift: Int) {
-  require 0 <= shift < 8
-  claim every k in 0..64 { has_bit(word >> shift, k) == has_bit(word, k + shift) }
 }
 
 proof fn first_bit_is_next(bits: [u8], text_size: Size, end: Offset, base: Offset, window: u64) {
@@ -113,8 +104,6 @@ proof fn last_bytes_are_known(column: Cells, text: [u8]) {
     if 1 <= column.ends[row] <= text.size {
       column.last_words[row] >> 56 == text[column.ends[row] - 1]
     }
-  } by {
-    prove byte_of(column.last_words[row], 7) == column.last_words[row] >> 56
   }
 }
 
@@ -124,16 +113,4 @@ pub proof fn next_is_cell_end(bits: [u8], text: [u8], from: Int, to: Int) {
     to <= text.size,
     is_next(bits, from, to)
   claim layout.cell_end_from(text, from + 1) == to
-
-  prove every at in from + 1..to { not is_marked(bits, at) and not layout.ends_cell(text, at) }
-
-  no_cell_ends_between(text, from + 1, to)
-}
-
-proof fn no_cell_ends_between(text: [u8], from: Int, to: Int) {
-  require from <= to <= text.size, every at in from..to { not layout.ends_cell(text, at) }
-  decreases to - from
-  claim layout.cell_end_from(text, from) == layout.cell_end_from(text, to)
-
-  if from < to { no_cell_ends_between(text, from + 1, to) }
 }

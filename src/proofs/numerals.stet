@@ -5,10 +5,6 @@ spec fn has_digits(word: u64) -> Bool {
   every k in 0..8 { byte_of(word, k) < 10 }
 }
 
-spec fn is_pair(pair: Int, tens: Int, ones: Int) -> Bool {
-  if tens < 10 and ones < 10 { pair == 10 * tens + ones }
-}
-
 spec fn word_value(word: u64) -> Int { four_digits(word, 0) * 10_000 + four_digits(word, 4) }
 
 spec fn four_digits(word: u64, at: Int) -> Int {
@@ -49,8 +45,7 @@ proof fn word_is_added(word: u64, digits: [u8], back: Int, count: Int) {
       + word_value(word)
   claim every i in back..back + count { digit_back(digits, i) < 10 }
 
-  prove every i in back..back + count { digit_back(digits, i) == byte_of(word, back + 7 - i) }
-
+  // Each of the word's digits is taken off in turn.
   one_more_digit(digits, back)
   one_more_digit(digits, back + 1)
   one_more_digit(digits, back + 2)
@@ -110,12 +105,7 @@ proof fn words_spell(cell: [u8], word: u64, last: u64, earlier: u64, fraction: I
   prove point >= 0 and (fraction == 0 or cell[point] == '.')
   digits = if fraction == 0 { cell } else { cell[..point] + cell[point + 1..] }
   count = if fraction == 0 { 8 } else { 7 }
-  prove every i in 0..16 {
-    digit_back(digits, i) == digit_back(cell, if fraction == 0 or i < fraction { i } else { i + 1 })
-  }
 
-  prove holds(last, digits, 0, count)
-  prove holds(earlier, digits, count, 8)
   word_is_added(last, digits, 0, count)
   word_is_added(earlier, digits, count, 8)
   prove value_of_digits(digits, 10) == value
@@ -145,10 +135,6 @@ proof fn numeral_is_read(text: [u8], column: Cells, row: Row, places: Int, is_wi
     fraction = fraction_size(points_in(word))
     prove fraction <= places and (fraction > 0 or points_in(word) == 0)
     prove numeral.scale == 10.power(places - fraction)
-    prove holds(word, cell, 0, 8)
-    prove holds(numeral.earlier, cell, 8, 8)
     words_spell(cell, word, numeral.last, numeral.earlier, fraction, places)
-    prove byte_of(numeral.earlier, 0) == 0 and byte_of(numeral.earlier, 1) == 0
-    prove value < 100_000_000_000_000
   }
 }

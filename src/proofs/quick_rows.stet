@@ -181,6 +181,7 @@ proof fn only_lines_are_left(
 
   claim layout.are_lines(batch, text, columns, rates)
 
+  // Naming the row that each one came from spares a long search.
   prove every row in 0..batch.count { is_line(batch, row, text, columns, rates) } by {
     from = range_list(0, batch_size)
         .first_where(each => has_bit(kept, each) and batch.has_row(row, before, each))
@@ -207,6 +208,4 @@ proof fn row_is_line(
   require reader.is_read(text, row, rates, batch), reader.has_sku(text, row, batch)
 
   claim is_line(batch, row, text, columns, rates)
-
-  prove batch.item(row) is some(item) and layout.is_item(item, text, ends[line - 1], columns, rates)
 }

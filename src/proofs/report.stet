@@ -45,11 +45,9 @@ spec fn are_ready(
 proof fn line_end_names_reason(decisions: Decisions, row: Row) {
   spec line_end = line_ends[decisions.reasons[row]]
   spec reason = decisions.get(row).reason
-  claim line_end.padded[..line_end.size] == ",{reason.name}\n".bytes by {
-    cases decisions.reasons[row]
-  }
+  claim line_end.padded[..line_end.size] == ",{reason.name}\n".bytes
 
-  claim reason.needs_review or line_end.size <= 16 by { cases decisions.reasons[row] }
+  claim reason.needs_review or line_end.size <= 16
 }
 
 // Every row of `run` is in `rows`, and comes before all of its others.
@@ -69,9 +67,7 @@ proof fn lines_are_split(text: [u8], items: Batch, decisions: Decisions, rows: u
     prove rows != 0
     prove run & (0 -% run) == rows & (0 -% rows) by bits
     prove run.trailing_zeros() == rows.trailing_zeros() by bits
-    prove masks.first_set_bit(run) == masks.first_set_bit(rows)
     prove later_rows & ~later_run == rows & ~run
-    prove is_start(later_run, later_rows)
     lines_are_split(text, items, decisions, later_rows, later_run)
   }
 }

@@ -6,10 +6,6 @@ pub proof fn word_has_marks(bits: [u8], at: Int) {
   claim every k in 0..64 {
     has_bit(bits.load_le64(at), k) == is_marked(bits, 8 * at + k)
   }
-
-  loaded_word_has_bytes(bits, at)
-  word = bits.load_le64(at)
-  prove every k in 0..64 { has_bit(word, k) == has_bit(byte_of(word, k / 8), k % 8) }
 }
 
 // The text, and then what `find` fills its last group with.
@@ -90,7 +86,6 @@ proof fn flips_are_counted(text: [u8], at: Int, blocks: RowCount, flips: u64, wa
 
   claim (ends_quoted >> 63 == 1) == is_quoted(text, at + 64 * blocks)
 
-  odd_bits_alternate(flips)
   prove every block in 0..64 {
     has_bit(odd_so_far(flips), block)
       == (was_quoted != is_quoted(text, at + 64 * min(block + 1, blocks)))
@@ -98,10 +93,6 @@ proof fn flips_are_counted(text: [u8], at: Int, blocks: RowCount, flips: u64, wa
 
   prove every block in 0..64 {
     has_bit(ends_quoted, block) == (has_bit(odd_so_far(flips), block) != was_quoted)
-  }
-
-  prove every block in 0..64 {
-    has_bit(ends_quoted ^ flips, block) == (has_bit(ends_quoted, block) != has_bit(flips, block))
   }
 
   prove (ends_quoted >> 63 == 1) == has_bit(ends_quoted, 63)
@@ -128,7 +119,6 @@ proof fn quoted_are_dropped(
     has_bit(quoted, k) == (has_bit(odd_so_far(quotes), k) != (starts_quoted == 1))
   }
 
-  prove every k in 0..64 { has_bit(quoted, k) == is_quoted(text, start + k + 1) }
   prove every k in 0..64 {
     has_bit(commas & ~quoted, k) == (has_bit(commas, k) and not has_bit(quoted, k))
   }
@@ -151,8 +141,6 @@ proof fn no_line_ends_between(text: [u8], from: Int, to: Int) {
 proof fn no_line_ends_after(text: [u8], end: Int) {
   require text.size < end
   claim line_ends_before(text, end) == line_ends_before(text, text.size + 1)
-
-  no_line_ends_between(text, text.size + 1, end)
 }
 
 // The line ends before the first that's `left` of the block are listed. With those, there'll be

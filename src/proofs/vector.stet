@@ -39,6 +39,7 @@ proof fn nearest_is_clamped(
     price == min(max(ideal, first), last)
   }
 
+  // The plain version's price is in no gap, and it's no worse than the clamped one.
   if plain.nearest(endings, halves, low, high) is some(price) {
     clamped = min(max(ideal, first), last)
     gaps_are_empty(price, endings, low, first - low)
