@@ -20,6 +20,7 @@
 5. The reason beside a price names the limit that really decided it.
 6. The prices are exactly those of the plain version.
 7. I never get reports from a catalog that was only partly understood, or half a report.
+8. A run never replaces one of its inputs, and a mistake in an input never costs me my earlier reports.
 
 ## Other rules
 - An item that's already at its best price is only counted, and is in neither report.
@@ -34,7 +35,7 @@
   currency with no rate is a mistake, and so is a number with too many places, which is never rounded.
 - A number may have spaces around it or an exponent, but no % sign or thousands separator. SKUs,
   currencies and column names are compared exactly, including their case and spaces.
-- Blank rows, and rows of nothing but commas, are skipped.
+- Blank rows, and rows of nothing but commas, are skipped, even before the header.
 - The reports keep the catalog's order. SKUs are copied exactly, for an importer to match, so a
   spreadsheet may treat one that starts with = as a formula.
 - A run replaces the reports in `--out`, but is refused if one of them is its input. If saving is cut
