@@ -36,7 +36,10 @@ pub fn reprice<Output: Owned, E: Copy>(
       and (after reprice_pieces failed _ { Source.refuse_if_changed(source) returned _ })
   }
 
-  claim if succeeds { refuse_repeats returned _ }
+  claim if succeeds {
+    refuse_repeats returned _
+      and after refuse_repeats returned _ { Source.refuse_if_changed(source) returned _ }
+  }
 
   // Whatever is reported is what the plain version decides, for that item and this policy.
   claim before report.Writer.add(_, _, items, decisions) {

@@ -170,6 +170,7 @@ proof fn only_lines_are_left(
   columns: Columns,
   rates: Rates,
 ) {
+  require text.size <= Size.max_items()
   require every row in 0..batch_size {
     if has_bit(kept, row) { is_line(before, row, text, columns, rates) }
   }
@@ -181,7 +182,7 @@ proof fn only_lines_are_left(
 
   claim layout.are_lines(batch, text, columns, rates)
 
-  // Naming the row that each one came from spares a long search.
+  // Each row has the item of the one that it came from.
   prove every row in 0..batch.count { is_line(batch, row, text, columns, rates) } by {
     from = range_list(0, batch_size)
         .first_where(each => has_bit(kept, each) and batch.has_row(row, before, each))
