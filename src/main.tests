@@ -1,5 +1,6 @@
 // These tests run the real main on a simulated machine.
 import sim
+import tasks
 import server/scenarios { CommandResult, check_concurrent, read_file, run_command, write_file }
 
 const example_catalog: [u8] = embed "../example/catalog.csv"
@@ -158,6 +159,42 @@ test "a catalog that's rewritten during a run is repriced as one version or the 
     }
 
     panic("a run has fewer file operations than that")
+  })
+}
+
+// From the run's file operation number `start` on, an export adds a row before each of them.
+fn run_during_export(start: Int) -> CommandResult {
+  run = scenarios.start_command(usual)
+  var exported = "sku,cost,currency,price,target_margin\n"
+  for row in 0..1000 {
+    exported.add("N{row},6,USD,10.49,40\n")
+    _ = sim.pause_at_file_operation(
+      if row == 0 { start } else { 1 },
+      1m,
+      () => tasks.sleep(1ms),
+      _ => write_file("catalog.csv", exported),
+    )
+
+    if run.exit_code() is some(exit_code) {
+      return CommandResult { exit_code, stdout: run.stdout(), stderr: run.stderr() }
+    }
+  }
+
+  panic("a run has fewer file operations than that")
+}
+
+const still_changing = CommandResult {
+  exit_code: 2,
+  stderr: "reprice: \"catalog.csv\": it has changed since it was read\n",
+}
+
+test "a catalog that's still being exported is refused, and the earlier reports stay"
+    with scenarios {
+  with_tool(() => {
+    expect run_command(usual).exit_code == 0
+    earlier = saved_reports()
+    expect run_during_export(1) == still_changing
+    expect saved_reports() == earlier
   })
 }
 
