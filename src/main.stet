@@ -16,6 +16,9 @@ import ./vector
 // Only these write: the reports, their drafts and the scratch file.
 claim never uses files except [files.read, saving.save, Drafts.add, repeats.Seen.add]
 
+// A copy in memory can't be seen to change, so only `Source.open` decides when one will do.
+claim never uses Source.of except [Source.open]
+
 // Every report's lines are made by a run, from prices that have been checked.
 claim never uses report.Writer.add except [run.reprice]
 claim never uses vector.decide except [checked.decide]

@@ -198,6 +198,25 @@ test "a catalog that's still being exported is refused, and the earlier reports 
   })
 }
 
+test "an export that begins at any point of a run, from an empty file, is never repriced"
+    with scenarios {
+  still_empty =
+    CommandResult { exit_code: 1, stderr: "reprice: catalog.csv, line 1: there's no header\n" }
+  with_tool(() => {
+    expect run_command(usual).exit_code == 0
+    earlier = saved_reports()
+    for start in 1..1000 {
+      write_file("catalog.csv", "")
+      result = run_during_export(start)
+      expect (start, [still_changing, still_empty].has(result)) == (start, true)
+      expect saved_reports() == earlier
+      if read_file("catalog.csv") == "" { return }
+    }
+
+    panic("a run has fewer file operations than that")
+  })
+}
+
 test "on a full disk, a catalog with a mistake leaves the earlier reports" with scenarios {
   (added, message) = each(
     ("X,x,1,CHF,2,40", "the currency has no exchange rate"),
