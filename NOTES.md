@@ -44,4 +44,5 @@
   may leave a draft there.
 - If the drafts or the scratch file can't be written, as on a full disk, the catalog is checked, the
   old `changes.csv` is removed, and the run is tried once more without a scratch file.
-- A catalog that changes while it's being read is read again, all at once.
+- A catalog that changes while it's being read is read once more. If it changes then too, the run is
+  refused with exit code 2.

@@ -98,8 +98,8 @@ fn reprice(options: Options) {
 
   known_rates = Rates.read(rates_file) catch e { fail bad_input(options.rates, e) }
   reprice_from(catalog, known_rates, options) catch io.Error { reason: :changed, .. } {
-    // A catalog that's being rewritten is read again, all at once.
-    reprice_from(Source.of(io.read(options.catalog.path())), known_rates, options)
+    // A rewrite may be over by now. If it isn't, this fails in the same way.
+    reprice_from(Source.open(options.catalog.path()), known_rates, options)
   }
 }
 

@@ -165,15 +165,19 @@ test "a catalog that's rewritten during a run is repriced as one version or the 
 // From the run's file operation number `start` on, an export adds a row before each of them.
 fn run_during_export(start: Int) -> CommandResult {
   run = scenarios.start_command(usual)
-  var exported = "sku,cost,currency,price,target_margin\n"
-  for row in 0..1000 {
-    exported.add("N{row},6,USD,10.49,40\n")
-    _ = sim.pause_at_file_operation(
-      if row == 0 { start } else { 1 },
+  var exported = "sku,cost,currency,price,target_margin\n", operation = 1
+  for _ in 0..1000 {
+    (_, paused) = sim.pause_at_file_operation(
+      1,
       1m,
       () => tasks.sleep(1ms),
-      _ => write_file("catalog.csv", exported),
+      _ => if operation >= start { write_file("catalog.csv", exported) },
     )
+
+    if paused is not none {
+      exported.add("N{operation},6,USD,10.49,40\n")
+      operation += 1
+    }
 
     if run.exit_code() is some(exit_code) {
       return CommandResult { exit_code, stdout: run.stdout(), stderr: run.stderr() }
@@ -200,8 +204,11 @@ test "a catalog that's still being exported is refused, and the earlier reports 
 
 test "an export that begins at any point of a run, from an empty file, is never repriced"
     with scenarios {
-  still_empty =
-    CommandResult { exit_code: 1, stderr: "reprice: catalog.csv, line 1: there's no header\n" }
+  still_empty = CommandResult {
+    exit_code: 1,
+    stderr: "reprice: catalog.csv, line 1: there's no header\n",
+  }
+
   with_tool(() => {
     expect run_command(usual).exit_code == 0
     earlier = saved_reports()

@@ -12,13 +12,17 @@ pub data Unreadable { cause: io.Error }
 
 // A pipe can only be read once, and a file in /proc doesn't know its size, so they're read whole.
 pub fn Source.open(path: Path) -> Source {
-  if io.stat(path) is some(stat) and stat.kind is :file and stat.size > 0 {
-    file = io.open(path)
-    at_start = file.stat()
-    return Source { contents: :on_disk(file, at_start), size: at_start.size }
+  if io.stat(path)?.kind is not some(:file) { return Source.of(io.read(path)) }
+
+  file = io.open(path)
+  at_start = file.stat()
+
+  // A file that was empty a moment ago has bytes too, but then its size has changed.
+  if at_start.size == 0 and file.read_exact(0, 1) is not none and file.size() == 0 {
+    return Source.of(file.read_all())
   }
 
-  Source.of(io.read(path))
+  Source { contents: :on_disk(file, at_start), size: at_start.size }
 }
 
 pub fn Source.of(take bytes: List<u8>) -> Source {
