@@ -1,4 +1,6 @@
+import file_details
 import system { FakeDisk }
+import tasks
 
 with Fs, Disk, FileInfo, FileControl = FakeDisk.new()
 
@@ -21,6 +23,16 @@ test "a file that changes while it's open is refused" {
   source = Source.open("catalog")
   io.open_to_write("catalog").resize(2)
   expect source.read(2, 4) fails Unreadable { cause: io.Error { reason: :changed, .. } }
+  expect source.refuse_if_changed() fails Unreadable { cause: io.Error { reason: :changed, .. } }
+}
+
+test "a rewrite of the same size is noticed, even if it puts the file's time back" {
+  io.save("catalog", "a\nb\n")
+  modified = io.open("catalog").stat().modified
+  source = Source.open("catalog")
+  _ = tasks.sleep(10ms)
+  io.open_to_write("catalog").write_at(2, "x")
+  file_details.set_times("catalog", modified, modified)
   expect source.refuse_if_changed() fails Unreadable { cause: io.Error { reason: :changed, .. } }
 }
 
