@@ -1,4 +1,5 @@
 // These tests run the real main on a simulated machine.
+import file_details
 import sim
 import tasks
 import server/scenarios { CommandResult, check_concurrent, read_file, run_command, write_file }
@@ -133,6 +134,15 @@ fn reports_for(catalog: Str) -> (Text?, Text?) {
   saved_reports()
 }
 
+fn rewrite_catalog(contents: Str, keeps_time: Bool) {
+  host = scenarios.main_host()
+  modified = host.run_function(() => io.open("catalog.csv").stat().modified)
+  write_file("catalog.csv", contents)
+  if keeps_time {
+    host.run_function(() => file_details.set_times("catalog.csv", modified, modified))
+  }
+}
+
 // The two are the same size. The first one's header would give the second one's row a wrong price,
 // or a currency with no rate.
 test "a catalog that's rewritten during a run is repriced as one version or the other"
@@ -142,6 +152,7 @@ test "a catalog that's rewritten during a run is repriced as one version or the 
     "sku,price,currency,cost,target_margin\nB,12.49,USD,7.00,40\n",
     "sku,currency,cost,price,target_margin\nB,USD,7.00,12.49,40\n",
   )
+  keeps_time = each(false, true)
   with_tool(() => {
     expected = [reports_for(second), reports_for(first)]
     for operation in 1..1000 {
@@ -150,7 +161,7 @@ test "a catalog that's rewritten during a run is repriced as one version or the 
         operation,
         1m,
         () => run_command(usual),
-        _ => write_file("catalog.csv", second),
+        _ => rewrite_catalog(second, keeps_time),
       )
 
       expect (operation, result.stderr, result.exit_code) == (operation, "", 0)
