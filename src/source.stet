@@ -1,11 +1,13 @@
 // The catalog's bytes, which are read a piece at a time and never held whole, unless they have to
 // be.
+import file_details
 import io
+import unix { Metadata }
 import ./sheet { Header }
 
 pub type Source { contents: Contents, pub readonly size: Size }
 
-type Contents = on_disk(io.File, io.Stat) | in_memory(List<u8>)
+type Contents = on_disk(io.File, Metadata) | in_memory(List<u8>)
 
 // This isn't an io.Error, so that it can't be taken for a failure to save.
 pub data Unreadable { cause: io.Error }
@@ -15,7 +17,7 @@ pub fn Source.open(path: Path) -> Source {
   if io.stat(path)?.kind is not some(:file) { return Source.of(io.read(path)) }
 
   file = io.open(path)
-  at_start = file.stat()
+  at_start = file_details.metadata_of(file)
 
   // A file that was empty a moment ago has bytes too, but then its size has changed.
   if at_start.size == 0 and file.read_exact(0, 1) is not none and file.size() == 0 {
@@ -64,9 +66,20 @@ pub fn Source.read_rows(self, start: Size, end: Size) -> List<u8> {
 
 // Fails if the pieces that were read may not all be from one version of the file.
 pub fn Source.refuse_if_changed(self) {
+  claim if succeeds and @contents is :on_disk(_, at_start) {
+    last file_details.metadata_of(_) returned now
+      and now.size == at_start.size
+      and now.modified == at_start.modified
+      and now.changed == at_start.changed
+  }
+
   :on_disk(file, at_start) = @contents else return
-  now = file.stat() catch cause { fail Unreadable { cause } }
-  if now != at_start { fail Unreadable { cause: file.error(:changed) } }
+  now = file_details.metadata_of(file) catch cause { fail Unreadable { cause } }
+
+  // A program can put `modified` back, as `cp -p` does, but not `changed`.
+  if (now.size, now.modified, now.changed) != (at_start.size, at_start.modified, at_start.changed) {
+    fail Unreadable { cause: file.error(:changed) }
+  }
 }
 
 pub fn Source.header(self) -> Header {
