@@ -102,3 +102,11 @@ test "a run whose scratch file fails is tried again without one" {
   )
   expect has_marks("new")
 }
+
+test "the review isn't lost if its name is a link to the changes" {
+  save_marked("old")
+  io.remove("out/review.csv")
+  file_details.make_symlink("changes.csv", "out/review.csv")
+  save_marked("new")
+  expect has_marks("new")
+}
