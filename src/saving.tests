@@ -110,3 +110,16 @@ test "the review isn't lost if its name is a link to the changes" {
   save_marked("new")
   expect has_marks("new")
 }
+
+test "a run writes to its two names and to no other file, wherever a link leads" {
+  name = each("changes.csv", "review.csv")
+  target: Path = each("changes.csv", "review.csv", "archive.csv", "missing.csv")
+  save_marked("old")
+  io.save("out/archive.csv", "kept")
+  io.remove("out/{name}")
+  file_details.make_symlink(target, "out/{name}")
+  save_marked("new")
+  expect io.read_text("out/archive.csv") == "kept"
+  io.remove("out/archive.csv")
+  expect has_marks("new")
+}
