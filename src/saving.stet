@@ -1,6 +1,6 @@
 // Saves the two reports. They're written to hidden drafts while the catalog is still being read,
 // and get their names only once all of it has been found right.
-import file_changes { PendingFile, SaveOptions, Writer }
+import file_changes { PendingFile, SaveOptions }
 import file_details
 import io
 import system { FileId }
@@ -10,19 +10,18 @@ import ./report { Report }
 pub fn changes_path(folder: Path) -> Path { "{folder}/changes.csv" }
 pub fn review_path(folder: Path) -> Path { "{folder}/review.csv" }
 
-pub unique type Drafts { changes: FileId, changes_name: Text, changes_size: Size, review: Writer }
+pub unique type Drafts { changes: Draft, review: Draft }
+
+type Draft { file: FileId, name: Text, size: Size = 0 }
 
 pub fn Drafts.add(edit self, piece: Report) {
-  @add_changes(piece.changes)
+  @changes.add(piece.changes)
   @review.add(piece.review)
 }
 
-fn Drafts.add_changes(edit self, lines: [u8]) {
-  @changes.write_at(@changes_size, lines) catch reason {
-    fail io.Error { path: @changes_name, reason }
-  }
-
-  @changes_size += lines.size
+fn Draft.add(edit self, lines: [u8]) {
+  @file.write_at(@size, lines) catch reason { fail io.Error { path: @name, reason } }
+  @size += lines.size
 }
 
 // `fill` adds the reports' lines. `check` fails as `fill` would for the input, but writes nothing.
@@ -71,24 +70,24 @@ fn write_reports<E>(folder: Path, fill: fn(take Drafts) -> Drafts fails E | io.E
   opened = io.Folder.open_to_edit(folder)
   options = SaveOptions { mode: 0o666, overwrite: :anything }
   file_changes.with_uncommitted_file_in(opened, "changes.csv", options, changes => {
-    var lock: io.Lock? = none
-    while_syncing(changes.file, () => file_changes.save_by_writer(review_path(folder), review => {
-      var drafts = Drafts {
-        changes: changes.file,
-        changes_name: opened.name_of("changes.csv"),
-        changes_size: 0,
-        review: review.take(),
-      }
+    review_options = SaveOptions { mode: 0o666, overwrite: :link }
+    file_changes.with_uncommitted_file_in(opened, "review.csv", review_options, review => {
+      while_syncing(changes.file, () => {
+        var drafts = Drafts {
+          changes: Draft { file: changes.file, name: opened.name_of("changes.csv") },
+          review: Draft { file: review.file, name: opened.name_of("review.csv") },
+        }
 
-      drafts.add_changes(report.changes_header)
-      drafts.review.add(report.review_header)
-      filled = fill(drafts)
-      review = take filled.review
+        drafts.changes.add(report.changes_header)
+        drafts.review.add(report.review_header)
+        _ = fill(drafts)
+      })
+
       lock = lock_and_remove_changes(folder)
-    }))
-
-    changes.commit()
-    _ = take lock
+      review.commit()
+      changes.commit()
+      _ = take lock
+    })
   })
 }
 
