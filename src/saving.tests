@@ -123,3 +123,11 @@ test "a run writes to its two names and to no other file, wherever a link leads"
   io.remove("out/archive.csv")
   expect has_marks("new")
 }
+
+test "the old changes stay if the review's name is taken by a folder" {
+  save_marked("old")
+  io.remove("out/review.csv")
+  io.make_folders("out/review.csv")
+  expect save_marked("new") fails io.Error { reason: :is_folder, .. }
+  expect mark_in("out/changes.csv", report.changes_header) == "old"
+}
