@@ -131,3 +131,23 @@ test "the old changes stay if the review's name is taken by a folder" {
   expect save_marked("new") fails io.Error { reason: :is_folder, .. }
   expect mark_in("out/changes.csv", report.changes_header) == "old"
 }
+
+type Obstacle = pipe_for_review | size_limit | failing_writes | folder_for_review_and_no_room
+
+test "whatever stops the drafts, the old changes stay unless room is all that's lacking" {
+  save_marked("old")
+  obstacle = each(Obstacle.all)
+  io.remove("out/review.csv")
+  match obstacle {
+    :pipe_for_review => file_details.make_pipe("out/review.csv", 0o600)
+    :size_limit => Fs.max_file_size = 1000
+    :failing_writes => Fs.write_errors_one_in = 1
+    :folder_for_review_and_no_room => {
+      io.make_folders("out/review.csv")
+      Fs.free_bytes = 0
+    }
+  }
+
+  expect save_marked("n".repeat(10_000)) fails io.Error { .. }
+  expect mark_in("out/changes.csv", report.changes_header) == "old"
+}
