@@ -44,7 +44,7 @@
   A link that leads out of `--out` stops the run.
 - The reports are written to hidden drafts in `--out` while the catalog is read. A run that's killed
   may leave a draft there.
-- If the drafts or the scratch file can't be written, as on a full disk, the catalog is checked, the
-  old `changes.csv` is removed, and the run is tried once more without a scratch file.
+- If the drafts or the scratch file can't be written, the catalog is checked, and the run is tried
+  once more without a scratch file. Only if the disk was full is the old `changes.csv` removed first.
 - A catalog that changes while it's being read is read once more. If it changes then too, the run is
   refused with exit code 2.

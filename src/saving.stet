@@ -36,13 +36,11 @@ pub fn save<E>(
 ) {
   with_folder(
     folder,
-    () => write_reports(folder, (take drafts) => fill(drafts, folder)),
-  ) catch io.Error(_) {
+    () => write_reports(folder, needs_room: false, (take drafts) => fill(drafts, folder)),
+  ) catch io.Error(first) {
     check()
     io.make_folders(folder)
-    lock = lock_and_remove_changes(folder)
-    _ = take lock
-    write_reports(folder, (take drafts) => fill(drafts, none))
+    write_reports(folder, needs_room: first.reason is :full, (take drafts) => fill(drafts, none))
   }
 }
 
@@ -64,14 +62,25 @@ fn with_folder<E>(folder: Path, work: fn() fails E | io.Error) {
 
 // The old changes go first and the new ones come last. So whenever changes.csv is there, even after
 // a crash, review.csv is from the same run.
-fn write_reports<E>(folder: Path, fill: fn(take Drafts) -> Drafts fails E | io.Error) {
+fn write_reports<E>(
+  folder: Path,
+  needs_room: Bool,
+  fill: fn(take Drafts) -> Drafts fails E | io.Error,
+) {
   claim before PendingFile.commit(_) { lock_and_remove_changes(folder) returned _ }
+  claim before io.remove(_, _) { needs_room or while_syncing returned _ }
 
   opened = io.Folder.open_to_edit(folder)
   options = SaveOptions { mode: 0o666, overwrite: :anything }
   file_changes.with_uncommitted_file_in(opened, "changes.csv", options, changes => {
     review_options = SaveOptions { mode: 0o666, overwrite: :link }
     file_changes.with_uncommitted_file_in(opened, "review.csv", review_options, review => {
+      // By now it's known that both names can be saved to.
+      if needs_room {
+        held = lock_and_remove_changes(folder)
+        _ = take held
+      }
+
       while_syncing(changes.file, () => {
         var drafts = Drafts {
           changes: Draft { file: changes.file, name: opened.name_of("changes.csv") },

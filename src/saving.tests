@@ -141,7 +141,7 @@ test "whatever stops the drafts, the old changes stay unless room is all that's 
   match obstacle {
     :pipe_for_review => file_details.make_pipe("out/review.csv", 0o600)
     :size_limit => Fs.max_file_size = 1000
-    :failing_writes => Fs.write_errors_one_in = 1
+    :failing_writes => for _ in 0..2 { Disk.write_at.answer_next(:failed(:other)) }
     :folder_for_review_and_no_room => {
       io.make_folders("out/review.csv")
       Fs.free_bytes = 0
