@@ -151,3 +151,12 @@ test "whatever stops the drafts, the old changes stay unless room is all that's 
   expect save_marked("n".repeat(10_000)) fails io.Error { .. }
   expect mark_in("out/changes.csv", report.changes_header) == "old"
 }
+
+fn mode_of(path: Path) -> Int? { file_details.metadata(path, true)?.mode }
+
+test "changes that were made private stay private" {
+  save_marked("old")
+  file_details.chmod("out/changes.csv", 0o600)
+  save_marked("new")
+  expect mode_of("out/changes.csv") == 0o600
+}
