@@ -160,3 +160,15 @@ test "changes that were made private stay private" {
   save_marked("new")
   expect mode_of("out/changes.csv") == 0o600
 }
+
+test "each report keeps its own permissions, even if the old changes had to make room" {
+  (before, after) = ("a".repeat(10_000), "b".repeat(10_000))
+  (changes_mode, review_mode) = (each(0o600, 0o660, 0o444), each(0o600, 0o664, 0o400))
+  save_marked(before)
+  file_details.chmod("out/changes.csv", changes_mode)
+  file_details.chmod("out/review.csv", review_mode)
+  Fs.free_bytes = each(15_000, 1_000_000)
+  save_marked(after)
+  expect has_marks(after)
+  expect mode_of("out/changes.csv") == changes_mode and mode_of("out/review.csv") == review_mode
+}
