@@ -40,6 +40,7 @@
   spreadsheet may treat one that starts with = as a formula.
 - A run replaces the reports in `--out`, but is refused if one of them is its input. If saving is cut
   short, `changes.csv` may be missing.
+- A report keeps the permissions of the one that it replaces. If that's missing, it gets the usual ones.
 - A report takes the place of a link with its name, and the file that the link led to isn't touched.
   A link that leads out of `--out` stops the run.
 - The reports are written to hidden drafts in `--out` while the catalog is read. A run that's killed

@@ -71,10 +71,9 @@ fn write_reports<E>(
   claim before io.remove(_, _) { needs_room or while_syncing returned _ }
 
   opened = io.Folder.open_to_edit(folder)
-  options = SaveOptions { mode: 0o666, overwrite: :anything }
+  options = SaveOptions { mode: 0o666, overwrite: :link }
   file_changes.with_uncommitted_file_in(opened, "changes.csv", options, changes => {
-    review_options = SaveOptions { mode: 0o666, overwrite: :link }
-    file_changes.with_uncommitted_file_in(opened, "review.csv", review_options, review => {
+    file_changes.with_uncommitted_file_in(opened, "review.csv", options, review => {
       // By now it's known that both names can be saved to.
       if needs_room {
         held = lock_and_remove_changes(folder)
