@@ -119,6 +119,17 @@ test "a folder that can't be made is reported" with scenarios {
   })
 }
 
+test "a run that saved its reports succeeds, even if nobody reads its counts" with scenarios {
+  with_tool(() => {
+    run = scenarios.start_command(usual)
+    run.close_output()
+    expect run.wait_for_exit(1m) == 0
+    expect run.stderr()
+      .starts_with("reprice: the reports were saved, but the counts weren't printed")
+    expect saved_reports() == reports_for(example_catalog.utf8_lossy())
+  })
+}
+
 test "two runs at once leave the reports of one of them" with scenarios {
   set_time_limit(120s)
   with_tool(() => check_concurrent(usual, usual.replace("--max-move 10", "--max-move 30")))
