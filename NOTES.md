@@ -49,3 +49,4 @@
   once more without a scratch file. Only if the disk was full is the old `changes.csv` removed first.
 - A catalog that changes while it's being read is read once more. If it changes then too, the run is
   refused with exit code 2.
+- If the counts can't be printed, that's said on standard error, and the exit code is still 0.

@@ -142,7 +142,9 @@ fn reprice_from(catalog: Source, known_rates: Rates, options: Options) {
     }
   }
 
-  Console.print(counts.summary())
+  io.write_stdout("{counts.summary()}\n") catch e {
+    Log.line("reprice: the reports were saved, but the counts weren't printed: {e}")
+  }
 }
 
 fn main() -> u8 {
