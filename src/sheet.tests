@@ -22,6 +22,11 @@ test "rows of nothing but commas may come before the header" {
   expect Header.read(each(",", ",,\n,,\n")) fails Mistake { line: 1, message: "there's no header" }
 }
 
+test "a blank row whose cells are quoted may come before the header" {
+  expect Header.read("\"\",\"\"\r\n\"a\",\"b\"\r\n")
+    == Header { names: ["a", "b"], line: 2, end: 15 }
+}
+
 test "a column has to be there just once" {
   header = Header.read("a,b,a\n")
   expect header.column("b") == 1
