@@ -27,6 +27,16 @@ test "a blank row whose cells are quoted may come before the header" {
     == Header { names: ["a", "b"], line: 2, end: 15 }
 }
 
+const cell_spellings: List<Text> = ["", "\"\"", "\"\"\"\"", "\",\"", "\"\n\"", " "]
+
+test "the header is the first row that wouldn't be skipped as blank" {
+  row = "{each(cell_spellings)},{each(cell_spellings)}{each("\n", "\r\n")}"
+  is_skipped = lines_and_cells("a,b\n{row}").is_empty()
+  header = Header.read("{row}a,b\n")
+  expect header.end == if is_skipped { row.size + 3 } else { row.size - 1 }
+  expect (header.names == ["a", "b"]) == is_skipped
+}
+
 test "a column has to be there just once" {
   header = Header.read("a,b,a\n")
   expect header.column("b") == 1
