@@ -46,12 +46,20 @@ fn is_blank(row: [Text]) -> Bool { row.all(cell => cell.is_empty()) }
 // Rows of nothing but these are blank.
 pub const separators_and_returns = ascii_set(",\r\n")
 
+// Returns where the first row that isn't blank ends.
 pub fn header_end(file: [u8]) -> Size {
   after_mark = if file.starts_with("\u{feff}") { 3 } else { 0 }
-  var is_quoted = false
-  for at in file.skip(after_mark, separators_and_returns)..file.size {
-    if file[at] == '"' { is_quoted = not is_quoted }
-    if file[at] == '\n' and not is_quoted { return at }
+  var is_quoted = false, has_text = false
+  for at in after_mark..file.size {
+    if file[at] == '"' {
+      // A doubled quote closes the cell and opens it again.
+      has_text |= not is_quoted and file.get(at - 1) == '"'
+      is_quoted = not is_quoted
+    } else if is_quoted or not separators_and_returns.has(file[at]) {
+      has_text = true
+    } else if file[at] == '\n' and has_text {
+      return at
+    }
   }
 
   file.size
