@@ -207,6 +207,10 @@ fn price(piece: Piece, columns: Columns, rates: Rates, policy: Policy) -> Priced
   var writer = report.Writer.new(text.size), hashes = Hashes.new(text.size / 48)
   var decisions = Decisions {}
   quick_rows.each_batch(text, columns, rates, items => {
+    // No batch is left out of the reports or the search for repeats, and none is added twice.
+    claim report.Writer.add.calls.size == 1 and report.Writer.add(items: items) called
+    claim Hashes.add.calls.size == 1 and Hashes.add(items: items) called
+
     checked.decide(items, policy, edit decisions)
     writer.add(text, items, decisions)
     hashes.add(text, items)

@@ -60,14 +60,12 @@ fn with_folder<E>(folder: Path, work: fn() fails E | io.Error) {
   }
 }
 
-// The old changes go first and the new ones come last. So whenever changes.csv is there, even after
-// a crash, review.csv is from the same run.
 fn write_reports<E>(
   folder: Path,
   needs_room: Bool,
   fill: fn(take Drafts) -> Drafts fails E | io.Error,
 ) {
-  claim before PendingFile.commit(_) { lock_and_remove_changes(folder) returned _ }
+  claim before PendingFile.commit(_) { io.remove(changes_path(folder)) returned _ }
   claim before io.remove(_, _) { needs_room or while_syncing returned _ }
 
   opened = io.Folder.open_to_edit(folder)
@@ -91,12 +89,24 @@ fn write_reports<E>(
         _ = fill(drafts)
       })
 
-      lock = lock_and_remove_changes(folder)
-      review.commit()
-      changes.commit()
-      _ = take lock
+      replace_reports(folder, changes, review)
     })
   })
+}
+
+// The old changes go first and the new ones come last. So whenever changes.csv is there, even after
+// a crash, review.csv is from the same run.
+fn replace_reports(folder: Path, changes: PendingFile, review: PendingFile) {
+  claim before PendingFile.commit(draft) {
+    draft == review or PendingFile.commit(review) returned _
+  }
+
+  claim if succeeds { PendingFile.commit(changes) returned _ }
+
+  lock = lock_and_remove_changes(folder)
+  review.commit()
+  changes.commit()
+  _ = take lock
 }
 
 fn lock_and_remove_changes(folder: Path) -> io.Lock {
