@@ -9,6 +9,12 @@
 - **What does a cost of 0 mean?** It's taken at its word, so the price falls as far as it may. If
   catalogs use 0 for "unknown", such items should go to review instead.
 - **May a margin be negative, as in a clearance?** Not today: it's refused as a likely slip.
+- **Should an item that a limit holds at its current price be listed?** Today it's only counted as
+  already at the best price, however far off its target is, since the spec asks for the changes.
+- **May a full disk cost the earlier `changes.csv`?** Today it's removed to make room, so it's lost if
+  that isn't enough. The alternative is to fail whenever the old and new reports don't both fit.
+- **Are the reports for an importer or a spreadsheet?** Taken to be an importer, so a SKU such as
+  `=1+1` is copied as it is. Marking it as text would protect a spreadsheet, but change the SKU.
 
 ## Rules that must always hold
 1. Every changed price has an ending that I approved.
@@ -31,22 +37,24 @@
 - `target_price` is shown to the nearest cent, with halves rounded down.
 - A price of 0.00 can't move by a percentage, so its item goes to review.
 - `--max-move` is from 0 to 10,000 percent, with at most two decimal places.
+- If an option is given twice, the last one counts, even for `--endings`.
 - One mistake in either input stops the whole run, and leaves any earlier reports as they were. A
   currency with no rate is a mistake, and so is a number with too many places, which is never rounded.
 - A number may have spaces around it or an exponent, but no % sign or thousands separator. SKUs,
   currencies and column names are compared exactly, including their case and spaces.
-- Blank rows, and rows of nothing but commas, are skipped, even before the header.
+- Blank rows, and rows of nothing but empty cells, are skipped, even before the header.
 - The reports keep the catalog's order. SKUs are copied exactly, for an importer to match, so a
   spreadsheet may treat one that starts with = as a formula.
 - A run replaces the reports in `--out`, but is refused if one of them is its input. If saving is cut
   short, `changes.csv` may be missing.
-- A report keeps the permissions of the one that it replaces. If that's missing, it gets the usual ones.
+- A report keeps the permissions of the one that it replaces. If that's missing, it gets the usual
+  ones. If its group can't be kept, saving fails.
 - A report takes the place of a link with its name, and the file that the link led to isn't touched.
   A link that leads out of `--out` stops the run.
 - The reports are written to hidden drafts in `--out` while the catalog is read. A run that's killed
-  may leave a draft there.
+  may leave drafts there, which the next run removes.
 - If the drafts or the scratch file can't be written, the catalog is checked, and the run is tried
-  once more without a scratch file. Only if the disk was full is the old `changes.csv` removed first.
+  once more without a scratch file. If the disk was full, the old `changes.csv` is removed first.
 - A catalog that changes while it's being read is read once more. If it changes then too, the run is
   refused with exit code 2.
 - If the counts can't be printed, that's said on standard error, and the exit code is still 0.
