@@ -52,7 +52,7 @@
 - A report takes the place of a link with its name, and the file that the link led to isn't touched.
   A link that leads out of `--out` stops the run.
 - The reports are written to hidden drafts in `--out` while the catalog is read. A run that's killed
-  may leave drafts there, which the next run removes.
+  may leave drafts there, which the next run removes. Those of overlapping runs may stay.
 - If the drafts or the scratch file can't be written, the catalog is checked, and the run is tried
   once more without a scratch file. If the disk was full, the old `changes.csv` is removed first.
 - A catalog that changes while it's being read is read once more. If it changes then too, the run is
