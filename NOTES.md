@@ -1,35 +1,35 @@
 # Notes
 
 ## Open questions about the spec
-- **What is a margin?** Taken as a share of the selling price, (price - cost) / price, and not as a
-  markup on the cost. The target margin is given for each item, and the minimum for the whole run.
-- **Is the movement limit an amount or a share?** Taken as a percentage of the current price, the
-  same up and down.
-- **Which of two equally near prices wins?** The lower.
-- **What does a cost of 0 mean?** It's taken at its word, so the price falls as far as it may. If
-  catalogs use 0 for "unknown", such items should go to review instead.
-- **May a margin be negative, as in a clearance?** Not today: it's refused as a likely slip.
-- **Should an item that a limit holds at its current price be listed?** Today it's only counted as
-  already at the best price, however far off its target is, since the spec asks for the changes.
-- **May a full disk cost the earlier `changes.csv`?** Today it's removed to make room, so it's lost if
-  that isn't enough. The alternative is to fail whenever the old and new reports don't both fit.
-- **Are the reports for an importer or a spreadsheet?** Taken to be an importer, so a SKU such as
-  `=1+1` is copied as it is. Marking it as text would protect a spreadsheet, but change the SKU.
+None.
 
 ## Rules that must always hold
 1. Every changed price has an ending that I approved.
 2. No changed price earns less than my minimum margin, even by a fraction of a cent, so nothing is
    repriced to a loss or given away.
 3. No price moves further than my limit, up or down.
-4. Each item gets the acceptable price nearest its target. If it has none, and only then, it stays
-   unchanged and is listed for review.
+4. Each item gets the acceptable price nearest its target. If it has none, it stays unchanged and is
+   listed for review. The only other items for review are those with a cost of 0.
 5. The reason beside a price names the limit that really decided it.
 6. The prices are exactly those of the plain version.
 7. I never get reports from a catalog that was only partly understood, or half a report.
 8. A run never replaces one of its inputs, and a mistake in an input never costs me my earlier reports.
+9. Every item is in just one of the three reports, or else is already at the approved price nearest
+   its target.
+10. An item with a cost of 0 never gets a new price.
+11. A run that can't write its new reports in full leaves my earlier ones as they were.
 
 ## Other rules
-- An item that's already at its best price is only counted, and is in neither report.
+- A margin is a share of the price, (price - cost) / price, and is never negative.
+- The movement limit is a percentage of the current price, the same up and down.
+- The lower of two equally near prices wins.
+- An item whose nearest acceptable price is its current one goes to `held.csv` if its reason is
+  `min_margin`, `max_drop` or `max_rise`. If it's `target`, the item is only counted, as already at
+  the best price.
+- Every run saves all three reports and prints all four counts, even those with no items.
+- A cost of 0, however it's spelled, means that nobody has entered it. The item goes to review as
+  `no_cost`, whatever its price and limits, with empty cells for its target and range. Its row is
+  still checked like any other. An empty cost is a mistake.
 - An item with no acceptable price goes to review even if its current price earns enough.
 - A target margin below the minimum is allowed, and the minimum wins.
 - If both the minimum margin and the movement limit hold a price up, the reason names the one that
@@ -37,7 +37,7 @@
 - `target_price` is shown to the nearest cent, with halves rounded down.
 - A price of 0.00 can't move by a percentage, so its item goes to review.
 - `--max-move` is from 0 to 10,000 percent, with at most two decimal places.
-- If an option is given twice, the last one counts, even for `--endings`.
+- An option that's given twice is refused by name, with exit code 2, even with the same value.
 - One mistake in either input stops the whole run, and leaves any earlier reports as they were. A
   currency with no rate is a mistake, and so is a number with too many places, which is never rounded.
 - A number may have spaces around it or an exponent, but no % sign or thousands separator. SKUs,
@@ -46,7 +46,9 @@
 - The reports keep the catalog's order. SKUs are copied exactly, for an importer to match, so a
   spreadsheet may treat one that starts with = as a formula.
 - A run replaces the reports in `--out`, but is refused if one of them is its input. If saving is cut
-  short, `changes.csv` may be missing.
+  short, `changes.csv` may be missing. Whenever it's there, the other two are from the same run.
+- No report is removed to make room. If the new reports don't fit beside the old ones, the run fails
+  with exit code 3.
 - A report keeps the permissions of the one that it replaces. If that's missing, it gets the usual
   ones. If its group can't be kept, saving fails.
 - A report takes the place of a link with its name, and the file that the link led to isn't touched.
@@ -54,7 +56,7 @@
 - The reports are written to hidden drafts in `--out` while the catalog is read. A run that's killed
   may leave drafts there, which the next run removes. Those of overlapping runs may stay.
 - If the drafts or the scratch file can't be written, the catalog is checked, and the run is tried
-  once more without a scratch file. If the disk was full, the old `changes.csv` is removed first.
+  once more without a scratch file.
 - A catalog that changes while it's being read is read once more. If it changes then too, the run is
   refused with exit code 2.
 - If the counts can't be printed, that's said on standard error, and the exit code is still 0.
