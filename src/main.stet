@@ -148,7 +148,7 @@ fn reprice_from(catalog: Source, known_rates: Rates, options: Options) {
 }
 
 fn main() -> u8 {
-  options = cli.read<Options>("reprice") catch e { return cli.report(e) }
+  options = cli.read<Options>("reprice", reject_repeats: true) catch e { return cli.report(e) }
   reprice(options) catch e {
     failure = match e {
       Failure(known) => known

@@ -87,6 +87,29 @@ test "an option that's out of range is refused" with scenarios {
   })
 }
 
+fn names_in(folder: Path) -> List<Text> {
+  scenarios.main_host().run_function(() => io.list_names(folder))
+}
+
+test "an option that's given twice is refused, even with the same value" with scenarios {
+  (again, name) = each(
+    ("--endings 99", "--endings"),
+    ("--endings=49,99", "--endings"),
+    ("--max-move 10", "--max-move"),
+    ("--min-margin 30", "--min-margin"),
+    ("--rates rates.csv", "--rates"),
+    ("--out reports", "--out"),
+    ("-o other", "--out"),
+  )
+  with_tool(() => {
+    before = names_in(".")
+    result = run_command("{usual} {again}")
+    expect result.exit_code == 2 and result.stdout == ""
+    expect result.stderr.contains("{name} was given twice")
+    expect names_in(".") == before
+  })
+}
+
 test "a missing input is reported" with scenarios {
   with_tool(() => {
     expect run_command(usual.replace("catalog.csv", "reports/review.csv")) == CommandResult {
