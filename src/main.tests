@@ -285,7 +285,7 @@ test "on a full disk, a catalog with a mistake leaves the earlier reports" with 
   })
 }
 
-test "however little room there is, a run saves both reports or says that it didn't"
+test "however little room there is, a run saves its reports or leaves the earlier ones"
     with scenarios {
   with_tool(() => {
     expect run_command(usual).exit_code == 0
@@ -301,7 +301,7 @@ test "however little room there is, a run saves both reports or says that it did
       if result.exit_code == 0 {
         expect saved_reports() == wanted
       } else {
-        expect result.stdout == "" and saved_reports() == (none, earlier.1)
+        expect result.stdout == "" and saved_reports() == earlier
       }
     }
 

@@ -27,8 +27,8 @@ fn Draft.add(edit self, lines: [u8]) {
 // `fill` adds the reports' lines. `check` fails as `fill` would for the input, but writes nothing.
 //
 // A failure of theirs has to leave all as it was. So what can't be undone, such as making the
-// folders above this one or making room on the disk, is only tried after a `check`. The first
-// try also gives `fill` a folder for scratch files, and the second spares the disk those.
+// folders above this one, is only tried after a `check`. The first try also gives `fill` a folder
+// for scratch files, and the second spares the disk those.
 pub fn save<E>(
   folder: Path,
   check: fn() fails E | io.Error,
@@ -36,11 +36,11 @@ pub fn save<E>(
 ) {
   with_folder(
     folder,
-    () => write_reports(folder, needs_room: false, (take drafts) => fill(drafts, folder)),
-  ) catch io.Error(first) {
+    () => write_reports(folder, (take drafts) => fill(drafts, folder)),
+  ) catch io.Error(_) {
     check()
     io.make_folders(folder)
-    write_reports(folder, needs_room: first.reason is :full, (take drafts) => fill(drafts, none))
+    write_reports(folder, (take drafts) => fill(drafts, none))
   }
 }
 
@@ -60,24 +60,14 @@ fn with_folder<E>(folder: Path, work: fn() fails E | io.Error) {
   }
 }
 
-fn write_reports<E>(
-  folder: Path,
-  needs_room: Bool,
-  fill: fn(take Drafts) -> Drafts fails E | io.Error,
-) {
+fn write_reports<E>(folder: Path, fill: fn(take Drafts) -> Drafts fails E | io.Error) {
   claim before PendingFile.commit(_) { io.remove(changes_path(folder)) returned _ }
-  claim before io.remove(_, _) { needs_room or while_syncing returned _ }
+  claim before io.remove(_, _) { while_syncing returned _ }
 
   opened = io.Folder.open_to_edit(folder)
   options = SaveOptions { mode: 0o666, overwrite: :link }
   file_changes.with_uncommitted_file_in(opened, "changes.csv", options, changes => {
     file_changes.with_uncommitted_file_in(opened, "review.csv", options, review => {
-      // By now it's known that both names can be saved to.
-      if needs_room {
-        held = lock_and_remove_changes(folder)
-        _ = take held
-      }
-
       while_syncing(changes.file, () => {
         var drafts = Drafts {
           changes: Draft { file: changes.file, name: opened.name_of("changes.csv") },
@@ -103,16 +93,11 @@ fn replace_reports(folder: Path, changes: PendingFile, review: PendingFile) {
 
   claim if succeeds { PendingFile.commit(changes) returned _ }
 
-  lock = lock_and_remove_changes(folder)
+  lock = io.lock("{folder}/")
+  io.remove(changes_path(folder))
   review.commit()
   changes.commit()
   _ = take lock
-}
-
-fn lock_and_remove_changes(folder: Path) -> io.Lock {
-  lock = io.lock("{folder}/")
-  io.remove(changes_path(folder))
-  lock
 }
 
 // Keeps the disk busy during `work`, which leaves little for the sync that commits the file. If one

@@ -68,14 +68,14 @@ test "the folders above are made for a run that's right" {
   expect mark_in("above/fresh/changes.csv", report.changes_header) == "new"
 }
 
-test "the old changes make room on a full disk, but only for a run that's right" {
+test "the old reports stay if the new ones don't fit beside them" {
   (before, after) = ("a".repeat(10_000), "b".repeat(10_000))
   save_marked(before)
-  Fs.free_bytes = 15_000
+  Fs.free_bytes = each(0, 5000, 15_000)
   expect save_marked(after, "out", true) fails Refused {}
   expect has_marks(before)
-  save_marked(after)
-  expect has_marks(after)
+  expect save_marked(after) fails io.Error { reason: :full, .. }
+  expect has_marks(before)
 }
 
 test "a save that succeeds is durable, even if one of its syncs failed" {
@@ -134,7 +134,7 @@ test "the old changes stay if the review's name is taken by a folder" {
 
 type Obstacle = pipe_for_review | size_limit | failing_writes | folder_for_review_and_no_room
 
-test "whatever stops the drafts, the old changes stay unless room is all that's lacking" {
+test "whatever stops the drafts, the old changes stay" {
   save_marked("old")
   obstacle = each(Obstacle.all)
   io.remove("out/review.csv")
@@ -161,14 +161,15 @@ test "changes that were made private stay private" {
   expect mode_of("out/changes.csv") == 0o600
 }
 
-test "each report keeps its own permissions, even if the old changes had to make room" {
+test "each report keeps its own permissions, whether or not there's room to replace it" {
   (before, after) = ("a".repeat(10_000), "b".repeat(10_000))
   (changes_mode, review_mode) = (each(0o600, 0o660, 0o444), each(0o600, 0o664, 0o400))
   save_marked(before)
   file_details.chmod("out/changes.csv", changes_mode)
   file_details.chmod("out/review.csv", review_mode)
-  Fs.free_bytes = each(15_000, 1_000_000)
-  save_marked(after)
-  expect has_marks(after)
+  (room, kept) = each((15_000, before), (1_000_000, after))
+  Fs.free_bytes = room
+  save_marked(after) catch io.Error { reason: :full, .. } {}
+  expect has_marks(kept)
   expect mode_of("out/changes.csv") == changes_mode and mode_of("out/review.csv") == review_mode
 }
