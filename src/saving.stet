@@ -87,11 +87,19 @@ fn write_reports<E>(folder: Path, fill: fn(take Drafts) -> Drafts fails E | io.E
 // The old changes go first and the new ones come last. So whenever changes.csv is there, even after
 // a crash, review.csv is from the same run.
 fn replace_reports(folder: Path, changes: PendingFile, review: PendingFile) {
+  // No earlier report is touched until all of each new one is on the disk.
+  claim before io.remove(_, _) {
+    Disk.sync(changes.file, _) returned :done and Disk.sync(review.file, _) returned :done
+  }
+
   claim before PendingFile.commit(draft) {
     draft == review or PendingFile.commit(review) returned _
   }
 
   claim if succeeds { PendingFile.commit(changes) returned _ }
+
+  sync(folder, changes)
+  sync(folder, review)
 
   lock = io.lock("{folder}/")
   io.remove(changes_path(folder))
@@ -100,8 +108,13 @@ fn replace_reports(folder: Path, changes: PendingFile, review: PendingFile) {
   _ = take lock
 }
 
-// Keeps the disk busy during `work`, which leaves little for the sync that commits the file. If one
-// of these syncs fails, so does that one.
+// A disk may take every write, and only find now that it has no room.
+fn sync(folder: Path, draft: PendingFile) {
+  if Disk.sync(draft.file, true) is :failed(reason) { fail io.error(folder, reason) }
+}
+
+// Keeps the disk busy during `work`, which leaves little for the file's last sync. If one of these
+// syncs fails, so does that one.
 fn while_syncing<E>(file: FileId, work: fn() fails E) {
   _ = tasks.all(
     () => {

@@ -78,6 +78,29 @@ test "the old reports stay if the new ones don't fit beside them" {
   expect has_marks(before)
 }
 
+// A disk may take every write, and only find that it has no room when it's asked to sync.
+test "the old reports stay if any draft can't be synced" {
+  save_marked("old")
+  Disk.syncs_before_failure = 1 + each(0..2)  // The first is for the folder's own name.
+  expect save("out", () => {}, (take drafts, _) => drafts) fails io.Error { .. }
+  expect has_marks("old")
+}
+
+test "the old reports stay if a sync failed while the drafts were being filled" {
+  save_marked("old")
+  expect save(
+    "out",
+    () => fail Refused {},  // This stops the second try.
+    (take drafts, _) => {
+      Disk.failing_syncs = 1
+      _ = tasks.sleep(5ms)
+      expect Disk.failing_syncs == 0
+      drafts
+    },
+  ) fails Refused {}
+  expect has_marks("old")
+}
+
 test "a save that succeeds is durable, even if one of its syncs failed" {
   save_marked("old")
   Disk.failing_changes = [Disk.changes_tried + each(0..24)]
