@@ -74,7 +74,7 @@ with open("big.csv", "ab") as file:
 repeat = f"line {ITEMS * COPIES + 2}: the sku {first_row.split(b',')[0].decode()} is on an earlier line too"
 assert reprice("big.csv", "big") == (1, f"reprice: big.csv, {repeat}\n")
 
-for name in ["changes.csv", "review.csv"]:
+for name in ["changes.csv", "held.csv", "review.csv"]:
     with open(f"half/{name}", "rb") as small, open(f"big/{name}", "rb") as large:
         for part in enlarged(small.read()):
             assert large.read(len(part)) == part, f"{name} isn't sixty copies of the small one"

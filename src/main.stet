@@ -1,4 +1,4 @@
-// The command: it reads the two input files, and saves the two reports.
+// The command: it reads the two input files, and saves the three reports.
 import cli
 import io
 import system
@@ -8,7 +8,7 @@ import ./rates { Rates }
 import ./repeats
 import ./report { Counts }
 import ./run
-import ./saving { Drafts, changes_path, review_path }
+import ./saving { Drafts, changes_path, held_path, review_path }
 import ./sheet { Mistake }
 import ./source { Source, Unreadable }
 import ./vector
@@ -30,7 +30,7 @@ data Options {
   min_margin: Margin,   // the least margin of a new price, as a percentage of that price
   max_move: Move,       // how far a price may rise or drop, as a percentage of the current price
   endings: EndingList,  // the cents that a new price may end in, such as 49,99
-  out: cli.File,        // the folder for changes.csv and review.csv
+  out: cli.File,        // the folder for changes.csv, held.csv and review.csv
 }
 
 Options is cli.Cli {
@@ -75,10 +75,13 @@ fn cant_start(message: Str) -> Failure { Failure { exit_code: 2, message } }
 fn refuse_overwriting(path: Path, folder: Path) {
   claim if succeeds {
     io.is_same_file(path, changes_path(folder)) returned false
+      and io.is_same_file(path, held_path(folder)) returned false
       and io.is_same_file(path, review_path(folder)) returned false
   }
 
-  if io.is_same_file(path, changes_path(folder)) or io.is_same_file(path, review_path(folder)) {
+  if io.is_same_file(path, changes_path(folder))
+      or io.is_same_file(path, held_path(folder))
+      or io.is_same_file(path, review_path(folder)) {
     fail cant_start("a report would overwrite an input, so choose another folder for --out")
   }
 }

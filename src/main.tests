@@ -16,8 +16,10 @@ fn with_tool(scene: fn()) {
 
 test "the README's example" with scenarios {
   with_tool(() => {
-    expect run_command(usual)
-      == CommandResult { stdout: "7 items: 4 changed, 1 already at the best price, 2 for review\n" }
+    expect run_command(usual) == CommandResult {
+      stdout: "7 items: 4 changed, 1 already at the best price, 0 held by a limit, 2 for review\n",
+    }
+
     expect read_file("reports/changes.csv") == """
       sku,old_price,new_price,target_price,lowest_allowed,highest_allowed,reason
       MUG-1,10.49,9.99,10.03,9.45,11.53,target
@@ -26,6 +28,7 @@ test "the README's example" with scenarios {
       TIN-4,7.99,7.49,4.20,7.20,8.78,max_drop
 
       """
+    expect read_file("reports/held.csv") == report.review_header
     expect read_file("reports/review.csv") == """
       sku,price,target_price,lowest_allowed,highest_allowed,reason
       KET-6,64.99,96.74,78.61,71.48,margin_out_of_reach
@@ -38,21 +41,52 @@ test "the README's example" with scenarios {
 test "an empty catalog gets empty reports" with scenarios {
   with_tool(() => {
     write_file("catalog.csv", "sku,cost,currency,price,target_margin")
-    expect run_command(usual)
-      == CommandResult { stdout: "0 items: 0 changed, 0 already at the best price, 0 for review\n" }
+    expect run_command(usual) == CommandResult {
+      stdout: "0 items: 0 changed, 0 already at the best price, 0 held by a limit, 0 for review\n",
+    }
+
     expect read_file("reports/changes.csv") == report.changes_header
+    expect read_file("reports/held.csv") == report.review_header
     expect read_file("reports/review.csv") == report.review_header
   })
 }
 
-test "either report may be the only one with lines" with scenarios {
-  (row, change, for_review) = each(
-    ("A,6,USD,10.49,40", "A,10.49,9.99,10.00,9.45,11.53,target\n", ""),
-    ("A,1,USD,2.25,40", "", "A,2.25,1.67,2.03,2.47,no_ending_in_range\n"),
+test "any report may be the only one with lines" with scenarios {
+  (row, change, holding, for_review) = each(
+    ("A,6,USD,10.49,40", "A,10.49,9.99,10.00,9.45,11.53,target\n", "", ""),
+    ("A,1.50,USD,2.99,60", "", "A,2.99,3.75,2.70,3.28,max_rise\n", ""),
+    ("A,1,USD,2.25,40", "", "", "A,2.25,1.67,2.03,2.47,no_ending_in_range\n"),
   )
   with_tool(() => {
-    (changes, review) = reports_for("sku,cost,currency,price,target_margin\n{row}")
-    expect changes == report.changes_header + change and review == report.review_header + for_review
+    (changes, held, review) = reports_for("sku,cost,currency,price,target_margin\n{row}")
+    expect changes == report.changes_header + change
+    expect held == report.review_header + holding and review == report.review_header + for_review
+  })
+}
+
+test "each limit may hold a price, and only the one nearest its target is the best" with scenarios {
+  with_tool(() => {
+    write_file(
+      "catalog.csv",
+      """
+        sku,cost,currency,price,target_margin
+        A,1.50,USD,2.99,60
+        B,1.00,USD,3.99,50
+        C,8.00,USD,10.49,10
+        D,3.00,USD,4.99,40
+        """,
+    )
+    expect run_command(usual) == CommandResult {
+      stdout: "4 items: 0 changed, 1 already at the best price, 3 held by a limit, 0 for review\n",
+    }
+
+    expect read_file("reports/held.csv") == """
+      sku,price,target_price,lowest_allowed,highest_allowed,reason
+      A,2.99,3.75,2.70,3.28,max_rise
+      B,3.99,2.00,3.60,4.38,max_drop
+      C,10.49,8.89,10.00,11.53,min_margin
+
+      """
   })
 }
 
@@ -66,7 +100,7 @@ test "a mistake in either file stops the run before anything is written" with sc
     write_file(file, "{read_file(file) else panic("it's there")}{added}\n")
     expect run_command(usual)
       == CommandResult { exit_code: 1, stderr: "reprice: {file}, {message}\n" }
-    expect read_file("reports/changes.csv") is none and read_file("reports/review.csv") is none
+    expect saved_reports() is (none, none, none)
   })
 }
 
@@ -119,9 +153,9 @@ test "a missing input is reported" with scenarios {
   })
 }
 
-test "neither report replaces either input, however its path is spelled" with scenarios {
+test "no report replaces either input, however its path is spelled" with scenarios {
   (input, contents) = each(("catalog.csv", example_catalog), ("rates.csv", example_rates))
-  report_path = each("reports/changes.csv", "reports/review.csv")
+  report_path = each("reports/changes.csv", "reports/held.csv", "reports/review.csv")
   spelled = each("", "./reports/../") + report_path
   with_tool(() => {
     write_file(report_path, contents)
@@ -155,14 +189,18 @@ test "a run that saved its reports succeeds, even if nobody reads its counts" wi
 
 test "two runs at once leave the reports of one of them" with scenarios {
   set_time_limit(120s)
-  with_tool(() => check_concurrent(usual, usual.replace("--max-move 10", "--max-move 30")))
+  with_tool(() => {
+    // Only the first run holds this price, so the two differ in every report.
+    write_file("catalog.csv", concat([example_catalog, "A,a,1.50,USD,2.99,60\n"]))
+    check_concurrent(usual, usual.replace("--max-move 10", "--max-move 30"))
+  })
 }
 
-fn saved_reports() -> (Text?, Text?) {
-  (read_file("reports/changes.csv"), read_file("reports/review.csv"))
+fn saved_reports() -> (Text?, Text?, Text?) {
+  (read_file("reports/changes.csv"), read_file("reports/held.csv"), read_file("reports/review.csv"))
 }
 
-fn reports_for(catalog: Str) -> (Text?, Text?) {
+fn reports_for(catalog: Str) -> (Text?, Text?, Text?) {
   write_file("catalog.csv", catalog)
   expect run_command(usual).exit_code == 0
   saved_reports()

@@ -1,4 +1,4 @@
-// The two CSV files that a run writes.
+// The three CSV files that a run writes.
 part proofs/report
 
 import masks
@@ -9,18 +9,25 @@ import ./pricing { Decision, Money, Reason }
 pub const changes_header =
   "sku,old_price,new_price,target_price,lowest_allowed,highest_allowed,reason\n"
 
+// The held prices have this header too.
 pub const review_header = "sku,price,target_price,lowest_allowed,highest_allowed,reason\n"
 
-pub data Counts { changed: Int = 0, unchanged: Int = 0, for_review: Int = 0 }
+pub data Counts { changed: Int = 0, at_best: Int = 0, held: Int = 0, for_review: Int = 0 }
 
 // The lines of each file for some of the catalog's rows.
-pub data Report { changes: List<u8> = [], review: List<u8> = [], counts: Counts = Counts {} }
+pub data Report {
+  changes: List<u8> = [],
+  held: List<u8> = [],
+  review: List<u8> = [],
+  counts: Counts = Counts {},
+}
 
 // Builds a Report a batch at a time.
 pub type Writer {
   changes: Lines = Lines {},
+  held: Lines = Lines {},
   review: Lines = Lines {},
-  unchanged: Int = 0,
+  at_best: Int = 0,
   spelled: Spelled = Spelled {},
 }
 
@@ -38,6 +45,10 @@ pub fn Writer.new(expected_size: Size) -> Writer {
   writer
 }
 
+spec fn is_change(old_price: Money, decision: Decision) -> Bool {
+  not decision.reason.needs_review and decision.price != old_price
+}
+
 // A row's line, in whichever report it's in. Only a change has a new price.
 spec fn line_of(text: [u8], items: Batch, decisions: Decisions, row: Row) -> [u8] {
   opaque
@@ -48,7 +59,7 @@ spec fn line_of(text: [u8], items: Batch, decisions: Decisions, row: Row) -> [u8
 
 spec fn tail_of(old_price: Money, decision: Decision) -> [u8] {
   cell_of(old_price)
-    + (if decision.reason.needs_review { [] } else { cell_of(decision.price) })
+    + (if is_change(old_price, decision) { cell_of(decision.price) } else { [] })
     + cell_of(decision.target)
     + cell_of(decision.lowest)
     + cell_of(decision.highest)
@@ -74,13 +85,23 @@ inline fn rows_for_review(items: Batch, decisions: Decisions) -> u64 {
 
 inline fn changed_rows(items: Batch, decisions: Decisions) -> u64 {
   claim every row in 0..batch_size {
-    has_bit(result, row)
-      == (row < items.count
-        and not decisions.get(row).reason.needs_review
-        and decisions.prices[row] != items.prices[row])
+    has_bit(result, row) == (row < items.count and is_change(items.prices[row], decisions.get(row)))
   }
 
   rows_where(items.count, row => decisions.prices[row] != items.prices[row])
+    & ~rows_for_review(items, decisions)
+}
+
+inline fn held_rows(items: Batch, decisions: Decisions) -> u64 {
+  claim every row in 0..batch_size {
+    has_bit(result, row)
+      == (row < items.count
+        and decisions.prices[row] == items.prices[row]
+        and decisions.get(row).reason is :min_margin | :max_drop | :max_rise)
+  }
+
+  rows_where(items.count, row => decisions.reasons[row] != Int(Reason.target))
+    & ~changed_rows(items, decisions)
     & ~rows_for_review(items, decisions)
 }
 
@@ -88,6 +109,8 @@ inline fn changed_rows(items: Batch, decisions: Decisions) -> u64 {
 pub simd fn Writer.add(edit self, text: [u8], items: Batch, decisions: Decisions) {
   claim @changes.written()
     == (old @changes).written() + lines_of(text, items, decisions, changed_rows(items, decisions))
+  claim @held.written()
+    == (old @held).written() + lines_of(text, items, decisions, held_rows(items, decisions))
   claim @review.written()
     == (old @review).written() + lines_of(text, items, decisions, rows_for_review(items, decisions))
 
@@ -122,6 +145,8 @@ inline fn Writer.add_spelled(
 
   claim @changes.written()
     == (old @changes).written() + lines_of(text, items, decisions, changed_rows(items, decisions))
+  claim @held.written()
+    == (old @held).written() + lines_of(text, items, decisions, held_rows(items, decisions))
   claim @review.written()
     == (old @review).written() + lines_of(text, items, decisions, rows_for_review(items, decisions))
 
@@ -133,29 +158,45 @@ inline fn Writer.add_spelled(
   @spelled.highest.spell(count, length, row => decisions.highest[row])
 
   (changed, for_review) = (changed_rows(items, decisions), rows_for_review(items, decisions))
-  @unchanged += count - (for_review | changed).count_ones()
+  held = held_rows(items, decisions)
+  @at_best += count - (changed | held | for_review).count_ones()
   @changes.add(text, items, decisions, @spelled, length, changed, unusual, true)
+  @held.add(text, items, decisions, @spelled, length, held, unusual, false)
   @review.add(text, items, decisions, @spelled, length, for_review, unusual, false)
 }
 
 pub fn Writer.finish(take self) -> Report {
-  claim result.changes == @changes.written() and result.review == @review.written()
+  claim result.changes == @changes.written()
+    and result.held == @held.written()
+    and result.review == @review.written()
 
-  counts = Counts { changed: @changes.count, unchanged: @unchanged, for_review: @review.count }
-  Report { changes: (take @changes).finish(), review: (take @review).finish(), counts }
+  counts = Counts {
+    changed: @changes.count,
+    at_best: @at_best,
+    held: @held.count,
+    for_review: @review.count,
+  }
+
+  Report {
+    changes: (take @changes).finish(),
+    held: (take @held).finish(),
+    review: (take @review).finish(),
+    counts,
+  }
 }
 
 pub fn Counts.add(edit self, more: Counts) {
   @changed += more.changed
-  @unchanged += more.unchanged
+  @at_best += more.at_best
+  @held += more.held
   @for_review += more.for_review
 }
 
 pub fn Counts.summary(self) -> Text {
-  Counts { changed, unchanged, for_review } = self
-  items = (changed + unchanged + for_review).with_noun("item", "items")
-  "{items}: {changed.with_commas()} changed, {unchanged.with_commas()} already at the best price, "
-    + "{for_review.with_commas()} for review"
+  Counts { changed, at_best, held, for_review } = self
+  items = (changed + at_best + held + for_review).with_noun("item", "items")
+  "{items}: {changed.with_commas()} changed, {at_best.with_commas()} already at the best price, "
+    + "{held.with_commas()} held by a limit, {for_review.with_commas()} for review"
 }
 
 // How a line ends for each reason, padded so that copying any of them is the same few instructions.
@@ -337,7 +378,7 @@ fn Lines.add_slowly(edit self, text: [u8], items: Batch, decisions: Decisions, r
   @bytes.truncate(@end)
   @bytes.extend(items.sku(text, row))
   @bytes.extend(",{items.prices[row]}")
-  if not reason.needs_review { @bytes.extend(",{price}") }
+  if not reason.needs_review and price != items.prices[row] { @bytes.extend(",{price}") }
   @bytes.extend(",{target},{lowest},{highest},{reason.name}\n")
   @end = @bytes.size
 }

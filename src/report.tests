@@ -31,8 +31,11 @@ fn expect_as_formatted(skus: [Text], found: [(Item, Decision)]) {
     } else if decision.price != item.price {
       expected.changes.extend("{skus[row]},{item.price},{decision.price},{why}")
       expected.counts.changed += 1
+    } else if decision.reason is :min_margin | :max_drop | :max_rise {
+      expected.held.extend("{skus[row]},{item.price},{why}")
+      expected.counts.held += 1
     } else {
-      expected.counts.unchanged += 1
+      expected.counts.at_best += 1
     }
   }
 
@@ -50,12 +53,13 @@ test "SKUs and amounts of every size are written, in any mixture" (seed: u64, co
   most_digits = 1 + rng.below(9)
   for _ in 0..count {
     cents = List.filled_by(5, _ => Money.units(rng.below(10.pow(1 + rng.below(most_digits)))))
+    price = cents[rng.below(2)]  // Half of the prices stay.
     reason = Reason.all[rng.below(Reason.all.size)]
     skus.push("0123456789".repeat(5).first_bytes(1 + rng.below(40)))
     found.push(
       (
         Item { cost: 1, rate: 1, price: cents[0], target_margin: 0 },
-        Decision { price: cents[1], reason, target: cents[2], lowest: cents[3], highest: cents[4] },
+        Decision { price, reason, target: cents[2], lowest: cents[3], highest: cents[4] },
       )
     )
   }

@@ -3,7 +3,8 @@ import ./plain
 
 table Line    | text: Str {
   changed     | "#,1,USD,1.80,40\n"
-  unchanged   | "#,3,USD,4.99,40\r\n"
+  at_best     | "#,3,USD,4.99,40\r\n"
+  held        | "#,1.50,USD,2.99,60\n"
   for_review  | "#,9,USD,1.99,40\n"
   two_lines   | "\"#,\n\"\"\",1,USD,1.80,40\n"
   misleading  | "\"#,\n,\n\",1,USD,1.80,40\n"
@@ -13,6 +14,9 @@ table Line    | text: Str {
   no_rate     | "#,1,EUR,1.80,40\n"
   stray_quote | "#\",1,USD,1.80,40\n"
 }
+
+// The lines before this one have no mistake.
+const valid_lines = Int(Line.same_sku)
 
 fn reprice_in_memory(file: [u8], piece_size: Size) -> Text {
   policy = Policy { min_margin: 20, max_move: 20, endings: [99] }
@@ -27,7 +31,9 @@ fn reprice_in_memory(file: [u8], piece_size: Size) -> Text {
     piece_size,
   )
   changes = reports.flat_map(each => each.changes).utf8_lossy()
-  "{changes}{reports.flat_map(each => each.review).utf8_lossy()}{counts.summary()}"
+  held = reports.flat_map(each => each.held).utf8_lossy()
+  review = reports.flat_map(each => each.review).utf8_lossy()
+  "{changes}held:\n{held}review:\n{review}{counts.summary()}"
 }
 
 fn outcome(file: Str, piece_size: Size) -> Text {
@@ -52,7 +58,7 @@ fn plain_outcome(rows: Str) -> Text {
   policy = Policy { min_margin: 20, max_move: 20, endings: [99] }
   columns = Columns.find(sheet.Header.read(header_line))
   found = catalog.read_rows("\n{rows}", columns, Rates.read("currency,rate\nUSD,1"))
-  var changes = "", review = "", counts = Counts {}
+  var changes = "", held = "", review = "", counts = Counts {}
   for at, item in found.items {
     sku = found.skus[at]
     if found.skus[..at].has(sku) { fail Mistake { line: 0, message: "a repeat" } }
@@ -70,12 +76,15 @@ fn plain_outcome(rows: Str) -> Text {
     } else if decision.price != item.price {
       changes.add("{spelled},{item.price},{decision.price},{why}")
       counts.changed += 1
+    } else if decision.reason is :min_margin | :max_drop | :max_rise {
+      held.add("{spelled},{item.price},{why}")
+      counts.held += 1
     } else {
-      counts.unchanged += 1
+      counts.at_best += 1
     }
   }
 
-  "{changes}{review}{counts.summary()}"
+  "{changes}held:\n{held}review:\n{review}{counts.summary()}"
 }
 
 test "a run reports each row once, or refuses the catalog, as a plain one does" (
@@ -84,7 +93,7 @@ test "a run reports each row once, or refuses the catalog, as a plain one does" 
   size: u8,
 ) {
   // Most of the lines are valid, so that long catalogs aren't all refused.
-  lines = picks.map(pick => Line.all[Int(pick) % 7]) + extra.first_items(2)
+  lines = picks.map(pick => Line.all[Int(pick) % valid_lines]) + extra.first_items(2)
   var rows = ""
   for at, line in lines { rows.add(line.text.replace("#", "{at}")) }
   file = "{header_line}{rows}"
@@ -109,12 +118,14 @@ test "a damaged catalog is repriced or refused, and never causes a panic" (
   position: u16,
   new_byte: u8?,
 ) {
-  var file =
-    concat([header_line, Line.all[..7].map(line => line.text.replace("#", line.name)).join("")])
+  var file = concat([
+    header_line,
+    Line.all[..valid_lines].map(line => line.text.replace("#", line.name)).join(""),
+  ])
   at = Int(position) % file.size
   if new_byte is some(byte) { file[at] = byte } else { file.truncate(at) }
   _ = reprice_in_memory(file, 40) catch Mistake(e) {
-    expect 1 <= e.line <= 12
+    expect 1 <= e.line <= 13
     return
   }
 }
@@ -124,7 +135,7 @@ test "lines inside a very long cell aren't taken for rows" {
   file = "{header_line}\"{line.repeat(1500)}\",1,USD,1.80,40\nB,9,USD,1.99,40\n"
   expect outcome(file, 3000) == outcome(file, file.size)
   expect outcome(file, 3000)
-    .ends_with("2 items: 1 changed, 0 already at the best price, 1 for review")
+    .ends_with("2 items: 1 changed, 0 already at the best price, 0 held by a limit, 1 for review")
 }
 
 test "any SKU reads back as it was, and has quotes only if it needs them" (sku: Text) {
@@ -132,7 +143,7 @@ test "any SKU reads back as it was, and has quotes only if it needs them" (sku: 
   quoted = "\"{sku.replace("\"", "\"\"")}\""
   reports = outcome("{header_line}{quoted},1,USD,1.80,40\n", 100)
   spelled = if sku.find_in(sheet.needs_quotes) is none { sku } else { quoted }
-  expect reports.starts_with("{spelled},1.80,1.99,1.67,1.44,2.16,target\n1 item")
+  expect reports.starts_with("{spelled},1.80,1.99,1.67,1.44,2.16,target\nheld:\nreview:\n1 item")
   expect csv.rows("x,{reports}", ',')[0][1] == sku
 }
 

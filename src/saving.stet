@@ -1,4 +1,4 @@
-// Saves the two reports. They're written to hidden drafts while the catalog is still being read,
+// Saves the three reports. They're written to hidden drafts while the catalog is still being read,
 // and get their names only once all of it has been found right.
 import file_changes { PendingFile, SaveOptions }
 import file_details
@@ -8,14 +8,16 @@ import tasks
 import ./report { Report }
 
 pub fn changes_path(folder: Path) -> Path { "{folder}/changes.csv" }
+pub fn held_path(folder: Path) -> Path { "{folder}/held.csv" }
 pub fn review_path(folder: Path) -> Path { "{folder}/review.csv" }
 
-pub unique type Drafts { changes: Draft, review: Draft }
+pub unique type Drafts { changes: Draft, held: Draft, review: Draft }
 
 type Draft { file: FileId, name: Text, size: Size = 0 }
 
 pub fn Drafts.add(edit self, piece: Report) {
   @changes.add(piece.changes)
+  @held.add(piece.held)
   @review.add(piece.review)
 }
 
@@ -67,42 +69,56 @@ fn write_reports<E>(folder: Path, fill: fn(take Drafts) -> Drafts fails E | io.E
   opened = io.Folder.open_to_edit(folder)
   options = SaveOptions { mode: 0o666, overwrite: :link }
   file_changes.with_uncommitted_file_in(opened, "changes.csv", options, changes => {
-    file_changes.with_uncommitted_file_in(opened, "review.csv", options, review => {
-      while_syncing(changes.file, () => {
-        var drafts = Drafts {
-          changes: Draft { file: changes.file, name: opened.name_of("changes.csv") },
-          review: Draft { file: review.file, name: opened.name_of("review.csv") },
-        }
+    file_changes.with_uncommitted_file_in(opened, "held.csv", options, held => {
+      file_changes.with_uncommitted_file_in(opened, "review.csv", options, review => {
+        while_syncing(changes.file, () => {
+          var drafts = Drafts {
+            changes: Draft { file: changes.file, name: opened.name_of("changes.csv") },
+            held: Draft { file: held.file, name: opened.name_of("held.csv") },
+            review: Draft { file: review.file, name: opened.name_of("review.csv") },
+          }
 
-        drafts.changes.add(report.changes_header)
-        drafts.review.add(report.review_header)
-        _ = fill(drafts)
+          drafts.changes.add(report.changes_header)
+          drafts.held.add(report.review_header)
+          drafts.review.add(report.review_header)
+          _ = fill(drafts)
+        })
+
+        replace_reports(folder, changes, held, review)
       })
-
-      replace_reports(folder, changes, review)
     })
   })
 }
 
 // The old changes go first and the new ones come last. So whenever changes.csv is there, even after
-// a crash, review.csv is from the same run.
-fn replace_reports(folder: Path, changes: PendingFile, review: PendingFile) {
+// a crash, the other two reports are from the same run.
+fn replace_reports(folder: Path, changes: PendingFile, held: PendingFile, review: PendingFile) {
   // No earlier report is touched until all of each new one is on the disk.
   claim before io.remove(_, _) {
-    Disk.sync(changes.file, _) returned :done and Disk.sync(review.file, _) returned :done
+    Disk.sync(changes.file, _) returned :done
+      and Disk.sync(held.file, _) returned :done
+      and Disk.sync(review.file, _) returned :done
   }
 
   claim before PendingFile.commit(draft) {
-    draft == review or PendingFile.commit(review) returned _
+    draft == held
+      or draft == review
+      or (PendingFile.commit(held) returned _ and PendingFile.commit(review) returned _)
   }
 
-  claim if succeeds { PendingFile.commit(changes) returned _ }
+  claim if succeeds {
+    PendingFile.commit(held) returned _
+      and PendingFile.commit(review) returned _
+      and PendingFile.commit(changes) returned _
+  }
 
   sync(folder, changes)
+  sync(folder, held)
   sync(folder, review)
 
   lock = io.lock("{folder}/")
   io.remove(changes_path(folder))
+  held.commit()
   review.commit()
   changes.commit()
   _ = take lock

@@ -4,6 +4,10 @@ with Fs, Disk, FileInfo, FileControl = FakeDisk.new()
 
 data Refused {}
 
+fn marked(lines: [u8]) -> Report {
+  Report { changes: copy lines, held: copy lines, review: copy lines }
+}
+
 // It takes long enough for the drafts to be synced on the way.
 fn save_marked(mark: Str, folder: Path = "out", is_refused: Bool = false) {
   save(
@@ -12,7 +16,7 @@ fn save_marked(mark: Str, folder: Path = "out", is_refused: Bool = false) {
     (take drafts, _) => {
       var filled = take drafts
       for part in mark.bytes.chunks(mark.size / 2 + 1) {
-        filled.add(Report { changes: copy part, review: copy part })
+        filled.add(marked(part))
         _ = tasks.sleep(5ms)
       }
 
@@ -28,9 +32,9 @@ fn mark_in(path: Path, header: Str) -> Text? {
   text.strip_prefix(header) else "damaged"
 }
 
-test "after a power cut, changes.csv is missing, or whole and from review.csv's run" {
+test "after a power cut, changes.csv is missing, or whole and from the others' run" {
   save_marked("old")
-  Disk.power_loss_after = each(0..24)
+  Disk.power_loss_after = each(0..40)
   is_saved = {
     save_marked("new")
     true
@@ -42,17 +46,19 @@ test "after a power cut, changes.csv is missing, or whole and from review.csv's 
 
   marks = (
     mark_in("out/changes.csv", report.changes_header),
+    mark_in("out/held.csv", report.review_header),
     mark_in("out/review.csv", report.review_header),
   )
-  expect marks is (none, some("old" | "new"))
-    | (some("old"), some("old"))
-    | (some("new"), some("new"))
+  expect marks is (none, some("old" | "new"), some("old" | "new"))
+    | (some("old"), some("old"), some("old"))
+    | (some("new"), some("new"), some("new"))
   expect not is_saved or marks.0 == "new"
 }
 
 fn has_marks(mark: Str) -> Bool {
-  io.list_names("out") == ["changes.csv", "review.csv"]
+  io.list_names("out") == ["changes.csv", "held.csv", "review.csv"]
     and mark_in("out/changes.csv", report.changes_header) == mark
+    and mark_in("out/held.csv", report.review_header) == mark
     and mark_in("out/review.csv", report.review_header) == mark
 }
 
@@ -71,7 +77,7 @@ test "the folders above are made for a run that's right" {
 test "the old reports stay if the new ones don't fit beside them" {
   (before, after) = ("a".repeat(10_000), "b".repeat(10_000))
   save_marked(before)
-  Fs.free_bytes = each(0, 5000, 15_000)
+  Fs.free_bytes = each(0, 5000, 15_000, 25_000)
   expect save_marked(after, "out", true) fails Refused {}
   expect has_marks(before)
   expect save_marked(after) fails io.Error { reason: :full, .. }
@@ -81,7 +87,7 @@ test "the old reports stay if the new ones don't fit beside them" {
 // A disk may take every write, and only find that it has no room when it's asked to sync.
 test "the old reports stay if any draft can't be synced" {
   save_marked("old")
-  Disk.syncs_before_failure = 1 + each(0..2)  // The first is for the folder's own name.
+  Disk.syncs_before_failure = 1 + each(0..3)  // The first is for the folder's own name.
   expect save("out", () => {}, (take drafts, _) => drafts) fails io.Error { .. }
   expect has_marks("old")
 }
@@ -103,11 +109,12 @@ test "the old reports stay if a sync failed while the drafts were being filled" 
 
 test "a save that succeeds is durable, even if one of its syncs failed" {
   save_marked("old")
-  Disk.failing_changes = [Disk.changes_tried + each(0..24)]
+  Disk.failing_changes = [Disk.changes_tried + each(0..40)]
   mark = "n".repeat(10_000)
   save_marked(mark)
   Disk.restart(each(0..4))
   expect mark_in("out/changes.csv", report.changes_header) == mark
+  expect mark_in("out/held.csv", report.review_header) == mark
   expect mark_in("out/review.csv", report.review_header) == mark
 }
 
@@ -119,7 +126,7 @@ test "a run whose scratch file fails is tried again without one" {
     (take drafts, scratch_folder) => {
       if scratch_folder is some(folder) { fail io.error(folder, :full) }
       var filled = take drafts
-      filled.add(Report { changes: copy "new".bytes, review: copy "new".bytes })
+      filled.add(marked("new"))
       filled
     },
   )
@@ -134,9 +141,9 @@ test "the review isn't lost if its name is a link to the changes" {
   expect has_marks("new")
 }
 
-test "a run writes to its two names and to no other file, wherever a link leads" {
-  name = each("changes.csv", "review.csv")
-  target: Path = each("changes.csv", "review.csv", "archive.csv", "missing.csv")
+test "a run writes to its three names and to no other file, wherever a link leads" {
+  name = each("changes.csv", "held.csv", "review.csv")
+  target: Path = each("changes.csv", "held.csv", "review.csv", "archive.csv", "missing.csv")
   save_marked("old")
   io.save("out/archive.csv", "kept")
   io.remove("out/{name}")
@@ -147,12 +154,14 @@ test "a run writes to its two names and to no other file, wherever a link leads"
   expect has_marks("new")
 }
 
-test "the old changes stay if the review's name is taken by a folder" {
+test "the old changes stay if another report's name is taken by a folder" {
+  (taken, other) = each(("held.csv", "review.csv"), ("review.csv", "held.csv"))
   save_marked("old")
-  io.remove("out/review.csv")
-  io.make_folders("out/review.csv")
+  io.remove("out/{taken}")
+  io.make_folders("out/{taken}")
   expect save_marked("new") fails io.Error { reason: :is_folder, .. }
   expect mark_in("out/changes.csv", report.changes_header) == "old"
+  expect mark_in("out/{other}", report.review_header) == "old"
 }
 
 type Obstacle = pipe_for_review | size_limit | failing_writes | folder_for_review_and_no_room
@@ -187,12 +196,15 @@ test "changes that were made private stay private" {
 test "each report keeps its own permissions, whether or not there's room to replace it" {
   (before, after) = ("a".repeat(10_000), "b".repeat(10_000))
   (changes_mode, review_mode) = (each(0o600, 0o660, 0o444), each(0o600, 0o664, 0o400))
+  held_mode = each(0o640, 0o440)
   save_marked(before)
   file_details.chmod("out/changes.csv", changes_mode)
+  file_details.chmod("out/held.csv", held_mode)
   file_details.chmod("out/review.csv", review_mode)
   (room, kept) = each((15_000, before), (1_000_000, after))
   Fs.free_bytes = room
   save_marked(after) catch io.Error { reason: :full, .. } {}
   expect has_marks(kept)
   expect mode_of("out/changes.csv") == changes_mode and mode_of("out/review.csv") == review_mode
+  expect mode_of("out/held.csv") == held_mode
 }

@@ -1,5 +1,5 @@
 #!/usr/bin/env python3
-"""Reprices half a million items with the built program, $PROGRAM, and compares both reports, byte
+"""Reprices half a million items with the built program, $PROGRAM, and compares its reports, byte
 for byte, with those of a reference that shares no code with it."""
 import csv
 import os
@@ -80,7 +80,7 @@ def reprice():
 
 min_margin, max_move = units(MIN_MARGIN, 2), units(MAX_MOVE, 2)
 catalog = list(make_catalog())
-changes, review = [], []
+changes, held, review = [], [], []
 for sku, _, cost, currency, price, margin in catalog:
     cents = units(price, 2)
     chosen, why = decide(units(cost, 4), units(RATES[currency], 9), cents, units(margin, 2))
@@ -88,10 +88,14 @@ for sku, _, cost, currency, price, margin in catalog:
         review.append([sku, price, *why])
     elif chosen != cents:
         changes.append([sku, price, money(chosen), *why])
+    elif why[-1] in ["min_margin", "max_drop", "max_rise"]:
+        held.append([sku, price, *why])
 
 assert len({row[-1] for row in changes + review}) == 6, "the catalog should bring out every reason"
+assert len({row[-1] for row in held}) == 3, "each limit should hold some price"
 why_header = "target_price,lowest_allowed,highest_allowed,reason"
 write("changes.csv", f"sku,old_price,new_price,{why_header}", changes)
+write("held.csv", f"sku,price,{why_header}", held)
 write("review.csv", f"sku,price,{why_header}", review)
 write("rates.csv", "currency,rate", RATES.items())
 catalog_header = "sku,name,cost,currency,price,target_margin"
@@ -103,10 +107,10 @@ expected = f"reprice: catalog.csv, line {ITEMS + 7}: the sku SKU-0000001 is on a
 assert (result.returncode, result.stderr) == (1, expected), result
 assert not os.path.exists("out")
 
-unchanged = ITEMS - len(changes) - len(review)
+at_best = ITEMS - len(changes) - len(held) - len(review)
 summary = (
-    f"{ITEMS:,} items: {len(changes):,} changed, {unchanged:,} already at the best price, "
-    f"{len(review):,} for review\n"
+    f"{ITEMS:,} items: {len(changes):,} changed, {at_best:,} already at the best price, "
+    f"{len(held):,} held by a limit, {len(review):,} for review\n"
 )
 for line_end in ["\r\n", "\n"]:
     write("catalog.csv", catalog_header, catalog, line_end)
@@ -114,6 +118,6 @@ for line_end in ["\r\n", "\n"]:
     result = reprice()
     print(f"{ITEMS} items took {time.monotonic() - start:.3f} s")
     assert (result.returncode, result.stdout, result.stderr) == (0, summary, ""), result
-    for name in ["changes.csv", "review.csv"]:
+    for name in ["changes.csv", "held.csv", "review.csv"]:
         with open(name, "rb") as wanted, open(f"out/{name}", "rb") as found:
             assert found.read() == wanted.read(), f"{name} differs from the reference's"

@@ -19,7 +19,7 @@ spec fn is_ready(
   has_new_price: Bool,
 ) -> Bool {
   fits(items, decisions, row, length)
-    and has_new_price != decisions.get(row).reason.needs_review
+    and has_new_price == is_change(items.prices[row], decisions.get(row))
     and spelled.old_prices.has(row, length, items.prices[row])
     and spelled.new_prices.has(row, length, decisions.prices[row])
     and spelled.targets.has(row, length, decisions.targets[row])
