@@ -75,7 +75,7 @@ pub fn Batch.keep(edit self, rows: u64) {
 
 // A lane holds a reason as its position here.
 const reasons = Reason.all
-pub type ReasonCode = Int where 0 <= it <= Int(Reason.no_ending_in_range)
+pub type ReasonCode = Int where 0 <= it <= Int(Reason.no_cost)
 
 // A Decision for each row of a batch.
 pub data Decisions {

@@ -32,6 +32,8 @@ test "a cell that doesn't fit is a mistake on its line" {
     ("A,1,USD,1000000000.01,40", Problem.bad_price),
     ("A,1,USD,2,100", Problem.bad_margin),
     ("A,1,USD,2,-5", Problem.bad_margin),
+    ("A,0,USD,2.999,40", Problem.bad_price),
+    ("A,0,USD,2,100", Problem.bad_margin),
     ("A,1000000000.0001,USD,2,40", Problem.too_costly),
   )
   expect read_rows("\nB,1,USD,2,40\n{row}\n", usual, some_rates()) fails Mistake {

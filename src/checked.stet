@@ -7,7 +7,7 @@ import ./rules
 import ./vector
 
 spec fn keeps_rules(items: Batch, row: Row, policy: Policy, price: Money) -> Bool {
-  items.item(row) is some(item) and rules.is_acceptable(item, policy, price.units)
+  items.item(row) is some(item) and item.cost > 0 and rules.is_acceptable(item, policy, price.units)
 }
 
 pub fn decide(items: Batch, policy: Policy, edit decisions: Decisions) {
@@ -33,7 +33,7 @@ fn panic_if_unsafe(items: Batch, policy: Policy, decisions: Decisions) {
   for row in 0..items.count {
     if decisions.needs_review(row) { continue }
     if not (items.item(row) is some(item) and is_safe(item, policy, decisions.prices[row])) {
-      panic("a new price should keep to the endings, the minimum margin and the movement limit")
+      panic("a new price should have a cost, and keep to the endings and both limits")
     }
   }
 }
@@ -87,6 +87,7 @@ inline fn is_plainly_within_limits(items: Batch, row: Row, policy: Policy, price
   claim if result {
     0 < price.units < small
       and items.item(row) is some(item)
+      and item.cost > 0
       and rules.is_within_limits(item, policy, price.units)
   }
 
@@ -102,16 +103,16 @@ inline fn is_plainly_within_limits(items: Batch, row: Row, policy: Policy, price
   largest_cost = cents * ((whole - policy.min_margin.units) * (parts_per_cent / whole))
   old_price = items.prices[row].units
   keeps_move = (cents - old_price).abs() * whole <= old_price * policy.max_move.units
-  fits & (cents > 0) & (converted <= u64(largest_cost)) & keeps_move
+  fits & (cost > 0) & (cents > 0) & (converted <= u64(largest_cost)) & keeps_move
 }
 
 // The largest price, once it has risen as far as any policy allows.
 const largest_new_price: Money = 101_000_000_000
 
 fn is_safe(item: Item, policy: Policy, price: Money) -> Bool {
-  claim result == rules.is_acceptable(item, policy, price.units)
+  claim result == (item.cost > 0 and rules.is_acceptable(item, policy, price.units))
 
-  if not (0 < price <= largest_new_price) { return false }
+  if item.cost == 0 or not (0 < price <= largest_new_price) { return false }
 
   var has_ending = false
   for ending in policy.endings { has_ending |= price.units % 100 == ending }

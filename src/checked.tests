@@ -3,7 +3,7 @@ test "a price that breaks any one rule isn't safe" {
   cheap = Item { cost: 1, rate: 1, price: 10.49, target_margin: 40 }
   expect is_safe(cheap, policy, each(9.49, 9.99, 11.49))
   expect not is_safe(cheap, policy, each(10, 8.99, 11.99, -0.01))
-  expect not is_safe(Item { ..cheap, cost: 8 }, policy, 9.99)
+  expect not is_safe(Item { ..cheap, cost: each(8, 0) }, policy, 9.99)
 }
 
 fn passes_in_lanes(item: Item, policy: Policy, price: Money) -> Bool {
@@ -18,6 +18,7 @@ test "the vector test agrees on small prices, and passes no large one" {
   (cost, rate): (pricing.Cost, pricing.Rate) = each(
     (7.992, 1.0),
     (7.9921, 1.0),
+    (0.0, 1.0),
     (7_992_000.0, 0.000001),
     (0.0008, 9990.0),
     (1_000_000_000, 1.0),

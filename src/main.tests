@@ -90,10 +90,62 @@ test "each limit may hold a price, and only the one nearest its target is the be
   })
 }
 
+test "an item with no cost goes to review, and the smallest cost is priced" with scenarios {
+  with_tool(() => {
+    write_file(
+      "catalog.csv",
+      """
+        sku,cost,currency,price,target_margin
+        Z,0,USD,20.99,40
+        Y,0.0000,EUR,0.49,40
+        X,0.00,JPY,0.00,40
+        W,0.0001,USD,20.99,40
+        """,
+    )
+    expect run_command(usual) == CommandResult {
+      stdout: "4 items: 1 changed, 0 already at the best price, 0 held by a limit, 3 for review\n",
+    }
+
+    expect saved_reports()
+      == (
+        report.changes_header + "W,20.99,18.99,0.00,18.90,23.08,max_drop\n",
+        report.review_header,
+        report.review_header + "Z,20.99,,,,no_cost\nY,0.49,,,,no_cost\nX,0.00,,,,no_cost\n",
+      )
+  })
+}
+
+test "when no price may move, each item is still told apart" with scenarios {
+  with_tool(() => {
+    write_file(
+      "catalog.csv",
+      """
+        sku,cost,currency,price,target_margin
+        A,30.00,USD,44.99,45
+        B,30.00,USD,45.00,45
+        C,3.00,USD,4.99,40
+        D,0,USD,4.99,40
+        """,
+    )
+    expect run_command(usual.replace("--max-move 10", "--max-move 0")) == CommandResult {
+      stdout: "4 items: 0 changed, 1 already at the best price, 1 held by a limit, 2 for review\n",
+    }
+
+    expect saved_reports()
+      == (
+        report.changes_header,
+        report.review_header + "A,44.99,54.55,44.99,44.99,max_rise\n",
+        report.review_header + "B,45.00,54.55,45.00,45.00,no_ending_in_range\nD,4.99,,,,no_cost\n",
+      )
+  })
+}
+
 test "a mistake in either file stops the run before anything is written" with scenarios {
   (file, added, message) = each(
     ("catalog.csv", "X,x,1,CHF,2,40", "line 9: the currency has no exchange rate"),
     ("catalog.csv", "TIN-4,x,1,USD,2,40", "line 9: the sku TIN-4 is on an earlier line too"),
+    ("catalog.csv", "Z,z,0,XXX,20.99,40", "line 9: the currency has no exchange rate"),
+    ("catalog.csv", "TIN-4,x,0,USD,2,40", "line 9: the sku TIN-4 is on an earlier line too"),
     ("rates.csv", "EUR,1.1", "line 6: EUR has a rate already"),
   )
   with_tool(() => {

@@ -67,15 +67,18 @@ pub fn decide(item: Item, policy: Policy) -> Decision {
   }
 
   claim every other: Int {
-    if rules.is_acceptable(item, policy, other) {
+    if item.cost > 0 and rules.is_acceptable(item, policy, other) {
       not result.reason.needs_review and not rules.is_better(item, other, result.price.units)
     }
   }
 
   claim rules.is_explained(item, policy, result)
+  claim (result.reason is :no_cost) == (item.cost == 0)
   claim every other: Int {
-    rules.is_within_limits(item, policy, other)
-      == (result.lowest.units <= other <= result.highest.units)
+    if item.cost > 0 {
+      rules.is_within_limits(item, policy, other)
+        == (result.lowest.units <= other <= result.highest.units)
+    }
   }
 
   // If both limits hold a price up, the one that allows less is named, or else the margin.
@@ -83,11 +86,20 @@ pub fn decide(item: Item, policy: Policy) -> Decision {
     (result.reason is :max_drop) == rules.keeps_margin(item, policy, result.lowest.units - 1)
   }
 
-  claim every other: Int { not rules.is_better(item, other, result.target.units) }
+  claim every other: Int {
+    if item.cost > 0 { not rules.is_better(item, other, result.target.units) }
+  }
 
   // The harm: no new price is a loss or a gift.
   claim if not result.reason.needs_review {
     result.price > 0 and result.price.units * 100_000_000_000 >= item.cost.units * item.rate.units
+  }
+
+  // Nor does any price rest on a cost that nobody entered.
+  claim if item.cost == 0 { result.price == item.price }
+
+  if item.cost == 0 {
+    return Decision { price: item.price, reason: :no_cost, target: 0, lowest: 0, highest: 0 }
   }
 
   current = item.price.units

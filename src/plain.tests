@@ -17,7 +17,19 @@ test "each limit is named when it decides" {
 test "an item with no acceptable price keeps its own" {
   expect outcome(10, 10.49, 40) == "10.49 margin_out_of_reach"
   expect outcome(1, 2.25, 40) == "2.25 no_ending_in_range"
-  expect outcome(0, 0, 40) == "0.00 margin_out_of_reach"
+  expect outcome(0.0001, 0, 40) == "0.00 margin_out_of_reach"
+}
+
+test "an item with no cost keeps its price, whatever that and the limits are" {
+  price: Price = each(0, 0.49, 20.99, 21, 1_000_000_000)
+  policy = Policy { ..usual, max_move: each(0, 10, 10_000) }
+  expect outcome(0, price, 40, policy) == "{price} no_cost"
+}
+
+test "the smallest cost is priced as usual, even at the smallest rate" {
+  item = Item { cost: 0.0001, rate: each(1, 0.000000001), price: 20.99, target_margin: 40 }
+  expect decide(item, usual)
+    == Decision { price: 18.99, reason: :max_drop, target: 0, lowest: 18.90, highest: 23.08 }
 }
 
 test "a price exactly on a limit is allowed, and a hair beyond it isn't" {
@@ -35,7 +47,9 @@ test "a tie goes to the lower price" {
 }
 
 test "nothing is given away" {
-  expect outcome(0, 5, 0, Policy { min_margin: 0, max_move: 100, endings: [0] }) == "1.00 target"
+  policy = Policy { min_margin: 0, max_move: 100, endings: [0] }
+  expect outcome(0.0001, 5, 0, policy) == "1.00 target"
+  expect outcome(0, 5, 0, policy) == "5.00 no_cost"
 }
 
 test "a cost is converted without rounding" {
@@ -53,6 +67,8 @@ type SmallMargin = Margin where it <= 70
 type SmallMove = pricing.Move where it <= 150
 
 fn model(item: Item, policy: Policy) -> (Int, Reason) {
+  if item.cost == 0 { return (item.price.units, :no_cost) }
+
   cost = item.cost.units * item.rate.units
   current = item.price.units
   prices = List.filled_by(1600, i => i + 1)

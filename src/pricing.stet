@@ -9,7 +9,7 @@ pub type Ratio = Decimal(9)
 // The upper limits keep every number, counted in its smallest unit, exact in a 64-bit float, which
 // the vector code estimates with.
 pub type Price = Money where 0 <= it <= 1_000_000_000
-pub type Cost = SupplierMoney where 0 <= it <= 100_000_000_000
+pub type Cost = SupplierMoney where 0 <= it <= 100_000_000_000  // 0 if nobody has entered it
 
 // What one unit of a supplier's currency costs in the store's.
 pub type Rate = Ratio where 0 < it <= 1_000_000
@@ -46,8 +46,10 @@ pub table Reason      | needs_review: Bool {
   max_rise            | false
   margin_out_of_reach | true
   no_ending_in_range  | true
+  no_cost             | true
 }
 
+// An item with no cost has no target or range. Those amounts are then 0, and aren't reported.
 pub data Decision {
   price: Money,  // the current price, if the item needs review
   reason: Reason,

@@ -60,9 +60,11 @@ spec fn line_of(text: [u8], items: Batch, decisions: Decisions, row: Row) -> [u8
 spec fn tail_of(old_price: Money, decision: Decision) -> [u8] {
   cell_of(old_price)
     + (if is_change(old_price, decision) { cell_of(decision.price) } else { [] })
-    + cell_of(decision.target)
-    + cell_of(decision.lowest)
-    + cell_of(decision.highest)
+    + (if decision.reason is :no_cost {
+      ",,,".bytes
+    } else {
+      cell_of(decision.target) + cell_of(decision.lowest) + cell_of(decision.highest)
+    })
     + ",{decision.reason.name}\n".bytes
 }
 
@@ -360,9 +362,14 @@ inline fn write_tail(
 
   var at = spelled.old_prices.write(row, length, edit tail, 0)
   if has_new_price { at = spelled.new_prices.write(row, length, edit tail, at) }
-  at = spelled.targets.write(row, length, edit tail, at)
-  at = spelled.lowest.write(row, length, edit tail, at)
-  at = spelled.highest.write(row, length, edit tail, at)
+  if not has_new_price and decisions.reasons[row] == Int(Reason.no_cost) {
+    tail[at..at + 3].copy_from(",,,")
+    at += 3
+  } else {
+    at = spelled.targets.write(row, length, edit tail, at)
+    at = spelled.lowest.write(row, length, edit tail, at)
+    at = spelled.highest.write(row, length, edit tail, at)
+  }
 
   line_end = line_ends[decisions.reasons[row]]
   copied = if has_new_price { 16 } else { line_end_room }  // Only a review's reason is long.
@@ -379,7 +386,13 @@ fn Lines.add_slowly(edit self, text: [u8], items: Batch, decisions: Decisions, r
   @bytes.extend(items.sku(text, row))
   @bytes.extend(",{items.prices[row]}")
   if not reason.needs_review and price != items.prices[row] { @bytes.extend(",{price}") }
-  @bytes.extend(",{target},{lowest},{highest},{reason.name}\n")
+  if reason is :no_cost {
+    @bytes.extend(",,,")
+  } else {
+    @bytes.extend(",{target},{lowest},{highest}")
+  }
+
+  @bytes.extend(",{reason.name}\n")
   @end = @bytes.size
 }
 

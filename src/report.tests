@@ -25,7 +25,10 @@ fn expect_as_formatted(skus: [Text], found: [(Item, Decision)]) {
   var expected = Report {}
   for row, (item, decision) in found {
     why = "{decision.target},{decision.lowest},{decision.highest},{decision.reason.name}\n"
-    if decision.reason is :margin_out_of_reach | :no_ending_in_range {
+    if decision.reason is :no_cost {
+      expected.review.extend("{skus[row]},{item.price},,,,no_cost\n")
+      expected.counts.for_review += 1
+    } else if decision.reason is :margin_out_of_reach | :no_ending_in_range {
       expected.review.extend("{skus[row]},{item.price},{why}")
       expected.counts.for_review += 1
     } else if decision.price != item.price {

@@ -68,5 +68,6 @@ pub spec fn is_explained(item: Item, policy: Policy, decision: Decision) -> Bool
     }
     :margin_out_of_reach => not has_range
     :no_ending_in_range => has_range
+    :no_cost => item.cost == 0
   }
 }

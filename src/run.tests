@@ -6,6 +6,7 @@ table Line    | text: Str {
   at_best     | "#,3,USD,4.99,40\r\n"
   held        | "#,1.50,USD,2.99,60\n"
   for_review  | "#,9,USD,1.99,40\n"
+  no_cost     | "#,0,USD,20.99,40\n"
   two_lines   | "\"#,\n\"\"\",1,USD,1.80,40\n"
   misleading  | "\"#,\n,\n\",1,USD,1.80,40\n"
   after_mark  | "\u{feff}#,1,USD,1.80,40\n"
@@ -70,7 +71,10 @@ fn plain_outcome(rows: Str) -> Text {
 
     decision = plain.decide(item, policy)
     why = "{decision.target},{decision.lowest},{decision.highest},{decision.reason.name}\n"
-    if decision.reason.needs_review {
+    if item.cost == 0 {
+      review.add("{spelled},{item.price},,,,no_cost\n")
+      counts.for_review += 1
+    } else if decision.reason.needs_review {
       review.add("{spelled},{item.price},{why}")
       counts.for_review += 1
     } else if decision.price != item.price {
@@ -105,6 +109,12 @@ test "a run reports each row once, or refuses the catalog, as a plain one does" 
   expect reprice_in_memory(file, Int(size) + 1) == expected
 }
 
+test "any spelling of zero is no cost" {
+  zero = each("0", "00", "0.", ".0", "0.0000", "0.00000", "-0.00", "+0", "0E-10", " 0 ", "\"0\"")
+  expect outcome("{header_line}Z,{zero},USD,20.99,40\n", 100)
+    .starts_with("held:\nreview:\nZ,20.99,,,,no_cost\n1 item")
+}
+
 test "a mistake in a later piece has its line in the whole file" {
   rows = "\"A\nB\",1,USD,2,40\n\nC,1,USD,2,40\n"
   piece_size = each(1, 20, 1000)
@@ -125,7 +135,7 @@ test "a damaged catalog is repriced or refused, and never causes a panic" (
   at = Int(position) % file.size
   if new_byte is some(byte) { file[at] = byte } else { file.truncate(at) }
   _ = reprice_in_memory(file, 40) catch Mistake(e) {
-    expect 1 <= e.line <= 13
+    expect 1 <= e.line <= 14
     return
   }
 }

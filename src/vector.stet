@@ -24,9 +24,11 @@ pub simd fn decide(items: Batch, policy: Policy, edit decisions: Decisions) {
   for row in 0..items.count {
     choice = choose(items, row, limits, gaps, smallest, proof_only(policy))
     (decisions.prices[row], decisions.reasons[row]) = (choice.price, choice.reason)
-    decisions.targets[row] = Money.units(limits.target_halves[row] >> 1)
-    decisions.lowest[row] = Money.units(limits.lowest[row])
-    decisions.highest[row] = Money.units(limits.highest[row])
+
+    has_cost = items.costs[row] > 0
+    decisions.targets[row] = Money.units(if has_cost { limits.target_halves[row] >> 1 } else { 0 })
+    decisions.lowest[row] = Money.units(if has_cost { limits.lowest[row] } else { 0 })
+    decisions.highest[row] = Money.units(if has_cost { limits.highest[row] } else { 0 })
   }
 }
 
@@ -306,8 +308,11 @@ inline fn choose(
     Int(Reason.margin_out_of_reach)
   }
 
+  has_cost = items.costs[row] > 0
+  if_unpriced = if has_cost { conflict } else { Int(Reason.no_cost) }
+  is_priced = has_cost & (first <= last)
   Choice {
-    price: Money.units(if first > last { items.prices[row].units } else { nearest }),
-    reason: if first > last { conflict } else { if_priced },
+    price: Money.units(if is_priced { nearest } else { items.prices[row].units }),
+    reason: if is_priced { if_priced } else { if_unpriced },
   }
 }

@@ -18,7 +18,7 @@ def money(cents):
 
 
 def make_catalog():
-    """Most items are ordinary. A few are huge, or are spelled in a way that's seldom seen."""
+    """Most items are ordinary. A few are huge, have no cost, or are spelled in a way that's seldom seen."""
     rng = random.Random(1)
     currencies = list(RATES)
     for n in range(ITEMS):
@@ -28,6 +28,7 @@ def make_catalog():
         currency = rng.choice(currencies)
         margin = rng.randrange(150, 600) / 10
         cost = price / 100 * (1 - margin / 100) * rng.uniform(0.8, 1.2) / float(RATES[currency])
+        cost = cost if n % 331 else 0
         cost = f"{min(cost, 1e11 if currency == 'VND' else 7e8):.{rng.choice([0, 2, 2, 4])}f}"
         sku = f"SKU-{n:07}" if n % 100_000 else f'{n}, 12" größe\nB'
         name = f"Article {n % 977}" if n % 10 else f'Article {n % 977}, "large"'
@@ -36,6 +37,9 @@ def make_catalog():
 
 def decide(cost, rate, price, margin):
     """The cost is in 10^-4, the rate in 10^-9, the price in cents and the margin in 10^-2 percent."""
+    if cost == 0:
+        return None, ["", "", "", "no_cost"]
+
     cost *= rate
     target_divisor = (10_000 - margin) * 10**7
     margin_floor = max(1, -(-cost // ((10_000 - min_margin) * 10**7)))
@@ -91,7 +95,7 @@ for sku, _, cost, currency, price, margin in catalog:
     elif why[-1] in ["min_margin", "max_drop", "max_rise"]:
         held.append([sku, price, *why])
 
-assert len({row[-1] for row in changes + review}) == 6, "the catalog should bring out every reason"
+assert len({row[-1] for row in changes + review}) == 7, "the catalog should bring out every reason"
 assert len({row[-1] for row in held}) == 3, "each limit should hold some price"
 why_header = "target_price,lowest_allowed,highest_allowed,reason"
 write("changes.csv", f"sku,old_price,new_price,{why_header}", changes)
