@@ -71,7 +71,7 @@ fn write_reports<E>(folder: Path, fill: fn(take Drafts) -> Drafts fails E | io.E
   file_changes.with_uncommitted_file_in(opened, "changes.csv", options, changes => {
     file_changes.with_uncommitted_file_in(opened, "held.csv", options, held => {
       file_changes.with_uncommitted_file_in(opened, "review.csv", options, review => {
-        while_syncing(changes.file, () => {
+        while_syncing([changes.file, held.file], () => {
           var drafts = Drafts {
             changes: Draft { file: changes.file, name: opened.name_of("changes.csv") },
             held: Draft { file: held.file, name: opened.name_of("held.csv") },
@@ -131,14 +131,16 @@ fn sync(folder: Path, draft: PendingFile) {
 
 // Keeps the disk busy during `work`, which leaves little for the file's last sync. If one of these
 // syncs fails, so does that one.
-fn while_syncing<E>(file: FileId, work: fn() fails E) {
+fn while_syncing<E>(files: [FileId], work: fn() fails E) {
   _ = tasks.all(
     () => {
       work()
       tasks.cancel_siblings()
     },
     () => while tasks.sleep(2ms) is :woke {
-      if tasks.uncanceled(forever, () => Disk.sync_yielding(file, false)) is not :done { break }
+      for file in files {
+        if tasks.uncanceled(forever, () => Disk.sync_yielding(file, false)) is not :done { return }
+      }
     },
   )
 }
