@@ -107,6 +107,13 @@ inline fn held_rows(items: Batch, decisions: Decisions) -> u64 {
     & ~rows_for_review(items, decisions)
 }
 
+// How many of the three reports have a line for this row.
+pub spec fn times_listed(items: Batch, decisions: Decisions, row: Row) -> Int {
+  Int(has_bit(changed_rows(items, decisions), row))
+    + Int(has_bit(held_rows(items, decisions), row))
+    + Int(has_bit(rows_for_review(items, decisions), row))
+}
+
 // `text` has the batch's SKUs.
 pub simd fn Writer.add(edit self, text: [u8], items: Batch, decisions: Decisions) {
   claim @changes.written()

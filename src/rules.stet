@@ -50,6 +50,13 @@ pub spec fn is_preferred(item: Item, policy: Policy, other: Int, price: Int) -> 
   has_approved_ending(policy, other) and is_better(item, other, price)
 }
 
+// Whether the current price is the approved one that's nearest the target, whatever the limits.
+pub spec fn is_at_best_price(item: Item, policy: Policy) -> Bool {
+  item.cost > 0
+    and has_approved_ending(policy, item.price.units)
+    and not any other: Int { is_preferred(item, policy, other, item.price.units) }
+}
+
 // A limit is named only if there's a better approved price, and that limit forbids every one.
 pub spec fn is_explained(item: Item, policy: Policy, decision: Decision) -> Bool {
   price = decision.price.units

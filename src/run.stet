@@ -12,6 +12,7 @@ import ./quick_rows
 import ./rates { Rates }
 import ./repeats { Seen, Suspects }
 import ./report { Counts, Report }
+import ./rules
 import ./sheet { Mistake }
 import ./source { Source }
 import ./vector
@@ -201,6 +202,16 @@ fn price(piece: Piece, columns: Columns, rates: Rates, policy: Policy) -> Priced
 
   claim before report.Writer.add(_, _, items, decisions) {
     every row in 0..items.count { vector.is_as_plain(items, row, policy, decisions.get(row)) }
+  }
+
+  // The harm: no item is listed twice, and none that's off its best price is hidden.
+  claim before report.Writer.add(_, _, items, decisions) {
+    every row in 0..items.count {
+      times = report.times_listed(items, decisions, row)
+      if items.item(row) is some(item) {
+        times == 1 or (times == 0 and rules.is_at_best_price(item, policy))
+      }
+    }
   }
 
   text = piece.text()
