@@ -4,7 +4,8 @@
 - **Must the earlier reports also outlast a failure to rename the new ones?** Rule 11 is taken to
   cover writing and syncing all three. After that, the earlier `changes.csv` is removed and the new
   reports get their names. A kill or a disk error in that last step can still leave no `changes.csv`,
-  or a second try's with the usual permissions. Undoing the step would take hidden backups in `--out`.
+  or a second try's with the usual permissions. Undoing the step would take hidden backups in
+  `--out`.
 
 ## Rules that must always hold
 1. Every changed price has an ending that I approved.
