@@ -1,19 +1,17 @@
 # Notes
 
 ## Open questions about the spec
-- **Must the earlier reports also outlast a failure to rename the new ones?** Rule 11 is taken to
-  cover writing and syncing all three. After that, the earlier `changes.csv` is removed and the new
-  reports get their names. A kill or a disk error in that last step can still leave no `changes.csv`,
-  or a second try's with the usual permissions. Undoing the step would take hidden backups in
-  `--out`.
+None.
 
 ## Rules that must always hold
-1. Every changed price has an ending that I approved.
-2. No changed price earns less than my minimum margin, even by a fraction of a cent, so nothing is
-   repriced to a loss or given away.
-3. No price moves further than my limit, up or down.
-4. Each item gets the acceptable price nearest its target. If it has none, it stays unchanged and is
-   listed for review. The only other items for review are those with a cost of 0.
+1. Every changed price has an ending that I approved for its item's category, in the band where it
+   lands.
+2. No changed price earns less than its item's own minimum margin, even by a fraction of a cent, so
+   nothing is repriced to a loss or given away.
+3. No price moves further than its item's own limit, up or down.
+4. Each item gets the acceptable price nearest its target, in whichever band that lies. If it has
+   none, it stays unchanged and is listed for review. The only other items for review are those with
+   a cost of 0.
 5. The reason beside a price names the limit that really decided it.
 6. The prices are exactly those of the plain version.
 7. I never get reports from a catalog that was only partly understood, or half a report.
@@ -21,7 +19,9 @@
 9. Every item is in just one of the three reports, or else is already at the approved price nearest
    its target.
 10. An item with a cost of 0 never gets a new price.
-11. A run that can't write its new reports in full leaves my earlier ones as they were.
+11. A run that can't write and sync its new reports in full leaves my earlier ones as they were. That
+    doesn't cover renaming them, and there are no hidden backups.
+12. The order of the policy rows never changes a price.
 
 ## Other rules
 - A margin is a share of the price, (price - cost) / price, and is never negative.
@@ -40,17 +40,26 @@
   allows less. If they allow the same, it's `min_margin`.
 - `target_price` is shown to the nearest cent, with halves rounded down.
 - A price of 0.00 can't move by a percentage, so its item goes to review.
-- `--max-move` is from 0 to 10,000 percent, with at most two decimal places.
+- `--max-move` and a policy's `max_move` are from 0 to 10,000 percent, with at most two decimal places.
+- A policy row covers all prices if its `from_price` is empty or 0, and its `below_price` is empty.
+- A policy row that sets nothing is allowed, and still names its category. A cell of only spaces isn't
+  empty: it's a category's name, or else a bad value.
+- If the policies have several mistakes, the first line with one is named. An overlap is on the later
+  of its two lines.
+- The catalog's `category` column is ignored unless a policy row names a category.
+- Categories that no item has are named a line each, in the policies' order, once the reports are
+  saved. An item has its category even if its cost is 0.
 - An option that's given twice is refused by name, with exit code 2, even with the same value.
-- One mistake in either input stops the whole run, and leaves any earlier reports as they were. A
+- One mistake in any input stops the whole run, and leaves any earlier reports as they were. A
   currency with no rate is a mistake, and so is a number with too many places, which is never rounded.
-- A number may have spaces around it or an exponent, but no % sign or thousands separator. SKUs,
-  currencies and column names are compared exactly, including their case and spaces.
+- A number in a file may have spaces around it or an exponent, but no % sign or thousands separator.
+  SKUs, currencies, categories and column names are compared exactly, including their case and spaces.
 - Blank rows, and rows of nothing but empty cells, are skipped, even before the header.
 - The reports keep the catalog's order. SKUs are copied exactly, for an importer to match, so a
   spreadsheet may treat one that starts with = as a formula.
 - A run replaces the reports in `--out`, but is refused if one of them is its input. If saving is cut
-  short, `changes.csv` may be missing. Whenever it's there, the other two are from the same run.
+  short, `changes.csv` may be missing. Whenever it's there, the other two are from the same run. If a
+  rename fails and the second try works, it has the usual permissions.
 - No report is removed to make room. If the new reports don't fit beside the old ones, the run fails
   with exit code 3.
 - A report keeps the permissions of the one that it replaces. If that's missing, it gets the usual
