@@ -1,0 +1,77 @@
+// A setting that depends on a price. Every price here is in cents.
+import ./pricing { Price }
+
+// The prices from `from` up to but not including `below`, if there's a top.
+pub data Band { from: Price = 0, below: Price? = none }
+
+pub spec fn Band.has(self, price: Int) -> Bool {
+  @from.units <= price and if @below is some(top) { price < top.units }
+}
+
+// Where a band starts.
+pub type Start = Int where 0 <= it <= 100_000_000_000
+
+// Each value holds from its start up to the next one. The first also holds below 0, which spares a
+// search for the next lower price a special case.
+pub type Bands<T> { pub readonly starts: List<Start>, pub readonly values: List<T> }
+  claim @starts.size == @values.size and @starts.size > 0 and @starts[0] == 0
+  claim is_rising(@starts)
+
+pub spec fn is_rising(starts: [Start]) -> Bool {
+  every i in 0..starts.size {
+    every j in i + 1..starts.size { starts[i] < starts[j] }
+  }
+}
+
+// Whether the price is in band number `band`.
+pub spec fn is_in(starts: [Start], band: Int, price: Int) -> Bool {
+  0 <= band < starts.size
+    and (band == 0 or starts[band] <= price)
+    and (band == starts.size - 1 or price < starts[band + 1])
+}
+
+// The number of the band that the price is in.
+pub spec fn band_of(starts: [Start], price: Int) -> Int {
+  opaque
+
+  claim if starts.size > 0 { is_in(starts, result, price) }
+
+  if starts.size <= 1 { return 0 }
+  top = starts.size - 1
+  if starts[top] <= price { top } else { band_of(starts[..top], price) }
+}
+
+pub spec fn Bands.at(self, price: Int) -> T { @values[band_of(@starts, price)] }
+
+// One value for all prices.
+pub fn Bands.of(take value: T) -> Bands<T> { Bands { starts: [0], values: [value] } }
+
+pub inline fn Bands.find(self, price: Int) -> Size {
+  claim result == band_of(@starts, price)
+
+  @starts[1..].partition_point(start => start <= price)
+}
+
+pub fn Bands.set<T: Copy + Owned>(edit self, band: Band, value: T) {
+  claim every price: Int {
+    if price >= 0 {
+      identical(@at(price), if band.has(price) { value } else { (old self).at(price) })
+    }
+  }
+
+  first = @split(band.from.units)
+  end = if band.below is some(top) { @split(top.units) } else { @starts.size }
+  for at in first..end { @values[at] = value }
+}
+
+// Makes a band start at this price, and returns its number.
+fn Bands.split<T: Copy + Owned>(edit self, start: Start) -> Size {
+  claim result < @starts.size and @starts[result] == start
+  claim every price: Int { identical(@at(price), (old self).at(price)) }
+
+  band = @find(start)
+  if @starts[band] == start { return band }
+  @starts.insert(band + 1, start)
+  @values.insert(band + 1, @values[band])
+  band + 1
+}
