@@ -1,34 +1,38 @@
 // A second look at each new price on its way to the reports. The vector code is proved, so this is
 // for what a proof of the source can't see, such as a fault in the compiler's vector instructions.
 import cpu/simd512
+import ./approved { EndingBands }
 import ./batch { Batch, Decisions, Row, batch_size }
 import ./pricing { Ending, Item, Money, Policy, parts_per_cent, whole }
 import ./rules
+import ./terms { Terms }
 import ./vector
 
 spec fn keeps_rules(items: Batch, row: Row, policy: Policy, price: Money) -> Bool {
   items.item(row) is some(item) and item.cost > 0 and rules.is_acceptable(item, policy, price.units)
 }
 
-pub fn decide(items: Batch, policy: Policy, edit decisions: Decisions) {
+pub fn decide(items: Batch, policy: Policy, terms: Terms, edit decisions: Decisions) {
+  proved require every row in 0..items.count { terms.are_right(items, row, policy) }
   claim every row in 0..items.count {
     decisions.needs_review(row) or keeps_rules(items, row, policy, decisions.prices[row])
   }
 
   claim every row in 0..items.count { vector.is_as_plain(items, row, policy, decisions.get(row)) }
-  claim panic_if_unsafe(items, policy, decisions) returned _
+  claim panic_if_unsafe(items, policy, terms, decisions) returned _
 
-  vector.decide(items, policy, edit decisions)
-  panic_if_unsafe(items, policy, decisions)
+  vector.decide(items, policy, terms, edit decisions)
+  panic_if_unsafe(items, policy, terms, decisions)
 }
 
 // This is proved for any decisions, so it doesn't lean on the vector code's proof.
-fn panic_if_unsafe(items: Batch, policy: Policy, decisions: Decisions) {
+fn panic_if_unsafe(items: Batch, policy: Policy, terms: Terms, decisions: Decisions) {
+  proved require every row in 0..items.count { terms.are_right(items, row, policy) }
   claim every row in 0..items.count {
     decisions.needs_review(row) or keeps_rules(items, row, policy, decisions.prices[row])
   }
 
-  if are_plainly_safe(items, policy, decisions) { return }
+  if are_plainly_safe(items, policy, terms, decisions) { return }
 
   for row in 0..items.count {
     if decisions.needs_review(row) { continue }
@@ -42,7 +46,8 @@ fn panic_if_unsafe(items: Batch, policy: Policy, decisions: Decisions) {
 const small = 1 << 26
 
 // The same test in vector lanes, which only passes a batch whose new prices are all small.
-simd fn are_plainly_safe(items: Batch, policy: Policy, decisions: Decisions) -> Bool {
+simd fn are_plainly_safe(items: Batch, policy: Policy, terms: Terms, decisions: Decisions) -> Bool {
+  proved require every row in 0..items.count { terms.are_right(items, row, policy) }
   claim if result {
     every row in 0..items.count {
       decisions.needs_review(row) or keeps_rules(items, row, policy, decisions.prices[row])
@@ -50,10 +55,16 @@ simd fn are_plainly_safe(items: Batch, policy: Policy, decisions: Decisions) -> 
   }
 
   simd512.enable()
-  has_ending = find_endings(decisions.prices, policy.endings)
+  has_ending = if policy.approved.endings.values is [only] {
+    find_endings(decisions.prices, only.cents)
+  } else {
+    look_up_endings(decisions.prices, items.count, policy)
+  }
+
   var failures = 0
   for row in 0..items.count {
-    is_within_limits = is_plainly_within_limits(items, row, policy, decisions.prices[row])
+    is_within_limits =
+      is_plainly_within_limits(items, row, terms, proof_only(policy), decisions.prices[row])
     passes = decisions.needs_review(row) | ((has_ending[row] == 1) & is_within_limits)
     failures += if passes { 0 } else { 1 }
   }
@@ -83,7 +94,39 @@ inline fn find_endings(prices: [Money; batch_size], endings: [Ending]) -> [u32; 
   found
 }
 
-inline fn is_plainly_within_limits(items: Batch, row: Row, policy: Policy, price: Money) -> Bool {
+// Returns 1 for each price that has one of its band's endings.
+fn look_up_endings(
+  prices: [Money; batch_size],
+  count: batch.RowCount,
+  policy: Policy,
+) -> [u32; batch_size] {
+  claim every row in 0..count {
+    if result[row] == 1 { rules.has_approved_ending(policy, prices[row].units) }
+  }
+
+  var found = [u32(0); batch_size]
+  for row in 0..count {
+    found[row] = if has_approved_ending(policy, prices[row]) { 1 } else { 0 }
+  }
+
+  found
+}
+
+inline fn has_approved_ending(policy: Policy, price: Money) -> Bool {
+  claim result == rules.has_approved_ending(policy, price.units)
+
+  endings = policy.approved.endings
+  price > 0 and endings.values[endings.find(price.units)].cents.has(price.units % 100)
+}
+
+inline fn is_plainly_within_limits(
+  items: Batch,
+  row: Row,
+  terms: Terms,
+  policy: ProofOnly<Policy>,
+  price: Money,
+) -> Bool {
+  proved require terms.are_right(items, row, policy)
   claim if result {
     0 < price.units < small
       and items.item(row) is some(item)
@@ -100,9 +143,9 @@ inline fn is_plainly_within_limits(items: Batch, row: Row, policy: Policy, price
   converted = (u64(high & ((1 << 30) - 1)) << 32) + u64((more & 0xffff_ffff) * less)
   fits = (cents == price.units) & (less == min(cost, rate)) & (high < 1 << 30)
 
-  largest_cost = cents * ((whole - policy.min_margin.units) * (parts_per_cent / whole))
+  largest_cost = cents * ((whole - terms.min_margins[row].units) * (parts_per_cent / whole))
   old_price = items.prices[row].units
-  keeps_move = (cents - old_price).abs() * whole <= old_price * policy.max_move.units
+  keeps_move = (cents - old_price).abs() * whole <= old_price * terms.max_moves[row].units
   fits & (cost > 0) & (cents > 0) & (converted <= u64(largest_cost)) & keeps_move
 }
 
@@ -114,11 +157,10 @@ fn is_safe(item: Item, policy: Policy, price: Money) -> Bool {
 
   if item.cost == 0 or not (0 < price <= largest_new_price) { return false }
 
-  var has_ending = false
-  for ending in policy.endings { has_ending |= price.units % 100 == ending }
-
   cost = i128(item.cost.units) * item.rate.units
   largest_cost = i128(price.units * (whole - policy.min_margin.units)) * (parts_per_cent / whole)
   move = (price.units - item.price.units).abs()
-  has_ending and cost <= largest_cost and move * whole <= item.price.units * policy.max_move.units
+  has_approved_ending(policy, price)
+    and cost <= largest_cost
+    and move * whole <= item.price.units * policy.max_move(item.price).units
 }

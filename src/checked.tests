@@ -1,5 +1,8 @@
+import ./approved { Approved, EndingSet }
+import ./bands { Band }
+
 test "a price that breaks any one rule isn't safe" {
-  policy = Policy { min_margin: 20, max_move: 10, endings: [49, 99] }
+  policy = Policy(min_margin: 20, max_move: 10, endings: [49, 99])
   cheap = Item { cost: 1, rate: 1, price: 10.49, target_margin: 40 }
   expect is_safe(cheap, policy, each(9.49, 9.99, 11.49))
   expect not is_safe(cheap, policy, each(10, 8.99, 11.99, -0.01))
@@ -7,14 +10,15 @@ test "a price that breaks any one rule isn't safe" {
 }
 
 fn passes_in_lanes(item: Item, policy: Policy, price: Money) -> Bool {
-  var items = Batch { count: 1 }, decisions = Decisions {}
+  var items = Batch { count: 1 }, terms = Terms {}, decisions = Decisions {}
   items.set_item(0, item)
   decisions.prices[0] = price
-  are_plainly_safe(items, policy, decisions)
+  terms.look_up(items, policy)
+  are_plainly_safe(items, policy, terms, decisions)
 }
 
 test "the vector test agrees on small prices, and passes no large one" {
-  policy = Policy { min_margin: 20, max_move: 10, endings: [49, 99] }
+  policy = Policy(min_margin: 20, max_move: 10, endings: [49, 99])
   (cost, rate): (pricing.Cost, pricing.Rate) = each(
     (7.992, 1.0),
     (7.9921, 1.0),
@@ -27,4 +31,24 @@ test "the vector test agrees on small prices, and passes no large one" {
   price: Money = each(-0.01, 0, 8.99, 9.49, 9.99, 10, 11.49, 11.99)
   expect passes_in_lanes(item, policy, price) == is_safe(item, policy, price)
   expect not passes_in_lanes(item, policy, price + Money.units(each(1 << 26, 1 << 32)))
+}
+
+test "both tests take the endings of the new price's band, and the limit of the old one's" {
+  var policy = Policy(min_margin: 20, max_move: 10, endings: [49, 99])
+  var endings = policy.approved.endings
+  endings.set(Band { from: 5 }, EndingSet.of([95]))
+  policy.approved = Approved.of(endings)
+  policy.max_moves.set(Band { below: 5 }, 25)
+  (old_price, price, is_allowed): (pricing.Price, Money, Bool) = each(
+    (4.99, 5.95, true),
+    (4.99, 5.49, false),
+    (4.99, 4.95, false),
+    (4.99, 3.99, true),
+    (5.00, 5.95, false),
+    (5.00, 3.99, false),
+    (5.00, 4.99, true),
+  )
+  item = Item { cost: 1, rate: 1, price: old_price, target_margin: 40 }
+  expect is_safe(item, policy, price) == is_allowed
+    and passes_in_lanes(item, policy, price) == is_allowed
 }

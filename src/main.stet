@@ -111,17 +111,13 @@ fn reprice_from(catalog: Source, known_rates: Rates, options: Options) {
   claim before io.remove(_, _) { run.reprice(source: catalog) returned _ }
 
   claim before run.reprice(_, _, policy, _, _, _, _) {
-    policy.min_margin == options.min_margin
-      and policy.max_move == options.max_move
-      and policy.endings == options.endings.cents
+    policy.min_margin == options.min_margin and every price: Int {
+      policy.max_moves.at(price) == options.max_move
+        and policy.approved.endings.at(price).cents == options.endings.cents
+    }
   }
 
-  policy = Policy {
-    min_margin: options.min_margin,
-    max_move: options.max_move,
-    endings: options.endings.cents,
-  }
-
+  policy = Policy(options.min_margin, options.max_move, options.endings.cents)
   var counts = Counts {}
   saving.save(
     options.out.path(),

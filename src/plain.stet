@@ -1,4 +1,5 @@
 // The plain version: it prices one item at a time, in whole numbers.
+import ./approved { EndingBands, is_approved }
 import ./pricing { Decision, Ending, Item, Money, Policy, Reason, parts_per_cent, whole }
 import ./rules
 
@@ -33,7 +34,7 @@ spec fn is_nearest(best: Int?, endings: [Ending], target_halves: Int, low: Int, 
 }
 
 // Returns the price from `low` to `high`, with one of these endings, that's nearest the target.
-pub fn nearest(endings: [Ending], target_halves: Int, low: Int, high: Int) -> Int? {
+fn nearest_ending(endings: [Ending], target_halves: Int, low: Int, high: Int) -> Int? {
   require 0 <= target_halves <= beyond_any_price,
     1 <= low <= beyond_any_price,
     0 <= high <= beyond_any_price
@@ -52,6 +53,41 @@ pub fn nearest(endings: [Ending], target_halves: Int, low: Int, high: Int) -> In
     unlimited = ending + 100 * (target_halves - 2 * ending + 99).floor_div(200)
     price = unlimited.clamp(first, last)
     if best is some(other) and (price < other) != (target_halves <= price + other) { continue }
+    best = price
+  }
+
+  best
+}
+
+spec fn is_nearest_approved(
+  best: Int?,
+  endings: EndingBands,
+  target_halves: Int,
+  low: Int,
+  high: Int,
+) -> Bool {
+  (if best is some(price) { low <= price <= high and is_approved(endings, price) })
+    and every other in low..=high {
+      if is_approved(endings, other) {
+        best is some(price) and is_no_worse(target_halves, price, other)
+      }
+    }
+}
+
+// Returns the approved price from `low` to `high`, in any band, that's nearest the target.
+pub fn nearest(endings: EndingBands, target_halves: Int, low: Int, high: Int) -> Int? {
+  require 0 <= target_halves <= beyond_any_price,
+    1 <= low <= beyond_any_price,
+    0 <= high <= beyond_any_price
+  claim is_nearest_approved(result, endings, target_halves, low, high)
+  claim if low == 1 and high == beyond_any_price { result is not none }
+
+  var best: Int? = none
+  for band, start in endings.starts {
+    top = if endings.starts.get(band + 1) is some(next) { min(next - 1, high) } else { high }
+    price =
+      nearest_ending(endings.values[band].cents, target_halves, max(start, low), top) else continue
+    if best is some(lower) and target_halves <= lower + price { continue }
     best = price
   }
 
@@ -103,15 +139,15 @@ pub fn decide(item: Item, policy: Policy) -> Decision {
   }
 
   current = item.price.units
-  move = current * policy.max_move.units / whole
+  move = current * policy.max_move(item.price).units / whole
   margin_floor = max(price_for_margin(item, policy.min_margin, 1), 1)
   lowest = max(margin_floor, current - move)
   highest = current + move
   target_halves = price_for_margin(item, item.target_margin, 2)
 
-  chosen = nearest(policy.endings, target_halves, lowest, highest)
-  ideal =
-    nearest(policy.endings, target_halves, 1, beyond_any_price) else panic("there's an ending")
+  endings = policy.approved.endings
+  chosen = nearest(endings, target_halves, lowest, highest)
+  ideal = nearest(endings, target_halves, 1, beyond_any_price) else panic("there's an ending")
 
   // Two prices are equally near only at a multiple of half a cent, and there the lower wins. So a
   // target that's rounded up to half cents ranks prices just as the exact one does.

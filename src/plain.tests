@@ -1,8 +1,10 @@
-import ./pricing { Cost, Margin, Price, Rate }
+import ./approved { Approved, EndingSet }
+import ./bands { Band }
+import ./pricing { Cost, Endings, Margin, Price, Rate }
 
-const usual = Policy { min_margin: 20, max_move: 10, endings: [49, 99] }
+fn usual(max_move: pricing.Move = 10) -> Policy { Policy(20, max_move, [49, 99]) }
 
-fn outcome(cost: Cost, price: Price, target_margin: Margin, policy: Policy = usual) -> Text {
+fn outcome(cost: Cost, price: Price, target_margin: Margin, policy: Policy = usual()) -> Text {
   decision = decide(Item { cost, rate: 1, price, target_margin }, policy)
   "{decision.price} {decision.reason.name}"
 }
@@ -22,13 +24,13 @@ test "an item with no acceptable price keeps its own" {
 
 test "an item with no cost keeps its price, whatever that and the limits are" {
   price: Price = each(0, 0.49, 20.99, 21, 1_000_000_000)
-  policy = Policy { ..usual, max_move: each(0, 10, 10_000) }
+  policy = usual(max_move: each(0, 10, 10_000))
   expect outcome(0, price, 40, policy) == "{price} no_cost"
 }
 
 test "the smallest cost is priced as usual, even at the smallest rate" {
   item = Item { cost: 0.0001, rate: each(1, 0.000000001), price: 20.99, target_margin: 40 }
-  expect decide(item, usual)
+  expect decide(item, usual())
     == Decision { price: 18.99, reason: :max_drop, target: 0, lowest: 18.90, highest: 23.08 }
 }
 
@@ -37,8 +39,8 @@ test "a price exactly on a limit is allowed, and a hair beyond it isn't" {
   expect outcome(7.9921, 10.49, 0) == "10.49 min_margin"
   expect outcome(1, 11.10, 0) == "9.99 max_drop"
   expect outcome(1, 11.11, 0) == "10.49 max_drop"
-  expect outcome(8, 10, 90, Policy { ..usual, max_move: 9.9 }) == "10.99 max_rise"
-  expect outcome(8, 10, 90, Policy { ..usual, max_move: 9.89 }) == "10.49 max_rise"
+  expect outcome(8, 10, 90, usual(max_move: 9.9)) == "10.99 max_rise"
+  expect outcome(8, 10, 90, usual(max_move: 9.89)) == "10.49 max_rise"
 }
 
 test "a tie goes to the lower price" {
@@ -47,15 +49,38 @@ test "a tie goes to the lower price" {
 }
 
 test "nothing is given away" {
-  policy = Policy { min_margin: 0, max_move: 100, endings: [0] }
+  policy = Policy(min_margin: 0, max_move: 100, endings: [0])
   expect outcome(0.0001, 5, 0, policy) == "1.00 target"
   expect outcome(0, 5, 0, policy) == "5.00 no_cost"
 }
 
 test "a cost is converted without rounding" {
   item = Item { cost: 250_000, rate: 0.000039345, price: 16, target_margin: 40 }
-  expect decide(item, usual)
+  expect decide(item, usual())
     == Decision { price: 16.49, reason: :target, target: 16.39, lowest: 14.40, highest: 17.60 }
+}
+
+fn with_endings(take policy: Policy, band: Band, endings: Endings) -> Policy {
+  var all = policy.approved.endings
+  all.set(band, EndingSet.of(endings))
+  Policy { ..policy, approved: Approved.of(all) }
+}
+
+test "endings go by the price that's considered, wherever the item started" {
+  policy = with_endings(usual(), Band { from: 100 }, [99])
+  price: Price = each(95.99, 105.99)
+  expect outcome(59.70, price, 40, policy) == "99.49 target"
+  expect outcome(60.24, price, 40, policy) == "99.99 target"
+  expect outcome(60.294, price, 40, policy) == "99.99 target"
+  expect outcome(60.2941, price, 40, policy) == "100.99 target"
+}
+
+test "the movement limit goes by the current price, wherever the item lands" {
+  var policy = usual()
+  policy.max_moves.set(Band { below: 5 }, 25)
+  expect outcome(4.50, 4.99, 25, policy) == "5.99 target"
+  expect outcome(4.50, 5, 25, policy) == "5.00 margin_out_of_reach"
+  expect outcome(1, 5, 25, policy) == "4.99 max_drop"
 }
 
 // The model is written from the spec's words. It tries every price up to 16.00, which is beyond
@@ -66,7 +91,18 @@ type SmallPrice = Price where it <= 6
 type SmallMargin = Margin where it <= 70
 type SmallMove = pricing.Move where it <= 150
 
-fn model(item: Item, policy: Policy) -> (Int, Reason) {
+// One item's settings. Endings in a later band replace those in an earlier one.
+data Settings { min_margin: Margin, max_move: pricing.Move, endings: List<(Band, Endings)> }
+
+fn Settings.approves(self, price: Int) -> Bool {
+  amount = Money.units(price)
+  (_, endings) = @endings.last_where(
+    ((band, _)) => band.from <= amount and amount < (band.below else 99)
+  ) else panic("the first band has every price")
+  endings.has(price % 100)
+}
+
+fn model(item: Item, policy: Settings) -> (Int, Reason) {
   if item.cost == 0 { return (item.price.units, :no_cost) }
 
   cost = item.cost.units * item.rate.units
@@ -74,7 +110,7 @@ fn model(item: Item, policy: Policy) -> (Int, Reason) {
   prices = List.filled_by(1600, i => i + 1)
   by_distance =
     prices.sorted_by(p => (p * (10_000 - item.target_margin.units) * 10_000_000 - cost).abs())
-  approved = by_distance.filter(p => policy.endings.any(ending => p % 100 == ending))
+  approved = by_distance.filter(p => policy.approves(p))
   earning = prices.filter(
     p => (p * 100_000_000_000 - cost) * 10_000 >= p * 100_000_000_000 * policy.min_margin.units
   )
@@ -98,10 +134,18 @@ test "agrees with trying every price" (
   price: SmallPrice,
   margins: (SmallMargin, SmallMargin),
   max_move: SmallMove,
-  endings: pricing.Endings,
+  endings: Endings,
+  banded: List<(SmallPrice, u8, Endings)>,
 ) {
   item = Item { cost, rate, price, target_margin: margins.0 }
-  policy = Policy { min_margin: margins.1, max_move, endings }
+  var policy = Policy(margins.1, max_move, endings)
+  var settings = Settings { min_margin: margins.1, max_move, endings: [(Band {}, endings)] }
+  for (from, size, others) in banded {
+    band = Band { from, below: from + Money.units(Int(size) + 1) }
+    policy = with_endings(policy, band, others)
+    settings.endings.push((band, others))
+  }
+
   decision = decide(item, policy)
-  expect (decision.price.units, decision.reason) == model(item, policy)
+  expect (decision.price.units, decision.reason) == model(item, settings)
 }

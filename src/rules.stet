@@ -1,8 +1,9 @@
 // The spec's rules, in exact arithmetic, for claims to refer to. Every price here is in cents.
 import ./pricing { Decision, Item, Policy }
 
+// The endings go by the band that this price is in, wherever the item started.
 pub spec fn has_approved_ending(policy: Policy, price: Int) -> Bool {
-  price > 0 and any ending in policy.endings { price % 100 == ending }
+  price > 0 and any ending in policy.approved.endings.at(price).cents { price % 100 == ending }
 }
 
 // The item's cost in the store's currency, in units of 10^-11 of a cent.
@@ -14,12 +15,17 @@ pub spec fn keeps_margin(item: Item, policy: Policy, price: Int) -> Bool {
   price > 0 and (revenue - converted_cost(item)) * 10_000 >= policy.min_margin.units * revenue
 }
 
+// The movement limit goes by the current price.
+pub spec fn max_move(item: Item, policy: Policy) -> Int {
+  policy.max_moves.at(item.price.units).units
+}
+
 pub spec fn rises_too_far(item: Item, policy: Policy, price: Int) -> Bool {
-  (price - item.price.units) * 10_000 > item.price.units * policy.max_move.units
+  (price - item.price.units) * 10_000 > item.price.units * max_move(item, policy)
 }
 
 pub spec fn drops_too_far(item: Item, policy: Policy, price: Int) -> Bool {
-  (item.price.units - price) * 10_000 > item.price.units * policy.max_move.units
+  (item.price.units - price) * 10_000 > item.price.units * max_move(item, policy)
 }
 
 pub spec fn is_within_limits(item: Item, policy: Policy, price: Int) -> Bool {

@@ -15,6 +15,7 @@ import ./report { Counts, Report }
 import ./rules
 import ./sheet { Mistake }
 import ./source { Source }
+import ./terms { Terms }
 import ./vector
 
 // Passes each piece's report to `write`, with `output`, in the catalog's order. They only count
@@ -216,13 +217,14 @@ fn price(piece: Piece, columns: Columns, rates: Rates, policy: Policy) -> Priced
 
   text = piece.text()
   var writer = report.Writer.new(text.size), hashes = Hashes.new(text.size / 48)
-  var decisions = Decisions {}
+  var terms = Terms {}, decisions = Decisions {}
   quick_rows.each_batch(text, columns, rates, items => {
     // No batch is left out of the reports or the search for repeats, and none is added twice.
     claim report.Writer.add.calls.size == 1 and report.Writer.add(items: items) called
     claim Hashes.add.calls.size == 1 and Hashes.add(items: items) called
 
-    checked.decide(items, policy, edit decisions)
+    terms.look_up(items, policy)
+    checked.decide(items, policy, terms, edit decisions)
     writer.add(text, items, decisions)
     hashes.add(text, items)
   })

@@ -20,7 +20,7 @@ table Line    | text: Str {
 const valid_lines = Int(Line.same_sku)
 
 fn reprice_in_memory(file: [u8], piece_size: Size) -> Text {
-  policy = Policy { min_margin: 20, max_move: 20, endings: [99] }
+  policy = Policy(min_margin: 20, max_move: 20, endings: [99])
   known_rates = Rates.read("currency,rate\nUSD,1")
   (reports, counts) = reprice(
     Source.of(copy file),
@@ -56,7 +56,7 @@ test "where the catalog is cut makes no difference" (
 
 // The plain reader and the plain version, with no pieces, batches or fingerprints.
 fn plain_outcome(rows: Str) -> Text {
-  policy = Policy { min_margin: 20, max_move: 20, endings: [99] }
+  policy = Policy(min_margin: 20, max_move: 20, endings: [99])
   columns = Columns.find(sheet.Header.read(header_line))
   found = catalog.read_rows("\n{rows}", columns, Rates.read("currency,rate\nUSD,1"))
   var changes = "", held = "", review = "", counts = Counts {}

@@ -5,24 +5,34 @@
 part proofs/vector
 
 import cpu/simd512
+import ./approved {
+  Approved, Bound, Cents, EndingBands, Found, is_approved, is_first, is_gap_above, is_gap_below,
+  is_last,
+}
 import ./batch { Batch, Decisions, Row, batch_size }
 import ./plain
 import ./pricing {
   Cost, Decision, Ending, Endings, Item, Margin, Money, Policy, Rate, Reason, parts_per_cent, whole,
 }
+import ./terms { Terms }
 
-pub simd fn decide(items: Batch, policy: Policy, edit decisions: Decisions) {
+pub simd fn decide(items: Batch, policy: Policy, terms: Terms, edit decisions: Decisions) {
+  proved require every row in 0..items.count { terms.are_right(items, row, policy) }
   claim never panics
   claim every row in 0..items.count { is_as_plain(items, row, policy, decisions.get(row)) }
 
   simd512.enable()
-  limits = Limits.of(items, policy)
+  limits = Limits.of(items, terms)
   if limits.doubts != 0 { return decide_plainly(items, policy, edit decisions) }
 
-  gaps = Gaps.of(limits, policy.endings)
-  smallest = smallest_price(policy.endings)
+  neighbors = if policy.approved.endings.values is [only] {
+    Neighbors.in_lanes(limits, only.cents)
+  } else {
+    Neighbors.look_up(limits, items.count, policy.approved)
+  }
+
   for row in 0..items.count {
-    choice = choose(items, row, limits, gaps, smallest, proof_only(policy))
+    choice = choose(items, row, limits, neighbors, proof_only(terms), proof_only(policy))
     (decisions.prices[row], decisions.reasons[row]) = (choice.price, choice.reason)
 
     has_cost = items.costs[row] > 0
@@ -45,7 +55,6 @@ fn decide_plainly(items: Batch, policy: Policy, edit decisions: Decisions) {
   }
 }
 
-type Bound = Int where 0 <= it <= 1 << 49
 type Bounds = [Bound; batch_size]
 
 // Each item's allowed range and target, in cents. They only count if there are no doubts.
@@ -57,10 +66,10 @@ data Limits {
   doubts: Int = 0,
 }
 
-spec fn Limits.are_right(self, items: Batch, row: Row, policy: Policy) -> Bool {
+spec fn Limits.are_right(self, items: Batch, row: Row, terms: Terms) -> Bool {
   if items.item(row) is some(item) {
-    move = item.price.units * policy.max_move.units / whole
-    @margin_floor[row] == max(plain.price_for_margin(item, policy.min_margin, 1), 1)
+    move = item.price.units * terms.max_moves[row].units / whole
+    @margin_floor[row] == max(plain.price_for_margin(item, terms.min_margins[row], 1), 1)
       and @lowest[row] == max(@margin_floor[row], item.price.units - move)
       and @highest[row] == item.price.units + move
       and @target_halves[row] == plain.price_for_margin(item, item.target_margin, 2)
@@ -70,32 +79,35 @@ spec fn Limits.are_right(self, items: Batch, row: Row, policy: Policy) -> Bool {
 // The target and the margin floor both divide the converted cost by a multiple of this.
 const step = parts_per_cent / (2 * whole)
 
-inline fn Limits.of(items: Batch, policy: Policy) -> Limits {
+inline fn Limits.of(items: Batch, terms: Terms) -> Limits {
   claim if result.doubts == 0 {
-    every row in 0..items.count { result.are_right(items, row, policy) }
+    every row in 0..items.count { result.are_right(items, row, terms) }
   }
 
   var limits = Limits {}, doubts = 0
-  floor_divisor = 2 * (whole - policy.min_margin.units)
-  max_move = policy.max_move.units
   for row in 0..items.count {
     (cost, rate) = (items.costs[row], items.rates[row])
     current = items.prices[row].units
     divisor = whole - items.target_margins[row].units
+    floor_divisor = 2 * (whole - terms.min_margins[row].units)
+    max_move = terms.max_moves[row].units
 
     product = to_float(cost.units) * to_float(rate.units)
     steps = convert(cost, rate, product * (1.0 / F64(step)))
     halves = round_up(steps.value, divisor, product / (to_float(divisor) * F64(step)))
-    floor = round_up(steps.value, floor_divisor, product * (1.0 / F64(floor_divisor * step)))
+    floor = round_up(steps.value, floor_divisor, product / (to_float(floor_divisor) * F64(step)))
 
     // This is the least move that goes too far.
-    barred =
-      round_up(current * max_move + 1, whole, to_float(current) * (F64(max_move) / F64(whole)))
+    barred = round_up(
+      current * max_move + 1,
+      whole,
+      to_float(current) * (to_float(max_move) * (1.0 / F64(whole))),
+    )
     move = max(barred.value - 1, 0)
     is_exact = steps.is_exact & halves.is_exact & floor.is_exact & barred.is_exact
     proof if is_exact and items.item(row) is some(item) {
       rounds_up_twice(item, item.target_margin, 2, steps.value, halves.value)
-      rounds_up_twice(item, policy.min_margin, 1, steps.value, floor.value)
+      rounds_up_twice(item, terms.min_margins[row], 1, steps.value, floor.value)
     }
 
     limits.margin_floor[row] = max(floor.value, 1)
@@ -157,54 +169,60 @@ inline fn to_float(n: Int) -> F64 { F64.from_bits(u64.wrap(n) | two_to_52.bits()
 // The low 52 bits are the nearest whole number.
 inline fn to_whole(x: F64) -> Int { Int.wrap((x + two_to_52).bits()) }
 
-type Cents = i8 where 0 <= it <= 99
+// The target in whole cents, but no less than the least price.
+inline fn Limits.middle(self, row: Row) -> Bound { max(@target_halves[row] >> 1, 1) }
+
+// The approved prices that are next to each end of the range, on the inside, and to the target.
+data Neighbors {
+  first: [Found; batch_size] = [0; batch_size],
+  last: [Found; batch_size] = [0; batch_size],
+  below: [Found; batch_size] = [0; batch_size],
+  above: [Found; batch_size] = [0; batch_size],
+}
+
+spec fn Neighbors.are_right(self, limits: Limits, row: Row, endings: EndingBands) -> Bool {
+  is_first(endings, limits.lowest[row], @first[row])
+    and is_last(endings, limits.highest[row], @last[row])
+    and is_last(endings, limits.middle(row), @below[row])
+    and is_first(endings, limits.middle(row), @above[row])
+}
+
+fn Neighbors.look_up(limits: Limits, count: batch.RowCount, approved: Approved) -> Neighbors {
+  claim every row in 0..count { result.are_right(limits, row, approved.endings) }
+
+  var found = Neighbors {}
+  for row in 0..count {
+    found.first[row] = approved.first_from(limits.lowest[row])
+    found.last[row] = approved.last_up_to(limits.highest[row])
+    found.below[row] = approved.last_up_to(limits.middle(row))
+    found.above[row] = approved.first_from(limits.middle(row))
+  }
+
+  found
+}
+
 type AllCents = [Cents; batch_size]
 
-// How far it is to the next approved price, from each end of the range and from the target.
-data Gaps {
-  above_lowest: AllCents,
-  below_highest: AllCents,
-  above_target: AllCents,
-  below_target: AllCents,
-}
-
-spec fn is_approved(price: Int, endings: [Ending]) -> Bool {
-  any ending in endings { price.floor_mod(100) == ending }
-}
-
-spec fn is_gap_above(gap: Int, price: Int, endings: [Ending]) -> Bool {
-  is_approved(price + gap, endings)
-    and every ending in endings { gap <= (ending - price).floor_mod(100) }
-}
-
-spec fn is_gap_below(gap: Int, price: Int, endings: [Ending]) -> Bool {
-  is_approved(price - gap, endings)
-    and every ending in endings { gap <= (price - ending).floor_mod(100) }
-}
-
-spec fn Gaps.are_right(self, limits: Limits, row: Row, endings: [Ending]) -> Bool {
-  is_gap_above(@above_lowest[row], limits.lowest[row], endings)
-    and is_gap_below(@below_highest[row], limits.highest[row], endings)
-    and is_gap_above(@above_target[row], limits.target_halves[row] / 2, endings)
-    and is_gap_below(@below_target[row], limits.target_halves[row] / 2, endings)
-}
-
-inline fn Gaps.of(limits: Limits, endings: Endings) -> Gaps {
-  claim every row in 0..batch_size { result.are_right(limits, row, endings) }
-
-  var lowest: AllCents = [0; batch_size], highest = copy lowest, target = copy lowest
+// For when every price of every row has the same endings.
+inline fn Neighbors.in_lanes(limits: Limits, endings: Endings) -> Neighbors {
+  var lowest: AllCents = [0; batch_size], highest = copy lowest, middle = copy lowest
   for row in 0..batch_size {
     lowest[row] = cents_of(limits.lowest[row])
     highest[row] = cents_of(limits.highest[row])
-    target[row] = cents_of(limits.target_halves[row] >> 1)
+    middle[row] = cents_of(limits.middle(row))
   }
 
-  Gaps {
-    above_lowest: gaps_above(lowest, endings),
-    below_highest: gaps_below(highest, endings),
-    above_target: gaps_above(target, endings),
-    below_target: gaps_below(target, endings),
+  (above_lowest, below_highest) = (gaps_above(lowest, endings), gaps_below(highest, endings))
+  (above_middle, below_middle) = (gaps_above(middle, endings), gaps_below(middle, endings))
+  var found = Neighbors {}
+  for row in 0..batch_size {
+    found.first[row] = limits.lowest[row] + above_lowest[row]
+    found.last[row] = limits.highest[row] - below_highest[row]
+    found.below[row] = limits.middle(row) - below_middle[row]
+    found.above[row] = limits.middle(row) + above_middle[row]
   }
+
+  found
 }
 
 inline fn gaps_above(cents: AllCents, endings: Endings) -> AllCents {
@@ -248,54 +266,32 @@ inline fn cents_of(price: Bound) -> Cents {
   Cents(u32(((price >> 26) << 6) + (price & ((1 << 26) - 1))) % 100)
 }
 
-inline fn smallest_price(endings: Endings) -> Bound {
-  claim 1 <= result <= 100 and is_gap_above(result - 1, 1, endings)
-
-  var smallest: Bound = 100
-  for at, ending in endings {
-    invariant if at == 0 { smallest == 100 } else { is_gap_above(smallest - 1, 1, endings[..at]) }
-
-    if ending > 0 { smallest = min(smallest, ending) }
-  }
-
-  smallest
-}
-
 data Choice { price: Money, reason: batch.ReasonCode }
 
 inline fn choose(
   items: Batch,
   row: Row,
   limits: Limits,
-  gaps: Gaps,
-  smallest: Bound,
+  neighbors: Neighbors,
+  terms: ProofOnly<Terms>,
   policy: ProofOnly<Policy>,
 ) -> Choice {
-  proved require limits.are_right(items, row, policy), gaps.are_right(limits, row, policy.endings)
-  proved require 1 <= smallest <= 100 and is_gap_above(smallest - 1, 1, policy.endings)
+  proved require terms.are_right(items, row, policy), limits.are_right(items, row, terms)
+  proved require neighbors.are_right(limits, row, policy.approved.endings)
   claim if items.item(row) is some(item) {
     decision = plain.decide(item, policy)
     result.price == decision.price and result.reason == Int(decision.reason)
   }
 
   (lowest, highest, halves) = (limits.lowest[row], limits.highest[row], limits.target_halves[row])
-  (first, last) = (lowest + gaps.above_lowest[row], highest - gaps.below_highest[row])
-  (below, above) = ((halves >> 1) - gaps.below_target[row], (halves >> 1) + gaps.above_target[row])
-  ideal = max(if halves <= below + above { below } else { above }, smallest)
+  (first, last) = (neighbors.first[row], neighbors.last[row])
+  (below, above) = (neighbors.below[row], neighbors.above[row])
+  ideal = if (below > 0) & (halves <= below + above) { below } else { above }
   nearest = min(max(ideal, first), last)
 
   proof if items.item(row) is not none {
-    nearest_is_clamped(
-      policy.endings,
-      halves,
-      below,
-      above,
-      1,
-      smallest,
-      plain.beyond_any_price,
-      plain.beyond_any_price,
-    )
-    nearest_is_clamped(policy.endings, halves, below, above, lowest, first, highest, last)
+    nearest_is_ideal(policy.approved.endings, halves, below, above)
+    nearest_is_clamped(policy.approved.endings, halves, below, above, lowest, first, highest, last)
   }
 
   is_margin_tighter = lowest == limits.margin_floor[row]

@@ -1,20 +1,34 @@
 import random
+import ./approved { EndingSet }
+import ./bands { Band }
 import ./batch { lanes }
-import ./pricing { Percent, Ratio, SupplierMoney }
+import ./pricing { Move, Percent, Price, Ratio, SupplierMoney }
+
+fn terms_of(items: Batch, policy: Policy) -> Terms {
+  var terms = Terms {}
+  terms.look_up(items, policy)
+  terms
+}
 
 fn decide_all(items: [Item], policy: Policy) -> List<Decision> {
   var found = List<Decision>(), rows = Batch {}, decisions = Decisions {}
   for some_items in items.chunks(batch_size) {
     rows.count = some_items.size
     for row, item in some_items { rows.set_item(row, item) }
-    decide(rows, policy, edit decisions)
+    decide(rows, policy, terms_of(rows, policy), edit decisions)
     for row in 0..rows.count { found.push(decisions.get(row)) }
   }
 
   found
 }
 
-test "agrees with the plain version on any items" (items: List<Item>, policy: Policy) {
+test "agrees with the plain version on any items" (
+  items: List<Item>,
+  min_margin: Margin,
+  max_move: Move,
+  endings: Endings,
+) {
+  policy = Policy(min_margin, max_move, endings)
   expect decide_all(items, policy) == plain.decide_all(items, policy)
 }
 
@@ -33,7 +47,13 @@ fn any_up_to(edit rng: random.Rng, limit: Int) -> Int {
 // An item whose cost puts its target, or the least price for its minimum margin, on a whole or a
 // half cent near the current price, or as little to either side of that as its rate allows.
 fn item_on_an_edge(edit rng: random.Rng, policy: Policy) -> Item {
-  price = any_up_to(edit rng, 100_000_000_000)
+  starts = policy.max_moves.starts + policy.approved.endings.starts
+  price = if starts.size > 2 and rng.below(2) == 0 {
+    (starts[rng.below(starts.size)] + rng.below(5) - 2).clamp(0, 100_000_000_000)
+  } else {
+    any_up_to(edit rng, 100_000_000_000)
+  }
+
   target_margin = Percent.units(any_up_to(edit rng, 9999))
   margin = if rng.below(2) == 0 { target_margin } else { policy.min_margin }
   halves = max(
@@ -56,14 +76,40 @@ fn item_on_an_edge(edit rng: random.Rng, policy: Policy) -> Item {
   Item { cost, rate: Ratio.units(rate), price: Money.units(price), target_margin }
 }
 
-fn expect_agreement(seed: u64, count: Size) {
-  var rng = random.new(seed)
-  policy = Policy {
-    min_margin: Percent.units(any_up_to(edit rng, 9999)),
-    max_move: Percent.units(any_up_to(edit rng, 1_000_000)),
-    endings: List.filled_by(1 + rng.below(4), _ => any_up_to(edit rng, 99)),
+fn any_endings(edit rng: random.Rng) -> Endings {
+  List.filled_by(1 + rng.below(4), _ => any_up_to(edit rng, 99))
+}
+
+// Many of its bands are too narrow to have an approved price.
+fn any_policy(edit rng: random.Rng, band_count: Int) -> Policy {
+  var policy = Policy(
+    Percent.units(any_up_to(edit rng, 9999)),
+    Percent.units(any_up_to(edit rng, 1_000_000)),
+    any_endings(edit rng),
+  )
+  var endings = policy.approved.endings, from = 0
+  for _ in 0..band_count {
+    if rng.below(3) == 0 { from = any_up_to(edit rng, 99_999_000_000) }
+    below = from + 1 + any_up_to(edit rng, 500)
+    band = Band {
+      from: Money.units(from),
+      below: if rng.below(8) > 0 { Money.units(below) } else { none },
+    }
+
+    if rng.below(2) == 0 {
+      policy.max_moves.set(band, Percent.units(any_up_to(edit rng, 1_000_000)))
+    }
+
+    endings.set(band, EndingSet.of(any_endings(edit rng)))
+    from = below
   }
 
+  Policy { ..policy, approved: Approved.of(endings) }
+}
+
+fn expect_agreement(seed: u64, count: Size, band_count: Int = 0) {
+  var rng = random.new(seed)
+  policy = any_policy(edit rng, band_count)
   items = List.filled_by(count, _ => item_on_an_edge(edit rng, policy))
   in_lanes = items.filter(item => is_priced_in_lanes(item, policy))
   for some_items in [items, in_lanes] {
@@ -83,12 +129,12 @@ fn expect_agreement(seed: u64, count: Size) {
 fn is_priced_in_lanes(item: Item, policy: Policy) -> Bool {
   var rows = Batch { count: 1 }
   rows.set_item(0, item)
-  Limits.of(rows, policy).doubts == 0
+  Limits.of(rows, terms_of(rows, policy)).doubts == 0
 }
 
 test "a target of trillions is left to the plain version" {
   item = Item { cost: 1_000_000_000, rate: 1, price: 5, target_margin: 99.99 }
-  policy = Policy { min_margin: 0, max_move: 10, endings: [99] }
+  policy = Policy(min_margin: 0, max_move: 10, endings: [99])
   expect not is_priced_in_lanes(item, policy)
   expect decide_all([item], policy)[0].target == 10_000_000_000_000
 }
@@ -101,9 +147,13 @@ test "agrees with the plain version on 50,000 such items" {
   for seed in 0..500 { expect_agreement(u64(seed), 100) }
 }
 
+test "agrees with the plain version at the edges of bands" {
+  for seed in 0..200 { expect_agreement(u64(seed), 100, band_count: 1 + seed % 12) }
+}
+
 test "each item gets one decision, however the last block is filled" {
   count = each(0..=2 * lanes + 1)
-  policy = Policy { min_margin: 20, max_move: 10, endings: List.filled_by(100, cents => cents) }
+  policy = Policy(min_margin: 20, max_move: 10, endings: List.filled_by(100, cents => cents))
   items = List.filled_by(count, n => Item { cost: 6, rate: 1, price: Money(n), target_margin: 40 })
   expect decide_all(items, policy) == plain.decide_all(items, policy)
 }
@@ -111,6 +161,6 @@ test "each item gets one decision, however the last block is filled" {
 test "a sliver of a cent that's too small for a float still counts" {
   // The cost is 1,929,005.99 and 10^-13.
   item = Item { cost: 1_779_196.9437, rate: 1.084200373, price: 1_929_005, target_margin: 0 }
-  policy = Policy { min_margin: 0, max_move: 10, endings: [99] }
+  policy = Policy(min_margin: 0, max_move: 10, endings: [99])
   expect decide_all([item], policy)[0].price == 1_929_006.99
 }
