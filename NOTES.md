@@ -44,8 +44,7 @@ None.
 - A policy row covers all prices if its `from_price` is empty or 0, and its `below_price` is empty.
 - A policy row that sets nothing is allowed, and still names its category. A cell of only spaces isn't
   empty: it's a category's name, or else a bad value.
-- If the policies have several mistakes, the first line with one is named. An overlap is on the later
-  of its two lines.
+- If several policy rows overlap earlier ones, the first of them is named.
 - The catalog's `category` column is ignored unless a policy row names a category.
 - Categories that no item has are named a line each, in the policies' order, once the reports are
   saved. An item has its category even if its cost is 0.

@@ -8,6 +8,15 @@ pub spec fn Band.has(self, price: Int) -> Bool {
   @from.units <= price and if @below is some(top) { price < top.units }
 }
 
+pub fn Band.overlaps(self, other: Band) -> Bool {
+  claim result == any price: Int { @has(price) and other.has(price) }
+
+  least = max(@from, other.from)
+  not @ends_by(least) and not other.ends_by(least)
+}
+
+fn Band.ends_by(self, price: Price) -> Bool { @below is some(top) and top <= price }
+
 // Where a band starts.
 pub type Start = Int where 0 <= it <= 100_000_000_000
 

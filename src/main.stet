@@ -3,7 +3,8 @@ import cli
 import io
 import system
 import ./checked
-import ./pricing { Ending, Endings, Margin, Move, Policy }
+import ./policy_rows
+import ./pricing { Endings, Margin, Move, Policy }
 import ./rates { Rates }
 import ./repeats
 import ./report { Counts }
@@ -48,20 +49,10 @@ EndingList is Shown {
   fn text(self) -> Text { @cents.map(ending => ending.zero_pad(2)).join(",") }
 }
 
-// An ending has two digits, since a lone 9 could mean .09, .90 or any price that ends in 9.
 EndingList is FromText {
   misfit = "must be two-digit endings with commas between them, as in 49,99"
 
-  fn read(text: Str) -> EndingList? {
-    var cents = List<Ending>()
-    for word in text.split(',') {
-      digits = word.trim().trim_prefix(".")
-      if digits.size != 2 { return none }
-      cents.push_unique(try Ending.of(try digits.parse_digits(10)))
-    }
-
-    EndingList { cents: try Endings.of(cents) }
-  }
+  fn read(text: Str) -> EndingList? { EndingList { cents: try policy_rows.read_endings(text) } }
 }
 
 data Failure { exit_code: u8, message: Text }
