@@ -21,6 +21,8 @@ pub data Batch {
   target_margins: [Margin; batch_size] = [0; batch_size],
   sku_starts: [Offset; batch_size] = [0; batch_size],
   sku_ends: [Offset; batch_size] = [0; batch_size],
+  category_starts: [Offset; batch_size] = [0; batch_size],
+  category_ends: [Offset; batch_size] = [0; batch_size],
 }
 
 // It's none if the cost is too large once it's converted, which the reader never lets through.
@@ -40,6 +42,11 @@ pub inline fn Batch.sku(self, text: [u8], row: Row) -> [u8] {
   text[@sku_starts[row]..@sku_ends[row]]
 }
 
+// The contents of the category's cell, in which any quote is still doubled.
+pub inline fn Batch.category(self, text: [u8], row: Row) -> [u8] {
+  text[@category_starts[row]..@category_ends[row]]
+}
+
 pub spec fn Batch.has_row(self, row: Row, other: Batch, from: Row) -> Bool {
   @costs[row] == other.costs[from]
     and @rates[row] == other.rates[from]
@@ -47,6 +54,8 @@ pub spec fn Batch.has_row(self, row: Row, other: Batch, from: Row) -> Bool {
     and @target_margins[row] == other.target_margins[from]
     and @sku_starts[row] == other.sku_starts[from]
     and @sku_ends[row] == other.sku_ends[from]
+    and @category_starts[row] == other.category_starts[from]
+    and @category_ends[row] == other.category_ends[from]
 }
 
 pub fn Batch.keep(edit self, rows: u64) {
@@ -67,6 +76,8 @@ pub fn Batch.keep(edit self, rows: u64) {
     (@costs[@count], @rates[@count]) = (@costs[row], @rates[row])
     (@prices[@count], @target_margins[@count]) = (@prices[row], @target_margins[row])
     (@sku_starts[@count], @sku_ends[@count]) = (@sku_starts[row], @sku_ends[row])
+    (@category_starts[@count], @category_ends[@count]) =
+      (@category_starts[row], @category_ends[row])
     prove @has_row(@count, old self, row)
     @count += 1
     left = masks.clear_first_set_bit(left)

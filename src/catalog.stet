@@ -1,4 +1,5 @@
-// The catalog: a CSV file with the columns sku, cost, currency, price and target_margin.
+// The catalog: a CSV file with the columns sku, cost, currency, price and target_margin, and
+// perhaps category.
 import ./pricing { Cost, Item, Margin, Money, Percent, Price, SupplierMoney }
 import ./rates { Rates }
 import ./sheet { Header, Mistake }
@@ -10,22 +11,30 @@ pub data Columns {
   currency: Size,
   price: Size,
   target_margin: Size,
+  category: Size? = none,  // only if it's needed
   width: Size,
-} where sku < width, cost < width, currency < width, price < width, target_margin < width
+}
+  where sku < width,
+    cost < width,
+    currency < width,
+    price < width,
+    target_margin < width,
+    (category else 0) < width
 
-pub fn Columns.find(header: Header) -> Columns {
+pub fn Columns.find(header: Header, needs_category: Bool = false) -> Columns {
   Columns {
     sku: header.column("sku"),
     cost: header.column("cost"),
     currency: header.column("currency"),
     price: header.column("price"),
     target_margin: header.column("target_margin"),
+    category: if needs_category { header.column("category") } else { none },
     width: header.names.size,
   }
 }
 
-// Some of the catalog's rows.
-pub data Rows { skus: List<Text> = [], items: List<Item> = [] }
+// Some of the catalog's rows. They have no categories unless that column is needed.
+pub data Rows { skus: List<Text> = [], categories: List<Text> = [], items: List<Item> = [] }
 
 // Reads rows that begin with a line feed, and counts the lines of a mistake from there.
 pub fn read_rows(text: [u8], columns: Columns, rates: Rates) -> Rows {
@@ -36,6 +45,7 @@ pub fn read_rows(text: [u8], columns: Columns, rates: Rates) -> Rows {
     }
 
     rows.skus.push(cells[columns.sku])
+    if columns.category is some(at) { rows.categories.push(cells[at]) }
     rows.items.push(item)
   })
 

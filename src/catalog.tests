@@ -16,6 +16,21 @@ test "columns come in any order, among others" {
   expect rows.skus == ["P,1", "P2"]
 }
 
+test "the category's column only matters if it's needed" {
+  others = "sku,cost,currency,price,target_margin"
+  (added, message) = each(
+    ("", "there's no column named category"),
+    (",category,category", "more than one column is named category"),
+  )
+  header = Header.read(others + added)
+  expect Columns.find(header).category is none
+  expect Columns.find(header, needs_category: true) fails Mistake { line: 1, message }
+
+  columns = Columns.find(Header.read("{others},category"), needs_category: true)
+  expect read_rows("\nA,1,USD,2,40, Tools\nB,1,USD,2,40,", columns, some_rates()).categories
+    == [" Tools", ""]
+}
+
 test "the largest numbers are read" {
   expect read_rows("\nA,1000000000,USD,1000000000,99.99", usual, some_rates()).items.size == 1
 }

@@ -5,17 +5,28 @@ import ./pricing { Cost, Item, Margin, Price, Rate }
 import ./rates { Rates }
 import ./sheet
 
-// Each row of the batch has the SKU and the item of one line of the text.
+// Each row of the batch has the SKU, the item and any category of one line of the text.
 pub spec fn are_lines(batch: Batch, text: [u8], columns: Columns, rates: Rates) -> Bool {
   opaque
   every row in 0..batch.count {
-    is_some_line(batch.sku_starts[row], batch.sku_ends[row], batch.item(row), text, columns, rates)
+    is_some_line(
+      batch.sku_starts[row],
+      batch.sku_ends[row],
+      batch.category_starts[row],
+      batch.category_ends[row],
+      batch.item(row),
+      text,
+      columns,
+      rates,
+    )
   }
 }
 
 pub spec fn is_some_line(
   sku_start: Int,
   sku_end: Int,
+  category_start: Int,
+  category_end: Int,
   item: Item?,
   text: [u8],
   columns: Columns,
@@ -27,8 +38,16 @@ pub spec fn is_some_line(
     from = ends[line - 1]
     end_of_cells(text, from, columns.width) == ends[line]
       and (sku_start, sku_end) == sku_span(text, Contents.in_column(text, from, columns.sku))
+      and is_category(category_start, category_end, text, from, columns)
       and item is some(found)
       and is_item(found, text, from, columns, rates)
+  }
+}
+
+pub spec fn is_category(start: Int, end: Int, text: [u8], from: Int, columns: Columns) -> Bool {
+  if columns.category is some(column) {
+    cell = Contents.in_column(text, from, column)
+    start == cell.start and end == cell.end
   }
 }
 

@@ -44,6 +44,10 @@ pub fn read_rows(text: [u8], columns: Columns, rates: Rates) -> Rows {
       rows.skus.push(
         if sku.starts_with("\"") { sku[1..sku.size - 1].replace("\"\"", "\"") } else { sku }
       )
+      if columns.category is not none {
+        rows.categories.push(batch.category(text, row).utf8_lossy().replace("\"\"", "\""))
+      }
+
       rows.items.push(batch.item(row) else panic("the reader only lets a priceable item through"))
     },
   )
@@ -97,6 +101,9 @@ inline fn Reader.read_batch(
   batch.count = count
   if not @read_items(text, rates, misshapen, edit batch) { return false }
   @read_skus(text, misshapen, edit batch)
+  if columns.category is not none {
+    (batch.category_starts, batch.category_ends) = (@categories.starts, @categories.ends)
+  }
 
   kept = first_rows(count) & ~misshapen
   proof kept_rows_are_lines(self, batch, kept, text, first, columns, rates)
@@ -138,6 +145,7 @@ data Reader {
   currencies: Cells = Cells {},
   prices: Cells = Cells {},
   margins: Cells = Cells {},
+  categories: Cells = Cells {},
   cost_units: Units = [0; batch_size],
   rate_units: Units = [0; batch_size],
   price_units: Units = [0; batch_size],
@@ -179,6 +187,7 @@ simd fn Reader.find_cells(
     if column == columns.currency { @currencies.load(text, @walk) }
     if column == columns.price { @prices.load(text, @walk) }
     if column == columns.target_margin { @margins.load(text, @walk) }
+    if columns.category == column { @categories.load(text, @walk) }
   }
 
   rows_where(count, row => (@walk.ends[row] != row_ends[row]) | (@skus.size(row) == 0))

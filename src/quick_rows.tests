@@ -13,6 +13,10 @@ fn read(text: [u8], columns: Columns, rates: Rates) -> Rows {
       sku = csv.rows("x,{spelled}", ',')[0][1]
       expect spelled.starts_with("\"") == (sku.find_in(sheet.needs_quotes) is not none)
       rows.skus.push(sku)
+      if columns.category is not none {
+        rows.categories.push(csv.rows("x,\"{batch.category(text, row).utf8_lossy()}\"", ',')[0][1])
+      }
+
       rows.items.push(batch.item(row) else panic("it was checked"))
     },
   )
@@ -30,10 +34,11 @@ const spellings: List<(Text, List<Text>)> = [
   ("currency", ["USD", "EUR", "\"EUR\"", "\"a \"\"long\"\" name\""]),
   ("price", ["0.00", "10.49", "99999999.99", "1000000000", "\"2\"", "4.990"]),
   ("target_margin", ["0", "40", "42.5", "99.99", "\"07\""]),
+  ("category", ["", "\"\"", "tools", " Décor ", "\"toys\"", "\"12\"\", a\r\nb\r\"", "\"\"\"\""]),
   ("name", ["", "\"\"", "Mug", "\"Sencha, 100 g\"", "\"two\nlines\""]),
 ]
 
-// Valid rows, with their columns in any order.
+// Valid rows, with their columns in any order. Their categories are needed half of the time.
 fn any_rows(seed: u64, count: Int) -> (List<u8>, Columns) {
   var rng = random.new(seed), order = copy spellings
   rng.shuffle(edit order)
@@ -49,7 +54,8 @@ fn any_rows(seed: u64, count: Int) -> (List<u8>, Columns) {
     }
   }
 
-  (text.into_bytes(), Columns.find(Header.read(order.map(column => column.0).join(","))))
+  header = Header.read(order.map(column => column.0).join(","))
+  (text.into_bytes(), Columns.find(header, needs_category: seed % 2 == 0))
 }
 
 fn expect_as_plain(text: [u8], columns: Columns, rates: Rates) {
@@ -137,7 +143,8 @@ test "rows of every spelling are read as the plain reader does" (seed: u64, coun
 }
 
 test "a cell may have any size, and blank rows may be anywhere" {
-  columns = Columns.find(Header.read("name,sku,cost,currency,price,target_margin"))
+  header = Header.read("category,sku,cost,currency,price,target_margin")
+  columns = Columns.find(header, needs_category: each(false, true))
   blank = each("", "\n", ",,,,,\r\n", "\"\",,\n\n")
   rows = List.filled_by(
     180,

@@ -52,6 +52,9 @@ spec fn Reader.has_columns_before(
     and (end <= columns.price or has_column(@prices, @walk, text, line_feeds, columns.price))
     and (end <= columns.target_margin
       or has_column(@margins, @walk, text, line_feeds, columns.target_margin))
+    and if columns.category is some(column) {
+      end <= column or has_column(@categories, @walk, text, line_feeds, column)
+    }
 }
 
 // Each row that's still within the text has this column's cell.
@@ -81,6 +84,7 @@ spec fn Reader.has_line(self, text: [u8], row: Row, from: Int, to: Int, columns:
     and has_cell(@currencies, text, row, from, columns.currency)
     and has_cell(@prices, text, row, from, columns.price)
     and has_cell(@margins, text, row, from, columns.target_margin)
+    and if columns.category is some(column) { has_cell(@categories, text, row, from, column) }
 }
 
 // The batch has the item that this row's cells spell.
@@ -122,6 +126,13 @@ spec fn Reader.has_sku(self, text: [u8], row: Row, batch: Batch) -> Bool {
   (batch.sku_starts[row], batch.sku_ends[row]) == layout.sku_span(text, @skus.contents(row))
 }
 
+spec fn Reader.has_category(self, row: Row, columns: Columns, batch: Batch) -> Bool {
+  if columns.category is not none {
+    batch.category_starts[row] == @categories.starts[row]
+      and batch.category_ends[row] == @categories.ends[row]
+  }
+}
+
 // The batch's first row is the line after line end number `first`.
 proof fn kept_rows_are_lines(
   reader: Reader,
@@ -141,6 +152,7 @@ proof fn kept_rows_are_lines(
         and reader.has_line(text, row, ends[first + row], ends[first + row + 1], columns)
         and reader.is_read(text, row, rates, batch)
         and reader.has_sku(text, row, batch)
+        and reader.has_category(row, columns, batch)
     }
   }
 
@@ -155,6 +167,8 @@ spec fn is_line(batch: Batch, row: Row, text: [u8], columns: Columns, rates: Rat
   layout.is_some_line(
     batch.sku_starts[row],
     batch.sku_ends[row],
+    batch.category_starts[row],
+    batch.category_ends[row],
     batch.item(row),
     text,
     columns,
@@ -207,6 +221,7 @@ proof fn row_is_line(
 
   require 1 <= line < ends.size, reader.has_line(text, row, ends[line - 1], ends[line], columns)
   require reader.is_read(text, row, rates, batch), reader.has_sku(text, row, batch)
+  require reader.has_category(row, columns, batch)
 
   claim is_line(batch, row, text, columns, rates)
 }
