@@ -22,7 +22,13 @@ pub data Layer {
   endings: Setting<Frozen<EndingSet>> = Setting {},
 }
 
-pub data PolicyRows { for_all: Layer = Layer {}, by_category: Map<List<u8>, Layer> = Map() }
+pub type PolicyRows {
+  pub readonly for_all: Layer = Layer {},
+  pub readonly by_category: Map<List<u8>, Layer> = Map(),
+}
+  claim not @by_category.has("".bytes)
+
+pub fn PolicyRows.empty() -> PolicyRows { PolicyRows {} }
 
 pub fn PolicyRows.read(file: [u8]) -> PolicyRows {
   header = Header.read(file)

@@ -1,5 +1,64 @@
 // The spec's rules, in exact arithmetic, for claims to refer to. Every price here is in cents.
+import ./policy_rows { Entry, PolicyRows }
 import ./pricing { Decision, Item, Policy }
+
+// Whether each setting is the one that wins for this category, at every price. A minimum margin's
+// row covers all prices, so any one of them will do for it.
+pub spec fn follows_rows(
+  policy: Policy,
+  options: Policy,
+  rows: PolicyRows,
+  category: [u8],
+) -> Bool {
+  (own, for_all) = (rows.by_category.get(category) else policy_rows.Layer {}, rows.for_all)
+  wins(
+    policy.min_margin,
+    own.min_margins.entries,
+    for_all.min_margins.entries,
+    options.min_margin,
+    0,
+  )
+    and every price: Int {
+      if price >= 0 {
+        wins(
+          policy.max_moves.at(price),
+          own.max_moves.entries,
+          for_all.max_moves.entries,
+          options.max_moves.at(price),
+          price,
+        )
+          and wins(
+            policy.approved.endings.at(price),
+            own.endings.entries,
+            for_all.endings.entries,
+            options.approved.endings.at(price),
+            price,
+          )
+      }
+    }
+}
+
+// A covering row for the category comes first, then one for all, and then the option.
+pub spec fn wins<T: Copy + Owned>(
+  value: T,
+  own: [Entry<T>],
+  for_all: [Entry<T>],
+  option: T,
+  price: Int,
+) -> Bool {
+  if covers(own, price) { return gives(own, price, value) }
+  if covers(for_all, price) { gives(for_all, price, value) } else { identical(value, option) }
+}
+
+pub spec fn covers<T: Copy + Owned>(entries: [Entry<T>], price: Int) -> Bool {
+  any entry in entries { entry.band.has(price) }
+}
+
+pub spec fn gives<T: Copy + Owned>(entries: [Entry<T>], price: Int, value: T) -> Bool {
+  every entry in entries {
+    if entry.band.has(price) { identical(entry.value, value) }
+  }
+}
 
 // The endings go by the band that this price is in, wherever the item started.
 pub spec fn has_approved_ending(policy: Policy, price: Int) -> Bool {
