@@ -3,6 +3,7 @@
 import cpu/simd512
 import ./approved { EndingBands }
 import ./batch { Batch, Decisions, Row, batch_size }
+import ./policies { Policies }
 import ./pricing { Ending, Item, Money, Policy, parts_per_cent, whole }
 import ./rules
 import ./terms { Terms }
@@ -12,30 +13,36 @@ spec fn keeps_rules(items: Batch, row: Row, policy: Policy, price: Money) -> Boo
   items.item(row) is some(item) and item.cost > 0 and rules.is_acceptable(item, policy, price.units)
 }
 
-pub fn decide(items: Batch, policy: Policy, terms: Terms, edit decisions: Decisions) {
-  proved require every row in 0..items.count { terms.are_right(items, row, policy) }
+pub fn decide(items: Batch, policies: Policies, terms: Terms, edit decisions: Decisions) {
+  proved require terms.are_right(items, policies)
   claim every row in 0..items.count {
-    decisions.needs_review(row) or keeps_rules(items, row, policy, decisions.prices[row])
+    decisions.needs_review(row)
+      or keeps_rules(items, row, terms.policy(policies, row), decisions.prices[row])
   }
 
-  claim every row in 0..items.count { vector.is_as_plain(items, row, policy, decisions.get(row)) }
-  claim panic_if_unsafe(items, policy, terms, decisions) returned _
+  claim every row in 0..items.count {
+    vector.is_as_plain(items, row, terms.policy(policies, row), decisions.get(row))
+  }
 
-  vector.decide(items, policy, terms, edit decisions)
-  panic_if_unsafe(items, policy, terms, decisions)
+  claim panic_if_unsafe(items, policies, terms, decisions) returned _
+
+  vector.decide(items, policies, terms, edit decisions)
+  panic_if_unsafe(items, policies, terms, decisions)
 }
 
 // This is proved for any decisions, so it doesn't lean on the vector code's proof.
-fn panic_if_unsafe(items: Batch, policy: Policy, terms: Terms, decisions: Decisions) {
-  proved require every row in 0..items.count { terms.are_right(items, row, policy) }
+fn panic_if_unsafe(items: Batch, policies: Policies, terms: Terms, decisions: Decisions) {
+  proved require terms.are_right(items, policies)
   claim every row in 0..items.count {
-    decisions.needs_review(row) or keeps_rules(items, row, policy, decisions.prices[row])
+    decisions.needs_review(row)
+      or keeps_rules(items, row, terms.policy(policies, row), decisions.prices[row])
   }
 
-  if are_plainly_safe(items, policy, terms, decisions) { return }
+  if are_plainly_safe(items, policies, terms, decisions) { return }
 
   for row in 0..items.count {
     if decisions.needs_review(row) { continue }
+    policy = terms.policy(policies, row)
     if not (items.item(row) is some(item) and is_safe(item, policy, decisions.prices[row])) {
       panic("a new price should have a cost, and keep to the endings and both limits")
     }
@@ -46,25 +53,36 @@ fn panic_if_unsafe(items: Batch, policy: Policy, terms: Terms, decisions: Decisi
 const small = 1 << 26
 
 // The same test in vector lanes, which only passes a batch whose new prices are all small.
-simd fn are_plainly_safe(items: Batch, policy: Policy, terms: Terms, decisions: Decisions) -> Bool {
-  proved require every row in 0..items.count { terms.are_right(items, row, policy) }
+simd fn are_plainly_safe(
+  items: Batch,
+  policies: Policies,
+  terms: Terms,
+  decisions: Decisions,
+) -> Bool {
+  proved require terms.are_right(items, policies)
   claim if result {
     every row in 0..items.count {
-      decisions.needs_review(row) or keeps_rules(items, row, policy, decisions.prices[row])
+      decisions.needs_review(row)
+        or keeps_rules(items, row, terms.policy(policies, row), decisions.prices[row])
     }
   }
 
   simd512.enable()
-  has_ending = if policy.approved.endings.values is [only] {
-    find_endings(decisions.prices, only.cents)
+  has_ending = if policies.only_endings() is some(endings) {
+    find_endings(decisions.prices, endings)
   } else {
-    look_up_endings(decisions.prices, items.count, policy)
+    look_up_endings(decisions.prices, items, policies, terms)
   }
 
   var failures = 0
   for row in 0..items.count {
-    is_within_limits =
-      is_plainly_within_limits(items, row, terms, proof_only(policy), decisions.prices[row])
+    is_within_limits = is_plainly_within_limits(
+      items,
+      row,
+      terms,
+      proof_only(terms.policy(policies, row)),
+      decisions.prices[row],
+    )
     passes = decisions.needs_review(row) | ((has_ending[row] == 1) & is_within_limits)
     failures += if passes { 0 } else { 1 }
   }
@@ -97,16 +115,20 @@ inline fn find_endings(prices: [Money; batch_size], endings: [Ending]) -> [u32; 
 // Returns 1 for each price that has one of its band's endings.
 fn look_up_endings(
   prices: [Money; batch_size],
-  count: batch.RowCount,
-  policy: Policy,
+  items: Batch,
+  policies: Policies,
+  terms: Terms,
 ) -> [u32; batch_size] {
-  claim every row in 0..count {
-    if result[row] == 1 { rules.has_approved_ending(policy, prices[row].units) }
+  proved require terms.are_right(items, policies)
+  claim every row in 0..items.count {
+    if result[row] == 1 {
+      rules.has_approved_ending(terms.policy(policies, row), prices[row].units)
+    }
   }
 
   var found = [u32(0); batch_size]
-  for row in 0..count {
-    found[row] = if has_approved_ending(policy, prices[row]) { 1 } else { 0 }
+  for row in 0..items.count {
+    found[row] = if has_approved_ending(terms.policy(policies, row), prices[row]) { 1 } else { 0 }
   }
 
   found
@@ -126,7 +148,7 @@ inline fn is_plainly_within_limits(
   policy: ProofOnly<Policy>,
   price: Money,
 ) -> Bool {
-  proved require terms.are_right(items, row, policy)
+  proved require terms.are_from(policy, items, row)
   claim if result {
     0 < price.units < small
       and items.item(row) is some(item)

@@ -13,8 +13,9 @@ fn passes_in_lanes(item: Item, policy: Policy, price: Money) -> Bool {
   var items = Batch { count: 1 }, terms = Terms {}, decisions = Decisions {}
   items.set_item(0, item)
   decisions.prices[0] = price
-  terms.look_up(items, policy)
-  are_plainly_safe(items, policy, terms, decisions)
+  policies = Policies(policy)
+  terms.look_up("", items, policies)
+  are_plainly_safe(items, policies, terms, decisions)
 }
 
 test "the vector test agrees on small prices, and passes no large one" {

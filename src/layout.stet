@@ -1,5 +1,5 @@
 // What a catalog's text means, for the fast reader's claims to refer to.
-import ./batch { Batch }
+import ./batch { Batch, Row }
 import ./catalog { Columns }
 import ./pricing { Cost, Item, Margin, Price, Rate }
 import ./rates { Rates }
@@ -49,6 +49,13 @@ pub spec fn is_category(start: Int, end: Int, text: [u8], from: Int, columns: Co
     cell = Contents.in_column(text, from, column)
     start == cell.start and end == cell.end
   }
+}
+
+// The name that a row's category cell spells.
+pub spec fn category(batch: Batch, text: [u8], row: Row) -> [u8] {
+  (start, end) = (batch.category_starts[row], batch.category_ends[row])
+  cell = if start <= end <= text.size { text[start..end] } else { [] }
+  if cell.has('"') { cell.replace("\"\"", "\"") } else { cell }
 }
 
 pub spec fn is_item(item: Item, text: [u8], from: Int, columns: Columns, rates: Rates) -> Bool {

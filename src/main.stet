@@ -3,11 +3,13 @@ import cli
 import io
 import system
 import ./checked
+import ./policies { Policies }
 import ./policy_rows
 import ./pricing { Endings, Margin, Move, Policy }
 import ./rates { Rates }
 import ./repeats
 import ./report { Counts }
+import ./rules
 import ./run
 import ./saving { Drafts, changes_path, held_path, review_path }
 import ./sheet { Mistake }
@@ -41,6 +43,16 @@ Options is cli.Cli {
   max_move as "--max-move PERCENT",
   endings as "--endings LIST",
   out as "-o --out FOLDER"
+}
+
+fn Options.policy(self) -> Policy {
+  claim result.min_margin == @min_margin
+  claim every price: Int {
+    result.max_moves.at(price) == @max_move
+      and result.approved.endings.at(price).cents == @endings.cents
+  }
+
+  Policy(@min_margin, @max_move, @endings.cents)
 }
 
 type EndingList { cents: Endings }
@@ -101,23 +113,27 @@ fn reprice_from(catalog: Source, known_rates: Rates, options: Options) {
   // The earlier changes.csv stays until all of this catalog has been read with no mistake.
   claim before io.remove(_, _) { run.reprice(source: catalog) returned _ }
 
-  claim before run.reprice(_, _, policy, _, _, _, _) {
-    policy.min_margin == options.min_margin and every price: Int {
-      policy.max_moves.at(price) == options.max_move
-        and policy.approved.endings.at(price).cents == options.endings.cents
+  claim before run.reprice(_, _, policies, _, _, _, _) {
+    every category: List<u8> {
+      rules.follows_rows(
+        policies.of(category),
+        options.policy(),
+        policy_rows.PolicyRows.empty(),
+        category,
+      )
     }
   }
 
-  policy = Policy(options.min_margin, options.max_move, options.endings.cents)
+  policies = Policies(options.policy())
   var counts = Counts {}
   saving.save(
     options.out.path(),
     () => {
-      _ = run.reprice(catalog, known_rates, policy, none, 0, (_, _) => {})
+      _ = run.reprice(catalog, known_rates, policies, none, 0, (_, _) => {})
     },
     (take drafts, scratch_folder) => {
       (filled, found) =
-        run.reprice(catalog, known_rates, policy, scratch_folder, drafts, Drafts.add)
+        run.reprice(catalog, known_rates, policies, scratch_folder, drafts, Drafts.add)
       counts = found
       filled
     },

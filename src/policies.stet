@@ -2,7 +2,7 @@
 import ./approved { Approved }
 import ./bands { Bands }
 import ./policy_rows { Layer, PolicyRows, Setting }
-import ./pricing { Policy }
+import ./pricing { Ending, Policy }
 import ./rules
 
 // A category's number is its position here. The first has no name, and is for all other items.
@@ -45,3 +45,9 @@ pub inline fn Policies.number_of(self, category: [u8]) -> Size {
 pub inline fn Policies.at(self, number: Size) -> read Policy { @by_category.value_at(number) }
 
 pub spec fn Policies.of(self, category: [u8]) -> Policy { @at(@number_of(category)) }
+
+// Returns the endings if they're known to be the same for every item, at every price.
+pub inline fn Policies.only_endings(self) -> [Ending]? {
+  bands = @at(0).approved.endings.values
+  if @has_categories() or bands.size > 1 { none } else { bands[0].cents }
+}

@@ -1,13 +1,13 @@
 // A whole repricing, from the catalog's bytes to the reports' bytes. Each piece of the catalog is
 // read, priced and reported on one core, while it's in the cache.
 import cores
-import ./batch { Decisions }
+import ./batch { Batch, Decisions }
 import ./catalog { Columns }
 import ./checked
 import ./fingerprints { Grouped, Hashes }
 import ./layout
 import ./pieces { Piece, Span }
-import ./pricing { Policy }
+import ./policies { Policies }
 import ./quick_rows
 import ./rates { Rates }
 import ./repeats { Seen, Suspects }
@@ -24,7 +24,7 @@ import ./vector
 pub fn reprice<Output: Owned, E: Copy>(
   source: Source,
   rates: Rates,
-  policy: Policy,
+  policies: Policies,
   scratch_folder: Path?,
   take output: Output,
   write: concurrent fn(edit Output, Report) fails E,
@@ -43,13 +43,14 @@ pub fn reprice<Output: Owned, E: Copy>(
       and after refuse_repeats returned _ { Source.refuse_if_changed(source) returned _ }
   }
 
-  // Whatever is reported is what the plain version decides, for that item and this policy.
-  claim before report.Writer.add(_, _, items, decisions) {
-    every row in 0..items.count { vector.is_as_plain(items, row, policy, decisions.get(row)) }
+  // Whatever is reported is what the plain version decides, for that item and its category's
+  // policy.
+  claim before report.Writer.add(_, text, items, decisions) {
+    are_as_plain(text, items, policies, decisions)
   }
 
   done = with Spares = SpareLists {} {
-    reprice_pieces(source, rates, policy, scratch_folder, output, write, piece_size)
+    reprice_pieces(source, rates, policies, scratch_folder, output, write, piece_size)
   } catch Mistake(mistake) {
     source.refuse_if_changed()
     fail mistake
@@ -57,6 +58,13 @@ pub fn reprice<Output: Owned, E: Copy>(
 
   source.refuse_if_changed()
   done
+}
+
+spec fn are_as_plain(text: [u8], items: Batch, policies: Policies, decisions: Decisions) -> Bool {
+  every row in 0..items.count {
+    policy = policies.of(layout.category(items, text, row))
+    vector.is_as_plain(items, row, policy, decisions.get(row))
+  }
 }
 
 // Lists that pieces were read into. The last one that was given back is likely to be in the cache.
@@ -81,14 +89,14 @@ type Progress<Output> {
 fn reprice_pieces<Output: Owned, E: Copy>(
   source: Source,
   rates: Rates,
-  policy: Policy,
+  policies: Policies,
   scratch_folder: Path?,
   take output: Output,
   write: concurrent fn(edit Output, Report) fails E,
   piece_size: Size,
 ) -> (Output, Counts) {
   header = source.header()
-  columns = Columns.find(header)
+  columns = Columns.find(header, policies.has_categories())
   starts = List.filled_by(
     (source.size - header.end).ceil_div(piece_size),
     n => header.end + n * piece_size,
@@ -99,7 +107,7 @@ fn reprice_pieces<Output: Owned, E: Copy>(
     Progress { cut: header.end, output, seen: Seen.new(scratch_folder) },
     from => {
       to = min(from + piece_size, source.size)
-      (to, price_guess(source, from, to, columns, rates, policy))
+      (to, price_guess(source, from, to, columns, rates, policies))
     },
     (edit progress, take outcome) => {
       // A mistake in a piece that was guessed may only mean that the guess was wrong.
@@ -110,7 +118,7 @@ fn reprice_pieces<Output: Owned, E: Copy>(
           pieces.find(source, progress.cut, to),
           columns,
           rates,
-          policy,
+          policies,
         ) catch Mistake(e) {
           fail source.locate(e, progress.cut)
         }
@@ -187,30 +195,32 @@ fn price_guess(
   to: Size,
   columns: Columns,
   rates: Rates,
-  policy: Policy,
+  policies: Policies,
 ) -> Priced? {
   piece = try pieces.guess(source, from, to, Spares.borrow())
-  priced = price(piece, columns, rates, policy) catch Mistake(_) { return none }
+  priced = price(piece, columns, rates, policies) catch Mistake(_) { return none }
   Spares.give_back(piece.into_spare())
   priced
 }
 
-fn price(piece: Piece, columns: Columns, rates: Rates, policy: Policy) -> Priced {
+fn price(piece: Piece, columns: Columns, rates: Rates, policies: Policies) -> Priced {
   // Each item that's reported is what one line of the text says.
   claim before report.Writer.add(_, text, items, _) {
     layout.are_lines(items, text, columns, rates)
   }
 
-  claim before report.Writer.add(_, _, items, decisions) {
-    every row in 0..items.count { vector.is_as_plain(items, row, policy, decisions.get(row)) }
+  claim before report.Writer.add(_, text, items, decisions) {
+    are_as_plain(text, items, policies, decisions)
   }
 
   // The harm: no item is listed twice, and none that's off its best price is hidden.
-  claim before report.Writer.add(_, _, items, decisions) {
+  claim before report.Writer.add(_, text, items, decisions) {
     every row in 0..items.count {
       times = report.times_listed(items, decisions, row)
       if items.item(row) is some(item) {
-        times == 1 or (times == 0 and rules.is_at_best_price(item, policy))
+        times == 1
+          or (times == 0
+            and rules.is_at_best_price(item, policies.of(layout.category(items, text, row))))
       }
     }
   }
@@ -223,8 +233,8 @@ fn price(piece: Piece, columns: Columns, rates: Rates, policy: Policy) -> Priced
     claim report.Writer.add.calls.size == 1 and report.Writer.add(items: items) called
     claim Hashes.add.calls.size == 1 and Hashes.add(items: items) called
 
-    terms.look_up(items, policy)
-    checked.decide(items, policy, terms, edit decisions)
+    terms.look_up(text, items, policies)
+    checked.decide(items, policies, terms, edit decisions)
     writer.add(text, items, decisions)
     hashes.add(text, items)
   })

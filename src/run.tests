@@ -1,5 +1,7 @@
 import csv
 import ./plain
+import ./policy_rows { PolicyRows }
+import ./pricing { Policy }
 
 table Line    | text: Str {
   changed     | "#,1,USD,1.80,40\n"
@@ -19,13 +21,19 @@ table Line    | text: Str {
 // The lines before this one have no mistake.
 const valid_lines = Int(Line.same_sku)
 
-fn reprice_in_memory(file: [u8], piece_size: Size) -> Text {
-  policy = Policy(min_margin: 20, max_move: 20, endings: [99])
+fn policies_of(rows: Str) -> Policies {
+  Policies(
+    Policy(min_margin: 20, max_move: 20, endings: [99]),
+    PolicyRows.read("category,from_price,below_price,min_margin,max_move,endings\n{rows}"),
+  )
+}
+
+fn reprice_in_memory(file: [u8], piece_size: Size, policies: Policies = policies_of("")) -> Text {
   known_rates = Rates.read("currency,rate\nUSD,1")
   (reports, counts) = reprice(
     Source.of(copy file),
     known_rates,
-    policy,
+    policies,
     none,
     List<Report>(),
     (edit all, piece) => all.push(piece),
@@ -55,9 +63,12 @@ test "where the catalog is cut makes no difference" (
 }
 
 // The plain reader and the plain version, with no pieces, batches or fingerprints.
-fn plain_outcome(rows: Str) -> Text {
-  policy = Policy(min_margin: 20, max_move: 20, endings: [99])
-  columns = Columns.find(sheet.Header.read(header_line))
+fn plain_outcome(
+  rows: Str,
+  header: Str = header_line,
+  policies: Policies = policies_of(""),
+) -> Text {
+  columns = Columns.find(sheet.Header.read(header), policies.has_categories())
   found = catalog.read_rows("\n{rows}", columns, Rates.read("currency,rate\nUSD,1"))
   var changes = "", held = "", review = "", counts = Counts {}
   for at, item in found.items {
@@ -69,7 +80,8 @@ fn plain_outcome(rows: Str) -> Text {
       "\"{sku.replace("\"", "\"\"")}\""
     }
 
-    decision = plain.decide(item, policy)
+    category = if policies.has_categories() { found.categories[at] } else { "" }
+    decision = plain.decide(item, policies.at(policies.number_of(category)))
     why = "{decision.target},{decision.lowest},{decision.highest},{decision.reason.name}\n"
     if item.cost == 0 {
       review.add("{spelled},{item.price},,,,no_cost\n")
@@ -107,6 +119,37 @@ test "a run reports each row once, or refuses the catalog, as a plain one does" 
   }
 
   expect reprice_in_memory(file, Int(size) + 1) == expected
+}
+
+const some_rows = [
+  `,,5.00,,60,`,
+  `,,3.30,,,"29,79"`,
+  `,3.30,4.10,,,15`,
+  `tools,,,35,,`,
+  `tools,4,9,,5,00`,
+  `"12"" pipes",,,0,90,97`,
+  `"12"""" pipes",,,50,,`,
+].join("\n")
+
+test "each item of a batch gets its own category's policy, however that's spelled" (
+  picks: List<(u8, u8, u8)>,
+  size: u8,
+  has_huge_target: Bool,
+) {
+  categories = ["", "tools", `"tools"`, "Tools", "tools ", `"12"" pipes"`, `"12"""" pipes"`]
+  header = "sku,cost,currency,price,target_margin,category\n"
+
+  // A huge target leaves its whole batch to the plain version.
+  var rows = if has_huge_target { "H,1000000000,USD,5,99.99,tools\n" } else { "" }
+  for at, (category, cost, price) in picks {
+    amounts = "{pricing.Money.units(2 * Int(cost))},USD,{pricing.Money.units(200 + 2 * Int(price))}"
+    rows.add("{at},{amounts},30,{categories[Int(category) % categories.size]}\r\n")
+    if at % 5 == 0 { rows.add(",,,,,\n") }
+  }
+
+  policies = policies_of(some_rows)
+  expect reprice_in_memory(header + rows, 16 * Int(size) + 1, policies)
+    == plain_outcome(rows, header, policies)
 }
 
 test "any spelling of zero is no cost" {

@@ -1,22 +1,56 @@
-// The limits of each row of a batch, side by side, for the vector code.
+// The category and the limits of each row of a batch, side by side, for the vector code.
 import ./batch { Batch, Row, batch_size }
+import ./layout
+import ./policies { Policies }
 import ./pricing { Margin, Move, Policy }
 
 pub data Terms {
+  categories: [Size; batch_size] = [0; batch_size],
   min_margins: [Margin; batch_size] = [0; batch_size],
   max_moves: [Move; batch_size] = [0; batch_size],
 }
 
-pub spec fn Terms.are_right(self, items: Batch, row: Row, policy: Policy) -> Bool {
+pub inline fn Terms.policy(self, policies: Policies, row: Row) -> read Policy {
+  from policies
+
+  policies.at(@categories[row])
+}
+
+pub spec fn Terms.are_right(self, items: Batch, policies: Policies) -> Bool {
+  every row in 0..items.count {
+    @categories[row] < policies.by_category.size and @are_from(@policy(policies, row), items, row)
+  }
+}
+
+pub spec fn Terms.are_from(self, policy: Policy, items: Batch, row: Row) -> Bool {
   @min_margins[row] == policy.min_margin
     and @max_moves[row] == policy.max_moves.at(items.prices[row].units)
 }
 
-pub fn Terms.look_up(edit self, items: Batch, policy: Policy) {
-  claim every row in 0..items.count { @are_right(items, row, policy) }
+// `text` has the batch's categories.
+pub fn Terms.look_up(edit self, text: [u8], items: Batch, policies: Policies) {
+  claim @are_right(items, policies)
+  claim every row in 0..items.count {
+    @categories[row] == policies.number_of(layout.category(items, text, row))
+  }
 
   for row in 0..items.count {
+    @categories[row] = if policies.has_categories() {
+      number_in(items.category(text, row), policies)
+    } else {
+      0
+    }
+
+    policy = @policy(policies, row)
     @min_margins[row] = policy.min_margin
     @max_moves[row] = policy.max_move(items.prices[row])
+  }
+}
+
+inline fn number_in(cell: [u8], policies: Policies) -> Size {
+  if cell.has('"') {
+    policies.number_of(cell.replace("\"\"", "\""))
+  } else {
+    policies.number_of(cell)
   }
 }

@@ -6,33 +6,44 @@ part proofs/vector
 
 import cpu/simd512
 import ./approved {
-  Approved, Bound, Cents, EndingBands, Found, is_approved, is_first, is_gap_above, is_gap_below,
-  is_last,
+  Bound, Cents, EndingBands, Found, is_approved, is_first, is_gap_above, is_gap_below, is_last,
 }
 import ./batch { Batch, Decisions, Row, batch_size }
 import ./plain
+import ./policies { Policies }
 import ./pricing {
-  Cost, Decision, Ending, Endings, Item, Margin, Money, Policy, Rate, Reason, parts_per_cent, whole,
+  Cost, Decision, Ending, Item, Margin, Money, Policy, Rate, Reason, parts_per_cent, whole,
 }
 import ./terms { Terms }
 
-pub simd fn decide(items: Batch, policy: Policy, terms: Terms, edit decisions: Decisions) {
-  proved require every row in 0..items.count { terms.are_right(items, row, policy) }
+pub simd fn decide(items: Batch, policies: Policies, terms: Terms, edit decisions: Decisions) {
+  proved require terms.are_right(items, policies)
   claim never panics
-  claim every row in 0..items.count { is_as_plain(items, row, policy, decisions.get(row)) }
+  claim every row in 0..items.count {
+    is_as_plain(items, row, terms.policy(policies, row), decisions.get(row))
+  }
 
   simd512.enable()
   limits = Limits.of(items, terms)
-  if limits.doubts != 0 { return decide_plainly(items, policy, edit decisions) }
+  if limits.doubts != 0 {
+    return decide_plainly(items, policies, terms, edit decisions)
+  }
 
-  neighbors = if policy.approved.endings.values is [only] {
-    Neighbors.in_lanes(limits, only.cents)
+  neighbors = if policies.only_endings() is some(endings) {
+    Neighbors.in_lanes(limits, endings)
   } else {
-    Neighbors.look_up(limits, items.count, policy.approved)
+    Neighbors.look_up(limits, items, policies, terms)
   }
 
   for row in 0..items.count {
-    choice = choose(items, row, limits, neighbors, proof_only(terms), proof_only(policy))
+    choice = choose(
+      items,
+      row,
+      limits,
+      neighbors,
+      proof_only(terms),
+      proof_only(terms.policy(policies, row)),
+    )
     (decisions.prices[row], decisions.reasons[row]) = (choice.price, choice.reason)
 
     has_cost = items.costs[row] > 0
@@ -47,11 +58,16 @@ pub spec fn is_as_plain(items: Batch, row: Row, policy: Policy, decision: Decisi
 }
 
 // Only a batch with a target or a margin floor of over 10^12 comes to this.
-fn decide_plainly(items: Batch, policy: Policy, edit decisions: Decisions) {
-  claim every row in 0..items.count { is_as_plain(items, row, policy, decisions.get(row)) }
+fn decide_plainly(items: Batch, policies: Policies, terms: Terms, edit decisions: Decisions) {
+  proved require terms.are_right(items, policies)
+  claim every row in 0..items.count {
+    is_as_plain(items, row, terms.policy(policies, row), decisions.get(row))
+  }
 
   for row in 0..items.count {
-    if items.item(row) is some(item) { decisions.set(row, plain.decide(item, policy)) }
+    if items.item(row) is some(item) {
+      decisions.set(row, plain.decide(item, terms.policy(policies, row)))
+    }
   }
 }
 
@@ -187,11 +203,15 @@ spec fn Neighbors.are_right(self, limits: Limits, row: Row, endings: EndingBands
     and is_first(endings, limits.middle(row), @above[row])
 }
 
-fn Neighbors.look_up(limits: Limits, count: batch.RowCount, approved: Approved) -> Neighbors {
-  claim every row in 0..count { result.are_right(limits, row, approved.endings) }
+fn Neighbors.look_up(limits: Limits, items: Batch, policies: Policies, terms: Terms) -> Neighbors {
+  proved require terms.are_right(items, policies)
+  claim every row in 0..items.count {
+    result.are_right(limits, row, terms.policy(policies, row).approved.endings)
+  }
 
   var found = Neighbors {}
-  for row in 0..count {
+  for row in 0..items.count {
+    approved = terms.policy(policies, row).approved
     found.first[row] = approved.first_from(limits.lowest[row])
     found.last[row] = approved.last_up_to(limits.highest[row])
     found.below[row] = approved.last_up_to(limits.middle(row))
@@ -204,7 +224,7 @@ fn Neighbors.look_up(limits: Limits, count: batch.RowCount, approved: Approved) 
 type AllCents = [Cents; batch_size]
 
 // For when every price of every row has the same endings.
-inline fn Neighbors.in_lanes(limits: Limits, endings: Endings) -> Neighbors {
+inline fn Neighbors.in_lanes(limits: Limits, endings: [Ending]) -> Neighbors {
   var lowest: AllCents = [0; batch_size], highest = copy lowest, middle = copy lowest
   for row in 0..batch_size {
     lowest[row] = cents_of(limits.lowest[row])
@@ -225,7 +245,7 @@ inline fn Neighbors.in_lanes(limits: Limits, endings: Endings) -> Neighbors {
   found
 }
 
-inline fn gaps_above(cents: AllCents, endings: Endings) -> AllCents {
+inline fn gaps_above(cents: AllCents, endings: [Ending]) -> AllCents {
   claim every row in 0..batch_size { is_gap_above(result[row], cents[row], endings) }
 
   var gaps: AllCents = [99; batch_size]
@@ -240,7 +260,7 @@ inline fn gaps_above(cents: AllCents, endings: Endings) -> AllCents {
   gaps
 }
 
-inline fn gaps_below(cents: AllCents, endings: Endings) -> AllCents {
+inline fn gaps_below(cents: AllCents, endings: [Ending]) -> AllCents {
   claim every row in 0..batch_size { is_gap_below(result[row], cents[row], endings) }
 
   var gaps: AllCents = [99; batch_size]
@@ -276,7 +296,7 @@ inline fn choose(
   terms: ProofOnly<Terms>,
   policy: ProofOnly<Policy>,
 ) -> Choice {
-  proved require terms.are_right(items, row, policy), limits.are_right(items, row, terms)
+  proved require terms.are_from(policy, items, row), limits.are_right(items, row, terms)
   proved require neighbors.are_right(limits, row, policy.approved.endings)
   claim if items.item(row) is some(item) {
     decision = plain.decide(item, policy)

@@ -1,21 +1,22 @@
 import random
-import ./approved { EndingSet }
+import ./approved { Approved, EndingSet }
 import ./bands { Band }
 import ./batch { lanes }
-import ./pricing { Move, Percent, Price, Ratio, SupplierMoney }
+import ./pricing { Endings, Move, Percent, Ratio, SupplierMoney }
 
-fn terms_of(items: Batch, policy: Policy) -> Terms {
+fn terms_of(items: Batch, policies: Policies) -> Terms {
   var terms = Terms {}
-  terms.look_up(items, policy)
+  terms.look_up("", items, policies)
   terms
 }
 
 fn decide_all(items: [Item], policy: Policy) -> List<Decision> {
   var found = List<Decision>(), rows = Batch {}, decisions = Decisions {}
+  policies = Policies(policy)
   for some_items in items.chunks(batch_size) {
     rows.count = some_items.size
     for row, item in some_items { rows.set_item(row, item) }
-    decide(rows, policy, terms_of(rows, policy), edit decisions)
+    decide(rows, policies, terms_of(rows, policies), edit decisions)
     for row in 0..rows.count { found.push(decisions.get(row)) }
   }
 
@@ -111,7 +112,8 @@ fn expect_agreement(seed: u64, count: Size, band_count: Int = 0) {
   var rng = random.new(seed)
   policy = any_policy(edit rng, band_count)
   items = List.filled_by(count, _ => item_on_an_edge(edit rng, policy))
-  in_lanes = items.filter(item => is_priced_in_lanes(item, policy))
+  policies = Policies(policy)
+  in_lanes = items.filter(item => is_priced_in_lanes(item, policies))
   for some_items in [items, in_lanes] {
     for at, decision in decide_all(some_items, policy) {
       item = some_items[at]
@@ -126,16 +128,16 @@ fn expect_agreement(seed: u64, count: Size, band_count: Int = 0) {
   }
 }
 
-fn is_priced_in_lanes(item: Item, policy: Policy) -> Bool {
+fn is_priced_in_lanes(item: Item, policies: Policies) -> Bool {
   var rows = Batch { count: 1 }
   rows.set_item(0, item)
-  Limits.of(rows, terms_of(rows, policy)).doubts == 0
+  Limits.of(rows, terms_of(rows, policies)).doubts == 0
 }
 
 test "a target of trillions is left to the plain version" {
   item = Item { cost: 1_000_000_000, rate: 1, price: 5, target_margin: 99.99 }
   policy = Policy(min_margin: 0, max_move: 10, endings: [99])
-  expect not is_priced_in_lanes(item, policy)
+  expect not is_priced_in_lanes(item, Policies(policy))
   expect decide_all([item], policy)[0].target == 10_000_000_000_000
 }
 
