@@ -1,10 +1,10 @@
-// The command: it reads the two input files, and saves the three reports.
+// The command: it reads the input files, and saves the three reports.
 import cli
 import io
 import system
 import ./checked
 import ./policies { Policies }
-import ./policy_rows
+import ./policy_rows { PolicyRows }
 import ./pricing { Endings, Margin, Move, Policy }
 import ./rates { Rates }
 import ./repeats
@@ -33,6 +33,7 @@ data Options {
   min_margin: Margin,   // the least margin of a new price, as a percentage of that price
   max_move: Move,       // how far a price may rise or drop, as a percentage of the current price
   endings: EndingList,  // the cents that a new price may end in, such as 49,99
+  policies: cli.File?,  // a CSV file of other limits and endings, by category and price band
   out: cli.File,        // the folder for changes.csv, held.csv and review.csv
 }
 
@@ -42,6 +43,7 @@ Options is cli.Cli {
   min_margin as "--min-margin PERCENT",
   max_move as "--max-move PERCENT",
   endings as "--endings LIST",
+  policies as "--policies FILE",
   out as "-o --out FOLDER"
 }
 
@@ -90,10 +92,11 @@ fn refuse_overwriting(path: Path, folder: Path) {
 }
 
 fn reprice(options: Options) {
-  // Nothing is saved until neither input has been found to be one of the reports.
+  // Nothing is saved until each input has been found not to be one of the reports.
   claim before saving.save(folder, _, _) {
     refuse_overwriting(options.catalog.path(), folder) returned _
       and refuse_overwriting(options.rates.path(), folder) returned _
+      and if options.policies is some(file) { refuse_overwriting(file.path(), folder) returned _ }
   }
 
   folder = options.out.path()
@@ -102,29 +105,36 @@ fn reprice(options: Options) {
   catalog = Source.open(options.catalog.path())
   refuse_overwriting(options.catalog.path(), folder)
 
+  rows = if options.policies is some(file) {
+    read_policies(file, folder)
+  } else {
+    PolicyRows.empty()
+  }
+
   known_rates = Rates.read(rates_file) catch e { fail bad_input(options.rates, e) }
-  reprice_from(catalog, known_rates, options) catch io.Error { reason: :changed, .. } {
+  reprice_from(catalog, known_rates, rows, options) catch io.Error { reason: :changed, .. } {
     // A rewrite may be over by now. If it isn't, this fails in the same way.
-    reprice_from(Source.open(options.catalog.path()), known_rates, options)
+    reprice_from(Source.open(options.catalog.path()), known_rates, rows, options)
   }
 }
 
-fn reprice_from(catalog: Source, known_rates: Rates, options: Options) {
+fn read_policies(file: cli.File, folder: Path) -> PolicyRows {
+  contents = io.read(file.path())
+  refuse_overwriting(file.path(), folder)
+  PolicyRows.read(contents) catch e { fail bad_input(file, e) }
+}
+
+fn reprice_from(catalog: Source, known_rates: Rates, rows: PolicyRows, options: Options) {
   // The earlier changes.csv stays until all of this catalog has been read with no mistake.
   claim before io.remove(_, _) { run.reprice(source: catalog) returned _ }
 
   claim before run.reprice(_, _, policies, _, _, _, _) {
     every category: List<u8> {
-      rules.follows_rows(
-        policies.of(category),
-        options.policy(),
-        policy_rows.PolicyRows.empty(),
-        category,
-      )
+      rules.follows_rows(policies.of(category), options.policy(), rows, category)
     }
   }
 
-  policies = Policies(options.policy())
+  policies = Policies(options.policy(), rows)
   var counts = Counts {}
   saving.save(
     options.out.path(),

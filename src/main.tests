@@ -6,6 +6,10 @@ import server/scenarios { CommandResult, check_concurrent, read_file, run_comman
 
 const example_catalog: [u8] = embed "../example/catalog.csv"
 const example_rates: [u8] = embed "../example/rates.csv"
+const policies_file: [u8] = embed "../example/policies.csv"
+const example_policies = policies_file.utf8_lossy()
+const by_category_file: [u8] = embed "../example/by_category.csv"
+const example_by_category = by_category_file.utf8_lossy()
 const inputs = "catalog.csv --rates rates.csv"
 const usual = "{inputs} --min-margin 20 --max-move 10 --endings 49,99 --out reports"
 
@@ -35,6 +39,120 @@ test "the README's example" with scenarios {
       BAG-7,2.25,2.25,2.03,2.47,no_ending_in_range
 
       """
+  })
+}
+
+const policies_header = "category,from_price,below_price,min_margin,max_move,endings\n"
+
+fn run_with_policies(catalog: Str, policies: Str) -> CommandResult {
+  write_file("catalog.csv", catalog)
+  write_file("policies.csv", policies)
+  run_command("{usual} --policies policies.csv")
+}
+
+test "the README's policies, in either order, on its example and on more items" with scenarios {
+  rows = example_policies.lines()[1..].map(row => "{row}\n")
+  policies = policies_header + each(rows, rows.reversed()).join("")
+  more = """
+    E,kitchen,1.50,USD,3.79,60
+    F,,60.24,USD,99.99,40
+    G,tools,7.00,USD,10.99,30
+    H,clearance,110.00,USD,110.97,0
+    I,tools,1.50,USD,3.79,60
+    J,Tools,7.00,USD,9.99,30
+    K,tools,8.00,USD,9.99,30
+    L,clearance,0,USD,9.99,30
+    """
+  with_tool(() => {
+    expect run_with_policies(example_by_category + more, policies) == CommandResult {
+      stdout: "12 items: 4 changed, 4 already at the best price, 2 held by a limit, 2 for review\n",
+    }
+
+    expect read_file("reports/changes.csv") == report.changes_header + """
+      A,2.99,3.49,3.75,2.25,3.73,max_rise
+      B,95.99,99.99,100.40,86.40,105.58,target
+      C,10.49,10.99,10.00,10.77,11.53,min_margin
+      D,149.99,110.97,110.00,110.00,224.98,min_margin
+
+      """
+    expect read_file("reports/held.csv") == report.review_header + """
+      G,10.99,10.00,10.77,12.08,min_margin
+      H,110.97,110.00,110.00,166.45,min_margin
+
+      """
+    expect read_file("reports/review.csv") == report.review_header + """
+      K,9.99,11.43,12.31,10.98,margin_out_of_reach
+      L,9.99,,,,no_cost
+
+      """
+  })
+}
+
+test "rows for all need no category column, and a price may land in another band" with scenarios {
+  catalog = """
+    sku,cost,currency,price,target_margin
+    A,60.00,USD,100.00,40
+    B,59.70,USD,99.49,40
+    C,120.00,USD,199.00,40
+    D,4.50,USD,5.00,25
+    E,4.50,USD,4.99,25
+    F,30.18,USD,49.99,40
+    """
+  rows = ",100.00,200.00,,,00\n,200.00,,,,95\n,,5.00,,25,\n,50.00,50.90,,,95\n"
+  with_tool(() => {
+    expect run_with_policies(catalog, policies_header + rows) == CommandResult {
+      stdout: "6 items: 2 changed, 3 already at the best price, 0 held by a limit, 1 for review\n",
+    }
+
+    expect saved_reports()
+      == (
+        report.changes_header
+          + "C,199.00,200.95,200.00,179.10,218.90,target\n"
+          + "E,4.99,5.99,6.00,5.63,6.23,target\n",
+        report.review_header,
+        report.review_header + "D,5.00,6.00,5.63,5.50,margin_out_of_reach\n",
+      )
+  })
+}
+
+test "policies with only a header change nothing" with scenarios {
+  with_tool(() => {
+    expected = (run_command(usual), saved_reports())
+    expect (run_with_policies(example_catalog.utf8_lossy(), policies_header), saved_reports())
+      == expected
+  })
+}
+
+test "a mistake in the policies is named even if no item uses its row, and costs no report"
+    with scenarios {
+  (policies, message) = each(
+    (
+      "{example_policies}tools,,20.00,,5,\ntools,19.99,,,5,\n",
+      "line 7: an earlier row sets max_move for some of the same items and prices",
+    ),
+    (
+      "{policies_header}tools,,,,15,\ngarden,10.00,,35,,\n",
+      "line 3: min_margin can only be set on a row that covers all prices",
+    ),
+    ("{policies_header},5.00,5.00,,25,\n", "line 2: from_price must be under below_price"),
+    ("", "line 1: there's no header"),
+  )
+  with_tool(() => {
+    earlier = reports_for(example_by_category)
+    expect run_with_policies(example_by_category, policies)
+      == CommandResult { exit_code: 1, stderr: "reprice: policies.csv, {message}\n" }
+    expect saved_reports() == earlier
+  })
+}
+
+test "a row that names a category needs that column in the catalog" with scenarios {
+  catalog = "sku,cost,currency,price,target_margin\n" + each("", "A,1.50,USD,2.99,60\n")
+  with_tool(() => {
+    expect run_with_policies(catalog, each(example_policies, "{policies_header}tools,,,,,"))
+      == CommandResult {
+        exit_code: 1,
+        stderr: "reprice: catalog.csv, line 1: there's no column named category\n",
+      }
   })
 }
 
@@ -184,6 +302,7 @@ test "an option that's given twice is refused, even with the same value" with sc
     ("--max-move 10", "--max-move"),
     ("--min-margin 30", "--min-margin"),
     ("--rates rates.csv", "--rates"),
+    ("--policies rates.csv --policies rates.csv", "--policies"),
     ("--out reports", "--out"),
     ("-o other", "--out"),
   )
@@ -198,7 +317,11 @@ test "an option that's given twice is refused, even with the same value" with sc
 
 test "a missing input is reported" with scenarios {
   with_tool(() => {
-    expect run_command(usual.replace("catalog.csv", "reports/review.csv")) == CommandResult {
+    command = each(
+      usual.replace("catalog.csv", "reports/review.csv"),
+      "{usual} --policies reports/review.csv",
+    )
+    expect run_command(command) == CommandResult {
       exit_code: 2,
       stderr: "reprice: \"reports/review.csv\": no such file or folder\n",
     }
@@ -217,6 +340,21 @@ test "no report replaces either input, however its path is spelled" with scenari
     }
 
     expect read_file(report_path) == contents.utf8()
+  })
+}
+
+test "no report replaces the policies" with scenarios {
+  report_path = each("reports/changes.csv", "reports/held.csv", "reports/review.csv")
+  with_tool(() => {
+    write_file("catalog.csv", example_by_category)
+    write_file(report_path, example_policies)
+    expect run_command("{usual} --policies {each("", "./reports/../")}{report_path}")
+      == CommandResult {
+        exit_code: 2,
+        stderr: "reprice: a report would overwrite an input, so choose another folder for --out\n",
+      }
+
+    expect read_file(report_path) == example_policies
   })
 }
 
