@@ -8,7 +8,7 @@ import ./policy_rows { PolicyRows }
 import ./pricing { Endings, Margin, Move, Policy }
 import ./rates { Rates }
 import ./repeats
-import ./report { Counts }
+import ./report
 import ./rules
 import ./run
 import ./saving { Drafts, changes_path, held_path, review_path }
@@ -135,7 +135,7 @@ fn reprice_from(catalog: Source, known_rates: Rates, rows: PolicyRows, options: 
   }
 
   policies = Policies(options.policy(), rows)
-  var counts = Counts {}
+  var summary = run.Summary {}
   saving.save(
     options.out.path(),
     () => {
@@ -144,7 +144,7 @@ fn reprice_from(catalog: Source, known_rates: Rates, rows: PolicyRows, options: 
     (take drafts, scratch_folder) => {
       (filled, found) =
         run.reprice(catalog, known_rates, policies, scratch_folder, drafts, Drafts.add)
-      counts = found
+      summary = found
       filled
     },
   ) catch e {
@@ -158,7 +158,11 @@ fn reprice_from(catalog: Source, known_rates: Rates, rows: PolicyRows, options: 
     }
   }
 
-  io.write_stdout("{counts.summary()}\n") catch e {
+  for category in summary.unused_categories {
+    Log.line("reprice: the policies name the category {category}, but no item has it")
+  }
+
+  io.write_stdout("{summary.counts.summary()}\n") catch e {
     Log.line("reprice: the reports were saved, but the counts weren't printed: {e}")
   }
 }

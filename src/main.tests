@@ -115,6 +115,25 @@ test "rows for all need no category column, and a price may land in another band
   })
 }
 
+test "a category that no item has is named once, and only by a run that succeeds" with scenarios {
+  catalog = "sku,category,cost,currency,price,target_margin\nC,tools,7.00,USD,9.99,30\n"
+  policies = "{policies_header}tolls,0,,35,,\ntools ,,,,5,\ntolls,,,,5,\n"
+  with_tool(() => {
+    expect run_with_policies(catalog, policies) == CommandResult {
+      stdout: "1 item: 0 changed, 1 already at the best price, 0 held by a limit, 0 for review\n",
+      stderr: """
+        reprice: the policies name the category tolls, but no item has it
+        reprice: the policies name the category "tools ", but no item has it
+
+        """,
+    }
+
+    scenarios.main_host().edit_disk(disk => disk.free_bytes = 0)
+    result = run_command("{usual} --policies policies.csv")
+    expect result.exit_code == 3 and not result.stderr.contains("tolls")
+  })
+}
+
 test "policies with only a header change nothing" with scenarios {
   with_tool(() => {
     expected = (run_command(usual), saved_reports())

@@ -15,8 +15,10 @@ import ./report { Counts, Report }
 import ./rules
 import ./sheet { Mistake }
 import ./source { Source }
-import ./terms { Terms }
+import ./terms { Terms, Usage }
 import ./vector
+
+pub data Summary { counts: Counts = Counts {}, unused_categories: List<Text> = [] }
 
 // Passes each piece's report to `write`, with `output`, in the catalog's order. They only count
 // once this has returned, since a mistake may still be found. Without a folder for a scratch file,
@@ -29,7 +31,7 @@ pub fn reprice<Output: Owned, E: Copy>(
   take output: Output,
   write: concurrent fn(edit Output, Report) fails E,
   piece_size: Size = 1024 * 1024,
-) -> (Output, Counts) {
+) -> (Output, Summary) {
   require piece_size > 0
 
   // Once the catalog has been read, it's found unchanged, before any counts or mistake are given.
@@ -75,7 +77,7 @@ fn SpareLists.give_back(edit self, take list: List<u8>) { @lists.push(list) }
 
 locked port Spares = SpareLists { borrow, give_back }
 
-data Priced { span: Span, report: Report, skus: Grouped }
+data Priced { span: Span, report: Report, skus: Grouped, usage: Usage }
 
 // What the pieces so far have come to. `cut` is where the last of them ends.
 type Progress<Output> {
@@ -84,6 +86,7 @@ type Progress<Output> {
   counts: Counts = Counts {},
   spans: List<Span> = [],
   seen: Seen,
+  usage: Usage,
 }
 
 fn reprice_pieces<Output: Owned, E: Copy>(
@@ -94,7 +97,7 @@ fn reprice_pieces<Output: Owned, E: Copy>(
   take output: Output,
   write: concurrent fn(edit Output, Report) fails E,
   piece_size: Size,
-) -> (Output, Counts) {
+) -> (Output, Summary) {
   header = source.header()
   columns = Columns.find(header, policies.has_categories())
   starts = List.filled_by(
@@ -104,7 +107,12 @@ fn reprice_pieces<Output: Owned, E: Copy>(
   done = cores.fold(
     starts,
     :in_order,
-    Progress { cut: header.end, output, seen: Seen.new(scratch_folder) },
+    Progress {
+      cut: header.end,
+      output,
+      seen: Seen.new(scratch_folder),
+      usage: Usage.new(policies),
+    },
     from => {
       to = min(from + piece_size, source.size)
       (to, price_guess(source, from, to, columns, rates, policies))
@@ -127,13 +135,17 @@ fn reprice_pieces<Output: Owned, E: Copy>(
       progress.cut = priced.span.end
       write(edit progress.output, priced.report)
       progress.counts.add(priced.report.counts)
+      progress.usage.merge(priced.usage)
       progress.spans.push(priced.span)
       progress.seen.add(take priced.skus)
     },
   )
 
   refuse_repeats(source, done.spans, (take done.seen).suspects(), columns, rates)
-  (take done.output, done.counts)
+  (
+    take done.output,
+    Summary { counts: done.counts, unused_categories: done.usage.unused(policies) },
+  )
 }
 
 // Fails at the first row that repeats a SKU. One product with two prices could break the limits of
@@ -227,17 +239,18 @@ fn price(piece: Piece, columns: Columns, rates: Rates, policies: Policies) -> Pr
 
   text = piece.text()
   var writer = report.Writer.new(text.size), hashes = Hashes.new(text.size / 48)
-  var terms = Terms {}, decisions = Decisions {}
+  var terms = Terms {}, decisions = Decisions {}, usage = Usage.new(policies)
   quick_rows.each_batch(text, columns, rates, items => {
     // No batch is left out of the reports or the search for repeats, and none is added twice.
     claim report.Writer.add.calls.size == 1 and report.Writer.add(items: items) called
     claim Hashes.add.calls.size == 1 and Hashes.add(items: items) called
 
     terms.look_up(text, items, policies)
+    if policies.has_categories() { usage.add(items, terms) }
     checked.decide(items, policies, terms, edit decisions)
     writer.add(text, items, decisions)
     hashes.add(text, items)
   })
 
-  Priced { span: piece.span, report: writer.finish(), skus: hashes.grouped() }
+  Priced { span: piece.span, report: writer.finish(), skus: hashes.grouped(), usage }
 }

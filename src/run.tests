@@ -30,7 +30,7 @@ fn policies_of(rows: Str) -> Policies {
 
 fn reprice_in_memory(file: [u8], piece_size: Size, policies: Policies = policies_of("")) -> Text {
   known_rates = Rates.read("currency,rate\nUSD,1")
-  (reports, counts) = reprice(
+  (reports, Summary { counts, .. }) = reprice(
     Source.of(copy file),
     known_rates,
     policies,
@@ -150,6 +150,22 @@ test "each item of a batch gets its own category's policy, however that's spelle
   policies = policies_of(some_rows)
   expect reprice_in_memory(header + rows, 16 * Int(size) + 1, policies)
     == plain_outcome(rows, header, policies)
+}
+
+test "a category is used if an item in any piece has it" {
+  rows = "A,1,USD,2,40,first\nB,0,USD,2,40,free\n,,,,,\nC,1,USD,2,40,other\nD,1,USD,2,40,last"
+  (_, summary) = reprice(
+    Source.of(concat(["sku,cost,currency,price,target_margin,category\n", rows])),
+    Rates.read("currency,rate\nUSD,1"),
+    policies_of(
+      ["last", "typo", "free", "First", "first", "typo"].map(name => "{name},,,,,\n").join("")
+    ),
+    none,
+    0,
+    (_, _) => {},
+    each(1, 20, 1000),
+  )
+  expect summary.unused_categories == ["typo", "First"]
 }
 
 test "any spelling of zero is no cost" {
