@@ -1,6 +1,6 @@
 // The approved prices, when the endings depend on the band that a price is in. Every price here is
 // in cents.
-import ./bands { Bands }
+import ./bands { Bands, Start, Tiers }
 import ./pricing { Ending, Endings }
 
 pub type Cents = i8 where 0 <= it <= 99
@@ -24,7 +24,7 @@ pub spec fn is_gap_below(gap: Int, price: Int, endings: [Ending]) -> Bool {
     and every ending in endings { gap <= (price - ending).floor_mod(100) }
 }
 
-// Many bands of many categories may share the result.
+// The bands that a row is cut into share the result.
 pub fn EndingSet.of(take cents: Endings) -> Frozen<EndingSet> {
   claim result.cents == cents
 
@@ -39,73 +39,107 @@ pub fn EndingSet.of(take cents: Endings) -> Frozen<EndingSet> {
   Frozen.of(EndingSet { cents, above, below })
 }
 
-pub type EndingBands = Bands<Frozen<EndingSet>>
-
 // Where a search may start, and what it may find.
-pub type Bound = Int where 0 <= it <= 1 << 49
+pub type Bound = Int where -1 <= it <= 1 << 49
 pub type Found = Int where -100 <= it <= (1 << 49) + 99
 
-// A narrow band may have no approved price, and nor may its neighbors. So each band knows the first
-// approved price from its start on, and the last one before that.
-pub type Approved { pub readonly endings: EndingBands, firsts: List<Found>, lasts: List<Found> }
-  claim @firsts.size == @endings.starts.size and @lasts.size == @endings.starts.size
-  claim every band, start in @endings.starts { is_first(@endings, start, @firsts[band]) }
-  claim every band, start in @endings.starts { is_last(@endings, start - 1, @lasts[band]) }
+// The nearest approved prices on each side of a price. If that's approved, it's both of them.
+pub data Around { below: Found = 0, above: Found = 0 }
+
+inline fn EndingSet.around(self, price: Bound) -> Around {
+  cents = price.floor_mod(100)
+  Around { below: price - @below[cents], above: price + @above[cents] }
+}
+
+pub type EndingBands = Bands<Frozen<EndingSet>>
+pub type EndingTiers = Tiers<Frozen<EndingSet>>
 
 // This takes no account of a price's sign, though none below a cent is ever chosen.
-pub spec fn is_approved(endings: EndingBands, price: Int) -> Bool {
+pub spec fn is_approved(endings: EndingTiers, price: Int) -> Bool {
   has_ending(price, endings.at(price).cents)
 }
 
-pub spec fn is_first(endings: EndingBands, from: Int, found: Int) -> Bool {
+pub spec fn is_first(endings: EndingTiers, from: Int, found: Int) -> Bool {
   from <= found
     and is_approved(endings, found)
     and every price in from..found { not is_approved(endings, price) }
 }
 
-pub spec fn is_last(endings: EndingBands, to: Int, found: Int) -> Bool {
+pub spec fn is_last(endings: EndingTiers, to: Int, found: Int) -> Bool {
   found <= to
     and is_approved(endings, found)
     and every price in found + 1..=to { not is_approved(endings, price) }
 }
 
-pub fn Approved.of(take endings: EndingBands) -> Approved {
-  claim identical(result.endings, endings)
+pub spec fn is_around(endings: EndingTiers, price: Int, found: Around) -> Bool {
+  is_last(endings, price, found.below) and is_first(endings, price, found.above)
+}
 
-  count = endings.starts.size
-  var firsts: List<Found> = List.filled(count, 0), lasts = copy firsts
-  for band in reverse 0..count {
-    firsts[band] = search_up(endings, firsts, band, endings.starts[band])
+// A narrow band may have no approved price, and nor may its neighbors. So each band knows the last
+// approved price before it, and the first one after it.
+pub type Approved {
+  pub readonly endings: EndingTiers,
+  outside_own: List<Around>,
+  outside_general: Frozen<List<Around>>,
+}
+
+pub fn Approved.of(take general: EndingBands) -> Approved {
+  outside = find_outside(general.starts, (band, price) => general.values[band].around(price))
+  Approved {
+    endings: Tiers.of(general),
+    outside_own: [Around {}],
+    outside_general: Frozen.of(outside),
+  }
+}
+
+// The same general endings, under a category's own.
+pub fn Approved.under(self, take own: Bands<Frozen<EndingSet>?>) -> Approved {
+  outside_own = find_outside(own.starts, (band, price) => @around_with(own.values[band], price))
+  Approved {
+    endings: Tiers { own, general: @endings.general },
+    outside_own,
+    outside_general: @outside_general,
+  }
+}
+
+pub inline fn Approved.around(self, price: Bound) -> Around {
+  claim is_around(@endings, price, result)
+
+  own = @endings.own
+  band = own.find(price)
+  leave_band(own.starts, @outside_own, band, @around_with(own.values[band], price))
+}
+
+// As if the category had these endings, or none of its own, at every price.
+inline fn Approved.around_with(self, own: Frozen<EndingSet>?, price: Bound) -> Around {
+  if own is some(endings) { return endings.around(price) }
+
+  general = @endings.general
+  band = general.find(price)
+  leave_band(general.starts, @outside_general.value, band, general.values[band].around(price))
+}
+
+// What was found by a band's endings only counts if it's in that band.
+inline fn leave_band(starts: [Start], outside: [Around], band: Size, found: Around) -> Around {
+  is_too_low = band > 0 and found.below < starts[band]
+  is_too_high = band + 1 < starts.size and found.above >= starts[band + 1]
+  Around {
+    below: if is_too_low { outside[band].below } else { found.below },
+    above: if is_too_high { outside[band].above } else { found.above },
+  }
+}
+
+// `around` searches as if one band's endings held at every price.
+inline fn find_outside(starts: [Start], around: fn(Size, Bound) -> Around) -> List<Around> {
+  var outside = List.filled(starts.size, Around {})
+  for band in 1..starts.size {
+    outside[band].below =
+      leave_band(starts, outside, band - 1, around(band - 1, starts[band] - 1)).below
   }
 
-  for band in 0..count {
-    lasts[band] = search_down(endings, lasts, max(band - 1, 0), endings.starts[band] - 1)
+  for band in reverse 1..starts.size {
+    outside[band - 1].above = leave_band(starts, outside, band, around(band, starts[band])).above
   }
 
-  Approved { endings, firsts, lasts }
-}
-
-// The least approved price that's `price` or more.
-pub inline fn Approved.first_from(self, price: Bound) -> Found {
-  claim is_first(@endings, price, result)
-
-  search_up(@endings, @firsts, @endings.find(price), price)
-}
-
-// The greatest approved price that's `price` or less.
-pub inline fn Approved.last_up_to(self, price: Bound) -> Found {
-  claim is_last(@endings, price, result)
-
-  search_down(@endings, @lasts, @endings.find(price), price)
-}
-
-inline fn search_up(endings: EndingBands, firsts: [Found], band: Size, price: Bound) -> Found {
-  found = price + endings.values[band].above[price % 100]
-  is_in_band = band + 1 == endings.starts.size or found < endings.starts[band + 1]
-  if is_in_band { found } else { firsts[band + 1] }
-}
-
-inline fn search_down(endings: EndingBands, lasts: [Found], band: Size, price: Int) -> Found {
-  found = price - endings.values[band].below[price.floor_mod(100)]
-  if band == 0 or found >= endings.starts[band] { found } else { lasts[band] }
+  outside
 }

@@ -61,6 +61,13 @@ pub inline fn Bands.find(self, price: Int) -> Size {
   @starts[1..].partition_point(start => start <= price)
 }
 
+pub inline fn Bands.get(self, price: Int) -> read T { @values[@find(price)] }
+
+// The highest price in this one's band, but no more than `limit`.
+pub fn Bands.top_of(self, price: Int, limit: Int) -> Int {
+  if @starts.get(@find(price) + 1) is some(next) { min(next - 1, limit) } else { limit }
+}
+
 pub fn Bands.set<T: Copy + Owned>(edit self, band: Band, value: T) {
   claim every price: Int {
     if price >= 0 {
@@ -83,4 +90,29 @@ fn Bands.split<T: Copy + Owned>(edit self, start: Start) -> Size {
   @starts.insert(band + 1, start)
   @values.insert(band + 1, @values[band])
   band + 1
+}
+
+// A category's own values, and the general ones that hold wherever it has none. Those are shared,
+// since a copy for each category would soon outgrow the cache.
+pub data Tiers<T: Owned> { own: Bands<T?>, general: Frozen<Bands<T>> }
+
+pub fn Tiers.of<T: Owned>(take general: Bands<T>) -> Tiers<T> {
+  Tiers { own: Bands.of(none), general: Frozen.of(general) }
+}
+
+pub spec fn Tiers.at(self, price: Int) -> T { @own.at(price) else @general.at(price) }
+
+pub inline fn Tiers.get(self, price: Int) -> read T {
+  claim identical(result, @at(price))
+
+  if @own.get(price) is some(value) { value } else { @general.get(price) }
+}
+
+// Returns the value if there's just one, which is a general one.
+pub inline fn Tiers.only(self) -> read T? {
+  claim if result is some(value) {
+    every price: Int { identical(@at(price), value) }
+  }
+
+  if @own.values is [none] and @general.values is [value] { value } else { none }
 }

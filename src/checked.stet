@@ -1,7 +1,6 @@
 // A second look at each new price on its way to the reports. The vector code is proved, so this is
 // for what a proof of the source can't see, such as a fault in the compiler's vector instructions.
 import cpu/simd512
-import ./approved { EndingBands }
 import ./batch { Batch, Decisions, Row, batch_size }
 import ./policies { Policies }
 import ./pricing { Ending, Item, Money, Policy, parts_per_cent, whole }
@@ -137,8 +136,7 @@ fn look_up_endings(
 inline fn has_approved_ending(policy: Policy, price: Money) -> Bool {
   claim result == rules.has_approved_ending(policy, price.units)
 
-  endings = policy.approved.endings
-  price > 0 and endings.values[endings.find(price.units)].cents.has(price.units % 100)
+  price > 0 and policy.approved.endings.get(price.units).cents.has(price.units % 100)
 }
 
 inline fn is_plainly_within_limits(
@@ -184,5 +182,5 @@ fn is_safe(item: Item, policy: Policy, price: Money) -> Bool {
   move = (price.units - item.price.units).abs()
   has_approved_ending(policy, price)
     and cost <= largest_cost
-    and move * whole <= item.price.units * policy.max_move(item.price).units
+    and move * whole <= item.price.units * policy.max_moves.get(item.price.units).units
 }

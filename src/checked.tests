@@ -1,8 +1,8 @@
-import ./approved { Approved, EndingSet }
 import ./bands { Band }
+import ./helpers { flat_policy, for_all, with_endings }
 
 test "a price that breaks any one rule isn't safe" {
-  policy = Policy(min_margin: 20, max_move: 10, endings: [49, 99])
+  policy = flat_policy(min_margin: 20, max_move: 10, endings: [49, 99])
   cheap = Item { cost: 1, rate: 1, price: 10.49, target_margin: 40 }
   expect is_safe(cheap, policy, each(9.49, 9.99, 11.49))
   expect not is_safe(cheap, policy, each(10, 8.99, 11.99, -0.01))
@@ -13,13 +13,13 @@ fn passes_in_lanes(item: Item, policy: Policy, price: Money) -> Bool {
   var items = Batch { count: 1 }, terms = Terms {}, decisions = Decisions {}
   items.set_item(0, item)
   decisions.prices[0] = price
-  policies = Policies(policy)
+  policies = for_all(policy)
   terms.look_up("", items, policies)
   are_plainly_safe(items, policies, terms, decisions)
 }
 
 test "the vector test agrees on small prices, and passes no large one" {
-  policy = Policy(min_margin: 20, max_move: 10, endings: [49, 99])
+  policy = flat_policy(min_margin: 20, max_move: 10, endings: [49, 99])
   (cost, rate): (pricing.Cost, pricing.Rate) = each(
     (7.992, 1.0),
     (7.9921, 1.0),
@@ -35,11 +35,9 @@ test "the vector test agrees on small prices, and passes no large one" {
 }
 
 test "both tests take the endings of the new price's band, and the limit of the old one's" {
-  var policy = Policy(min_margin: 20, max_move: 10, endings: [49, 99])
-  var endings = policy.approved.endings
-  endings.set(Band { from: 5 }, EndingSet.of([95]))
-  policy.approved = Approved.of(endings)
-  policy.max_moves.set(Band { below: 5 }, 25)
+  usual = flat_policy(min_margin: 20, max_move: 10, endings: [49, 99])
+  var policy = with_endings(usual, Band { from: 5 }, [95], is_own: each(false, true))
+  policy.max_moves.own.set(Band { below: 5 }, 25)
   (old_price, price, is_allowed): (pricing.Price, Money, Bool) = each(
     (4.99, 5.95, true),
     (4.99, 5.49, false),

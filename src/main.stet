@@ -5,7 +5,7 @@ import system
 import ./checked
 import ./policies { Policies }
 import ./policy_rows { PolicyRows }
-import ./pricing { Endings, Margin, Move, Policy }
+import ./pricing { Endings, Margin, Move, Settings }
 import ./rates { Rates }
 import ./repeats
 import ./report
@@ -47,14 +47,12 @@ Options is cli.Cli {
   out as "-o --out FOLDER"
 }
 
-fn Options.policy(self) -> Policy {
+fn Options.settings(self) -> Settings {
   claim result.min_margin == @min_margin
-  claim every price: Int {
-    result.max_moves.at(price) == @max_move
-      and result.approved.endings.at(price).cents == @endings.cents
-  }
+    and result.max_move == @max_move
+    and result.endings == @endings.cents
 
-  Policy(@min_margin, @max_move, @endings.cents)
+  Settings { min_margin: @min_margin, max_move: @max_move, endings: @endings.cents }
 }
 
 type EndingList { cents: Endings }
@@ -130,11 +128,11 @@ fn reprice_from(catalog: Source, known_rates: Rates, rows: PolicyRows, options: 
 
   claim before run.reprice(_, _, policies, _, _, _, _) {
     every category: List<u8> {
-      rules.follows_rows(policies.of(category), options.policy(), rows, category)
+      rules.follows_rows(policies.of(category), options.settings(), rows, category)
     }
   }
 
-  policies = Policies(options.policy(), rows)
+  policies = Policies(options.settings(), rows)
   var summary = run.Summary {}
   saving.save(
     options.out.path(),

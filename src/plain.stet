@@ -1,5 +1,5 @@
 // The plain version: it prices one item at a time, in whole numbers.
-import ./approved { EndingBands, is_approved }
+import ./approved { EndingTiers, is_approved }
 import ./pricing { Decision, Ending, Item, Money, Policy, Reason, parts_per_cent, whole }
 import ./rules
 
@@ -18,7 +18,7 @@ pub fn price_for_margin(item: Item, margin: pricing.Margin, steps: Int) -> Int {
   Int((cost + divisor - 1) / divisor)
 }
 
-spec fn is_no_worse(target_halves: Int, price: Int, other: Int) -> Bool {
+pub spec fn is_no_worse(target_halves: Int, price: Int, other: Int) -> Bool {
   price == other or (price < other) == (target_halves <= price + other)
 }
 
@@ -61,7 +61,7 @@ fn nearest_ending(endings: [Ending], target_halves: Int, low: Int, high: Int) ->
 
 spec fn is_nearest_approved(
   best: Int?,
-  endings: EndingBands,
+  endings: EndingTiers,
   target_halves: Int,
   low: Int,
   high: Int,
@@ -75,20 +75,23 @@ spec fn is_nearest_approved(
 }
 
 // Returns the approved price from `low` to `high`, in any band, that's nearest the target.
-pub fn nearest(endings: EndingBands, target_halves: Int, low: Int, high: Int) -> Int? {
+pub fn nearest(endings: EndingTiers, target_halves: Int, low: Int, high: Int) -> Int? {
   require 0 <= target_halves <= beyond_any_price,
     1 <= low <= beyond_any_price,
     0 <= high <= beyond_any_price
   claim is_nearest_approved(result, endings, target_halves, low, high)
   claim if low == 1 and high == beyond_any_price { result is not none }
 
-  var best: Int? = none
-  for band, start in endings.starts {
-    top = if endings.starts.get(band + 1) is some(next) { min(next - 1, high) } else { high }
-    price =
-      nearest_ending(endings.values[band].cents, target_halves, max(start, low), top) else continue
-    if best is some(lower) and target_halves <= lower + price { continue }
-    best = price
+  // Each step takes the prices as far as the next start of a band, of either tier.
+  var best: Int? = none, from = low
+  while from <= high {
+    to = min(endings.own.top_of(from, high), endings.general.top_of(from, high))
+    if nearest_ending(endings.get(from).cents, target_halves, from, to) is some(price)
+        and not (best is some(lower) and target_halves <= lower + price) {
+      best = price
+    }
+
+    from = to + 1
   }
 
   best
@@ -139,7 +142,7 @@ pub fn decide(item: Item, policy: Policy) -> Decision {
   }
 
   current = item.price.units
-  move = current * policy.max_move(item.price).units / whole
+  move = current * policy.max_moves.get(item.price.units).units / whole
   margin_floor = max(price_for_margin(item, policy.min_margin, 1), 1)
   lowest = max(margin_floor, current - move)
   highest = current + move

@@ -1,8 +1,8 @@
-import ./approved { Approved, EndingSet }
 import ./bands { Band }
+import ./helpers { flat_policy, with_endings }
 import ./pricing { Cost, Endings, Margin, Price, Rate }
 
-fn usual(max_move: pricing.Move = 10) -> Policy { Policy(20, max_move, [49, 99]) }
+fn usual(max_move: pricing.Move = 10) -> Policy { flat_policy(20, max_move, [49, 99]) }
 
 fn outcome(cost: Cost, price: Price, target_margin: Margin, policy: Policy = usual()) -> Text {
   decision = decide(Item { cost, rate: 1, price, target_margin }, policy)
@@ -49,7 +49,7 @@ test "a tie goes to the lower price" {
 }
 
 test "nothing is given away" {
-  policy = Policy(min_margin: 0, max_move: 100, endings: [0])
+  policy = flat_policy(min_margin: 0, max_move: 100, endings: [0])
   expect outcome(0.0001, 5, 0, policy) == "1.00 target"
   expect outcome(0, 5, 0, policy) == "5.00 no_cost"
 }
@@ -58,12 +58,6 @@ test "a cost is converted without rounding" {
   item = Item { cost: 250_000, rate: 0.000039345, price: 16, target_margin: 40 }
   expect decide(item, usual())
     == Decision { price: 16.49, reason: :target, target: 16.39, lowest: 14.40, highest: 17.60 }
-}
-
-fn with_endings(take policy: Policy, band: Band, endings: Endings) -> Policy {
-  var all = policy.approved.endings
-  all.set(band, EndingSet.of(endings))
-  Policy { ..policy, approved: Approved.of(all) }
 }
 
 test "endings go by the price that's considered, wherever the item started" {
@@ -77,7 +71,7 @@ test "endings go by the price that's considered, wherever the item started" {
 
 test "the movement limit goes by the current price, wherever the item lands" {
   var policy = usual()
-  policy.max_moves.set(Band { below: 5 }, 25)
+  policy.max_moves.own.set(Band { below: 5 }, 25)
   expect outcome(4.50, 4.99, 25, policy) == "5.99 target"
   expect outcome(4.50, 5, 25, policy) == "5.00 margin_out_of_reach"
   expect outcome(1, 5, 25, policy) == "4.99 max_drop"
@@ -135,14 +129,14 @@ test "agrees with trying every price" (
   margins: (SmallMargin, SmallMargin),
   max_move: SmallMove,
   endings: Endings,
-  banded: List<(SmallPrice, u8, Endings)>,
+  banded: List<(SmallPrice, u8, Endings, Bool)>,
 ) {
   item = Item { cost, rate, price, target_margin: margins.0 }
-  var policy = Policy(margins.1, max_move, endings)
+  var policy = flat_policy(margins.1, max_move, endings)
   var settings = Settings { min_margin: margins.1, max_move, endings: [(Band {}, endings)] }
-  for (from, size, others) in banded {
+  for (from, size, others, is_own) in banded.sorted_by(row => row.3) {
     band = Band { from, below: from + Money.units(Int(size) + 1) }
-    policy = with_endings(policy, band, others)
+    policy = with_endings(policy, band, others, is_own)
     settings.endings.push((band, others))
   }
 

@@ -1,38 +1,55 @@
 // Works out each category's policy, from the options and the policy rows.
-import ./approved { Approved }
-import ./bands { Bands }
+import ./approved { EndingSet }
+import ./bands { Bands, Tiers }
 import ./policy_rows { Layer, PolicyRows, Setting }
-import ./pricing { Ending, Policy }
+import ./pricing { Ending, Margin, Policy, Settings }
 import ./rules
 
 // A category's number is its position here. The first has no name, and is for all other items.
-pub type Policies { pub readonly by_category: Map<List<u8>, Policy> }
-  claim @by_category.size > 0
+pub data Policies { by_category: Map<List<u8>, Policy> } where by_category.size > 0
 
-pub fn Policies.new(options: Policy, rows: PolicyRows = PolicyRows.empty()) -> Policies {
+pub fn Policies.new(options: Settings, rows: PolicyRows) -> Policies {
   claim every category: List<u8> {
     rules.follows_rows(result.of(category), options, rows, category)
   }
 
-  general = overlay(options, rows.for_all)
+  general = general_policy(options, rows.for_all)
   var by_category = Map<List<u8>, Policy>()
   by_category["".bytes] = general
-  for category, layer in rows.by_category { by_category[category] = overlay(general, layer) }
+  for category, layer in rows.by_category { by_category[category] = own_policy(general, layer) }
   Policies { by_category }
 }
 
-// Keeps the settings that the layer's rows don't replace.
-fn overlay(policy: Policy, layer: Layer) -> Policy {
+fn general_policy(options: Settings, for_all: Layer) -> Policy {
+  Policy(
+    margin_of(for_all.min_margins, options.min_margin),
+    bands_of(for_all.max_moves, options.max_move, value => value),
+    bands_of(for_all.endings, EndingSet.of(options.endings), value => value),
+  )
+}
+
+fn own_policy(general: Policy, own: Layer) -> Policy {
   Policy {
-    min_margin: overlay_setting(Bands.of(policy.min_margin), layer.min_margins).values[0],
-    max_moves: overlay_setting(policy.max_moves, layer.max_moves),
-    approved: Approved.of(overlay_setting(policy.approved.endings, layer.endings)),
+    min_margin: margin_of(own.min_margins, general.min_margin),
+    max_moves: Tiers {
+      ..general.max_moves,
+      own: bands_of(own.max_moves, none, value => some(value)),
+    },
+    approved: general.approved.under(bands_of(own.endings, none, value => some(value))),
   }
 }
 
-fn overlay_setting<T: Copy + Owned>(under: Bands<T>, setting: Setting<T>) -> Bands<T> {
-  var values = copy under
-  for entry in setting.entries { values.set(entry.band, entry.value) }
+fn margin_of(setting: Setting<Margin>, otherwise: Margin) -> Margin {
+  bands_of(setting, otherwise, value => value).get(0)
+}
+
+fn bands_of<T, U: Copy + Owned>(
+  setting: Setting<T>,
+  take otherwise: U,
+  convert: fn(T) -> U,
+) -> Bands<U> {
+  var values = Bands.of(otherwise)
+  for entry in setting.entries { values.set(entry.band, convert(entry.value)) }
   values
 }
 
@@ -48,6 +65,5 @@ pub spec fn Policies.of(self, category: [u8]) -> Policy { @at(@number_of(categor
 
 // Returns the endings if they're known to be the same for every item, at every price.
 pub inline fn Policies.only_endings(self) -> [Ending]? {
-  bands = @at(0).approved.endings.values
-  if @has_categories() or bands.size > 1 { none } else { bands[0].cents }
+  if @has_categories() { none } else { (try @at(0).approved.endings.only()).cents }
 }

@@ -6,16 +6,15 @@ const header_line = "category,from_price,below_price,min_margin,max_move,endings
 
 fn policies_of(rows: Str) -> Policies {
   Policies(
-    Policy(min_margin: 20, max_move: 10, endings: [49, 99]),
+    Settings { min_margin: 20, max_move: 10, endings: [49, 99] },
     PolicyRows.read(header_line + rows),
   )
 }
 
 fn settings(policies: Policies, category: Str, price: pricing.Price) -> Text {
   policy = policies.at(policies.number_of(category))
-  endings = policy.approved.endings
-  cents = endings.values[endings.find(price.units)].cents
-  "{policy.min_margin} {policy.max_move(price)} {cents}"
+  cents = policy.approved.endings.get(price.units).cents
+  "{policy.min_margin} {policy.max_moves.get(price.units)} {cents}"
 }
 
 test "each setting comes from the category's row, or else one for all, or else the option" {

@@ -1,6 +1,6 @@
 // What a repricing run is given, and what it decides for each item.
-import ./approved { Approved, EndingSet }
-import ./bands { Bands }
+import ./approved { Approved, EndingBands }
+import ./bands { Bands, Tiers }
 
 // An amount in the store's currency.
 pub type Money = Decimal(2)
@@ -30,23 +30,23 @@ pub const parts_per_cent = 100_000_000_000
 // 100%, in a Percent's units.
 pub const whole = 10_000
 
+// What the options give, which holds wherever no policy row does.
+pub data Settings { min_margin: Margin, max_move: Move, endings: Endings }
+
 // The settings for one category of items.
 pub data Policy {
   min_margin: Margin,
-  max_moves: Bands<Move>,  // by the item's current price
+  max_moves: Tiers<Move>,  // by the item's current price
   approved: Approved,      // by the price that's being considered
 }
 
-// The same settings at every price.
-pub fn Policy.new(min_margin: Margin, max_move: Move, endings: Endings) -> Policy {
-  approved = Approved.of(Bands.of(EndingSet.of(endings)))
-  Policy { min_margin, max_moves: Bands.of(max_move), approved }
-}
-
-pub inline fn Policy.max_move(self, current: Price) -> Move {
-  claim result == @max_moves.at(current.units)
-
-  @max_moves.values[@max_moves.find(current.units)]
+// The policy for items whose category has no rows.
+pub fn Policy.new(
+  min_margin: Margin,
+  take max_moves: Bands<Move>,
+  take endings: EndingBands,
+) -> Policy {
+  Policy { min_margin, max_moves: Tiers.of(max_moves), approved: Approved.of(endings) }
 }
 
 pub data Item { cost: Cost, rate: Rate, price: Price, target_margin: Margin }

@@ -1,12 +1,13 @@
 // The spec's rules, in exact arithmetic, for claims to refer to. Every price here is in cents.
+import ./approved
 import ./policy_rows { Entry, PolicyRows }
-import ./pricing { Decision, Item, Policy }
+import ./pricing { Decision, Item, Policy, Settings }
 
 // Whether each setting is the one that wins for this category, at every price. A minimum margin's
 // row covers all prices, so any one of them will do for it.
 pub spec fn follows_rows(
   policy: Policy,
-  options: Policy,
+  options: Settings,
   rows: PolicyRows,
   category: [u8],
 ) -> Bool {
@@ -24,14 +25,14 @@ pub spec fn follows_rows(
           policy.max_moves.at(price),
           own.max_moves.entries,
           for_all.max_moves.entries,
-          options.max_moves.at(price),
+          options.max_move,
           price,
         )
           and wins(
             policy.approved.endings.at(price),
             own.endings.entries,
             for_all.endings.entries,
-            options.approved.endings.at(price),
+            approved.EndingSet.of(options.endings),
             price,
           )
       }

@@ -1,7 +1,7 @@
 import csv
 import ./plain
 import ./policy_rows { PolicyRows }
-import ./pricing { Policy }
+import ./pricing { Settings }
 
 table Line    | text: Str {
   changed     | "#,1,USD,1.80,40\n"
@@ -23,7 +23,7 @@ const valid_lines = Int(Line.same_sku)
 
 fn policies_of(rows: Str) -> Policies {
   Policies(
-    Policy(min_margin: 20, max_move: 20, endings: [99]),
+    Settings { min_margin: 20, max_move: 20, endings: [99] },
     PolicyRows.read("category,from_price,below_price,min_margin,max_move,endings\n{rows}"),
   )
 }

@@ -34,6 +34,14 @@ pub fn Terms.look_up(edit self, text: [u8], items: Batch, policies: Policies) {
     @categories[row] == policies.number_of(layout.category(items, text, row))
   }
 
+  general = policies.at(0)
+  if not policies.has_categories() and general.max_moves.only() is some(max_move) {
+    @categories.fill(0)
+    @min_margins.fill(general.min_margin)
+    @max_moves.fill(max_move)
+    return
+  }
+
   for row in 0..items.count {
     @categories[row] = if policies.has_categories() {
       number_in(items.category(text, row), policies)
@@ -43,7 +51,7 @@ pub fn Terms.look_up(edit self, text: [u8], items: Batch, policies: Policies) {
 
     policy = @policy(policies, row)
     @min_margins[row] = policy.min_margin
-    @max_moves[row] = policy.max_move(items.prices[row])
+    @max_moves[row] = policy.max_moves.get(items.prices[row].units)
   }
 }
 

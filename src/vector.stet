@@ -6,7 +6,7 @@ part proofs/vector
 
 import cpu/simd512
 import ./approved {
-  Bound, Cents, EndingBands, Found, is_approved, is_first, is_gap_above, is_gap_below, is_last,
+  Around, Cents, EndingTiers, Found, is_around, is_first, is_gap_above, is_gap_below, is_last,
 }
 import ./batch { Batch, Decisions, Row, batch_size }
 import ./plain
@@ -29,21 +29,15 @@ pub simd fn decide(items: Batch, policies: Policies, terms: Terms, edit decision
     return decide_plainly(items, policies, terms, edit decisions)
   }
 
-  neighbors = if policies.only_endings() is some(endings) {
-    Neighbors.in_lanes(limits, endings)
+  picks = if policies.only_endings() is some(endings) {
+    Picks.in_lanes(limits, endings)
   } else {
-    Neighbors.look_up(limits, items, policies, terms)
+    Picks.look_up(limits, items, policies, terms)
   }
 
   for row in 0..items.count {
-    choice = choose(
-      items,
-      row,
-      limits,
-      neighbors,
-      proof_only(terms),
-      proof_only(terms.policy(policies, row)),
-    )
+    choice =
+      choose(items, row, limits, picks, proof_only(terms), proof_only(terms.policy(policies, row)))
     (decisions.prices[row], decisions.reasons[row]) = (choice.price, choice.reason)
 
     has_cost = items.costs[row] > 0
@@ -71,6 +65,7 @@ fn decide_plainly(items: Batch, policies: Policies, terms: Terms, edit decisions
   }
 }
 
+type Bound = Int where 0 <= it <= 1 << 49
 type Bounds = [Bound; batch_size]
 
 // Each item's allowed range and target, in cents. They only count if there are no doubts.
@@ -188,43 +183,51 @@ inline fn to_whole(x: F64) -> Int { Int.wrap((x + two_to_52).bits()) }
 // The target in whole cents, but no less than the least price.
 inline fn Limits.middle(self, row: Row) -> Bound { max(@target_halves[row] >> 1, 1) }
 
-// The approved prices that are next to each end of the range, on the inside, and to the target.
-data Neighbors {
-  first: [Found; batch_size] = [0; batch_size],
-  last: [Found; batch_size] = [0; batch_size],
-  below: [Found; batch_size] = [0; batch_size],
-  above: [Found; batch_size] = [0; batch_size],
+// For each row, the approved price that's nearest its target, and the one that's nearest within its
+// range. If the range has none, the second is outside it.
+data Picks {
+  ideal: [Found; batch_size] = [0; batch_size],
+  nearest: [Found; batch_size] = [0; batch_size],
 }
 
-spec fn Neighbors.are_right(self, limits: Limits, row: Row, endings: EndingBands) -> Bool {
-  is_first(endings, limits.lowest[row], @first[row])
-    and is_last(endings, limits.highest[row], @last[row])
-    and is_last(endings, limits.middle(row), @below[row])
-    and is_first(endings, limits.middle(row), @above[row])
+spec fn Picks.are_right(self, limits: Limits, row: Row, endings: EndingTiers) -> Bool {
+  is_ideal(endings, limits.target_halves[row], @ideal[row])
+    and is_moved_in(endings, @ideal[row], limits.lowest[row], limits.highest[row], @nearest[row])
 }
 
-fn Neighbors.look_up(limits: Limits, items: Batch, policies: Policies, terms: Terms) -> Neighbors {
+inline fn nearer_of(around: Around, target_halves: Bound) -> Found {
+  is_lower = (around.below > 0) & (target_halves <= around.below + around.above)
+  if is_lower { around.below } else { around.above }
+}
+
+fn Picks.look_up(limits: Limits, items: Batch, policies: Policies, terms: Terms) -> Picks {
   proved require terms.are_right(items, policies)
   claim every row in 0..items.count {
     result.are_right(limits, row, terms.policy(policies, row).approved.endings)
   }
 
-  var found = Neighbors {}
+  var picks = Picks {}
   for row in 0..items.count {
     approved = terms.policy(policies, row).approved
-    found.first[row] = approved.first_from(limits.lowest[row])
-    found.last[row] = approved.last_up_to(limits.highest[row])
-    found.below[row] = approved.last_up_to(limits.middle(row))
-    found.above[row] = approved.first_from(limits.middle(row))
+    (lowest, highest) = (limits.lowest[row], limits.highest[row])
+    ideal = nearer_of(approved.around(limits.middle(row)), limits.target_halves[row])
+    picks.ideal[row] = ideal
+    picks.nearest[row] = if ideal < lowest {
+      approved.around(lowest).above
+    } else if ideal > highest {
+      approved.around(highest).below
+    } else {
+      ideal
+    }
   }
 
-  found
+  picks
 }
 
 type AllCents = [Cents; batch_size]
 
 // For when every price of every row has the same endings.
-inline fn Neighbors.in_lanes(limits: Limits, endings: [Ending]) -> Neighbors {
+inline fn Picks.in_lanes(limits: Limits, endings: [Ending]) -> Picks {
   var lowest: AllCents = [0; batch_size], highest = copy lowest, middle = copy lowest
   for row in 0..batch_size {
     lowest[row] = cents_of(limits.lowest[row])
@@ -234,15 +237,17 @@ inline fn Neighbors.in_lanes(limits: Limits, endings: [Ending]) -> Neighbors {
 
   (above_lowest, below_highest) = (gaps_above(lowest, endings), gaps_below(highest, endings))
   (above_middle, below_middle) = (gaps_above(middle, endings), gaps_below(middle, endings))
-  var found = Neighbors {}
+  var picks = Picks {}
   for row in 0..batch_size {
-    found.first[row] = limits.lowest[row] + above_lowest[row]
-    found.last[row] = limits.highest[row] - below_highest[row]
-    found.below[row] = limits.middle(row) - below_middle[row]
-    found.above[row] = limits.middle(row) + above_middle[row]
+    (low, high, target) = (limits.lowest[row], limits.highest[row], limits.middle(row))
+    around = Around { below: target - below_middle[row], above: target + above_middle[row] }
+    ideal = nearer_of(around, limits.target_halves[row])
+    if_not_low = if ideal > high { high - below_highest[row] } else { ideal }
+    picks.ideal[row] = ideal
+    picks.nearest[row] = if ideal < low { low + above_lowest[row] } else { if_not_low }
   }
 
-  found
+  picks
 }
 
 inline fn gaps_above(cents: AllCents, endings: [Ending]) -> AllCents {
@@ -292,32 +297,34 @@ inline fn choose(
   items: Batch,
   row: Row,
   limits: Limits,
-  neighbors: Neighbors,
+  picks: Picks,
   terms: ProofOnly<Terms>,
   policy: ProofOnly<Policy>,
 ) -> Choice {
   proved require terms.are_from(policy, items, row), limits.are_right(items, row, terms)
-  proved require neighbors.are_right(limits, row, policy.approved.endings)
+  proved require picks.are_right(limits, row, policy.approved.endings)
   claim if items.item(row) is some(item) {
     decision = plain.decide(item, policy)
     result.price == decision.price and result.reason == Int(decision.reason)
   }
 
-  (lowest, highest, halves) = (limits.lowest[row], limits.highest[row], limits.target_halves[row])
-  (first, last) = (neighbors.first[row], neighbors.last[row])
-  (below, above) = (neighbors.below[row], neighbors.above[row])
-  ideal = if (below > 0) & (halves <= below + above) { below } else { above }
-  nearest = min(max(ideal, first), last)
-
+  (lowest, highest) = (limits.lowest[row], limits.highest[row])
+  (ideal, nearest) = (picks.ideal[row], picks.nearest[row])
   proof if items.item(row) is not none {
-    nearest_is_ideal(policy.approved.endings, halves, below, above)
-    nearest_is_clamped(policy.approved.endings, halves, below, above, lowest, first, highest, last)
+    picks_are_nearest(
+      policy.approved.endings,
+      limits.target_halves[row],
+      lowest,
+      highest,
+      ideal,
+      nearest,
+    )
   }
 
   is_margin_tighter = lowest == limits.margin_floor[row]
   if_too_low = if is_margin_tighter { Int(Reason.min_margin) } else { Int(Reason.max_drop) }
-  if_not_low = if ideal > last { Int(Reason.max_rise) } else { Int(Reason.target) }
-  if_priced = if ideal < first { if_too_low } else { if_not_low }
+  if_not_low = if ideal > highest { Int(Reason.max_rise) } else { Int(Reason.target) }
+  if_priced = if ideal < lowest { if_too_low } else { if_not_low }
   conflict = if lowest <= highest {
     Int(Reason.no_ending_in_range)
   } else {
@@ -326,7 +333,7 @@ inline fn choose(
 
   has_cost = items.costs[row] > 0
   if_unpriced = if has_cost { conflict } else { Int(Reason.no_cost) }
-  is_priced = has_cost & (first <= last)
+  is_priced = has_cost & (lowest <= nearest) & (nearest <= highest)
   Choice {
     price: Money.units(if is_priced { nearest } else { items.prices[row].units }),
     reason: if is_priced { if_priced } else { if_unpriced },

@@ -1,6 +1,6 @@
 import random
-import ./approved { Approved, EndingSet }
 import ./bands { Band }
+import ./helpers { flat_policy, for_all, with_endings }
 import ./batch { lanes }
 import ./pricing { Endings, Move, Percent, Ratio, SupplierMoney }
 
@@ -12,7 +12,7 @@ fn terms_of(items: Batch, policies: Policies) -> Terms {
 
 fn decide_all(items: [Item], policy: Policy) -> List<Decision> {
   var found = List<Decision>(), rows = Batch {}, decisions = Decisions {}
-  policies = Policies(policy)
+  policies = for_all(policy)
   for some_items in items.chunks(batch_size) {
     rows.count = some_items.size
     for row, item in some_items { rows.set_item(row, item) }
@@ -29,7 +29,7 @@ test "agrees with the plain version on any items" (
   max_move: Move,
   endings: Endings,
 ) {
-  policy = Policy(min_margin, max_move, endings)
+  policy = flat_policy(min_margin, max_move, endings)
   expect decide_all(items, policy) == plain.decide_all(items, policy)
 }
 
@@ -48,8 +48,9 @@ fn any_up_to(edit rng: random.Rng, limit: Int) -> Int {
 // An item whose cost puts its target, or the least price for its minimum margin, on a whole or a
 // half cent near the current price, or as little to either side of that as its rate allows.
 fn item_on_an_edge(edit rng: random.Rng, policy: Policy) -> Item {
-  starts = policy.max_moves.starts + policy.approved.endings.starts
-  price = if starts.size > 2 and rng.below(2) == 0 {
+  endings = policy.approved.endings
+  starts = policy.max_moves.own.starts + endings.own.starts + endings.general.starts
+  price = if starts.size > 3 and rng.below(2) == 0 {
     (starts[rng.below(starts.size)] + rng.below(5) - 2).clamp(0, 100_000_000_000)
   } else {
     any_up_to(edit rng, 100_000_000_000)
@@ -83,12 +84,12 @@ fn any_endings(edit rng: random.Rng) -> Endings {
 
 // Many of its bands are too narrow to have an approved price.
 fn any_policy(edit rng: random.Rng, band_count: Int) -> Policy {
-  var policy = Policy(
+  var policy = flat_policy(
     Percent.units(any_up_to(edit rng, 9999)),
     Percent.units(any_up_to(edit rng, 1_000_000)),
     any_endings(edit rng),
   )
-  var endings = policy.approved.endings, from = 0
+  var from = 0
   for _ in 0..band_count {
     if rng.below(3) == 0 { from = any_up_to(edit rng, 99_999_000_000) }
     below = from + 1 + any_up_to(edit rng, 500)
@@ -98,21 +99,21 @@ fn any_policy(edit rng: random.Rng, band_count: Int) -> Policy {
     }
 
     if rng.below(2) == 0 {
-      policy.max_moves.set(band, Percent.units(any_up_to(edit rng, 1_000_000)))
+      policy.max_moves.own.set(band, Percent.units(any_up_to(edit rng, 1_000_000)))
     }
 
-    endings.set(band, EndingSet.of(any_endings(edit rng)))
-    from = below
+    policy = with_endings(policy, band, any_endings(edit rng), is_own: rng.below(2) == 0)
+    if rng.below(3) > 0 { from = below }
   }
 
-  Policy { ..policy, approved: Approved.of(endings) }
+  policy
 }
 
 fn expect_agreement(seed: u64, count: Size, band_count: Int = 0) {
   var rng = random.new(seed)
   policy = any_policy(edit rng, band_count)
   items = List.filled_by(count, _ => item_on_an_edge(edit rng, policy))
-  policies = Policies(policy)
+  policies = for_all(policy)
   in_lanes = items.filter(item => is_priced_in_lanes(item, policies))
   for some_items in [items, in_lanes] {
     for at, decision in decide_all(some_items, policy) {
@@ -136,8 +137,8 @@ fn is_priced_in_lanes(item: Item, policies: Policies) -> Bool {
 
 test "a target of trillions is left to the plain version" {
   item = Item { cost: 1_000_000_000, rate: 1, price: 5, target_margin: 99.99 }
-  policy = Policy(min_margin: 0, max_move: 10, endings: [99])
-  expect not is_priced_in_lanes(item, Policies(policy))
+  policy = flat_policy(min_margin: 0, max_move: 10, endings: [99])
+  expect not is_priced_in_lanes(item, for_all(policy))
   expect decide_all([item], policy)[0].target == 10_000_000_000_000
 }
 
@@ -155,7 +156,7 @@ test "agrees with the plain version at the edges of bands" {
 
 test "each item gets one decision, however the last block is filled" {
   count = each(0..=2 * lanes + 1)
-  policy = Policy(min_margin: 20, max_move: 10, endings: List.filled_by(100, cents => cents))
+  policy = flat_policy(min_margin: 20, max_move: 10, endings: List.filled_by(100, cents => cents))
   items = List.filled_by(count, n => Item { cost: 6, rate: 1, price: Money(n), target_margin: 40 })
   expect decide_all(items, policy) == plain.decide_all(items, policy)
 }
@@ -163,6 +164,6 @@ test "each item gets one decision, however the last block is filled" {
 test "a sliver of a cent that's too small for a float still counts" {
   // The cost is 1,929,005.99 and 10^-13.
   item = Item { cost: 1_779_196.9437, rate: 1.084200373, price: 1_929_005, target_margin: 0 }
-  policy = Policy(min_margin: 0, max_move: 10, endings: [99])
+  policy = flat_policy(min_margin: 0, max_move: 10, endings: [99])
   expect decide_all([item], policy)[0].price == 1_929_006.99
 }

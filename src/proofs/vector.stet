@@ -8,35 +8,34 @@ proof fn rounds_up_twice(item: Item, margin: Margin, parts: Int, steps: Int, pri
   claim price == plain.price_for_margin(item, margin, parts)
 }
 
-spec fn are_around(endings: EndingBands, halves: Int, below: Int, above: Int) -> Bool {
-  is_last(endings, max(halves / 2, 1), below) and is_first(endings, max(halves / 2, 1), above)
+// No other approved price, from a cent up, is nearer the target, or as near and lower.
+spec fn is_ideal(endings: EndingTiers, halves: Int, ideal: Int) -> Bool {
+  ideal >= 1 and approved.is_approved(endings, ideal) and every other: Int {
+    if other >= 1 and approved.is_approved(endings, other) {
+      plain.is_no_worse(halves, ideal, other)
+    }
+  }
 }
 
-spec fn nearer_of(halves: Int, below: Int, above: Int) -> Int {
-  if below > 0 and halves <= below + above { below } else { above }
-}
-
-// The nearest approved price of all is one of the two around the target.
-proof fn nearest_is_ideal(endings: EndingBands, halves: Bound, below: Found, above: Found) {
-  require are_around(endings, halves, below, above)
-  claim plain.nearest(endings, halves, 1, plain.beyond_any_price) == nearer_of(halves, below, above)
+// The first approved price that's reached on the way from the ideal one into the range.
+spec fn is_moved_in(endings: EndingTiers, ideal: Int, low: Int, high: Int, price: Int) -> Bool {
+  if ideal < low { return is_first(endings, low, price) }
+  if ideal > high { is_last(endings, high, price) } else { price == ideal }
 }
 
 // The nearest approved price in a range is the nearest of all, moved to the first or last in it.
-proof fn nearest_is_clamped(
-  endings: EndingBands,
+proof fn picks_are_nearest(
+  endings: EndingTiers,
   halves: Bound,
-  below: Found,
-  above: Found,
   low: Bound,
-  first: Found,
   high: Bound,
-  last: Found,
+  ideal: Found,
+  nearest: Found,
 ) {
-  require are_around(endings, halves, below, above)
-  require low >= 1, is_first(endings, low, first), is_last(endings, high, last)
-  claim (plain.nearest(endings, halves, low, high) is none) == (first > last)
-  claim if plain.nearest(endings, halves, low, high) is some(price) {
-    price == min(max(nearer_of(halves, below, above), first), last)
-  }
+  require low >= 1,
+    is_ideal(endings, halves, ideal),
+    is_moved_in(endings, ideal, low, high, nearest)
+  claim plain.nearest(endings, halves, 1, plain.beyond_any_price) == ideal
+  claim (plain.nearest(endings, halves, low, high) is not none) == (low <= nearest <= high)
+  claim if plain.nearest(endings, halves, low, high) is some(price) { price == nearest }
 }

@@ -1,0 +1,25 @@
+import ./approved { Approved, EndingSet }
+import ./bands { Band, Bands }
+import ./policies { Policies }
+import ./pricing { Endings, Margin, Move, Policy }
+
+// The same settings at every price.
+pub fn flat_policy(min_margin: Margin, max_move: Move, endings: Endings) -> Policy {
+  Policy(min_margin, Bands.of(max_move), Bands.of(EndingSet.of(endings)))
+}
+
+// As if a row for the category had set them, or else a row for all.
+pub fn with_endings(policy: Policy, band: Band, endings: Endings, is_own: Bool = true) -> Policy {
+  var own = policy.approved.endings.own, general = policy.approved.endings.general.value
+  if is_own {
+    own.set(band, EndingSet.of(endings))
+  } else {
+    general.set(band, EndingSet.of(endings))
+  }
+
+  Policy { ..policy, approved: Approved.of(general).under(own) }
+}
+
+pub fn for_all(policy: Policy) -> Policies {
+  Policies { by_category: Map.of_pairs([(List<u8>(), policy)]) }
+}
