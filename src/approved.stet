@@ -39,6 +39,12 @@ pub fn EndingSet.of(take cents: Endings) -> Frozen<EndingSet> {
   Frozen.of(EndingSet { cents, above, below })
 }
 
+pub inline fn EndingSet.has(self, cents: Ending) -> Bool {
+  claim result == has_ending(cents, @cents)
+
+  @above[cents] == 0
+}
+
 // Where a search may start, and what it may find.
 pub type Bound = Int where -1 <= it <= 1 << 49
 pub type Found = Int where -100 <= it <= (1 << 49) + 99

@@ -65,6 +65,9 @@ pub inline fn Bands.get(self, price: Int) -> read T { @values[@find(price)] }
 
 // The highest price in this one's band, but no more than `limit`.
 pub fn Bands.top_of(self, price: Int, limit: Int) -> Int {
+  claim min(price, limit) <= result <= limit
+  claim every other in price..=result { band_of(@starts, other) == band_of(@starts, price) }
+
   if @starts.get(@find(price) + 1) is some(next) { min(next - 1, limit) } else { limit }
 }
 

@@ -136,7 +136,7 @@ fn look_up_endings(
 inline fn has_approved_ending(policy: Policy, price: Money) -> Bool {
   claim result == rules.has_approved_ending(policy, price.units)
 
-  price > 0 and policy.approved.endings.get(price.units).cents.has(price.units % 100)
+  price > 0 and policy.approved.endings.get(price.units).has(price.units % 100)
 }
 
 inline fn is_plainly_within_limits(

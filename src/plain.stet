@@ -85,6 +85,10 @@ pub fn nearest(endings: EndingTiers, target_halves: Int, low: Int, high: Int) ->
   // Each step takes the prices as far as the next start of a band, of either tier.
   var best: Int? = none, from = low
   while from <= high {
+    invariant low <= from
+    invariant is_nearest_approved(best, endings, target_halves, low, min(from - 1, high))
+    decreases high + 1 - from
+
     to = min(endings.own.top_of(from, high), endings.general.top_of(from, high))
     if nearest_ending(endings.get(from).cents, target_halves, from, to) is some(price)
         and not (best is some(lower) and target_halves <= lower + price) {

@@ -2,7 +2,7 @@
 import ./approved { EndingSet }
 import ./bands { Bands, Tiers }
 import ./policy_rows { Layer, PolicyRows, Setting }
-import ./pricing { Ending, Margin, Policy, Settings }
+import ./pricing { Endings, Margin, Policy, Settings }
 import ./rules
 
 // A category's number is its position here. The first has no name, and is for all other items.
@@ -64,6 +64,6 @@ pub inline fn Policies.at(self, number: Size) -> read Policy { @by_category.valu
 pub spec fn Policies.of(self, category: [u8]) -> Policy { @at(@number_of(category)) }
 
 // Returns the endings if they're known to be the same for every item, at every price.
-pub inline fn Policies.only_endings(self) -> [Ending]? {
+pub inline fn Policies.only_endings(self) -> read Endings? {
   if @has_categories() { none } else { (try @at(0).approved.endings.only()).cents }
 }

@@ -12,7 +12,7 @@ import ./batch { Batch, Decisions, Row, batch_size }
 import ./plain
 import ./policies { Policies }
 import ./pricing {
-  Cost, Decision, Ending, Item, Margin, Money, Policy, Rate, Reason, parts_per_cent, whole,
+  Cost, Decision, Endings, Item, Margin, Money, Policy, Rate, Reason, parts_per_cent, whole,
 }
 import ./terms { Terms }
 
@@ -227,7 +227,7 @@ fn Picks.look_up(limits: Limits, items: Batch, policies: Policies, terms: Terms)
 type AllCents = [Cents; batch_size]
 
 // For when every price of every row has the same endings.
-inline fn Picks.in_lanes(limits: Limits, endings: [Ending]) -> Picks {
+inline fn Picks.in_lanes(limits: Limits, endings: Endings) -> Picks {
   var lowest: AllCents = [0; batch_size], highest = copy lowest, middle = copy lowest
   for row in 0..batch_size {
     lowest[row] = cents_of(limits.lowest[row])
@@ -250,7 +250,7 @@ inline fn Picks.in_lanes(limits: Limits, endings: [Ending]) -> Picks {
   picks
 }
 
-inline fn gaps_above(cents: AllCents, endings: [Ending]) -> AllCents {
+inline fn gaps_above(cents: AllCents, endings: Endings) -> AllCents {
   claim every row in 0..batch_size { is_gap_above(result[row], cents[row], endings) }
 
   var gaps: AllCents = [99; batch_size]
@@ -265,7 +265,7 @@ inline fn gaps_above(cents: AllCents, endings: [Ending]) -> AllCents {
   gaps
 }
 
-inline fn gaps_below(cents: AllCents, endings: [Ending]) -> AllCents {
+inline fn gaps_below(cents: AllCents, endings: Endings) -> AllCents {
   claim every row in 0..batch_size { is_gap_below(result[row], cents[row], endings) }
 
   var gaps: AllCents = [99; batch_size]
