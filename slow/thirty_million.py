@@ -5,9 +5,10 @@ current folder.
     PROGRAM=path/to/reprice path/to/thirty_million.py
 
 The catalog is sixty copies of half a million items, whose SKUs differ in two characters. So its
-reports have to be sixty copies of theirs."""
+reports have to be sixty copies of theirs. It's repriced without policies, and with 400 rows of them."""
 import os
 import random
+import shutil
 import string
 import subprocess
 import time
@@ -40,6 +41,17 @@ def make_rows():
         yield f"{sku},{name},{rng.choice(CATEGORIES)},{cost},{currency},{price:.2f},{margin:g}\n"
 
 
+def make_policies():
+    """Of these 400 rows, 200 are for all, and each category has a margin and 24 bands of its own."""
+    rng = random.Random(2)
+    for category, count, step in [("", 200, 0.6), *((name, 24, 5) for name in CATEGORIES)]:
+        if category:
+            yield f"{category},,,{rng.randint(0, 35)},,\n"
+        for n in range(count):
+            endings = ",".join(rng.sample(["00", "29", "49", "79", "95", "99"], rng.randint(1, 4)))
+            yield f'{category},{n * step:.2f},{(n + 0.7) * step:.2f},,{rng.randint(5, 40)},"{endings}"\n'
+
+
 def enlarged(text):
     header, rows = text.split(b"\n", 1)
     yield header + b"\n"
@@ -47,21 +59,38 @@ def enlarged(text):
         yield rows.replace(b"##", b"%02d" % (copy * 37 % 100))
 
 
-def reprice(catalog, out):
+def reprice(catalog, out, *more):
     options = "--rates rates.csv --min-margin 20 --max-move 10 --endings 49,99 --out".split()
     start = time.monotonic()
-    result = subprocess.run([os.environ["PROGRAM"], catalog, *options, out], stderr=subprocess.PIPE, text=True)
-    print(f"{catalog} took {time.monotonic() - start:.3f} s")
+    result = subprocess.run([os.environ["PROGRAM"], catalog, *options, out, *more], stderr=subprocess.PIPE, text=True)
+    print(f"{catalog} took {time.monotonic() - start:.3f} s", *more)
     return result.returncode, result.stderr
+
+
+def compare_reports():
+    for name in ["changes.csv", "held.csv", "review.csv"]:
+        with open(f"half/{name}", "rb") as small, open(f"big/{name}", "rb") as large:
+            for part in enlarged(small.read()):
+                assert large.read(len(part)) == part, f"{name} isn't sixty copies of the small one"
+            assert not large.read(1)
 
 
 export = ("sku,name,category,cost,currency,price,target_margin\n" + "".join(make_rows())).encode()
 with open("rates.csv", "w") as file:
     file.write("currency,rate\n" + "".join(f"{name},{rate}\n" for name, rate in RATES.items()))
+with open("policies.csv", "w", encoding="utf-8") as file:
+    file.write("category,from_price,below_price,min_margin,max_move,endings\n" + "".join(make_policies()))
 with open("half.csv", "wb") as file:
     file.write(export)
 with open("big.csv", "wb") as file:
     file.writelines(enlarged(export))
+os.sync()
+
+for size in ["half", "big"]:
+    assert reprice(f"{size}.csv", size, "--policies", "policies.csv") == (0, "")
+compare_reports()
+shutil.rmtree("half")
+shutil.rmtree("big")
 os.sync()
 
 assert reprice("half.csv", "half") == (0, "")
@@ -73,9 +102,4 @@ with open("big.csv", "ab") as file:
     file.write(first_row)
 repeat = f"line {ITEMS * COPIES + 2}: the sku {first_row.split(b',')[0].decode()} is on an earlier line too"
 assert reprice("big.csv", "big") == (1, f"reprice: big.csv, {repeat}\n")
-
-for name in ["changes.csv", "held.csv", "review.csv"]:
-    with open(f"half/{name}", "rb") as small, open(f"big/{name}", "rb") as large:
-        for part in enlarged(small.read()):
-            assert large.read(len(part)) == part, f"{name} isn't sixty copies of the small one"
-        assert not large.read(1)
+compare_reports()
