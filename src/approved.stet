@@ -1,6 +1,8 @@
 // The approved prices, when the endings depend on the band that a price is in. Every price here is
 // in cents.
-import ./bands { Bands, Start, Tiers }
+part proofs/approved
+
+import ./bands { Bands, Start, Tiers, is_in }
 import ./pricing { Ending, Endings }
 
 pub type Cents = i8 where 0 <= it <= 99
@@ -28,15 +30,30 @@ pub spec fn is_gap_below(gap: Int, price: Int, endings: [Ending]) -> Bool {
 pub fn EndingSet.of(take cents: Endings) -> Frozen<EndingSet> {
   claim result.cents == cents
 
-  var above: [Cents; 100] = [99; 100], below = copy above
+  var above: [Cents; 100] = [0; 100], below = copy above
   for from in 0..100 {
-    for ending in cents {
-      above[from] = min(above[from], Cents((ending - from).floor_mod(100)))
-      below[from] = min(below[from], Cents((from - ending).floor_mod(100)))
-    }
+    invariant every done in 0..from { is_gap_above(above[done], done, cents) }
+    invariant every done in 0..from { is_gap_below(below[done], done, cents) }
+
+    (above[from], below[from]) = gaps_from(from, cents)
   }
 
   Frozen.of(EndingSet { cents, above, below })
+}
+
+fn gaps_from(from: Ending, endings: Endings) -> (Cents, Cents) {
+  claim is_gap_above(result.0, from, endings) and is_gap_below(result.1, from, endings)
+
+  var above: Cents = 99, below: Cents = 99
+  for at, ending in endings {
+    invariant if at == 0 { above == 99 } else { is_gap_above(above, from, endings[..at]) }
+    invariant if at == 0 { below == 99 } else { is_gap_below(below, from, endings[..at]) }
+
+    above = min(above, Cents((ending - from).floor_mod(100)))
+    below = min(below, Cents((from - ending).floor_mod(100)))
+  }
+
+  (above, below)
 }
 
 pub inline fn EndingSet.has(self, cents: Ending) -> Bool {
@@ -88,24 +105,32 @@ pub type Approved {
   outside_own: List<Around>,
   outside_general: Frozen<List<Around>>,
 }
+  claim is_outside(@endings, @endings.own.starts, @outside_own)
+  claim is_outside(@endings.without_own(), @endings.general.starts, @outside_general.value)
 
 pub fn Approved.of(take general: EndingBands) -> Approved {
-  outside = find_outside(general.starts, (band, price) => general.values[band].around(price))
-  Approved {
-    endings: Tiers.of(general),
-    outside_own: [Around {}],
-    outside_general: Frozen.of(outside),
-  }
+  claim every price: Int { identical(result.endings.at(price), general.at(price)) }
+  claim identical(result.endings.general.value, general)
+
+  endings = Tiers.of(general)
+  proof general_is_searched(endings)
+  outside = find_outside(
+    proof_only(endings.without_own()),
+    endings.general.value,
+    (set, price) => set.around(price),
+  )
+  Approved { endings, outside_own: [Around {}], outside_general: Frozen.of(outside) }
 }
 
 // The same general endings, under a category's own.
 pub fn Approved.under(self, take own: Bands<Frozen<EndingSet>?>) -> Approved {
-  outside_own = find_outside(own.starts, (band, price) => @around_with(own.values[band], price))
-  Approved {
-    endings: Tiers { own, general: @endings.general },
-    outside_own,
-    outside_general: @outside_general,
-  }
+  claim identical(result.endings, Tiers { own, general: @endings.general })
+
+  endings = Tiers { own, general: @endings.general }
+  proof own_is_searched(self, endings)
+  outside_own =
+    find_outside(proof_only(endings), endings.own, (set, price) => @around_with(set, price))
+  Approved { endings, outside_own, outside_general: @outside_general }
 }
 
 pub inline fn Approved.around(self, price: Bound) -> Around {
@@ -113,16 +138,35 @@ pub inline fn Approved.around(self, price: Bound) -> Around {
 
   own = @endings.own
   band = own.find(price)
-  leave_band(own.starts, @outside_own, band, @around_with(own.values[band], price))
+  found = @around_with(own.values[band], price)
+  proof own_is_searched(self, @endings)
+  proof band_is_left(@endings, own.starts, @outside_own, band, price, found)
+  leave_band(own.starts, @outside_own, band, found)
 }
 
 // As if the category had these endings, or none of its own, at every price.
 inline fn Approved.around_with(self, own: Frozen<EndingSet>?, price: Bound) -> Around {
+  claim if own is some(endings) {
+    result == endings.around(price)
+  } else {
+    is_around(@endings.without_own(), price, result)
+  }
+
   if own is some(endings) { return endings.around(price) }
 
   general = @endings.general
   band = general.find(price)
-  leave_band(general.starts, @outside_general.value, band, general.values[band].around(price))
+  found = general.values[band].around(price)
+  proof general_is_searched(@endings)
+  proof band_is_left(
+    @endings.without_own(),
+    general.starts,
+    @outside_general.value,
+    band,
+    price,
+    found,
+  )
+  leave_band(general.starts, @outside_general.value, band, found)
 }
 
 // What was found by a band's endings only counts if it's in that band.
@@ -136,15 +180,41 @@ inline fn leave_band(starts: [Start], outside: [Around], band: Size, found: Arou
 }
 
 // `around` searches as if one band's endings held at every price.
-inline fn find_outside(starts: [Start], around: fn(Size, Bound) -> Around) -> List<Around> {
+inline fn find_outside<T: Copy + Owned>(
+  endings: ProofOnly<EndingTiers>,
+  tier: Bands<T>,
+  around: fn(T, Bound) -> Around,
+) -> List<Around> {
+  proved require every band in 0..tier.starts.size {
+    every price: Bound {
+      is_around_in(endings, tier.starts, band, price, around(tier.values[band], price))
+    }
+  }
+
+  claim is_outside(endings, tier.starts, result)
+
+  starts = tier.starts
   var outside = List.filled(starts.size, Around {})
   for band in 1..starts.size {
-    outside[band].below =
-      leave_band(starts, outside, band - 1, around(band - 1, starts[band] - 1)).below
+    invariant every done in 1..band { is_last(endings, starts[done] - 1, outside[done].below) }
+
+    found = around(tier.values[band - 1], starts[band] - 1)
+    proof band_is_left(endings, starts, outside, band - 1, starts[band] - 1, found)
+    outside[band].below = leave_band(starts, outside, band - 1, found).below
   }
 
   for band in reverse 1..starts.size {
-    outside[band - 1].above = leave_band(starts, outside, band, around(band, starts[band])).above
+    invariant every done in 1..starts.size {
+      is_last(endings, starts[done] - 1, outside[done].below)
+    }
+
+    invariant every done in band..starts.size {
+      is_first(endings, starts[done], outside[done - 1].above)
+    }
+
+    found = around(tier.values[band], starts[band])
+    proof band_is_left(endings, starts, outside, band, starts[band], found)
+    outside[band - 1].above = leave_band(starts, outside, band, found).above
   }
 
   outside

@@ -12,6 +12,8 @@ pub fn Band.overlaps(self, other: Band) -> Bool {
   claim result == any price: Int { @has(price) and other.has(price) }
 
   least = max(@from, other.from)
+  prove (@has(least.units) and other.has(least.units))
+    == not (@ends_by(least) or other.ends_by(least))
   not @ends_by(least) and not other.ends_by(least)
 }
 
@@ -48,6 +50,13 @@ pub spec fn band_of(starts: [Start], price: Int) -> Int {
   if starts.size <= 1 { return 0 }
   top = starts.size - 1
   if starts[top] <= price { top } else { band_of(starts[..top], price) }
+}
+
+pub proof fn is_only_band(starts: [Start], band: Int) {
+  require is_rising(starts)
+  claim every price: Int {
+    if is_in(starts, band, price) { band_of(starts, price) == band }
+  }
 }
 
 pub spec fn Bands.at(self, price: Int) -> T { @values[band_of(@starts, price)] }
@@ -104,6 +113,12 @@ pub fn Tiers.of<T: Owned>(take general: Bands<T>) -> Tiers<T> {
 }
 
 pub spec fn Tiers.at(self, price: Int) -> T { @own.at(price) else @general.at(price) }
+
+pub spec fn Tiers.without_own<T: Copy + Owned>(self) -> Tiers<T> {
+  claim every price: Int { identical(result.at(price), @general.at(price)) }
+
+  Tiers { own: Bands.of(none), general: @general }
+}
 
 pub inline fn Tiers.get(self, price: Int) -> read T {
   claim identical(result, @at(price))

@@ -98,6 +98,12 @@ pub fn nearest(endings: EndingTiers, target_halves: Int, low: Int, high: Int) ->
     from = to + 1
   }
 
+  // Beyond the last start, every ending is somewhere in each hundred prices.
+  spec far = beyond_any_price - 100
+  spec witness = far + endings.at(far).cents[0]
+  prove identical(endings.at(witness), endings.at(far))
+  prove is_approved(endings, witness)
+
   best
 }
 

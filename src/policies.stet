@@ -1,7 +1,7 @@
 // Works out each category's policy, from the options and the policy rows.
 import ./approved { EndingSet }
 import ./bands { Bands, Tiers }
-import ./policy_rows { Layer, PolicyRows, Setting }
+import ./policy_rows { Entry, Layer, PolicyRows, Setting }
 import ./pricing { Endings, Margin, Policy, Settings }
 import ./rules
 
@@ -16,11 +16,54 @@ pub fn Policies.new(options: Settings, rows: PolicyRows) -> Policies {
   general = general_policy(options, rows.for_all)
   var by_category = Map<List<u8>, Policy>()
   by_category["".bytes] = general
-  for category, layer in rows.by_category { by_category[category] = own_policy(general, layer) }
+  for category, layer in rows.by_category {
+    invariant by_category.size > 0
+      and by_category.key_at(0) == "".bytes
+      and identical(by_category.value_at(0), general)
+    invariant every name, policy in by_category {
+      name == "".bytes
+        or (rows.by_category.has(name) and rules.follows_rows(policy, options, rows, name))
+    }
+
+    invariant every name, _ in rows.by_category { _rest.has(name) or by_category.has(name) }
+
+    policy = own_policy(general, layer)
+    prove rules.follows_rows(policy, options, rows, category)
+    by_category[category] = policy
+  }
+
+  prove every name: List<u8> {
+    if not rows.by_category.has(name) { rules.follows_rows(general, options, rows, name) }
+  }
+
   Policies { by_category }
 }
 
 fn general_policy(options: Settings, for_all: Layer) -> Policy {
+  claim rules.wins(result.min_margin, [], for_all.min_margins.entries, options.min_margin, 0)
+  claim every price: Int {
+    if price >= 0 {
+      rules.wins(
+        result.max_moves.general.at(price),
+        [],
+        for_all.max_moves.entries,
+        options.max_move,
+        price,
+      )
+        and rules.wins(
+          result.approved.endings.general.at(price),
+          [],
+          for_all.endings.entries,
+          EndingSet.of(options.endings),
+          price,
+        )
+    }
+  }
+
+  claim every price: Int {
+    result.max_moves.own.at(price) is none and result.approved.endings.own.at(price) is none
+  }
+
   Policy(
     margin_of(for_all.min_margins, options.min_margin),
     bands_of(for_all.max_moves, options.max_move, value => value),
@@ -29,6 +72,26 @@ fn general_policy(options: Settings, for_all: Layer) -> Policy {
 }
 
 fn own_policy(general: Policy, own: Layer) -> Policy {
+  claim rules.wins(result.min_margin, own.min_margins.entries, [], general.min_margin, 0)
+  claim every price: Int {
+    if price >= 0 {
+      rules.wins(
+        result.max_moves.at(price),
+        own.max_moves.entries,
+        [],
+        general.max_moves.general.at(price),
+        price,
+      )
+        and rules.wins(
+          result.approved.endings.at(price),
+          own.endings.entries,
+          [],
+          general.approved.endings.general.at(price),
+          price,
+        )
+    }
+  }
+
   Policy {
     min_margin: margin_of(own.min_margins, general.min_margin),
     max_moves: Tiers {
@@ -43,13 +106,41 @@ fn margin_of(setting: Setting<Margin>, otherwise: Margin) -> Margin {
   bands_of(setting, otherwise, value => value).get(0)
 }
 
-fn bands_of<T, U: Copy + Owned>(
+fn bands_of<T: Copy + Owned, U: Copy + Owned>(
   setting: Setting<T>,
   take otherwise: U,
   convert: fn(T) -> U,
 ) -> Bands<U> {
+  claim every price: Int {
+    if price >= 0 and not rules.covers(setting.entries, price) {
+      identical(result.at(price), otherwise)
+    }
+  }
+
+  claim every entry in setting.entries {
+    every price: Int {
+      if entry.band.has(price) { identical(result.at(price), convert(entry.value)) }
+    }
+  }
+
   var values = Bands.of(otherwise)
-  for entry in setting.entries { values.set(entry.band, convert(entry.value)) }
+  for at, entry in setting.entries {
+    invariant every price: Int {
+      if price >= 0 and not rules.covers(setting.entries[..at], price) {
+        identical(values.at(price), old otherwise)
+      }
+    }
+
+    invariant every done in 0..at {
+      earlier = setting.entries[done]
+      every price: Int {
+        if earlier.band.has(price) { identical(values.at(price), convert(earlier.value)) }
+      }
+    }
+
+    values.set(entry.band, convert(entry.value))
+  }
+
   values
 }
 

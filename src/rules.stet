@@ -1,6 +1,6 @@
 // The spec's rules, in exact arithmetic, for claims to refer to. Every price here is in cents.
 import ./approved
-import ./policy_rows { Entry, PolicyRows }
+import ./policy_rows { Entry, Layer, PolicyRows }
 import ./pricing { Decision, Item, Policy, Settings }
 
 // Whether each setting is the one that wins for this category, at every price. A minimum margin's
@@ -11,7 +11,7 @@ pub spec fn follows_rows(
   rows: PolicyRows,
   category: [u8],
 ) -> Bool {
-  (own, for_all) = (rows.by_category.get(category) else policy_rows.Layer {}, rows.for_all)
+  (own, for_all) = (rows_of(rows, category), rows.for_all)
   wins(
     policy.min_margin,
     own.min_margins.entries,
@@ -37,6 +37,10 @@ pub spec fn follows_rows(
           )
       }
     }
+}
+
+pub spec fn rows_of(rows: PolicyRows, category: [u8]) -> Layer {
+  rows.by_category.get(category) else Layer {}
 }
 
 // A covering row for the category comes first, then one for all, and then the option.

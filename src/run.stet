@@ -209,6 +209,8 @@ fn price_guess(
   rates: Rates,
   policies: Policies,
 ) -> Priced? {
+  proved require columns.category is not none or not policies.has_categories()
+
   piece = try pieces.guess(source, from, to, Spares.borrow())
   priced = price(piece, columns, rates, policies) catch Mistake(_) { return none }
   Spares.give_back(piece.into_spare())
@@ -216,7 +218,8 @@ fn price_guess(
 }
 
 fn price(piece: Piece, columns: Columns, rates: Rates, policies: Policies) -> Priced {
-  // Each item that's reported is what one line of the text says.
+  // Each item that's reported is what one line of the text says, and so is its category.
+  proved require columns.category is not none or not policies.has_categories()
   claim before report.Writer.add(_, text, items, _) {
     layout.are_lines(items, text, columns, rates)
   }

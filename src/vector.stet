@@ -30,7 +30,7 @@ pub simd fn decide(items: Batch, policies: Policies, terms: Terms, edit decision
   }
 
   picks = if policies.only_endings() is some(endings) {
-    Picks.in_lanes(limits, endings)
+    Picks.in_lanes(limits, endings, proof_only(policies.at(0).approved.endings))
   } else {
     Picks.look_up(limits, items, policies, terms)
   }
@@ -202,6 +202,7 @@ inline fn nearer_of(around: Around, target_halves: Bound) -> Found {
 
 fn Picks.look_up(limits: Limits, items: Batch, policies: Policies, terms: Terms) -> Picks {
   proved require terms.are_right(items, policies)
+  claim never panics
   claim every row in 0..items.count {
     result.are_right(limits, row, terms.policy(policies, row).approved.endings)
   }
@@ -210,7 +211,9 @@ fn Picks.look_up(limits: Limits, items: Batch, policies: Policies, terms: Terms)
   for row in 0..items.count {
     approved = terms.policy(policies, row).approved
     (lowest, highest) = (limits.lowest[row], limits.highest[row])
-    ideal = nearer_of(approved.around(limits.middle(row)), limits.target_halves[row])
+    around = approved.around(limits.middle(row))
+    ideal = nearer_of(around, limits.target_halves[row])
+    proof nearer_is_ideal(approved.endings, limits.target_halves[row], around)
     picks.ideal[row] = ideal
     picks.nearest[row] = if ideal < lowest {
       approved.around(lowest).above
@@ -227,7 +230,10 @@ fn Picks.look_up(limits: Limits, items: Batch, policies: Policies, terms: Terms)
 type AllCents = [Cents; batch_size]
 
 // For when every price of every row has the same endings.
-inline fn Picks.in_lanes(limits: Limits, endings: Endings) -> Picks {
+inline fn Picks.in_lanes(limits: Limits, endings: Endings, tiers: ProofOnly<EndingTiers>) -> Picks {
+  proved require every price: Int { tiers.at(price).cents == endings }
+  claim every row in 0..batch_size { result.are_right(limits, row, tiers) }
+
   var lowest: AllCents = [0; batch_size], highest = copy lowest, middle = copy lowest
   for row in 0..batch_size {
     lowest[row] = cents_of(limits.lowest[row])
@@ -239,12 +245,27 @@ inline fn Picks.in_lanes(limits: Limits, endings: Endings) -> Picks {
   (above_middle, below_middle) = (gaps_above(middle, endings), gaps_below(middle, endings))
   var picks = Picks {}
   for row in 0..batch_size {
+    invariant every done in 0..row { picks.are_right(limits, done, tiers) }
+
     (low, high, target) = (limits.lowest[row], limits.highest[row], limits.middle(row))
     around = Around { below: target - below_middle[row], above: target + above_middle[row] }
     ideal = nearer_of(around, limits.target_halves[row])
+    proof {
+      prove is_gap_above(above_lowest[row], low % 100, endings)
+      prove is_gap_below(below_highest[row], high % 100, endings)
+      prove is_gap_below(below_middle[row], target % 100, endings)
+      prove is_gap_above(above_middle[row], target % 100, endings)
+      gaps_lead_on(tiers, endings, low, above_lowest[row])
+      gaps_lead_on(tiers, endings, high, below_highest[row])
+      gaps_lead_on(tiers, endings, target, below_middle[row])
+      gaps_lead_on(tiers, endings, target, above_middle[row])
+      nearer_is_ideal(tiers, limits.target_halves[row], around)
+    }
+
     if_not_low = if ideal > high { high - below_highest[row] } else { ideal }
     picks.ideal[row] = ideal
     picks.nearest[row] = if ideal < low { low + above_lowest[row] } else { if_not_low }
+    prove picks.are_right(limits, row, tiers)
   }
 
   picks
