@@ -1,7 +1,10 @@
 // Works out each category's policy, from the options and the policy rows.
+part proofs/policies
+
 import ./approved { EndingSet }
 import ./bands { Bands, Tiers }
-import ./policy_rows { Entry, Layer, PolicyRows, Setting }
+import ./plain
+import ./policy_rows { Layer, PolicyRows, Setting }
 import ./pricing { Endings, Margin, Policy, Settings }
 import ./rules
 
