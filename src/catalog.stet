@@ -22,6 +22,8 @@ pub data Columns {
     (category else 0) < width
 
 pub fn Columns.find(header: Header, needs_category: Bool = false) -> Columns {
+  claim if succeeds { (result.category is not none) == needs_category }
+
   Columns {
     sku: header.column("sku"),
     cost: header.column("cost"),

@@ -147,7 +147,11 @@ fn bands_of<T: Copy + Owned, U: Copy + Owned>(
   values
 }
 
-pub fn Policies.has_categories(self) -> Bool { @by_category.size > 1 }
+pub fn Policies.has_categories(self) -> Bool {
+  claim result or every category: List<u8> { @number_of(category) == 0 }
+
+  @by_category.size > 1
+}
 
 pub inline fn Policies.number_of(self, category: [u8]) -> Size {
   @by_category.position(category) else 0
@@ -155,7 +159,9 @@ pub inline fn Policies.number_of(self, category: [u8]) -> Size {
 
 pub inline fn Policies.at(self, number: Size) -> read Policy { @by_category.value_at(number) }
 
-pub spec fn Policies.of(self, category: [u8]) -> Policy { @at(@number_of(category)) }
+pub spec fn Policies.of(self, category: [u8]) -> Policy {
+  @by_category.value_at(@number_of(category))
+}
 
 // Returns the endings if they're known to be the same for every item, at every price.
 pub inline fn Policies.only_endings(self) -> read Endings? {
