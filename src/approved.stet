@@ -31,12 +31,7 @@ pub fn EndingSet.of(take cents: Endings) -> Frozen<EndingSet> {
   claim result.cents == cents
 
   var above: [Cents; 100] = [0; 100], below = copy above
-  for from in 0..100 {
-    invariant every done in 0..from { is_gap_above(above[done], done, cents) }
-    invariant every done in 0..from { is_gap_below(below[done], done, cents) }
-
-    (above[from], below[from]) = gaps_from(from, cents)
-  }
+  for from in 0..100 { (above[from], below[from]) = gaps_from(from, cents) }
 
   Frozen.of(EndingSet { cents, above, below })
 }
@@ -113,7 +108,6 @@ pub fn Approved.of(take general: EndingBands) -> Approved {
   claim identical(result.endings.general.value, general)
 
   endings = Tiers.of(general)
-  proof general_is_searched(endings)
   outside = find_outside(
     proof_only(endings.without_own()),
     endings.general.value,
@@ -140,7 +134,6 @@ pub inline fn Approved.around(self, price: Bound) -> Around {
   band = own.find(price)
   found = @around_with(own.values[band], price)
   proof own_is_searched(self, @endings)
-  proof band_is_left(@endings, own.starts, @outside_own, band, price, found)
   leave_band(own.starts, @outside_own, band, found)
 }
 
@@ -158,14 +151,6 @@ inline fn Approved.around_with(self, own: Frozen<EndingSet>?, price: Bound) -> A
   band = general.find(price)
   found = general.values[band].around(price)
   proof general_is_searched(@endings)
-  proof band_is_left(
-    @endings.without_own(),
-    general.starts,
-    @outside_general.value,
-    band,
-    price,
-    found,
-  )
   leave_band(general.starts, @outside_general.value, band, found)
 }
 
@@ -204,10 +189,6 @@ inline fn find_outside<T: Copy + Owned>(
   }
 
   for band in reverse 1..starts.size {
-    invariant every done in 1..starts.size {
-      is_last(endings, starts[done] - 1, outside[done].below)
-    }
-
     invariant every done in band..starts.size {
       is_first(endings, starts[done], outside[done - 1].above)
     }

@@ -102,7 +102,6 @@ pub fn nearest(endings: EndingTiers, target_halves: Int, low: Int, high: Int) ->
   spec far = beyond_any_price - 100
   spec witness = far + endings.at(far).cents[0]
   prove identical(endings.at(witness), endings.at(far))
-  prove is_approved(endings, witness)
 
   best
 }

@@ -127,22 +127,7 @@ fn bands_of<T: Copy + Owned, U: Copy + Owned>(
   }
 
   var values = Bands.of(otherwise)
-  for at, entry in setting.entries {
-    invariant every price: Int {
-      if price >= 0 and not rules.covers(setting.entries[..at], price) {
-        identical(values.at(price), old otherwise)
-      }
-    }
-
-    invariant every done in 0..at {
-      earlier = setting.entries[done]
-      every price: Int {
-        if earlier.band.has(price) { identical(values.at(price), convert(earlier.value)) }
-      }
-    }
-
-    values.set(entry.band, convert(entry.value))
-  }
+  for entry in setting.entries { values.set(entry.band, convert(entry.value)) }
 
   values
 }

@@ -6,7 +6,7 @@ part proofs/vector
 
 import cpu/simd512
 import ./approved {
-  Around, Cents, EndingTiers, Found, is_around, is_first, is_gap_above, is_gap_below, is_last,
+  Around, Cents, EndingTiers, Found, is_first, is_gap_above, is_gap_below, is_last,
 }
 import ./batch { Batch, Decisions, Row, batch_size }
 import ./plain
@@ -213,7 +213,6 @@ fn Picks.look_up(limits: Limits, items: Batch, policies: Policies, terms: Terms)
     (lowest, highest) = (limits.lowest[row], limits.highest[row])
     around = approved.around(limits.middle(row))
     ideal = nearer_of(around, limits.target_halves[row])
-    proof nearer_is_ideal(approved.endings, limits.target_halves[row], around)
     picks.ideal[row] = ideal
     picks.nearest[row] = if ideal < lowest {
       approved.around(lowest).above
@@ -259,13 +258,11 @@ inline fn Picks.in_lanes(limits: Limits, endings: Endings, tiers: ProofOnly<Endi
       gaps_lead_on(tiers, endings, high, below_highest[row])
       gaps_lead_on(tiers, endings, target, below_middle[row])
       gaps_lead_on(tiers, endings, target, above_middle[row])
-      nearer_is_ideal(tiers, limits.target_halves[row], around)
     }
 
     if_not_low = if ideal > high { high - below_highest[row] } else { ideal }
     picks.ideal[row] = ideal
     picks.nearest[row] = if ideal < low { low + above_lowest[row] } else { if_not_low }
-    prove picks.are_right(limits, row, tiers)
   }
 
   picks

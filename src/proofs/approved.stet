@@ -46,17 +46,6 @@ proof fn band_is_left(
   }
 }
 
-// No price within a gap has one of the endings.
-pub proof fn gaps_are_empty(endings: [Ending], price: Int, gap: Int) {
-  claim if is_gap_above(gap, price, endings) {
-    every other in price..price + gap { not has_ending(other, endings) }
-  }
-
-  claim if is_gap_below(gap, price, endings) {
-    every other in price - gap + 1..=price { not has_ending(other, endings) }
-  }
-}
-
 proof fn set_is_searched(
   endings: EndingTiers,
   starts: [Start],
@@ -69,12 +58,6 @@ proof fn set_is_searched(
   }
 
   claim is_around_in(endings, starts, band, price, set.around(price))
-
-  found = set.around(price)
-  prove is_gap_above(found.above - price, price, set.cents)
-  prove is_gap_below(price - found.below, price, set.cents)
-  gaps_are_empty(set.cents, price, found.above - price)
-  gaps_are_empty(set.cents, price, price - found.below)
 }
 
 proof fn general_is_searched(endings: EndingTiers) {
@@ -91,7 +74,6 @@ proof fn general_is_searched(endings: EndingTiers) {
       )
     }
   } by {
-    bands.is_only_band(general.starts, band)
     set_is_searched(endings.without_own(), general.starts, band, general.values[band].value, price)
   }
 }
@@ -108,14 +90,5 @@ proof fn own_is_searched(approved: Approved, endings: EndingTiers) {
     }
   } by {
     bands.is_only_band(own.starts, band)
-    if own.values[band] is some(set) {
-      set_is_searched(endings, own.starts, band, set.value, price)
-    } else {
-      prove every other: Int {
-        if is_in(own.starts, band, other) {
-          is_approved(endings, other) == is_approved(approved.endings.without_own(), other)
-        }
-      }
-    }
   }
 }

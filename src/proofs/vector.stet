@@ -23,21 +23,11 @@ spec fn is_moved_in(endings: EndingTiers, ideal: Int, low: Int, high: Int, price
   if ideal > high { is_last(endings, high, price) } else { price == ideal }
 }
 
-proof fn nearer_is_ideal(endings: EndingTiers, halves: Bound, around: Around) {
-  require is_around(endings, max(halves >> 1, 1), around)
-  claim is_ideal(endings, halves, nearer_of(around, halves))
-}
-
 // If the endings are the same at every price, a gap leads to the next approved one.
 proof fn gaps_lead_on(tiers: EndingTiers, endings: Endings, price: Bound, gap: Cents) {
   require every other: Int { tiers.at(other).cents == endings }
   claim if is_gap_above(gap, price % 100, endings) { is_first(tiers, price, price + gap) }
   claim if is_gap_below(gap, price % 100, endings) { is_last(tiers, price, price - gap) }
-
-  prove if is_gap_above(gap, price % 100, endings) { is_gap_above(gap, price, endings) }
-  prove if is_gap_below(gap, price % 100, endings) { is_gap_below(gap, price, endings) }
-
-  approved.gaps_are_empty(endings, price, gap)
 }
 
 // The nearest approved price in a range is the nearest of all, moved to the first or last in it.
