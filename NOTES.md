@@ -1,7 +1,15 @@
 # Notes
 
 ## Open questions about the spec
-None.
+- **May a rival's price break my endings, minimum margin or movement limit?** The ticket says that the
+  item gets the rival's price, but doesn't lift rules 1 to 4, so today they win. The rival's price
+  becomes the target, and the item gets the acceptable price nearest that, which may be above the
+  rival's. With endings 49,99, a rival's 18.95 gives 18.99, and the reason is `target`. If a limit
+  gets in the way, the reason names it.
+- **May an item stay at a rival's price that has no approved ending, or earns too little?** The ticket
+  puts an item that's at its rival's price in no report, but rules 4 and 9 don't allow that for these.
+  Today such an item moves to the nearest acceptable price, or goes to review if it has none. That
+  includes a price that was matched by hand.
 
 ## Rules that must always hold
 1. Every changed price has an ending that I approved for its item's category, in the band where it
@@ -11,7 +19,7 @@ None.
 3. No price moves further than its item's own limit, up or down.
 4. Each item gets the acceptable price nearest its target, in whichever band that lies. If it has
    none, it stays unchanged and is listed for review. The only other items for review are those with
-   a cost of 0.
+   a cost of 0. A rival's price that's under the exact target takes that target's place.
 5. The reason beside a price names the limit that really decided it.
 6. The prices are exactly those of the plain version.
 7. I never get reports from a catalog that was only partly understood, or half a report.
@@ -22,14 +30,17 @@ None.
 11. A run that can't write and sync its new reports in full leaves my earlier ones as they were. That
     doesn't cover renaming them, and there are no hidden backups.
 12. The order of the policy rows never changes a price.
+13. The reason `rival` is only ever beside a new price that's exactly its item's rival's price.
+14. An item with no rival's price under its target gets exactly the answer that it would in a catalog
+    without that column.
 
 ## Other rules
 - A margin is a share of the price, (price - cost) / price, and is never negative.
 - The movement limit is a percentage of the current price, the same up and down.
 - The lower of two equally near prices wins.
 - An item whose nearest acceptable price is its current one goes to `held.csv` if its reason is
-  `min_margin`, `max_drop` or `max_rise`. If it's `target`, the item is only counted, as already at
-  the best price.
+  `min_margin`, `max_drop` or `max_rise`. If it's `target` or `rival`, the item is only counted, as
+  already at the best price.
 - Every run saves all three reports and prints all four counts, even those with no items.
 - A cost of 0, however it's spelled, means that nobody has entered it. The item goes to review as
   `no_cost`, whatever its price and limits, with empty cells for its target and range. Its row is
@@ -39,6 +50,9 @@ None.
 - If both the minimum margin and the movement limit hold a price up, the reason names the one that
   allows less. If they allow the same, it's `min_margin`.
 - `target_price` is shown to the nearest cent, with halves rounded down.
+- A rival's price that takes the target's place is the `target_price` in all three reports, even if
+  the item doesn't get it.
+- A `rival_price` of only spaces isn't empty, so it's a mistake. So is a second column with that name.
 - A price of 0.00 can't move by a percentage, so its item goes to review.
 - `--max-move` and a policy's `max_move` are from 0 to 10,000 percent, with at most two decimal places.
 - A policy row covers all prices if its `from_price` is empty or 0, and its `below_price` is empty.
