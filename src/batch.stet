@@ -19,6 +19,7 @@ pub data Batch {
   rates: [Rate; batch_size] = [1; batch_size],
   prices: [Price; batch_size] = [0; batch_size],
   target_margins: [Margin; batch_size] = [0; batch_size],
+  rival_prices: [Price; batch_size] = [0; batch_size],
   sku_starts: [Offset; batch_size] = [0; batch_size],
   sku_ends: [Offset; batch_size] = [0; batch_size],
   category_starts: [Offset; batch_size] = [0; batch_size],
@@ -29,12 +30,19 @@ pub data Batch {
 pub inline fn Batch.item(self, row: Row) -> Item? {
   (cost, rate) = (@costs[row], @rates[row])
   if not pricing.is_priceable(cost, rate) { return none }
-  Item { cost, rate, price: @prices[row], target_margin: @target_margins[row] }
+  Item {
+    cost,
+    rate,
+    price: @prices[row],
+    target_margin: @target_margins[row],
+    rival_price: @rival_prices[row],
+  }
 }
 
 pub fn Batch.set_item(edit self, row: Row, item: Item) {
   (@costs[row], @rates[row]) = (item.cost, item.rate)
   (@prices[row], @target_margins[row]) = (item.price, item.target_margin)
+  @rival_prices[row] = item.rival_price
 }
 
 // The SKU as a report spells it, which is in quotes only if it needs them.
@@ -52,6 +60,7 @@ pub spec fn Batch.has_row(self, row: Row, other: Batch, from: Row) -> Bool {
     and @rates[row] == other.rates[from]
     and @prices[row] == other.prices[from]
     and @target_margins[row] == other.target_margins[from]
+    and @rival_prices[row] == other.rival_prices[from]
     and @sku_starts[row] == other.sku_starts[from]
     and @sku_ends[row] == other.sku_ends[from]
     and @category_starts[row] == other.category_starts[from]
@@ -75,6 +84,7 @@ pub fn Batch.keep(edit self, rows: u64) {
     row = masks.first_set_bit(left)
     (@costs[@count], @rates[@count]) = (@costs[row], @rates[row])
     (@prices[@count], @target_margins[@count]) = (@prices[row], @target_margins[row])
+    @rival_prices[@count] = @rival_prices[row]
     (@sku_starts[@count], @sku_ends[@count]) = (@sku_starts[row], @sku_ends[row])
     (@category_starts[@count], @category_ends[@count]) =
       (@category_starts[row], @category_ends[row])

@@ -155,7 +155,12 @@ pub fn decide(item: Item, policy: Policy) -> Decision {
   margin_floor = max(price_for_margin(item, policy.min_margin, 1), 1)
   lowest = max(margin_floor, current - move)
   highest = current + move
-  target_halves = price_for_margin(item, item.target_margin, 2)
+
+  // A whole number of half cents is under the exact target just if it's under the rounded-up one.
+  own_halves = price_for_margin(item, item.target_margin, 2)
+  rival = item.rival_price.units
+  is_undercut = 0 < 2 * rival < own_halves
+  target_halves = if is_undercut { 2 * rival } else { own_halves }
 
   endings = policy.approved.endings
   chosen = nearest(endings, target_halves, lowest, highest)
@@ -177,6 +182,7 @@ pub fn decide(item: Item, policy: Policy) -> Decision {
 
   reason: Reason = match chosen {
     none => if lowest > highest { :margin_out_of_reach } else { :no_ending_in_range }
+    some(price) if is_undercut and price == rival => :rival
     some(price) if price == ideal => :target
     some(price) if price < ideal => :max_rise
     some(_) => if lowest == margin_floor { :min_margin } else { :max_drop }

@@ -77,6 +77,58 @@ test "the movement limit goes by the current price, wherever the item lands" {
   expect outcome(1, 5, 25, policy) == "4.99 max_drop"
 }
 
+// Its own target is 20.00, and 15.00 is the least that earns the minimum.
+fn against_rival(price: Price, rival_price: Price, policy: Policy = usual()) -> Text {
+  decision = decide(Item { cost: 12, rate: 1, price, target_margin: 40, rival_price }, policy)
+  "{decision.price} {decision.reason.name}, for {decision.target}"
+}
+
+test "a rival's price under the target is matched, from above or below" {
+  expect against_rival(each(19.99, 17.99, 18.99), 18.99) == "18.99 rival, for 18.99"
+}
+
+test "a rival's price at or above the target changes nothing, even if the item ends up at it" {
+  expect against_rival(18.99, each(0, 20, 20.49, 1_000_000_000)) == "19.99 target, for 20.00"
+  expect against_rival(18.99, 20, flat_policy(20, 10, [0])) == "20.00 target, for 20.00"
+  expect against_rival(22.49, 20.49) == "20.49 max_drop, for 20.00"
+}
+
+test "a rival's price is compared with the exact target" {
+  (rate, reason): (Rate, Reason) =
+    each((0.999999999, Reason.target), (1.0, Reason.target), (1.000000001, Reason.rival))
+  item = Item { cost: 11.994, rate, price: 18.99, target_margin: 40, rival_price: 19.99 }
+  expect decide(item, usual())
+    == Decision { price: 19.99, reason, target: 19.99, lowest: 17.10, highest: 20.88 }
+}
+
+test "a rival's price that breaks a rule is only the target" {
+  expect against_rival(19.99, 18.95) == "18.99 target, for 18.95"
+  expect against_rival(19.99, 18.74) == "18.49 target, for 18.74"
+  expect against_rival(15.99, 14.99) == "15.49 min_margin, for 14.99"
+  expect against_rival(19.99, 17.99) == "18.49 max_drop, for 17.99"
+  expect against_rival(19.99, 0.01) == "18.49 max_drop, for 0.01"
+  expect against_rival(15.99, 18.99) == "17.49 max_rise, for 18.99"
+}
+
+test "an item doesn't stay at a rival's price that breaks a rule" {
+  expect against_rival(18.95, 18.95) == "18.99 target, for 18.95"
+  expect against_rival(14.99, 14.99) == "15.49 min_margin, for 14.99"
+  expect against_rival(9.99, 9.99) == "9.99 margin_out_of_reach, for 9.99"
+  expect against_rival(18.95, 18.95, usual(max_move: 0)) == "18.95 no_ending_in_range, for 18.95"
+}
+
+test "a rival's price needs an ending of its own band" {
+  policy = with_endings(usual(), Band { below: 19 }, [95])
+  expect against_rival(19.99, 18.95, policy) == "18.95 rival, for 18.95"
+  expect against_rival(19.99, 18.99, policy) == "18.95 target, for 18.99"
+}
+
+test "a rival's price doesn't price an item with no cost" {
+  item = Item { cost: 0, rate: 1, price: 19.99, target_margin: 40, rival_price: each(18.99, 19.99) }
+  expect decide(item, usual())
+    == Decision { price: 19.99, reason: :no_cost, target: 0, lowest: 0, highest: 0 }
+}
+
 // The model is written from the spec's words. It tries every price up to 16.00, which is beyond
 // all that these small items can reach.
 type SmallCost = Cost where it <= 2
@@ -102,8 +154,10 @@ fn model(item: Item, policy: Settings) -> (Int, Reason) {
   cost = item.cost.units * item.rate.units
   current = item.price.units
   prices = List.filled_by(1600, i => i + 1)
-  by_distance =
-    prices.sorted_by(p => (p * (10_000 - item.target_margin.units) * 10_000_000 - cost).abs())
+  (rival, scale) = (item.rival_price.units, (10_000 - item.target_margin.units) * 10_000_000)
+  follows_rival = rival != 0 and rival * scale < cost
+  target = if follows_rival { rival * scale } else { cost }
+  by_distance = prices.sorted_by(p => (p * scale - target).abs())
   approved = by_distance.filter(p => policy.approves(p))
   earning = prices.filter(
     p => (p * 100_000_000_000 - cost) * 10_000 >= p * 100_000_000_000 * policy.min_margin.units
@@ -117,6 +171,7 @@ fn model(item: Item, policy: Settings) -> (Int, Reason) {
       if allowed.is_empty() { :margin_out_of_reach } else { :no_ending_in_range },
     )
 
+  if follows_rival and price == rival { return (price, :rival) }
   if price == approved[0] { return (price, :target) }
   if price < approved[0] { return (price, :max_rise) }
   (price, if earning[0] >= near[0] { :min_margin } else { :max_drop })
@@ -130,6 +185,7 @@ test "agrees with trying every price" (
   max_move: SmallMove,
   endings: Endings,
   banded: List<(SmallPrice, u8, Endings, Bool)>,
+  any_rival: SmallPrice,
 ) {
   item = Item { cost, rate, price, target_margin: margins.0 }
   var policy = flat_policy(margins.1, max_move, endings)
@@ -140,6 +196,10 @@ test "agrees with trying every price" (
     settings.endings.push((band, others))
   }
 
-  decision = decide(item, policy)
-  expect (decision.price.units, decision.reason) == model(item, settings)
+  // The price that the item gets with no rival is one that a rival could be matched at.
+  for rival_price in [0, any_rival, Price(decide(item, policy).price)] {
+    rivaled = Item { ..item, rival_price }
+    decision = decide(rivaled, policy)
+    expect (decision.price.units, decision.reason) == model(rivaled, settings)
+  }
 }

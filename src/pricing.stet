@@ -49,8 +49,13 @@ pub fn Policy.new(
   Policy { min_margin, max_moves: Tiers.of(max_moves), approved: Approved.of(endings) }
 }
 
-pub data Item { cost: Cost, rate: Rate, price: Price, target_margin: Margin }
-  where is_priceable(cost, rate)
+pub data Item {
+  cost: Cost,
+  rate: Rate,
+  price: Price,
+  target_margin: Margin,
+  rival_price: Price = 0,  // 0 if it has none
+} where is_priceable(cost, rate)
 
 // Whether the cost, in the store's currency, is no more than the largest Price.
 pub fn is_priceable(cost: Cost, rate: Rate) -> Bool {
@@ -60,6 +65,7 @@ pub fn is_priceable(cost: Cost, rate: Rate) -> Bool {
 // What decided an item's price, or why it has none.
 pub table Reason      | needs_review: Bool {
   target              | false
+  rival               | false
   min_margin          | false
   max_drop            | false
   max_rise            | false

@@ -102,7 +102,7 @@ inline fn held_rows(items: Batch, decisions: Decisions) -> u64 {
         and decisions.get(row).reason is :min_margin | :max_drop | :max_rise)
   }
 
-  rows_where(items.count, row => decisions.reasons[row] != Int(Reason.target))
+  rows_where(items.count, row => decisions.reasons[row] >= Int(Reason.min_margin))
     & ~changed_rows(items, decisions)
     & ~rows_for_review(items, decisions)
 }

@@ -102,10 +102,29 @@ pub spec fn is_acceptable(item: Item, policy: Policy, price: Int) -> Bool {
   has_approved_ending(policy, price) and is_within_limits(item, policy, price)
 }
 
-// The distance from the target, cost / (1 - target margin), times a factor that's the same for
-// every price of this item.
+// How far a price is above the item's own target, cost / (1 - target margin), times a factor that's
+// the same for every price of this item.
+spec fn above_own_target(item: Item, price: Int) -> Int {
+  price * (10_000 - item.target_margin.units) * 10_000_000 - converted_cost(item)
+}
+
+// Whether a rival's price is under the item's own exact target, and so takes its place.
+pub spec fn is_undercut(item: Item) -> Bool {
+  item.rival_price > 0 and above_own_target(item, item.rival_price.units) < 0
+}
+
+pub spec fn matches_rival(item: Item, price: Int) -> Bool {
+  is_undercut(item) and price == item.rival_price.units
+}
+
+// The distance from the target, in a unit that's the same for every price of this item.
 pub spec fn distance(item: Item, price: Int) -> Int {
-  gap = price * (10_000 - item.target_margin.units) * 10_000_000 - converted_cost(item)
+  gap = if is_undercut(item) {
+    price - item.rival_price.units
+  } else {
+    above_own_target(item, price)
+  }
+
   max(gap, -gap)
 }
 
@@ -133,7 +152,8 @@ pub spec fn is_explained(item: Item, policy: Policy, decision: Decision) -> Bool
   has_better = any other: Int { is_preferred(item, policy, other, price) }
   has_range = any other: Int { is_within_limits(item, policy, other) }
   match decision.reason {
-    :target => not has_better
+    :target => not has_better and not matches_rival(item, price)
+    :rival => matches_rival(item, price)
     :min_margin => has_better and every other: Int {
       if is_preferred(item, policy, other, price) { not keeps_margin(item, policy, other) }
     }

@@ -74,16 +74,20 @@ data Limits {
   lowest: Bounds = [0; batch_size],
   highest: Bounds = [0; batch_size],
   target_halves: Bounds = [0; batch_size],  // in half cents, rounded up
+  rival: Bounds = [0; batch_size],          // the rival's price if that's the target, or else 0
   doubts: Int = 0,
 }
 
 spec fn Limits.are_right(self, items: Batch, row: Row, terms: Terms) -> Bool {
   if items.item(row) is some(item) {
     move = item.price.units * terms.max_moves[row].units / whole
+    own_halves = plain.price_for_margin(item, item.target_margin, 2)
     @margin_floor[row] == max(plain.price_for_margin(item, terms.min_margins[row], 1), 1)
       and @lowest[row] == max(@margin_floor[row], item.price.units - move)
       and @highest[row] == item.price.units + move
-      and @target_halves[row] == plain.price_for_margin(item, item.target_margin, 2)
+      and @rival[row]
+        == (if 2 * item.rival_price.units < own_halves { item.rival_price.units } else { 0 })
+      and @target_halves[row] == (if @rival[row] > 0 { 2 * @rival[row] } else { own_halves })
   }
 }
 
@@ -124,7 +128,9 @@ inline fn Limits.of(items: Batch, terms: Terms) -> Limits {
     limits.margin_floor[row] = max(floor.value, 1)
     limits.lowest[row] = max(limits.margin_floor[row], current - move)
     limits.highest[row] = current + move
-    limits.target_halves[row] = halves.value
+    rival = items.rival_prices[row].units
+    limits.rival[row] = if 2 * rival < halves.value { rival } else { 0 }
+    limits.target_halves[row] = if limits.rival[row] > 0 { 2 * rival } else { halves.value }
     doubts |= if is_exact { 0 } else { 1 }
   }
 
@@ -341,7 +347,8 @@ inline fn choose(
 
   is_margin_tighter = lowest == limits.margin_floor[row]
   if_too_low = if is_margin_tighter { Int(Reason.min_margin) } else { Int(Reason.max_drop) }
-  if_not_low = if ideal > highest { Int(Reason.max_rise) } else { Int(Reason.target) }
+  if_in_range = if ideal == limits.rival[row] { Int(Reason.rival) } else { Int(Reason.target) }
+  if_not_low = if ideal > highest { Int(Reason.max_rise) } else { if_in_range }
   if_priced = if ideal < lowest { if_too_low } else { if_not_low }
   conflict = if lowest <= highest {
     Int(Reason.no_ending_in_range)

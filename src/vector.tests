@@ -78,6 +78,14 @@ fn item_on_an_edge(edit rng: random.Rng, policy: Policy) -> Item {
   Item { cost, rate: Ratio.units(rate), price: Money.units(price), target_margin }
 }
 
+// The same item, with a rival's price at or beside one of the amounts that it has without one.
+fn with_rival(edit rng: random.Rng, item: Item, policy: Policy) -> Item {
+  Decision { price, target, lowest, highest, .. } = plain.decide(item, policy)
+  near = [item.price, price, target, lowest, highest][rng.below(5)].units
+  rival = near + [0, 0, 1, -1, -100, rng.below(400) - 200][rng.below(6)]
+  Item { ..item, rival_price: Money.units(rival.clamp(0, 100_000_000_000)) }
+}
+
 fn any_endings(edit rng: random.Rng) -> Endings {
   List.filled_by(1 + rng.below(4), _ => any_up_to(edit rng, 99))
 }
@@ -115,7 +123,10 @@ fn expect_agreement(seed: u64, count: Size, band_count: Int = 0) {
   items = List.filled_by(count, _ => item_on_an_edge(edit rng, policy))
   policies = for_all(policy)
   in_lanes = items.filter(item => is_priced_in_lanes(item, policies))
-  for some_items in [items, in_lanes] {
+  rivaled = items.map(item => with_rival(edit rng, item, policy))
+  rivaled_in_lanes = rivaled.filter(item => is_priced_in_lanes(item, policies))
+  expect rivaled_in_lanes.size == in_lanes.size
+  for some_items in [items, in_lanes, rivaled, rivaled_in_lanes] {
     for at, decision in decide_all(some_items, policy) {
       item = some_items[at]
       expect (item, policy, decision) == (item, policy, plain.decide(item, policy))
