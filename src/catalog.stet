@@ -1,5 +1,5 @@
 // The catalog: a CSV file with the columns sku, cost, currency, price and target_margin, and
-// perhaps category.
+// perhaps category and rival_price.
 import ./pricing { Cost, Item, Margin, Money, Percent, Price, SupplierMoney }
 import ./rates { Rates }
 import ./sheet { Header, Mistake }
@@ -12,6 +12,7 @@ pub data Columns {
   price: Size,
   target_margin: Size,
   category: Size? = none,  // only if it's needed
+  rival_price: Size? = none,
   width: Size,
 }
   where sku < width,
@@ -19,7 +20,8 @@ pub data Columns {
     currency < width,
     price < width,
     target_margin < width,
-    (category else 0) < width
+    (category else 0) < width,
+    (rival_price else 0) < width
 
 pub fn Columns.find(header: Header, needs_category: Bool = false) -> Columns {
   claim if succeeds { (result.category is not none) == needs_category }
@@ -31,6 +33,7 @@ pub fn Columns.find(header: Header, needs_category: Bool = false) -> Columns {
     price: header.column("price"),
     target_margin: header.column("target_margin"),
     category: if needs_category { header.column("category") } else { none },
+    rival_price: if header.names.has("rival_price") { header.column("rival_price") } else { none },
     width: header.names.size,
   }
 }
@@ -59,6 +62,7 @@ table Problem | message: Str {
   bad_cost    | "cost must be from 0 to 100000000000, with at most 4 decimal places"
   bad_price   | "price must be from 0 to 1000000000, with at most 2 decimal places"
   bad_margin  | "target_margin must be from 0 to 99.99, with at most 2 decimal places"
+  bad_rival   | "rival_price must be empty, or from 0 to 1000000000, with at most 2 decimal places"
   no_rate     | "the currency has no exchange rate"
   too_costly  | "the cost is over 1000000000 in the store's currency"
 }
@@ -69,13 +73,23 @@ fn read_item(cells: [Text], columns: Columns, rates: Rates) -> Item {
   rate = rates.get(cells[columns.currency]) else fail Problem.no_rate
   price = read_price(cells[columns.price]) else fail Problem.bad_price
   target_margin = read_margin(cells[columns.target_margin]) else fail Problem.bad_margin
+  rival_price: Price = if columns.rival_price is some(at) {
+    read_rival_price(cells[at]) else fail Problem.bad_rival
+  } else {
+    0
+  }
+
   if not pricing.is_priceable(cost, rate) { fail Problem.too_costly }
-  Item { cost, rate, price, target_margin }
+  Item { cost, rate, price, target_margin, rival_price }
 }
 
 pub fn read_cost(cell: Str) -> Cost? { Cost.of(try SupplierMoney.read(cell.trim())) }
 pub fn read_price(cell: Str) -> Price? { Price.of(try Money.read(cell.trim())) }
 pub fn read_margin(cell: Str) -> Margin? { Margin.of(try Percent.read(cell.trim())) }
+
+pub fn read_rival_price(cell: Str) -> Price? {
+  if cell.is_empty() { 0 } else { read_price(cell) }
+}
 
 // Words the mistake of a row, counted from 0, whose SKU has come before.
 pub fn repeated_sku(text: [u8], columns: Columns, row: Size) -> Mistake {

@@ -31,6 +31,31 @@ test "the category's column only matters if it's needed" {
     == [" Tools", ""]
 }
 
+fn rival_prices(cell: Str) -> List<Price> {
+  columns = Columns.find(Header.read("sku,cost,currency,price,target_margin,rival_price"))
+  read_rows("\nA,0,USD,2,40,{cell}\n", columns, some_rates()).items.map(item => item.rival_price)
+}
+
+test "a rival's price is spelled like a price, and an empty cell or any zero is none" {
+  expect rival_prices(each("18.90", "18.9", " 18.90 ", "\"18.900\"", "189e-1")) == [18.90]
+  expect rival_prices("1000000000") == [1_000_000_000]
+  expect rival_prices(each("", "\"\"", "0", "0.00", "0.000", ".0", "-0", "0E-10", " 0 ")) == [0]
+}
+
+test "any other rival's price is a mistake, even for an item with no cost" {
+  cell = each("n/a", "24.999", "-18.99", " ", "-", ".", "$5", "\"1,200\"", "1000000000.01")
+  expect rival_prices(cell) fails Mistake { line: 2, message: Problem.bad_rival.message }
+}
+
+test "the rival's column may be missing, but not repeated" {
+  others = "sku,cost,currency,price,target_margin"
+  expect Columns.find(Header.read(others + each("", ",Rival_Price"))).rival_price is none
+  expect Columns.find(Header.read("{others},rival_price,rival_price")) fails Mistake {
+    line: 1,
+    message: "more than one column is named rival_price",
+  }
+}
+
 test "the largest numbers are read" {
   expect read_rows("\nA,1000000000,USD,1000000000,99.99", usual, some_rates()).items.size == 1
 }

@@ -26,7 +26,8 @@ claim never uses Source.of except [Source.open]
 claim never uses report.Writer.add except [run.reprice]
 claim never uses vector.decide except [checked.decide]
 
-// Reprices a catalog, a CSV file with the columns sku, cost, currency, price and target_margin.
+// Reprices a catalog, a CSV file with the columns sku, cost, currency, price and target_margin,
+// and perhaps rival_price.
 data Options {
   catalog: cli.File,
   rates: cli.File,      // a CSV file with the columns currency and rate

@@ -100,6 +100,12 @@ inline fn Reader.read_batch(
   if misshapen == first_rows(count) { return true }
   batch.count = count
   if not @read_items(text, rates, misshapen, edit batch) { return false }
+  if columns.rival_price is none {
+    batch.rival_prices.fill(0)
+  } else if not @read_rival_prices(text, misshapen, edit batch) {
+    return false
+  }
+
   @read_skus(text, misshapen, edit batch)
   if columns.category is not none {
     (batch.category_starts, batch.category_ends) = (@categories.starts, @categories.ends)
@@ -146,10 +152,12 @@ data Reader {
   prices: Cells = Cells {},
   margins: Cells = Cells {},
   categories: Cells = Cells {},
+  rivals: Cells = Cells {},
   cost_units: Units = [0; batch_size],
   rate_units: Units = [0; batch_size],
   price_units: Units = [0; batch_size],
   margin_units: Units = [0; batch_size],
+  rival_units: Units = [0; batch_size],
 }
 
 // Returns the rows that have no SKU, or the wrong number of cells.
@@ -188,6 +196,7 @@ simd fn Reader.find_cells(
     if column == columns.price { @prices.load(text, @walk) }
     if column == columns.target_margin { @margins.load(text, @walk) }
     if columns.category == column { @categories.load(text, @walk) }
+    if columns.rival_price == column { @rivals.load(text, @walk) }
   }
 
   rows_where(count, row => (@walk.ends[row] != row_ends[row]) | (@skus.size(row) == 0))
@@ -281,6 +290,38 @@ fn Reader.read_item(self, text: [u8], row: Row, rates: Rates) -> Item? {
   })
 
   if pricing.is_priceable(cost, rate) { Item { cost, rate, price, target_margin } } else { none }
+}
+
+// Returns false if a row that isn't skipped has a mistake.
+fn Reader.read_rival_prices(edit self, text: [u8], skipped: u64, edit batch: Batch) -> Bool {
+  require text.size >= 8
+
+  var left = @read_usual_rival_prices(text, edit batch) & ~skipped
+  while left != 0 {
+    row = masks.first_set_bit(left)
+    cell = @rivals.bytes(text, row).utf8() else return false
+    batch.rival_prices[row] = catalog.read_rival_price(cell) else return false
+    left = masks.clear_first_set_bit(left)
+  }
+
+  true
+}
+
+// Returns the rows whose cells are neither empty nor spelled in the usual way.
+simd fn Reader.read_usual_rival_prices(edit self, text: [u8], edit batch: Batch) -> u64 {
+  require text.size >= 8
+
+  simd512.enable()
+  numerals.read(text, @rivals, 2, edit @rival_units)
+  for row in 0..batch_size {
+    batch.rival_prices[row] = Price.of(Money.units(@rival_units[row])) else 0
+  }
+
+  // A number that was unusual or out of range has been replaced by 0, which suits an empty cell.
+  rows_where(
+    batch.count,
+    row => (batch.rival_prices[row].units != @rival_units[row]) & (@rivals.size(row) != 0),
+  )
 }
 
 simd fn Reader.read_skus(self, text: [u8], skipped: u64, edit batch: Batch) {

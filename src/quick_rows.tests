@@ -35,10 +35,12 @@ const spellings: List<(Text, List<Text>)> = [
   ("price", ["0.00", "10.49", "99999999.99", "1000000000", "\"2\"", "4.990"]),
   ("target_margin", ["0", "40", "42.5", "99.99", "\"07\""]),
   ("category", ["", "\"\"", "tools", " Décor ", "\"toys\"", "\"12\"\", a\r\nb\r\"", "\"\"\"\""]),
+  ("rival_price", ["", "\"\"", "0", "-0.0", "9.99", "\"18.5\"", " 3 ", "1000000000.00", "4.990"]),
   ("name", ["", "\"\"", "Mug", "\"Sencha, 100 g\"", "\"two\nlines\""]),
 ]
 
-// Valid rows, with their columns in any order. Their categories are needed half of the time.
+// Valid rows, with their columns in any order. Their categories are needed half of the time, and a
+// third of the time the header has another name for their rivals' prices.
 fn any_rows(seed: u64, count: Int) -> (List<u8>, Columns) {
   var rng = random.new(seed), order = copy spellings
   rng.shuffle(edit order)
@@ -54,7 +56,8 @@ fn any_rows(seed: u64, count: Int) -> (List<u8>, Columns) {
     }
   }
 
-  header = Header.read(order.map(column => column.0).join(","))
+  names = order.map(column => column.0).join(",")
+  header = Header.read(if seed % 3 == 0 { names.replace("rival_price", "other") } else { names })
   (text.into_bytes(), Columns.find(header, needs_category: seed % 2 == 0))
 }
 
@@ -125,6 +128,16 @@ test "a mistake in any row of a batch is found, and so is one that's alone among
   for place in 0..130 {
     text = "\n{other.repeat(place)}{wrong}{other.repeat(130 - place)}"
     expect read_rows(text, columns, some_rates()) fails Mistake { line: place + 2, .. }
+  }
+}
+
+test "a rival's price is read or refused in any row of a batch, and is never another row's" {
+  columns = Columns.find(Header.read("sku,cost,currency,price,target_margin,rival_price"))
+  other = each("A,1,USD,2,40,\n", "A,1,USD,2,40,1.5\r\n", "\n")
+  cell = each("", "1.49", " 1.49", "123456789.01", " ", "1.499", "-1", "1000000000.01")
+  for place in [0, 1, 7, 8, 62, 63, 64, 65, 128, 130] {
+    text = "\n{other.repeat(place)}B,1,USD,2,40,{cell}\n{other.repeat(130 - place)}"
+    expect_as_plain(text.bytes[..text.size - 1], columns, some_rates())
   }
 }
 
