@@ -5,7 +5,8 @@ current folder.
     PROGRAM=path/to/reprice path/to/thirty_million.py
 
 The catalog is sixty copies of half a million items, whose SKUs differ in two characters. So its
-reports have to be sixty copies of theirs. It's repriced without policies, and with 400 rows of them."""
+reports have to be sixty copies of theirs. It's repriced without policies, and with 400 rows of them, and
+once with a column of rivals' prices."""
 import os
 import random
 import shutil
@@ -52,6 +53,24 @@ def make_policies():
             yield f'{category},{n * step:.2f},{(n + 0.7) * step:.2f},,{rng.randint(5, 40)},"{endings}"\n'
 
 
+def with_rivals(text):
+    """A third of the items have a rival, whose price is within a dollar of theirs."""
+    rng = random.Random(3)
+    header, *rows = text.splitlines()
+    yield header + b",rival_price\n"
+    for row in rows:
+        rival = max(float(row.split(b",")[-2]) + rng.choice([-1, -0.5, -0.04, 0, 0.5]), 0)
+        yield row + (b",%.2f\n" % rival if rng.randrange(3) == 0 else b",\n")
+
+
+def write_catalogs(text):
+    with open("half.csv", "wb") as file:
+        file.write(text)
+    with open("big.csv", "wb") as file:
+        file.writelines(enlarged(text))
+    os.sync()
+
+
 def enlarged(text):
     header, rows = text.split(b"\n", 1)
     yield header + b"\n"
@@ -80,12 +99,17 @@ with open("rates.csv", "w") as file:
     file.write("currency,rate\n" + "".join(f"{name},{rate}\n" for name, rate in RATES.items()))
 with open("policies.csv", "w", encoding="utf-8") as file:
     file.write("category,from_price,below_price,min_margin,max_move,endings\n" + "".join(make_policies()))
-with open("half.csv", "wb") as file:
-    file.write(export)
-with open("big.csv", "wb") as file:
-    file.writelines(enlarged(export))
-os.sync()
 
+print("With rivals' prices:")
+write_catalogs(b"".join(with_rivals(export)))
+for size in ["half", "big"]:
+    assert reprice(f"{size}.csv", size) == (0, "")
+compare_reports()
+shutil.rmtree("half")
+shutil.rmtree("big")
+
+print("Without them:")
+write_catalogs(export)
 for size in ["half", "big"]:
     assert reprice(f"{size}.csv", size, "--policies", "policies.csv") == (0, "")
 compare_reports()

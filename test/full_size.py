@@ -1,7 +1,7 @@
 #!/usr/bin/env python3
 """Reprices half a million items with the built program, $PROGRAM, and compares its reports, byte
 for byte, with those of a reference that shares no code with it. It does so without policies, and
-with a few hundred rows of them."""
+with a few hundred rows of them, and then both ways again with rivals' prices."""
 import bisect
 import csv
 import functools
@@ -39,6 +39,16 @@ def make_catalog():
         name = f"Article {n % 977}" if n % 10 else f'Article {n % 977}, "large"'
         cost = cost if n % 70_000 else f" {cost}e0"
         yield [sku, name, cost, currency, money(price), f"{margin:g}", CATEGORIES[n % len(CATEGORIES)]]
+
+
+def make_rivals():
+    """A cell for each item. Most are near its price, and many have an approved ending."""
+    rng = random.Random(4)
+    for n, row in enumerate(catalog):
+        price = units(row[4], 2)
+        near = int(price * rng.uniform(0.8, 1.15))
+        rival = money(min(rng.choice([price, near, *(near // 100 * 100 + e for e in ENDINGS)]), 10**11))
+        yield rng.choice(["", "", "0", "0.00", *[rival if n % 900 else f" {rival}e0"] * 8])
 
 
 def make_policies():
@@ -90,8 +100,8 @@ class Policies:
         return [*itertools.islice(down, 1), next(up)]
 
 
-def decide(cost, rate, price, margin, category, policies):
-    """The cost is in 10^-4, the rate in 10^-9, the price in cents and the margin in 10^-2 percent."""
+def decide(cost, rate, price, margin, rival, category, policies):
+    """The cost is in 10^-4, the rate in 10^-9, the prices in cents and the margin in 10^-2 percent."""
     if cost == 0:
         return None, ["", "", "", "no_cost"]
 
@@ -101,14 +111,18 @@ def decide(cost, rate, price, margin, category, policies):
     margin_floor = max(1, -(-cost // ((10_000 - min_margin) * 10**7)))
     drop_floor = -(-price * (10_000 - max_move) // 10_000)
     lowest, highest = max(margin_floor, drop_floor), price * (10_000 + max_move) // 10_000
-    target = -((target_divisor - 2 * cost) // (2 * target_divisor))
+
+    # The exact target is aim / target_divisor.
+    follows_rival = 0 < rival * target_divisor < cost
+    aim = rival * target_divisor if follows_rival else cost
+    target = -((target_divisor - 2 * aim) // (2 * target_divisor))
 
     def best(around, low, high):
         prices = [p for p in policies.around(category, around) if low <= p <= high]
-        return min(prices, key=lambda p: (abs(p * target_divisor - cost), p), default=None)
+        return min(prices, key=lambda p: (abs(p * target_divisor - aim), p), default=None)
 
-    ideal = best(cost // target_divisor, 1, float("inf"))
-    chosen = best(min(max(cost // target_divisor, lowest), highest), lowest, highest)
+    ideal = best(aim // target_divisor, 1, float("inf"))
+    chosen = best(min(max(aim // target_divisor, lowest), highest), lowest, highest)
     if chosen is None:
         reason = "margin_out_of_reach" if margin_floor > highest else "no_ending_in_range"
     elif ideal > highest:
@@ -116,7 +130,7 @@ def decide(cost, rate, price, margin, category, policies):
     elif ideal < lowest:
         reason = "min_margin" if margin_floor >= drop_floor else "max_drop"
     else:
-        reason = "target"
+        reason = "rival" if follows_rival and chosen == rival else "target"
     return chosen, [money(target), money(lowest), money(highest), reason]
 
 
@@ -138,12 +152,13 @@ def reprice(*more):
     return subprocess.run(command, capture_output=True, text=True)
 
 
-def write_reference(policies):
+def write_reference(policies, rivals=None):
     """Writes the three reports, and returns the counts."""
     changes, held, review = [], [], []
-    for sku, _, cost, currency, price, margin, category in catalog:
+    for (sku, _, cost, currency, price, margin, category), rival in zip(catalog, rivals or [""] * ITEMS):
         cents = units(price, 2)
-        chosen, why = decide(units(cost, 4), units(RATES[currency], 9), cents, units(margin, 2), category, policies)
+        item = units(cost, 4), units(RATES[currency], 9), cents, units(margin, 2), units(rival or "0", 2)
+        chosen, why = decide(*item, category, policies)
         if chosen is None:
             review.append([sku, price, *why])
         elif chosen != cents:
@@ -151,15 +166,15 @@ def write_reference(policies):
         elif why[-1] in ["min_margin", "max_drop", "max_rise"]:
             held.append([sku, price, *why])
 
-    assert len({row[-1] for row in changes + review}) == 7, "the catalog should bring out every reason"
+    assert len({row[-1] for row in changes + review}) == (8 if rivals else 7), "the catalog should bring out every reason"
     assert len({row[-1] for row in held}) == 3, "each limit should hold some price"
     why_header = "target_price,lowest_allowed,highest_allowed,reason"
     write("changes.csv", f"sku,old_price,new_price,{why_header}", changes)
     write("held.csv", f"sku,price,{why_header}", held)
     write("review.csv", f"sku,price,{why_header}", review)
-    at_best = ITEMS - len(changes) - len(held) - len(review)
+    at_best = len(catalog) - len(changes) - len(held) - len(review)
     return (
-        f"{ITEMS:,} items: {len(changes):,} changed, {at_best:,} already at the best price, "
+        f"{len(catalog):,} items: {len(changes):,} changed, {at_best:,} already at the best price, "
         f"{len(held):,} held by a limit, {len(review):,} for review\n"
     )
 
@@ -167,7 +182,7 @@ def write_reference(policies):
 def compare(summary, *options, warnings=""):
     start = time.monotonic()
     result = reprice(*options)
-    print(f"{ITEMS} items took {time.monotonic() - start:.3f} s", *options)
+    print(f"{len(catalog)} items took {time.monotonic() - start:.3f} s", *options)
     assert (result.returncode, result.stdout, result.stderr) == (0, summary, warnings), result
     for name in ["changes.csv", "held.csv", "review.csv"]:
         with open(name, "rb") as wanted, open(f"out/{name}", "rb") as found:
@@ -202,3 +217,13 @@ warning = "reprice: the policies name the category typo, but no item has it\n"
 for order in [spelled, random.Random(3).sample(spelled, len(spelled))]:
     write("policies.csv", "category,from_price,below_price,min_margin,max_move,endings", order)
     compare(summary, "--policies", "policies.csv", warnings=warning)
+
+rivals = list(make_rivals())
+with_rivals = [[*row, rival] for row, rival in zip(catalog, rivals)]
+write("catalog.csv", f"{catalog_header},rival_price", with_rivals, "\r\n")
+compare(write_reference(Policies([]), rivals))
+
+# The reference is slow under policies, so this takes a fifth of the items.
+del catalog[ITEMS // 5 :]
+write("catalog.csv", f"{catalog_header},rival_price", with_rivals[: len(catalog)])
+compare(write_reference(Policies(rows), rivals), "--policies", "policies.csv", warnings=warning)
