@@ -25,6 +25,9 @@ pub data Columns {
 
 pub fn Columns.find(header: Header, needs_category: Bool = false) -> Columns {
   claim if succeeds { (result.category is not none) == needs_category }
+  claim if succeeds {
+    (result.rival_price is not none) == header.names.has("rival_price")
+  }
 
   Columns {
     sku: header.column("sku"),

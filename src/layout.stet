@@ -41,6 +41,7 @@ pub spec fn is_some_line(
       and is_category(category_start, category_end, text, from, columns)
       and item is some(found)
       and is_item(found, text, from, columns, rates)
+      and has_rival_price(found.rival_price, text, from, columns)
   }
 }
 
@@ -66,6 +67,14 @@ pub spec fn is_item(item: Item, text: [u8], from: Int, columns: Columns, rates: 
       Contents.in_column(text, from, columns.target_margin).bytes(text),
       item.target_margin,
     )
+}
+
+pub spec fn has_rival_price(price: Price, text: [u8], from: Int, columns: Columns) -> Bool {
+  if columns.rival_price is some(column) {
+    is_rival_price(Contents.in_column(text, from, column).bytes(text), price)
+  } else {
+    price == 0
+  }
 }
 
 // A SKU keeps its quotes only if it needs them.
@@ -152,6 +161,10 @@ pub spec fn is_cost(cell: [u8], cost: Cost) -> Bool {
 
 pub spec fn is_price(cell: [u8], price: Price) -> Bool {
   spells(cell, 2, price.units) or (cell.utf8() is some(text) and catalog.read_price(text) == price)
+}
+
+pub spec fn is_rival_price(cell: [u8], price: Price) -> Bool {
+  if cell.is_empty() { price == 0 } else { is_price(cell, price) }
 }
 
 pub spec fn is_margin(cell: [u8], margin: Margin) -> Bool {

@@ -138,6 +138,12 @@ pub fn decide(item: Item, policy: Policy) -> Decision {
     if item.cost > 0 { not rules.is_better(item, other, result.target.units) }
   }
 
+  // A rival's price under the target takes its place, and is matched just if it's acceptable.
+  claim if rules.is_undercut(item) { result.target == item.rival_price }
+  claim (result.reason is :rival)
+    == (rules.is_undercut(item) and rules.is_acceptable(item, policy, item.rival_price.units))
+  claim if result.reason is :rival { result.price == item.rival_price }
+
   // The harm: no new price is a loss or a gift.
   claim if not result.reason.needs_review {
     result.price > 0 and result.price.units * 100_000_000_000 >= item.cost.units * item.rate.units
@@ -195,6 +201,18 @@ pub fn decide(item: Item, policy: Policy) -> Decision {
     lowest: Money.units(lowest),
     highest: Money.units(highest),
   }
+}
+
+// What a rival's price may do to the answer that an item gets without one.
+pub proof fn rival_only_undercuts(item: Item, policy: Policy) {
+  spec rivaled = decide(item, policy)
+  spec alone = decide(Item { ..item, rival_price: 0 }, policy)
+  claim if not rules.is_undercut(item) { rivaled == alone }
+
+  // The harm: a rival never makes an item dearer, loosens its limits or gets it out of review.
+  claim rivaled.price <= alone.price
+  claim rivaled.lowest == alone.lowest and rivaled.highest == alone.highest
+  claim rivaled.reason.needs_review == alone.reason.needs_review
 }
 
 pub fn decide_all(items: [Item], policy: Policy) -> List<Decision> {

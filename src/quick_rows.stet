@@ -172,6 +172,10 @@ simd fn Reader.find_cells(
   proved require separators.marks_cells(bits, text, text.size + 1),
     every at in line_feeds { at <= text.size }
   claim result == first_rows(line_feeds.size - 1) or @is_loaded(text, line_feeds.size - 1)
+  claim if columns.rival_price is not none {
+    result == first_rows(line_feeds.size - 1) or @rivals.is_loaded(text, line_feeds.size - 1)
+  }
+
   claim every row in 0..line_feeds.size - 1 {
     has_bit(result, row) or @has_line(text, row, line_feeds[row], line_feeds[row + 1], columns)
   }
@@ -295,9 +299,21 @@ fn Reader.read_item(self, text: [u8], row: Row, rates: Rates) -> Item? {
 // Returns false if a row that isn't skipped has a mistake.
 fn Reader.read_rival_prices(edit self, text: [u8], skipped: u64, edit batch: Batch) -> Bool {
   require text.size >= 8
+  proved require @rivals.is_loaded(text, batch.count)
+  claim if result {
+    every row in 0..batch.count {
+      has_bit(skipped, row) or @spells_rival(text, row, batch.rival_prices[row])
+    }
+  }
 
   var left = @read_usual_rival_prices(text, edit batch) & ~skipped
   while left != 0 {
+    invariant every row in 0..batch.count {
+      has_bit(left, row)
+        or has_bit(skipped, row)
+        or @spells_rival(text, row, batch.rival_prices[row])
+    }
+
     row = masks.first_set_bit(left)
     cell = @rivals.bytes(text, row).utf8() else return false
     batch.rival_prices[row] = catalog.read_rival_price(cell) else return false
@@ -310,6 +326,10 @@ fn Reader.read_rival_prices(edit self, text: [u8], skipped: u64, edit batch: Bat
 // Returns the rows whose cells are neither empty nor spelled in the usual way.
 simd fn Reader.read_usual_rival_prices(edit self, text: [u8], edit batch: Batch) -> u64 {
   require text.size >= 8
+  proved require @rivals.is_loaded(text, batch.count)
+  claim every row in 0..batch.count {
+    has_bit(result, row) or @spells_rival(text, row, batch.rival_prices[row])
+  }
 
   simd512.enable()
   numerals.read(text, @rivals, 2, edit @rival_units)

@@ -240,6 +240,16 @@ fn price(piece: Piece, columns: Columns, rates: Rates, policies: Policies) -> Pr
     }
   }
 
+  // An item with the reason `rival` is changed to its rival's price, or is there and isn't listed.
+  claim before report.Writer.add(_, _, items, decisions) {
+    every row in 0..items.count {
+      if items.item(row) is some(item) and decisions.get(row).reason is :rival {
+        decisions.prices[row] == item.rival_price
+          and report.times_listed(items, decisions, row) == Int(item.price != item.rival_price)
+      }
+    }
+  }
+
   text = piece.text()
   var writer = report.Writer.new(text.size), hashes = Hashes.new(text.size / 48)
   var terms = Terms {}, decisions = Decisions {}, usage = Usage.new(policies)

@@ -52,6 +52,9 @@ spec fn Reader.has_columns_before(
     and (end <= columns.price or has_column(@prices, @walk, text, line_feeds, columns.price))
     and (end <= columns.target_margin
       or has_column(@margins, @walk, text, line_feeds, columns.target_margin))
+    and (if columns.rival_price is some(column) {
+      end <= column or has_column(@rivals, @walk, text, line_feeds, column)
+    })
     and if columns.category is some(column) {
       end <= column or has_column(@categories, @walk, text, line_feeds, column)
     }
@@ -84,6 +87,7 @@ spec fn Reader.has_line(self, text: [u8], row: Row, from: Int, to: Int, columns:
     and has_cell(@currencies, text, row, from, columns.currency)
     and has_cell(@prices, text, row, from, columns.price)
     and has_cell(@margins, text, row, from, columns.target_margin)
+    and (if columns.rival_price is some(column) { has_cell(@rivals, text, row, from, column) })
     and if columns.category is some(column) { has_cell(@categories, text, row, from, column) }
 }
 
@@ -122,6 +126,18 @@ spec fn Reader.is_copied(self, row: Row, batch: Batch) -> Bool {
     and pricing.is_priceable(batch.costs[row], batch.rates[row])
 }
 
+spec fn Reader.spells_rival(self, text: [u8], row: Row, price: Price) -> Bool {
+  if @rivals.ends[row] <= text.size {
+    @rivals.size(row) >= 0
+      and layout.is_rival_price(text[@rivals.starts[row]..@rivals.ends[row]], price)
+  }
+}
+
+spec fn Reader.has_rival(self, text: [u8], row: Row, columns: Columns, batch: Batch) -> Bool {
+  price = batch.rival_prices[row]
+  if columns.rival_price is none { price == 0 } else { @spells_rival(text, row, price) }
+}
+
 spec fn Reader.has_sku(self, text: [u8], row: Row, batch: Batch) -> Bool {
   (batch.sku_starts[row], batch.sku_ends[row]) == layout.sku_span(text, @skus.contents(row))
 }
@@ -153,6 +169,7 @@ proof fn kept_rows_are_lines(
         and reader.is_read(text, row, rates, batch)
         and reader.has_sku(text, row, batch)
         and reader.has_category(row, columns, batch)
+        and reader.has_rival(text, row, columns, batch)
     }
   }
 
@@ -221,7 +238,7 @@ proof fn row_is_line(
 
   require 1 <= line < ends.size, reader.has_line(text, row, ends[line - 1], ends[line], columns)
   require reader.is_read(text, row, rates, batch), reader.has_sku(text, row, batch)
-  require reader.has_category(row, columns, batch)
+  require reader.has_category(row, columns, batch), reader.has_rival(text, row, columns, batch)
 
   claim is_line(batch, row, text, columns, rates)
 }
