@@ -51,7 +51,7 @@ pub spec fn is_as_plain(items: Batch, row: Row, policy: Policy, decision: Decisi
   if items.item(row) is some(item) { decision == plain.decide(item, policy) }
 }
 
-// Only a batch with a target or a margin floor of over 10^12 comes to this.
+// Only a batch with a cost that gives a target or a margin floor of over 10^12 comes to this.
 fn decide_plainly(items: Batch, policies: Policies, terms: Terms, edit decisions: Decisions) {
   proved require terms.are_right(items, policies)
   claim every row in 0..items.count {
