@@ -324,6 +324,59 @@ test "a rival's price that isn't valid is named with its line, and costs no repo
   })
 }
 
+// The catalog is a mistake, and the earlier reports stay.
+fn expect_refused(catalog: Str, message: Str, command: Str = usual) {
+  earlier = reports_for(example_catalog.utf8_lossy())
+  write_file("catalog.csv", catalog)
+  expect run_command(command)
+    == CommandResult { exit_code: 1, stderr: "reprice: catalog.csv, {message}\n" }
+  expect saved_reports() == earlier
+}
+
+test "stray quotes that make one row of several items are refused" with scenarios {
+  catalog = """
+    sku,name,cost,currency,price,target_margin
+    A,"Best mug,12.00,USD,19.99,40
+    B,Pan,30.00,USD,44.99,40
+    C,Nail 2",2.10,USD,3.79,40
+
+    """
+  with_tool(
+    () => expect_refused(
+      catalog,
+      "line 2: the row spans lines that look like separate items, so a quote may be out of place",
+    )
+  )
+}
+
+test "other cells with line breaks are welcome" with scenarios {
+  catalog = """
+    sku,name,cost,currency,price,target_margin
+    A,"Mug in red, green, blue, black, white
+    Sizes S, M",12.00,USD,18.99,40
+    a,"Was:
+    B,Pan,30.00,USD,44.99,40
+    Now cheaper",12.00,USD,19.99,40
+    B  ,"Pan,30.00,USD,44.99,40
+    with a lid",1.50,USD,2.99,60
+    B 1,Tin,0,EUR,7.99,40
+
+    """
+  with_tool(() => {
+    write_file("catalog.csv", catalog)
+    expect run_command(usual) == CommandResult {
+      stdout: "4 items: 1 changed, 1 already at the best price, 1 held by a limit, 1 for review\n",
+    }
+
+    expect saved_reports()
+      == (
+        report.changes_header + "A,18.99,19.99,20.00,17.10,20.88,target\n",
+        report.review_header + "B  ,2.99,3.75,2.70,3.28,max_rise\n",
+        report.review_header + "B 1,7.99,,,,no_cost\n",
+      )
+  })
+}
+
 test "an empty catalog gets empty reports" with scenarios {
   with_tool(() => {
     write_file("catalog.csv", "sku,cost,currency,price,target_margin")
