@@ -1,4 +1,5 @@
 import csv
+import random
 import ./plain
 import ./policy_rows { PolicyRows }
 import ./pricing { Settings }
@@ -150,6 +151,69 @@ test "each item of a batch gets its own category's policy, however that's spelle
   policies = policies_of(some_rows)
   expect reprice_in_memory(header + rows, 16 * Int(size) + 1, policies)
     == plain_outcome(rows, header, policies)
+}
+
+// Items with their columns in any order, from an export that writes each name as it is.
+fn careless_export(seed: u64, names: [Str]) -> Text {
+  var rng = random.new(seed), order = [0, 1, 2, 3, 4, 5]
+  rng.shuffle(edit order)
+  line_end = ["\n", "\r\n"][rng.below(2)]
+  header = ["sku", "name", "cost", "currency", "price", "target_margin"]
+  var file = order.map(at => header[at]).join(",")
+  for row, name in names {
+    cells: List<Text> = ["{row}", name, "{1 + row % 7}", "USD", "{2 + row % 9}.99", "40"]
+    file.add(line_end + order.map(at => cells[at]).join(","))
+  }
+
+  if rng.below(2) == 0 { file + line_end } else { file }
+}
+
+test "whatever quotes the names have, each item gets its own price or the catalog is refused" (
+  seed: u64,
+  count: u8,
+  quoted: List<(u8, u8)>,
+  size: u8,
+) {
+  odd_names = [`"Best mug`, `Nail 2"`, `"`, `""`, `"Pan"`, `12"" pipe`]
+  var names = List.filled(Int(count) + 1, "Mug"[..])
+  expected = reprice_in_memory(careless_export(seed, names), 1000)
+  for (row, pick) in quoted.first_items(4) {
+    names[Int(row) % (Int(count) + 1)] = odd_names[Int(pick) % odd_names.size]
+  }
+
+  found = reprice_in_memory(careless_export(seed, names), 16 * Int(size) + 1) catch Mistake(_) {
+    return
+  }
+
+  expect found == expected
+}
+
+test "a row that spans lines is refused just if its first and last lines both look like items" {
+  // Each has the header's six cells only if it's `true`, with a known currency in the fourth.
+  (first, is_first_alike) = each(
+    (`A,"x,1,USD,2,40`, true),
+    (`A,",,USD,,`, true),
+    (`A,"x,1,EUR,2,40`, false),
+    (`A,"x,1, USD,2,40`, false),
+    (`A,"x,1,USD,2`, false),
+    (`A,"x,1,USD,2,40,`, false),
+    (`A,"x,USD,1,2,40`, false),
+  )
+  (last, is_last_alike) = each(
+    (`C,y",1,USD,2,40`, true),
+    (`y",1,USD,2,40`, false),
+    (`C,D,y",1,USD,2,40`, false),
+    (`C,y",1,"USD",2,40`, false),
+  )
+  between = each("", "\n", "B,z,1,USD,2,40\r\n")
+  earlier = each(0, 63, 64)
+  rows = List.filled_by(earlier, n => "{n},\"a\nb\",1,USD,2,40\n").join("")
+  file = "sku,name,cost,currency,price,target_margin\n{rows}{first}\n{between}{last}"
+  if is_first_alike and is_last_alike {
+    expect reprice_in_memory(file, each(7, 5000)) fails Mistake { line: 2 + 2 * earlier, .. }
+  } else {
+    expect reprice_in_memory(file, each(7, 5000)) succeeds
+  }
 }
 
 test "a category is used if an item in any piece has it" {
