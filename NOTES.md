@@ -67,6 +67,8 @@
   currency with no rate is a mistake, and so is a number with too many places, which is never rounded.
 - A number in a file may have spaces around it or an exponent, but no % sign or thousands separator.
   SKUs, currencies, categories and column names are compared exactly, including their case and spaces.
+- In a row that spans lines, a line ends at LF or CR LF, and its currency has to be spelled exactly as
+  in the rates to look like an item's. With quotes around it, it isn't.
 - Blank rows, and rows of nothing but empty cells, are skipped, even before the header.
 - The reports keep the catalog's order. SKUs are copied exactly, for an importer to match, so a
   spreadsheet may treat one that starts with = as a formula.

@@ -47,7 +47,15 @@ pub data Rows { skus: List<Text> = [], categories: List<Text> = [], items: List<
 // Reads rows that begin with a line feed, and counts the lines of a mistake from there.
 pub fn read_rows(text: [u8], columns: Columns, rates: Rates) -> Rows {
   var rows = Rows {}
+  lines = text.split('\n').list()
   sheet.each_row(text, columns.width, (cells, line) => {
+    last_line = line + cells.sum(cell => cell.count("\n"))
+    if last_line > line
+        and looks_like_item(lines[line - 1], columns, rates)
+        and looks_like_item(lines[last_line - 1], columns, rates) {
+      fail Mistake { line, message: Problem.merged.message }
+    }
+
     item = read_item(cells, columns, rates) catch problem {
       fail Mistake { line, message: problem.message }
     }
@@ -60,7 +68,17 @@ pub fn read_rows(text: [u8], columns: Columns, rates: Rates) -> Rows {
   rows
 }
 
+// Two stray quotes make one valid row of all the lines from one to the other. Its first and last
+// lines then look like items, once their quotes are taken for ordinary characters.
+pub fn looks_like_item(line: [u8], columns: Columns, rates: Rates) -> Bool {
+  if line.count(byte => byte == ',') != columns.width - 1 { return false }
+  currency = (line.strip_suffix("\r") else line).split(',').get(columns.currency)
+    else panic("each column has a cell")
+  rates.get(currency) is not none
+}
+
 table Problem | message: Str {
+  merged      | "the row spans lines that look like separate items, so a quote may be out of place"
   no_sku      | "the sku is empty"
   bad_cost    | "cost must be from 0 to 100000000000, with at most 4 decimal places"
   bad_price   | "price must be from 0 to 1000000000, with at most 2 decimal places"

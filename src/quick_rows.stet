@@ -59,6 +59,9 @@ pub fn read_rows(text: [u8], columns: Columns, rates: Rates) -> Rows {
 fn visit_rows(text: [u8], columns: Columns, rates: Rates, visit: fn(Batch)) -> Bool {
   if text.size < 8 or text.size < columns.width { return false }
   found = separators.find(text) else return false
+  if found.has_quoted_line_feed and has_merged_items(text, found.line_feeds, columns, rates) {
+    return false
+  }
 
   var reader = Reader {}, batch = Batch {}
   for first in 0..found.line_feeds.size - 1 by batch_size {
@@ -67,6 +70,19 @@ fn visit_rows(text: [u8], columns: Columns, rates: Rates, visit: fn(Batch)) -> B
   }
 
   true
+}
+
+// Whether any row spans lines, of which the first and the last look like items.
+fn has_merged_items(text: [u8], line_feeds: [Offset], columns: Columns, rates: Rates) -> Bool {
+  for at in 1..line_feeds.size {
+    (first, some(rest)) = text[line_feeds[at - 1] + 1..line_feeds[at]].cut('\n') else continue
+    if catalog.looks_like_item(first, columns, rates)
+        and catalog.looks_like_item(rest.cut_last('\n').1 else rest, columns, rates) {
+      return true
+    }
+  }
+
+  false
 }
 
 // Reads the lines after line feed number `first`, but for blank ones. Returns false for a mistake.

@@ -194,6 +194,15 @@ test "damaged rows are read or refused just as by the plain reader" {
   }
 }
 
+test "lines that look like items are refused by both readers, wherever their line feed falls" {
+  columns = Columns.find(Header.read("sku,name,cost,price,target_margin,currency"))
+  line_end = each("\n", "\r\n")
+  for size in List.filled_by(600, n => n) + List.filled_by(50, n => 4060 + n) {
+    text = "\nA,\"{"x".repeat(size)},1,2,40,USD{line_end}B,y\",1,2,40,EUR{line_end}"
+    expect read_rows(text, columns, some_rates()) fails Mistake { line: 2, .. }
+  }
+}
+
 test "a short row isn't made up for by a long one" {
   columns = Columns.find(Header.read("sku,cost,currency,price,target_margin,name"))
   expect read("\nA,1,USD,2,40\nx,B,1,USD,2,40,y\n", columns, some_rates()) fails Mistake {

@@ -207,7 +207,7 @@ test "a row that spans lines is refused just if its first and last lines both lo
   )
   between = each("", "\n", "B,z,1,USD,2,40\r\n")
   earlier = each(0, 63, 64)
-  rows = List.filled_by(earlier, n => "{n},\"a\nb\",1,USD,2,40\n").join("")
+  rows = List.filled_by(earlier, n => "{n},\"a\nb\rc\",1,USD,2,40\n").join("")
   file = "sku,name,cost,currency,price,target_margin\n{rows}{first}\n{between}{last}"
   if is_first_alike and is_last_alike {
     expect reprice_in_memory(file, each(7, 5000)) fails Mistake { line: 2 + 2 * earlier, .. }
@@ -265,7 +265,7 @@ test "a damaged catalog is repriced or refused, and never causes a panic" (
 
 test "lines inside a very long cell aren't taken for rows" {
   line = each("A,1,USD,1.80,40\n", "no line feed")
-  file = "{header_line}\"{line.repeat(1500)}\",1,USD,1.80,40\nB,9,USD,1.99,40\n"
+  file = "{header_line}\"Was:\n{line.repeat(1500)}\",1,USD,1.80,40\nB,9,USD,1.99,40\n"
   expect outcome(file, 3000) == outcome(file, file.size)
   expect outcome(file, 3000)
     .ends_with("2 items: 1 changed, 0 already at the best price, 0 held by a limit, 1 for review")
@@ -275,6 +275,12 @@ test "any SKU reads back as it was, and has quotes only if it needs them" (sku: 
   if sku.is_empty() { return }
   quoted = "\"{sku.replace("\"", "\"\"")}\""
   reports = outcome("{header_line}{quoted},1,USD,1.80,40\n", 100)
+  lines = sku.split('\n').map(line => line.split(',').list())
+  if lines.size > 1 and lines[0] is [_, _, "USD", _, _] and lines[lines.size - 1].size == 1 {
+    expect reports.starts_with("line 2: the row spans lines")
+    return
+  }
+
   spelled = if sku.find_in(sheet.needs_quotes) is none { sku } else { quoted }
   expect reports.starts_with("{spelled},1.80,1.99,1.67,1.44,2.16,target\nheld:\nreview:\n1 item")
   expect csv.rows("x,{reports}", ',')[0][1] == sku

@@ -11,6 +11,7 @@ import ./layout { ends_cell, ends_line, is_quoted, line_ends_before }
 pub data Separators {
   bits: List<u8>,  // a bit for each byte of the text, and then at least 64 that are set
   line_feeds: List<Offset>,
+  has_quoted_line_feed: Bool = false,
 }
 
 pub spec fn is_marked(bits: [u8], at: Int) -> Bool {
@@ -173,6 +174,7 @@ inline fn Scan.find_quoted(edit self, _text: [u8], _at: Size, groups: GroupCount
   proof flips_are_counted(_text, _at, groups * lanes, flips, @is_in_quotes)
   @is_in_quotes = ends_quoted >> 63 == 1
 
+  var dropped = [u64(0); lanes]
   for group in 0..groups {
     for k in 0..lanes {
       invariant @is_unquoted_to(group * lanes + k, groups * lanes, _text, _at)
@@ -187,6 +189,7 @@ inline fn Scan.find_quoted(edit self, _text: [u8], _at: Size, groups: GroupCount
         @line_feeds[block],
         (starts_quoted >> block) & 1,
       )
+      dropped[k] |= @line_feeds[block] & quoted
       @commas[block] &= ~quoted
       @line_feeds[block] &= ~quoted
       @returns[1 + block] &= ~quoted
@@ -196,6 +199,10 @@ inline fn Scan.find_quoted(edit self, _text: [u8], _at: Size, groups: GroupCount
       @may_open[1 + block] = @commas[block] | @line_feeds[block] | @closing[1 + block]
     }
   }
+
+  var any_dropped: u64 = 0
+  for k in 0..lanes { any_dropped |= dropped[k] }
+  @found.has_quoted_line_feed |= any_dropped != 0
 }
 
 inline fn Scan.check(edit self, groups: GroupCount) {
