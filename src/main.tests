@@ -377,6 +377,34 @@ test "other cells with line breaks are welcome" with scenarios {
   })
 }
 
+test "a column that's nearly rival_price is refused" with scenarios {
+  with_tool(
+    () => expect_refused(
+      "sku,cost,currency,price,target_margin,Rival_Price\nA,12.00,USD,19.99,40,18.99\n",
+      `line 1: the column "Rival_Price" should be spelled "rival_price"`,
+    )
+  )
+}
+
+test "a category that's only nearly one of the policies' is refused" with scenarios {
+  category = each("Tools", "tools ")
+  catalog = """
+    sku,category,cost,currency,price,target_margin
+    A,tools,7.00,USD,10.49,30
+    B,Kitchen,7.00,USD,10.49,30
+    C,kitchen,7.00,USD,10.49,30
+    D,{category},7.00,USD,10.49,30
+    """
+  with_tool(() => {
+    write_file("policies.csv", example_policies)
+    expect_refused(
+      catalog,
+      "line 5: the category \"{category}\" should be spelled \"tools\", or have a policy row",
+      "{usual} --policies policies.csv",
+    )
+  })
+}
+
 test "an empty catalog gets empty reports" with scenarios {
   with_tool(() => {
     write_file("catalog.csv", "sku,cost,currency,price,target_margin")
