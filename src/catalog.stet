@@ -2,6 +2,7 @@
 // perhaps category and rival_price.
 import ./pricing { Cost, Item, Margin, Money, Percent, Price, SupplierMoney }
 import ./rates { Rates }
+import ./rules
 import ./sheet { Header, Mistake }
 
 // Where each column is, and how many there are in all.
@@ -27,6 +28,13 @@ pub fn Columns.find(header: Header, needs_category: Bool = false) -> Columns {
   claim if succeeds { (result.category is not none) == needs_category }
   claim if succeeds {
     (result.rival_price is not none) == header.names.has("rival_price")
+  }
+
+  // A column of rivals' prices is never passed over for a slip in its name.
+  claim if succeeds {
+    every name in header.names {
+      name == "rival_price" or not rules.are_nearly_same(name.bytes, "rival_price".bytes)
+    }
   }
 
   Columns {

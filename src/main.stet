@@ -130,6 +130,8 @@ fn reprice_from(catalog: Source, known_rates: Rates, rows: PolicyRows, options: 
   claim before run.reprice(_, _, policies, _, _, _, _) {
     every category: List<u8> {
       rules.follows_rows(policies.of(category), options.settings(), rows, category)
+        and (category.size == 0
+          or policies.by_category.has(category) == rows.by_category.has(category))
     }
   }
 

@@ -16,6 +16,10 @@ pub fn Policies.new(options: Settings, rows: PolicyRows) -> Policies {
     rules.follows_rows(result.of(category), options, rows, category)
   }
 
+  claim every category: List<u8> {
+    result.by_category.has(category) == (category.size == 0 or rows.by_category.has(category))
+  }
+
   general = general_policy(options, rows.for_all)
   var by_category = Map<List<u8>, Policy>()
   by_category["".bytes] = general
@@ -146,6 +150,13 @@ pub inline fn Policies.at(self, number: Size) -> read Policy { @by_category.valu
 
 pub spec fn Policies.of(self, category: [u8]) -> Policy {
   @by_category.value_at(@number_of(category))
+}
+
+// No row names this category, but one names a category that's nearly the same.
+pub spec fn Policies.only_nearly_name(self, category: [u8]) -> Bool {
+  category.size > 0
+    and not @by_category.has(category)
+    and any name, _ in @by_category { name.size > 0 and rules.are_nearly_same(name, category) }
 }
 
 // Returns the endings if they're known to be the same for every item, at every price.

@@ -39,6 +39,11 @@ pub spec fn follows_rows(
     }
 }
 
+// Whether two names differ at most in the case of A to Z, and in spaces at their ends.
+pub spec fn are_nearly_same(a: [u8], b: [u8]) -> Bool {
+  a.trim_chars(" ").lower_ascii() == b.trim_chars(" ").lower_ascii()
+}
+
 pub spec fn rows_of(rows: PolicyRows, category: [u8]) -> Layer {
   rows.by_category.get(category) else Layer {}
 }

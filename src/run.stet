@@ -240,6 +240,13 @@ fn price(piece: Piece, columns: Columns, rates: Rates, policies: Policies) -> Pr
     }
   }
 
+  // No item is reported under a category that's only nearly one of the policies'.
+  claim before report.Writer.add(_, text, items, _) {
+    every row in 0..items.count {
+      not policies.only_nearly_name(layout.category(items, text, row))
+    }
+  }
+
   // An item with the reason `rival` is changed to its rival's price, or is there and isn't listed.
   claim before report.Writer.add(_, _, items, decisions) {
     every row in 0..items.count {
