@@ -33,6 +33,7 @@
 13. The reason `rival` is only ever beside a new price that's exactly its item's rival's price.
 14. An item with no rival's price under its target gets exactly the answer that it would in a catalog
     without that column.
+15. An item is never priced under a category that's only nearly the one in my policies.
 
 ## Other rules
 - A margin is a share of the price, (price - cost) / price, and is never negative.
@@ -60,6 +61,9 @@
   empty: it's a category's name, or else a bad value.
 - If several policy rows overlap earlier ones, the first of them is named.
 - The catalog's `category` column is ignored unless a policy row names a category.
+- A nearly right category is a mistake even if its item's cost is 0, and the message gives each such
+  spelling that the policies have. A row for all names no category, so it isn't nearly a space.
+- A column that's nearly `rival_price` is a mistake even beside one that's spelled right.
 - Categories that no item has are named a line each, in the policies' order, once the reports are
   saved. An item has its category even if its cost is 0.
 - An option that's given twice is refused by name, with exit code 2, even with the same value.

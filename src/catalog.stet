@@ -1,5 +1,7 @@
 // The catalog: a CSV file with the columns sku, cost, currency, price and target_margin, and
 // perhaps category and rival_price.
+import ./names
+import ./policies { Policies }
 import ./pricing { Cost, Item, Margin, Money, Percent, Price, SupplierMoney }
 import ./rates { Rates }
 import ./rules
@@ -34,6 +36,15 @@ pub fn Columns.find(header: Header, needs_category: Bool = false) -> Columns {
   claim if succeeds {
     every name in header.names {
       name == "rival_price" or not rules.are_nearly_same(name.bytes, "rival_price".bytes)
+    }
+  }
+
+  for name in header.names {
+    if name != "rival_price" and names.are_alike(name, "rival_price") {
+      fail Mistake {
+        line: header.line,
+        message: "the column \"{name}\" should be spelled \"rival_price\"",
+      }
     }
   }
 
@@ -122,12 +133,27 @@ pub fn read_rival_price(cell: Str) -> Price? {
 
 // Words the mistake of a row, counted from 0, whose SKU has come before.
 pub fn repeated_sku(text: [u8], columns: Columns, row: Size) -> Mistake {
+  mistake_in_row(
+    text,
+    columns,
+    row,
+    cells => "the sku {cells[columns.sku]} is on an earlier line too",
+  )
+}
+
+// The same for a row whose category is only nearly one that the policies name.
+pub fn misspelled_category(text: [u8], columns: Columns, row: Size, policies: Policies) -> Mistake {
+  mistake_in_row(text, columns, row, cells => {
+    category = cells[columns.category else panic("the policies name categories")]
+    expected = policies.names_like(category).map(name => "\"{name}\"").join(" or ")
+    "the category \"{category}\" should be spelled {expected}, or have a policy row"
+  })
+}
+
+fn mistake_in_row(text: [u8], columns: Columns, row: Size, word: fn([Text]) -> Text) -> Mistake {
   var passed = 0
   sheet.each_row(text, columns.width, (cells, line) => {
-    if passed == row {
-      fail Mistake { line, message: "the sku {cells[columns.sku]} is on an earlier line too" }
-    }
-
+    if passed == row { fail Mistake { line, message: word(cells) } }
     passed += 1
   }) catch mistake {
     return mistake

@@ -49,10 +49,21 @@ test "any other rival's price is a mistake, even for an item with no cost" {
 
 test "the rival's column may be missing, but not repeated" {
   others = "sku,cost,currency,price,target_margin"
-  expect Columns.find(Header.read(others + each("", ",Rival_Price"))).rival_price is none
+  expect Columns.find(
+    Header.read(others + each("", ",rival price", ",rival_prices", ",\trival_price"))
+  ).rival_price is none
   expect Columns.find(Header.read("{others},rival_price,rival_price")) fails Mistake {
     line: 1,
     message: "more than one column is named rival_price",
+  }
+}
+
+test "a column that's nearly the rival's is a mistake, even beside the right one" {
+  name = each("Rival_Price", "RIVAL_PRICE", " rival_price", "rival_price  ", " rival_pricE ")
+  header = Header.read("\nsku,cost,currency,price,target_margin{each("", ",rival_price")},{name}")
+  expect Columns.find(header) fails Mistake {
+    line: 2,
+    message: "the column \"{name}\" should be spelled \"rival_price\"",
   }
 }
 

@@ -21,5 +21,5 @@ pub fn with_endings(policy: Policy, band: Band, endings: Endings, is_own: Bool =
 }
 
 pub fn for_all(policy: Policy) -> Policies {
-  Policies { by_category: Map.of_pairs([(List<u8>(), policy)]) }
+  Policies.of_categories(Map.of_pairs([(List<u8>(), policy)]))
 }

@@ -51,7 +51,7 @@ fn run_with_policies(catalog: Str, policies: Str) -> CommandResult {
 }
 
 test "the README's policies, in either order, on its example and on more items" with scenarios {
-  rows = example_policies.lines()[1..].map(row => "{row}\n")
+  rows = example_policies.lines()[1..].map(row => "{row}\n") + ["Tools,,,,,\n"]
   policies = policies_header + each(rows, rows.reversed()).join("")
   more = """
     E,kitchen,1.50,USD,3.79,60
@@ -64,6 +64,12 @@ test "the README's policies, in either order, on its example and on more items" 
     L,clearance,0,USD,9.99,30
     """
   with_tool(() => {
+    expect run_with_policies(example_by_category + more, example_policies) == CommandResult {
+      exit_code: 1,
+      stderr: "reprice: catalog.csv, line 11: "
+        + "the category \"Tools\" should be spelled \"tools\", or have a policy row\n",
+    }
+
     expect run_with_policies(example_by_category + more, policies) == CommandResult {
       stdout: "12 items: 4 changed, 4 already at the best price, 2 held by a limit, 2 for review\n",
     }
@@ -117,7 +123,7 @@ test "rows for all need no category column, and a price may land in another band
 
 test "a category that no item has is named once, and only by a run that succeeds" with scenarios {
   catalog = "sku,category,cost,currency,price,target_margin\nC,tools,7.00,USD,9.99,30\n"
-  policies = "{policies_header}tolls,0,,35,,\ntools ,,,,5,\ntolls,,,,5,\n"
+  policies = "{policies_header}tolls,0,,35,,\ntools,,,,,\ntools ,,,,5,\ntolls,,,,5,\n"
   with_tool(() => {
     expect run_with_policies(catalog, policies) == CommandResult {
       stdout: "1 item: 0 changed, 1 already at the best price, 0 held by a limit, 0 for review\n",

@@ -3,13 +3,16 @@ part proofs/policies
 
 import ./approved { EndingSet }
 import ./bands { Bands, Tiers }
+import ./names { NameSet }
 import ./plain
 import ./policy_rows { Layer, PolicyRows, Setting }
 import ./pricing { Endings, Margin, Policy, Settings }
 import ./rules
 
 // A category's number is its position here. The first has no name, and is for all other items.
-pub data Policies { by_category: Map<List<u8>, Policy> } where by_category.size > 0
+pub type Policies { pub readonly by_category: Map<List<u8>, Policy>, named: NameSet }
+  where by_category.size > 0, by_category.key_at(0).size == 0
+  claim every name, _ in @by_category { name.size == 0 or @named.has_alike(name) }
 
 pub fn Policies.new(options: Settings, rows: PolicyRows) -> Policies {
   claim every category: List<u8> {
@@ -43,7 +46,23 @@ pub fn Policies.new(options: Settings, rows: PolicyRows) -> Policies {
     if not rows.by_category.has(name) { rules.follows_rows(general, options, rows, name) }
   }
 
-  Policies { by_category }
+  Policies.of_categories(by_category)
+}
+
+pub fn Policies.of_categories(take by_category: Map<List<u8>, Policy>) -> Policies {
+  require by_category.size > 0, by_category.key_at(0).size == 0
+  claim identical(result.by_category, by_category)
+
+  var named = NameSet.new()
+  for name, _ in by_category {
+    invariant every done, _ in by_category {
+      _rest.has(done) or done.size == 0 or named.has_alike(done)
+    }
+
+    if name.size > 0 { named.add(name) }
+  }
+
+  Policies { by_category, named }
 }
 
 fn general_policy(options: Settings, for_all: Layer) -> Policy {
@@ -157,6 +176,19 @@ pub spec fn Policies.only_nearly_name(self, category: [u8]) -> Bool {
   category.size > 0
     and not @by_category.has(category)
     and any name, _ in @by_category { name.size > 0 and rules.are_nearly_same(name, category) }
+}
+
+// Whether any row names a category that's nearly the same as this one.
+pub inline fn Policies.has_name_like(self, category: [u8]) -> Bool {
+  claim if @only_nearly_name(category) { result }
+
+  category.size > 0 and @named.has_alike(category)
+}
+
+pub fn Policies.names_like(self, category: [u8]) -> List<Text> {
+  @by_category.keys()
+    .filter(name => name.size > 0 and names.are_alike(name, category))
+    .map(name => name.utf8_lossy())
 }
 
 // Returns the endings if they're known to be the same for every item, at every price.

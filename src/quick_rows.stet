@@ -15,7 +15,7 @@ import ./separators { Separators }
 import ./sheet { separators_and_returns }
 
 // Visits the rows that `catalog.read_rows` returns, or fails as it does, perhaps after some visits.
-pub fn each_batch(text: [u8], columns: Columns, rates: Rates, visit: fn(Batch)) {
+pub fn each_batch<E>(text: [u8], columns: Columns, rates: Rates, visit: fn(Batch) fails E) {
   require text.is_empty() or text[0] == '\n'
 
   if not visit_rows(text, columns, rates, visit) {
@@ -56,7 +56,7 @@ pub fn read_rows(text: [u8], columns: Columns, rates: Rates) -> Rows {
 }
 
 // Returns false if the text has a mistake, or is too short to have a row.
-fn visit_rows(text: [u8], columns: Columns, rates: Rates, visit: fn(Batch)) -> Bool {
+fn visit_rows<E>(text: [u8], columns: Columns, rates: Rates, visit: fn(Batch) fails E) -> Bool {
   if text.size < 8 or text.size < columns.width { return false }
   found = separators.find(text) else return false
   if found.has_quoted_line_feed and has_merged_items(text, found.line_feeds, columns, rates) {
@@ -135,12 +135,12 @@ inline fn Reader.read_batch(
   true
 }
 
-inline fn visit_lines(
+inline fn visit_lines<E>(
   batch: Batch,
   _text: [u8],
   _columns: Columns,
   _rates: Rates,
-  visit: fn(Batch),
+  visit: fn(Batch) fails E,
 ) {
   proved require layout.are_lines(batch, _text, _columns, _rates)
 

@@ -2,6 +2,11 @@ import csv
 import random
 import ./sheet { Header, Mistake }
 
+fn contents_of(cell: Str) -> Text {
+  rows = csv.rows("x,{cell}", ',') catch e { panic("the cell isn't CSV: {e}") }
+  rows[0][1]
+}
+
 fn read(text: [u8], columns: Columns, rates: Rates) -> Rows {
   var rows = Rows {}
   each_batch(
@@ -10,11 +15,11 @@ fn read(text: [u8], columns: Columns, rates: Rates) -> Rows {
     rates,
     batch => for row in 0..batch.count {
       spelled = batch.sku(text, row).utf8_lossy()
-      sku = csv.rows("x,{spelled}", ',')[0][1]
+      sku = contents_of(spelled)
       expect spelled.starts_with("\"") == (sku.find_in(sheet.needs_quotes) is not none)
       rows.skus.push(sku)
       if columns.category is not none {
-        rows.categories.push(csv.rows("x,\"{batch.category(text, row).utf8_lossy()}\"", ',')[0][1])
+        rows.categories.push(contents_of("\"{batch.category(text, row).utf8_lossy()}\""))
       }
 
       rows.items.push(batch.item(row) else panic("it was checked"))

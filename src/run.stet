@@ -259,13 +259,23 @@ fn price(piece: Piece, columns: Columns, rates: Rates, policies: Policies) -> Pr
 
   text = piece.text()
   var writer = report.Writer.new(text.size), hashes = Hashes.new(text.size / 48)
-  var terms = Terms {}, decisions = Decisions {}, usage = Usage.new(policies)
+  var terms = Terms {}, decisions = Decisions {}, usage = Usage.new(policies), passed: Size = 0
   quick_rows.each_batch(text, columns, rates, items => {
     // No batch is left out of the reports or the search for repeats, and none is added twice.
-    claim report.Writer.add.calls.size == 1 and report.Writer.add(items: items) called
-    claim Hashes.add.calls.size == 1 and Hashes.add(items: items) called
+    claim if succeeds {
+      report.Writer.add.calls.size == 1 and report.Writer.add(items: items) called
+    }
+
+    claim if succeeds {
+      Hashes.add.calls.size == 1 and Hashes.add(items: items) called
+    }
 
     terms.look_up(text, items, policies)
+    if terms.find_misspelled(text, items, policies) is some(row) {
+      fail catalog.misspelled_category(text, columns, passed + row, policies)
+    }
+
+    passed += items.count
     if policies.has_categories() { usage.add(items, terms) }
     checked.decide(items, policies, terms, edit decisions)
     writer.add(text, items, decisions)

@@ -128,6 +128,7 @@ const some_rows = [
   `,3.30,4.10,,,15`,
   `tools,,,35,,`,
   `tools,4,9,,5,00`,
+  `Tools,,,,,`,
   `"12"" pipes",,,0,90,97`,
   `"12"""" pipes",,,50,,`,
 ].join("\n")
@@ -137,7 +138,7 @@ test "each item of a batch gets its own category's policy, however that's spelle
   size: u8,
   has_huge_target: Bool,
 ) {
-  categories = ["", "tools", `"tools"`, "Tools", "tools ", `"12"" pipes"`, `"12"""" pipes"`]
+  categories = ["", "tools", `"tools"`, "Tools", "tool", `"12"" pipes"`, `"12"""" pipes"`]
   header = "sku,cost,currency,price,target_margin,category\n"
 
   // A huge target leaves its whole batch to the plain version.
@@ -151,6 +152,53 @@ test "each item of a batch gets its own category's policy, however that's spelle
   policies = policies_of(some_rows)
   expect reprice_in_memory(header + rows, 16 * Int(size) + 1, policies)
     == plain_outcome(rows, header, policies)
+}
+
+// Each is a cell, and the number of the names that it's nearly the same as.
+const spelled_categories: List<(Text, Int)> = [
+  ("tools", 0),
+  ("Tools", 0),
+  ("\" TOOLS  \"", 0),
+  ("too ls", 1),
+  ("tools\t", 2),
+  ("Décor", 3),
+  ("dÉcor", 4),
+  ("déCOR ", 3),
+  (`"12"" pipes"`, 5),
+  (`"12"" Pipes "`, 5),
+  (" ", 6),
+  ("  ", 6),
+]
+
+test "a category is refused just if no row names it, and one names another that's nearly it" (
+  named: List<u8>,
+  pick: u8,
+  earlier: u8,
+  size: u8,
+) {
+  all = spelled_categories
+  rows = named.first_items(4).map(each => all[Int(each) % all.size])
+  (cell, group) = all[Int(pick) % all.size]
+  policies = policies_of(rows.map(row => "{row.0},,,,,\n").join(""))
+  file = "sku,cost,currency,price,target_margin,category\n"
+    + List.filled_by(earlier, n => "{n},1,USD,2,40,\n\n").join("")
+    + "A,{Int(pick) / 128},USD,2,40,{cell}\n"
+  if rows.any(row => row.1 == group) and not rows.any(row => row.0 == cell) {
+    expect reprice_in_memory(file, 16 * Int(size) + 1, policies) fails Mistake {
+      line: 2 + 2 * Int(earlier),
+      ..,
+    }
+  } else {
+    expect reprice_in_memory(file, 16 * Int(size) + 1, policies) succeeds
+  }
+}
+
+test "a nearly right category is told each spelling that the policies have" {
+  file = "sku,cost,currency,price,target_margin,category\nA,1,USD,2,40,TOOLS\n"
+  expect reprice_in_memory(file, 100, policies_of(some_rows)) fails Mistake {
+    line: 2,
+    message: `the category "TOOLS" should be spelled "tools" or "Tools", or have a policy row`,
+  }
 }
 
 // Items with their columns in any order, from an export that writes each name as it is.

@@ -63,6 +63,34 @@ inline fn number_in(cell: [u8], policies: Policies) -> Size {
   }
 }
 
+// Returns the first row whose category is only nearly one that the policies name.
+pub fn Terms.find_misspelled(self, text: [u8], items: Batch, policies: Policies) -> Row? {
+  proved require every row in 0..items.count {
+    @categories[row] == policies.number_of(layout.category(items, text, row))
+  }
+
+  claim if result is none {
+    every row in 0..items.count {
+      not policies.only_nearly_name(layout.category(items, text, row))
+    }
+  }
+
+  if not policies.has_categories() { return none }
+  for row in 0..items.count {
+    if @categories[row] == 0 and has_name_like(items.category(text, row), policies) { return row }
+  }
+
+  none
+}
+
+inline fn has_name_like(cell: [u8], policies: Policies) -> Bool {
+  if cell.has('"') {
+    policies.has_name_like(cell.replace("\"\"", "\""))
+  } else {
+    policies.has_name_like(cell)
+  }
+}
+
 // Whether any item so far has had each category, by its number.
 pub type Usage { is_used: List<Bool> }
 

@@ -55,6 +55,7 @@ def make_policies():
     """Each row has a category, a band in cents and three settings. Many bands are narrow, and some touch."""
     rng = random.Random(2)
     rows = [("", 0, None, "15", None, None), ("typo", 0, None, "40", None, None)]
+    rows += [(category, 0, None, None, None, None) for category in ["Tools", "tools "]]
     for category in ["", *CATEGORIES[3:-3]]:
         if category and rng.random() < 0.6:
             rows.append((category, 0, None, str(rng.randrange(45)), None, None))
