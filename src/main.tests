@@ -815,3 +815,44 @@ test "a failed write is tried again, and a failed read leaves the earlier report
     panic("a run has fewer file operations than that")
   })
 }
+
+const report_names = ["changes.csv", "held.csv", "review.csv"]
+
+fn set_report_modes(mode: Int) {
+  scenarios.main_host()
+    .run_function(() => for name in report_names { file_details.chmod("reports/{name}", mode) })
+}
+
+// The mode of each file in the reports' folder, hidden or not.
+fn modes() -> List<Int> {
+  scenarios.main_host().run_function(
+    () => io.list_names("reports")
+      .filter_map(name => file_details.metadata("reports/{name}", false)?.mode)
+  )
+}
+
+test "private reports stay private if a run starts while another is renaming" with scenarios {
+  set_time_limit(120s)
+  with_tool(() => {
+    expect run_command(usual).exit_code == 0
+    set_report_modes(0o600)
+    for operation in 1..1000 {
+      (first, second) = sim.pause_at_file_operation(
+        operation,
+        1m,
+        () => run_command(usual),
+        _ => {
+          run = scenarios.start_command(usual)
+          _ = tasks.sleep(1s)
+          run
+        },
+      )
+
+      expect first.exit_code == 0
+      expect (second else return).wait_for_exit(1m) == 0
+      expect (operation, modes()) == (operation, [0o600, 0o600, 0o600])
+    }
+
+    panic("a run has fewer file operations than that")
+  })
+}

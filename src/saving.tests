@@ -208,3 +208,34 @@ test "each report keeps its own permissions, whether or not there's room to repl
   expect mode_of("out/changes.csv") == changes_mode and mode_of("out/review.csv") == review_mode
   expect mode_of("out/held.csv") == held_mode
 }
+
+test "private changes stay private if a rename fails, and the second try works" {
+  save_marked("old")
+  file_details.chmod("out/changes.csv", 0o600)
+  Disk.publish.answer_next(:failed(:other))
+  save_marked("new")
+  expect has_marks("new") and mode_of("out/changes.csv") == 0o600
+}
+
+test "reports that are made private while the catalog is read stay private" {
+  save_marked("old")
+  paths: [Path; 3] = ["out/changes.csv", "out/held.csv", "out/review.csv"]
+  save(
+    "out",
+    () => {},
+    (take drafts, _) => {
+      for path in paths { file_details.chmod(path, 0o600) }
+      drafts
+    },
+  )
+  expect paths.all(path => mode_of(path) == 0o600)
+}
+
+test "a report that takes the place of a link to a private file is private" {
+  save_marked("old")
+  io.rename("out/changes.csv", "out/archive.csv")
+  file_details.chmod("out/archive.csv", 0o600)
+  file_details.make_symlink("archive.csv", "out/changes.csv")
+  save_marked("new")
+  expect mode_of("out/changes.csv") == 0o600
+}
