@@ -819,8 +819,11 @@ test "a failed write is tried again, and a failed read leaves the earlier report
 const report_names = ["changes.csv", "held.csv", "review.csv"]
 
 fn set_report_modes(mode: Int) {
-  scenarios.main_host()
-    .run_function(() => for name in report_names { file_details.chmod("reports/{name}", mode) })
+  scenarios.main_host().run_function(
+    () => for name in report_names {
+      file_details.chmod("reports/{name}", mode) catch io.Error { reason: :missing, .. } {}
+    }
+  )
 }
 
 // The mode of each file in the reports' folder, hidden or not.
@@ -831,26 +834,68 @@ fn modes() -> List<Int> {
   )
 }
 
-test "private reports stay private if a run starts while another is renaming" with scenarios {
-  set_time_limit(120s)
+fn report_modes() -> List<Int?> {
+  scenarios.main_host().run_function(
+    () => report_names.map(name => file_details.metadata("reports/{name}", false)?.mode)
+  )
+}
+
+test "private reports and their drafts stay private, whatever happens at any point of a run"
+    with scenarios {
+  set_time_limit(240s)
+  (starts_another, has_failure, rewrites_catalog) =
+    each((true, false, false), (false, true, false), (true, true, false), (false, true, true))
   with_tool(() => {
     expect run_command(usual).exit_code == 0
     set_report_modes(0o600)
     for operation in 1..1000 {
-      (first, second) = sim.pause_at_file_operation(
+      (_, paused) = sim.pause_at_file_operation(
         operation,
         1m,
         () => run_command(usual),
         _ => {
-          run = scenarios.start_command(usual)
-          _ = tasks.sleep(1s)
-          run
+          other = if starts_another { some(scenarios.start_command(usual)) } else { none }
+          _ = tasks.sleep(100ms)
+          expect (operation, modes().filter(mode => mode != 0o600)) == (operation, [])
+          if rewrites_catalog { write_file("catalog.csv", example_catalog) }
+          if has_failure {
+            scenarios.main_host().edit_disk(disk => disk.failing_calls = [0])
+          }
+
+          other
         },
       )
 
-      expect first.exit_code == 0
-      expect (second else return).wait_for_exit(1m) == 0
-      expect (operation, modes()) == (operation, [0o600, 0o600, 0o600])
+      if (paused else return) is some(other) { _ = other.wait_for_exit(1m) }
+      scenarios.main_host().edit_disk(disk => disk.failing_calls = [])
+      expect (operation, report_modes()) == (operation, [0o600, 0o600, 0o600])
+    }
+
+    panic("a run has fewer file operations than that")
+  })
+}
+
+test "a change to the reports' permissions is kept, at whatever point of a run it's made"
+    with scenarios {
+  set_time_limit(120s)
+  (before, after) = each((0o644, 0o600), (0o600, 0o664))
+  with_tool(() => {
+    expect run_command(usual).exit_code == 0
+    for operation in 1..1000 {
+      set_report_modes(before)
+      (result, paused) = sim.pause_at_file_operation(
+        operation,
+        1m,
+        () => run_command(usual),
+        _ => {
+          set_report_modes(after)
+          report_modes()
+        },
+      )
+
+      // A changes.csv that had been removed by then couldn't be changed.
+      expected = (paused else return).map(mode => some(mode else before))
+      expect (operation, result.exit_code, report_modes()) == (operation, 0, expected)
     }
 
     panic("a run has fewer file operations than that")

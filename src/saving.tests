@@ -239,3 +239,55 @@ test "a report that takes the place of a link to a private file is private" {
   save_marked("new")
   expect mode_of("out/changes.csv") == 0o600
 }
+
+fn owners_of(path: Path) -> (Int, Int)? {
+  found = try file_details.metadata(path, true)
+  (found.user, found.group)
+}
+
+test "a report gets the mode, owner and group that the old one ends with, whichever change fails" {
+  name = each("changes.csv", "held.csv", "review.csv")
+  (mode, user) = each((0o640, 7), (0o200, 0))  // The second can't even be read by its owner.
+  failing = each(0..30)
+  save_marked("old")
+  var is_first_try = true
+  save(
+    "out",
+    () => {},
+    (take drafts, _) => {
+      if replace(edit is_first_try, false) {
+        file_details.chmod("out/{name}", mode)
+        file_details.chown("out/{name}", user, 8)
+        Disk.failing_changes = [failing]
+      }
+
+      drafts
+    },
+  )
+  Disk.failing_changes = []
+  Disk.restart(0)
+  expect (mode_of("out/{name}"), owners_of("out/{name}")) == (mode, (user, 8))
+}
+
+test "a report that's missing gets the usual permissions, and the others keep theirs" {
+  (umask, usual) = each((0o022, 0o644), (0o077, 0o600), (0o002, 0o664))
+  names = ["changes.csv", "held.csv", "review.csv"]
+  missing = each(names)
+  is_removed_late = each(false, true)
+  Fs.default_umask = umask
+  save_marked("old")
+  for name in names { file_details.chmod("out/{name}", 0o640) }
+  if not is_removed_late { io.remove("out/{missing}") }
+  save(
+    "out",
+    () => {},
+    (take drafts, _) => {
+      io.remove("out/{missing}")
+      drafts
+    },
+  )
+  expect has_marks("")
+  for name in names {
+    expect mode_of("out/{name}") == if name == missing { usual } else { 0o640 }
+  }
+}
