@@ -34,6 +34,7 @@
 14. An item with no rival's price under its target gets exactly the answer that it would in a catalog
     without that column.
 15. An item is never priced under a category that's only nearly the one in my policies.
+16. Replacing a report never makes it readable by more people.
 
 ## Other rules
 - A margin is a share of the price, (price - cost) / price, and is never negative.
@@ -77,16 +78,19 @@
 - The reports keep the catalog's order. SKUs are copied exactly, for an importer to match, so a
   spreadsheet may treat one that starts with = as a formula.
 - A run replaces the reports in `--out`, but is refused if one of them is its input. If saving is cut
-  short, `changes.csv` may be missing. Whenever it's there, the other two are from the same run. If a
-  rename fails and the second try works, it has the usual permissions.
+  short, `changes.csv` may be missing. Whenever it's there, the other two are from the same run.
 - No report is removed to make room. If the new reports don't fit beside the old ones, the run fails
   with exit code 3.
-- A report keeps the permissions of the one that it replaces. If that's missing, it gets the usual
-  ones. If its group can't be kept, saving fails.
-- A report takes the place of a link with its name, and the file that the link led to isn't touched.
-  A link that leads out of `--out` stops the run.
+- A report that's removed during a run counts as missing, and gets the usual permissions. If a
+  report's group can't be kept, saving fails.
+- A report takes the place of a link with its name, and gets the permissions of the file that the link
+  led to, which isn't touched. A link that leads out of `--out` stops the run.
+- Runs take turns to rename their reports, by a lock on `--out`. If renaming fails, the run keeps its
+  turn until its second try is over.
 - The reports are written to hidden drafts in `--out` while the catalog is read. A run that's killed
   may leave drafts there, which the next run removes. Those of overlapping runs may stay.
+- Until renaming begins, a draft has the permissions that its report had when the run began. If that
+  was missing or a link, the draft is private.
 - If the drafts or the scratch file can't be written, the catalog is checked, and the run is tried
   once more without a scratch file.
 - A catalog that changes while it's being read is read once more. If it changes then too, the run is

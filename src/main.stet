@@ -11,7 +11,7 @@ import ./repeats
 import ./report
 import ./rules
 import ./run
-import ./saving { Drafts, changes_path, held_path, review_path }
+import ./saving { Drafts, Turn, changes_path, held_path, review_path }
 import ./sheet { Mistake }
 import ./source { Source, Unreadable }
 import ./vector
@@ -92,7 +92,7 @@ fn refuse_overwriting(path: Path, folder: Path) {
 
 fn reprice(options: Options) {
   // Nothing is saved until each input has been found not to be one of the reports.
-  claim before saving.save(folder, _, _) {
+  claim before saving.save(folder, _, _, _) {
     refuse_overwriting(options.catalog.path(), folder) returned _
       and refuse_overwriting(options.rates.path(), folder) returned _
       and if options.policies is some(file) { refuse_overwriting(file.path(), folder) returned _ }
@@ -111,9 +111,16 @@ fn reprice(options: Options) {
   }
 
   known_rates = Rates.read(rates_file) catch e { fail bad_input(options.rates, e) }
-  reprice_from(catalog, known_rates, rows, options) catch io.Error { reason: :changed, .. } {
+  var turn = Turn.new()
+  reprice_from(
+    catalog,
+    known_rates,
+    rows,
+    options,
+    edit turn,
+  ) catch io.Error { reason: :changed, .. } {
     // A rewrite may be over by now. If it isn't, this fails in the same way.
-    reprice_from(Source.open(options.catalog.path()), known_rates, rows, options)
+    reprice_from(Source.open(options.catalog.path()), known_rates, rows, options, edit turn)
   }
 }
 
@@ -123,7 +130,13 @@ fn read_policies(file: cli.File, folder: Path) -> PolicyRows {
   PolicyRows.read(contents) catch e { fail bad_input(file, e) }
 }
 
-fn reprice_from(catalog: Source, known_rates: Rates, rows: PolicyRows, options: Options) {
+fn reprice_from(
+  catalog: Source,
+  known_rates: Rates,
+  rows: PolicyRows,
+  options: Options,
+  edit turn: Turn,
+) {
   // The earlier changes.csv stays until all of this catalog has been read with no mistake.
   claim before io.remove(_, _) { run.reprice(source: catalog) returned _ }
 
@@ -139,6 +152,7 @@ fn reprice_from(catalog: Source, known_rates: Rates, rows: PolicyRows, options: 
   var summary = run.Summary {}
   saving.save(
     options.out.path(),
+    edit turn,
     () => {
       _ = run.reprice(catalog, known_rates, policies, none, 0, (_, _) => {})
     },

@@ -5,6 +5,7 @@ import file_details
 import io
 import system { FileId }
 import tasks
+import ./permissions
 import ./report { Report }
 
 pub fn changes_path(folder: Path) -> Path { "{folder}/changes.csv" }
@@ -26,6 +27,23 @@ fn Draft.add(edit self, lines: [u8]) {
   @size += lines.size
 }
 
+// A run's turn to replace the reports. Once it has removed changes.csv, only it knows what that
+// file's permissions were. So the turn outlasts a try that fails, and other runs wait.
+pub type Turn { lock: io.Lock? = none, old_changes: io.File? = none }
+
+pub fn Turn.new() -> Turn { Turn {} }
+
+// Waits for the turn, unless an earlier try has it, and finds the changes.csv that's to be
+// replaced.
+fn Turn.begin(edit self, folder: Path) {
+  if @old_changes is none {
+    @lock = none  // A new folder is removed between tries, so it's locked afresh.
+    @lock = io.lock("{folder}/")
+  }
+
+  if permissions.open_old(folder, changes_path(folder)) is some(file) { @old_changes = file }
+}
+
 // `fill` adds the reports' lines. `check` fails as `fill` would for the input, but writes nothing.
 //
 // A failure of theirs has to leave all as it was. So what can't be undone, such as making the
@@ -33,16 +51,17 @@ fn Draft.add(edit self, lines: [u8]) {
 // for scratch files, and the second spares the disk those.
 pub fn save<E>(
   folder: Path,
+  edit turn: Turn,
   check: fn() fails E | io.Error,
   fill: fn(take Drafts, Path?) -> Drafts fails E | io.Error,
 ) {
   with_folder(
     folder,
-    () => write_reports(folder, (take drafts) => fill(drafts, folder)),
+    () => write_reports(folder, edit turn, (take drafts) => fill(drafts, folder)),
   ) catch io.Error(_) {
     check()
     io.make_folders(folder)
-    write_reports(folder, (take drafts) => fill(drafts, none))
+    write_reports(folder, edit turn, (take drafts) => fill(drafts, none))
   }
 }
 
@@ -62,12 +81,18 @@ fn with_folder<E>(folder: Path, work: fn() fails E | io.Error) {
   }
 }
 
-fn write_reports<E>(folder: Path, fill: fn(take Drafts) -> Drafts fails E | io.Error) {
+fn write_reports<E>(
+  folder: Path,
+  edit turn: Turn,
+  fill: fn(take Drafts) -> Drafts fails E | io.Error,
+) {
   claim before PendingFile.commit(_) { io.remove(changes_path(folder)) returned _ }
   claim before io.remove(_, _) { while_syncing returned _ }
 
   opened = io.Folder.open_to_edit(folder)
-  options = SaveOptions { mode: 0o666, overwrite: :link }
+
+  // A report may only be missing because another run is renaming, so its draft starts out private.
+  options = SaveOptions { mode: 0o600, overwrite: :link }
   file_changes.with_uncommitted_file_in(opened, "changes.csv", options, changes => {
     file_changes.with_uncommitted_file_in(opened, "held.csv", options, held => {
       file_changes.with_uncommitted_file_in(opened, "review.csv", options, review => {
@@ -84,7 +109,7 @@ fn write_reports<E>(folder: Path, fill: fn(take Drafts) -> Drafts fails E | io.E
           _ = fill(drafts)
         })
 
-        replace_reports(folder, changes, held, review)
+        replace_reports(folder, edit turn, changes, held, review)
       })
     })
   })
@@ -92,7 +117,13 @@ fn write_reports<E>(folder: Path, fill: fn(take Drafts) -> Drafts fails E | io.E
 
 // The old changes go first and the new ones come last. So whenever changes.csv is there, even after
 // a crash, the other two reports are from the same run.
-fn replace_reports(folder: Path, changes: PendingFile, held: PendingFile, review: PendingFile) {
+fn replace_reports(
+  folder: Path,
+  edit turn: Turn,
+  changes: PendingFile,
+  held: PendingFile,
+  review: PendingFile,
+) {
   // No earlier report is touched until all of each new one is on the disk.
   claim before io.remove(_, _) {
     Disk.sync(changes.file, _) returned :done
@@ -116,12 +147,31 @@ fn replace_reports(folder: Path, changes: PendingFile, held: PendingFile, review
   sync(folder, held)
   sync(folder, review)
 
-  lock = io.lock("{folder}/")
+  turn.begin(folder)
+  old_held = permissions.open_old(folder, held_path(folder))
+  old_review = permissions.open_old(folder, review_path(folder))
+
+  // If any permissions can't be kept, that's found while the earlier reports are all there.
+  permissions.give(folder, turn.old_changes, changes)
+  permissions.give(folder, old_held, held)
+  permissions.give(folder, old_review, review)
+
   io.remove(changes_path(folder))
-  held.commit()
-  review.commit()
-  changes.commit()
-  _ = take lock
+  put_in_place(folder, old_held, held)
+  put_in_place(folder, old_review, review)
+  put_in_place(folder, turn.old_changes, changes)
+  turn = Turn {}
+}
+
+// The old report's permissions may change until the very moment that it's replaced.
+fn put_in_place(folder: Path, earlier: io.File?, draft: PendingFile) {
+  given = permissions.of(earlier)
+  if earlier is not none { permissions.give(folder, earlier, draft) }
+  draft.commit()
+  if permissions.of(earlier) != given {
+    permissions.give(folder, earlier, draft)
+    draft.commit()
+  }
 }
 
 // A disk may take every write, and only find now that it has no room.

@@ -8,9 +8,19 @@ fn marked(lines: [u8]) -> Report {
   Report { changes: copy lines, held: copy lines, review: copy lines }
 }
 
+// Saves as a run of its own does.
+fn save_once<E>(
+  folder: Path,
+  check: fn() fails E | io.Error,
+  fill: fn(take Drafts, Path?) -> Drafts fails E | io.Error,
+) {
+  var turn = Turn.new()
+  save(folder, edit turn, check, fill)
+}
+
 // It takes long enough for the drafts to be synced on the way.
 fn save_marked(mark: Str, folder: Path = "out", is_refused: Bool = false) {
-  save(
+  save_once(
     folder,
     () => if is_refused { fail Refused {} },
     (take drafts, _) => {
@@ -88,13 +98,13 @@ test "the old reports stay if the new ones don't fit beside them" {
 test "the old reports stay if any draft can't be synced" {
   save_marked("old")
   Disk.syncs_before_failure = 1 + each(0..3)  // The first is for the folder's own name.
-  expect save("out", () => {}, (take drafts, _) => drafts) fails io.Error { .. }
+  expect save_once("out", () => {}, (take drafts, _) => drafts) fails io.Error { .. }
   expect has_marks("old")
 }
 
 test "the old reports stay if a sync failed while the drafts were being filled" {
   save_marked("old")
-  expect save(
+  expect save_once(
     "out",
     () => fail Refused {},  // This stops the second try.
     (take drafts, _) => {
@@ -120,7 +130,7 @@ test "a save that succeeds is durable, even if one of its syncs failed" {
 
 test "a run whose scratch file fails is tried again without one" {
   save_marked("old")
-  save(
+  save_once(
     "out",
     () => {},
     (take drafts, scratch_folder) => {
@@ -220,7 +230,7 @@ test "private changes stay private if a rename fails, and the second try works" 
 test "reports that are made private while the catalog is read stay private" {
   save_marked("old")
   paths: [Path; 3] = ["out/changes.csv", "out/held.csv", "out/review.csv"]
-  save(
+  save_once(
     "out",
     () => {},
     (take drafts, _) => {
@@ -247,11 +257,13 @@ fn owners_of(path: Path) -> (Int, Int)? {
 
 test "a report gets the mode, owner and group that the old one ends with, whichever change fails" {
   name = each("changes.csv", "held.csv", "review.csv")
-  (mode, user) = each((0o640, 7), (0o200, 0))  // The second can't even be read by its owner.
-  failing = each(0..30)
+
+  // The last two can't be read by their owner.
+  (mode, user) = each((0o640, 7), (0o200, 0), (0o240, 0))
+  failing = each(0..45)
   save_marked("old")
   var is_first_try = true
-  save(
+  save_once(
     "out",
     () => {},
     (take drafts, _) => {
@@ -278,7 +290,7 @@ test "a report that's missing gets the usual permissions, and the others keep th
   save_marked("old")
   for name in names { file_details.chmod("out/{name}", 0o640) }
   if not is_removed_late { io.remove("out/{missing}") }
-  save(
+  save_once(
     "out",
     () => {},
     (take drafts, _) => {
@@ -290,4 +302,28 @@ test "a report that's missing gets the usual permissions, and the others keep th
   for name in names {
     expect mode_of("out/{name}") == if name == missing { usual } else { 0o640 }
   }
+}
+
+test "the old reports stay if a group can't be kept" {
+  name = each("changes.csv", "held.csv", "review.csv")
+  save_marked("old")
+  file_details.chown("out", 1000, 1000)
+  expect save_once(
+    "out",
+    () => fail Refused {},  // This stops the second try.
+    (take drafts, _) => {
+      file_details.chmod("out/{name}", 0o640)
+      file_details.chown("out/{name}", 1000, 8)
+      (Fs.user, Fs.group) = (1000, 1000)
+      drafts
+    },
+  ) fails Refused {}
+  expect has_marks("old")
+}
+
+test "reports are saved on a disk that has no permissions" {
+  Fs.fixed_mode = 0o755
+  save_marked("old")
+  save_marked("new")
+  expect has_marks("new")
 }

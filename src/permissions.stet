@@ -1,0 +1,50 @@
+// Gives a new report the permissions that the old one has when it's replaced.
+import file_changes { PendingFile }
+import file_details
+import io
+import system { OpenFile }
+
+// Opens the file at a report's name, or that a link there leads to. It goes on having that file's
+// permissions once the name is gone. The caller has to hold the folder's lock.
+pub fn open_old(folder: Path, path: Path) -> io.File? {
+  // A loop of links is invalid.
+  found = try (file_details.metadata(path, true) catch io.Error { reason: :invalid, .. } { none })
+  if found.kind is not :file { return none }
+  io.open(path) catch io.Error { reason: :denied, .. } {
+    // A stand-in is narrowed without a word if it doesn't get the group, whatever the cause.
+    file = stand_in(folder, path)
+    file_details.set_metadata(file, group: found.group) catch io.Error { reason: :denied, .. } {}
+    if file_details.metadata_of(file).mode & 0o777 != found.mode & 0o777 {
+      fail io.error(path, :denied)
+    }
+
+    file
+  }
+}
+
+// Gives the draft the old report's permissions, or the usual ones if there's none.
+pub fn give(folder: Path, earlier: io.File?, draft: PendingFile) {
+  is_kept = match earlier {
+    some(file) => copy_to(file, draft.file)
+    none => copy_to(stand_in(folder, none), draft.file)
+  }
+
+  if not is_kept { fail io.error(folder, :denied) }
+}
+
+fn copy_to(from: io.File, to: OpenFile) -> Bool { file_details.copy_permissions(from, to) }
+
+// The mode, the owner and the group.
+pub fn of(earlier: io.File?) -> (Int, Int, Int)? {
+  found = file_details.metadata_of(try earlier)
+  (found.mode, found.user, found.group)
+}
+
+// An empty file with no name, which has the permissions of the one at `like`, or of any new file.
+fn stand_in(folder: Path, like: Path?) -> io.File {
+  path: Path = "{folder}/.permissions.saving~"
+  io.remove(path, durable: false)  // A run that was killed may have left it.
+  file = io.create_new(path, replacing: like)
+  io.remove(path, durable: false)
+  file
+}
