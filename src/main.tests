@@ -411,6 +411,30 @@ test "a category that's only nearly one of the policies' is refused" with scenar
   })
 }
 
+test "margins that look like fractions are read as they're written, with a warning" with scenarios {
+  catalog = """
+    sku,cost,currency,price,target_margin
+    A,12.00,USD,19.99,0.4
+    B,12.00,USD,19.99,40
+    C,12.00,USD,14.99,0
+    D,12.00,USD,15.49,1
+    E,0,USD,9.99,0.99
+    """
+  with_tool(() => {
+    write_file("catalog.csv", catalog)
+    expect run_command(usual) == CommandResult {
+      stdout: "5 items: 2 changed, 1 already at the best price, 1 held by a limit, 1 for review\n",
+      stderr: "reprice: 2 items have a target margin under 1%; 40% is written 40\n",
+    }
+
+    expect read_file("reports/changes.csv") == report.changes_header + """
+      A,19.99,18.49,12.05,18.00,21.98,max_drop
+      C,14.99,15.49,12.00,15.00,16.48,min_margin
+
+      """
+  })
+}
+
 test "an empty catalog gets empty reports" with scenarios {
   with_tool(() => {
     write_file("catalog.csv", "sku,cost,currency,price,target_margin")
