@@ -435,6 +435,53 @@ test "margins that look like fractions are read as they're written, with a warni
   })
 }
 
+// Each is a cell, and whether it's above 0 and under 1.
+const margin_cells: List<(Text, Bool)> = [
+  ("0", false),
+  ("0.00", false),
+  ("0.01", true),
+  ("0.4", true),
+  (" .4 ", true),
+  ("\"4e-1\"", true),
+  ("0.99", true),
+  ("1", false),
+  ("1.01", false),
+  ("40", false),
+]
+
+test "the warning counts each item whose margin is above 0 and under 1, once the reports are saved" (
+  picks: List<u8>,
+  copies: u8,
+) with scenarios {
+  var catalog = "sku,cost,currency,price,target_margin\n", count = 0
+  for again in 0..=Int(copies) % 20 {
+    for at, pick in picks {
+      (cell, is_small) = margin_cells[Int(pick) % margin_cells.size]
+      catalog.add(
+        "{again}-{at},{pick % 3},USD,2.99,{cell}\n{if pick % 7 == 0 { "\n" } else { "" }}"
+      )
+      count += Int(is_small)
+    }
+  }
+
+  warning = match count {
+    0 => ""
+    1 => "reprice: 1 item has a target margin under 1%; 40% is written 40\n"
+    else =>
+      "reprice: {count.with_commas()} items have a target margin under 1%; 40% is written 40\n"
+  }
+
+  with_tool(() => {
+    write_file("catalog.csv", catalog)
+    saved = run_command(usual)
+    expect (saved.exit_code, saved.stderr) == (0, warning)
+
+    scenarios.main_host().edit_disk(disk => disk.free_bytes = 0)
+    unsaved = run_command(usual)
+    expect unsaved.exit_code == 3 and not unsaved.stderr.contains("margin")
+  })
+}
+
 test "an empty catalog gets empty reports" with scenarios {
   with_tool(() => {
     write_file("catalog.csv", "sku,cost,currency,price,target_margin")
