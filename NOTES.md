@@ -67,6 +67,7 @@
 - A column that's nearly `rival_price` is a mistake even beside one that's spelled right.
 - Categories that no item has are named a line each, in the policies' order, once the reports are
   saved. An item has its category even if its cost is 0.
+- The warning of margins under 1% comes after those lines. Its count has commas, like the others.
 - An option that's given twice is refused by name, with exit code 2, even with the same value.
 - One mistake in any input stops the whole run, and leaves any earlier reports as they were. A
   currency with no rate is a mistake, and so is a number with too many places, which is never rounded.

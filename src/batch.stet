@@ -45,6 +45,11 @@ pub fn Batch.set_item(edit self, row: Row, item: Item) {
   @rival_prices[row] = item.rival_price
 }
 
+// A target margin above 0 and under 1 may have been meant as a fraction.
+pub simd fn Batch.count_small_margins(self) -> Int {
+  @target_margins[..@count].count(margin => 0 < margin < 1)
+}
+
 // The SKU as a report spells it, which is in quotes only if it needs them.
 pub inline fn Batch.sku(self, text: [u8], row: Row) -> [u8] {
   text[@sku_starts[row]..@sku_ends[row]]

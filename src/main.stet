@@ -177,6 +177,11 @@ fn reprice_from(
     Log.line("reprice: the policies name the category {category}, but no item has it")
   }
 
+  if summary.small_margins > 0 {
+    items_have = system.unquoted_line(summary.small_margins.with_noun("item has", "items have"))
+    Log.line("reprice: {items_have} a target margin under 1%; 40% is written 40")
+  }
+
   io.write_stdout("{summary.counts.summary()}\n") catch e {
     Log.line("reprice: the reports were saved, but the counts weren't printed: {e}")
   }

@@ -18,7 +18,11 @@ import ./source { Source }
 import ./terms { Terms, Usage }
 import ./vector
 
-pub data Summary { counts: Counts = Counts {}, unused_categories: List<Text> = [] }
+pub data Summary {
+  counts: Counts = Counts {},
+  unused_categories: List<Text> = [],
+  small_margins: Int = 0,
+}
 
 // Passes each piece's report to `write`, with `output`, in the catalog's order. They only count
 // once this has returned, since a mistake may still be found. Without a folder for a scratch file,
@@ -77,7 +81,7 @@ fn SpareLists.give_back(edit self, take list: List<u8>) { @lists.push(list) }
 
 locked port Spares = SpareLists { borrow, give_back }
 
-data Priced { span: Span, report: Report, skus: Grouped, usage: Usage }
+data Priced { span: Span, report: Report, skus: Grouped, usage: Usage, small_margins: Int }
 
 // What the pieces so far have come to. `cut` is where the last of them ends.
 type Progress<Output> {
@@ -87,6 +91,7 @@ type Progress<Output> {
   spans: List<Span> = [],
   seen: Seen,
   usage: Usage,
+  small_margins: Int = 0,
 }
 
 fn reprice_pieces<Output: Owned, E: Copy>(
@@ -136,6 +141,7 @@ fn reprice_pieces<Output: Owned, E: Copy>(
       write(edit progress.output, priced.report)
       progress.counts.add(priced.report.counts)
       progress.usage.merge(priced.usage)
+      progress.small_margins += priced.small_margins
       progress.spans.push(priced.span)
       progress.seen.add(take priced.skus)
     },
@@ -144,7 +150,11 @@ fn reprice_pieces<Output: Owned, E: Copy>(
   refuse_repeats(source, done.spans, (take done.seen).suspects(), columns, rates)
   (
     take done.output,
-    Summary { counts: done.counts, unused_categories: done.usage.unused(policies) },
+    Summary {
+      counts: done.counts,
+      unused_categories: done.usage.unused(policies),
+      small_margins: done.small_margins,
+    },
   )
 }
 
@@ -259,7 +269,8 @@ fn price(piece: Piece, columns: Columns, rates: Rates, policies: Policies) -> Pr
 
   text = piece.text()
   var writer = report.Writer.new(text.size), hashes = Hashes.new(text.size / 48)
-  var terms = Terms {}, decisions = Decisions {}, usage = Usage.new(policies), passed: Size = 0
+  var terms = Terms {}, decisions = Decisions {}, usage = Usage.new(policies)
+  var passed: Size = 0, small_margins = 0
   quick_rows.each_batch(text, columns, rates, items => {
     // No batch is left out of the reports or the search for repeats, and none is added twice.
     claim if succeeds {
@@ -276,11 +287,12 @@ fn price(piece: Piece, columns: Columns, rates: Rates, policies: Policies) -> Pr
     }
 
     passed += items.count
+    small_margins += items.count_small_margins()
     if policies.has_categories() { usage.add(items, terms) }
     checked.decide(items, policies, terms, edit decisions)
     writer.add(text, items, decisions)
     hashes.add(text, items)
   })
 
-  Priced { span: piece.span, report: writer.finish(), skus: hashes.grouped(), usage }
+  Priced { span: piece.span, report: writer.finish(), skus: hashes.grouped(), usage, small_margins }
 }

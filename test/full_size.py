@@ -23,7 +23,7 @@ def money(cents):
 
 
 def make_catalog():
-    """Most items are ordinary. A few are huge, have no cost, or are spelled in a way that's seldom seen."""
+    """Most items are ordinary. A few are huge, have no cost or a margin under 1%, or are oddly spelled."""
     rng = random.Random(1)
     currencies = list(RATES)
     for n in range(ITEMS):
@@ -32,6 +32,7 @@ def make_catalog():
             price = price // 100 * 100 + rng.choice(ENDINGS)
         currency = rng.choice(currencies)
         margin = rng.randrange(150, 600) / 10
+        margin = margin if n % 401 else round(margin / 100, 2)
         cost = price / 100 * (1 - margin / 100) * rng.uniform(0.8, 1.2) / float(RATES[currency])
         cost = cost if n % 331 else 0
         cost = f"{min(cost, 1e11 if currency == 'VND' else 7e8):.{rng.choice([0, 2, 2, 4])}f}"
@@ -181,6 +182,8 @@ def write_reference(policies, rivals=None):
 
 
 def compare(summary, *options, warnings=""):
+    small = sum(0 < units(row[5], 2) < 100 for row in catalog)
+    warnings += f"reprice: {small:,} items have a target margin under 1%; 40% is written 40\n"
     start = time.monotonic()
     result = reprice(*options)
     print(f"{len(catalog)} items took {time.monotonic() - start:.3f} s", *options)
