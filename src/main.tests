@@ -482,6 +482,15 @@ test "the warning counts each item whose margin is above 0 and under 1, once the
   })
 }
 
+test "a space doesn't hide a repeated or an empty SKU" with scenarios {
+  (rows, message) = each(
+    ("B,12.00,USD,18.99,40\nA ,2.10,USD,3.79,40\n", "line 4: the sku A is on an earlier line too"),
+    (" ,2.10,USD,3.79,40\n", "line 3: the sku is empty"),
+  )
+  catalog = "sku,cost,currency,price,target_margin\nA,12.00,USD,18.99,40\n{rows}"
+  with_tool(() => expect_refused(catalog, message))
+}
+
 test "an empty catalog gets empty reports" with scenarios {
   with_tool(() => {
     write_file("catalog.csv", "sku,cost,currency,price,target_margin")
