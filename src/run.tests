@@ -341,6 +341,37 @@ test "a SKU of any size is known again, wherever it is and however it's quoted" 
     == "line 5: the sku {sku} is on an earlier line too"
 }
 
+test "an importer that trims SKUs finds each one once, and nothing else is refused" (
+  picks: List<(u8, u8, u8)>,
+  earlier: u8,
+  size: u8,
+) {
+  long = "0123456789".repeat(7)
+  names = ["", "A", "a", "A\t", "A B", "A  B", "A,B", "\"", "\" A\"", "1234567", long[..60], long]
+  var file = "{header_line}", changes = "", refused_at: Int? = none, seen = Set<Text>()
+  for row in 0..Int(earlier) { file.add("{row}x,3,USD,4.99,40\n") }
+  for row, (pick, before, after) in picks.first_items(4) {
+    name = names[Int(pick) % names.size]
+    sku = " ".repeat(Int(before) % 3) + name + " ".repeat([0, 0, 1, 9, 70][Int(after) % 5])
+    quoted = "\"{sku.replace("\"", "\"\"")}\""
+    spelled = if sku.find_in(sheet.needs_quotes) is none { sku } else { quoted }
+    file.add("{if pick >= 128 { quoted } else { spelled }},1,USD,1.80,40\n")
+    changes.add("{spelled},1.80,1.99,1.67,1.44,2.16,target\n")
+    if name == "" or seen.has(name) {
+      refused_at = 2 + Int(earlier) + row
+      break
+    }
+
+    seen.add(name)
+  }
+
+  if refused_at is some(line) {
+    expect reprice_in_memory(file, 16 * Int(size) + 1) fails Mistake { line, .. }
+  } else {
+    expect reprice_in_memory(file, 16 * Int(size) + 1).starts_with("{changes}held:")
+  }
+}
+
 test "SKUs that only share a fingerprint aren't refused" {
   rows = "\nA,1,USD,2,40\na,1,USD,2,40\n"
   (columns, known_rates) =
