@@ -72,7 +72,9 @@
 - One mistake in any input stops the whole run, and leaves any earlier reports as they were. A
   currency with no rate is a mistake, and so is a number with too many places, which is never rounded.
 - A number in a file may have spaces around it or an exponent, but no % sign or thousands separator.
-  SKUs, currencies, categories and column names are compared exactly, including their case and spaces.
+  Currencies, categories and column names are compared exactly, including their case and spaces.
+- Where spaces at the ends of a SKU or a name are ignored, a tab or a no-break space isn't one. A
+  repeated SKU is named without those spaces.
 - In a row that spans lines, a line ends at LF or CR LF, and its currency has to be spelled exactly as
   in the rates to look like an item's. With quotes around it, it isn't.
 - Blank rows, and rows of nothing but empty cells, are skipped, even before the header.

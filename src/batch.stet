@@ -55,6 +55,16 @@ pub inline fn Batch.sku(self, text: [u8], row: Row) -> [u8] {
   text[@sku_starts[row]..@sku_ends[row]]
 }
 
+// Where the SKU is without its outer quotes, or the spaces at its ends. Two rows have the same SKU
+// if they have the same bytes there.
+pub inline fn Batch.bare_sku_span(self, text: [u8], row: Row) -> (Offset, Offset) {
+  var start = @sku_starts[row], end = @sku_ends[row]
+  if text[start] == '"' { (start, end) = (start + 1, end - 1) }
+  while start < end and text[start] == ' ' { start += 1 }
+  while start < end and text[end - 1] == ' ' { end -= 1 }
+  (start, end)
+}
+
 // The contents of the category's cell, in which any quote is still doubled.
 pub inline fn Batch.category(self, text: [u8], row: Row) -> [u8] {
   text[@category_starts[row]..@category_ends[row]]

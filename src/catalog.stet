@@ -108,7 +108,7 @@ table Problem | message: Str {
 }
 
 fn read_item(cells: [Text], columns: Columns, rates: Rates) -> Item {
-  if cells[columns.sku].is_empty() { fail Problem.no_sku }
+  if cells[columns.sku].trim_chars(" ").is_empty() { fail Problem.no_sku }
   cost = read_cost(cells[columns.cost]) else fail Problem.bad_cost
   rate = rates.get(cells[columns.currency]) else fail Problem.no_rate
   price = read_price(cells[columns.price]) else fail Problem.bad_price
@@ -137,7 +137,7 @@ pub fn repeated_sku(text: [u8], columns: Columns, row: Size) -> Mistake {
     text,
     columns,
     row,
-    cells => "the sku {cells[columns.sku]} is on an earlier line too",
+    cells => "the sku {cells[columns.sku].trim_chars(" ")} is on an earlier line too",
   )
 }
 

@@ -175,7 +175,7 @@ pub simd fn Cells.load(edit self, text: [u8], walk: Walk) {
   if @quoted != 0 { @trim(text, '"', 1) }
 }
 
-inline fn Cells.ends_in(self, row: Row, byte: u8) -> Bool {
+pub inline fn Cells.ends_in(self, row: Row, byte: u8) -> Bool {
   (@last_words[row] >> 56 == byte) & (@starts[row] < @ends[row])
 }
 

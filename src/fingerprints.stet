@@ -27,23 +27,36 @@ pub fn Hashes.new(expected_count: Size) -> Hashes {
 // A longer SKU is hashed by itself, so that the other lanes don't wait for it.
 const long_sku = 64
 
-// Each SKU is mixed in a word at a time, from its end. `text` has the batch's SKUs.
+// Each bare SKU is mixed in a word at a time, from its end. `text` has the batch's SKUs.
 pub simd fn Hashes.add(edit self, text: [u8], items: Batch) {
   require text.size >= 8
 
   simd512.enable()
   simd.enable_gathers()
-  var hashes = [u64(0); batch_size], longest = 0
-  for row in 0..items.count {
-    longest = max(longest, items.sku_ends[row] - items.sku_starts[row])
+
+  // A SKU is bare already if its first and last bytes both come after the space and the quote.
+  var starts = items.sku_starts, ends = items.sku_ends, edges = [u64(0); batch_size]
+  for group in 0..items.count.ceil_div(lanes) {
+    for k in 0..lanes {
+      row = group * lanes + k
+      edges[row] = min(word_before(text, starts[row] + 1), word_before(text, ends[row])) >> 56
+    }
   }
+
+  each_row(
+    rows_where(items.count, row => edges[row] <= '"'),
+    row => (starts[row], ends[row]) = items.bare_sku_span(text, row),
+  )
+
+  var hashes = [u64(0); batch_size], longest = 0
+  for row in 0..items.count { longest = max(longest, ends[row] - starts[row]) }
 
   for done in 0..min(longest, long_sku) by 8 {
     for group in 0..items.count.ceil_div(lanes) {
       for k in 0..lanes {
         row = group * lanes + k
-        end = max(items.sku_ends[row] - done, 0)
-        left = end - items.sku_starts[row]
+        end = max(ends[row] - done, 0)
+        left = end - starts[row]
         word = word_before(text, end) >> (64 - 8 * left.clamp(1, 8))
         mixed = mix((hashes[row] +% (u64.wrap(left) <<% 56)) ^ word)
         hashes[row] = if left > 0 { mixed } else { hashes[row] }
@@ -52,9 +65,8 @@ pub simd fn Hashes.add(edit self, text: [u8], items: Batch) {
   }
 
   if longest > long_sku {
-    long_rows =
-      rows_where(items.count, row => items.sku_ends[row] - items.sku_starts[row] > long_sku)
-    each_row(long_rows, row => hashes[row] = xxh.xxh64(items.sku(text, row)))
+    long_rows = rows_where(items.count, row => ends[row] - starts[row] > long_sku)
+    each_row(long_rows, row => hashes[row] = xxh.xxh64(text[starts[row]..ends[row]]))
   }
 
   @all.extend(hashes[..items.count])

@@ -114,6 +114,7 @@ inline fn Reader.read_batch(
   }
 
   if misshapen == first_rows(count) { return true }
+  if @has_sku_of_spaces(text, first_rows(count) & ~misshapen) { return false }
   batch.count = count
   if not @read_items(text, rates, misshapen, edit batch) { return false }
   if columns.rival_price is none {
@@ -220,6 +221,16 @@ simd fn Reader.find_cells(
   }
 
   rows_where(count, row => (@walk.ends[row] != row_ends[row]) | (@skus.size(row) == 0))
+}
+
+// Whether any of these rows has nothing but spaces in its SKU.
+simd fn Reader.has_sku_of_spaces(self, text: [u8], rows: u64) -> Bool {
+  var is_found = false
+  each_row(
+    rows & rows_where(batch_size, row => @skus.ends_in(row, ' ')),
+    row => is_found |= @skus.bytes(text, row).all(byte => byte == ' '),
+  )
+  is_found
 }
 
 // Returns false if a row that isn't skipped has a mistake.

@@ -34,7 +34,7 @@ fn some_rates() -> Rates {
 }
 
 const spellings: List<(Text, List<Text>)> = [
-  ("sku", ["A", "SKU-0000001", "größe 12", "\"B\"", "\"1,\"\"\r\n2\"", "\"\"\"\"\"\""]),
+  ("sku", ["A", " A  ", "SKU-0000001", "größe 12", "\"B\"", "\"1,\"\"\r\n2\"", "\"\"\"\"\"\""]),
   ("cost", ["0", "5.55", "1234.5678", "\"7.5\"", " 3 ", "123456789.01", "1e2", "7.", ".5"]),
   ("currency", ["USD", "EUR", "\"EUR\"", "\"a \"\"long\"\" name\""]),
   ("price", ["0.00", "10.49", "99999999.99", "1000000000", "\"2\"", "4.990"]),
@@ -222,6 +222,9 @@ test "a row that the plain reader skips or refuses is treated the same" {
     "",
     ",,,,",
     "\"\",1,USD,2,40",
+    "  ,1,USD,2,40",
+    "\" \",1,USD,2,40",
+    " ,,,,",
     "B,-1,USD,2,40",
     "B,x,USD,2,40",
     "B,1,GBP,2,40",

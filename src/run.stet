@@ -189,7 +189,7 @@ fn refuse_repeats(
   )
 }
 
-// Returns the number and SKU of each row whose fingerprint comes more than once.
+// Returns the number and bare SKU of each row whose fingerprint comes more than once.
 fn suspect_rows(
   text: [u8],
   suspects: Suspects,
@@ -201,7 +201,8 @@ fn suspect_rows(
     hashes.add(text, items)
     for row in 0..items.count {
       if suspects.fingerprints.has(hashes.fingerprint(passed + row)) {
-        rows.push((passed + row, items.sku(text, row)))
+        (start, end) = items.bare_sku_span(text, row)
+        rows.push((passed + row, text[start..end]))
       }
     }
 

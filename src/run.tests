@@ -14,7 +14,9 @@ table Line    | text: Str {
   misleading  | "\"#,\n,\n\",1,USD,1.80,40\n"
   after_mark  | "\u{feff}#,1,USD,1.80,40\n"
   blank       | "\n"
+  padded      | " #  ,1,USD,1.80,40\n"
   same_sku    | "same,1,USD,1.80,40\n"
+  same_padded | "same ,1,USD,1.80,40\n"
   no_rate     | "#,1,EUR,1.80,40\n"
   stray_quote | "#\",1,USD,1.80,40\n"
 }
@@ -74,7 +76,10 @@ fn plain_outcome(
   var changes = "", held = "", review = "", counts = Counts {}
   for at, item in found.items {
     sku = found.skus[at]
-    if found.skus[..at].has(sku) { fail Mistake { line: 0, message: "a repeat" } }
+    if found.skus[..at].any(earlier => earlier.trim_chars(" ") == sku.trim_chars(" ")) {
+      fail Mistake { line: 0, message: "a repeat" }
+    }
+
     spelled = if sku.find_in(sheet.needs_quotes) is none {
       sku
     } else {
@@ -306,7 +311,7 @@ test "a damaged catalog is repriced or refused, and never causes a panic" (
   at = Int(position) % file.size
   if new_byte is some(byte) { file[at] = byte } else { file.truncate(at) }
   _ = reprice_in_memory(file, 40) catch Mistake(e) {
-    expect 1 <= e.line <= 14
+    expect 1 <= e.line <= 15
     return
   }
 }
@@ -320,9 +325,13 @@ test "lines inside a very long cell aren't taken for rows" {
 }
 
 test "any SKU reads back as it was, and has quotes only if it needs them" (sku: Text) {
-  if sku.is_empty() { return }
   quoted = "\"{sku.replace("\"", "\"\"")}\""
   reports = outcome("{header_line}{quoted},1,USD,1.80,40\n", 100)
+  if sku.bytes.all(byte => byte == ' ') {
+    expect reports == "line 2: the sku is empty"
+    return
+  }
+
   lines = sku.split('\n').map(line => line.split(',').list())
   if lines.size > 1 and lines[0] is [_, _, "USD", _, _] and lines[lines.size - 1].size == 1 {
     expect reports.starts_with("line 2: the row spans lines")
