@@ -1,15 +1,7 @@
 # Notes
 
 ## Open questions about the spec
-- **May a rival's price break my endings, minimum margin or movement limit?** The ticket says that the
-  item gets the rival's price, but doesn't lift rules 1 to 4, so today they win. The rival's price
-  becomes the target, and the item gets the acceptable price nearest that, which may be above the
-  rival's. With endings 49,99, a rival's 18.95 gives 18.99, and the reason is `target`. If a limit
-  gets in the way, the reason names it.
-- **May an item stay at a rival's price that has no approved ending, or earns too little?** The ticket
-  puts an item that's at its rival's price in no report, but rules 4 and 9 don't allow that for these.
-  Today such an item moves to the nearest acceptable price, or goes to review if it has none. That
-  includes a price that was matched by hand.
+None.
 
 ## Rules that must always hold
 1. Every changed price has an ending that I approved for its item's category, in the band where it
@@ -52,6 +44,8 @@
 - If both the minimum margin and the movement limit hold a price up, the reason names the one that
   allows less. If they allow the same, it's `min_margin`.
 - `target_price` is shown to the nearest cent, with halves rounded down.
+- A rival's price never lifts rules 1 to 4, even for an item that's at that price already, or was
+  matched by hand.
 - A rival's price that takes the target's place is the `target_price` in all three reports, even if
   the item doesn't get it.
 - A `rival_price` of only spaces isn't empty, so it's a mistake. So is a second column with that name.
