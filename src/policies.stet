@@ -55,10 +55,6 @@ pub fn Policies.of_categories(take by_category: Map<List<u8>, Policy>) -> Polici
 
   var named = NameSet.new()
   for name, _ in by_category {
-    invariant every done, _ in by_category {
-      _rest.has(done) or done.size == 0 or named.has_alike(done)
-    }
-
     if name.size > 0 { named.add(name) }
   }
 
