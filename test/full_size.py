@@ -6,6 +6,7 @@ import bisect
 import csv
 import functools
 import itertools
+import multiprocessing
 import os
 import random
 import subprocess
@@ -154,16 +155,23 @@ def reprice(*more):
     return subprocess.run(command, capture_output=True, text=True)
 
 
+def decide_row(policies, row, rival):
+    _, _, cost, currency, price, margin, category = row
+    item = units(cost, 4), units(RATES[currency], 9), units(price, 2), units(margin, 2), units(rival or "0", 2)
+    return decide(*item, category, policies)
+
+
 def write_reference(policies, rivals=None):
     """Writes the three reports, and returns the counts."""
+    with multiprocessing.get_context("fork").Pool(4) as pool:
+        work = zip(itertools.repeat(policies), catalog, rivals or [""] * ITEMS)
+        decisions = pool.starmap(decide_row, work, chunksize=len(catalog) // 4)
+
     changes, held, review = [], [], []
-    for (sku, _, cost, currency, price, margin, category), rival in zip(catalog, rivals or [""] * ITEMS):
-        cents = units(price, 2)
-        item = units(cost, 4), units(RATES[currency], 9), cents, units(margin, 2), units(rival or "0", 2)
-        chosen, why = decide(*item, category, policies)
+    for (sku, _, _, _, price, _, _), (chosen, why) in zip(catalog, decisions):
         if chosen is None:
             review.append([sku, price, *why])
-        elif chosen != cents:
+        elif chosen != units(price, 2):
             changes.append([sku, price, money(chosen), *why])
         elif why[-1] in ["min_margin", "max_drop", "max_rise"]:
             held.append([sku, price, *why])
