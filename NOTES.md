@@ -65,6 +65,7 @@ None.
 - An option that's given twice is refused by name, with exit code 2, even with the same value.
 - One mistake in any input stops the whole run, and leaves any earlier reports as they were. A
   currency with no rate is a mistake, and so is a number with too many places, which is never rounded.
+  Of several mistakes, the one that's named needn't be the first.
 - A number in a file may have spaces around it or an exponent, but no % sign or thousands separator.
   Currencies, categories and column names are compared exactly, including their case and spaces.
 - Where spaces at the ends of a SKU or a name are ignored, a tab or a no-break space isn't one. A
@@ -81,7 +82,8 @@ None.
 - A report that's removed during a run counts as missing, and gets the usual permissions. If a
   report's group can't be kept, saving fails.
 - A report takes the place of a link with its name, and gets the permissions of the file that the link
-  led to, which isn't touched. A link that leads out of `--out` stops the run.
+  led to, but not of that file's folder. The file isn't touched. A link that leads out of `--out` stops
+  the run.
 - Runs take turns to rename their reports, by a lock on `--out`. If renaming fails, the run keeps its
   turn until its second try is over.
 - The reports are written to hidden drafts in `--out` while the catalog is read. A run that's killed
