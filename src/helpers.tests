@@ -1,7 +1,18 @@
+// What the tests of several modules share.
 import ./approved { Approved, EndingSet }
 import ./bands { Band, Bands }
 import ./policies { Policies }
-import ./pricing { Endings, Margin, Move, Policy }
+import ./policy_rows { PolicyRows }
+import ./pricing { Endings, Margin, Move, Policy, Settings }
+
+pub const catalog_header = "sku,cost,currency,price,target_margin\n"
+pub const policies_header = "category,from_price,below_price,min_margin,max_move,endings\n"
+pub const report_names: List<Text> = ["changes.csv", "held.csv", "review.csv"]
+
+// `rows` are the lines of a policies file, after its header.
+pub fn policies_of(options: Settings, rows: Str = "") -> Policies {
+  Policies(options, PolicyRows.read(policies_header + rows))
+}
 
 // The same settings at every price.
 pub fn flat_policy(min_margin: Margin, max_move: Move, endings: Endings) -> Policy {

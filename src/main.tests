@@ -3,6 +3,7 @@ import file_details
 import sim
 import tasks
 import server/scenarios { CommandResult, check_concurrent, read_file, run_command, write_file }
+import ./helpers { catalog_header, policies_header, report_names }
 
 const example_catalog: [u8] = embed "../example/catalog.csv"
 const example_rates: [u8] = embed "../example/rates.csv"
@@ -41,8 +42,6 @@ test "the README's example" with scenarios {
       """
   })
 }
-
-const policies_header = "category,from_price,below_price,min_margin,max_move,endings\n"
 
 fn run_with_policies(catalog: Str, policies: Str) -> CommandResult {
   write_file("catalog.csv", catalog)
@@ -171,7 +170,7 @@ test "a mistake in the policies is named even if no item uses its row, and costs
 }
 
 test "a row that names a category needs that column in the catalog" with scenarios {
-  catalog = "sku,cost,currency,price,target_margin\n" + each("", "A,1.50,USD,2.99,60\n")
+  catalog = catalog_header + each("", "A,1.50,USD,2.99,60\n")
   with_tool(() => {
     expect run_with_policies(catalog, each(example_policies, "{policies_header}tools,,,,,"))
       == CommandResult {
@@ -453,7 +452,7 @@ test "the warning counts each item whose margin is above 0 and under 1, once the
   picks: List<u8>,
   copies: u8,
 ) with scenarios {
-  var catalog = "sku,cost,currency,price,target_margin\n", count = 0
+  var catalog = "{catalog_header}", count = 0
   for again in 0..=Int(copies) % 20 {
     for at, pick in picks {
       (cell, is_small) = margin_cells[Int(pick) % margin_cells.size]
@@ -487,7 +486,7 @@ test "a space doesn't hide a repeated or an empty SKU" with scenarios {
     ("B,12.00,USD,18.99,40\nA ,2.10,USD,3.79,40\n", "line 4: the sku A is on an earlier line too"),
     (" ,2.10,USD,3.79,40\n", "line 3: the sku is empty"),
   )
-  catalog = "sku,cost,currency,price,target_margin\nA,12.00,USD,18.99,40\n{rows}"
+  catalog = "{catalog_header}A,12.00,USD,18.99,40\n{rows}"
   with_tool(() => expect_refused(catalog, message))
 }
 
@@ -511,7 +510,7 @@ test "any report may be the only one with lines" with scenarios {
     ("A,1,USD,2.25,40", "", "", "A,2.25,1.67,2.03,2.47,no_ending_in_range\n"),
   )
   with_tool(() => {
-    (changes, held, review) = reports_for("sku,cost,currency,price,target_margin\n{row}")
+    (changes, held, review) = reports_for("{catalog_header}{row}")
     expect changes == report.changes_header + change
     expect held == report.review_header + holding and review == report.review_header + for_review
   })
@@ -665,7 +664,7 @@ test "a missing input is reported" with scenarios {
 
 test "no report replaces either input, however its path is spelled" with scenarios {
   (input, contents) = each(("catalog.csv", example_catalog), ("rates.csv", example_rates))
-  report_path = each("reports/changes.csv", "reports/held.csv", "reports/review.csv")
+  report_path = "reports/{each(report_names)}"
   spelled = each("", "./reports/../") + report_path
   with_tool(() => {
     write_file(report_path, contents)
@@ -679,7 +678,7 @@ test "no report replaces either input, however its path is spelled" with scenari
 }
 
 test "no report replaces the policies" with scenarios {
-  report_path = each("reports/changes.csv", "reports/held.csv", "reports/review.csv")
+  report_path = "reports/{each(report_names)}"
   with_tool(() => {
     write_file("catalog.csv", example_by_category)
     write_file(report_path, example_policies)
@@ -744,7 +743,7 @@ fn rewrite_catalog(contents: Str, keeps_time: Bool) {
 // or a currency with no rate.
 test "a catalog that's rewritten during a run is repriced as one version or the other"
     with scenarios {
-  first = "sku,cost,currency,price,target_margin\nA,6.00,USD,10.49,40\n"
+  first = "{catalog_header}A,6.00,USD,10.49,40\n"
   second = each(
     "sku,price,currency,cost,target_margin\nB,12.49,USD,7.00,40\n",
     "sku,currency,cost,price,target_margin\nB,USD,7.00,12.49,40\n",
@@ -773,7 +772,7 @@ test "a catalog that's rewritten during a run is repriced as one version or the 
 // From the run's file operation number `start` on, an export adds a row before each of them.
 fn run_during_export(start: Int) -> CommandResult {
   run = scenarios.start_command(usual)
-  var exported = "sku,cost,currency,price,target_margin\n", operation = 1
+  var exported = "{catalog_header}", operation = 1
   for _ in 0..1000 {
     (_, paused) = sim.pause_at_file_operation(
       1,
@@ -895,8 +894,6 @@ test "a failed write is tried again, and a failed read leaves the earlier report
     panic("a run has fewer file operations than that")
   })
 }
-
-const report_names = ["changes.csv", "held.csv", "review.csv"]
 
 fn set_report_modes(mode: Int) {
   scenarios.main_host().run_function(

@@ -1,15 +1,9 @@
 import random
+import ./helpers { policies_of }
 import ./sheet
 import ./pricing { Money, Percent }
 
-const header_line = "category,from_price,below_price,min_margin,max_move,endings\n"
-
-fn policies_of(rows: Str) -> Policies {
-  Policies(
-    Settings { min_margin: 20, max_move: 10, endings: [49, 99] },
-    PolicyRows.read(header_line + rows),
-  )
-}
+const options = Settings { min_margin: 20, max_move: 10, endings: [49, 99] }
 
 fn settings(policies: Policies, category: Str, price: pricing.Price) -> Text {
   policy = policies.at(policies.number_of(category))
@@ -18,7 +12,7 @@ fn settings(policies: Policies, category: Str, price: pricing.Price) -> Text {
 }
 
 test "each setting comes from the category's row, or else one for all, or else the option" {
-  policies = policies_of("""
+  policies = policies_of(options, """
     ,,5.00,,25,"29,49,79,99"
     ,100.00,,,,99
     tools,,,35,,
@@ -58,7 +52,8 @@ fn any_sample(edit rng: random.Rng) -> Sample {
   Sample { category: ["", "a", "b"][rng.below(3)], from, below, values }
 }
 
-// The model is written from the ticket's words.
+// The model: a covering row for the category wins, or else one for all. It shares no code with
+// `Policies`, so that one slip can't change both.
 fn winner(rows: [Sample], setting: Int, category: Str, price: Int) -> Int? {
   row = try (rows.first_where(each => each.sets(setting, category, price))
     else rows.first_where(each => each.sets(setting, "", price)))
@@ -80,10 +75,8 @@ test "rows in any order give each category and price the settings that the model
   for _ in 0..rng.below(30) {
     row = any_sample(edit rng)
     if rows.any(earlier => clash(earlier, row)) {
-      expect policies_of(rows.map(each => each.line()).join("") + row.line()) fails sheet.Mistake {
-        line: rows.size + 2,
-        ..,
-      }
+      lines = rows.map(each => each.line()).join("") + row.line()
+      expect policies_of(options, lines) fails sheet.Mistake { line: rows.size + 2, .. }
     } else {
       rows.push(row)
     }
@@ -91,7 +84,7 @@ test "rows in any order give each category and price the settings that the model
 
   var shuffled = copy rows
   rng.shuffle(edit shuffled)
-  policies = policies_of(shuffled.map(row => row.line()).join(""))
+  policies = policies_of(options, shuffled.map(row => row.line()).join(""))
   for category in ["", "a", "b", "c"] {
     for price in 0..20 {
       min_margin = Percent(winner(rows, 0, category, price) else 20)

@@ -1,4 +1,4 @@
-const header_line = "category,from_price,below_price,min_margin,max_move,endings\n"
+import ./helpers { policies_header }
 
 test "columns come in any order, among others, and each cell is spelled as it is elsewhere" {
   rows = PolicyRows.read("""
@@ -19,7 +19,7 @@ test "columns come in any order, among others, and each cell is spelled as it is
 
 test "all six columns are needed" {
   name = each("category", "from_price", "below_price", "min_margin", "max_move", "endings")
-  expect PolicyRows.read(header_line.replace(name, "other")) fails Mistake {
+  expect PolicyRows.read(policies_header.replace(name, "other")) fails Mistake {
     line: 1,
     message: "there's no column named {name}",
   }
@@ -43,7 +43,7 @@ test "a cell that doesn't fit is a mistake on its line" {
     ("a,,,,,9", Problem.bad_endings),
     ("a,,,,,\"49,\"", Problem.bad_endings),
   )
-  expect PolicyRows.read("\n{header_line}b,,,,5,\n{row}\n") fails Mistake {
+  expect PolicyRows.read("\n{policies_header}b,,,,5,\n{row}\n") fails Mistake {
     line: 4,
     message: problem.message,
   }
@@ -57,7 +57,7 @@ test "two rows can't give the same category and price one setting, even with the
     (",1,,,,99", ",1000000000,,,,99", "endings"),
   )
   expect PolicyRows.read(
-    header_line + each("{a}\n\n{b}", "{b}\nother,,,1,1,99\n{a}")
+    policies_header + each("{a}\n\n{b}", "{b}\nother,,,1,1,99\n{a}")
   ) fails Mistake {
     line: 4,
     message: "an earlier row sets {name} for some of the same items and prices",
@@ -66,5 +66,5 @@ test "two rows can't give the same category and price one setting, even with the
 
 test "bands may touch, and overlap for another setting or category" {
   other = each("tools,20,,,5,", "tools,,10,,5,", "tools,,,35,,99", "Tools,,,,5,", ",,,,5,")
-  expect PolicyRows.read("{header_line}tools,10,20,,5,\n{other}") succeeds
+  expect PolicyRows.read("{policies_header}tools,10,20,,5,\n{other}") succeeds
 }

@@ -1,7 +1,7 @@
 import csv
 import random
+import ./helpers { catalog_header, policies_of }
 import ./plain
-import ./policy_rows { PolicyRows }
 import ./pricing { Settings }
 
 table Line    | text: Str {
@@ -24,14 +24,13 @@ table Line    | text: Str {
 // The lines before this one have no mistake.
 const valid_lines = Int(Line.same_sku)
 
-fn policies_of(rows: Str) -> Policies {
-  Policies(
-    Settings { min_margin: 20, max_move: 20, endings: [99] },
-    PolicyRows.read("category,from_price,below_price,min_margin,max_move,endings\n{rows}"),
-  )
-}
+const options = Settings { min_margin: 20, max_move: 20, endings: [99] }
 
-fn reprice_in_memory(file: [u8], piece_size: Size, policies: Policies = policies_of("")) -> Text {
+fn reprice_in_memory(
+  file: [u8],
+  piece_size: Size,
+  policies: Policies = policies_of(options),
+) -> Text {
   known_rates = Rates.read("currency,rate\nUSD,1")
   (reports, Summary { counts, .. }) = reprice(
     Source.of(copy file),
@@ -52,14 +51,12 @@ fn outcome(file: Str, piece_size: Size) -> Text {
   reprice_in_memory(file, piece_size) catch Mistake(e) { "line {e.line}: {e.message}" }
 }
 
-const header_line = "sku,cost,currency,price,target_margin\n"
-
 test "where the catalog is cut makes no difference" (
   lines: List<Line>,
   size: u8,
   is_cut_short: Bool,
 ) {
-  var file = "{header_line}"
+  var file = "{catalog_header}"
   for at, line in lines { file.add(line.text.replace("#", "{at}")) }
   if is_cut_short { file.truncate(file.size - 1) }
   expect outcome(file, Int(size) + 1) == outcome(file, file.size)
@@ -68,8 +65,8 @@ test "where the catalog is cut makes no difference" (
 // The plain reader and the plain version, with no pieces, batches or fingerprints.
 fn plain_outcome(
   rows: Str,
-  header: Str = header_line,
-  policies: Policies = policies_of(""),
+  header: Str = catalog_header,
+  policies: Policies = policies_of(options),
 ) -> Text {
   columns = Columns.find(sheet.Header.read(header), policies.has_categories())
   found = catalog.read_rows("\n{rows}", columns, Rates.read("currency,rate\nUSD,1"))
@@ -118,7 +115,7 @@ test "a run reports each row once, or refuses the catalog, as a plain one does" 
   lines = picks.map(pick => Line.all[Int(pick) % valid_lines]) + extra.first_items(2)
   var rows = ""
   for at, line in lines { rows.add(line.text.replace("#", "{at}")) }
-  file = "{header_line}{rows}"
+  file = "{catalog_header}{rows}"
   expected = plain_outcome(rows) catch Mistake(_) {
     expect reprice_in_memory(file, Int(size) + 1) fails Mistake { .. }
     return
@@ -154,7 +151,7 @@ test "each item of a batch gets its own category's policy, however that's spelle
     if at % 5 == 0 { rows.add(",,,,,\n") }
   }
 
-  policies = policies_of(some_rows)
+  policies = policies_of(options, some_rows)
   expect reprice_in_memory(header + rows, 16 * Int(size) + 1, policies)
     == plain_outcome(rows, header, policies)
 }
@@ -184,7 +181,7 @@ test "a category is refused just if no row names it, and one names another that'
   all = spelled_categories
   rows = named.first_items(4).map(each => all[Int(each) % all.size])
   (cell, group) = all[Int(pick) % all.size]
-  policies = policies_of(rows.map(row => "{row.0},,,,,\n").join(""))
+  policies = policies_of(options, rows.map(row => "{row.0},,,,,\n").join(""))
   file = "sku,cost,currency,price,target_margin,category\n"
     + List.filled_by(earlier, n => "{n},1,USD,2,40,\n\n").join("")
     + "A,{Int(pick) / 128},USD,2,40,{cell}\n"
@@ -200,7 +197,7 @@ test "a category is refused just if no row names it, and one names another that'
 
 test "a nearly right category is told each spelling that the policies have" {
   file = "sku,cost,currency,price,target_margin,category\nA,1,USD,2,40,TOOLS\n"
-  expect reprice_in_memory(file, 100, policies_of(some_rows)) fails Mistake {
+  expect reprice_in_memory(file, 100, policies_of(options, some_rows)) fails Mistake {
     line: 2,
     message: `the category "TOOLS" should be spelled "tools" or "Tools", or have a policy row`,
   }
@@ -275,7 +272,8 @@ test "a category is used if an item in any piece has it" {
     Source.of(concat(["sku,cost,currency,price,target_margin,category\n", rows])),
     Rates.read("currency,rate\nUSD,1"),
     policies_of(
-      ["last", "typo", "free", "First", "first", "typo"].map(name => "{name},,,,,\n").join("")
+      options,
+      ["last", "typo", "free", "First", "first", "typo"].map(name => "{name},,,,,\n").join(""),
     ),
     none,
     0,
@@ -287,16 +285,16 @@ test "a category is used if an item in any piece has it" {
 
 test "any spelling of zero is no cost" {
   zero = each("0", "00", "0.", ".0", "0.0000", "0.00000", "-0.00", "+0", "0E-10", " 0 ", "\"0\"")
-  expect outcome("{header_line}Z,{zero},USD,20.99,40\n", 100)
+  expect outcome("{catalog_header}Z,{zero},USD,20.99,40\n", 100)
     .starts_with("held:\nreview:\nZ,20.99,,,,no_cost\n1 item")
 }
 
 test "a mistake in a later piece has its line in the whole file" {
   rows = "\"A\nB\",1,USD,2,40\n\nC,1,USD,2,40\n"
   piece_size = each(1, 20, 1000)
-  expect outcome("{header_line}{rows}D,1,EUR,2,40\n", piece_size)
+  expect outcome("{catalog_header}{rows}D,1,EUR,2,40\n", piece_size)
     == "line 6: the currency has no exchange rate"
-  expect outcome("{header_line}{rows}C,1,USD,2,40\n", piece_size)
+  expect outcome("{catalog_header}{rows}C,1,USD,2,40\n", piece_size)
     == "line 6: the sku C is on an earlier line too"
 }
 
@@ -305,7 +303,7 @@ test "a damaged catalog is repriced or refused, and never causes a panic" (
   new_byte: u8?,
 ) {
   var file = concat([
-    header_line,
+    catalog_header,
     Line.all[..valid_lines].map(line => line.text.replace("#", line.name)).join(""),
   ])
   at = Int(position) % file.size
@@ -318,7 +316,7 @@ test "a damaged catalog is repriced or refused, and never causes a panic" (
 
 test "lines inside a very long cell aren't taken for rows" {
   line = each("A,1,USD,1.80,40\n", "no line feed")
-  file = "{header_line}\"Was:\n{line.repeat(1500)}\",1,USD,1.80,40\nB,9,USD,1.99,40\n"
+  file = "{catalog_header}\"Was:\n{line.repeat(1500)}\",1,USD,1.80,40\nB,9,USD,1.99,40\n"
   expect outcome(file, 3000) == outcome(file, file.size)
   expect outcome(file, 3000)
     .ends_with("2 items: 1 changed, 0 already at the best price, 0 held by a limit, 1 for review")
@@ -326,7 +324,7 @@ test "lines inside a very long cell aren't taken for rows" {
 
 test "any SKU reads back as it was, and has quotes only if it needs them" (sku: Text) {
   quoted = "\"{sku.replace("\"", "\"\"")}\""
-  reports = outcome("{header_line}{quoted},1,USD,1.80,40\n", 100)
+  reports = outcome("{catalog_header}{quoted},1,USD,1.80,40\n", 100)
   if sku.bytes.all(byte => byte == ' ') {
     expect reports == "line 2: the sku is empty"
     return
@@ -346,7 +344,7 @@ test "any SKU reads back as it was, and has quotes only if it needs them" (sku: 
 test "a SKU of any size is known again, wherever it is and however it's quoted" {
   sku = "0123456789".repeat(30).first_bytes(each(1, 7, 8, 9, 16, 17, 33, 64, 65, 300))
   rows = "{sku},1,USD,2,40\n{sku}x,1,USD,2,40\nx{sku},1,USD,2,40\n\"{sku}\",1,USD,2,40"
-  expect outcome(header_line + rows, each(1, 2000))
+  expect outcome(catalog_header + rows, each(1, 2000))
     == "line 5: the sku {sku} is on an earlier line too"
 }
 
@@ -357,7 +355,7 @@ test "an importer that trims SKUs finds each one once, and nothing else is refus
 ) {
   long = "0123456789".repeat(7)
   names = ["", "A", "a", "A\t", "A B", "A  B", "A,B", "\"", "\" A\"", "1234567", long[..60], long]
-  var file = "{header_line}", changes = "", refused_at: Int? = none, seen = Set<Text>()
+  var file = "{catalog_header}", changes = "", refused_at: Int? = none, seen = Set<Text>()
   for row in 0..Int(earlier) { file.add("{row}x,3,USD,4.99,40\n") }
   for row, (pick, before, after) in picks.first_items(4) {
     name = names[Int(pick) % names.size]
@@ -384,7 +382,7 @@ test "an importer that trims SKUs finds each one once, and nothing else is refus
 test "SKUs that only share a fingerprint aren't refused" {
   rows = "\nA,1,USD,2,40\na,1,USD,2,40\n"
   (columns, known_rates) =
-    (Columns.find(sheet.Header.read(header_line)), Rates.read("currency,rate\nUSD,1"))
+    (Columns.find(sheet.Header.read(catalog_header)), Rates.read("currency,rate\nUSD,1"))
   var hashes = Hashes.new(0)
   quick_rows.each_batch(rows, columns, known_rates, items => hashes.add(rows, items))
   suspects = Suspects {

@@ -1,4 +1,5 @@
 import system { FakeDisk }
+import ./helpers { report_names }
 
 with Fs, Disk, FileInfo, FileControl = FakeDisk.new()
 
@@ -66,7 +67,7 @@ test "after a power cut, changes.csv is missing, or whole and from the others' r
 }
 
 fn has_marks(mark: Str) -> Bool {
-  io.list_names("out") == ["changes.csv", "held.csv", "review.csv"]
+  io.list_names("out") == report_names
     and mark_in("out/changes.csv", report.changes_header) == mark
     and mark_in("out/held.csv", report.review_header) == mark
     and mark_in("out/review.csv", report.review_header) == mark
@@ -152,12 +153,12 @@ test "the review isn't lost if its name is a link to the changes" {
 }
 
 test "a run writes to its three names and to no other file, wherever a link leads" {
-  name = each("changes.csv", "held.csv", "review.csv")
-  target: Path = each("changes.csv", "held.csv", "review.csv", "archive.csv", "missing.csv")
+  name = each(report_names)
+  target = each(report_names + ["archive.csv", "missing.csv"])
   save_marked("old")
   io.save("out/archive.csv", "kept")
   io.remove("out/{name}")
-  file_details.make_symlink(target, "out/{name}")
+  file_details.make_symlink(system.any_path(target), "out/{name}")
   save_marked("new")
   expect io.read_text("out/archive.csv") == "kept"
   io.remove("out/archive.csv")
@@ -229,16 +230,15 @@ test "private changes stay private if a rename fails, and the second try works" 
 
 test "reports that are made private while the catalog is read stay private" {
   save_marked("old")
-  paths: [Path; 3] = ["out/changes.csv", "out/held.csv", "out/review.csv"]
   save_once(
     "out",
     () => {},
     (take drafts, _) => {
-      for path in paths { file_details.chmod(path, 0o600) }
+      for name in report_names { file_details.chmod("out/{name}", 0o600) }
       drafts
     },
   )
-  expect paths.all(path => mode_of(path) == 0o600)
+  expect report_names.all(name => mode_of("out/{name}") == 0o600)
 }
 
 test "a report that takes the place of a link to a private file is private" {
@@ -256,7 +256,7 @@ fn owners_of(path: Path) -> (Int, Int)? {
 }
 
 test "a report gets the mode, owner and group that the old one ends with, whichever change fails" {
-  name = each("changes.csv", "held.csv", "review.csv")
+  name = each(report_names)
 
   // The last two can't be read by their owner.
   (mode, user) = each((0o640, 7), (0o200, 0), (0o240, 0))
@@ -283,12 +283,11 @@ test "a report gets the mode, owner and group that the old one ends with, whiche
 
 test "a report that's missing gets the usual permissions, and the others keep theirs" {
   (umask, usual) = each((0o022, 0o644), (0o077, 0o600), (0o002, 0o664))
-  names = ["changes.csv", "held.csv", "review.csv"]
-  missing = each(names)
+  missing = each(report_names)
   is_removed_late = each(false, true)
   Fs.default_umask = umask
   save_marked("old")
-  for name in names { file_details.chmod("out/{name}", 0o640) }
+  for name in report_names { file_details.chmod("out/{name}", 0o640) }
   if not is_removed_late { io.remove("out/{missing}") }
   save_once(
     "out",
@@ -299,13 +298,13 @@ test "a report that's missing gets the usual permissions, and the others keep th
     },
   )
   expect has_marks("")
-  for name in names {
+  for name in report_names {
     expect mode_of("out/{name}") == if name == missing { usual } else { 0o640 }
   }
 }
 
 test "the old reports stay if a group can't be kept" {
-  name = each("changes.csv", "held.csv", "review.csv")
+  name = each(report_names)
   save_marked("old")
   file_details.chown("out", 1000, 1000)
   expect save_once(
