@@ -5,18 +5,97 @@ import tasks
 import server/scenarios { CommandResult, check_concurrent, read_file, run_command, write_file }
 import ./helpers { catalog_header, policies_header, report_names }
 
-const example_catalog: [u8] = embed "../example/catalog.csv"
-const example_rates: [u8] = embed "../example/rates.csv"
+const catalog_file: [u8] = embed "../example/catalog.csv"
+const rates_file: [u8] = embed "../example/rates.csv"
 const policies_file: [u8] = embed "../example/policies.csv"
-const example_policies = policies_file.utf8_lossy()
 const by_category_file: [u8] = embed "../example/by_category.csv"
+
+const example_catalog = catalog_file.utf8_lossy()
+const example_rates = rates_file.utf8_lossy()
+const example_policies = policies_file.utf8_lossy()
 const example_by_category = by_category_file.utf8_lossy()
+
 const inputs = "catalog.csv --rates rates.csv"
 const usual = "{inputs} --min-margin 20 --max-move 10 --endings 49,99 --out reports"
+const with_policies = "{usual} --policies policies.csv"
 
+// The machine starts with the example's catalog and rates.
 fn with_tool(scene: fn()) {
-  files = [("catalog.csv", example_catalog), ("rates.csv", example_rates)]
+  files = [("catalog.csv", catalog_file), ("rates.csv", rates_file)]
   scenarios.run(main, autostart: false, files: files, scene)
+}
+
+fn run_on(catalog: Str, command: Str = usual) -> CommandResult {
+  write_file("catalog.csv", catalog)
+  run_command(command)
+}
+
+fn run_with_policies(catalog: Str, policies: Str) -> CommandResult {
+  write_file("policies.csv", policies)
+  run_on(catalog, with_policies)
+}
+
+// Each is none if its file is missing.
+data Reports { changes: Text? = none, held: Text? = none, review: Text? = none }
+
+// The reports that have these lines after their headers.
+fn reports_with(changes: Str = "", held: Str = "", review: Str = "") -> Reports {
+  Reports {
+    changes: report.changes_header + changes,
+    held: report.review_header + held,
+    review: report.review_header + review,
+  }
+}
+
+fn saved_reports() -> Reports {
+  Reports {
+    changes: read_file("reports/changes.csv"),
+    held: read_file("reports/held.csv"),
+    review: read_file("reports/review.csv"),
+  }
+}
+
+// Runs the command, which has to succeed, and returns what it saved.
+fn reports_for(catalog: Str, command: Str = usual) -> Reports {
+  expect run_on(catalog, command).exit_code == 0
+  saved_reports()
+}
+
+// The run names a mistake in one of its inputs, and the earlier reports stay.
+fn expect_refused(catalog: Str, message: Str, command: Str = usual) {
+  earlier = reports_for(example_catalog)
+  expect run_on(catalog, command) == CommandResult { exit_code: 1, stderr: "reprice: {message}\n" }
+  expect saved_reports() == earlier
+}
+
+fn set_free_bytes(room: Int) {
+  scenarios.main_host().edit_disk(disk => disk.free_bytes = room)
+}
+
+// Counts a run's file operations from 1, for as long as `test_at` says that its run got that far.
+fn each_file_operation(test_at: fn(Int) -> Bool) {
+  for operation in 1..1000 {
+    if not test_at(operation) { return }
+  }
+
+  panic("a run has fewer file operations than that")
+}
+
+// Pauses the usual run for `meanwhile`, just before one of its file operations. The second result
+// is none if the run ended sooner.
+fn run_with_pause<T: Owned>(
+  operation: Int,
+  meanwhile: concurrent fn() -> T,
+) -> (CommandResult, T?) {
+  sim.pause_at_file_operation(operation, 1m, () => run_command(usual), _ => meanwhile())
+}
+
+fn fail_next_disk_call() {
+  scenarios.main_host().edit_disk(disk => disk.failing_calls = [0])
+}
+
+fn mend_disk() {
+  scenarios.main_host().edit_disk(disk => disk.failing_calls = [])
 }
 
 test "the README's example" with scenarios {
@@ -43,12 +122,6 @@ test "the README's example" with scenarios {
   })
 }
 
-fn run_with_policies(catalog: Str, policies: Str) -> CommandResult {
-  write_file("catalog.csv", catalog)
-  write_file("policies.csv", policies)
-  run_command("{usual} --policies policies.csv")
-}
-
 test "the README's policies, in either order, on its example and on more items" with scenarios {
   rows = example_policies.lines()[1..].map(row => "{row}\n") + ["Tools,,,,,\n"]
   policies = policies_header + each(rows, rows.reversed()).join("")
@@ -63,11 +136,12 @@ test "the README's policies, in either order, on its example and on more items" 
     L,clearance,0,USD,9.99,30
     """
   with_tool(() => {
-    expect run_with_policies(example_by_category + more, example_policies) == CommandResult {
-      exit_code: 1,
-      stderr: "reprice: catalog.csv, line 11: "
-        + "the category \"Tools\" should be spelled \"tools\", or have a policy row\n",
-    }
+    write_file("policies.csv", example_policies)
+    expect_refused(
+      example_by_category + more,
+      `catalog.csv, line 11: the category "Tools" should be spelled "tools", or have a policy row`,
+      with_policies,
+    )
 
     expect run_with_policies(example_by_category + more, policies) == CommandResult {
       stdout: "12 items: 4 changed, 4 already at the best price, 2 held by a limit, 2 for review\n",
@@ -109,14 +183,11 @@ test "rows for all need no category column, and a price may land in another band
       stdout: "6 items: 2 changed, 3 already at the best price, 0 held by a limit, 1 for review\n",
     }
 
-    expect saved_reports()
-      == (
-        report.changes_header
-          + "C,199.00,200.95,200.00,179.10,218.90,target\n"
-          + "E,4.99,5.99,6.00,5.63,6.23,target\n",
-        report.review_header,
-        report.review_header + "D,5.00,6.00,5.63,5.50,margin_out_of_reach\n",
-      )
+    expect saved_reports() == reports_with(
+      changes: "C,199.00,200.95,200.00,179.10,218.90,target\n"
+        + "E,4.99,5.99,6.00,5.63,6.23,target\n",
+      review: "D,5.00,6.00,5.63,5.50,margin_out_of_reach\n",
+    )
   })
 }
 
@@ -133,8 +204,8 @@ test "a category that no item has is named once, and only by a run that succeeds
         """,
     }
 
-    scenarios.main_host().edit_disk(disk => disk.free_bytes = 0)
-    result = run_command("{usual} --policies policies.csv")
+    set_free_bytes(0)
+    result = run_command(with_policies)
     expect result.exit_code == 3 and not result.stderr.contains("tolls")
   })
 }
@@ -142,8 +213,7 @@ test "a category that no item has is named once, and only by a run that succeeds
 test "policies with only a header change nothing" with scenarios {
   with_tool(() => {
     expected = (run_command(usual), saved_reports())
-    expect (run_with_policies(example_catalog.utf8_lossy(), policies_header), saved_reports())
-      == expected
+    expect (run_with_policies(example_catalog, policies_header), saved_reports()) == expected
   })
 }
 
@@ -162,30 +232,20 @@ test "a mistake in the policies is named even if no item uses its row, and costs
     ("", "line 1: there's no header"),
   )
   with_tool(() => {
-    earlier = reports_for(example_by_category)
-    expect run_with_policies(example_by_category, policies)
-      == CommandResult { exit_code: 1, stderr: "reprice: policies.csv, {message}\n" }
-    expect saved_reports() == earlier
+    write_file("policies.csv", policies)
+    expect_refused(example_by_category, "policies.csv, {message}", with_policies)
   })
 }
 
 test "a row that names a category needs that column in the catalog" with scenarios {
   catalog = catalog_header + each("", "A,1.50,USD,2.99,60\n")
   with_tool(() => {
-    expect run_with_policies(catalog, each(example_policies, "{policies_header}tools,,,,,"))
-      == CommandResult {
-        exit_code: 1,
-        stderr: "reprice: catalog.csv, line 1: there's no column named category\n",
-      }
+    write_file("policies.csv", each(example_policies, "{policies_header}tools,,,,,"))
+    expect_refused(catalog, "catalog.csv, line 1: there's no column named category", with_policies)
   })
 }
 
 const rivals_header = "sku,cost,currency,price,target_margin,rival_price\n"
-
-fn run_with_rivals(rows: Str, header: Str = rivals_header) -> CommandResult {
-  write_file("catalog.csv", header + rows)
-  run_command(usual)
-}
 
 test "a rival's price under the target is matched" with scenarios {
   rows = """
@@ -205,12 +265,11 @@ test "a rival's price under the target is matched" with scenarios {
 
     """
   with_tool(() => {
-    expect run_with_rivals(rows) == CommandResult {
+    expect run_on(rivals_header + rows) == CommandResult {
       stdout: "6 items: 5 changed, 1 already at the best price, 0 held by a limit, 0 for review\n",
     }
 
-    expect saved_reports()
-      == (report.changes_header + changes, report.review_header, report.review_header)
+    expect saved_reports() == reports_with(changes)
   })
 }
 
@@ -227,7 +286,7 @@ test "with no rival's price under their targets, items get the reports that they
     """
   with_tool(() => {
     without = reports_for(rivals_header.replace("rival_price", "other") + rows)
-    expect run_with_rivals(rows) == CommandResult {
+    expect run_on(rivals_header + rows) == CommandResult {
       stdout: "7 items: 1 changed, 5 already at the best price, 1 held by a limit, 0 for review\n",
     }
 
@@ -244,10 +303,9 @@ test "a rival's price is in the store's currency, and its column may come first"
     20.99,E,12.00,EUR,21.49,40
     """
   with_tool(() => {
-    expect run_with_rivals(rows, "rival_price,sku,cost,currency,price,target_margin\n")
-      == CommandResult {
-        stdout: "5 items: 1 changed, 4 already at the best price, 0 held by a limit, 0 for review\n",
-      }
+    expect run_on("rival_price,sku,cost,currency,price,target_margin\n" + rows) == CommandResult {
+      stdout: "5 items: 1 changed, 4 already at the best price, 0 held by a limit, 0 for review\n",
+    }
 
     expect read_file("reports/changes.csv")
       == report.changes_header + "E,21.49,20.99,20.99,19.35,23.63,rival\n"
@@ -300,17 +358,15 @@ test "the endings and limits outrank a rival's price, and the reports say which 
 
     """
   with_tool(() => {
-    expect run_with_rivals(rows) == CommandResult {
+    expect run_on(rivals_header + rows) == CommandResult {
       stdout: "9 items: 5 changed, 1 already at the best price, 1 held by a limit, 2 for review\n",
     }
 
-    expect saved_reports()
-      == (
-        report.changes_header + changes,
-        report.review_header + "L,15.49,13.99,15.00,17.03,min_margin\n",
-        report.review_header
-          + "M,12.99,12.99,15.00,14.28,margin_out_of_reach\nN,19.99,,,,no_cost\n",
-      )
+    expect saved_reports() == reports_with(
+      changes,
+      held: "L,15.49,13.99,15.00,17.03,min_margin\n",
+      review: "M,12.99,12.99,15.00,14.28,margin_out_of_reach\nN,19.99,,,,no_cost\n",
+    )
   })
 }
 
@@ -321,21 +377,7 @@ test "a rival's price that isn't valid is named with its line, and costs no repo
     ("A,12.00,USD,19.99,40,\nB,12.00,USD,19.99,40,\nC,12.00,USD,19.99,40,-18.99\n", 4),
   )
   message = "rival_price must be empty, or from 0 to 1000000000, with at most 2 decimal places"
-  with_tool(() => {
-    earlier = reports_for(example_catalog.utf8_lossy())
-    expect run_with_rivals(rows)
-      == CommandResult { exit_code: 1, stderr: "reprice: catalog.csv, line {line}: {message}\n" }
-    expect saved_reports() == earlier
-  })
-}
-
-// The catalog is a mistake, and the earlier reports stay.
-fn expect_refused(catalog: Str, message: Str, command: Str = usual) {
-  earlier = reports_for(example_catalog.utf8_lossy())
-  write_file("catalog.csv", catalog)
-  expect run_command(command)
-    == CommandResult { exit_code: 1, stderr: "reprice: catalog.csv, {message}\n" }
-  expect saved_reports() == earlier
+  with_tool(() => expect_refused(rivals_header + rows, "catalog.csv, line {line}: {message}"))
 }
 
 test "stray quotes that make one row of several items are refused" with scenarios {
@@ -346,12 +388,8 @@ test "stray quotes that make one row of several items are refused" with scenario
     C,Nail 2",2.10,USD,3.79,40
 
     """
-  with_tool(
-    () => expect_refused(
-      catalog,
-      "line 2: the row spans lines that look like separate items, so a quote may be out of place",
-    )
-  )
+  message = "the row spans lines that look like separate items, so a quote may be out of place"
+  with_tool(() => expect_refused(catalog, "catalog.csv, line 2: {message}"))
 }
 
 test "other cells with line breaks are welcome" with scenarios {
@@ -368,17 +406,15 @@ test "other cells with line breaks are welcome" with scenarios {
 
     """
   with_tool(() => {
-    write_file("catalog.csv", catalog)
-    expect run_command(usual) == CommandResult {
+    expect run_on(catalog) == CommandResult {
       stdout: "4 items: 1 changed, 1 already at the best price, 1 held by a limit, 1 for review\n",
     }
 
-    expect saved_reports()
-      == (
-        report.changes_header + "A,18.99,19.99,20.00,17.10,20.88,target\n",
-        report.review_header + "B  ,2.99,3.75,2.70,3.28,max_rise\n",
-        report.review_header + "B 1,7.99,,,,no_cost\n",
-      )
+    expect saved_reports() == reports_with(
+      changes: "A,18.99,19.99,20.00,17.10,20.88,target\n",
+      held: "B  ,2.99,3.75,2.70,3.28,max_rise\n",
+      review: "B 1,7.99,,,,no_cost\n",
+    )
   })
 }
 
@@ -386,7 +422,7 @@ test "a column that's nearly rival_price is refused" with scenarios {
   with_tool(
     () => expect_refused(
       "sku,cost,currency,price,target_margin,Rival_Price\nA,12.00,USD,19.99,40,18.99\n",
-      `line 1: the column "Rival_Price" should be spelled "rival_price"`,
+      `catalog.csv, line 1: the column "Rival_Price" should be spelled "rival_price"`,
     )
   )
 }
@@ -400,13 +436,10 @@ test "a category that's only nearly one of the policies' is refused" with scenar
     C,kitchen,7.00,USD,10.49,30
     D,{category},7.00,USD,10.49,30
     """
+  message = "the category \"{category}\" should be spelled \"tools\", or have a policy row"
   with_tool(() => {
     write_file("policies.csv", example_policies)
-    expect_refused(
-      catalog,
-      "line 5: the category \"{category}\" should be spelled \"tools\", or have a policy row",
-      "{usual} --policies policies.csv",
-    )
+    expect_refused(catalog, "catalog.csv, line 5: {message}", with_policies)
   })
 }
 
@@ -420,8 +453,7 @@ test "margins that look like fractions are read as they're written, with a warni
     E,0,USD,9.99,0.99
     """
   with_tool(() => {
-    write_file("catalog.csv", catalog)
-    expect run_command(usual) == CommandResult {
+    expect run_on(catalog) == CommandResult {
       stdout: "5 items: 2 changed, 1 already at the best price, 1 held by a limit, 1 for review\n",
       stderr: "reprice: 2 items have a target margin under 1%; 40% is written 40\n",
     }
@@ -471,11 +503,10 @@ test "the warning counts each item whose margin is above 0 and under 1, once the
   }
 
   with_tool(() => {
-    write_file("catalog.csv", catalog)
-    saved = run_command(usual)
+    saved = run_on(catalog)
     expect (saved.exit_code, saved.stderr) == (0, warning)
 
-    scenarios.main_host().edit_disk(disk => disk.free_bytes = 0)
+    set_free_bytes(0)
     unsaved = run_command(usual)
     expect unsaved.exit_code == 3 and not unsaved.stderr.contains("margin")
   })
@@ -487,48 +518,40 @@ test "a space doesn't hide a repeated or an empty SKU" with scenarios {
     (" ,2.10,USD,3.79,40\n", "line 3: the sku is empty"),
   )
   catalog = "{catalog_header}A,12.00,USD,18.99,40\n{rows}"
-  with_tool(() => expect_refused(catalog, message))
+  with_tool(() => expect_refused(catalog, "catalog.csv, {message}"))
 }
 
 test "an empty catalog gets empty reports" with scenarios {
   with_tool(() => {
-    write_file("catalog.csv", "sku,cost,currency,price,target_margin")
-    expect run_command(usual) == CommandResult {
+    expect run_on("sku,cost,currency,price,target_margin") == CommandResult {
       stdout: "0 items: 0 changed, 0 already at the best price, 0 held by a limit, 0 for review\n",
     }
 
-    expect read_file("reports/changes.csv") == report.changes_header
-    expect read_file("reports/held.csv") == report.review_header
-    expect read_file("reports/review.csv") == report.review_header
+    expect saved_reports() == reports_with()
   })
 }
 
 test "any report may be the only one with lines" with scenarios {
-  (row, change, holding, for_review) = each(
+  (row, changes, held, review) = each(
     ("A,6,USD,10.49,40", "A,10.49,9.99,10.00,9.45,11.53,target\n", "", ""),
     ("A,1.50,USD,2.99,60", "", "A,2.99,3.75,2.70,3.28,max_rise\n", ""),
     ("A,1,USD,2.25,40", "", "", "A,2.25,1.67,2.03,2.47,no_ending_in_range\n"),
   )
   with_tool(() => {
-    (changes, held, review) = reports_for("{catalog_header}{row}")
-    expect changes == report.changes_header + change
-    expect held == report.review_header + holding and review == report.review_header + for_review
+    expect reports_for(catalog_header + row) == reports_with(changes, held, review)
   })
 }
 
 test "each limit may hold a price, and only the one nearest its target is the best" with scenarios {
+  catalog = """
+    sku,cost,currency,price,target_margin
+    A,1.50,USD,2.99,60
+    B,1.00,USD,3.99,50
+    C,8.00,USD,10.49,10
+    D,3.00,USD,4.99,40
+    """
   with_tool(() => {
-    write_file(
-      "catalog.csv",
-      """
-        sku,cost,currency,price,target_margin
-        A,1.50,USD,2.99,60
-        B,1.00,USD,3.99,50
-        C,8.00,USD,10.49,10
-        D,3.00,USD,4.99,40
-        """,
-    )
-    expect run_command(usual) == CommandResult {
+    expect run_on(catalog) == CommandResult {
       stdout: "4 items: 0 changed, 1 already at the best price, 3 held by a limit, 0 for review\n",
     }
 
@@ -543,68 +566,60 @@ test "each limit may hold a price, and only the one nearest its target is the be
 }
 
 test "an item with no cost goes to review, and the smallest cost is priced" with scenarios {
+  catalog = """
+    sku,cost,currency,price,target_margin
+    Z,0,USD,20.99,40
+    Y,0.0000,EUR,0.49,40
+    X,0.00,JPY,0.00,40
+    W,0.0001,USD,20.99,40
+    """
   with_tool(() => {
-    write_file(
-      "catalog.csv",
-      """
-        sku,cost,currency,price,target_margin
-        Z,0,USD,20.99,40
-        Y,0.0000,EUR,0.49,40
-        X,0.00,JPY,0.00,40
-        W,0.0001,USD,20.99,40
-        """,
-    )
-    expect run_command(usual) == CommandResult {
+    expect run_on(catalog) == CommandResult {
       stdout: "4 items: 1 changed, 0 already at the best price, 0 held by a limit, 3 for review\n",
     }
 
-    expect saved_reports()
-      == (
-        report.changes_header + "W,20.99,18.99,0.00,18.90,23.08,max_drop\n",
-        report.review_header,
-        report.review_header + "Z,20.99,,,,no_cost\nY,0.49,,,,no_cost\nX,0.00,,,,no_cost\n",
-      )
+    expect saved_reports() == reports_with(
+      changes: "W,20.99,18.99,0.00,18.90,23.08,max_drop\n",
+      review: "Z,20.99,,,,no_cost\nY,0.49,,,,no_cost\nX,0.00,,,,no_cost\n",
+    )
   })
 }
 
 test "when no price may move, each item is still told apart" with scenarios {
+  catalog = """
+    sku,cost,currency,price,target_margin
+    A,30.00,USD,44.99,45
+    B,30.00,USD,45.00,45
+    C,3.00,USD,4.99,40
+    D,0,USD,4.99,40
+    """
   with_tool(() => {
-    write_file(
-      "catalog.csv",
-      """
-        sku,cost,currency,price,target_margin
-        A,30.00,USD,44.99,45
-        B,30.00,USD,45.00,45
-        C,3.00,USD,4.99,40
-        D,0,USD,4.99,40
-        """,
-    )
-    expect run_command(usual.replace("--max-move 10", "--max-move 0")) == CommandResult {
+    expect run_on(catalog, usual.replace("--max-move 10", "--max-move 0")) == CommandResult {
       stdout: "4 items: 0 changed, 1 already at the best price, 1 held by a limit, 2 for review\n",
     }
 
-    expect saved_reports()
-      == (
-        report.changes_header,
-        report.review_header + "A,44.99,54.55,44.99,44.99,max_rise\n",
-        report.review_header + "B,45.00,54.55,45.00,45.00,no_ending_in_range\nD,4.99,,,,no_cost\n",
-      )
+    expect saved_reports() == reports_with(
+      held: "A,44.99,54.55,44.99,44.99,max_rise\n",
+      review: "B,45.00,54.55,45.00,45.00,no_ending_in_range\nD,4.99,,,,no_cost\n",
+    )
   })
 }
 
-test "a mistake in either file stops the run before anything is written" with scenarios {
+test "a mistake in any input stops the run before anything is written" with scenarios {
   (file, added, message) = each(
     ("catalog.csv", "X,x,1,CHF,2,40", "line 9: the currency has no exchange rate"),
     ("catalog.csv", "TIN-4,x,1,USD,2,40", "line 9: the sku TIN-4 is on an earlier line too"),
     ("catalog.csv", "Z,z,0,XXX,20.99,40", "line 9: the currency has no exchange rate"),
     ("catalog.csv", "TIN-4,x,0,USD,2,40", "line 9: the sku TIN-4 is on an earlier line too"),
     ("rates.csv", "EUR,1.1", "line 6: EUR has a rate already"),
+    ("policies.csv", ",5.00,5.00,,25,", "line 2: from_price must be under below_price"),
   )
   with_tool(() => {
+    write_file("policies.csv", policies_header)
     write_file(file, "{read_file(file) else panic("it's there")}{added}\n")
-    expect run_command(usual)
+    expect run_command(if file == "policies.csv" { with_policies } else { usual })
       == CommandResult { exit_code: 1, stderr: "reprice: {file}, {message}\n" }
-    expect saved_reports() is (none, none, none)
+    expect saved_reports() == Reports {}
   })
 }
 
@@ -662,33 +677,22 @@ test "a missing input is reported" with scenarios {
   })
 }
 
-test "no report replaces either input, however its path is spelled" with scenarios {
-  (input, contents) = each(("catalog.csv", example_catalog), ("rates.csv", example_rates))
+test "no report replaces any input, however its path is spelled" with scenarios {
+  (input, contents, command) = each(
+    ("catalog.csv", example_catalog, usual),
+    ("rates.csv", example_rates, usual),
+    ("policies.csv", example_policies, with_policies),
+  )
   report_path = "reports/{each(report_names)}"
   spelled = each("", "./reports/../") + report_path
   with_tool(() => {
     write_file(report_path, contents)
-    expect run_command(usual.replace(input, spelled)) == CommandResult {
+    expect run_on(example_by_category, command.replace(input, spelled)) == CommandResult {
       exit_code: 2,
       stderr: "reprice: a report would overwrite an input, so choose another folder for --out\n",
     }
 
-    expect read_file(report_path) == contents.utf8()
-  })
-}
-
-test "no report replaces the policies" with scenarios {
-  report_path = "reports/{each(report_names)}"
-  with_tool(() => {
-    write_file("catalog.csv", example_by_category)
-    write_file(report_path, example_policies)
-    expect run_command("{usual} --policies {each("", "./reports/../")}{report_path}")
-      == CommandResult {
-        exit_code: 2,
-        stderr: "reprice: a report would overwrite an input, so choose another folder for --out\n",
-      }
-
-    expect read_file(report_path) == example_policies
+    expect read_file(report_path) == contents
   })
 }
 
@@ -707,27 +711,19 @@ test "a run that saved its reports succeeds, even if nobody reads its counts" wi
     expect run.wait_for_exit(1m) == 0
     expect run.stderr()
       .starts_with("reprice: the reports were saved, but the counts weren't printed")
-    expect saved_reports() == reports_for(example_catalog.utf8_lossy())
+    expect saved_reports() == reports_for(example_catalog)
   })
 }
+
+const with_larger_moves = usual.replace("--max-move 10", "--max-move 30")
 
 test "two runs at once leave the reports of one of them" with scenarios {
   set_time_limit(120s)
   with_tool(() => {
     // Only the first run holds this price, so the two differ in every report.
-    write_file("catalog.csv", concat([example_catalog, "A,a,1.50,USD,2.99,60\n"]))
-    check_concurrent(usual, usual.replace("--max-move 10", "--max-move 30"))
+    write_file("catalog.csv", "{example_catalog}A,a,1.50,USD,2.99,60\n")
+    check_concurrent(usual, with_larger_moves)
   })
-}
-
-fn saved_reports() -> (Text?, Text?, Text?) {
-  (read_file("reports/changes.csv"), read_file("reports/held.csv"), read_file("reports/review.csv"))
-}
-
-fn reports_for(catalog: Str) -> (Text?, Text?, Text?) {
-  write_file("catalog.csv", catalog)
-  expect run_command(usual).exit_code == 0
-  saved_reports()
 }
 
 fn rewrite_catalog(contents: Str, keeps_time: Bool) {
@@ -751,21 +747,14 @@ test "a catalog that's rewritten during a run is repriced as one version or the 
   keeps_time = each(false, true)
   with_tool(() => {
     expected = [reports_for(second), reports_for(first)]
-    for operation in 1..1000 {
+    each_file_operation(operation => {
       write_file("catalog.csv", first)
-      (result, rewritten) = sim.pause_at_file_operation(
-        operation,
-        1m,
-        () => run_command(usual),
-        _ => rewrite_catalog(second, keeps_time),
-      )
+      (result, rewritten) = run_with_pause(operation, () => rewrite_catalog(second, keeps_time))
 
       expect (operation, result.stderr, result.exit_code) == (operation, "", 0)
       expect expected.has(saved_reports())
-      if rewritten is none { return }
-    }
-
-    panic("a run has fewer file operations than that")
+      rewritten is not none
+    })
   })
 }
 
@@ -802,8 +791,7 @@ const still_changing = CommandResult {
 test "a catalog that's still being exported is refused, and the earlier reports stay"
     with scenarios {
   with_tool(() => {
-    expect run_command(usual).exit_code == 0
-    earlier = saved_reports()
+    earlier = reports_for(example_catalog)
     expect run_during_export(1) == still_changing
     expect saved_reports() == earlier
   })
@@ -817,17 +805,14 @@ test "an export that begins at any point of a run, from an empty file, is never 
   }
 
   with_tool(() => {
-    expect run_command(usual).exit_code == 0
-    earlier = saved_reports()
-    for start in 1..1000 {
+    earlier = reports_for(example_catalog)
+    each_file_operation(start => {
       write_file("catalog.csv", "")
       result = run_during_export(start)
       expect (start, [still_changing, still_empty].has(result)) == (start, true)
       expect saved_reports() == earlier
-      if read_file("catalog.csv") == "" { return }
-    }
-
-    panic("a run has fewer file operations than that")
+      read_file("catalog.csv") != ""
+    })
   })
 }
 
@@ -837,10 +822,9 @@ test "on a full disk, a catalog with a mistake leaves the earlier reports" with 
     ("TIN-4,x,1,USD,2,40", "the sku TIN-4 is on an earlier line too"),
   )
   with_tool(() => {
-    expect run_command(usual).exit_code == 0
-    earlier = saved_reports()
-    write_file("catalog.csv", concat([example_catalog, "{added}\n"]))
-    scenarios.main_host().edit_disk(disk => disk.free_bytes = 0)
+    earlier = reports_for(example_catalog)
+    write_file("catalog.csv", "{example_catalog}{added}\n")
+    set_free_bytes(0)
     expect run_command(usual)
       == CommandResult { exit_code: 1, stderr: "reprice: catalog.csv, line 9: {message}\n" }
     expect saved_reports() == earlier
@@ -850,14 +834,12 @@ test "on a full disk, a catalog with a mistake leaves the earlier reports" with 
 test "however little room there is, a run saves its reports or leaves the earlier ones"
     with scenarios {
   with_tool(() => {
-    expect run_command(usual).exit_code == 0
-    wanted = saved_reports()
+    wanted = reports_for(example_catalog)
     var exit_codes = Set<Int>()
     for room in 0..600 by 25 {
-      scenarios.main_host().edit_disk(disk => disk.free_bytes = 1_000_000)
-      expect run_command(usual.replace("--max-move 10", "--max-move 30")).exit_code == 0
-      earlier = saved_reports()
-      scenarios.main_host().edit_disk(disk => disk.free_bytes = room)
+      set_free_bytes(1_000_000)
+      earlier = reports_for(example_catalog, with_larger_moves)
+      set_free_bytes(room)
       result = run_command(usual)
       exit_codes.add(result.exit_code)
       if result.exit_code == 0 {
@@ -874,24 +856,15 @@ test "however little room there is, a run saves its reports or leaves the earlie
 test "a failed write is tried again, and a failed read leaves the earlier reports" with scenarios {
   set_time_limit(120s)
   with_tool(() => {
-    expect run_command(usual).exit_code == 0
-    wanted = saved_reports()
-    for operation in 1..1000 {
-      expect run_command(usual.replace("--max-move 10", "--max-move 30")).exit_code == 0
-      earlier = saved_reports()
-      (result, failed) = sim.pause_at_file_operation(
-        operation,
-        1m,
-        () => run_command(usual),
-        _ => scenarios.main_host().edit_disk(disk => disk.failing_calls = [0]),
-      )
+    wanted = reports_for(example_catalog)
+    each_file_operation(operation => {
+      earlier = reports_for(example_catalog, with_larger_moves)
+      (result, failed) = run_with_pause(operation, () => fail_next_disk_call())
 
-      scenarios.main_host().edit_disk(disk => disk.failing_calls = [])
+      mend_disk()
       expect [(0, wanted), (2, earlier)].has((result.exit_code, saved_reports()))
-      if failed is none { return }
-    }
-
-    panic("a run has fewer file operations than that")
+      failed is not none
+    })
   })
 }
 
@@ -925,30 +898,22 @@ test "private reports and their drafts stay private, whatever happens at any poi
   with_tool(() => {
     expect run_command(usual).exit_code == 0
     set_report_modes(0o600)
-    for operation in 1..1000 {
-      (_, paused) = sim.pause_at_file_operation(
-        operation,
-        1m,
-        () => run_command(usual),
-        _ => {
-          other = if starts_another { some(scenarios.start_command(usual)) } else { none }
-          _ = tasks.sleep(100ms)
-          expect (operation, modes().filter(mode => mode != 0o600)) == (operation, [])
-          if rewrites_catalog { write_file("catalog.csv", example_catalog) }
-          if has_failure {
-            scenarios.main_host().edit_disk(disk => disk.failing_calls = [0])
-          }
+    each_file_operation(operation => {
+      (_, paused) = run_with_pause(operation, () => {
+        other = if starts_another { some(scenarios.start_command(usual)) } else { none }
+        _ = tasks.sleep(100ms)
+        expect (operation, modes().filter(mode => mode != 0o600)) == (operation, [])
+        if rewrites_catalog { write_file("catalog.csv", example_catalog) }
+        if has_failure { fail_next_disk_call() }
 
-          other
-        },
-      )
+        other
+      })
 
-      if (paused else return) is some(other) { _ = other.wait_for_exit(1m) }
-      scenarios.main_host().edit_disk(disk => disk.failing_calls = [])
+      if (paused else return false) is some(other) { _ = other.wait_for_exit(1m) }
+      mend_disk()
       expect (operation, report_modes()) == (operation, [0o600, 0o600, 0o600])
-    }
-
-    panic("a run has fewer file operations than that")
+      true
+    })
   })
 }
 
@@ -958,23 +923,17 @@ test "a change to the reports' permissions is kept, at whatever point of a run i
   (before, after) = each((0o644, 0o600), (0o600, 0o664))
   with_tool(() => {
     expect run_command(usual).exit_code == 0
-    for operation in 1..1000 {
+    each_file_operation(operation => {
       set_report_modes(before)
-      (result, paused) = sim.pause_at_file_operation(
-        operation,
-        1m,
-        () => run_command(usual),
-        _ => {
-          set_report_modes(after)
-          report_modes()
-        },
-      )
+      (result, paused) = run_with_pause(operation, () => {
+        set_report_modes(after)
+        report_modes()
+      })
 
       // A changes.csv that had been removed by then couldn't be changed.
-      expected = (paused else return).map(mode => some(mode else before))
+      expected = (paused else return false).map(mode => some(mode else before))
       expect (operation, result.exit_code, report_modes()) == (operation, 0, expected)
-    }
-
-    panic("a run has fewer file operations than that")
+      true
+    })
   })
 }
