@@ -1,4 +1,4 @@
-// What the command refuses in its inputs, and what it only warns of.
+// What the command accepts and refuses in its inputs, and what it only warns of.
 import server/scenarios { CommandResult, read_file, run_command, write_file }
 import ../helpers { catalog_header, policies_header }
 import ../main {
@@ -6,6 +6,30 @@ import ../main {
   with_policies, with_tool,
 }
 import ../report
+
+test "a spreadsheet's export is read, with its mark, blank rows, quotes and exponents"
+    with scenarios {
+  catalog = "\u{feff},,,,\r\nprice,target_margin,sku,currency,cost\r\n"
+    + "18.99,40,\"P,\"\"1\",USD,12.00\r\n\r\n,,,,\r\n16.49,40,Q,VND,250000"
+  with_tool(() => {
+    write_file("rates.csv", "rate,currency\r\n1,USD\r\n3.9345E-05,VND")
+    expect run_on(catalog) == CommandResult {
+      stdout: "2 items: 1 changed, 1 already at the best price, 0 held by a limit, 0 for review\n",
+    }
+
+    expect saved_reports() == reports_with("\"P,\"\"1\",18.99,19.99,20.00,17.10,20.88,target\n")
+  })
+}
+
+test "a currency can't have two rates, even if no item is in it" with scenarios {
+  with_tool(() => {
+    write_file("rates.csv", "currency,rate\nUSD,1\nEUR,1.08\nEUR,1.10\n")
+    expect run_on("{catalog_header}A,12.00,USD,19.99,40\n") == CommandResult {
+      exit_code: 1,
+      stderr: "reprice: rates.csv, line 4: EUR has a rate already\n",
+    }
+  })
+}
 
 test "a mistake in any input stops the run before anything is written" with scenarios {
   (file, added, message) = each(
@@ -92,6 +116,15 @@ test "margins that look like fractions are read as they're written, with a warni
       C,14.99,15.49,12.00,15.00,16.48,min_margin
 
       """
+  })
+}
+
+test "one small margin is enough for the warning" with scenarios {
+  with_tool(() => {
+    expect run_on("{catalog_header}A,12.00,USD,19.99,0.4\n") == CommandResult {
+      stdout: "1 item: 1 changed, 0 already at the best price, 0 held by a limit, 0 for review\n",
+      stderr: "reprice: 1 item has a target margin under 1%; 40% is written 40\n",
+    }
   })
 }
 

@@ -76,6 +76,22 @@ test "rows for all need no category column, and a price may land in another band
   })
 }
 
+test "a category and a currency may have quotes in their names" with scenarios {
+  catalog = [
+    `sku,category,cost,currency,price,target_margin`,
+    `A,"12"" pipes",14.00,"half ""$""",10.99,30`,
+    `B,pipes,14.00,"half ""$""",9.99,30`,
+  ].join("\n")
+  with_tool(() => {
+    write_file("rates.csv", "currency,rate\n" + `"half ""$""",0.5`)
+    expect run_with_policies(catalog, policies_header + `"12"" pipes",,,35,,`) == CommandResult {
+      stdout: "2 items: 0 changed, 1 already at the best price, 1 held by a limit, 0 for review\n",
+    }
+
+    expect saved_reports() == reports_with(held: "A,10.99,10.00,10.77,12.08,min_margin\n")
+  })
+}
+
 test "a category that no item has is named once, and only by a run that succeeds" with scenarios {
   catalog = "sku,category,cost,currency,price,target_margin\nC,tools,7.00,USD,9.99,30\n"
   policies = "{policies_header}tolls,0,,35,,\ntools,,,,,\ntools ,,,,5,\ntolls,,,,5,\n"

@@ -6,8 +6,9 @@ import ../main {
 }
 
 test "an empty catalog gets empty reports" with scenarios {
+  catalog = "sku,cost,currency,price,target_margin" + each("", "\n")
   with_tool(() => {
-    expect run_on("sku,cost,currency,price,target_margin") == CommandResult {
+    expect run_on(catalog) == CommandResult {
       stdout: "0 items: 0 changed, 0 already at the best price, 0 held by a limit, 0 for review\n",
     }
 
@@ -97,5 +98,27 @@ test "a run that saved its reports succeeds, even if nobody reads its counts" wi
     expect run.stderr()
       .starts_with("reprice: the reports were saved, but the counts weren't printed")
     expect saved_reports() == reports_for(example_catalog)
+  })
+}
+
+test "a ten-thousandth in a cost can decide a price, and a price of 0 can't move" with scenarios {
+  rows = """
+    A,5.12,USD,9.99,50
+    B,5.1201,USD,9.99,50
+    C,7.992,USD,9.99,0
+    D,7.9921,USD,9.99,0
+    E,1.00,USD,0.00,40
+
+    """
+  with_tool(() => {
+    expect run_on(catalog_header + rows) == CommandResult {
+      stdout: "5 items: 2 changed, 1 already at the best price, 1 held by a limit, 1 for review\n",
+    }
+
+    expect saved_reports() == reports_with(
+      changes: "B,9.99,10.49,10.24,9.00,10.98,target\nD,9.99,10.49,7.99,10.00,10.98,min_margin\n",
+      held: "C,9.99,7.99,9.99,10.98,min_margin\n",
+      review: "E,0.00,1.67,1.25,0.00,margin_out_of_reach\n",
+    )
   })
 }

@@ -131,6 +131,28 @@ test "the endings and limits outrank a rival's price, and the reports say which 
   })
 }
 
+test "an item keeps its rival's price when its cost is spelled in an unusual way" with scenarios {
+  rows = """
+    A, 1.2e1 ,USD,19.99,40,18.99
+    B,12.00,USD,18.99,40,18.95
+    C,12.00,USD,15.49,40,13.99
+    D,12.00,USD,12.99,40,12.99
+    E,0,USD,19.99,40,18.99
+
+    """
+  with_tool(() => {
+    expect run_on(rivals_header + rows) == CommandResult {
+      stdout: "5 items: 1 changed, 1 already at the best price, 1 held by a limit, 2 for review\n",
+    }
+
+    expect saved_reports() == reports_with(
+      changes: "A,19.99,18.99,18.99,18.00,21.98,rival\n",
+      held: "C,15.49,13.99,15.00,17.03,min_margin\n",
+      review: "D,12.99,12.99,15.00,14.28,margin_out_of_reach\nE,19.99,,,,no_cost\n",
+    )
+  })
+}
+
 test "a rival's price that isn't valid is named with its line, and costs no report" with scenarios {
   (rows, line) = each(
     ("A,12.00,USD,19.99,40,18.99\nB,12.00,USD,19.99,40,n/a\n", 3),

@@ -10,8 +10,10 @@ const with_larger_moves = usual.replace("--max-move 10", "--max-move 30")
 test "a folder that can't be made is reported" with scenarios {
   with_tool(() => {
     write_file("reports", "a file")
-    result = run_command(usual)
-    expect result.exit_code == 3 and result.stdout == ""
+    expect run_command(usual) == CommandResult {
+      exit_code: 3,
+      stderr: "reprice: the reports weren't saved: \"reports\": it isn't a folder\n",
+    }
   })
 }
 
