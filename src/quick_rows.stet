@@ -116,13 +116,7 @@ inline fn Reader.read_batch(
   if misshapen == first_rows(count) { return true }
   if @has_sku_of_spaces(text, first_rows(count) & ~misshapen) { return false }
   batch.count = count
-  if not @read_items(text, rates, misshapen, edit batch) { return false }
-  if columns.rival_price is none {
-    batch.rival_prices.fill(0)
-  } else if not @read_rival_prices(text, misshapen, edit batch) {
-    return false
-  }
-
+  if not @read_items(text, columns, rates, misshapen, edit batch) { return false }
   @read_skus(text, misshapen, edit batch)
   if columns.category is not none {
     (batch.category_starts, batch.category_ends) = (@categories.starts, @categories.ends)
@@ -188,11 +182,7 @@ simd fn Reader.find_cells(
   require text.size >= 8, 1 <= line_feeds.size <= batch_size + 1
   proved require separators.marks_cells(bits, text, text.size + 1),
     every at in line_feeds { at <= text.size }
-  claim result == first_rows(line_feeds.size - 1) or @is_loaded(text, line_feeds.size - 1)
-  claim if columns.rival_price is not none {
-    result == first_rows(line_feeds.size - 1) or @rivals.is_loaded(text, line_feeds.size - 1)
-  }
-
+  claim result == first_rows(line_feeds.size - 1) or @is_loaded(text, columns, line_feeds.size - 1)
   claim every row in 0..line_feeds.size - 1 {
     has_bit(result, row) or @has_line(text, row, line_feeds[row], line_feeds[row + 1], columns)
   }
@@ -234,22 +224,31 @@ simd fn Reader.has_sku_of_spaces(self, text: [u8], rows: u64) -> Bool {
 }
 
 // Returns false if a row that isn't skipped has a mistake.
-fn Reader.read_items(edit self, text: [u8], rates: Rates, skipped: u64, edit batch: Batch) -> Bool {
+fn Reader.read_items(
+  edit self,
+  text: [u8],
+  columns: Columns,
+  rates: Rates,
+  skipped: u64,
+  edit batch: Batch,
+) -> Bool {
   require text.size >= 8
-  proved require @is_loaded(text, batch.count)
+  proved require @is_loaded(text, columns, batch.count)
   claim if result {
-    every row in 0..batch.count { has_bit(skipped, row) or @is_read(text, row, rates, batch) }
+    every row in 0..batch.count {
+      has_bit(skipped, row) or @is_read(text, row, columns, rates, batch)
+    }
   }
 
-  var left = @read_usual_items(text, rates, edit batch) & ~skipped
+  var left = @read_usual_items(text, columns, rates, edit batch) & ~skipped
   while left != 0 {
     invariant every row in batch.count..batch_size { not has_bit(left, row) }
     invariant every row in 0..batch.count {
-      has_bit(left, row) or has_bit(skipped, row) or @is_read(text, row, rates, batch)
+      has_bit(left, row) or has_bit(skipped, row) or @is_read(text, row, columns, rates, batch)
     }
 
     row = masks.first_set_bit(left)
-    batch.set_item(row, @read_item(text, row, rates) else return false)
+    batch.set_item(row, @read_item(text, row, columns, rates) else return false)
     left = masks.clear_first_set_bit(left)
   }
 
@@ -257,11 +256,20 @@ fn Reader.read_items(edit self, text: [u8], rates: Rates, skipped: u64, edit bat
 }
 
 // Returns the rows that are left for `read_item`.
-simd fn Reader.read_usual_items(edit self, text: [u8], rates: Rates, edit batch: Batch) -> u64 {
+simd fn Reader.read_usual_items(
+  edit self,
+  text: [u8],
+  columns: Columns,
+  rates: Rates,
+  edit batch: Batch,
+) -> u64 {
   require text.size >= 8
-  proved require @is_loaded(text, batch.count)
-  claim every row in 0..batch.count { @has_units(text, row, rates) }
-  claim every row in 0..batch.count { has_bit(result, row) or @is_read(text, row, rates, batch) }
+  proved require @is_loaded(text, columns, batch.count)
+  claim every row in 0..batch.count { @has_units(text, row, columns, rates) }
+  claim every row in 0..batch.count {
+    has_bit(result, row) or @is_read(text, row, columns, rates, batch)
+  }
+
   claim every row in batch.count..batch_size { not has_bit(result, row) }
 
   simd512.enable()
@@ -269,6 +277,7 @@ simd fn Reader.read_usual_items(edit self, text: [u8], rates: Rates, edit batch:
   rates.look_up(text, @currencies, edit @rate_units)
   numerals.read(text, @prices, 2, edit @price_units)
   numerals.read(text, @margins, 2, edit @margin_units)
+  @read_rival_units(text, columns)
 
   var faults = [0; batch_size]
   for group in 0..batch.count.ceil_div(lanes) {
@@ -280,19 +289,32 @@ simd fn Reader.read_usual_items(edit self, text: [u8], rates: Rates, edit batch:
       rate: Rate = Rate.of(Ratio.units(@rate_units[row])) else 1
       price: Price = Price.of(Money.units(@price_units[row])) else 0
       margin: Margin = Margin.of(Percent.units(@margin_units[row])) else 0
+      rival_price: Price = Price.of(Money.units(@rival_units[row])) else 0
       (batch.costs[row], batch.rates[row]) = (cost, rate)
       (batch.prices[row], batch.target_margins[row]) = (price, margin)
+      batch.rival_prices[row] = rival_price
 
       // A number that was out of range has been replaced.
       is_in_range = (cost.units == @cost_units[row])
         & (rate.units == @rate_units[row])
         & (price.units == @price_units[row])
         & (margin.units == @margin_units[row])
+        & (rival_price.units == @rival_units[row])
       faults[row] = if is_in_range & is_surely_priceable(cost, rate) { 0 } else { 1 }
     }
   }
 
   rows_where(batch.count, row => faults[row] != 0)
+}
+
+// An item has no rival's price, which is written 0, if its cell is empty or there's no such column.
+inline fn Reader.read_rival_units(edit self, text: [u8], columns: Columns) {
+  if columns.rival_price is none { return @rival_units.fill(0) }
+
+  numerals.read(text, @rivals, 2, edit @rival_units)
+  for row in 0..batch_size {
+    @rival_units[row] = if @rivals.size(row) == 0 { 0 } else { @rival_units[row] }
+  }
 }
 
 // Each number is rounded up to 30 bits, so that their product fits in a lane.
@@ -302,10 +324,10 @@ inline fn is_surely_priceable(cost: Cost, rate: Rate) -> Bool {
   ((cost.units >> 20) + 1) * ((rate.units >> 20) + 1) <= 9_000_000_000
 }
 
-// Reads a row whose numbers or currency the vector code doesn't know.
-fn Reader.read_item(self, text: [u8], row: Row, rates: Rates) -> Item? {
-  proved require @has_units(text, row, rates)
-  claim if result is some(item) { @spells(text, row, rates, item) }
+// Keeps what the vector code made of a row, and reads the cells that it didn't know.
+fn Reader.read_item(self, text: [u8], row: Row, columns: Columns, rates: Rates) -> Item? {
+  proved require @has_units(text, row, columns, rates)
+  claim if result is some(item) { @spells(text, row, columns, rates, item) }
 
   cost = try (Cost.of(SupplierMoney.units(@cost_units[row]))
     else catalog.read_cost(try @costs.bytes(text, row).utf8()))
@@ -313,62 +335,17 @@ fn Reader.read_item(self, text: [u8], row: Row, rates: Rates) -> Item? {
     else catalog.read_price(try @prices.bytes(text, row).utf8()))
   target_margin = try (Margin.of(Percent.units(@margin_units[row]))
     else catalog.read_margin(try @margins.bytes(text, row).utf8()))
-  currency = @currencies.bytes(text, row)
-  rate = try (if currency.has('"') {
-    rates.get(currency.replace("\"\"", "\""))
-  } else {
-    rates.get(currency)
-  })
+  rival_price = try (Price.of(Money.units(@rival_units[row]))
+    else catalog.read_rival_price(try @rivals.bytes(text, row).utf8()))
+  rate =
+    try (Rate.of(Ratio.units(@rate_units[row])) else rate_of(@currencies.bytes(text, row), rates))
 
-  if pricing.is_priceable(cost, rate) { Item { cost, rate, price, target_margin } } else { none }
+  if not pricing.is_priceable(cost, rate) { return none }
+  Item { cost, rate, price, target_margin, rival_price }
 }
 
-// Returns false if a row that isn't skipped has a mistake.
-fn Reader.read_rival_prices(edit self, text: [u8], skipped: u64, edit batch: Batch) -> Bool {
-  require text.size >= 8
-  proved require @rivals.is_loaded(text, batch.count)
-  claim if result {
-    every row in 0..batch.count {
-      has_bit(skipped, row) or @spells_rival(text, row, batch.rival_prices[row])
-    }
-  }
-
-  var left = @read_usual_rival_prices(text, edit batch) & ~skipped
-  while left != 0 {
-    invariant every row in 0..batch.count {
-      has_bit(left, row)
-        or has_bit(skipped, row)
-        or @spells_rival(text, row, batch.rival_prices[row])
-    }
-
-    row = masks.first_set_bit(left)
-    cell = @rivals.bytes(text, row).utf8() else return false
-    batch.rival_prices[row] = catalog.read_rival_price(cell) else return false
-    left = masks.clear_first_set_bit(left)
-  }
-
-  true
-}
-
-// Returns the rows whose cells are neither empty nor spelled in the usual way.
-simd fn Reader.read_usual_rival_prices(edit self, text: [u8], edit batch: Batch) -> u64 {
-  require text.size >= 8
-  proved require @rivals.is_loaded(text, batch.count)
-  claim every row in 0..batch.count {
-    has_bit(result, row) or @spells_rival(text, row, batch.rival_prices[row])
-  }
-
-  simd512.enable()
-  numerals.read(text, @rivals, 2, edit @rival_units)
-  for row in 0..batch_size {
-    batch.rival_prices[row] = Price.of(Money.units(@rival_units[row])) else 0
-  }
-
-  // A number that was unusual or out of range has been replaced by 0, which suits an empty cell.
-  rows_where(
-    batch.count,
-    row => (batch.rival_prices[row].units != @rival_units[row]) & (@rivals.size(row) != 0),
-  )
+inline fn rate_of(cell: [u8], rates: Rates) -> Rate? {
+  if cell.has('"') { rates.get(cell.replace("\"\"", "\"")) } else { rates.get(cell) }
 }
 
 simd fn Reader.read_skus(self, text: [u8], skipped: u64, edit batch: Batch) {

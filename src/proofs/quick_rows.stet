@@ -1,11 +1,12 @@
 // What each stage of the fast reader knows about a row.
 part of quick_rows
 
-spec fn Reader.is_loaded(self, text: [u8], count: Int) -> Bool {
+spec fn Reader.is_loaded(self, text: [u8], columns: Columns, count: Int) -> Bool {
   @costs.is_loaded(text, count)
     and @currencies.is_loaded(text, count)
     and @prices.is_loaded(text, count)
     and @margins.is_loaded(text, count)
+    and (columns.rival_price is none or @rivals.is_loaded(text, count))
 }
 
 // Each row that's still within the text has passed this many of its line's cells.
@@ -92,30 +93,50 @@ spec fn Reader.has_line(self, text: [u8], row: Row, from: Int, to: Int, columns:
 }
 
 // The batch has the item that this row's cells spell.
-spec fn Reader.is_read(self, text: [u8], row: Row, rates: Rates, batch: Batch) -> Bool {
-  batch.item(row) is some(item) and @spells(text, row, rates, item)
+spec fn Reader.is_read(
+  self,
+  text: [u8],
+  row: Row,
+  columns: Columns,
+  rates: Rates,
+  batch: Batch,
+) -> Bool {
+  batch.item(row) is some(item) and @spells(text, row, columns, rates, item)
 }
 
-spec fn Reader.spells(self, text: [u8], row: Row, rates: Rates, item: Item) -> Bool {
+spec fn Reader.spells(
+  self,
+  text: [u8],
+  row: Row,
+  columns: Columns,
+  rates: Rates,
+  item: Item,
+) -> Bool {
   last_end =
     max(max(@costs.ends[row], @currencies.ends[row]), max(@prices.ends[row], @margins.ends[row]))
-  if last_end <= text.size {
-    @costs.size(row) >= 0
-      and @currencies.size(row) >= 0
-      and @prices.size(row) >= 0
-      and @margins.size(row) >= 0
-      and layout.is_cost(text[@costs.starts[row]..@costs.ends[row]], item.cost)
-      and layout.is_rate(text[@currencies.starts[row]..@currencies.ends[row]], rates, item.rate)
-      and layout.is_price(text[@prices.starts[row]..@prices.ends[row]], item.price)
-      and layout.is_margin(text[@margins.starts[row]..@margins.ends[row]], item.target_margin)
-  }
+  @spells_rival(text, row, columns, item.rival_price)
+    and if last_end <= text.size {
+      @costs.size(row) >= 0
+        and @currencies.size(row) >= 0
+        and @prices.size(row) >= 0
+        and @margins.size(row) >= 0
+        and layout.is_cost(text[@costs.starts[row]..@costs.ends[row]], item.cost)
+        and layout.is_rate(text[@currencies.starts[row]..@currencies.ends[row]], rates, item.rate)
+        and layout.is_price(text[@prices.starts[row]..@prices.ends[row]], item.price)
+        and layout.is_margin(text[@margins.starts[row]..@margins.ends[row]], item.target_margin)
+    }
 }
 
-spec fn Reader.has_units(self, text: [u8], row: Row, rates: Rates) -> Bool {
+spec fn Reader.has_units(self, text: [u8], row: Row, columns: Columns, rates: Rates) -> Bool {
   numerals.is_read(text, @costs, row, 4, @cost_units[row])
     and rates.is_found(text, @currencies, row, @rate_units[row])
     and numerals.is_read(text, @prices, row, 2, @price_units[row])
     and numerals.is_read(text, @margins, row, 2, @margin_units[row])
+    and if columns.rival_price is none or @rivals.size(row) == 0 {
+      @rival_units[row] == 0
+    } else {
+      numerals.is_read(text, @rivals, row, 2, @rival_units[row])
+    }
 }
 
 spec fn Reader.is_copied(self, row: Row, batch: Batch) -> Bool {
@@ -123,19 +144,16 @@ spec fn Reader.is_copied(self, row: Row, batch: Batch) -> Bool {
     and batch.rates[row].units == @rate_units[row]
     and batch.prices[row].units == @price_units[row]
     and batch.target_margins[row].units == @margin_units[row]
+    and batch.rival_prices[row].units == @rival_units[row]
     and pricing.is_priceable(batch.costs[row], batch.rates[row])
 }
 
-spec fn Reader.spells_rival(self, text: [u8], row: Row, price: Price) -> Bool {
+spec fn Reader.spells_rival(self, text: [u8], row: Row, columns: Columns, price: Price) -> Bool {
+  if columns.rival_price is none { return price == 0 }
   if @rivals.ends[row] <= text.size {
     @rivals.size(row) >= 0
       and layout.is_rival_price(text[@rivals.starts[row]..@rivals.ends[row]], price)
   }
-}
-
-spec fn Reader.has_rival(self, text: [u8], row: Row, columns: Columns, batch: Batch) -> Bool {
-  price = batch.rival_prices[row]
-  if columns.rival_price is none { price == 0 } else { @spells_rival(text, row, price) }
 }
 
 spec fn Reader.has_sku(self, text: [u8], row: Row, batch: Batch) -> Bool {
@@ -166,10 +184,9 @@ proof fn kept_rows_are_lines(
     if has_bit(kept, row) {
       row < batch.count
         and reader.has_line(text, row, ends[first + row], ends[first + row + 1], columns)
-        and reader.is_read(text, row, rates, batch)
+        and reader.is_read(text, row, columns, rates, batch)
         and reader.has_sku(text, row, batch)
         and reader.has_category(row, columns, batch)
-        and reader.has_rival(text, row, columns, batch)
     }
   }
 
@@ -237,8 +254,8 @@ proof fn row_is_line(
   spec ends = layout.line_ends_before(text, text.size + 1)
 
   require 1 <= line < ends.size, reader.has_line(text, row, ends[line - 1], ends[line], columns)
-  require reader.is_read(text, row, rates, batch), reader.has_sku(text, row, batch)
-  require reader.has_category(row, columns, batch), reader.has_rival(text, row, columns, batch)
+  require reader.is_read(text, row, columns, rates, batch), reader.has_sku(text, row, batch)
+  require reader.has_category(row, columns, batch)
 
   claim is_line(batch, row, text, columns, rates)
 }
