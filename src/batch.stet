@@ -196,3 +196,13 @@ pub inline fn each_row<E>(rows: u64, visit: fn(Row) fails E) {
     left = masks.clear_first_set_bit(left)
   }
 }
+
+pub inline fn any_row(rows: u64, is_wanted: fn(Row) -> Bool) -> Bool {
+  var left = rows
+  while left != 0 {
+    if is_wanted(masks.first_set_bit(left)) { return true }
+    left = masks.clear_first_set_bit(left)
+  }
+
+  false
+}

@@ -4,7 +4,7 @@ part proofs/quick_rows
 
 import masks
 import cpu/simd512
-import ./batch { Batch, Offset, Row, batch_size, each_row, first_rows, lanes, rows_where }
+import ./batch { Batch, Offset, Row, any_row, batch_size, first_rows, lanes, rows_where }
 import ./catalog { Columns, Rows }
 import ./cells { Cells, Walk }
 import ./layout { Contents, end_of_cells }
@@ -72,6 +72,20 @@ fn visit_rows<E>(text: [u8], columns: Columns, rates: Rates, visit: fn(Batch) fa
   true
 }
 
+// This makes the prover check that each batch that's handed to a caller is lines of the text. A
+// claim can't speak of the calls of `visit` itself, so they go through here.
+inline fn visit_lines<E>(
+  batch: Batch,
+  _text: [u8],
+  _columns: Columns,
+  _rates: Rates,
+  visit: fn(Batch) fails E,
+) {
+  proved require layout.are_lines(batch, _text, _columns, _rates)
+
+  visit(batch)
+}
+
 // Whether any row spans lines, of which the first and the last look like items.
 fn has_merged_items(text: [u8], line_feeds: [Offset], columns: Columns, rates: Rates) -> Bool {
   for at in 1..line_feeds.size {
@@ -102,57 +116,55 @@ inline fn Reader.read_batch(
 
   count = min(found.line_feeds.size - 1 - first, batch_size)
   line_feeds = found.line_feeds[first..first + count + 1]
-  batch.count = 0
-  if is_plainly_blank(text[line_feeds[0]..line_feeds[count]]) { return true }
-
-  misshapen = @find_cells(text, found.bits, line_feeds, columns)
-  each_row(
-    misshapen,
-    row => refuse_unless_blank(text, line_feeds[row..], columns, rates),
-  ) catch Refused {} {
-    return false
+  filled = @find_filled_rows(text, found.bits, line_feeds, columns, rates) else return false
+  if filled == 0 {
+    batch.count = 0
+    return true
   }
 
-  if misshapen == first_rows(count) { return true }
-  if @has_sku_of_spaces(text, first_rows(count) & ~misshapen) { return false }
   batch.count = count
-  if not @read_items(text, columns, rates, misshapen, edit batch) { return false }
-  @read_skus(text, misshapen, edit batch)
-  if columns.category is not none {
-    (batch.category_starts, batch.category_ends) = (@categories.starts, @categories.ends)
-  }
+  if not @read_items(text, columns, rates, filled, edit batch) { return false }
+  @read_skus(text, filled, edit batch)
+  @read_categories(columns, edit batch)
 
-  kept = first_rows(count) & ~misshapen
-  proof kept_rows_are_lines(self, batch, kept, text, first, columns, rates)
+  proof kept_rows_are_lines(self, batch, filled, text, first, columns, rates)
   spec before = batch
-  if misshapen != 0 { batch.keep(kept) }
-  proof only_lines_are_left(before, batch, kept, text, columns, rates)
+  if filled != first_rows(count) { batch.keep(filled) }
+  proof only_lines_are_left(before, batch, filled, text, columns, rates)
   true
 }
 
-inline fn visit_lines<E>(
-  batch: Batch,
-  _text: [u8],
-  _columns: Columns,
-  _rates: Rates,
-  visit: fn(Batch) fails E,
-) {
-  proved require layout.are_lines(batch, _text, _columns, _rates)
+// Finds the cells, and returns the rows that aren't blank. It returns none if one of those has no
+// SKU, or the wrong number of cells.
+inline fn Reader.find_filled_rows(
+  edit self,
+  text: [u8],
+  bits: [u8],
+  line_feeds: [Offset],
+  columns: Columns,
+  rates: Rates,
+) -> u64? {
+  count = line_feeds.size - 1
+  if is_plainly_blank(text[line_feeds[0]..line_feeds[count]]) { return 0 }
 
-  visit(batch)
+  misshapen = @find_cells(text, bits, line_feeds, columns)
+  if any_row(misshapen, row => not is_blank(text, line_feeds[row..], columns, rates)) {
+    return none
+  }
+
+  filled = first_rows(count) & ~misshapen
+  if @has_sku_of_spaces(text, filled) { none } else { filled }
 }
 
-data Refused {}
-
-fn is_plainly_blank(lines: [u8]) -> Bool { lines.skip(0, separators_and_returns) == lines.size }
-
-fn refuse_unless_blank(text: [u8], line_feeds: [Offset], columns: Columns, rates: Rates) {
+// Whether the line between the first two line feeds is one that the plain reader skips.
+fn is_blank(text: [u8], line_feeds: [Offset], columns: Columns, rates: Rates) -> Bool {
   line = text[line_feeds[0]..min(line_feeds[1] + 1, text.size)]
-  if is_plainly_blank(line) { return }
-
-  rows = catalog.read_rows(line, columns, rates) catch _ { fail Refused {} }
-  if not rows.items.is_empty() { fail Refused {} }
+  is_plainly_blank(line)
+    or (catalog.read_rows(line, columns, rates).items.is_empty() catch _ { false })
 }
+
+// A quick test, which misses blank rows that have quotes.
+fn is_plainly_blank(lines: [u8]) -> Bool { lines.skip(0, separators_and_returns) == lines.size }
 
 // Scratch space for one batch.
 data Reader {
@@ -215,36 +227,34 @@ simd fn Reader.find_cells(
 
 // Whether any of these rows has nothing but spaces in its SKU.
 simd fn Reader.has_sku_of_spaces(self, text: [u8], rows: u64) -> Bool {
-  var is_found = false
-  each_row(
+  any_row(
     rows & rows_where(batch_size, row => @skus.ends_in(row, ' ')),
-    row => is_found |= @skus.bytes(text, row).all(byte => byte == ' '),
+    row => @skus.bytes(text, row).all(byte => byte == ' '),
   )
-  is_found
 }
 
-// Returns false if a row that isn't skipped has a mistake.
+// Returns false if any of these rows has a mistake.
 fn Reader.read_items(
   edit self,
   text: [u8],
   columns: Columns,
   rates: Rates,
-  skipped: u64,
+  rows: u64,
   edit batch: Batch,
 ) -> Bool {
   require text.size >= 8
   proved require @is_loaded(text, columns, batch.count)
   claim if result {
     every row in 0..batch.count {
-      has_bit(skipped, row) or @is_read(text, row, columns, rates, batch)
+      not has_bit(rows, row) or @is_read(text, row, columns, rates, batch)
     }
   }
 
-  var left = @read_usual_items(text, columns, rates, edit batch) & ~skipped
+  var left = @read_usual_items(text, columns, rates, edit batch) & rows
   while left != 0 {
     invariant every row in batch.count..batch_size { not has_bit(left, row) }
     invariant every row in 0..batch.count {
-      has_bit(left, row) or has_bit(skipped, row) or @is_read(text, row, columns, rates, batch)
+      has_bit(left, row) or not has_bit(rows, row) or @is_read(text, row, columns, rates, batch)
     }
 
     row = masks.first_set_bit(left)
@@ -348,11 +358,12 @@ inline fn rate_of(cell: [u8], rates: Rates) -> Rate? {
   if cell.has('"') { rates.get(cell.replace("\"\"", "\"")) } else { rates.get(cell) }
 }
 
-simd fn Reader.read_skus(self, text: [u8], skipped: u64, edit batch: Batch) {
-  claim every row in 0..batch.count { has_bit(skipped, row) or @has_sku(text, row, batch) }
+// A SKU keeps its quotes if a report will need them.
+simd fn Reader.read_skus(self, text: [u8], rows: u64, edit batch: Batch) {
+  claim every row in 0..batch.count { not has_bit(rows, row) or @has_sku(text, row, batch) }
 
   (batch.sku_starts, batch.sku_ends) = (@skus.starts, @skus.ends)
-  var left = @skus.quoted & first_rows(batch.count) & ~skipped
+  var left = @skus.quoted & first_rows(batch.count) & rows
   while left != 0 {
     invariant every row in 0..batch.count {
       if has_bit(left, row) {
@@ -360,7 +371,7 @@ simd fn Reader.read_skus(self, text: [u8], skipped: u64, edit batch: Batch) {
           and batch.sku_starts[row] == @skus.starts[row]
           and batch.sku_ends[row] == @skus.ends[row]
       } else {
-        has_bit(skipped, row) or @has_sku(text, row, batch)
+        not has_bit(rows, row) or @has_sku(text, row, batch)
       }
     }
 
@@ -371,5 +382,11 @@ simd fn Reader.read_skus(self, text: [u8], skipped: u64, edit batch: Batch) {
     }
 
     left = masks.clear_first_set_bit(left)
+  }
+}
+
+inline fn Reader.read_categories(self, columns: Columns, edit batch: Batch) {
+  if columns.category is not none {
+    (batch.category_starts, batch.category_ends) = (@categories.starts, @categories.ends)
   }
 }
