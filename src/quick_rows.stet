@@ -5,7 +5,7 @@ part proofs/quick_rows
 import masks
 import cpu/simd512
 import ./batch { Batch, Offset, Row, any_row, batch_size, first_rows, lanes, rows_where }
-import ./catalog { Columns, Rows }
+import ./catalog { Columns }
 import ./cells { Cells, Walk }
 import ./layout { Contents, end_of_cells }
 import ./numerals { Units }
@@ -24,35 +24,6 @@ pub fn each_batch<E>(text: [u8], columns: Columns, rates: Rates, visit: fn(Batch
       panic("the fast reader should accept what the plain one does")
     }
   }
-}
-
-// All that `each_batch` visits. The command has no use for the rows at once, so this is for the
-// claim, which covers what the proofs don't: no row is left out, and the same mistakes are refused.
-pub fn read_rows(text: [u8], columns: Columns, rates: Rates) -> Rows {
-  tested claim same as catalog.read_rows
-
-  // A piece starts with a line feed, and a row is only this short if two columns are the same one.
-  if not text.starts_with("\n") or text.size < 8 { return catalog.read_rows(text, columns, rates) }
-
-  var rows = Rows {}
-  each_batch(
-    text,
-    columns,
-    rates,
-    batch => for row in 0..batch.count {
-      sku = batch.sku(text, row).utf8_lossy()
-      rows.skus.push(
-        if sku.starts_with("\"") { sku[1..sku.size - 1].replace("\"\"", "\"") } else { sku }
-      )
-      if columns.category is not none {
-        rows.categories.push(batch.category(text, row).utf8_lossy().replace("\"\"", "\""))
-      }
-
-      rows.items.push(batch.item(row) else panic("the reader only lets a priceable item through"))
-    },
-  )
-
-  rows
 }
 
 // Returns false if the text has a mistake, or is too short to have a row.

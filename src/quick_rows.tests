@@ -1,5 +1,6 @@
 import csv
 import random
+import ./catalog { Rows }
 import ./sheet { Header, Mistake }
 
 fn contents_of(cell: Str) -> Text {
@@ -7,7 +8,11 @@ fn contents_of(cell: Str) -> Text {
   rows[0][1]
 }
 
-fn read(text: [u8], columns: Columns, rates: Rates) -> Rows {
+// All that `each_batch` visits. The claim covers what the proofs don't: no row is left out, and the
+// same mistakes are refused.
+fn read_rows(text: [u8], columns: Columns, rates: Rates) -> Rows {
+  tested claim same as catalog.read_rows
+
   var rows = Rows {}
   each_batch(
     text,
@@ -68,12 +73,14 @@ fn any_rows(seed: u64, count: Int) -> (List<u8>, Columns) {
 
 fn expect_as_plain(text: [u8], columns: Columns, rates: Rates) {
   expected = catalog.read_rows(text, columns, rates) catch mistake {
-    expect read_rows(text, columns, rates) fails Mistake { .. }
-    expect read(text, columns, rates) fails Mistake { line: mistake.line, message: mistake.message }
+    expect read_rows(text, columns, rates) fails Mistake {
+      line: mistake.line,
+      message: mistake.message,
+    }
+
     return
   }
 
-  expect read(text, columns, rates) == expected
   expect read_rows(text, columns, rates) == expected
 }
 
@@ -157,7 +164,7 @@ test "a cost is refused just past the largest, however the rate makes it up" {
 
 test "rows of every spelling are read as the plain reader does" (seed: u64, count: u8) {
   (text, columns) = any_rows(seed, count % 140)
-  expect read(text, columns, some_rates()) == catalog.read_rows(text, columns, some_rates())
+  expect read_rows(text, columns, some_rates()) == catalog.read_rows(text, columns, some_rates())
 }
 
 test "a cell may have any size, and blank rows may be anywhere" {
@@ -210,7 +217,7 @@ test "lines that look like items are refused by both readers, wherever their lin
 
 test "a short row isn't made up for by a long one" {
   columns = Columns.find(Header.read("sku,cost,currency,price,target_margin,name"))
-  expect read("\nA,1,USD,2,40\nx,B,1,USD,2,40,y\n", columns, some_rates()) fails Mistake {
+  expect read_rows("\nA,1,USD,2,40\nx,B,1,USD,2,40,y\n", columns, some_rates()) fails Mistake {
     line: 2,
     message: "the row has 5 cells, but the header has 6",
   }
@@ -239,14 +246,14 @@ test "a row that the plain reader skips or refuses is treated the same" {
   )
   text = "\nFIRST-ROW,1,USD,2,40\n{row}\n"
   expect_as_plain(text, columns, some_rates())
-  expect (read(text, columns, some_rates()).items.size catch e { -e.line })
+  expect (read_rows(text, columns, some_rates()).items.size catch e { -e.line })
     == if row is "" | ",,,," { 1 } else { -3 }
 }
 
 test "every spelling is tried in each run of the tests" {
   for seed in 0..50 {
     (text, columns) = any_rows(u64(seed), 10)
-    expect read(text, columns, some_rates()).items.size == 10
+    expect read_rows(text, columns, some_rates()).items.size == 10
     expect_as_plain(text, columns, some_rates())
   }
 }
@@ -261,5 +268,5 @@ test "blank rows under a very wide header don't overflow the count of cells" {
     width: 71_499_008_037_633_921,
   }
 
-  expect read("\n".repeat(130), columns, some_rates()).items.is_empty()
+  expect read_rows("\n".repeat(130), columns, some_rates()).items.is_empty()
 }
