@@ -14,6 +14,7 @@ import ./run
 import ./saving { Drafts, Turn, changes_path, held_path, review_path }
 import ./sheet { Mistake }
 import ./source { Source, Unreadable }
+import ./tally { Tally }
 import ./vector
 
 // Only these write: the reports, their drafts and the scratch file.
@@ -75,6 +76,10 @@ fn bad_input(file: cli.File, mistake: Mistake) -> Failure {
 }
 
 fn cant_start(message: Str) -> Failure { Failure { exit_code: 2, message } }
+
+fn not_saved(cause: io.Error) -> Failure {
+  Failure { exit_code: 3, message: "the reports weren't saved: {cause}" }
+}
 
 fn refuse_overwriting(path: Path, folder: Path) {
   claim if succeeds {
@@ -149,7 +154,7 @@ fn reprice_from(
   }
 
   policies = Policies(options.settings(), rows)
-  var summary = run.Summary {}
+  var tally = Tally.new(policies)
   saving.save(
     options.out.path(),
     edit turn,
@@ -159,32 +164,18 @@ fn reprice_from(
     (take drafts, scratch_folder) => {
       (filled, found) =
         run.reprice(catalog, known_rates, policies, scratch_folder, drafts, Drafts.add)
-      summary = found
+      tally = found
       filled
     },
   ) catch e {
     match e {
       Mistake(mistake) => fail bad_input(options.catalog, mistake)
       Unreadable(unreadable) => fail unreadable.cause
-      io.Error(cause) => fail Failure {
-        exit_code: 3,
-        message: "the reports weren't saved: {cause}",
-      }
+      io.Error(cause) => fail not_saved(cause)
     }
   }
 
-  for category in summary.unused_categories {
-    Log.line("reprice: the policies name the category {category}, but no item has it")
-  }
-
-  if summary.small_margins > 0 {
-    items_have = system.unquoted_line(summary.small_margins.with_noun("item has", "items have"))
-    Log.line("reprice: {items_have} a target margin under 1%; 40% is written 40")
-  }
-
-  io.write_stdout("{summary.counts.summary()}\n") catch e {
-    Log.line("reprice: the reports were saved, but the counts weren't printed: {e}")
-  }
+  tally.announce(policies)
 }
 
 fn main() -> u8 {

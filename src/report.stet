@@ -5,6 +5,7 @@ import masks
 import ./amounts { Amounts, Length, cell_of, magnitude }
 import ./batch { Batch, Decisions, Row, batch_size, rows_where }
 import ./pricing { Decision, Money, Reason }
+import ./tally { Counts }
 
 pub const changes_header =
   "sku,old_price,new_price,target_price,lowest_allowed,highest_allowed,reason\n"
@@ -12,15 +13,8 @@ pub const changes_header =
 // The held prices have this header too.
 pub const review_header = "sku,price,target_price,lowest_allowed,highest_allowed,reason\n"
 
-pub data Counts { changed: Int = 0, at_best: Int = 0, held: Int = 0, for_review: Int = 0 }
-
 // The lines of each file for some of the catalog's rows.
-pub data Report {
-  changes: List<u8> = [],
-  held: List<u8> = [],
-  review: List<u8> = [],
-  counts: Counts = Counts {},
-}
+pub data Report { changes: List<u8> = [], held: List<u8> = [], review: List<u8> = [] }
 
 // Builds a Report a batch at a time.
 pub type Writer {
@@ -174,38 +168,25 @@ inline fn Writer.add_spelled(
   @review.add(text, items, decisions, @spelled, length, for_review, unusual, false)
 }
 
-pub fn Writer.finish(take self) -> Report {
-  claim result.changes == @changes.written()
-    and result.held == @held.written()
-    and result.review == @review.written()
-
-  counts = Counts {
+pub fn Writer.counts(self) -> Counts {
+  Counts {
     changed: @changes.count,
     at_best: @at_best,
     held: @held.count,
     for_review: @review.count,
   }
+}
+
+pub fn Writer.finish(take self) -> Report {
+  claim result.changes == @changes.written()
+    and result.held == @held.written()
+    and result.review == @review.written()
 
   Report {
     changes: (take @changes).finish(),
     held: (take @held).finish(),
     review: (take @review).finish(),
-    counts,
   }
-}
-
-pub fn Counts.add(edit self, more: Counts) {
-  @changed += more.changed
-  @at_best += more.at_best
-  @held += more.held
-  @for_review += more.for_review
-}
-
-pub fn Counts.summary(self) -> Text {
-  Counts { changed, at_best, held, for_review } = self
-  items = (changed + at_best + held + for_review).with_noun("item", "items")
-  "{items}: {changed.with_commas()} changed, {at_best.with_commas()} already at the best price, "
-    + "{held.with_commas()} held by a limit, {for_review.with_commas()} for review"
 }
 
 // How a line ends for each reason, padded so that copying any of them is the same few instructions.

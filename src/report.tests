@@ -1,7 +1,7 @@
 import random
 import ./pricing { Item, Money }
 
-fn report_of(skus: [Text], found: [(Item, Decision)]) -> Report {
+fn report_of(skus: [Text], found: [(Item, Decision)]) -> (Report, Counts) {
   text = skus.join("")
   var writer = Writer.new(0), items = Batch {}, decisions = Decisions {}, at = 0
   for first in 0..found.size by batch.batch_size {
@@ -18,31 +18,32 @@ fn report_of(skus: [Text], found: [(Item, Decision)]) -> Report {
     writer.add(text, items, decisions)
   }
 
-  writer.finish()
+  counts = writer.counts()
+  (writer.finish(), counts)
 }
 
 fn expect_as_formatted(skus: [Text], found: [(Item, Decision)]) {
-  var expected = Report {}
+  var expected = Report {}, counts = Counts {}
   for row, (item, decision) in found {
     why = "{decision.target},{decision.lowest},{decision.highest},{decision.reason.name}\n"
     if decision.reason is :no_cost {
       expected.review.extend("{skus[row]},{item.price},,,,no_cost\n")
-      expected.counts.for_review += 1
+      counts.for_review += 1
     } else if decision.reason is :margin_out_of_reach | :no_ending_in_range {
       expected.review.extend("{skus[row]},{item.price},{why}")
-      expected.counts.for_review += 1
+      counts.for_review += 1
     } else if decision.price != item.price {
       expected.changes.extend("{skus[row]},{item.price},{decision.price},{why}")
-      expected.counts.changed += 1
+      counts.changed += 1
     } else if decision.reason is :min_margin | :max_drop | :max_rise {
       expected.held.extend("{skus[row]},{item.price},{why}")
-      expected.counts.held += 1
+      counts.held += 1
     } else {
-      expected.counts.at_best += 1
+      counts.at_best += 1
     }
   }
 
-  expect report_of(skus, found) == expected
+  expect report_of(skus, found) == (expected, counts)
 }
 
 test "each row goes to the right file, as a plain format would write it" (

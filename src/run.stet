@@ -11,18 +11,13 @@ import ./policies { Policies }
 import ./quick_rows
 import ./rates { Rates }
 import ./repeats { Seen, Suspects }
-import ./report { Counts, Report }
+import ./report { Report }
 import ./rules
 import ./sheet { Mistake }
 import ./source { Source }
-import ./terms { Terms, Usage }
+import ./tally { Tally }
+import ./terms { Terms }
 import ./vector
-
-pub data Summary {
-  counts: Counts = Counts {},
-  unused_categories: List<Text> = [],
-  small_margins: Int = 0,
-}
 
 // Passes each piece's report to `write`, with `output`, in the catalog's order. They only count
 // once this has returned, since a mistake may still be found. Without a folder for a scratch file,
@@ -35,7 +30,7 @@ pub fn reprice<Output: Owned, E: Copy>(
   take output: Output,
   write: concurrent fn(edit Output, Report) fails E,
   piece_size: Size = 1024 * 1024,
-) -> (Output, Summary) {
+) -> (Output, Tally) {
   require piece_size > 0
 
   // Once the catalog has been read, it's found unchanged, before any counts or mistake are given.
@@ -81,17 +76,15 @@ fn SpareLists.give_back(edit self, take list: List<u8>) { @lists.push(list) }
 
 locked port Spares = SpareLists { borrow, give_back }
 
-data Priced { span: Span, report: Report, skus: Grouped, usage: Usage, small_margins: Int }
+data Priced { span: Span, report: Report, skus: Grouped, tally: Tally }
 
 // What the pieces so far have come to. `cut` is where the last of them ends.
 type Progress<Output> {
   cut: Size,
   output: Output,
-  counts: Counts = Counts {},
   spans: List<Span> = [],
   seen: Seen,
-  usage: Usage,
-  small_margins: Int = 0,
+  tally: Tally,
 }
 
 fn reprice_pieces<Output: Owned, E: Copy>(
@@ -102,7 +95,7 @@ fn reprice_pieces<Output: Owned, E: Copy>(
   take output: Output,
   write: concurrent fn(edit Output, Report) fails E,
   piece_size: Size,
-) -> (Output, Summary) {
+) -> (Output, Tally) {
   header = source.header()
   columns = Columns.find(header, policies.has_categories())
   starts = List.filled_by(
@@ -116,7 +109,7 @@ fn reprice_pieces<Output: Owned, E: Copy>(
       cut: header.end,
       output,
       seen: Seen.new(scratch_folder),
-      usage: Usage.new(policies),
+      tally: Tally.new(policies),
     },
     from => {
       to = min(from + piece_size, source.size)
@@ -139,23 +132,14 @@ fn reprice_pieces<Output: Owned, E: Copy>(
 
       progress.cut = priced.span.end
       write(edit progress.output, priced.report)
-      progress.counts.add(priced.report.counts)
-      progress.usage.merge(priced.usage)
-      progress.small_margins += priced.small_margins
+      progress.tally.add(priced.tally)
       progress.spans.push(priced.span)
       progress.seen.add(take priced.skus)
     },
   )
 
   refuse_repeats(source, done.spans, (take done.seen).suspects(), columns, rates)
-  (
-    take done.output,
-    Summary {
-      counts: done.counts,
-      unused_categories: done.usage.unused(policies),
-      small_margins: done.small_margins,
-    },
-  )
+  (take done.output, take done.tally)
 }
 
 // Fails at the first row that repeats a SKU. One product with two prices could break the limits of
@@ -270,8 +254,8 @@ fn price(piece: Piece, columns: Columns, rates: Rates, policies: Policies) -> Pr
 
   text = piece.text()
   var writer = report.Writer.new(text.size), hashes = Hashes.new(text.size / 48)
-  var terms = Terms {}, decisions = Decisions {}, usage = Usage.new(policies)
-  var passed: Size = 0, small_margins = 0
+  var terms = Terms {}, decisions = Decisions {}, tally = Tally.new(policies)
+  var passed: Size = 0
   quick_rows.each_batch(text, columns, rates, items => {
     // No batch is left out of the reports or the search for repeats, and none is added twice.
     claim if succeeds {
@@ -288,12 +272,12 @@ fn price(piece: Piece, columns: Columns, rates: Rates, policies: Policies) -> Pr
     }
 
     passed += items.count
-    small_margins += items.count_small_margins()
-    if policies.has_categories() { usage.add(items, terms) }
+    tally.note(items, terms, policies)
     checked.decide(items, policies, terms, edit decisions)
     writer.add(text, items, decisions)
     hashes.add(text, items)
   })
 
-  Priced { span: piece.span, report: writer.finish(), skus: hashes.grouped(), usage, small_margins }
+  tally.counts = writer.counts()
+  Priced { span: piece.span, report: writer.finish(), skus: hashes.grouped(), tally }
 }

@@ -3,6 +3,7 @@ import random
 import ./helpers { catalog_header, policies_of }
 import ./plain
 import ./pricing { Settings }
+import ./tally { Counts }
 
 table Line    | text: Str {
   changed     | "#,1,USD,1.80,40\n"
@@ -32,7 +33,7 @@ fn reprice_in_memory(
   policies: Policies = policies_of(options),
 ) -> Text {
   known_rates = Rates.read("currency,rate\nUSD,1")
-  (reports, Summary { counts, .. }) = reprice(
+  (reports, tally) = reprice(
     Source.of(copy file),
     known_rates,
     policies,
@@ -44,7 +45,7 @@ fn reprice_in_memory(
   changes = reports.flat_map(each => each.changes).utf8_lossy()
   held = reports.flat_map(each => each.held).utf8_lossy()
   review = reports.flat_map(each => each.review).utf8_lossy()
-  "{changes}held:\n{held}review:\n{review}{counts.summary()}"
+  "{changes}held:\n{held}review:\n{review}{tally.counts.summary()}"
 }
 
 fn outcome(file: Str, piece_size: Size) -> Text {
@@ -268,19 +269,18 @@ test "a row that spans lines is refused just if its first and last lines both lo
 
 test "a category is used if an item in any piece has it" {
   rows = "A,1,USD,2,40,first\nB,0,USD,2,40,free\n,,,,,\nC,1,USD,2,40,other\nD,1,USD,2,40,last"
-  (_, summary) = reprice(
+  named = ["last", "typo", "free", "First", "first", "typo"]
+  policies = policies_of(options, named.map(name => "{name},,,,,\n").join(""))
+  (_, tally) = reprice(
     Source.of(concat(["sku,cost,currency,price,target_margin,category\n", rows])),
     Rates.read("currency,rate\nUSD,1"),
-    policies_of(
-      options,
-      ["last", "typo", "free", "First", "first", "typo"].map(name => "{name},,,,,\n").join(""),
-    ),
+    policies,
     none,
     0,
     (_, _) => {},
     each(1, 20, 1000),
   )
-  expect summary.unused_categories == ["typo", "First"]
+  expect tally.unused_categories(policies) == ["typo", "First"]
 }
 
 test "any spelling of zero is no cost" {

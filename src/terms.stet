@@ -90,28 +90,3 @@ inline fn has_name_like(cell: [u8], policies: Policies) -> Bool {
     policies.has_name_like(cell)
   }
 }
-
-// Whether any item so far has had each category, by its number.
-pub type Usage { is_used: List<Bool> }
-
-pub fn Usage.new(policies: Policies) -> Usage {
-  Usage { is_used: List.filled(policies.by_category.size, false) }
-}
-
-pub fn Usage.add(edit self, items: Batch, terms: Terms) {
-  for row in 0..items.count { @is_used[terms.categories[row]] = true }
-}
-
-pub fn Usage.merge(edit self, other: Usage) {
-  for number, is_used in other.is_used { @is_used[number] |= is_used }
-}
-
-// The categories that the policies name, and that no item has had.
-pub fn Usage.unused(self, policies: Policies) -> List<Text> {
-  var names = List<Text>()
-  for number in 1..@is_used.size {
-    if not @is_used[number] { names.push(policies.by_category.key_at(number).utf8_lossy()) }
-  }
-
-  names
-}
