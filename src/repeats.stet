@@ -1,9 +1,14 @@
-// Finds which SKUs may repeat, and where. It compares only fingerprints, so those SKUs themselves
-// still have to be compared.
+// Finds a repeated SKU, in two searches. The first compares only fingerprints, and says which
+// pieces are suspect. The second reads those pieces again, and compares the SKUs themselves.
 import cores
 import file_changes
 import io
-import ./fingerprints { Fingerprint, GroupSizes, Grouped, group_count, stored_size }
+import ./catalog { Columns }
+import ./fingerprints { Fingerprint, GroupSizes, Grouped, Hashes, group_count, stored_size }
+import ./pieces { Span }
+import ./quick_rows
+import ./rates { Rates }
+import ./source { Source }
 
 // The fingerprints of all the pieces so far. A group is small enough to be searched in the cache.
 pub type Seen {
@@ -116,4 +121,58 @@ fn Seen.read_group(self, group: Int) -> List<u8> {
   }
 
   stored
+}
+
+// Fails at the first row that repeats a SKU. One product with two prices could break the limits of
+// either row, or be changed while it's listed for review.
+pub fn refuse_repeats(
+  source: Source,
+  spans: [Span],
+  suspects: Suspects,
+  columns: Columns,
+  rates: Rates,
+) {
+  _ = cores.fold(
+    suspects.pieces.map(piece => spans[piece]),
+    :in_order,
+    Set<List<u8>>(),
+    span => (
+      span,
+      suspect_rows(source.read_rows(span.start, span.end + 1), suspects, columns, rates),
+    ),
+    (edit seen, take found) => {
+      (span, rows) = take found
+      for (row, sku) in take rows {
+        if seen.has(sku) {
+          text = source.read_rows(span.start, span.end + 1)
+          fail source.locate(catalog.repeated_sku(text, columns, row), span.start)
+        }
+
+        seen.add(sku)
+      }
+    },
+  )
+}
+
+// Returns the number and bare SKU of each row whose fingerprint comes more than once.
+fn suspect_rows(
+  text: [u8],
+  suspects: Suspects,
+  columns: Columns,
+  rates: Rates,
+) -> List<(Size, List<u8>)> {
+  var rows = List<(Size, List<u8>)>(), hashes = Hashes.new(0), passed: Size = 0
+  quick_rows.each_batch(text, columns, rates, items => {
+    hashes.add(text, items)
+    for row in 0..items.count {
+      if suspects.fingerprints.has(hashes.fingerprint(passed + row)) {
+        (start, end) = items.bare_sku_span(text, row)
+        rows.push((passed + row, text[start..end]))
+      }
+    }
+
+    passed += items.count
+  })
+
+  rows
 }

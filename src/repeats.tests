@@ -1,6 +1,7 @@
 import system { FakeDisk }
 import ./batch { Batch, batch_size }
-import ./fingerprints { Hashes }
+import ./helpers { catalog_header }
+import ./sheet
 
 with Fs, Disk, FileInfo, FileControl = FakeDisk.new()
 
@@ -59,4 +60,20 @@ test "the scratch file has no name, and a failure to write it isn't passed over"
     reason: :full,
     ..,
   }
+}
+
+test "SKUs that only share a fingerprint aren't refused" {
+  rows = "\nA,1,USD,2,40\na,1,USD,2,40\n"
+  (columns, known_rates) =
+    (Columns.find(sheet.Header.read(catalog_header)), Rates.read("currency,rate\nUSD,1"))
+  var hashes = Hashes.new(0)
+  quick_rows.each_batch(rows, columns, known_rates, items => hashes.add(rows, items))
+  suspects = Suspects {
+    fingerprints: Set.of([hashes.fingerprint(0), hashes.fingerprint(1)]),
+    pieces: [0],
+  }
+
+  expect suspect_rows(rows, suspects, columns, known_rates).size == 2
+  spans = [Span { start: 0, end: rows.size }]
+  expect refuse_repeats(Source.of(copy rows.bytes), spans, suspects, columns, known_rates) succeeds
 }

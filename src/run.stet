@@ -10,7 +10,7 @@ import ./pieces { Piece, Span }
 import ./policies { Policies }
 import ./quick_rows
 import ./rates { Rates }
-import ./repeats { Seen, Suspects }
+import ./repeats { Seen, refuse_repeats }
 import ./report { Report }
 import ./rules
 import ./sheet { Mistake }
@@ -140,60 +140,6 @@ fn reprice_pieces<Output: Owned, E: Copy>(
 
   refuse_repeats(source, done.spans, (take done.seen).suspects(), columns, rates)
   (take done.output, take done.tally)
-}
-
-// Fails at the first row that repeats a SKU. One product with two prices could break the limits of
-// either row, or be changed while it's listed for review.
-fn refuse_repeats(
-  source: Source,
-  spans: [Span],
-  suspects: Suspects,
-  columns: Columns,
-  rates: Rates,
-) {
-  _ = cores.fold(
-    suspects.pieces.map(piece => spans[piece]),
-    :in_order,
-    Set<List<u8>>(),
-    span => (
-      span,
-      suspect_rows(source.read_rows(span.start, span.end + 1), suspects, columns, rates),
-    ),
-    (edit seen, take found) => {
-      (span, rows) = take found
-      for (row, sku) in take rows {
-        if seen.has(sku) {
-          text = source.read_rows(span.start, span.end + 1)
-          fail source.locate(catalog.repeated_sku(text, columns, row), span.start)
-        }
-
-        seen.add(sku)
-      }
-    },
-  )
-}
-
-// Returns the number and bare SKU of each row whose fingerprint comes more than once.
-fn suspect_rows(
-  text: [u8],
-  suspects: Suspects,
-  columns: Columns,
-  rates: Rates,
-) -> List<(Size, List<u8>)> {
-  var rows = List<(Size, List<u8>)>(), hashes = Hashes.new(0), passed: Size = 0
-  quick_rows.each_batch(text, columns, rates, items => {
-    hashes.add(text, items)
-    for row in 0..items.count {
-      if suspects.fingerprints.has(hashes.fingerprint(passed + row)) {
-        (start, end) = items.bare_sku_span(text, row)
-        rows.push((passed + row, text[start..end]))
-      }
-    }
-
-    passed += items.count
-  })
-
-  rows
 }
 
 fn price_guess(

@@ -378,19 +378,3 @@ test "an importer that trims SKUs finds each one once, and nothing else is refus
     expect reprice_in_memory(file, 16 * Int(size) + 1).starts_with("{changes}held:")
   }
 }
-
-test "SKUs that only share a fingerprint aren't refused" {
-  rows = "\nA,1,USD,2,40\na,1,USD,2,40\n"
-  (columns, known_rates) =
-    (Columns.find(sheet.Header.read(catalog_header)), Rates.read("currency,rate\nUSD,1"))
-  var hashes = Hashes.new(0)
-  quick_rows.each_batch(rows, columns, known_rates, items => hashes.add(rows, items))
-  suspects = Suspects {
-    fingerprints: Set.of([hashes.fingerprint(0), hashes.fingerprint(1)]),
-    pieces: [0],
-  }
-
-  expect suspect_rows(rows, suspects, columns, known_rates).size == 2
-  spans = [Span { start: 0, end: rows.size }]
-  expect refuse_repeats(Source.of(copy rows.bytes), spans, suspects, columns, known_rates) succeeds
-}
