@@ -76,6 +76,7 @@ fn SpareLists.give_back(edit self, take list: List<u8>) { @lists.push(list) }
 
 locked port Spares = SpareLists { borrow, give_back }
 
+// What one piece comes to.
 data Priced { span: Span, report: Report, skus: Grouped, tally: Tally }
 
 // What the pieces so far have come to. `cut` is where the last of them ends.
@@ -113,14 +114,14 @@ fn reprice_pieces<Output: Owned, E: Copy>(
     },
     from => {
       to = min(from + piece_size, source.size)
-      (to, price_guess(source, from, to, columns, rates, policies))
+      (to, reprice_guess(source, from, to, columns, rates, policies))
     },
     (edit progress, take outcome) => {
       // A mistake in a piece that was guessed may only mean that the guess was wrong.
       (to, guessed) = take outcome
       priced = match take guessed {
         some(right) if right.span.start == progress.cut => right
-        else => price(
+        else => reprice_piece(
           pieces.find(source, progress.cut, to),
           columns,
           rates,
@@ -142,7 +143,8 @@ fn reprice_pieces<Output: Owned, E: Copy>(
   (take done.output, take done.tally)
 }
 
-fn price_guess(
+// Returns none if the piece's cuts can't be guessed, or it then seems to have a mistake.
+fn reprice_guess(
   source: Source,
   from: Size,
   to: Size,
@@ -153,12 +155,13 @@ fn price_guess(
   proved require columns.category is not none or not policies.has_categories()
 
   piece = try pieces.guess(source, from, to, Spares.borrow())
-  priced = price(piece, columns, rates, policies) catch Mistake(_) { return none }
+  priced = reprice_piece(piece, columns, rates, policies) catch Mistake(_) { return none }
   Spares.give_back(piece.into_spare())
   priced
 }
 
-fn price(piece: Piece, columns: Columns, rates: Rates, policies: Policies) -> Priced {
+// Passes each batch of a piece through the steps of a run.
+fn reprice_piece(piece: Piece, columns: Columns, rates: Rates, policies: Policies) -> Priced {
   // Each item that's reported is what one line of the text says, and so is its category.
   proved require columns.category is not none or not policies.has_categories()
   claim before report.Writer.add(_, text, items, _) {
@@ -200,8 +203,7 @@ fn price(piece: Piece, columns: Columns, rates: Rates, policies: Policies) -> Pr
 
   text = piece.text()
   var writer = report.Writer.new(text.size), hashes = Hashes.new(text.size / 48)
-  var terms = Terms {}, decisions = Decisions {}, tally = Tally.new(policies)
-  var passed: Size = 0
+  var pricer = Pricer {}, tally = Tally.new(policies)
   quick_rows.each_batch(text, columns, rates, items => {
     // No batch is left out of the reports or the search for repeats, and none is added twice.
     claim if succeeds {
@@ -212,18 +214,26 @@ fn price(piece: Piece, columns: Columns, rates: Rates, policies: Policies) -> Pr
       Hashes.add.calls.size == 1 and Hashes.add(items: items) called
     }
 
-    terms.look_up(text, items, policies)
-    if terms.find_misspelled(text, items, policies) is some(row) {
-      fail catalog.misspelled_category(text, columns, passed + row, policies)
-    }
-
-    passed += items.count
-    tally.note(items, terms, policies)
-    checked.decide(items, policies, terms, edit decisions)
-    writer.add(text, items, decisions)
+    pricer.price(text, items, columns, policies)
+    writer.add(text, items, pricer.decisions)
+    tally.note(items, pricer.terms, policies)
     hashes.add(text, items)
   })
 
   tally.counts = writer.counts()
   Priced { span: piece.span, report: writer.finish(), skus: hashes.grouped(), tally }
+}
+
+// Prices a piece's batches in turn. It keeps the last one's terms and decisions.
+type Pricer { terms: Terms = Terms {}, decisions: Decisions = Decisions {}, rows_passed: Size = 0 }
+
+// An item can't be priced if its category is only nearly one that the policies name.
+inline fn Pricer.price(edit self, text: [u8], items: Batch, columns: Columns, policies: Policies) {
+  @terms.look_up(text, items, policies)
+  if @terms.find_misspelled(text, items, policies) is some(row) {
+    fail catalog.misspelled_category(text, columns, @rows_passed + row, policies)
+  }
+
+  @rows_passed += items.count
+  checked.decide(items, policies, @terms, edit @decisions)
 }
