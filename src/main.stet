@@ -116,6 +116,9 @@ fn reprice(options: Options) {
   }
 
   known_rates = Rates.read(rates_file) catch e { fail bad_input(options.rates, e) }
+
+  // A catalog that changes as it's read gets a second try here. A disk that fails gets its own, in
+  // `saving.save`. All the tries share one turn, since an earlier one may have begun renaming.
   var turn = Turn.new()
   reprice_from(
     catalog,

@@ -27,8 +27,9 @@ fn Draft.add(edit self, lines: [u8]) {
   @size += lines.size
 }
 
-// A run's turn to replace the reports. Once it has removed changes.csv, only it knows what that
-// file's permissions were. So the turn outlasts a try that fails, and other runs wait.
+// A run's turn to replace the reports, which keeps other runs waiting. Once a run has removed
+// changes.csv, only `old_changes` has that report's permissions, and another run would take it for
+// a missing one. So a try that fails leaves the turn as it is, for the next try to go on with.
 pub type Turn { lock: io.Lock? = none, old_changes: io.File? = none }
 
 pub fn Turn.new() -> Turn { Turn {} }
@@ -44,9 +45,14 @@ fn Turn.begin(edit self, folder: Path) {
   if permissions.open_old(folder, changes_path(folder)) is some(file) { @old_changes = file }
 }
 
-// `fill` adds the reports' lines. `check` fails as `fill` would for the input, but writes nothing.
+// Lets the next run begin, since a lock is released when it's dropped.
+fn Turn.end(edit self) { self = Turn {} }
+
+// Saves the reports, with a second try if writing or renaming them fails. `fill` adds their lines.
+// `check` fails as `fill` would for the input, but writes nothing. A failure of the input isn't
+// tried again here. The caller may call again, and owns `turn` so that it lasts until then.
 //
-// A failure of theirs has to leave all as it was. So what can't be undone, such as making the
+// A failure of the input has to leave all as it was. So what can't be undone, such as making the
 // folders above this one, is only tried after a `check`. The first try also gives `fill` a folder
 // for scratch files, and the second spares the disk those.
 pub fn save<E>(
@@ -91,7 +97,8 @@ fn write_reports<E>(
 
   opened = io.Folder.open_to_edit(folder)
 
-  // A report may only be missing because another run is renaming, so its draft starts out private.
+  // A draft starts with its report's permissions, or else with this mode. It's private because a
+  // report that seems to be missing may be a private one, which another run is replacing just now.
   options = SaveOptions { mode: 0o600, overwrite: :link }
   file_changes.with_uncommitted_file_in(opened, "changes.csv", options, changes => {
     file_changes.with_uncommitted_file_in(opened, "held.csv", options, held => {
@@ -160,17 +167,19 @@ fn replace_reports(
   put_in_place(folder, old_held, held)
   put_in_place(folder, old_review, review)
   put_in_place(folder, turn.old_changes, changes)
-  turn = Turn {}
+  turn.end()
 }
 
-// The old report's permissions may change until the very moment that it's replaced.
+// Renames a draft that has been given its permissions once already. Someone may change the old
+// report's until the very moment that it's replaced, so they're copied again just before that, and
+// once more if they turn out to have changed meanwhile.
 fn put_in_place(folder: Path, earlier: io.File?, draft: PendingFile) {
-  given = permissions.of(earlier)
+  given = permissions.access_to(earlier)
   if earlier is not none { permissions.give(folder, earlier, draft) }
   draft.commit()
-  if permissions.of(earlier) != given {
+  if permissions.access_to(earlier) != given {
     permissions.give(folder, earlier, draft)
-    draft.commit()
+    draft.commit()  // It has its name already, so this only syncs the new permissions.
   }
 }
 
