@@ -3,6 +3,7 @@
 // A cut is the first line feed that ends a row, from some offset on. Whether a line feed is inside
 // a quoted cell depends on all that comes before it, so a core can only guess. But if a piece
 // starts at a true cut and is valid CSV, it ends at one too.
+import ./sheet { needs_quotes }
 import ./source { Source }
 
 // Two cuts. The second is the catalog's size if no line feed is left.
@@ -56,16 +57,14 @@ fn guess_cut(text: [u8]) -> Size? {
   if end < window { end } else { none }
 }
 
-const special = ascii_set(",\"\r\n")
-
 // In valid CSV, a quote that follows an ordinary character closes a cell, and one that comes before
 // such a character opens it. A doubled quote does both.
 fn seems_quoted(text: [u8]) -> Bool {
   var at: Size = 0, is_odd = false
   while text[at..].find('"') is some(distance) {
     at += distance
-    if at > 0 and not special.has(text[at - 1]) { return not is_odd }
-    if text.get(at + 1) is some(next) and not special.has(next) { return is_odd }
+    if at > 0 and not needs_quotes.has(text[at - 1]) { return not is_odd }
+    if text.get(at + 1) is some(next) and not needs_quotes.has(next) { return is_odd }
     (at, is_odd) = (at + 1, not is_odd)
   }
 

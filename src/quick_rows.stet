@@ -12,7 +12,7 @@ import ./numerals { Units }
 import ./pricing { Cost, Item, Margin, Money, Percent, Price, Rate, Ratio, SupplierMoney }
 import ./rates { Rates }
 import ./separators { Separators }
-import ./sheet { separators_and_returns }
+import ./sheet { separators_and_returns, with_unescaped }
 
 // Visits the rows that `catalog.read_rows` returns, or fails as it does, perhaps after some visits.
 pub fn each_batch<E>(text: [u8], columns: Columns, rates: Rates, visit: fn(Batch) fails E) {
@@ -318,15 +318,11 @@ fn Reader.read_item(self, text: [u8], row: Row, columns: Columns, rates: Rates) 
     else catalog.read_margin(try @margins.bytes(text, row).utf8()))
   rival_price = try (Price.of(Money.units(@rival_units[row]))
     else catalog.read_rival_price(try @rivals.bytes(text, row).utf8()))
-  rate =
-    try (Rate.of(Ratio.units(@rate_units[row])) else rate_of(@currencies.bytes(text, row), rates))
+  rate = try (Rate.of(Ratio.units(@rate_units[row]))
+    else with_unescaped(@currencies.bytes(text, row), name => rates.get(name)))
 
   if not pricing.is_priceable(cost, rate) { return none }
   Item { cost, rate, price, target_margin, rival_price }
-}
-
-inline fn rate_of(cell: [u8], rates: Rates) -> Rate? {
-  if cell.has('"') { rates.get(cell.replace("\"\"", "\"")) } else { rates.get(cell) }
 }
 
 // A SKU keeps its quotes if a report will need them.

@@ -1,10 +1,17 @@
-// What the rates and the catalog share: CSV with a header, and mistakes that name their line.
+// What the catalog, the rates and the policies share: CSV with a header, and mistakes that name
+// their line.
 import csv
 
 pub data Mistake { line: Int, message: Text }
 
 // A cell that has one of these is written in quotes.
 pub const needs_quotes = ascii_set(",\"\r\n")
+
+// Passes `use` what a cell spells, given its contents, in which any quote is still doubled. Most
+// cells have none, and aren't copied.
+pub inline fn with_unescaped<T: Owned>(contents: [u8], use: fn([u8]) -> T) -> T {
+  if contents.has('"') { use(contents.replace("\"\"", "\"")) } else { use(contents) }
+}
 
 pub fn not_csv(e: csv.ParseError) -> Mistake {
   Mistake { line: e.line, message: "{e.kind.message()}" }

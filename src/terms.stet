@@ -3,6 +3,7 @@ import ./batch { Batch, Row, batch_size }
 import ./layout
 import ./policies { Policies }
 import ./pricing { Margin, Move, Policy }
+import ./sheet { with_unescaped }
 
 pub data Terms {
   categories: [Size; batch_size] = [0; batch_size],
@@ -44,7 +45,7 @@ pub fn Terms.look_up(edit self, text: [u8], items: Batch, policies: Policies) {
 
   for row in 0..items.count {
     @categories[row] = if policies.has_categories() {
-      number_in(items.category(text, row), policies)
+      with_unescaped(items.category(text, row), name => policies.number_of(name))
     } else {
       0
     }
@@ -52,14 +53,6 @@ pub fn Terms.look_up(edit self, text: [u8], items: Batch, policies: Policies) {
     policy = @policy(policies, row)
     @min_margins[row] = policy.min_margin
     @max_moves[row] = policy.max_moves.get(items.prices[row].units)
-  }
-}
-
-inline fn number_in(cell: [u8], policies: Policies) -> Size {
-  if cell.has('"') {
-    policies.number_of(cell.replace("\"\"", "\""))
-  } else {
-    policies.number_of(cell)
   }
 }
 
@@ -77,16 +70,11 @@ pub fn Terms.find_misspelled(self, text: [u8], items: Batch, policies: Policies)
 
   if not policies.has_categories() { return none }
   for row in 0..items.count {
-    if @categories[row] == 0 and has_name_like(items.category(text, row), policies) { return row }
+    if @categories[row] == 0
+        and with_unescaped(items.category(text, row), name => policies.has_name_like(name)) {
+      return row
+    }
   }
 
   none
-}
-
-inline fn has_name_like(cell: [u8], policies: Policies) -> Bool {
-  if cell.has('"') {
-    policies.has_name_like(cell.replace("\"\"", "\""))
-  } else {
-    policies.has_name_like(cell)
-  }
 }
