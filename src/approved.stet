@@ -58,13 +58,13 @@ pub inline fn EndingSet.has(self, cents: Ending) -> Bool {
 }
 
 // Where a search may start, and what it may find.
-pub type Bound = Int where -1 <= it <= 1 << 49
+pub type SearchStart = Int where -1 <= it <= 1 << 49
 pub type Found = Int where -100 <= it <= (1 << 49) + 99
 
 // The nearest approved prices on each side of a price. If that's approved, it's both of them.
 pub data Around { below: Found = 0, above: Found = 0 }
 
-inline fn EndingSet.around(self, price: Bound) -> Around {
+inline fn EndingSet.around(self, price: SearchStart) -> Around {
   cents = price.floor_mod(100)
   Around { below: price - @below[cents], above: price + @above[cents] }
 }
@@ -127,7 +127,7 @@ pub fn Approved.under(self, take own: Bands<Frozen<EndingSet>?>) -> Approved {
   Approved { endings, outside_own, outside_general: @outside_general }
 }
 
-pub inline fn Approved.around(self, price: Bound) -> Around {
+pub inline fn Approved.around(self, price: SearchStart) -> Around {
   claim is_around(@endings, price, result)
 
   own = @endings.own
@@ -138,7 +138,7 @@ pub inline fn Approved.around(self, price: Bound) -> Around {
 }
 
 // As if the category had these endings, or none of its own, at every price.
-inline fn Approved.around_with(self, own: Frozen<EndingSet>?, price: Bound) -> Around {
+inline fn Approved.around_with(self, own: Frozen<EndingSet>?, price: SearchStart) -> Around {
   claim if own is some(endings) {
     result == endings.around(price)
   } else {
@@ -168,10 +168,10 @@ inline fn leave_band(starts: [Start], outside: [Around], band: Size, found: Arou
 inline fn find_outside<T: Copy + Owned>(
   endings: ProofOnly<EndingTiers>,
   tier: Bands<T>,
-  around: fn(T, Bound) -> Around,
+  around: fn(T, SearchStart) -> Around,
 ) -> List<Around> {
   proved require every band in 0..tier.starts.size {
-    every price: Bound {
+    every price: SearchStart {
       is_around_in(endings, tier.starts, band, price, around(tier.values[band], price))
     }
   }

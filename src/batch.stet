@@ -125,7 +125,7 @@ pub data Decisions {
 pub inline fn Decisions.needs_review(self, row: Row) -> Bool {
   claim result == @get(row).reason.needs_review
 
-  @reasons[row] >= Int(Reason.margin_out_of_reach)
+  @reasons[row] >= Int(Reason.margin_out_of_reach)  // The reasons for review come last.
 }
 
 pub fn Decisions.get(self, row: Row) -> Decision {

@@ -40,8 +40,8 @@ pub data Reports { changes: Text? = none, held: Text? = none, review: Text? = no
 pub fn reports_with(changes: Str = "", held: Str = "", review: Str = "") -> Reports {
   Reports {
     changes: report.changes_header + changes,
-    held: report.review_header + held,
-    review: report.review_header + review,
+    held: report.unchanged_header + held,
+    review: report.unchanged_header + review,
   }
 }
 
@@ -110,7 +110,7 @@ test "the README's example" with scenarios {
       TIN-4,7.99,7.49,4.20,7.20,8.78,max_drop
 
       """
-    expect read_file("reports/held.csv") == report.review_header
+    expect read_file("reports/held.csv") == report.unchanged_header
     expect read_file("reports/review.csv") == """
       sku,price,target_price,lowest_allowed,highest_allowed,reason
       KET-6,64.99,96.74,78.61,71.48,margin_out_of_reach

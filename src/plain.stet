@@ -214,7 +214,3 @@ pub proof fn rival_only_undercuts(item: Item, policy: Policy) {
   claim rivaled.lowest == alone.lowest and rivaled.highest == alone.highest
   claim rivaled.reason.needs_review == alone.reason.needs_review
 }
-
-pub fn decide_all(items: [Item], policy: Policy) -> List<Decision> {
-  items.map(item => decide(item, policy))
-}

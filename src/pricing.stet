@@ -63,6 +63,11 @@ pub fn is_priceable(cost: Cost, rate: Rate) -> Bool {
 }
 
 // What decided an item's price, or why it has none.
+//
+// The order matters, since the vector code compares positions. First come the reasons where no
+// limit got in the way, then the limits from `min_margin` on, and then the reasons for review from
+// `margin_out_of_reach` to `no_cost`. `ReasonCode` and `Decisions.needs_review` in batch.stet rely
+// on that, and so does `held_rows` in report.stet.
 pub table Reason      | needs_review: Bool {
   target              | false
   rival               | false

@@ -10,8 +10,8 @@ import ./tally { Counts }
 pub const changes_header =
   "sku,old_price,new_price,target_price,lowest_allowed,highest_allowed,reason\n"
 
-// The held prices have this header too.
-pub const review_header = "sku,price,target_price,lowest_allowed,highest_allowed,reason\n"
+// For held.csv and review.csv, whose items have no new price.
+pub const unchanged_header = "sku,price,target_price,lowest_allowed,highest_allowed,reason\n"
 
 // The lines of each file for some of the catalog's rows.
 pub data Report { changes: List<u8> = [], held: List<u8> = [], review: List<u8> = [] }
@@ -96,6 +96,7 @@ inline fn held_rows(items: Batch, decisions: Decisions) -> u64 {
         and decisions.get(row).reason is :min_margin | :max_drop | :max_rise)
   }
 
+  // The reasons from `min_margin` on are the limits, and then those for review.
   rows_where(items.count, row => decisions.reasons[row] >= Int(Reason.min_margin))
     & ~changed_rows(items, decisions)
     & ~rows_for_review(items, decisions)

@@ -111,8 +111,8 @@ fn write_reports<E>(
           }
 
           drafts.changes.add(report.changes_header)
-          drafts.held.add(report.review_header)
-          drafts.review.add(report.review_header)
+          drafts.held.add(report.unchanged_header)
+          drafts.review.add(report.unchanged_header)
           _ = fill(drafts)
         })
 

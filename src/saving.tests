@@ -57,8 +57,8 @@ test "after a power cut, changes.csv is missing, or whole and from the others' r
 
   marks = (
     mark_in("out/changes.csv", report.changes_header),
-    mark_in("out/held.csv", report.review_header),
-    mark_in("out/review.csv", report.review_header),
+    mark_in("out/held.csv", report.unchanged_header),
+    mark_in("out/review.csv", report.unchanged_header),
   )
   expect marks is (none, some("old" | "new"), some("old" | "new"))
     | (some("old"), some("old"), some("old"))
@@ -69,8 +69,8 @@ test "after a power cut, changes.csv is missing, or whole and from the others' r
 fn has_marks(mark: Str) -> Bool {
   io.list_names("out") == report_names
     and mark_in("out/changes.csv", report.changes_header) == mark
-    and mark_in("out/held.csv", report.review_header) == mark
-    and mark_in("out/review.csv", report.review_header) == mark
+    and mark_in("out/held.csv", report.unchanged_header) == mark
+    and mark_in("out/review.csv", report.unchanged_header) == mark
 }
 
 test "a run that's refused halfway leaves no draft and no new folder, and keeps the old reports" {
@@ -125,8 +125,8 @@ test "a save that succeeds is durable, even if one of its syncs failed" {
   save_marked(mark)
   Disk.restart(each(0..4))
   expect mark_in("out/changes.csv", report.changes_header) == mark
-  expect mark_in("out/held.csv", report.review_header) == mark
-  expect mark_in("out/review.csv", report.review_header) == mark
+  expect mark_in("out/held.csv", report.unchanged_header) == mark
+  expect mark_in("out/review.csv", report.unchanged_header) == mark
 }
 
 test "a run whose scratch file fails is tried again without one" {
@@ -172,7 +172,7 @@ test "the old changes stay if another report's name is taken by a folder" {
   io.make_folders("out/{taken}")
   expect save_marked("new") fails io.Error { reason: :is_folder, .. }
   expect mark_in("out/changes.csv", report.changes_header) == "old"
-  expect mark_in("out/{other}", report.review_header) == "old"
+  expect mark_in("out/{other}", report.unchanged_header) == "old"
 }
 
 type Obstacle = pipe_for_review | size_limit | failing_writes | folder_for_review_and_no_room

@@ -65,6 +65,7 @@ fn decide_plainly(items: Batch, policies: Policies, terms: Terms, edit decisions
   }
 }
 
+// One of a row's limits or its target, in cents or half cents.
 type Bound = Int where 0 <= it <= 1 << 49
 type Bounds = [Bound; batch_size]
 

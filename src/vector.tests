@@ -30,7 +30,7 @@ test "agrees with the plain version on any items" (
   endings: Endings,
 ) {
   policy = flat_policy(min_margin, max_move, endings)
-  expect decide_all(items, policy) == plain.decide_all(items, policy)
+  expect decide_all(items, policy) == items.map(item => plain.decide(item, policy))
 }
 
 // A number up to `limit`, with any number of digits, and often at either end or round.
@@ -169,7 +169,7 @@ test "each item gets one decision, however the last block is filled" {
   count = each(0..=2 * lanes + 1)
   policy = flat_policy(min_margin: 20, max_move: 10, endings: List.filled_by(100, cents => cents))
   items = List.filled_by(count, n => Item { cost: 6, rate: 1, price: Money(n), target_margin: 40 })
-  expect decide_all(items, policy) == plain.decide_all(items, policy)
+  expect decide_all(items, policy) == items.map(item => plain.decide(item, policy))
 }
 
 test "a sliver of a cent that's too small for a float still counts" {

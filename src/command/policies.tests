@@ -39,12 +39,12 @@ test "the README's policies, in either order, on its example and on more items" 
       D,149.99,110.97,110.00,110.00,224.98,min_margin
 
       """
-    expect read_file("reports/held.csv") == report.review_header + """
+    expect read_file("reports/held.csv") == report.unchanged_header + """
       G,10.99,10.00,10.77,12.08,min_margin
       H,110.97,110.00,110.00,166.45,min_margin
 
       """
-    expect read_file("reports/review.csv") == report.review_header + """
+    expect read_file("reports/review.csv") == report.unchanged_header + """
       K,9.99,11.43,12.31,10.98,margin_out_of_reach
       L,9.99,,,,no_cost
 

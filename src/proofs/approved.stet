@@ -51,7 +51,7 @@ proof fn set_is_searched(
   starts: [Start],
   band: Size,
   set: EndingSet,
-  price: Bound,
+  price: SearchStart,
 ) {
   require every other: Int {
     if is_in(starts, band, other) { endings.at(other).cents == set.cents }
@@ -64,7 +64,7 @@ proof fn general_is_searched(endings: EndingTiers) {
   spec general = endings.general
 
   claim every band in 0..general.starts.size {
-    every price: Bound {
+    every price: SearchStart {
       is_around_in(
         endings.without_own(),
         general.starts,
@@ -85,7 +85,7 @@ proof fn own_is_searched(approved: Approved, endings: EndingTiers) {
   require identical(endings.general, approved.endings.general)
 
   claim every band in 0..own.starts.size {
-    every price: Bound {
+    every price: SearchStart {
       is_around_in(endings, own.starts, band, price, approved.around_with(own.values[band], price))
     }
   } by {
