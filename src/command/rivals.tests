@@ -7,6 +7,20 @@ import ../main {
 import ../report
 
 const rivals_header = "sku,cost,currency,price,target_margin,rival_price\n"
+const rivals_file: [u8] = embed "../../example/rivals.csv"
+
+test "the README's rivals" with scenarios {
+  changes = """
+    A,19.99,18.99,18.99,18.00,21.98,rival
+    B,18.99,19.99,20.00,17.10,20.88,target
+    C,19.99,18.99,18.95,18.00,21.98,target
+    D,15.99,15.49,13.99,15.00,17.58,min_margin
+
+    """
+  with_tool(() => {
+    expect reports_for(rivals_file.utf8_lossy()) == reports_with(changes)
+  })
+}
 
 test "a rival's price under the target is matched" with scenarios {
   rows = """
