@@ -29,69 +29,49 @@ None.
 16. Replacing a report never makes it readable by more people.
 
 ## Other rules
-- A margin is a share of the price, (price - cost) / price, and is never negative.
-- The movement limit is a percentage of the current price, the same up and down.
-- The lower of two equally near prices wins.
-- An item whose nearest acceptable price is its current one goes to `held.csv` if its reason is
-  `min_margin`, `max_drop` or `max_rise`. If it's `target` or `rival`, the item is only counted, as
-  already at the best price.
-- Every run saves all three reports and prints all four counts, even those with no items.
-- A cost of 0, however it's spelled, means that nobody has entered it. The item goes to review as
-  `no_cost`, whatever its price and limits, with empty cells for its target and range. Its row is
-  still checked like any other. An empty cost is a mistake.
-- An item with no acceptable price goes to review even if its current price earns enough.
+These are the ones that neither SPEC.md nor README.md gives.
+
+### Prices and reports
+- The lower of two equally near prices wins, and `target_price` rounds a half cent down in the same way.
 - A target margin below the minimum is allowed, and the minimum wins.
+- A price of 0.00 can't move by a percentage, so its item goes to review.
 - If both the minimum margin and the movement limit hold a price up, the reason names the one that
   allows less. If they allow the same, it's `min_margin`.
-- `target_price` is shown to the nearest cent, with halves rounded down.
-- A rival's price never lifts rules 1 to 4, even for an item that's at that price already, or was
-  matched by hand.
-- A rival's price that takes the target's place is the `target_price` in all three reports, even if
-  the item doesn't get it.
-- A `rival_price` of only spaces isn't empty, so it's a mistake. So is a second column with that name.
-- A price of 0.00 can't move by a percentage, so its item goes to review.
-- `--max-move` and a policy's `max_move` are from 0 to 10,000 percent, with at most two decimal places.
-- A policy row covers all prices if its `from_price` is empty or 0, and its `below_price` is empty.
-- A policy row that sets nothing is allowed, and still names its category. A cell of only spaces isn't
-  empty: it's a category's name, or else a bad value.
-- If several policy rows overlap earlier ones, the first of them is named.
-- The catalog's `category` column is ignored unless a policy row names a category.
-- A nearly right category is a mistake even if its item's cost is 0, and the message gives each such
-  spelling that the policies have. A row for all names no category, so it isn't nearly a space.
-- A column that's nearly `rival_price` is a mistake even beside one that's spelled right.
-- Categories that no item has are named a line each, in the policies' order, once the reports are
-  saved. An item has its category even if its cost is 0.
-- The warning of margins under 1% comes after those lines. Its count has commas, like the others.
-- An option that's given twice is refused by name, with exit code 2, even with the same value.
-- One mistake in any input stops the whole run, and leaves any earlier reports as they were. A
-  currency with no rate is a mistake, and so is a number with too many places, which is never rounded.
-  Of several mistakes, the one that's named needn't be the first.
+- The reports keep the catalog's order. A spreadsheet may take a SKU that starts with = for a formula,
+  since SKUs aren't escaped.
+
+### Inputs
 - A number in a file may have spaces around it or an exponent, but no % sign or thousands separator.
-  Currencies, categories and column names are compared exactly, including their case and spaces.
-- Where spaces at the ends of a SKU or a name are ignored, a tab or a no-break space isn't one. A
-  repeated SKU is named without those spaces.
-- In a row that spans lines, a line ends at LF or CR LF, and its currency has to be spelled exactly as
-  in the rates to look like an item's. With quotes around it, it isn't.
+  One with too many places is a mistake, and is never rounded. So is an empty cost.
+- `--min-margin` is from 0 to 99.99 percent, and `--max-move` from 0 to 10,000, with at most two
+  decimal places. An option that's given twice is refused by name, even with the same value.
+- Currencies and column names are compared exactly, including their case and spaces. A currency can't
+  have two rates, and a column that's read can't come twice.
+- A cell of only spaces isn't empty: it's a name, or else a bad value. Where spaces at the ends of a
+  SKU or a name are ignored, a tab or a no-break space isn't one.
 - Blank rows, and rows of nothing but empty cells, are skipped, even before the header.
-- The reports keep the catalog's order. SKUs are copied exactly, for an importer to match, so a
-  spreadsheet may treat one that starts with = as a formula.
-- A run replaces the reports in `--out`, but is refused if one of them is its input. If saving is cut
-  short, `changes.csv` may be missing. Whenever it's there, the other two are from the same run.
-- No report is removed to make room. If the new reports don't fit beside the old ones, the run fails
-  with exit code 3.
-- A report that's removed during a run counts as missing, and gets the usual permissions. If a
-  report's group can't be kept, saving fails.
-- A report takes the place of a link with its name, and gets the permissions of the file that the link
-  led to, but not of that file's folder. The file isn't touched. A link that leads out of `--out` stops
-  the run.
-- Runs take turns to rename their reports, by a lock on `--out`. If renaming fails, the run keeps its
-  turn until its second try is over.
-- The reports are written to hidden drafts in `--out` while the catalog is read. A run that's killed
-  may leave drafts there, which the next run removes. Those of overlapping runs may stay.
-- Until renaming begins, a draft has the permissions that its report had when the run began. If that
-  was missing or a link, the draft is private.
-- If the drafts or the scratch file can't be written, the catalog is checked, and the run is tried
-  once more without a scratch file.
-- A catalog that changes while it's being read is read once more. If it changes then too, the run is
-  refused with exit code 2.
-- If the counts can't be printed, that's said on standard error, and the exit code is still 0.
+- A cost of 0 may be spelled in any way. Its row is checked like any other, and counts for both warnings.
+- To see if a row's line looks like an item, it's ended at LF or CR LF, and split at every comma,
+  quoted or not.
+- A column that's nearly `rival_price` is a mistake even beside one that's spelled right.
+- The catalog's `category` column is ignored unless a policy row names a category. An empty category,
+  of an item or of a row, is never nearly another, even one of only spaces.
+- A policy row covers all prices if its `from_price` is empty or 0, and its `below_price` is empty.
+
+### Messages
+- Of several mistakes, the one that's named needn't be the first, but of several policy rows that
+  overlap earlier ones, it is. A row that spans lines is named by its first line, and a repeated SKU
+  without the spaces at its ends. A nearly right name is told each spelling that it could have meant.
+- Once the reports are saved, categories that no item has are named a line each, in the policies'
+  order. Then come the warning of small margins, and all four counts, with commas in large numbers.
+  If the counts can't be printed, that's said on standard error, and the exit code is still 0.
+
+### Saving
+- A catalog that changes while it's being read is read once more, and refused if it changes then too.
+- If writing or renaming fails, the catalog is checked, and the run is tried once more without a
+  scratch file. After a failed rename, other runs wait until that second try is over.
+- The reports are written to hidden drafts in `--out`. Until renaming begins, a draft has the
+  permissions that its report had when the run began, or is private if that was missing or a link. A
+  killed run may leave drafts, which the next run removes, though those of overlapping runs may stay.
+- A report that's removed during a run counts as missing. If a report's group can't be kept, saving
+  fails. A link with a report's name stops the run if it leads out of `--out`.
